@@ -1,0 +1,44 @@
+# Notes
+
+## Open questions for the owner
+- **Is the running total before or after the deductible?** Here it's after: all that has been paid on the claim, plus the settlement that's being signed. A limit that equals it covers it.
+- **Which terms apply when the manager changes them?** A claim keeps those in force when it was reported. Until its first settlement, a manager may move it to the current ones.
+- **What makes two reports the same loss?** Here, the same policyholder and the same day. The app can't tell that one loss was reported under two dates, so it shows staff the policyholder's other claims.
+- **May a manager sign?** Not here. Whoever gives out authority doesn't use it.
+- **Can wear take an item's whole price?** Yes. The brief names no floor, so an old enough item is worth nothing.
+- **How is a wrong settlement put right?** A signed one is final. Something that was declined can be listed again, but there's no way to take money back.
+
+## Rules that must always hold
+Money
+1. The deductible is taken once for each loss, and nothing is paid until all of it has been taken.
+2. No category is paid beyond its limit, however many settlements follow.
+3. A claim is paid the same in several settlements as it would have been in one.
+4. A settlement pays only for what an adjuster accepted, and no item is settled twice.
+5. A signed settlement is never changed or removed, and nor are the terms that it was signed under.
+
+Authority
+
+6. Only an adjuster signs, and only if their limit covers the claim's running total.
+7. Only an adjuster rules on an item. Nobody rules on or signs their own claim.
+8. Only a manager sets the wear rates, the category limits, the deductible and the signing limits.
+9. Only the policyholder describes their loss and lists their belongings, and they can't change an item that has a ruling.
+10. A policyholder has one claim for each day of loss.
+11. A claim's history is never rewritten.
+
+Who sees what
+
+12. A policyholder sees only their own claims, with their photos and messages, and never sees a signing limit.
+13. Adjusters and managers see every claim. Only managers see and manage accounts.
+14. Everyone who is signed in can read the current terms. A visitor sees nothing.
+
+## Other rules that a user would notice
+- Wear is the yearly rate times the age, counted by the month, and at most the whole price. It's rounded down to the cent, in the policyholder's favor.
+- A limit is used up by what an item is worth after wear, including any part that went toward the deductible.
+- If a settlement is smaller than the deductible, it pays nothing, and the rest of the deductible comes off the next.
+- Belongings are drafts until the policyholder sends them. Staff can see a draft, but can't rule on it.
+- An adjuster accepts an item, accepts it with corrected figures, or declines it. The last two need a reason, which the policyholder sees. A ruling can be changed or taken back until it's signed.
+- A settlement covers everything that has been sent, so each of those items needs a ruling first. That stops a large loss from being signed a piece at a time.
+- A new adjuster can't sign until a manager gives them a limit, and they lose it if their role changes.
+- A loss can't be dated in the future. Its details can be corrected until the first settlement.
+- A claim can be discarded only if nothing in it was ever sent.
+- Amounts are in US dollars. The app records what's owed, and moves no money.
