@@ -5,8 +5,20 @@
 
 :root { --font-heading: "Iowan Old Style", Charter, Georgia, "Liberation Serif", serif }
 
+/* Small pieces that several screens share. */
+.with-icon { display: flex; align-items: center; gap: 0.75rem }
+.with-icon > div { min-width: 0; overflow-wrap: anywhere }
+.with-icon small { display: block; color: var(--muted-foreground); font-weight: 400 }
 .field-row { display: grid; grid-template-columns: repeat(auto-fit, minmax(9rem, 1fr)); gap: 1rem }
 
+/* Signing in. */
+.welcome { display: grid; grid-template-columns: repeat(auto-fit, minmax(min(24rem, 100%), 1fr)); align-items: center; min-height: 100dvh; padding: 0 }
+.welcome .sign-in { margin-block: 2rem; width: calc(100% - 2rem) }
+.pitch { align-self: stretch; display: grid; align-content: center; gap: 1.5rem; padding: clamp(1.5rem, 6vw, 5rem); background: #15395a; color: #f4f1ea }
+.pitch .brand { display: flex; align-items: center; gap: 0.5rem; color: inherit; font-size: 1.25rem; font-weight: 600; text-decoration: none }
+.pitch .brand svg { color: inherit }
+.pitch h1 { color: inherit; font-size: clamp(2rem, 4vw, 3.25rem); line-height: 1.1 }
+.pitch ol { display: grid; gap: 0.75rem; font-size: 1.0625rem }
 .sign-in { width: 100%; max-width: 24rem; margin-inline: auto }
 .signed-out { visibility: hidden }
 .sign-in-again { width: 26rem; border: 0; background: none; box-shadow: none }

@@ -23,7 +23,7 @@ pub view Layout(children: view()) {
 // Goes around the screens that need an account.
 pub view Shell(children: view()) in Layout {
   live name = await Server.account.my_name()
-  live is_staff = await Server.account.is_staff()
+  live role = await Server.account.my_role()
   live section = router.segments().first() else ""
 
   task live { await Server.follow_changes() }
@@ -35,7 +35,7 @@ pub view Shell(children: view()) in Layout {
         <a href="/" aria-current={if @section is "" | "claims" | "report" { "page" }}>
           <Icon name={icons.folder_open}/>"Claims"
         </a>
-        if @is_staff {
+        if @role is :manager {
           <a href="/people" aria-current={if @section == "people" { "page" }}>
             <Icon name={icons.users}/>"People"
           </a>
@@ -56,6 +56,9 @@ pub view Shell(children: view()) in Layout {
   <dialog.ConfirmDialog/>
   <toasts.ToastList/>
 }
+
+// Goes around the screens that a visitor can open.
+pub view Porch(children: view()) in Layout { <main class="flow narrow">children()</main> }
 
 pub view Brand() {
   <a class="brand" href="/"><Icon name={icons.house_heart}/>"Makegood"</a>
