@@ -9,6 +9,13 @@
 .with-icon { display: flex; align-items: center; gap: 0.75rem }
 .with-icon > div { min-width: 0; overflow-wrap: anywhere }
 .with-icon small { display: block; color: var(--muted-foreground); font-weight: 400 }
+.tile { display: grid; place-items: center; flex: none; width: 2.25rem; height: 2.25rem; border-radius: var(--radius); background: var(--selected); color: var(--primary-text) }
+.spread { display: flex; flex-wrap: wrap; align-items: center; justify-content: space-between; gap: 0.5rem 1rem }
+.figure { font-size: 1.5rem; font-weight: 600; font-variant-numeric: tabular-nums }
+.input.amount { display: inline-flex; width: 9rem }
+.input.amount input { text-align: end }
+td .field-error { display: block; white-space: normal }
+main.terms { max-width: 52rem }
 .field-row { display: grid; grid-template-columns: repeat(auto-fit, minmax(9rem, 1fr)); gap: 1rem }
 
 /* Signing in. */

@@ -33,7 +33,7 @@ test "only a manager can tell what someone's email address is" with scenarios {
 }
 
 // What an adjuster may use goes after `except`, so that a route that's added later is refused too.
-const not_for_adjusters = "/_calls/people/*"
+const not_for_adjusters = "/_calls/people/* /_calls/policy/* except /_calls/policy/current"
 
 // This is called for each of two users, on one server. If the test can't make an export work, it
 // prints a line to add here, and a release waits for that.
@@ -45,7 +45,7 @@ fn set_up_users(name: Str) -> Customer {
   Customer {
     people: [user],
     staff: [copy admin, copy adjuster],  // They may see every user's data.
-    staff_only: ["/_calls/people/*"],
+    staff_only: ["/_calls/people/*", "/_calls/policy/change"],
     refused: [(signed_out, "/_calls/account/my_name"), (adjuster, not_for_adjusters)],
     leavers: [(leaver, admin.new_call(Server.people.set_disabled(leaver_id, true)))],
   }

@@ -5,6 +5,7 @@ import server/members
 import server/private_rows { Private }
 import server/saved_state
 import server/store
+import ../share/terms { Terms, starting_terms }
 import ./claim_file { ClaimFile }
 import ./roles { Role }
 
@@ -27,6 +28,7 @@ pub ClaimIndexes is store.Indexes<Text, Private<ClaimFile>> {
 // A private row's owner is the policyholder.
 pub type State {
   pub names: store.Table<Text, UserName> = store.Table(),  // by user id
+  pub terms: Terms = starting_terms,
   pub claims: store.Table<Text, Private<ClaimFile>, store.InMemory, ClaimIndexes> = store.Table(),
 }
 
@@ -52,13 +54,19 @@ pub State is saved_state.Stored {
   // nothing is saved. To add a rule, copy one of these, and test it in state.tests.
   fn rules(before: State, after: State, edit tx: saved_state.Tx) {
     // A new table won't compile until it's listed here. Give it a rule, or write `name: _`.
-    State { names, claims } = after
+    State { names, terms: _, claims } = after
 
     only_own_name = names.all_changes(before.names, (member_id, _, _) => member_id == tx.user_id)
     tx.guard_rule(
       "only a manager can set someone else's name",
       only_own_name or tx.role == Role.manager.rank(),
     )
+
+    kept_terms = tx.keeps_rule(
+      "only a manager sets the terms",
+      after.terms == before.terms or tx.role == Role.manager.rank(),
+    )
+    proved require kept_terms
 
     is_holder = claims.all_new_values(before.claims, row => row.owner, id => id == tx.user_id)
     kept_holders = tx.keeps_rule("nobody opens a claim in someone else's name", is_holder)

@@ -22,3 +22,8 @@ test "nobody opens a claim in someone else's name" {
   expect is_allowed("ann", current => current.claims.put("1", anns))
   expect not is_allowed("bo", current => current.claims.put("1", anns))
 }
+
+test "only a manager sets the terms" (role: Role) {
+  expect is_allowed("bo", role.rank(), current => { current.terms.deductible = 0 })
+    == (role is :manager)
+}

@@ -35,6 +35,9 @@ pub view Shell(children: view()) in Layout {
         <a href="/" aria-current={if @section is "" | "claims" | "report" { "page" }}>
           <Icon name={icons.folder_open}/>"Claims"
         </a>
+        <a href="/terms" aria-current={if @section == "terms" { "page" }}>
+          <Icon name={icons.scale}/>"Terms"
+        </a>
         if @role is :manager {
           <a href="/people" aria-current={if @section == "people" { "page" }}>
             <Icon name={icons.users}/>"People"

@@ -1,0 +1,20 @@
+// The terms that each new claim gets.
+import calls { Edit }
+import server/backend { User }
+import ../share/terms { Category, Terms }
+import ./access
+import ./state { State }
+
+export query current(_: User, db: State) -> Terms { db.terms }
+
+// allow(mass-assignment): A manager sets all of the terms.
+export mutation change(user: User, edit db: State, edited: Edit<Terms>) -> Terms {
+  access.check_manager(user)
+  changed = edited.over(db.terms)
+  if changed.covers.map(it => it.category) != Category.all {
+    fail calls.invalid("The terms have to list each category once.")
+  }
+
+  db.terms = changed
+  changed
+}
