@@ -1,0 +1,62 @@
+// A claim's terms and its settlements so far, from which the next one is worked out.
+import ../share/belongings { Belonging }
+import ../share/money { Usd }
+import ../share/terms { Category, Terms }
+import ../share/worksheets { CategoryLine, ItemLine, Worksheet, covered_in }
+import ./balance
+
+pub data Settlement { worksheet: Worksheet }
+
+pub data Ledger { terms: Terms, settlements: List<Settlement> = [] }
+
+// This is the claim's running total.
+pub fn Ledger.paid(self) -> Usd {
+  claim result.units == balance.paid(self)
+
+  @settlements.sum(it => it.worksheet.payment)
+}
+
+pub fn Ledger.deductible_taken(self) -> Usd { @settlements.sum(it => it.worksheet.deductible) }
+
+pub fn Ledger.limit_used(self, category: Category) -> Usd {
+  @settlements.sum(it => covered_in(it.worksheet.categories, category))
+}
+
+// Returns what the next settlement would be, if it were for these belongings.
+pub fn Ledger.work_out(self, accepted: [Belonging]) -> Worksheet {
+  claim result.items == accepted.map(it => ItemLine { belonging: it, value: it.value(@terms) })
+  claim balance.is_next(self, result)
+
+  items = accepted.map(belonging => ItemLine { belonging, value: belonging.value(@terms) })
+  categories = Category.all.map(category => @apply_limit(items, category))
+  covered = Category.all.sum(category => covered_in(categories, category))
+  deductible_left = @terms.deductible - @deductible_taken()
+  deductible = min(covered, deductible_left)
+  Worksheet {
+    items,
+    categories,
+    covered,
+    deductible_left,
+    deductible,
+    payment: covered - deductible,
+  }
+}
+
+fn Ledger.apply_limit(self, items: [ItemLine], category: Category) -> CategoryLine {
+  claim result.category == category
+  claim result.covered.units == balance.within_limit(self, items, category)
+
+  value = items.sum(it => if it.belonging.category == category { it.value } else { 0 })
+  limit_left = @terms.cover(category).limit - @limit_used(category)
+  CategoryLine { category, value, limit_left, covered: min(value, limit_left) }
+}
+
+pub fn Ledger.settle(edit self, accepted: [Belonging]) {
+  claim if balance.is_balanced(old self) { balance.is_balanced(self) }
+
+  settlement = Settlement { worksheet: @work_out(accepted) }
+  spec earlier = self
+  spec added = settlement
+  @settlements.push(settlement)
+  proof balance.stays_balanced(earlier, added, self)
+}

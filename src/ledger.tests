@@ -1,0 +1,66 @@
+import ../share/belongings { thing }
+import ../share/terms { Cover, Percent, starting_terms }
+
+fn settled(chosen: Terms, batches: [List<Belonging>]) -> Ledger {
+  var book = Ledger { terms: chosen }
+  for batch in batches { book.settle(batch) }
+  book
+}
+
+fn payments(batches: [List<Belonging>]) -> List<Usd> {
+  settled(starting_terms, batches).settlements.map(it => it.worksheet.payment)
+}
+
+// The limit before wear would give $2,050, and the deductible before the limit $2,900.
+test "wear comes off first, then the limit applies, and then the deductible" {
+  sheet = Ledger { terms: starting_terms }.work_out([thing("TV", :electronics, 4_000, years: 1)])
+  expect sheet.wear() == 600 and sheet.over_limits() == 400
+  expect sheet.deductible == 500 and sheet.payment == 2_500
+}
+
+test "what's left of the deductible comes off the next settlement, and then no more does" {
+  lamp = thing("Lamp", :furniture, 300)
+  expect payments([[], [lamp], [lamp], [lamp]]) == [0, 0, 100, 300]
+}
+
+test "a later settlement gets only what's left of its own category's limit" {
+  (ring, lamp) = (thing("Ring", :valuables, 1_200), thing("Lamp", :furniture, 300))
+  expect payments([[ring], [ring], [ring, lamp]]) == [700, 300, 300]
+}
+
+// Small figures in three categories, so that limits and the deductible are often reached.
+data Sample { category: u8, cents: u16, months: u8 }
+
+fn Sample.belonging(self) -> Belonging {
+  listed =
+    thing("Thing", Category.all[@category % 3], Usd.units(Int(@cents) + 1), years: @months / 12)
+  Belonging { ..listed, months: @months % 12 }
+}
+
+test "any series of settlements pays what a plain sum over all their items does" (
+  batches: List<List<Sample>>,
+  limits: [u16; 3],
+  rate: u8,
+  deductible: u16,
+) {
+  var covers = List<Cover>(), covered = 0
+  for i, limit in limits {
+    covers.push(Cover {
+      category: Category.all[i],
+      wear_rate: Percent.units(rate),
+      limit: Usd.units(limit),
+    })
+
+    var worth = 0
+    for sample in batches.flat_map(it => it).filter(it => it.category % 3 == i) {
+      price = Int(sample.cents) + 1
+      worth += max(0, price - price * rate * sample.months / 12_000)
+    }
+
+    covered += min(worth, limit)
+  }
+
+  chosen = Terms { deductible: Usd.units(deductible), covers }
+  book = settled(chosen, batches.map(batch => batch.map(it => it.belonging())))
+  expect book.paid().units == max(0, covered - deductible)
+}
