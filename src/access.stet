@@ -3,7 +3,9 @@
 import calls
 import server/backend { User }
 import server/private_rows { Private }
+import ./claim_file { ClaimFile }
 import ./roles { Role }
+import ./state { State }
 
 fn role_of(user: User) -> Role { roles.with_rank(user.role) }
 
@@ -11,11 +13,46 @@ pub fn check_manager(user: User) {
   if role_of(user) is not :manager { fail calls.forbidden("Only a claims manager can do that.") }
 }
 
-// Returns none if the row is someone else's.
+// This is the only way for a query to look inside a private row.
 pub fn open<T>(user: User, stored: Private<T>) -> read T? {
   from stored
 
-  claim (result is not none) == (stored.owner == user.id)
+  // Policyholders see only their own claims, and adjusters and managers see everyone's.
+  claim (result is not none)
+    == (stored.owner == user.id
+      or user.role == Role.adjuster.rank()
+      or user.role == Role.manager.rank())
 
-  stored.read(private_rows.read_as(user.id))
+  if stored.owner != user.id and role_of(user) is :policyholder { return none }
+  stored.read(private_rows.read_as(stored.owner))
 }
+
+pub type Action = read | list
+
+// Returns why someone who can see a claim may not do this to it. The first row that matches wins.
+table refusal(action: Action, is_holder: Bool) -> Str? {
+  :read | _     => none
+  :list | true  => none
+  :list | false => "Only the policyholder can change what they've reported."
+}
+
+pub fn may(user: User, holder_id: Str, action: Action) -> Bool {
+  refusal(action, is_holder: holder_id == user.id) is none
+}
+
+// A copy of a saved claim, to read or to change and save.
+pub data OpenClaim { id: Text, holder_id: Text, file: ClaimFile }
+
+// Someone else's claim gets the same answer as one that doesn't exist.
+pub fn claim_for(db: State, user: User, id: Str, action: Action) -> OpenClaim {
+  missing = "We can't find that claim."
+  stored = db.claims.get(id) else fail calls.not_found(missing)
+  file = open(user, stored) else fail calls.not_found(missing)
+  if refusal(action, is_holder: stored.owner == user.id) is some(reason) {
+    fail calls.forbidden(reason)
+  }
+
+  OpenClaim { id, holder_id: stored.owner, file }
+}
+
+pub fn OpenClaim.save(self, edit db: State) { db.claims.put(@id, Private(@holder_id, @file)) }

@@ -1,4 +1,18 @@
 // All that's saved about one loss.
+import ../share/items { Item }
 import ../share/losses { Loss }
+import ./ledger { Ledger }
 
-pub data ClaimFile { loss: Loss, reported_at: Moment }
+// `open_items` are those that haven't been settled, by id. `was_sent` stays true once any item has
+// been sent, even if that's then removed.
+pub data ClaimFile {
+  loss: Loss,
+  reported_at: Moment,
+  ledger: Ledger,
+  open_items: Map<Text, Item> = Map(),
+  was_sent: Bool = false,
+}
+
+// What people call a claim. It's the random end of the id, since a serial number would tell a
+// policyholder how many claims others have made.
+pub fn reference(id: Str) -> Text { "MG-{id[id.size - 6..].upper_ascii()}" }

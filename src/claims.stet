@@ -6,6 +6,7 @@ import server/private_rows { Private }
 import ../share/losses { Loss }
 import ./access
 import ./claim_file { ClaimFile }
+import ./ledger { Ledger }
 import ./state { State }
 
 pub data Summary { key id: Text, loss: Loss }
@@ -25,7 +26,8 @@ export query mine(user: User, db: State) -> List<Summary> {
 export mutation report(user: User, edit db: State, edit tx: Tx, loss: Loss) -> Text {
   id = tx.new_id()
   check_date(db, user.id, id, loss.date, tx.now)
-  db.claims.insert(id, Private(user.id, ClaimFile { loss, reported_at: tx.now }))
+  file = ClaimFile { loss, reported_at: tx.now, ledger: Ledger { terms: db.terms } }
+  db.claims.insert(id, Private(user.id, file))
   id
 }
 

@@ -4,6 +4,8 @@ import server/http
 import ./account
 import ./account_mail
 import ./claims
+import ./listing
+import ./overview
 import ./people
 import ./policy
 import ./reset
@@ -20,6 +22,8 @@ pub fn config() -> http.Config {
 pub fn add(edit router: backend.Router) {
   account.add_routes(edit router)
   claims.add_routes(edit router)
+  listing.add_routes(edit router)
+  overview.add_routes(edit router)
   people.add_routes(edit router)
   policy.add_routes(edit router)
   reset.add_routes(edit router)

@@ -8,6 +8,7 @@ import server/store
 import ../share/terms { Terms, starting_terms }
 import ./claim_file { ClaimFile }
 import ./roles { Role }
+import ./rules { Actor, keeps_terms, only_holder_lists, opens_blank }
 
 // A form shows the message that follows each `where`.
 pub type UserName = Text
@@ -57,10 +58,11 @@ pub State is saved_state.Stored {
     State { names, terms: _, claims } = after
 
     only_own_name = names.all_changes(before.names, (member_id, _, _) => member_id == tx.user_id)
-    tx.guard_rule(
+    kept_names = tx.keeps_rule(
       "only a manager can set someone else's name",
       only_own_name or tx.role == Role.manager.rank(),
     )
+    proved require kept_names
 
     kept_terms = tx.keeps_rule(
       "only a manager sets the terms",
@@ -68,8 +70,48 @@ pub State is saved_state.Stored {
     )
     proved require kept_terms
 
-    is_holder = claims.all_new_values(before.claims, row => row.owner, id => id == tx.user_id)
-    kept_holders = tx.keeps_rule("nobody opens a claim in someone else's name", is_holder)
-    proved require kept_holders
+    opened_fairly = claims.all_changes(
+      before.claims,
+      (_, old_row, new_row) => match (old_row, new_row) {
+        (none, some(row)) => opens_blank(inside(row), actor(tx, row), before.terms)
+        (some(was), some(now)) => now.owner == was.owner
+        else => true
+      },
+    )
+    kept_opening =
+      tx.keeps_rule("a claim starts blank, and stays in its reporter's name", opened_fairly)
+    proved require kept_opening
+
+    listed_fairly =
+      all_edits(before, after, tx, (was, now, who) => only_holder_lists(was, now, who))
+    kept_listing = tx.keeps_rule("only the policyholder says what was lost", listed_fairly)
+    proved require kept_listing
+
+    same_terms =
+      all_edits(before, after, tx, (was, now, who) => keeps_terms(was, now, who, before.terms))
+    kept_claim_terms = tx.keeps_rule("a claim keeps its terms", same_terms)
+    proved require kept_claim_terms
   }
+}
+
+// Whether a rule holds for each claim that a change has edited.
+fn all_edits(
+  before: State,
+  after: State,
+  tx: saved_state.Tx,
+  rule: fn(ClaimFile, ClaimFile, Actor) -> Bool,
+) -> Bool {
+  after.claims.all_changes(before.claims, (_, old_row, new_row) => {
+    (some(was), some(now)) = (old_row, new_row) else return true
+    rule(inside(was), inside(now), actor(tx, was))
+  })
+}
+
+fn actor(tx: saved_state.Tx, row: Private<ClaimFile>) -> Actor {
+  Actor { id: tx.user_id, rank: tx.role, is_holder: row.owner == tx.user_id }
+}
+
+// This is for the rules alone, which main.stet makes sure of.
+fn inside(row: Private<ClaimFile>) -> read ClaimFile {
+  row.read(private_rows.read_as(row.owner)) else panic("a row's owner can read it")
 }

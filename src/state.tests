@@ -1,29 +1,86 @@
 // These tests break each rule in `State.rules` on purpose. The mutations never do, so nothing else
 // would notice if a rule were weakened or removed.
+import ../share/items { Item }
 import ./claims { burst_pipe }
+import ./ledger { Ledger }
+import ./listing { sofa, television }
 
-// Returns whether the rules let `user_id` make this edit.
-fn is_allowed(user_id: Str, role: Int = 0, make_edit: fn(edit State)) -> Bool {
-  before = State {}
-  var after = copy before, tx = saved_state.fake_tx(user_id, Moment.epoch(), role)
+fn blank_file() -> ClaimFile {
+  ClaimFile {
+    loss: burst_pipe(),
+    reported_at: Moment.epoch(),
+    ledger: Ledger { terms: starting_terms },
+  }
+}
+
+fn sent_file() -> ClaimFile {
+  var file = ClaimFile { ..blank_file(), was_sent: true }
+  file.open_items["sofa"] = Item { listed: sofa, sent_at: Moment.epoch() }
+  file
+}
+
+// The claim is Ann's.
+fn state_with(file: ClaimFile) -> State {
+  var sample = State {}
+  sample.claims.insert("1", Private("ann", file))
+  sample
+}
+
+fn is_allowed(before: State, user_id: Str, role: Role, make_edit: fn(edit State)) -> Bool {
+  var after = copy before, tx = saved_state.fake_tx(user_id, Moment.epoch(), role.rank())
   make_edit(edit after)
   saved_state.run_rules(before, after, edit tx)
-  tx.broken_rule is none  // It's an Error, whose text() is the rule's message, or else its name.
+  tx.broken_rule is none
 }
 
-test "only a manager can set someone else's name" {
-  expect is_allowed("ann", current => current.names.put("ann", "Ann"))
-  expect not is_allowed("bo", current => current.names.put("ann", "Ann"))
-  expect is_allowed("bo", Role.manager.rank(), current => current.names.put("ann", "Ann"))
+fn may_edit(file: ClaimFile, user_id: Str, role: Role, make_edit: fn(edit ClaimFile)) -> Bool {
+  var edited = copy file
+  make_edit(edit edited)
+  is_allowed(state_with(file), user_id, role, db => db.claims.put("1", Private("ann", edited)))
 }
 
-test "nobody opens a claim in someone else's name" {
-  anns = Private("ann", ClaimFile { loss: burst_pipe(), reported_at: Moment.epoch() })
-  expect is_allowed("ann", current => current.claims.put("1", anns))
-  expect not is_allowed("bo", current => current.claims.put("1", anns))
+test "only a manager can set someone else's name" (role: Role) {
+  expect is_allowed(State {}, "ann", role, db => db.names.put("ann", "Ann"))
+  expect is_allowed(State {}, "bo", role, db => db.names.put("ann", "Ann")) == (role is :manager)
 }
 
 test "only a manager sets the terms" (role: Role) {
-  expect is_allowed("bo", role.rank(), current => { current.terms.deductible = 0 })
+  expect is_allowed(State {}, "bo", role, db => { db.terms.deductible = 0 }) == (role is :manager)
+}
+
+fn may_open(user_id: Str, file: ClaimFile) -> Bool {
+  is_allowed(State {}, user_id, :policyholder, db => db.claims.put("1", Private("ann", file)))
+}
+
+test "a claim starts blank, and stays in its reporter's name" {
+  var generous = blank_file()
+  generous.ledger.terms.deductible = 0
+  expect may_open("ann", blank_file()) and not may_open("bo", blank_file())
+  expect not may_open("ann", sent_file()) and not may_open("ann", generous)
+
+  given_away = Private("bo", blank_file())
+  expect not is_allowed(
+    state_with(blank_file()),
+    "ann",
+    :manager,
+    db => db.claims.put("1", given_away),
+  )
+}
+
+test "only the policyholder says what was lost" (role: Role) {
+  (file, who) = (sent_file(), each("ann", "bo"))
+  swapped = Item { listed: television, sent_at: Moment.epoch() }
+  expect may_edit(file, who, role, it => { it.loss.cause = :fire }) == (who == "ann")
+  expect may_edit(file, who, role, it => { it.open_items["sofa"] = swapped }) == (who == "ann")
+  expect may_edit(file, who, role, it => { it.open_items["tv"] = swapped }) == (who == "ann")
+  expect may_edit(file, who, role, it => { it.open_items = Map() }) == (who == "ann")
+}
+
+test "only a manager moves a claim to other terms, and only to the current ones" (role: Role) {
+  var file = sent_file()
+  file.ledger.terms.deductible = 900
+  expect may_edit(file, "bo", role, it => { it.ledger.terms = starting_terms })
     == (role is :manager)
+  expect not may_edit(file, "ann", role, it => { it.ledger.terms = starting_terms })
+  expect not may_edit(file, "bo", role, it => { it.ledger.terms.deductible = 0 })
 }

@@ -1,0 +1,66 @@
+// What a policyholder does with their list of belongings.
+import calls { Edit, Seen }
+import server/backend { Tx, User }
+import ../share/belongings { Belonging }
+import ../share/items { Item }
+import ./access
+import ./claim_file { ClaimFile }
+import ./state { State }
+
+// A claim is saved as one row, so this keeps one person from making that enormous.
+const max_open_items = 1_000
+
+// Returns the new item's id.
+export mutation add(user: User, edit db: State, edit tx: Tx, id: Text, listed: Belonging) -> Text {
+  var opened = access.claim_for(db, user, id, :list)
+  if opened.file.open_items.size >= max_open_items {
+    fail calls.invalid("This list is full. You can add more once these items are settled.")
+  }
+
+  item_id = tx.new_id()
+  if opened.file.open_items.has(item_id) { panic("a new id hasn't been used") }
+  opened.file.open_items[item_id] = Item { listed }
+  opened.save(edit db)
+  item_id
+}
+
+export mutation change(
+  user: User,
+  edit db: State,
+  id: Text,
+  item_id: Text,
+  edited: Edit<Belonging>,
+) -> Belonging {
+  var opened = access.claim_for(db, user, id, :list)
+  item = changeable(opened.file, item_id)
+  listed = edited.over(item.listed)
+  opened.file.open_items[item_id] = Item { ..item, listed }
+  opened.save(edit db)
+  listed
+}
+
+export mutation remove(user: User, edit db: State, id: Text, item_id: Text, seen: Seen<Item>) {
+  var opened = access.claim_for(db, user, id, :list)
+  seen.check_unchanged(changeable(opened.file, item_id))
+  opened.file.open_items.retain((other_id, _) => other_id != item_id)
+  opened.save(edit db)
+}
+
+// Sends the drafts that the policyholder was shown, and not any that they've added elsewhere since.
+export mutation send(user: User, edit db: State, edit tx: Tx, id: Text, item_ids: List<Text>) {
+  var opened = access.claim_for(db, user, id, :list), count = 0
+  for item_id in item_ids {
+    item = opened.file.open_items.get(item_id) else continue
+    if item.is_sent() { continue }
+    opened.file.open_items[item_id] = Item { ..item, sent_at: some(tx.now) }
+    count += 1
+  }
+
+  if count == 0 { fail calls.invalid("There's nothing left to send.") }
+  opened.file.was_sent = true
+  opened.save(edit db)
+}
+
+fn changeable(file: ClaimFile, item_id: Str) -> Item {
+  file.open_items.get(item_id) else fail calls.invalid("That item has been settled or removed.")
+}

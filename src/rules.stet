@@ -1,0 +1,33 @@
+// The rules about how a claim may change, which `State.rules` holds every mutation to. They're
+// written apart from the mutations and from access.stet, so that a slip there isn't here too.
+import ../share/terms { Terms }
+import ./claim_file { ClaimFile }
+import ./roles { Role }
+
+// Who is making a change, and what they are to the claim.
+pub data Actor { id: Text, rank: Int, is_holder: Bool }
+
+fn Actor.is_manager(self) -> Bool { @rank == Role.manager.rank() and not @is_holder }
+
+pub fn opens_blank(file: ClaimFile, actor: Actor, current: Terms) -> Bool {
+  actor.is_holder
+    and file.open_items.size == 0
+    and file.ledger.settlements.is_empty()
+    and file.ledger.terms == current
+}
+
+pub fn only_holder_lists(was: ClaimFile, now: ClaimFile, actor: Actor) -> Bool {
+  if actor.is_holder { return true }
+  now.loss == was.loss
+    and now.open_items.all((id, item) => {
+      was.open_items.get(id) is some(earlier)
+        and earlier.listed == item.listed
+        and earlier.sent_at == item.sent_at
+    })
+    and was.open_items.all((id, _) => now.open_items.has(id))
+}
+
+pub fn keeps_terms(was: ClaimFile, now: ClaimFile, actor: Actor, current: Terms) -> Bool {
+  now.ledger.terms == was.ledger.terms
+    or (actor.is_manager() and now.ledger.settlements.is_empty() and now.ledger.terms == current)
+}
