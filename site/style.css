@@ -33,3 +33,11 @@ main.terms { max-width: 52rem }
 .sign-in-again > .row { order: -1 }
 .sign-in-again::backdrop { background: var(--background) }
 fieldset[name=code] { display: contents }
+
+/* A claim. */
+main.claim { max-width: 80rem }
+main.claim h1 { overflow-wrap: anywhere }
+dialog.roomy { width: 36rem }
+.row-buttons { display: flex; justify-content: end; gap: 0.25rem }
+.working { padding: 0.75rem 1rem; border-radius: var(--radius); background: var(--muted); color: var(--muted-foreground) }
+.working strong { color: var(--foreground) }

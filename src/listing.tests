@@ -1,3 +1,4 @@
+import test_tabs { BrowserTab, css }
 import server/scenarios { TestClient, anonymous }
 import ../share/belongings { thing }
 import ./account { joined, signed_in }
@@ -80,5 +81,79 @@ test "a claim keeps the terms that it was opened with" with scenarios {
     later = claim_with(ann, [], date: "2027-02-28")
     expect ann.send(Server.overview.of_claim(earlier)).terms.deductible == 500
     expect ann.send(Server.overview.of_claim(later)).terms.deductible == 900
+  })
+}
+
+// ## Through the page
+
+pub fn type_belonging(tab: BrowserTab, listed: Belonging) {
+  tab.type("What it is", listed.description)
+  tab.type("Category", listed.category.name)
+  tab.type("Price of one new, in dollars", "{listed.price}")
+  tab.type("How many", "{listed.quantity}")
+  tab.type("Age in years", "{listed.years}")
+  tab.type("and months", "{listed.months}")
+}
+
+test "a policyholder lists, changes, removes and sends belongings" with scenarios, test_tabs {
+  play(() => {
+    ann = joined("ann")
+    tab = ann.open_tab("/claims/{claim_with(ann, [])}")
+    expect tab.is_visible("Nothing has been listed yet.")
+    tab.click("Add belongings")
+    type_belonging(tab, Belonging {
+      ..thing("Chair", :furniture, 150, years: 2),
+      quantity: 4,
+      months: 6,
+    })
+
+    expect tab.texts(css(".working")) == [
+      "$600.00 to replace, less $120.00 for wear (2 years 6 months old, at 8% a year), leaves $480.00.",
+    ]
+    tab.click("Add to the list")
+    expect tab.value("What it is") == "" and tab.is_focused("What it is")
+    type_belonging(tab, television)
+    tab.click("Add to the list")
+    tab.click("Close")
+
+    tab.click("Change Chair")
+    tab.type("How many", "6")
+    tab.click("Save")
+    tab.click("Remove Television")
+    tab.click("Remove")
+    tab.click("Send 1 item to an adjuster")
+    expect tab.texts(css(".items td"))[1..4] == ["$900.00", "$720.00", "Waiting"]
+    expect tab.is_visible("Chair × 6") and tab.is_visible("Furniture · 2 years 6 months old")
+  })
+}
+
+test "a figure that makes no sense is explained, and what was typed stays"
+    with scenarios, test_tabs {
+  play(() => {
+    ann = joined("ann")
+    id = claim_with(ann, [])
+    tab = ann.open_tab("/claims/{id}")
+    tab.click("Add belongings")
+    type_belonging(tab, sofa)
+    tab.type("Price of one new, in dollars", "-5")
+    tab.type("and months", "12")
+    tab.click("Add to the list")
+    expect tab.is_visible("Enter a price from $0.01 to $1,000,000.")
+    expect tab.is_visible("Enter from 0 to 11 months.")
+    expect tab.value("What it is") == "Sofa" and entries_of(ann, id).is_empty()
+  })
+}
+
+test "a belonging is listed once, whatever the network does" with scenarios, test_tabs {
+  play(() => {
+    ann = joined("ann")
+    id = claim_with(ann, [])
+    tab = ann.open_tab("/claims/{id}")
+    tab.click("Add belongings")
+    type_belonging(tab, sofa)
+    tab.set_network(each(:lost_request(1), :lost_reply(1), :repeat(5s)))
+    tab.click("Add to the list")
+    scenarios.wait(45s)
+    expect entries_of(ann, id).size == 1
   })
 }

@@ -1,4 +1,5 @@
 // One claim, as its screen shows it.
+import fields
 import server/backend { User }
 import ../share/items { Item }
 import ../share/losses { Loss }
@@ -20,7 +21,9 @@ pub data Overview {
 }
 
 // `value` is what the item is worth after wear.
-pub data Entry { key id: Text, item: Item, value: Usd }
+pub data Entry { key id: Text, item: Item, replacement: Usd, value: Usd }
+
+pub Entry is fields.Fields
 
 export query of_claim(user: User, db: State, id: Text) -> Overview {
   access.OpenClaim { holder_id, file, .. } = access.claim_for(db, user, id, :read)
@@ -36,5 +39,10 @@ export query of_claim(user: User, db: State, id: Text) -> Overview {
 }
 
 fn entries(file: ClaimFile) -> List<Entry> {
-  file.open_items.map((id, item) => Entry { id, item, value: item.listed.value(file.ledger.terms) })
+  file.open_items.map((id, item) => Entry {
+    id,
+    item,
+    replacement: item.listed.replacement(),
+    value: item.listed.value(file.ledger.terms),
+  })
 }

@@ -13,10 +13,10 @@ view HomeScreen() at "/" in Shell {
       <a class="button primary" href="/report">"Report a loss"</a>
     </header>
     for summary in @mine {
-      <div class="card claim-card">
+      <a class="card claim-card" href="/claims/{summary.id}">
         <h2>{summary.loss.cause.label}</h2>
         <p class="muted">"{locale.date(summary.loss.date)} · {summary.loss.address}"</p>
-      </div>
+      </a>
     }
   </main>
 }

@@ -19,8 +19,8 @@ view ReportScreen() at "/report" in Shell {
       edits={edit @draft}
       key={1}
       on.submit={
-        _ = await Server.claims.report(form)
-        router.push("/")
+        id = await Server.claims.report(form)
+        router.replace("/claims/{id}")
       }
     >
       <LossFields loss={edit @draft}/>

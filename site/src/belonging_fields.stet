@@ -1,0 +1,54 @@
+// The fields that describe a belonging, with what it's worth as they're filled in.
+import editing { Draft }
+import ../../share/belongings { Belonging }
+import ../../share/terms { Category, Terms }
+import ./layout { Field }
+import ./wording { age, dollars, percent }
+
+pub view BelongingFields(edit belonging: Draft<Belonging>, under: Terms) {
+  <Field
+    label="What it is"
+    id="description"
+    value={edit @belonging.description}
+    autocomplete="off"
+    required
+  />
+  <div class="field-row">
+    <div>
+      <label>
+        "Category"
+        <select value={edit @belonging.category} required>
+          <option value="">"Choose one"</option>
+          for category in Category.all { <option value={category.name}>{category.label}</option> }
+        </select>
+      </label>
+    </div>
+    <Field
+      label="Price of one new, in dollars"
+      inputmode="decimal"
+      value={edit @belonging.price}
+      required
+    />
+  </div>
+  <div class="field-row thirds">
+    <Field label="How many" inputmode="numeric" value={edit @belonging.quantity} required/>
+    <Field label="Age in years" inputmode="numeric" value={edit @belonging.years} required/>
+    <Field label="and months" inputmode="numeric" value={edit @belonging.months} required/>
+  </div>
+  <p class="working">
+    if @belonging.value() is some(typed) {
+      <WearSentence belonging={typed} under={under}/>
+    } else {
+      "Fill these in to see what it's worth after wear."
+    }
+  </p>
+}
+
+pub view WearSentence(belonging: Belonging, under: Terms) {
+  live rate = under.cover(belonging.category).wear_rate
+
+  "{dollars(belonging.replacement())} to replace, less {dollars(belonging.wear(@rate))} for wear "
+  "({age(belonging)}, at {percent(@rate)} a year), leaves "
+  <strong>{dollars(belonging.value(under))}</strong>
+  "."
+}
