@@ -41,3 +41,10 @@ dialog.roomy { width: 36rem }
 .row-buttons { display: flex; justify-content: end; gap: 0.25rem }
 .working { padding: 0.75rem 1rem; border-radius: var(--radius); background: var(--muted); color: var(--muted-foreground) }
 .working strong { color: var(--foreground) }
+.working h3 { font: inherit; font-weight: 600; color: var(--foreground) }
+.row:empty { display: none }
+.item-title { font-weight: 600; text-align: start }
+.item-title:hover { color: var(--primary-text); text-decoration: underline }
+.reason { margin-top: 0.25rem; padding-inline-start: 0.5rem; border-inline-start: 2px solid var(--input); font-style: italic; overflow-wrap: anywhere }
+.sheet-title { display: flex; align-items: center; gap: 0.75rem; overflow-wrap: anywhere }
+.sheet-title > button { margin-inline-start: auto }

@@ -27,17 +27,21 @@ pub fn open<T>(user: User, stored: Private<T>) -> read T? {
   stored.read(private_rows.read_as(stored.owner))
 }
 
-pub type Action = read | list
+// To `list` is to say what was lost, and to `decide` is to rule or to sign.
+pub type Action = read | list | decide
 
 // Returns why someone who can see a claim may not do this to it. The first row that matches wins.
-table refusal(action: Action, is_holder: Bool) -> Str? {
-  :read | _     => none
-  :list | true  => none
-  :list | false => "Only the policyholder can change what they've reported."
+table refusal(action: Action, is_holder: Bool, role: Role) -> Str? {
+  :read   | _     | _         => none
+  :list   | true  | _         => none
+  :list   | false | _         => "Only the policyholder can change what they've reported."
+  :decide | true  | _         => "You can't decide your own claim."
+  :decide | false | :adjuster => none
+  :decide | false | _         => "Only an adjuster can rule on items or sign."
 }
 
 pub fn may(user: User, holder_id: Str, action: Action) -> Bool {
-  refusal(action, is_holder: holder_id == user.id) is none
+  refusal(action, is_holder: holder_id == user.id, role: role_of(user)) is none
 }
 
 // A copy of a saved claim, to read or to change and save.
@@ -48,7 +52,7 @@ pub fn claim_for(db: State, user: User, id: Str, action: Action) -> OpenClaim {
   missing = "We can't find that claim."
   stored = db.claims.get(id) else fail calls.not_found(missing)
   file = open(user, stored) else fail calls.not_found(missing)
-  if refusal(action, is_holder: stored.owner == user.id) is some(reason) {
+  if refusal(action, is_holder: stored.owner == user.id, role: role_of(user)) is some(reason) {
     fail calls.forbidden(reason)
   }
 

@@ -1,4 +1,5 @@
 // All that's saved about one loss.
+import calls
 import ../share/items { Item }
 import ../share/losses { Loss }
 import ./ledger { Ledger }
@@ -11,6 +12,10 @@ pub data ClaimFile {
   ledger: Ledger,
   open_items: Map<Text, Item> = Map(),
   was_sent: Bool = false,
+}
+
+pub fn ClaimFile.open_item(self, item_id: Str) -> Item {
+  @open_items.get(item_id) else fail calls.invalid("That item has been settled or removed.")
 }
 
 // What people call a claim. It's the random end of the id, since a serial number would tell a

@@ -62,5 +62,10 @@ export mutation send(user: User, edit db: State, edit tx: Tx, id: Text, item_ids
 }
 
 fn changeable(file: ClaimFile, item_id: Str) -> Item {
-  file.open_items.get(item_id) else fail calls.invalid("That item has been settled or removed.")
+  item = file.open_item(item_id)
+  if item.ruling is not none {
+    fail calls.invalid("An adjuster has ruled on that item, so it can't be changed.")
+  }
+
+  item
 }

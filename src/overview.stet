@@ -18,31 +18,47 @@ pub data Overview {
   terms: Terms,
   entries: List<Entry>,
   may_list: Bool,
+  may_decide: Bool,
 }
 
-// `value` is what the item is worth after wear.
-pub data Entry { key id: Text, item: Item, replacement: Usd, value: Usd }
+// `value` is what the item is worth after wear and any ruling.
+pub data Entry {
+  key id: Text,
+  item: Item,
+  replacement: Usd,
+  value: Usd,
+  may_change: Bool = false,
+  may_rule: Bool = false,
+}
 
 pub Entry is fields.Fields
 
 export query of_claim(user: User, db: State, id: Text) -> Overview {
   access.OpenClaim { holder_id, file, .. } = access.claim_for(db, user, id, :read)
+  may_list = access.may(user, holder_id, :list)
+  may_decide = access.may(user, holder_id, :decide)
   Overview {
     id,
     reference: claim_file.reference(id),
     holder: account.name_of(db, holder_id),
     loss: file.loss,
     terms: file.ledger.terms,
-    entries: entries(file),
-    may_list: access.may(user, holder_id, :list),
+    entries: entries(file, may_list, may_decide),
+    may_list,
+    may_decide,
   }
 }
 
-fn entries(file: ClaimFile) -> List<Entry> {
+fn entries(file: ClaimFile, may_list: Bool, may_decide: Bool) -> List<Entry> {
   file.open_items.map((id, item) => Entry {
-    id,
-    item,
-    replacement: item.listed.replacement(),
-    value: item.listed.value(file.ledger.terms),
+    ..Entry(id, item, file.ledger.terms),
+    may_change: may_list and item.ruling is none,
+    may_rule: may_decide and item.is_sent(),
   })
+}
+
+fn Entry.new(id: Str, item: Item, under: Terms) -> Entry {
+  counted = item.counted()
+  value = counted?.value(under) else 0
+  Entry { id, item, replacement: (counted else item.listed).replacement(), value }
 }

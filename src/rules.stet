@@ -8,6 +8,7 @@ import ./roles { Role }
 pub data Actor { id: Text, rank: Int, is_holder: Bool }
 
 fn Actor.is_manager(self) -> Bool { @rank == Role.manager.rank() and not @is_holder }
+fn Actor.is_adjuster(self) -> Bool { @rank == Role.adjuster.rank() and not @is_holder }
 
 pub fn opens_blank(file: ClaimFile, actor: Actor, current: Terms) -> Bool {
   actor.is_holder
@@ -25,6 +26,13 @@ pub fn only_holder_lists(was: ClaimFile, now: ClaimFile, actor: Actor) -> Bool {
         and earlier.sent_at == item.sent_at
     })
     and was.open_items.all((id, _) => now.open_items.has(id))
+}
+
+// Nobody else can give a ruling, or change or remove an item that has one.
+pub fn only_adjuster_rules(was: ClaimFile, now: ClaimFile, actor: Actor) -> Bool {
+  if actor.is_adjuster() { return true }
+  now.open_items.all((id, item) => item.ruling is none or was.open_items.get(id) == item)
+    and was.open_items.all((id, item) => item.ruling is none or now.open_items.get(id) == item)
 }
 
 pub fn keeps_terms(was: ClaimFile, now: ClaimFile, actor: Actor, current: Terms) -> Bool {

@@ -8,7 +8,7 @@ import server/store
 import ../share/terms { Terms, starting_terms }
 import ./claim_file { ClaimFile }
 import ./roles { Role }
-import ./rules { Actor, keeps_terms, only_holder_lists, opens_blank }
+import ./rules { Actor, keeps_terms, only_adjuster_rules, only_holder_lists, opens_blank }
 
 // A form shows the message that follows each `where`.
 pub type UserName = Text
@@ -82,10 +82,13 @@ pub State is saved_state.Stored {
       tx.keeps_rule("a claim starts blank, and stays in its reporter's name", opened_fairly)
     proved require kept_opening
 
-    listed_fairly =
-      all_edits(before, after, tx, (was, now, who) => only_holder_lists(was, now, who))
+    listed_fairly = all_edits(before, after, tx, only_holder_lists)
     kept_listing = tx.keeps_rule("only the policyholder says what was lost", listed_fairly)
     proved require kept_listing
+
+    ruled_fairly = all_edits(before, after, tx, only_adjuster_rules)
+    kept_rulings = tx.keeps_rule("only an adjuster rules, and not on their own claim", ruled_fairly)
+    proved require kept_rulings
 
     same_terms =
       all_edits(before, after, tx, (was, now, who) => keeps_terms(was, now, who, before.terms))

@@ -19,6 +19,12 @@ fn sent_file() -> ClaimFile {
   file
 }
 
+fn ruled_file() -> ClaimFile {
+  var file = sent_file()
+  file.open_items["sofa"] = Item { listed: sofa, sent_at: Moment.epoch(), ruling: some(:accepted) }
+  file
+}
+
 // The claim is Ann's.
 fn state_with(file: ClaimFile) -> State {
   var sample = State {}
@@ -83,4 +89,15 @@ test "only a manager moves a claim to other terms, and only to the current ones"
     == (role is :manager)
   expect not may_edit(file, "ann", role, it => { it.ledger.terms = starting_terms })
   expect not may_edit(file, "bo", role, it => { it.ledger.terms.deductible = 0 })
+}
+
+test "only an adjuster rules, and not on their own claim" (role: Role) {
+  who = each("ann", "bo")
+  may_rule = who == "bo" and role is :adjuster
+  expect may_edit(sent_file(), who, role, it => { it = ruled_file() }) == may_rule
+  expect may_edit(ruled_file(), who, role, it => { it = sent_file() }) == may_rule
+
+  swapped = Item { listed: television, sent_at: Moment.epoch(), ruling: some(:accepted) }
+  expect not may_edit(ruled_file(), who, role, it => { it.open_items["sofa"] = swapped })
+  expect not may_edit(ruled_file(), who, role, it => { it.open_items = Map() })
 }

@@ -1,8 +1,10 @@
 // A claim's belongings, each with its value after wear.
 import extra/data_table
 import ../../src/overview { Entry, Overview }
+import ./item_sheet { ItemSheet }
 import ./listing_forms { ItemEditor, ListingBar, ListingButtons }
 import ./pictures { CategoryIcon }
+import ./ruling_forms { AcceptRestButton, RulingButtons }
 import ./wording { age, dollars, title_of }
 
 pub view ItemsTable(file: Overview) {
@@ -15,8 +17,12 @@ pub view ItemsTable(file: Overview) {
   ]
   live table = data_table.table(file.entries, entry => entry.id, @columns)
   var editing_id = ""
+  var open_id = ""
 
-  if file.may_list { <ListingBar file={file}/> }
+  <div class="row">
+    if file.may_list { <ListingBar file={file}/> }
+    if file.may_decide { <AcceptRestButton file={file}/> }
+  </div>
   <data_table.Table
     table={@table}
     label="Belongings"
@@ -28,10 +34,12 @@ pub view ItemsTable(file: Overview) {
         "replacement" => "{dollars(entry.replacement)}"
         "value" => <strong>{dollars(entry.value)}</strong>
         "stage" => <StageBadge entry={entry}/>
-        "actions" => if file.may_list {
+        "actions" => if entry.may_change {
           <ListingButtons id={file.id} entry={entry} on.change={@editing_id = entry.id}/>
+        } else if entry.may_rule {
+          <RulingButtons id={file.id} entry={entry} on.open={@open_id = entry.id}/>
         }
-        else => <ItemName entry={entry}/>
+        else => <ItemName entry={entry} on.open={@open_id = entry.id}/>
       }
     }
   </data_table.Table>
@@ -40,24 +48,30 @@ pub view ItemsTable(file: Overview) {
   if file.entries.first_where(it => it.id == @editing_id) is some(entry) {
     <ItemEditor file={file} entry={entry} on.close={@editing_id = ""}/>
   }
+  if file.entries.first_where(it => it.id == @open_id) is some(entry) {
+    <ItemSheet file={file} entry={entry} on.close={@open_id = ""}/>
+  }
 }
 
-view ItemName(entry: Entry) {
-  live listed = entry.item.listed
+view ItemName(entry: Entry, on.open) {
+  live shown = entry.item.counted() else entry.item.listed
 
   <div class="with-icon">
-    <CategoryIcon category={@listed.category}/>
+    <CategoryIcon category={@shown.category}/>
     <div>
-      <strong>{title_of(@listed)}</strong>
-      <small>"{@listed.category.label} · {age(@listed)}"</small>
+      <button class="plain item-title" on.click={on.open()}>{title_of(@shown)}</button>
+      <small>"{@shown.category.label} · {age(@shown)}"</small>
+      if entry.item.ruling?.reason() is some(reason) { <small class="reason">{reason}</small> }
     </div>
   </div>
 }
 
-view StageBadge(entry: Entry) {
-  if entry.item.is_sent() {
-    <span class="badge warning">"Waiting"</span>
-  } else {
-    <span class="badge">"Not sent"</span>
+pub view StageBadge(entry: Entry) {
+  match entry.item.ruling {
+    some(:accepted) => <span class="badge success">"Accepted"</span>
+    some(:corrected(_)) => <span class="badge primary">"Corrected"</span>
+    some(:declined(_)) => <span class="badge danger">"Declined"</span>
+    none if entry.item.is_sent() => <span class="badge warning">"Waiting"</span>
+    none => <span class="badge">"Not sent"</span>
   }
 }

@@ -13,22 +13,20 @@ pub view ListingBar(file: Overview) {
   live draft_ids = file.entries.filter(it => not it.item.is_sent()).map(it => copy it.id)
   var is_adding = false
 
-  <div class="row">
-    <button class.primary={file.entries.is_empty()} on.click={@is_adding = true}>
-      <Icon name={icons.plus}/>"Add belongings"
+  <button class.primary={file.entries.is_empty()} on.click={@is_adding = true}>
+    <Icon name={icons.plus}/>"Add belongings"
+  </button>
+  if not @draft_ids.is_empty() {
+    <button
+      class="primary"
+      on.click={
+        await Server.listing.send(file.id, @draft_ids)
+        toasts.show("Sent. An adjuster will rule on each item.", kind: :success)
+      }
+    >
+      "Send {@draft_ids.size.with_noun("item", "items")} to an adjuster"
     </button>
-    if not @draft_ids.is_empty() {
-      <button
-        class="primary"
-        on.click={
-          await Server.listing.send(file.id, @draft_ids)
-          toasts.show("Sent. An adjuster will rule on each item.", kind: :success)
-        }
-      >
-        "Send {@draft_ids.size.with_noun("item", "items")} to an adjuster"
-      </button>
-    }
-  </div>
+  }
   if @is_adding {
     <NewItemDialog file={file} on.close={@is_adding = false}/>
   }

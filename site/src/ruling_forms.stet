@@ -1,0 +1,142 @@
+// How an adjuster accepts, corrects or declines items.
+import calls { Seen }
+import editing { Draft }
+import icons { Icon }
+import widgets/dialog
+import widgets/tabs
+import ../../share/items { Item }
+import ../../src/overview { Entry, Overview }
+import ../../src/rulings
+import ./belonging_fields { BelongingFields }
+import ./wording { dollars }
+
+pub view AcceptRestButton(file: Overview) {
+  live waiting = file.entries.filter(it => it.item.is_waiting())
+  live decision = calls.deciding_on(@waiting.map(it => copy it.item))
+
+  if @waiting.size > 1 {
+    <button
+      on.click={
+        question = "Accept {@waiting.size} items as they're listed?"
+        detail = "After wear, they're worth {dollars(@waiting.sum(it => it.value))}."
+        if await dialog.confirm(question, detail: detail, accept: "Accept them") {
+          await Server.rulings.accept_rest(file.id, @decision.seen)
+        }
+      }
+    >
+      <Icon name={icons.check_check}/>"Accept all that are waiting"
+    </button>
+  }
+}
+
+pub view RulingButtons(id: Text, entry: Entry, on.open) {
+  live description = entry.item.listed.description
+  live decision = calls.deciding_on(entry.item)
+
+  <div class="row-buttons">
+    if entry.item.is_waiting() {
+      <button
+        class="ghost icon"
+        aria-label="Accept {@description}"
+        data-tip="Accept as listed"
+        on.click={await Server.rulings.accept(id, entry.id, @decision.seen)}
+      >
+        <Icon name={icons.check}/>
+      </button>
+    }
+    <button
+      class="ghost icon"
+      aria-label="Rule on {@description}"
+      data-tip="Correct or decline"
+      on.click={on.open()}
+    >
+      <Icon name={icons.gavel}/>
+    </button>
+  </div>
+}
+
+table Choice | label: Str {
+  accept     | "Accept"
+  correct    | "Correct"
+  decline    | "Decline"
+}
+
+pub view RulingPanel(file: Overview, entry: Entry, on.done) {
+  live decision = calls.deciding_on(entry.item)
+  var choice = Choice.accept
+
+  <tabs.Tabs
+    id="ruling"
+    aria-label="Ruling"
+    items={Choice.all}
+    selected={@choice}
+    on.select={@choice = value}
+  >
+    view label(tab) { {tab.label} }
+  </tabs.Tabs>
+  <tabs.Panel id="ruling">
+    match @choice {
+      :accept => <div class="row">
+        <button
+          class="primary"
+          on.click={
+            await Server.rulings.accept(file.id, entry.id, @decision.seen)
+            on.done()
+          }
+        >
+          "Accept as listed"
+        </button>
+        if entry.item.ruling is not none {
+          <button
+            on.click={
+              await Server.rulings.take_back(file.id, entry.id, @decision.seen)
+              on.done()
+            }
+          >
+            "Take back the ruling"
+          </button>
+        }
+      </div>
+      :correct => <CorrectionForm
+        file={file}
+        entry={entry}
+        seen={@decision.seen}
+        on.done={on.done()}
+      />
+      :decline => <form
+        on.submit={
+          await Server.rulings.decline(file.id, entry.id, @decision.seen, form)
+          on.done()
+        }
+      >
+        <ReasonField/>
+        <footer><button class="danger">"Decline this item"</button></footer>
+      </form>
+    }
+  </tabs.Panel>
+}
+
+view CorrectionForm(file: Overview, entry: Entry, seen: Seen<Item>, on.done) {
+  var draft = Draft.of(entry.item.counted() else entry.item.listed)
+
+  <form
+    edits={edit @draft}
+    key={entry.id}
+    on.submit={
+      await Server.rulings.correct(file.id, entry.id, seen, form)
+      on.done()
+    }
+  >
+    <BelongingFields belonging={edit @draft} under={file.terms}/>
+    <ReasonField/>
+    <footer><button class="primary">"Accept as corrected"</button></footer>
+  </form>
+}
+
+view ReasonField() {
+  <div>
+    <label>
+      "Reason, for the policyholder" <textarea name="reason" rows="2" required></textarea>
+    </label>
+  </div>
+}

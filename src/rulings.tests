@@ -1,0 +1,110 @@
+import calls { Edit }
+import test_tabs { css }
+import server/scenarios { TestClient }
+import ../share/belongings { thing }
+import ./account { joined, signed_in }
+import ./listing { claim_with, entries_of, send_more, sofa, television }
+import ./main { play }
+import ./overview { Entry }
+import ./people { invited }
+
+fn waiting_in(viewer: TestClient, id: Str) -> Seen<List<Item>> {
+  Seen.of(entries_of(viewer, id).map(it => copy it.item).filter(it => it.is_waiting()))
+}
+
+pub fn accept_all(adjuster: TestClient, id: Str) {
+  adjuster.send(Server.rulings.accept_rest(id, waiting_in(adjuster, id)))
+}
+
+test "a manager can't rule, and nor can the policyholder, even if they're an adjuster"
+    with scenarios {
+  play(() => {
+    (ann, _) = invited("ann", each(:policyholder, :adjuster))
+    id = claim_with(ann, [sofa])
+    for who in [copy ann, signed_in("admin")] {
+      Entry { id: item_id, item, may_rule, .. } = copy entries_of(who, id)[0]
+      seen = Seen.of(item)
+      expect not may_rule
+      for call in [
+        Server.rulings.accept(id, item_id, seen),
+        Server.rulings.correct(id, item_id, seen, television, "It's a TV."),
+        Server.rulings.decline(id, item_id, seen, "No."),
+        Server.rulings.take_back(id, item_id, seen),
+        Server.rulings.accept_rest(id, waiting_in(who, id)),
+      ] {
+        expect who.send(call) fails e and e.kind is :forbidden
+      }
+    }
+  })
+}
+
+test "a price can't be raised while an adjuster looks at it, or after their ruling" with scenarios {
+  play(() => {
+    (ann, (jo, _)) = (joined("ann"), invited("jo", :adjuster))
+    id = claim_with(ann, [sofa])
+    Entry { id: item_id, item, .. } = copy entries_of(jo, id)[0]
+    _ = ann.send(Server.listing.change(id, item_id, Edit.of(sofa, television)))
+    expect jo.send(Server.rulings.accept(id, item_id, Seen.of(item))) fails e
+      and e.code == "changed_elsewhere"
+
+    accept_all(jo, id)
+    ruled = copy entries_of(ann, id)[0]
+    expect not ruled.may_change
+    expect ann.send(Server.listing.change(id, item_id, Edit.of(television, sofa))) fails e
+      and e.message.starts_with("An adjuster has ruled on that item")
+    expect ann.send(Server.listing.remove(id, item_id, Seen.of(ruled.item))) fails e
+      and e.message.starts_with("An adjuster has ruled on that item")
+  })
+}
+
+test "nobody accepts a draft, or an item that they weren't shown" with scenarios {
+  play(() => {
+    (ann, (jo, _)) = (joined("ann"), invited("jo", :adjuster))
+    id = claim_with(ann, [sofa])
+    shown = waiting_in(jo, id)
+    send_more(ann, id, [television])
+    expect jo.send(Server.rulings.accept_rest(id, shown)) fails e and e.code == "changed_elsewhere"
+
+    draft_id = ann.send(Server.listing.add(id, sofa))
+    expect jo.send(Server.rulings.accept(id, draft_id, Seen.of(Item { listed: sofa }))) fails e
+      and e.message == "The policyholder hasn't sent that item yet."
+    accept_all(jo, id)
+    expect entries_of(jo, id).map(it => it.item.ruling is none) == [false, false, true]
+  })
+}
+
+test "an adjuster rules on each item, and the policyholder sees why" with scenarios, test_tabs {
+  play(() => {
+    (ann, (jo, _)) = (joined("ann"), invited("jo", :adjuster))
+    id = claim_with(ann, [sofa, television, thing("Bike", :hobbies, 700)])
+    desk = jo.open_tab("/claims/{id}")
+    desk.click("Accept Sofa")
+    desk.click("Accept all that are waiting")
+    expect desk.is_visible("After wear, they're worth $4,100.00.")
+    desk.click("Accept them")
+
+    desk.click("Rule on Television")
+    desk.click("Correct")
+    desk.type("Reason, for the policyholder", "It's the 2025 model.")
+    desk.click("Accept as corrected")
+    expect desk.has_text(css("dialog"), "Nothing has been corrected.")
+    desk.type("Age in years", "2")
+    desk.click("Accept as corrected")
+
+    desk.click("Rule on Bike")
+    desk.click("Decline")
+    desk.type("Reason, for the policyholder", "It was in the dry shed.")
+    desk.click("Decline this item")
+
+    home = ann.open_tab("/claims/{id}")
+    expect home.texts(css(".items .badge")) == ["Accepted", "Corrected", "Declined"]
+    expect home.texts(css(".items td > strong")) == ["$1,520.00", "$2,800.00", "$0.00"]
+    expect home.texts(css(".items .reason")) == ["It's the 2025 model.", "It was in the dry shed."]
+    home.click("Television")
+    expect home.texts(css(".working strong")) == ["$3,400.00", "$2,800.00"]
+
+    desk.click("Rule on Bike")
+    desk.click("Take back the ruling")
+    expect entries_of(ann, id)[2].may_change
+  })
+}
