@@ -18,6 +18,41 @@ pub fn ClaimFile.open_item(self, item_id: Str) -> Item {
   @open_items.get(item_id) else fail calls.invalid("That item has been settled or removed.")
 }
 
+// Sends those of these items that are drafts, and returns how many that was.
+pub fn ClaimFile.send(edit self, item_ids: [Text], now: Moment) -> Int {
+  spec was = @open_items
+  var count = 0
+  for item_id in item_ids {
+    invariant every id: Text {
+      @open_items.get(id) == was.get(id)
+        or (@open_items.get(id)?.ruling is none and was.get(id)?.ruling is none)
+    }
+
+    item = @open_items.get(item_id) else continue
+    if item.is_sent() { continue }
+    @open_items[item_id] = Item { ..item, sent_at: some(now) }
+    count += 1
+  }
+
+  if count > 0 { @was_sent = true }
+  count
+}
+
+pub fn ClaimFile.accept_waiting(edit self) {
+  spec was = @open_items
+  for item_id in @open_items.keys() {
+    invariant every id: Text {
+      @open_items.get(id)?.listed == was.get(id)?.listed
+        and @open_items.get(id)?.sent_at == was.get(id)?.sent_at
+    }
+
+    item = @open_items.get(item_id) else continue
+    if item.is_waiting() {
+      @open_items[item_id] = Item { ..item, ruling: some(:accepted) }
+    }
+  }
+}
+
 // What people call a claim. It's the random end of the id, since a serial number would tell a
 // policyholder how many claims others have made.
 pub fn reference(id: Str) -> Text { "MG-{id[id.size - 6..].upper_ascii()}" }

@@ -48,16 +48,9 @@ export mutation remove(user: User, edit db: State, id: Text, item_id: Text, seen
 
 // Sends the drafts that the policyholder was shown, and not any that they've added elsewhere since.
 export mutation send(user: User, edit db: State, edit tx: Tx, id: Text, item_ids: List<Text>) {
-  var opened = access.claim_for(db, user, id, :list), count = 0
-  for item_id in item_ids {
-    item = opened.file.open_items.get(item_id) else continue
-    if item.is_sent() { continue }
-    opened.file.open_items[item_id] = Item { ..item, sent_at: some(tx.now) }
-    count += 1
-  }
-
+  var opened = access.claim_for(db, user, id, :list)
+  count = opened.file.send(item_ids, tx.now)
   if count == 0 { fail calls.invalid("There's nothing left to send.") }
-  opened.file.was_sent = true
   opened.save(edit db)
 }
 

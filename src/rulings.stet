@@ -41,12 +41,8 @@ export mutation take_back(user: User, edit db: State, id: Text, item_id: Text, s
 // Accepts every item that's waiting. `seen` has those that were shown, in order.
 export mutation accept_rest(user: User, edit db: State, id: Text, seen: Seen<List<Item>>) {
   var opened = access.claim_for(db, user, id, :decide)
-  waiting = opened.file.open_items.filter((_, item) => item.is_waiting())
-  seen.check_unchanged(waiting.values())
-  for item_id, item in waiting {
-    opened.file.open_items[item_id] = Item { ..item, ruling: some(:accepted) }
-  }
-
+  seen.check_unchanged(opened.file.open_items.values().filter(it => it.is_waiting()))
+  opened.file.accept_waiting()
   opened.save(edit db)
 }
 

@@ -9,6 +9,7 @@ import ../../src/overview { Entry, Overview }
 import ../../src/rulings
 import ./belonging_fields { BelongingFields }
 import ./wording { dollars }
+import ../../share/belongings { Belonging }
 
 pub view AcceptRestButton(file: Overview) {
   live waiting = file.entries.filter(it => it.item.is_waiting())
@@ -117,7 +118,8 @@ pub view RulingPanel(file: Overview, entry: Entry, on.done) {
 }
 
 view CorrectionForm(file: Overview, entry: Entry, seen: Seen<Item>, on.done) {
-  var draft = Draft.of(entry.item.counted() else entry.item.listed)
+  live figures = entry.item.counted() else entry.item.listed
+  var draft = Draft<Belonging>.blank().preset((edit blank) => blank.set(@figures))
 
   <form
     edits={edit @draft}
