@@ -4,10 +4,12 @@
 //
 // Nothing here sets a password or an address, since whoever can do that can sign in as anyone, and
 // read what's private to them. People choose their own passwords, by a link that's mailed to them.
+import calls { Edit }
 import fields
 import server/backend { After, Staff, Tx }
 import server/members
 import server/password_reset
+import ../share/money { Amount }
 import ./account
 import ./account { UserName }
 import ./account_mail
@@ -32,6 +34,7 @@ pub data Person {
   name: Text,
   email: Text,
   role: Role,
+  signing_limit: Amount?,
   is_invited: Bool,
   is_disabled: Bool,
   may_change: Bool,
@@ -45,6 +48,7 @@ export query list(staff: Staff) -> List<Person> {
     name: account.name_of(database.state(), member.id),
     email: member.name,
     role: roles.with_rank(member.role),
+    signing_limit: database.state().signing_limits.get(member.id),
     is_invited: member.invited,
     is_disabled: member.disabled,
     may_change: member.id != staff.id,
@@ -66,6 +70,7 @@ Invitation is backend.Change {
     member = password_reset.invite(edit tx, @email, members.as_staff(staff), database)
     members.set_role(edit tx, member.id, @role.rank(), members.as_staff(staff), database)
     db.names.put(member.id, @name)
+    if @role is not :adjuster { db.signing_limits.remove(member.id) }
   }
 }
 
@@ -73,10 +78,37 @@ Invitation is backend.Change {
 export mutation withdraw(staff: Staff, edit db: State, edit tx: Tx, id: Text) {
   members.withdraw_invitation(edit tx, id, members.as_staff(staff), database)
   db.names.remove(id)
+  db.signing_limits.remove(id)
 }
 
-export mutation set_role(staff: Staff, edit _db: State, edit tx: Tx, id: Text, role: Role) {
+export mutation set_role(staff: Staff, edit db: State, edit tx: Tx, id: Text, role: Role) {
   members.set_role(edit tx, id, role.rank(), members.as_staff(staff), database)
+  if role is not :adjuster { db.signing_limits.remove(id) }
+
+  // A repeated request mustn't bring back a reply that was meant for their old role.
+  tx.withhold_stored_responses(id)
+}
+
+// An adjuster who has no limit can rule on items, but can't sign.
+export mutation set_signing_limit(
+  _: Staff,
+  edit db: State,
+  edit tx: Tx,
+  id: Text,
+  edited: Edit<Amount?>,
+) -> Amount? {
+  if tx.members.get(id)?.role != Role.adjuster.rank() {
+    fail calls.invalid("Only an adjuster can have a signing limit.")
+  }
+
+  limit = edited.over(db.signing_limits.get(id))
+  if limit is some(amount) {
+    db.signing_limits.put(id, amount)
+  } else {
+    db.signing_limits.remove(id)
+  }
+
+  limit
 }
 
 // For someone who has left. They're signed out and can't sign in, and their rows stay.

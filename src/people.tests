@@ -1,4 +1,4 @@
-import test_tabs { open_tab }
+import test_tabs { css }
 import server/scenarios { TestClient, anonymous, checkpoint }
 import ./account { mailed_code, signed_in }
 import ./main { play }
@@ -14,9 +14,23 @@ pub fn invited(name: Str, role: Role = :policyholder) -> (TestClient, Text) {
   (signed_in(name), id_of(admin, name))
 }
 
-pub fn id_of(staff: TestClient, name: Str) -> Text {
-  everyone = staff.send(Server.people.list())
-  copy (everyone.first_where(it => it.email == "{name}@example.com") else panic("not listed")).id
+pub fn adjuster_with(name: Str, limit: Amount?) -> TestClient {
+  (adjuster, _) = invited(name, :adjuster)
+  set_limit(name, limit)
+  adjuster
+}
+
+pub fn set_limit(name: Str, limit: Amount?) {
+  manager = signed_in("admin")
+  person = listed(manager, name)
+  _ = manager.send(Server.people.set_signing_limit(person.id, Edit.of(person.signing_limit, limit)))
+}
+
+pub fn id_of(manager: TestClient, name: Str) -> Text { copy listed(manager, name).id }
+
+fn listed(manager: TestClient, name: Str) -> Person {
+  everyone = manager.send(Server.people.list())
+  everyone.first_where(it => it.email == "{name}@example.com") else panic("not listed")
 }
 
 test "a manager invites another, demotes them, and disables them" with scenarios, test_tabs {
@@ -59,5 +73,28 @@ test "a manager can disable another, even the first, but not themselves" with sc
     ann.send(Server.people.set_disabled(id_of(ann, "admin"), true))
     expect first.send(Server.people.list()) fails e and e.kind is :signed_out
     expect ann.send(Server.people.set_disabled(ann_id, true)) fails e and e.kind is :forbidden
+  })
+}
+
+test "a manager gives an adjuster a signing limit, and takes it away" with scenarios, test_tabs {
+  play(() => {
+    _ = invited("jo", :adjuster)
+    office = signed_in("admin").open_tab("/people")
+    for (typed, shown) in [("2500", "$2,500.00"), ("", "Can't sign")] {
+      office.click("Set the limit for jo@example.com")
+      office.type("Limit in dollars", typed)
+      office.click("Save")
+      expect office.texts(css("td button.small")) == [shown]
+    }
+  })
+}
+
+test "only an adjuster has a signing limit" with scenarios {
+  play(() => {
+    (manager, _) = (signed_in("admin"), adjuster_with("jo", 2_500))
+    manager.send(Server.people.set_role(id_of(manager, "jo"), each(:policyholder, :manager)))
+    expect listed(manager, "jo").signing_limit is none
+    expect set_limit("jo", 100) fails e
+      and e.message == "Only an adjuster can have a signing limit."
   })
 }

@@ -5,6 +5,7 @@ import server/members
 import server/private_rows { Private }
 import server/saved_state
 import server/store
+import ../share/money { Amount }
 import ../share/terms { Terms, starting_terms }
 import ./claim_file { ClaimFile }
 import ./roles { Role }
@@ -30,6 +31,7 @@ pub ClaimIndexes is store.Indexes<Text, Private<ClaimFile>> {
 pub type State {
   pub names: store.Table<Text, UserName> = store.Table(),  // by user id
   pub terms: Terms = starting_terms,
+  pub signing_limits: store.Table<Text, Amount> = store.Table(),  // by adjuster
   pub claims: store.Table<Text, Private<ClaimFile>, store.InMemory, ClaimIndexes> = store.Table(),
 }
 
@@ -55,7 +57,7 @@ pub State is saved_state.Stored {
   // nothing is saved. To add a rule, copy one of these, and test it in state.tests.
   fn rules(before: State, after: State, edit tx: saved_state.Tx) {
     // A new table won't compile until it's listed here. Give it a rule, or write `name: _`.
-    State { names, terms: _, claims } = after
+    State { names, terms: _, signing_limits, claims } = after
 
     only_own_name = names.all_changes(before.names, (member_id, _, _) => member_id == tx.user_id)
     kept_names = tx.keeps_rule(
@@ -69,6 +71,11 @@ pub State is saved_state.Stored {
       after.terms == before.terms or tx.role == Role.manager.rank(),
     )
     proved require kept_terms
+
+    by_manager =
+      signing_limits.all_changes(before.signing_limits, (_, _, _) => tx.role >= Role.manager.rank())
+    kept_signing_limits = tx.keeps_rule("only a manager sets a signing limit", by_manager)
+    proved require kept_signing_limits
 
     opened_fairly = claims.all_changes(
       before.claims,

@@ -54,6 +54,11 @@ test "only a manager sets the terms" (role: Role) {
   expect is_allowed(State {}, "bo", role, db => { db.terms.deductible = 0 }) == (role is :manager)
 }
 
+test "only a manager sets a signing limit" (role: Role) {
+  expect is_allowed(State {}, each("jo", "bo"), role, db => db.signing_limits.put("jo", 100))
+    == (role is :manager)
+}
+
 fn may_open(user_id: Str, file: ClaimFile) -> Bool {
   is_allowed(State {}, user_id, :policyholder, db => db.claims.put("1", Private("ann", file)))
 }

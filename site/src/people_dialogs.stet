@@ -1,7 +1,8 @@
 // The forms that the People screen opens.
+import editing { Draft }
 import widgets/dialog
 import widgets/toasts
-import ../../src/people
+import ../../src/people { Person }
 import ../../src/roles { Role }
 import ./layout { Field }
 import ./people_screen { role_label }
@@ -28,6 +29,32 @@ pub view InviteDialog(on.close) {
       <footer>
         <button type="button" on.click={on.close()}>"Cancel"</button>
         <button class="primary">"Invite"</button>
+      </footer>
+    </form>
+  </dialog.Dialog>
+}
+
+pub view LimitDialog(person: Person, on.close) {
+  var draft = Draft.of(person.signing_limit)
+
+  <dialog.Dialog aria-label="Signing authority" on.close={on.close()}>
+    <form
+      edits={edit @draft}
+      key={person.id}
+      on.submit={
+        await Server.people.set_signing_limit(person.id, form)
+        on.close()
+      }
+    >
+      <h2>"{person.name}'s signing limit"</h2>
+      <p class="muted">
+        "They can sign a settlement only if all that's paid on the claim stays within this. "
+        "Leave it blank, and they can't sign at all."
+      </p>
+      <Field label="Limit in dollars" inputmode="decimal" value={edit @draft}/>
+      <footer>
+        <button type="button" on.click={on.close()}>"Cancel"</button>
+        <button class="primary">"Save"</button>
       </footer>
     </form>
   </dialog.Dialog>

@@ -7,7 +7,8 @@ import widgets/menus
 import ../../src/people { Person }
 import ../../src/roles { Role }
 import ./layout { Shell }
-import ./people_dialogs { InviteDialog }
+import ./people_dialogs { InviteDialog, LimitDialog }
+import ./wording { dollars }
 
 pub table role_label(role: Role) -> Str {
   :policyholder => "Policyholder"
@@ -20,10 +21,12 @@ view PeopleScreen() at "/people" in Shell {
   live columns = [
     data_table.column("name", "Name", also_shows: ["email"]),
     data_table.column("role", "Role", filter: true),
+    data_table.column("signing_limit", "Signing limit"),
     data_table.actions_column("Actions"),
   ]
   live table = data_table.table(@everyone, person => person.id, @columns, default_sort: "-role")
   var is_inviting = false
+  var limited_id = ""
 
   <title>"People"</title>
   <main class="flow">
@@ -39,11 +42,24 @@ view PeopleScreen() at "/people" in Shell {
         match field {
           "name" => <PersonName person={person}/>
           "role" => "{role_label(person.role)}"
+          "signing_limit" => if person.role is :adjuster {
+            <button
+              class="small"
+              aria-label="Set the limit for {person.email}"
+              on.click={@limited_id = person.id}
+            >
+              if person.signing_limit is some(limit) { {dollars(limit)} } else { "Can't sign" }
+              <Icon name={icons.pencil}/>
+            </button>
+          }
           else => if person.may_change { <PersonMenu person={person}/> }
         }
       }
     </data_table.DataTable>
     if @is_inviting { <InviteDialog on.close={@is_inviting = false}/> }
+    if @everyone.first_where(it => it.id == @limited_id) is some(person) {
+      <LimitDialog person={person} on.close={@limited_id = ""}/>
+    }
   </main>
 }
 
