@@ -38,7 +38,7 @@ Who sees what
 - Belongings are drafts until the policyholder sends them. Staff can see a draft, but can't rule on it.
 - An adjuster accepts an item, accepts it with corrected figures, or declines it. The last two need a reason, which the policyholder sees. A ruling can be changed or taken back until it's signed.
 - A settlement covers everything that has been sent, so each of those items needs a ruling first. That stops a large loss from being signed a piece at a time.
-- A new adjuster can't sign until a manager gives them a limit, and they lose it if their role changes.
+- A new adjuster can't sign until a manager gives them a limit, and they lose it if their role changes or their account is disabled.
 - A loss can't be dated in the future. Its details can be corrected until the first settlement.
 - A claim can be discarded only if nothing in it was ever sent.
 - Amounts are in US dollars. The app records what's owed, and moves no money.

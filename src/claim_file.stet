@@ -2,7 +2,7 @@
 import calls
 import ../share/items { Item }
 import ../share/losses { Loss }
-import ./ledger { Ledger }
+import ./ledger { Ledger, Signature }
 
 // `open_items` are those that haven't been settled, by id. `was_sent` stays true once any item has
 // been sent, even if that's then removed.
@@ -12,6 +12,18 @@ pub data ClaimFile {
   ledger: Ledger,
   open_items: Map<Text, Item> = Map(),
   was_sent: Bool = false,
+}
+
+pub type Status = not_sent | in_review | ready | settled
+
+pub fn ClaimFile.status(self) -> Status {
+  if @open_items.any((_, item) => item.is_waiting()) { return :in_review }
+  if @open_items.any((_, item) => item.is_sent()) { return :ready }
+  if @ledger.settlements.is_empty() { :not_sent } else { :settled }
+}
+
+pub fn ClaimFile.sent_items(self) -> Map<Text, Item> {
+  @open_items.filter((_, item) => item.is_sent())
 }
 
 pub fn ClaimFile.open_item(self, item_id: Str) -> Item {
@@ -51,6 +63,11 @@ pub fn ClaimFile.accept_waiting(edit self) {
       @open_items[item_id] = Item { ..item, ruling: some(:accepted) }
     }
   }
+}
+
+pub fn ClaimFile.settle(edit self, signature: Signature) {
+  @ledger.settle(@sent_items(), signature)
+  @open_items.retain((_, item) => not item.is_sent())
 }
 
 // What people call a claim. It's the random end of the id, since a serial number would tell a

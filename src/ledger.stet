@@ -1,11 +1,16 @@
 // A claim's terms and its settlements so far, from which the next one is worked out.
 import ../share/belongings { Belonging }
-import ../share/money { Usd }
+import ../share/items { Item }
+import ../share/money { Amount, Usd }
 import ../share/terms { Category, Terms }
 import ../share/worksheets { CategoryLine, ItemLine, Worksheet, covered_in }
 import ./balance
 
-pub data Settlement { worksheet: Worksheet }
+// `limit` is the signer's limit at the time.
+pub data Signature { signer_id: Text, limit: Amount, at: Moment }
+
+// `items` has the declined ones too, by id.
+pub data Settlement { items: Map<Text, Item>, worksheet: Worksheet, signature: Signature }
 
 pub data Ledger { terms: Terms, settlements: List<Settlement> = [] }
 
@@ -51,10 +56,14 @@ fn Ledger.apply_limit(self, items: [ItemLine], category: Category) -> CategoryLi
   CategoryLine { category, value, limit_left, covered: min(value, limit_left) }
 }
 
-pub fn Ledger.settle(edit self, accepted: [Belonging]) {
+pub fn accepted_in(items: Map<Text, Item>) -> List<Belonging> {
+  items.values().filter_map(item => item.counted())
+}
+
+pub fn Ledger.settle(edit self, items: Map<Text, Item>, signature: Signature) {
   claim if balance.is_balanced(old self) { balance.is_balanced(self) }
 
-  settlement = Settlement { worksheet: @work_out(accepted) }
+  settlement = Settlement { items, worksheet: @work_out(accepted_in(items)), signature }
   spec earlier = self
   spec added = settlement
   @settlements.push(settlement)

@@ -1,9 +1,19 @@
 import ../share/belongings { thing }
 import ../share/terms { Cover, Percent, starting_terms }
 
+fn all_accepted(batch: [Belonging]) -> Map<Text, Item> {
+  var items = Map<Text, Item>()
+  for i, listed in batch {
+    items["{i}"] = Item { listed, sent_at: Moment.epoch(), ruling: some(:accepted) }
+  }
+
+  items
+}
+
 fn settled(chosen: Terms, batches: [List<Belonging>]) -> Ledger {
   var book = Ledger { terms: chosen }
-  for batch in batches { book.settle(batch) }
+  signature = Signature { signer_id: "jo", limit: 10_000_000, at: Moment.epoch() }
+  for batch in batches { book.settle(all_accepted(batch), signature) }
   book
 }
 

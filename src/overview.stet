@@ -17,6 +17,7 @@ pub data Overview {
   loss: Loss,
   terms: Terms,
   entries: List<Entry>,
+  paid: Usd,
   may_list: Bool,
   may_decide: Bool,
 }
@@ -27,6 +28,7 @@ pub data Entry {
   item: Item,
   replacement: Usd,
   value: Usd,
+  settlement: Int? = none,
   may_change: Bool = false,
   may_rule: Bool = false,
 }
@@ -44,17 +46,27 @@ export query of_claim(user: User, db: State, id: Text) -> Overview {
     loss: file.loss,
     terms: file.ledger.terms,
     entries: entries(file, may_list, may_decide),
+    paid: file.ledger.paid(),
     may_list,
     may_decide,
   }
 }
 
+// Open items come first, and then the settled ones, from the latest settlement back.
 fn entries(file: ClaimFile, may_list: Bool, may_decide: Bool) -> List<Entry> {
-  file.open_items.map((id, item) => Entry {
+  var all = file.open_items.map((id, item) => Entry {
     ..Entry(id, item, file.ledger.terms),
     may_change: may_list and item.ruling is none,
     may_rule: may_decide and item.is_sent(),
   })
+
+  for i, signed in reverse file.ledger.settlements {
+    for id, item in signed.items {
+      all.push(Entry { ..Entry(id, item, file.ledger.terms), settlement: i + 1 })
+    }
+  }
+
+  all
 }
 
 fn Entry.new(id: Str, item: Item, under: Terms) -> Entry {

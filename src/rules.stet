@@ -2,6 +2,7 @@
 // written apart from the mutations and from access.stet, so that a slip there isn't here too.
 import ../share/terms { Terms }
 import ./claim_file { ClaimFile }
+import ./ledger { Settlement }
 import ./roles { Role }
 
 // Who is making a change, and what they are to the claim.
@@ -25,7 +26,15 @@ pub fn only_holder_lists(was: ClaimFile, now: ClaimFile, actor: Actor) -> Bool {
         and earlier.listed == item.listed
         and earlier.sent_at == item.sent_at
     })
-    and was.open_items.all((id, _) => now.open_items.has(id))
+    and was.open_items.all(
+      (id, _) => now.open_items.has(id) or new_settlement(was, now)?.items.has(id) == true
+    )
+}
+
+fn new_settlement(was: ClaimFile, now: ClaimFile) -> read Settlement? {
+  from now
+
+  now.ledger.settlements.get(was.ledger.settlements.size)
 }
 
 // Nobody else can give a ruling, or change or remove an item that has one.

@@ -1,9 +1,10 @@
 // The fields that describe a belonging, with what it's worth as they're filled in.
 import editing { Draft }
 import ../../share/belongings { Belonging }
+import ../../share/money { dollars }
 import ../../share/terms { Category, Terms }
 import ./layout { Field }
-import ./wording { age, dollars, percent }
+import ./wording { age, percent }
 
 pub view BelongingFields(edit belonging: Draft<Belonging>, under: Terms) {
   <Field

@@ -1,11 +1,12 @@
 // A claim's belongings, each with its value after wear.
 import extra/data_table
+import ../../share/money { dollars }
 import ../../src/overview { Entry, Overview }
 import ./item_sheet { ItemSheet }
 import ./listing_forms { ItemEditor, ListingBar, ListingButtons }
 import ./pictures { CategoryIcon }
 import ./ruling_forms { AcceptRestButton, RulingButtons }
-import ./wording { age, dollars, title_of }
+import ./wording { age, title_of }
 
 pub view ItemsTable(file: Overview) {
   live columns = [

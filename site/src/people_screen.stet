@@ -4,11 +4,11 @@ import avatar { Avatar }
 import icons { Icon }
 import extra/data_table
 import widgets/menus
+import ../../share/money { dollars }
 import ../../src/people { Person }
 import ../../src/roles { Role }
 import ./layout { Shell }
 import ./people_dialogs { InviteDialog, LimitDialog }
-import ./wording { dollars }
 
 pub table role_label(role: Role) -> Str {
   :policyholder => "Policyholder"

@@ -5,10 +5,10 @@ import icons { Icon }
 import widgets/dialog
 import widgets/tabs
 import ../../share/items { Item }
+import ../../share/money { dollars }
 import ../../src/overview { Entry, Overview }
 import ../../src/rulings
 import ./belonging_fields { BelongingFields }
-import ./wording { dollars }
 import ../../share/belongings { Belonging }
 
 pub view AcceptRestButton(file: Overview) {

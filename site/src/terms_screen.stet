@@ -2,12 +2,13 @@
 import editing { Draft }
 import extra/data_table
 import widgets/toasts
+import ../../share/money { dollars }
 import ../../share/terms { Cover, Terms }
 import ../../src/account
 import ../../src/policy
 import ./layout { Shell }
 import ./pictures { CategoryIcon }
-import ./wording { dollars, percent }
+import ./wording { percent }
 
 view TermsScreen() at "/terms" in Shell {
   live current = await Server.policy.current()

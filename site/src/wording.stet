@@ -1,10 +1,6 @@
 // How figures are written on every screen.
-import locale
 import ../../share/belongings { Belonging }
-import ../../share/money { Usd }
 import ../../share/terms { Percent }
-
-pub fn dollars(amount: Usd) -> Text { locale.money(amount, "USD") }
 
 pub fn percent(rate: Percent) -> Text { "{"{rate}".replace(".0", "")}%" }
 

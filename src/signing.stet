@@ -1,0 +1,93 @@
+// Signing a claim's next settlement, which covers every item that has been sent.
+import calls { Seen }
+import codec
+import json { Json }
+import sha256
+import server/backend { Tx, User }
+import ../share/items { Item }
+import ../share/money { Amount, Usd, dollars }
+import ../share/terms { Terms }
+import ./access
+import ./account
+import ./claim_file { ClaimFile }
+import ./ledger { Signature, accepted_in }
+import ./state { State }
+
+// What an adjuster puts their name to. `digest` changes with any item, ruling or term, even if the
+// payment stays the same.
+pub data Proposal { number: Int, payment: Usd, running_total: Usd, digest: Text }
+
+data Basis { items: Map<Text, Item>, terms: Terms }
+
+Basis is Json
+
+pub fn Proposal.new(file: ClaimFile) -> Proposal {
+  basis = Basis { items: file.sent_items(), terms: file.ledger.terms }
+  payment = file.ledger.work_out(accepted_in(basis.items)).payment
+  Proposal {
+    number: file.ledger.settlements.size + 1,
+    payment,
+    running_total: file.ledger.paid() + payment,
+    digest: codec.hex(sha256.sha256(json.encode(basis))),
+  }
+}
+
+// Returns why an adjuster who has this limit can't sign, or none if they can.
+fn obstacle(file: ClaimFile, running_total: Usd, limit: Amount?) -> Text? {
+  // The rules would hold if nobody could ever sign, so this says exactly when someone can.
+  claim (result is none)
+    == (file.status() is :ready and limit is some(most) and running_total <= most)
+
+  match file.status() {
+    :not_sent | :settled =>
+      return "There's nothing to sign. Everything that was sent has been settled."
+    :in_review => return "Every item needs a ruling before this can be signed."
+    :ready => {}
+  }
+
+  own = limit else return "You have no signing limit yet. A claims manager can give you one."
+  if running_total <= own { return none }
+  "The running total of {dollars(running_total)} is over your signing limit of {dollars(own)}."
+}
+
+// `signers` are the names of the adjusters whose limits cover the running total, lowest limit
+// first.
+pub data Authority { proposal: Proposal, limit: Amount?, obstacle: Text?, signers: List<Text> }
+
+// The policyholder gets none, since signing limits are only for staff to know.
+export query authority(user: User, db: State, id: Text) -> Authority? {
+  opened = access.claim_for(db, user, id, :read)
+  if not access.may(user, opened.holder_id, :review) { return none }
+
+  (proposal, limit) = (Proposal(opened.file), db.signing_limits.get(user.id))
+  signers = db.signing_limits.all()
+    .to_list()
+    .filter(((signer_id, most)) => most >= proposal.running_total and signer_id != opened.holder_id)
+    .sorted_by(((_, most)) => most)
+    .map(((signer_id, _)) => account.name_of(db, signer_id))
+  Authority {
+    obstacle: obstacle(opened.file, proposal.running_total, limit),
+    proposal,
+    limit,
+    signers,
+  }
+}
+
+export mutation sign(user: User, edit db: State, edit tx: Tx, id: Text, seen: Seen<Proposal>) {
+  var opened = access.claim_for(db, user, id, :decide)
+  (proposal, limit) = (Proposal(opened.file), db.signing_limits.get(user.id))
+  if obstacle(opened.file, proposal.running_total, limit) is some(reason) {
+    fail calls.forbidden(reason)
+  }
+
+  seen.check_unchanged(proposal)
+
+  signature = Signature {
+    signer_id: user.id,
+    limit: limit else panic("that's an obstacle"),
+    at: tx.now,
+  }
+
+  opened.file.settle(signature)
+  opened.save(edit db)
+}

@@ -1,0 +1,135 @@
+import tasks
+import server/scenarios { TestClient, kill, start }
+import ../share/belongings { Belonging, thing }
+import ./account { joined, signed_in }
+import ./listing { claim_with, entries_of, send_more, sofa, television }
+import ./main { play }
+import ./people { adjuster_with, set_limit }
+import ./rulings { accept_all }
+import ./overview
+
+fn proposal_for(adjuster: TestClient, id: Str) -> Proposal {
+  adjuster.send(Server.signing.authority(id))?.proposal else panic("staff are shown it")
+}
+
+pub fn sign_next(adjuster: TestClient, id: Str) {
+  adjuster.send(Server.signing.sign(id, Seen.of(proposal_for(adjuster, id))))
+}
+
+pub fn accept_and_sign(adjuster: TestClient, id: Str) {
+  accept_all(adjuster, id)
+  sign_next(adjuster, id)
+}
+
+fn paid_on(viewer: TestClient, id: Str) -> Usd { viewer.send(Server.overview.of_claim(id)).paid }
+
+test "a limit has to cover the running total, to the cent, and not just the new payment"
+    with scenarios {
+  play(() => {
+    (ann, jo) = (joined("ann"), adjuster_with("jo", 1_020))
+    id = claim_with(ann, [sofa])
+    accept_and_sign(jo, id)
+    send_more(ann, id, [thing("Pin", :other, 0.01)])
+    expect accept_and_sign(jo, id) fails e
+      and e.message == "The running total of $1,020.01 is over your signing limit of $1,020.00."
+    sign_next(adjuster_with("sam", 1_020.01), id)
+    expect paid_on(ann, id) == 1_020.01
+  })
+}
+
+test "a limit that's lowered or removed counts at once" with scenarios {
+  play(() => {
+    jo = adjuster_with("jo", 5_000)
+    id = claim_with(joined("ann"), [sofa])
+    accept_all(jo, id)
+    signing = Server.signing.sign(id, Seen.of(proposal_for(jo, id)))
+    set_limit("jo", each(none, some(1_000)))
+    expect jo.send(signing) fails e and e.message.contains("signing limit")
+  })
+}
+
+test "a manager can't sign, and nor can an adjuster on their own claim" with scenarios {
+  play(() => {
+    (jo, sam) = (adjuster_with("jo", 5_000), adjuster_with("sam", 5_000))
+    id = claim_with(jo, [sofa])
+    accept_all(sam, id)
+    signing = Server.signing.sign(id, Seen.of(proposal_for(sam, id)))
+    expect jo.send(signing) fails e and e.message == "You can't decide your own claim."
+    expect signed_in("admin").send(signing) fails e and e.kind is :forbidden
+    expect joined("bo").send(signing) fails e and e.kind is :not_found
+    expect jo.send(Server.signing.authority(id)) is none
+    expect sam.send(Server.signing.authority(id)) is some(shown) and shown.signers == ["sam"]
+  })
+}
+
+test "part of a loss can't be signed while the rest waits, but a draft can stay behind"
+    with scenarios {
+  play(() => {
+    (ann, jo) = (joined("ann"), adjuster_with("jo", 5_000))
+    id = claim_with(ann, [sofa, television])
+    _ = ann.send(Server.listing.add(id, sofa))
+    first = copy entries_of(jo, id)[0]
+    jo.send(Server.rulings.accept(id, first.id, Seen.of(first.item)))
+    expect sign_next(jo, id) fails e and e.message.starts_with("Every item needs a ruling")
+    accept_and_sign(jo, id)
+    expect paid_on(ann, id) == 4_020
+    expect entries_of(ann, id).map(it => it.settlement else 0) == [0, 1, 1]
+  })
+}
+
+test "a changed ruling stops a signature, even if the payment is the same" with scenarios {
+  play(() => {
+    (jo, sam) = (adjuster_with("jo", 5_000), adjuster_with("sam", none))
+    id = claim_with(joined("ann"), [television])
+    accept_all(jo, id)
+    (seen, entry) = (proposal_for(jo, id), copy entries_of(sam, id)[0])
+    dearer = Belonging { ..television, price: 9_000 }
+    sam.send(Server.rulings.correct(id, entry.id, Seen.of(entry.item), dearer, "It's larger."))
+    expect proposal_for(jo, id).payment == seen.payment
+    expect jo.send(Server.signing.sign(id, Seen.of(seen))) fails e and e.code == "changed_elsewhere"
+  })
+}
+
+test "a settled item can't be ruled on again, even after a restart" with scenarios {
+  play(() => {
+    (ann, jo) = (joined("ann"), adjuster_with("jo", 5_000))
+    id = claim_with(ann, [sofa])
+    accept_and_sign(jo, id)
+    kill()
+    start([])
+    entry = copy entries_of(jo, id)[0]
+    expect jo.send(Server.rulings.take_back(id, entry.id, Seen.of(entry.item))) fails e
+      and e.message == "That item has been settled or removed."
+    expect ann.send(Server.listing.send(id, [entry.id])) fails _
+    expect sign_next(jo, id) fails e and e.message.starts_with("There's nothing to sign.")
+    expect paid_on(ann, id) == 1_020
+  })
+}
+
+test "of three adjusters who sign at once, exactly one succeeds" with scenarios {
+  play(() => {
+    adjusters = ["jo", "sam", "kit"].map(name => adjuster_with(name, 5_000))
+    id = claim_with(joined("ann"), [sofa])
+    accept_all(adjusters[0], id)
+    signing = Server.signing.sign(id, Seen.of(proposal_for(adjusters[0], id)))
+    simulate(only: [], () => {
+      replies = tasks.map_index(adjusters.size, i => adjusters[i].post_call(signing))
+      expect replies.count(reply => reply.status() == 200) == 1
+    })
+
+    expect paid_on(adjusters[0], id) == 1_020
+  })
+}
+
+test "a settlement is paid once, even if the server crashes or its disk fails" with scenarios {
+  play(() => {
+    jo = adjuster_with("jo", 5_000)
+    id = claim_with(joined("ann"), [sofa])
+    accept_all(jo, id)
+    signing = Server.signing.sign(id, Seen.of(proposal_for(jo, id)))
+    same_call = jo.with_header("idempotency-key", "first-signature")
+    _ = simulate(() => same_call.post_call(signing))
+    same_call.send(signing)
+    expect paid_on(jo, id) == 1_020 and proposal_for(jo, id).number == 2
+  })
+}
