@@ -24,7 +24,7 @@ spec fn worth(book: Ledger, category: Category) -> Int {
   book.settlements.sum(it => worth_of(it.worksheet.items, category))
 }
 
-spec fn covered(book: Ledger, category: Category) -> Int {
+pub spec fn covered(book: Ledger, category: Category) -> Int {
   book.settlements.sum(it => covered_on(it.worksheet, category))
 }
 
@@ -55,10 +55,6 @@ pub spec fn is_balanced(book: Ledger) -> Bool {
   (every it: Category { covered(book, it) == min(worth(book, it), limit(book, it)) })
     and borne(book) == min(total, book.terms.deductible.units)
     and paid(book) == total - borne(book)
-}
-
-pub proof fn starts_balanced(book: Ledger) {
-  claim if book.settlements.is_empty() { is_balanced(book) }
 }
 
 pub proof fn stays_balanced(earlier: Ledger, added: Settlement, later: Ledger) {

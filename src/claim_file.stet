@@ -23,6 +23,9 @@ pub fn ClaimFile.status(self) -> Status {
 }
 
 pub fn ClaimFile.sent_items(self) -> Map<Text, Item> {
+  claim every id, item in result { item.is_sent() and @open_items.get(id) == item }
+  claim every id, item in @open_items { result.has(id) == item.is_sent() }
+
   @open_items.filter((_, item) => item.is_sent())
 }
 
@@ -66,6 +69,9 @@ pub fn ClaimFile.accept_waiting(edit self) {
 }
 
 pub fn ClaimFile.settle(edit self, signature: Signature) {
+  claim every id, item in @open_items { (old @open_items).get(id) == item }
+  claim every id, item in old @open_items { @open_items.has(id) != item.is_sent() }
+
   @ledger.settle(@sent_items(), signature)
   @open_items.retain((_, item) => not item.is_sent())
 }

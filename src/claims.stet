@@ -26,7 +26,7 @@ export query mine(user: User, db: State) -> List<Summary> {
 export mutation report(user: User, edit db: State, edit tx: Tx, loss: Loss) -> Text {
   id = tx.new_id()
   check_date(db, user.id, id, loss.date, tx.now)
-  file = ClaimFile { loss, reported_at: tx.now, ledger: Ledger { terms: db.terms } }
+  file = ClaimFile { loss, reported_at: tx.now, ledger: Ledger(db.terms) }
   db.claims.insert(id, Private(user.id, file))
   id
 }

@@ -14,6 +14,12 @@ pub data Settlement { items: Map<Text, Item>, worksheet: Worksheet, signature: S
 
 pub data Ledger { terms: Terms, settlements: List<Settlement> = [] }
 
+pub fn Ledger.new(under: Terms) -> Ledger {
+  claim balance.is_balanced(result)
+
+  Ledger { terms: under }
+}
+
 // This is the claim's running total.
 pub fn Ledger.paid(self) -> Usd {
   claim result.units == balance.paid(self)
@@ -24,6 +30,8 @@ pub fn Ledger.paid(self) -> Usd {
 pub fn Ledger.deductible_taken(self) -> Usd { @settlements.sum(it => it.worksheet.deductible) }
 
 pub fn Ledger.limit_used(self, category: Category) -> Usd {
+  claim result.units == balance.covered(self, category)
+
   @settlements.sum(it => covered_in(it.worksheet.categories, category))
 }
 
@@ -62,6 +70,7 @@ pub fn accepted_in(items: Map<Text, Item>) -> List<Belonging> {
 
 pub fn Ledger.settle(edit self, items: Map<Text, Item>, signature: Signature) {
   claim if balance.is_balanced(old self) { balance.is_balanced(self) }
+  claim every it: Category { balance.covered(self, it) <= @terms.cover(it).limit.units }
 
   settlement = Settlement { items, worksheet: @work_out(accepted_in(items)), signature }
   spec earlier = self

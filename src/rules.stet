@@ -1,12 +1,13 @@
 // The rules about how a claim may change, which `State.rules` holds every mutation to. They're
 // written apart from the mutations and from access.stet, so that a slip there isn't here too.
-import ../share/terms { Terms }
+import ../share/money { Amount }
+import ../share/terms { Category, Terms }
 import ./claim_file { ClaimFile }
-import ./ledger { Settlement }
+import ./ledger { Settlement, accepted_in }
 import ./roles { Role }
 
 // Who is making a change, and what they are to the claim.
-pub data Actor { id: Text, rank: Int, is_holder: Bool }
+pub data Actor { id: Text, rank: Int, is_holder: Bool, signing_limit: Amount? }
 
 fn Actor.is_manager(self) -> Bool { @rank == Role.manager.rank() and not @is_holder }
 fn Actor.is_adjuster(self) -> Bool { @rank == Role.adjuster.rank() and not @is_holder }
@@ -47,4 +48,45 @@ pub fn only_adjuster_rules(was: ClaimFile, now: ClaimFile, actor: Actor) -> Bool
 pub fn keeps_terms(was: ClaimFile, now: ClaimFile, actor: Actor, current: Terms) -> Bool {
   now.ledger.terms == was.ledger.terms
     or (actor.is_manager() and now.ledger.settlements.is_empty() and now.ledger.terms == current)
+}
+
+// ## Settlements
+
+// A change may add one settlement, which the rules below then judge.
+pub fn keeps_settlements(was: ClaimFile, now: ClaimFile, _actor: Actor) -> Bool {
+  (earlier, later) = (was.ledger.settlements[..], now.ledger.settlements[..])
+  earlier.size <= later.size <= earlier.size + 1 and later[..earlier.size] == earlier
+}
+
+pub fn signer_has_authority(was: ClaimFile, now: ClaimFile, actor: Actor) -> Bool {
+  added = new_settlement(was, now) else return true
+  actor.is_adjuster()
+    and added.signature.signer_id == actor.id
+    and actor.signing_limit == added.signature.limit
+    and now.ledger.paid() <= added.signature.limit
+}
+
+// It settles all that was sent and nothing else, and those items then leave the open list.
+pub fn settles_items_once(was: ClaimFile, now: ClaimFile, _actor: Actor) -> Bool {
+  added = new_settlement(was, now) else return true
+  added.items.all((id, item) => {
+    item.ruling is not none and was.open_items.get(id) == item and not now.open_items.has(id)
+  }) and was.open_items.all((id, item) => item.sent_at is none or added.items.has(id))
+}
+
+pub fn pays_what_is_due(was: ClaimFile, now: ClaimFile, _actor: Actor) -> Bool {
+  added = new_settlement(was, now) else return true
+  added.worksheet == was.ledger.work_out(accepted_in(added.items))
+}
+
+// This rule and the next don't use `work_out`, so they would catch a mistake in it.
+pub fn takes_deductible_once(was: ClaimFile, now: ClaimFile, _actor: Actor) -> Bool {
+  added = new_settlement(was, now) else return true
+  (taken, deductible) = (now.ledger.deductible_taken(), now.ledger.terms.deductible)
+  taken == deductible or (taken < deductible and added.worksheet.payment == 0)
+}
+
+pub fn stays_within_limits(was: ClaimFile, now: ClaimFile, _actor: Actor) -> Bool {
+  new_settlement(was, now) is none
+    or Category.all.all(it => now.ledger.limit_used(it) <= now.ledger.terms.cover(it).limit)
 }

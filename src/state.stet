@@ -7,9 +7,14 @@ import server/saved_state
 import server/store
 import ../share/money { Amount }
 import ../share/terms { Terms, starting_terms }
+import ./balance
 import ./claim_file { ClaimFile }
 import ./roles { Role }
-import ./rules { Actor, keeps_terms, only_adjuster_rules, only_holder_lists, opens_blank }
+import ./rules {
+  Actor, keeps_settlements, keeps_terms, only_adjuster_rules, only_holder_lists, opens_blank,
+  pays_what_is_due, settles_items_once, signer_has_authority, stays_within_limits,
+  takes_deductible_once,
+}
 
 // A form shows the message that follows each `where`.
 pub type UserName = Text
@@ -80,7 +85,7 @@ pub State is saved_state.Stored {
     opened_fairly = claims.all_changes(
       before.claims,
       (_, old_row, new_row) => match (old_row, new_row) {
-        (none, some(row)) => opens_blank(inside(row), actor(tx, row), before.terms)
+        (none, some(row)) => opens_blank(inside(row), actor(before, tx, row), before.terms)
         (some(was), some(now)) => now.owner == was.owner
         else => true
       },
@@ -101,8 +106,44 @@ pub State is saved_state.Stored {
       all_edits(before, after, tx, (was, now, who) => keeps_terms(was, now, who, before.terms))
     kept_claim_terms = tx.keeps_rule("a claim keeps its terms", same_terms)
     proved require kept_claim_terms
+
+    is_final = all_edits(before, after, tx, keeps_settlements)
+    kept_is_final = tx.keeps_rule("a signed settlement never changes", is_final)
+    proved require kept_is_final
+
+    has_authority = all_edits(before, after, tx, signer_has_authority)
+    kept_has_authority = tx.keeps_rule("the signer's limit covers the running total", has_authority)
+    proved require kept_has_authority
+
+    settled_once = all_edits(before, after, tx, settles_items_once)
+    kept_settled_once = tx.keeps_rule("each item is ruled on, and then settled once", settled_once)
+    proved require kept_settled_once
+
+    is_due = all_edits(before, after, tx, pays_what_is_due)
+    kept_is_due = tx.keeps_rule("a settlement pays for what was accepted", is_due)
+    proved require kept_is_due
+
+    one_deductible = all_edits(before, after, tx, takes_deductible_once)
+    kept_one_deductible = tx.keeps_rule("the deductible is taken once", one_deductible)
+    proved require kept_one_deductible
+
+    within_limits = all_edits(before, after, tx, stays_within_limits)
+    kept_within_limits = tx.keeps_rule("no category is paid beyond its limit", within_limits)
+    proved require kept_within_limits
+
+    if not tx.skips_proof {
+      proved require if before.is_balanced() { after.is_balanced() }
+    }
   }
 }
+
+spec fn State.is_balanced(self) -> Bool {
+  every id: Text {
+    if @claims.row(id) is some(row) { balance.is_balanced(inside(row).ledger) }
+  }
+}
+
+pub proof fn new_state_is_balanced() { claim State {}.is_balanced() }
 
 // Whether a rule holds for each claim that a change has edited.
 fn all_edits(
@@ -113,12 +154,17 @@ fn all_edits(
 ) -> Bool {
   after.claims.all_changes(before.claims, (_, old_row, new_row) => {
     (some(was), some(now)) = (old_row, new_row) else return true
-    rule(inside(was), inside(now), actor(tx, was))
+    rule(inside(was), inside(now), actor(before, tx, was))
   })
 }
 
-fn actor(tx: saved_state.Tx, row: Private<ClaimFile>) -> Actor {
-  Actor { id: tx.user_id, rank: tx.role, is_holder: row.owner == tx.user_id }
+fn actor(db: State, tx: saved_state.Tx, row: Private<ClaimFile>) -> Actor {
+  Actor {
+    id: tx.user_id,
+    rank: tx.role,
+    is_holder: row.owner == tx.user_id,
+    signing_limit: db.signing_limits.get(tx.user_id),
+  }
 }
 
 // This is for the rules alone, which main.stet makes sure of.

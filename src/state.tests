@@ -2,7 +2,7 @@
 // would notice if a rule were weakened or removed.
 import ../share/items { Item }
 import ./claims { burst_pipe }
-import ./ledger { Ledger }
+import ./ledger { Ledger, Signature }
 import ./listing { sofa, television }
 
 fn blank_file() -> ClaimFile {
@@ -25,9 +25,11 @@ fn ruled_file() -> ClaimFile {
   file
 }
 
-// The claim is Ann's.
+// The claim is Ann's. The signing limits are just enough for the sofa.
 fn state_with(file: ClaimFile) -> State {
   var sample = State {}
+  sample.signing_limits.put("jo", 1_020)
+  sample.signing_limits.put("ann", 1_020)
   sample.claims.insert("1", Private("ann", file))
   sample
 }
@@ -105,4 +107,79 @@ test "only an adjuster rules, and not on their own claim" (role: Role) {
   swapped = Item { listed: television, sent_at: Moment.epoch(), ruling: some(:accepted) }
   expect not may_edit(ruled_file(), who, role, it => { it.open_items["sofa"] = swapped })
   expect not may_edit(ruled_file(), who, role, it => { it.open_items = Map() })
+}
+
+// ## Settlements
+
+fn signed(take file: ClaimFile, signer_id: Str = "jo", limit: Amount = 1_020) -> ClaimFile {
+  file.settle(Signature { signer_id, limit, at: Moment.epoch() })
+  file
+}
+
+fn may_sign(was: ClaimFile, now: ClaimFile, user_id: Str = "jo", role: Role = :adjuster) -> Bool {
+  may_edit(was, user_id, role, it => { it = now })
+}
+
+// The sofa has been settled, and a television that was found later has been accepted.
+fn reopened_file() -> ClaimFile {
+  var file = signed(ruled_file())
+  file.open_items["tv"] = Item {
+    listed: television,
+    sent_at: Moment.epoch(),
+    ruling: some(:accepted),
+  }
+
+  file
+}
+
+test "only an adjuster signs, in their own name and within their own limit" (role: Role) {
+  file = ruled_file()
+  expect may_sign(file, signed(file), role: role) == (role is :adjuster)
+  expect not may_sign(file, signed(file, signer_id: "sam"))
+  for who in ["ann", "sam"] {
+    expect not may_sign(file, signed(file, signer_id: who), user_id: who)
+  }
+
+  expect not may_sign(reopened_file(), signed(reopened_file(), limit: each(1_020, 9_000)))
+}
+
+test "a signed settlement never changes, and nor do its terms" (role: Role) {
+  var file = signed(ruled_file())
+  file.ledger.terms.deductible = 900
+  who = each("ann", "jo")
+  expect not may_edit(file, who, role, it => it.ledger.settlements.clear())
+  expect not may_edit(file, who, role, it => { it.ledger.settlements[0].worksheet.payment = 5 })
+  expect not may_edit(file, who, role, it => { it.ledger.terms = starting_terms })
+}
+
+test "each item is ruled on, and then settled once" {
+  expect not may_sign(sent_file(), signed(sent_file()))
+  expect not may_sign(ruled_file(), ClaimFile {
+    ..signed(ruled_file()),
+    open_items: ruled_file().open_items,
+  })
+
+  var was = ruled_file(), now = signed(ruled_file())
+  waiting = Item { listed: television, sent_at: Moment.epoch() }
+  was.open_items["tv"] = waiting
+  now.open_items["tv"] = waiting
+  expect not may_sign(was, now)
+}
+
+test "a settlement pays for what was accepted" {
+  var short = signed(ruled_file())
+  short.ledger.settlements[0].worksheet.payment -= 0.01
+  expect not may_sign(ruled_file(), short)
+}
+
+// The rule above would refuse these too, so this asks the two rules themselves.
+test "a second deductible is refused, and so is a cent over a limit" {
+  jo = Actor { id: "jo", rank: Role.adjuster.rank(), is_holder: false, signing_limit: 9_000 }
+  was = reopened_file()
+  var now = signed(was)
+  expect takes_deductible_once(was, now, jo) and stays_within_limits(was, now, jo)
+
+  now.ledger.settlements[1].worksheet.deductible = each(500, -0.01)
+  now.ledger.settlements[0].worksheet.categories[Int(television.category)].covered = 0.01
+  expect not takes_deductible_once(was, now, jo) and not stays_within_limits(was, now, jo)
 }
