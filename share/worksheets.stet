@@ -1,4 +1,5 @@
 // The working behind one settlement: wear, then the category limits, then the deductible.
+import fields
 import ./belongings { Belonging }
 import ./money { Usd }
 import ./terms { Category }
@@ -9,6 +10,8 @@ pub data ItemLine { belonging: Belonging, value: Usd }
 // `limit_left` is what earlier settlements had left of the limit, and `covered` is the part of
 // `value` that fits in that.
 pub data CategoryLine { category: Category, value: Usd, limit_left: Usd, covered: Usd }
+
+pub CategoryLine is fields.Fields
 
 // `deductible` is the part of `deductible_left` that this settlement takes.
 pub data Worksheet {

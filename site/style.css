@@ -48,3 +48,27 @@ dialog.roomy { width: 36rem }
 .reason { margin-top: 0.25rem; padding-inline-start: 0.5rem; border-inline-start: 2px solid var(--input); font-style: italic; overflow-wrap: anywhere }
 .sheet-title { display: flex; align-items: center; gap: 0.75rem; overflow-wrap: anywhere }
 .sheet-title > button { margin-inline-start: auto }
+
+/* A bar and its sum share their colors. */
+.bar { display: flex; gap: 2px; height: 0.5rem; overflow: hidden; border-radius: 0.25rem; background: var(--secondary); print-color-adjust: exact }
+.bar.tall { height: 1.25rem }
+.payment { background: var(--chart-1) }
+.deductible { background: light-dark(#7b5ea7, #b39ddb) }
+.over-limits { background: var(--warning-mark) }
+.wear { background: light-dark(#c4bdb2, #6b655c) }
+.sum { display: grid; gap: 0.5rem; margin: 0; font-variant-numeric: tabular-nums }
+.sum > div { display: flex; align-items: baseline; justify-content: space-between; gap: 1rem }
+.sum dd { margin: 0 }
+.sum i { display: inline-block; width: 0.625rem; height: 0.625rem; margin-inline-end: 0.5rem; border-radius: 2px; print-color-adjust: exact }
+.sum .total { padding-top: 0.5rem; border-top: 1px solid var(--border); font-weight: 600 }
+.sum .total dt { color: var(--foreground) }
+.sum .total dd { font-size: 1.5rem }
+
+/* A settlement's statement. */
+main.statement { max-width: 52rem; overflow-wrap: anywhere }
+.back { display: inline-flex; align-items: center; gap: 0.375rem; text-decoration: none }
+.step h2 { display: flex; align-items: center; gap: 0.625rem }
+.step h2 span { display: grid; place-items: center; width: 1.75rem; height: 1.75rem; border-radius: 50%; background: var(--selected); color: var(--primary-text); font: 600 0.875rem var(--font-sans) }
+.captioned small { display: block; color: var(--muted-foreground); font-weight: 400 }
+.signature { gap: 0.25rem; break-inside: avoid }
+.signer { font: italic 1.75rem var(--font-heading); color: var(--primary-text) }

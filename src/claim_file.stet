@@ -2,7 +2,8 @@
 import calls
 import ../share/items { Item }
 import ../share/losses { Loss }
-import ./ledger { Ledger, Signature }
+import ../share/worksheets { Worksheet }
+import ./ledger { Ledger, Signature, accepted_in }
 
 // `open_items` are those that haven't been settled, by id. `was_sent` stays true once any item has
 // been sent, even if that's then removed.
@@ -27,6 +28,14 @@ pub fn ClaimFile.sent_items(self) -> Map<Text, Item> {
   claim every id, item in @open_items { result.has(id) == item.is_sent() }
 
   @open_items.filter((_, item) => item.is_sent())
+}
+
+// What the next settlement would be if each item with no ruling were accepted. It leaves out the
+// drafts, unless they're all that's open.
+pub fn ClaimFile.estimate(self) -> Worksheet? {
+  if @open_items.size == 0 { return none }
+  sent = @sent_items()
+  @ledger.work_out(accepted_in(if sent.size > 0 { sent } else { @open_items }))
 }
 
 pub fn ClaimFile.open_item(self, item_id: Str) -> Item {

@@ -10,6 +10,7 @@ import ./people_screen
 import ./report_screen
 import ./reset_screens
 import ./sign_in { Welcome }
+import ./statement_screen
 import ./terms_screen
 
 // The page's settings, which an ordinary app leaves as they are.

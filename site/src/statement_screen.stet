@@ -1,0 +1,83 @@
+// A settlement as a document that can be read from top to bottom, or printed.
+import icons { Icon }
+import locale
+import ../../share/items { Item }
+import ../../share/money { dollars }
+import ../../src/statements { Signed, Statement }
+import ./breakdown { Breakdown }
+import ./layout { Shell }
+import ./statement_steps { DeductibleStep, LimitStep, WearStep }
+import ./wording { title_of }
+
+view StatementScreen(id: Text, number: Int) at "/claims/{id}/settlements/{number}" in Shell {
+  live statement = await Server.statements.numbered(id, number)
+  live sheet = @statement.worksheet
+  live is_signed = @statement.standing is :signed(_)
+
+  <title>"Settlement {number} of {@statement.reference}"</title>
+  <main class="flow statement">
+    <nav class="spread">
+      <a class="back" href="/claims/{id}"><Icon name={icons.arrow_left}/>"Back to the claim"</a>
+      <button class="ghost" on.click={Window.print()}><Icon name={icons.printer}/>"Print"</button>
+    </nav>
+    <Heading statement={@statement} number={number}/>
+    <div class="card stack">
+      <Breakdown sheet={@sheet} total_label={if @is_signed { "Payment" } else { "Estimate" }}/>
+    </div>
+    <WearStep sheet={@sheet} under={@statement.terms}/>
+    <LimitStep sheet={@sheet} under={@statement.terms}/>
+    <DeductibleStep sheet={@sheet} under={@statement.terms} paid_before={@statement.paid_before}/>
+    if not @statement.disputed.is_empty() { <Disputed items={@statement.disputed}/> }
+    match @statement.standing {
+      :signed(signed) => <SignatureBlock signed={signed}/>
+      :estimate(_) => <p class="alert">
+        "This is an estimate until an adjuster signs it. Items with no ruling count as they're listed."
+      </p>
+    }
+  </main>
+}
+
+view Heading(statement: Statement, number: Int) {
+  live loss = statement.loss
+
+  <header>
+    <hgroup>
+      <h1>"Settlement {number}"</h1>
+      <p>
+        "{statement.holder} · {@loss.cause.label} at {@loss.address} · "
+        "{locale.date(@loss.date)} · {statement.reference}"
+      </p>
+    </hgroup>
+    match statement.standing {
+      :signed(_) => <span class="badge success">"Signed"</span>
+      :estimate(_) => <span class="badge warning">"Not signed yet"</span>
+    }
+  </header>
+}
+
+view Disputed(items: List<Item>) {
+  <section>
+    <h2>"What the adjuster corrected or declined"</h2>
+    <ul class="list disputed">
+      for i, item in items key i {
+        verdict = if item.counted() is none { "Declined" } else { "Corrected" }
+        <li>
+          <div>
+            "{title_of(item.listed)}, listed at {dollars(item.listed.replacement())}"
+            <small>"{verdict}: {item.ruling?.reason() else ""}"</small>
+          </div>
+        </li>
+      }
+    </ul>
+  </section>
+}
+
+view SignatureBlock(signed: Signed) {
+  <section class="signature">
+    <p class="signer">{signed.signer}</p>
+    <p class="muted">
+      "Signed on {locale.date_time(signed.at)}"
+      if signed.limit is some(limit) { ", with a signing limit of {dollars(limit)}" }
+    </p>
+  </section>
+}

@@ -1,0 +1,74 @@
+// One settlement, with each step of its working. It may be signed, or be the one that's next.
+import calls
+import server/backend { User }
+import ../share/items { Item }
+import ../share/losses { Loss }
+import ../share/money { Amount, Usd }
+import ../share/terms { Terms }
+import ../share/worksheets { Worksheet }
+import ./access
+import ./account
+import ./claim_file
+import ./signing { Authority }
+import ./state { State }
+
+// Only staff are given the signer's `limit`.
+pub data Signed { signer: Text, at: Moment, limit: Amount? }
+
+pub type Standing = estimate(Authority?) | signed(Signed)
+
+// `disputed` has the items that were corrected or declined.
+pub data Statement {
+  reference: Text,
+  holder: Text,
+  loss: Loss,
+  terms: Terms,
+  worksheet: Worksheet,
+  disputed: List<Item>,
+  paid_before: Usd,
+  standing: Standing,
+}
+
+export query numbered(user: User, db: State, id: Text, number: Int) -> Statement {
+  opened = access.claim_for(db, user, id, :read)
+  (file, settlements) = (opened.file, opened.file.ledger.settlements)
+  if number == settlements.size + 1 and file.estimate() is some(worksheet) {
+    standing = Standing.estimate(signing.authority(user, db, id))
+    return describe(db, opened, number, file.sent_items(), worksheet, standing)
+  }
+
+  if not (1 <= number <= settlements.size) { fail calls.not_found("There's no such settlement.") }
+  settlement = settlements[number - 1]
+  signed = Signed {
+    signer: account.name_of(db, settlement.signature.signer_id),
+    at: settlement.signature.at,
+    limit: if access.may(user, opened.holder_id, :review) {
+      settlement.signature.limit
+    } else {
+      none
+    },
+  }
+
+  describe(db, opened, number, settlement.items, settlement.worksheet, :signed(signed))
+}
+
+fn describe(
+  db: State,
+  opened: access.OpenClaim,
+  number: Int,
+  items: Map<Text, Item>,
+  worksheet: Worksheet,
+  standing: Standing,
+) -> Statement {
+  book = opened.file.ledger
+  Statement {
+    reference: claim_file.reference(opened.id),
+    holder: account.name_of(db, opened.holder_id),
+    loss: opened.file.loss,
+    terms: book.terms,
+    worksheet,
+    disputed: items.values().filter(it => it.ruling?.reason() is not none),
+    paid_before: book.settlements[..number - 1].sum(it => it.worksheet.payment),
+    standing,
+  }
+}

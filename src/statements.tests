@@ -1,0 +1,60 @@
+import calls { Seen }
+import test_tabs { css }
+import server/scenarios
+import ../share/belongings { thing }
+import ./account { joined }
+import ./listing { claim_with, entries_of, send_more, sofa, television }
+import ./main { play }
+import ./people { adjuster_with }
+import ./signing { accept_and_sign }
+import ./rulings
+
+test "a statement shows each step, in figures and in its bar" with scenarios, test_tabs {
+  play(() => {
+    ann = joined("ann")
+    tab = ann.open_tab("/claims/{claim_with(ann, [sofa, television])}/settlements/1")
+    expect tab.is_visible("Not signed yet")
+    expect tab.texts(css(".sum dd"))
+      == ["$6,000.00", "−$1,080.00", "−$400.00", "−$500.00", "$4,020.00"]
+    expect tab.texts(css(".wear-step td:not(:first-child)"))
+      == ["$2,000.00", "−$480.00", "$1,520.00", "$4,000.00", "−$600.00", "$3,400.00"]
+    expect tab.is_visible("Electronics, 1 year old, at 15% a year")
+    expect tab.texts(css(".limit-step td:not(:first-child)"))
+      == ["$1,520.00", "$0.00", "$1,520.00", "$3,400.00", "−$400.00", "$3,000.00"]
+    expect tab.texts(css(".working"))
+      == ["$4,520.00 covered, less $500.00, leaves $4,020.00 to pay."]
+    for (part, width) in [
+      ("payment", "67"), ("deductible", "8.3"), ("over-limits", "6.6"), ("wear", "18"),
+    ] {
+      expect (tab.attribute(css(".bar .{part}"), "style") else "").contains(width)
+    }
+  })
+}
+
+test "a further statement shows what the first one used up" with scenarios, test_tabs {
+  play(() => {
+    (ann, jo) = (joined("ann"), adjuster_with("jo", 7_777))
+    id = claim_with(ann, [thing("Laptop", :electronics, 1_200)])
+    accept_and_sign(jo, id)
+    send_more(ann, id, [sofa, television])
+    first = copy entries_of(jo, id)[0]
+    jo.send(Server.rulings.decline(id, first.id, Seen.of(first.item), "It dried out."))
+    accept_and_sign(jo, id)
+
+    tab = ann.open_tab("/claims/{id}/settlements/2")
+    expect tab.texts(css(".sum dd"))
+      == ["$4,000.00", "−$600.00", "−$1,600.00", "$0.00", "$1,800.00"]
+    expect tab.is_visible("Limit of $3,000.00, with $1,800.00 left")
+    expect tab.has_text(
+      css(".working"),
+      "$700.00 paid before, the claim's running total is $2,500.00.",
+    )
+    expect tab.texts(css(".disputed small")) == ["Declined: It dried out."]
+    expect tab.texts(css(".signer")) == ["jo"] and not tab.screen().contains("7,777")
+    expect jo.open_tab(tab.address()).screen().contains("with a signing limit of $7,777.00")
+
+    tab.visit("/claims/{id}/settlements/1")
+    expect tab.texts(css(".working strong")) == ["$700.00"]
+    expect ann.send(Server.statements.numbered(id, each(-1, 0, 3))) fails e and e.kind is :not_found
+  })
+}
