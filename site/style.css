@@ -72,3 +72,6 @@ main.statement { max-width: 52rem; overflow-wrap: anywhere }
 .captioned small { display: block; color: var(--muted-foreground); font-weight: 400 }
 .signature { gap: 0.25rem; break-inside: avoid }
 .signer { font: italic 1.75rem var(--font-heading); color: var(--primary-text) }
+.meter { display: grid; gap: 0.375rem; font-variant-numeric: tabular-nums }
+.signing > button { align-self: start; justify-self: start }
+@media print { .signing { display: none } }

@@ -39,8 +39,8 @@ fn obstacle(file: ClaimFile, running_total: Usd, limit: Amount?) -> Text? {
     == (file.status() is :ready and limit is some(most) and running_total <= most)
 
   match file.status() {
-    :not_sent | :settled =>
-      return "There's nothing to sign. Everything that was sent has been settled."
+    :not_sent => return "There's nothing to sign until the policyholder sends their list."
+    :settled => return "There's nothing to sign. Everything that was sent has been settled."
     :in_review => return "Every item needs a ruling before this can be signed."
     :ready => {}
   }
@@ -65,12 +65,13 @@ export query authority(user: User, db: State, id: Text) -> Authority? {
     .filter(((signer_id, most)) => most >= proposal.running_total and signer_id != opened.holder_id)
     .sorted_by(((_, most)) => most)
     .map(((signer_id, _)) => account.name_of(db, signer_id))
-  Authority {
-    obstacle: obstacle(opened.file, proposal.running_total, limit),
-    proposal,
-    limit,
-    signers,
+  why_not: Text? = if access.may(user, opened.holder_id, :decide) {
+    obstacle(opened.file, proposal.running_total, limit)
+  } else {
+    "Only an adjuster can sign."
   }
+
+  Authority { obstacle: why_not, proposal, limit, signers }
 }
 
 export mutation sign(user: User, edit db: State, edit tx: Tx, id: Text, seen: Seen<Proposal>) {

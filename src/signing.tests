@@ -1,5 +1,6 @@
 import tasks
-import server/scenarios { TestClient, kill, start }
+import test_tabs { css }
+import server/scenarios { TestClient, becomes_true, kill, start, wait }
 import ../share/belongings { Belonging, thing }
 import ./account { joined, signed_in }
 import ./listing { claim_with, entries_of, send_more, sofa, television }
@@ -131,5 +132,56 @@ test "a settlement is paid once, even if the server crashes or its disk fails" w
     _ = simulate(() => same_call.post_call(signing))
     same_call.send(signing)
     expect paid_on(jo, id) == 1_020 and proposal_for(jo, id).number == 2
+  })
+}
+
+// ## Through the page
+
+test "a junior adjuster is told who can sign, and that adjuster does" with scenarios, test_tabs {
+  play(() => {
+    (ann, jo, sam) = (joined("ann"), adjuster_with("jo", 3_500), adjuster_with("sam", 4_020))
+    id = claim_with(ann, [sofa])
+    accept_and_sign(jo, id)
+    send_more(ann, id, [television])
+    accept_all(jo, id)
+
+    junior = jo.open_tab("/claims/{id}/settlements/2")
+    expect junior.texts(css(".meter strong")) == ["$4,020.00", "$3,500.00"]
+    expect junior.is_visible("This total is within the authority of sam.")
+    for tab in [
+      junior,
+      ann.open_tab(junior.address()),
+      signed_in("admin").open_tab(junior.address()),
+    ] {
+      expect not tab.is_visible("Sign this settlement")
+    }
+
+    senior = sam.open_tab(junior.address())
+    senior.click("Sign this settlement")
+    expect senior.is_visible("Sign for $3,000.00?")
+    senior.set_network(each(:ok, :lost_reply(1)))
+    senior.click("Sign")
+    expect becomes_true(30s, () => senior.is_visible("The settlement is signed."))
+    expect becomes_true(30s, () => junior.is_visible("Signed"))
+    expect paid_on(ann, id) == 4_020
+  })
+}
+
+test "a settlement that grows while the question is open isn't signed" with scenarios, test_tabs {
+  play(() => {
+    (ann, jo, sam) = (joined("ann"), adjuster_with("jo", 9_000), adjuster_with("sam", none))
+    id = claim_with(ann, [sofa])
+    accept_all(jo, id)
+    desk = jo.open_tab("/claims/{id}/settlements/1")
+    desk.click("Sign this settlement")
+    send_more(ann, id, [television])
+    wait(each(0s, 15s))
+    accept_all(sam, id)
+    wait(each(0s, 15s))
+
+    // The question closes by itself if the page hears that an item is waiting.
+    if desk.count(css("dialog")) > 0 { desk.click("Sign") }
+    wait(15s)
+    expect paid_on(ann, id) == 0 and desk.is_visible("Sign this settlement")
   })
 }

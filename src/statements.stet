@@ -33,8 +33,9 @@ export query numbered(user: User, db: State, id: Text, number: Int) -> Statement
   opened = access.claim_for(db, user, id, :read)
   (file, settlements) = (opened.file, opened.file.ledger.settlements)
   if number == settlements.size + 1 and file.estimate() is some(worksheet) {
-    standing = Standing.estimate(signing.authority(user, db, id))
-    return describe(db, opened, number, file.sent_items(), worksheet, standing)
+    sent = file.sent_items()
+    authority = if sent.size > 0 { signing.authority(user, db, id) } else { none }
+    return describe(db, opened, number, sent, worksheet, :estimate(authority))
   }
 
   if not (1 <= number <= settlements.size) { fail calls.not_found("There's no such settlement.") }

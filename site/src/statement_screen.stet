@@ -6,6 +6,7 @@ import ../../share/money { dollars }
 import ../../src/statements { Signed, Statement }
 import ./breakdown { Breakdown }
 import ./layout { Shell }
+import ./signing_panel { SigningPanel }
 import ./statement_steps { DeductibleStep, LimitStep, WearStep }
 import ./wording { title_of }
 
@@ -30,7 +31,8 @@ view StatementScreen(id: Text, number: Int) at "/claims/{id}/settlements/{number
     if not @statement.disputed.is_empty() { <Disputed items={@statement.disputed}/> }
     match @statement.standing {
       :signed(signed) => <SignatureBlock signed={signed}/>
-      :estimate(_) => <p class="alert">
+      :estimate(some(authority)) => <SigningPanel id={id} authority={authority}/>
+      :estimate(none) => <p class="alert">
         "This is an estimate until an adjuster signs it. Items with no ruling count as they're listed."
       </p>
     }

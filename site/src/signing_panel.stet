@@ -1,0 +1,62 @@
+// Where an adjuster signs, or learns why they can't and who can.
+import calls
+import icons { Icon }
+import locale
+import widgets/dialog
+import widgets/toasts
+import ../../share/money { Usd, dollars }
+import ../../src/signing { Authority }
+import ./breakdown { Segment }
+
+pub view SigningPanel(id: Text, authority: Authority) {
+  live proposal = authority.proposal
+  live decision = calls.deciding_on(@proposal)
+
+  <div class="card stack signing">
+    <h2>"Signature"</h2>
+    if authority.limit is some(limit) {
+      <AuthorityMeter total={@proposal.running_total} limit={limit}/>
+    }
+    if authority.obstacle is some(obstacle) {
+      <p class="alert warning">{obstacle}</p>
+      <p class="muted">{who_can_sign(authority.signers)}</p>
+    } else {
+      <button
+        class="primary"
+        on.click={
+          question = "Sign for {dollars(@proposal.payment)}?"
+          detail = "The claim's running total will be {dollars(@proposal.running_total)}. This can't be undone."
+          if await dialog.confirm(question, detail: detail, accept: "Sign") {
+            await Server.signing.sign(id, @decision.seen)
+            toasts.show("The settlement is signed.", kind: :success)
+          }
+        }
+      >
+        <Icon name={icons.signature}/>"Sign this settlement"
+      </button>
+    }
+  </div>
+}
+
+view AuthorityMeter(total: Usd, limit: Usd) {
+  live whole = max(total, limit)
+
+  <div class="meter">
+    <div class="spread">
+      <span>"Running total " <strong>{dollars(total)}</strong></span>
+      <span>"Your limit " <strong>{dollars(limit)}</strong></span>
+    </div>
+    <div class="bar" aria-hidden="true">
+      <Segment class="payment" part={min(total, limit)} whole={@whole}/>
+      <Segment class="over-limits" part={total - limit} whole={@whole}/>
+    </div>
+  </div>
+}
+
+fn who_can_sign(names: [Text]) -> Text {
+  if names.is_empty() {
+    return "No adjuster's limit covers this total. A claims manager has to raise one."
+  }
+
+  "This total is within the authority of {locale.list(names)}."
+}
