@@ -1,4 +1,4 @@
-// The event that a claim is about.
+// The event that a claim is about, and how far that claim has got.
 import time
 
 pub table Cause | label: Str {
@@ -18,3 +18,10 @@ pub type Story = Text
     "Say what happened, in up to 2,000 characters."
 
 pub data Loss { cause: Cause = :burst_pipe, date: time.Date, address: Address, story: Story }
+
+pub table Status | label: Str {
+  not_sent       | "Not sent"
+  in_review      | "In review"
+  ready          | "Ready to sign"
+  settled        | "Settled"
+}

@@ -37,6 +37,12 @@ fieldset[name=code] { display: contents }
 /* A claim. */
 main.claim { max-width: 80rem }
 main.claim h1 { overflow-wrap: anywhere }
+.claim-body { display: grid; grid-template-columns: minmax(0, 1fr); align-items: start; gap: 2rem }
+.claim-body > * { --gap: 1.25rem }
+.claim-body aside h2 { font-size: 1.125rem }
+.payments strong { margin-inline-start: auto }
+.meter small { color: var(--muted-foreground) }
+@media (min-width: 68rem) { .claim-body { grid-template-columns: minmax(0, 1fr) 23rem } }
 dialog.roomy { width: 36rem }
 .row-buttons { display: flex; justify-content: end; gap: 0.25rem }
 .working { padding: 0.75rem 1rem; border-radius: var(--radius); background: var(--muted); color: var(--muted-foreground) }

@@ -1,7 +1,7 @@
 // All that's saved about one loss.
 import calls
 import ../share/items { Item }
-import ../share/losses { Loss }
+import ../share/losses { Loss, Status }
 import ../share/worksheets { Worksheet }
 import ./ledger { Ledger, Signature, accepted_in }
 
@@ -14,8 +14,6 @@ pub data ClaimFile {
   open_items: Map<Text, Item> = Map(),
   was_sent: Bool = false,
 }
-
-pub type Status = not_sent | in_review | ready | settled
 
 pub fn ClaimFile.status(self) -> Status {
   if @open_items.any((_, item) => item.is_waiting()) { return :in_review }

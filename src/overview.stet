@@ -2,12 +2,14 @@
 import fields
 import server/backend { User }
 import ../share/items { Item }
-import ../share/losses { Loss }
+import ../share/losses { Loss, Status }
 import ../share/money { Usd }
-import ../share/terms { Terms }
+import ../share/terms { Category, Terms }
+import ../share/worksheets { Worksheet }
 import ./access
 import ./account
 import ./claim_file { ClaimFile }
+import ./ledger { Ledger }
 import ./state { State }
 
 pub data Overview {
@@ -17,7 +19,12 @@ pub data Overview {
   loss: Loss,
   terms: Terms,
   entries: List<Entry>,
+  status: Status,
   paid: Usd,
+  deductible_taken: Usd,
+  payments: List<Payment>,
+  estimate: Worksheet?,
+  limits: List<LimitUse>,
   may_list: Bool,
   may_decide: Bool,
 }
@@ -35,10 +42,16 @@ pub data Entry {
 
 pub Entry is fields.Fields
 
+pub data Payment { key number: Int, amount: Usd, signer: Text, at: Moment }
+
+// How much of a limit has been used, and how much more the next settlement would use.
+pub data LimitUse { key category: Category, limit: Usd, settled: Usd, pending: Usd }
+
 export query of_claim(user: User, db: State, id: Text) -> Overview {
   access.OpenClaim { holder_id, file, .. } = access.claim_for(db, user, id, :read)
   may_list = access.may(user, holder_id, :list)
   may_decide = access.may(user, holder_id, :decide)
+  estimate = file.estimate()
   Overview {
     id,
     reference: claim_file.reference(id),
@@ -46,7 +59,12 @@ export query of_claim(user: User, db: State, id: Text) -> Overview {
     loss: file.loss,
     terms: file.ledger.terms,
     entries: entries(file, may_list, may_decide),
+    status: file.status(),
     paid: file.ledger.paid(),
+    deductible_taken: file.ledger.deductible_taken(),
+    payments: payments(db, file.ledger),
+    estimate,
+    limits: limits_in_use(file.ledger, estimate else file.ledger.work_out([])),
     may_list,
     may_decide,
   }
@@ -73,4 +91,23 @@ fn Entry.new(id: Str, item: Item, under: Terms) -> Entry {
   counted = item.counted()
   value = counted?.value(under) else 0
   Entry { id, item, replacement: (counted else item.listed).replacement(), value }
+}
+
+fn payments(db: State, book: Ledger) -> List<Payment> {
+  List.filled_by(book.settlements.size, i => {
+    signed = book.settlements[i]
+    signer = account.name_of(db, signed.signature.signer_id)
+    Payment { number: i + 1, amount: signed.worksheet.payment, signer, at: signed.signature.at }
+  })
+}
+
+fn limits_in_use(book: Ledger, next: Worksheet) -> List<LimitUse> {
+  next.categories
+    .filter(line => line.value > 0 or book.limit_used(line.category) > 0)
+    .map(line => LimitUse {
+      category: line.category,
+      limit: book.terms.cover(line.category).limit,
+      settled: book.limit_used(line.category),
+      pending: line.covered,
+    })
 }

@@ -28,6 +28,9 @@ pub view ItemSheet(file: Overview, entry: Entry, on.close) {
       if @item.ruling?.reason() is some(reason) {
         <p class="reason">"The adjuster says: {reason}"</p>
       }
+      if entry.settlement is some(number) {
+        <a href="/claims/{file.id}/settlements/{number}">"See it in settlement {number}"</a>
+      }
       if entry.may_rule {
         <RulingPanel file={file} entry={entry} on.done={on.close()}/>
       }

@@ -69,9 +69,10 @@ view ItemName(entry: Entry, on.open) {
 
 pub view StageBadge(entry: Entry) {
   match entry.item.ruling {
-    some(:accepted) => <span class="badge success">"Accepted"</span>
-    some(:corrected(_)) => <span class="badge primary">"Corrected"</span>
     some(:declined(_)) => <span class="badge danger">"Declined"</span>
+    some(_) if entry.settlement is not none => <span class="badge success">"Settled"</span>
+    some(:accepted) => <span class="badge primary">"Accepted"</span>
+    some(:corrected(_)) => <span class="badge primary">"Corrected"</span>
     none if entry.item.is_sent() => <span class="badge warning">"Waiting"</span>
     none => <span class="badge">"Not sent"</span>
   }

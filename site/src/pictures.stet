@@ -1,5 +1,6 @@
-// The icons that stand for categories.
+// The icons and badges that several screens use.
 import icons { Icon }
+import ../../share/losses { Status }
 import ../../share/terms { Category }
 
 pub view CategoryIcon(category: Category) {
@@ -17,4 +18,15 @@ pub view CategoryIcon(category: Category) {
   }
 
   <span class="tile"><Icon name={@icon}/></span>
+}
+
+pub view StatusBadge(status: Status) {
+  <span
+    class="badge"
+    class.warning={status is :in_review}
+    class.primary={status is :ready}
+    class.success={status is :settled}
+  >
+    {status.label}
+  </span>
 }

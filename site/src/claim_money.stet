@@ -1,0 +1,100 @@
+// Where a claim's money stands: what's paid, what's next, and what's left of each limit.
+import icons { Icon }
+import locale
+import ../../share/money { dollars }
+import ../../src/overview { LimitUse, Overview }
+import ./breakdown { Breakdown, Segment }
+
+pub view Totals(file: Overview) {
+  <dl class="stats">
+    <div>
+      <dt>"Listed"</dt>
+      <dd>{dollars(file.entries.sum(it => it.item.listed.replacement()))}</dd>
+      <dd>"to replace {file.entries.size.with_noun("item", "items")}"</dd>
+    </div>
+    <div>
+      <dt>"Deductible taken"</dt>
+      <dd>{dollars(file.deductible_taken)}</dd>
+      <dd>"of {dollars(file.terms.deductible)}"</dd>
+    </div>
+    <div>
+      <dt>"Paid so far"</dt>
+      <dd>{dollars(file.paid)}</dd>
+      <dd>"in {file.payments.size.with_noun("settlement", "settlements")}"</dd>
+    </div>
+  </dl>
+}
+
+pub view NextSettlement(file: Overview) {
+  sheet = file.estimate else return
+  is_ready = file.status is :ready
+
+  <div class="card stack next-settlement">
+    <h2>"Next settlement"</h2>
+    <Breakdown sheet={sheet} total_label={if is_ready { "To be signed" } else { "Estimate" }}/>
+    <p class="muted">
+      match file.status {
+        :ready => "Every item that was sent has a ruling."
+        :in_review => "This supposes that each waiting item is accepted."
+        else => "This supposes that the new items are sent and accepted."
+      }
+    </p>
+    is_theirs = is_ready and file.may_decide
+    <a
+      class="button"
+      class.primary={is_theirs}
+      href="/claims/{file.id}/settlements/{file.payments.size + 1}"
+    >
+      if is_theirs { "Review for signing" } else { "See each step" }
+    </a>
+  </div>
+}
+
+pub view SignedSettlements(file: Overview) {
+  if file.payments.is_empty() { return }
+  <div class="card stack payments">
+    <h2>"Signed settlements"</h2>
+    for payment in file.payments {
+      <div class="with-icon">
+        <span class="tile"><Icon name={icons.signature}/></span>
+        <div>
+          <a href="/claims/{file.id}/settlements/{payment.number}">"Settlement {payment.number}"</a>
+          <small>"{payment.signer}, {locale.moment_date(payment.at)}"</small>
+        </div>
+        <strong>{dollars(payment.amount)}</strong>
+      </div>
+    }
+  </div>
+}
+
+pub view Limits(limits: List<LimitUse>) {
+  if limits.is_empty() { return }
+  <div class="card stack limits">
+    <h2>"Category limits"</h2>
+    for use in limits {
+      left = use.limit - use.settled - use.pending
+      <div class="meter">
+        <div class="spread">
+          {use.category.label}
+          if left == 0 {
+            <strong class="warning">"Limit reached"</strong>
+          } else {
+            <strong>"{dollars(left)} left"</strong>
+          }
+        </div>
+        <div class="bar" aria-hidden="true">
+          <Segment class="payment" part={use.settled} whole={use.limit}/>
+          <Segment class="pending" part={use.pending} whole={use.limit}/>
+        </div>
+        <small>{describe(use)}</small>
+      </div>
+    }
+  </div>
+}
+
+fn describe(use: LimitUse) -> Text {
+  var parts = List<Text>()
+  if use.settled > 0 { parts.push("{dollars(use.settled)} settled") }
+  if use.pending > 0 { parts.push("{dollars(use.pending)} pending") }
+  if parts.is_empty() { "Not covered" } else { "{parts.join(" and ")}, of {dollars(use.limit)}" }
+}
