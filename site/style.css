@@ -15,7 +15,7 @@
 .input.amount { display: inline-flex; width: 9rem }
 .input.amount input { text-align: end }
 td .field-error { display: block; white-space: normal }
-main.terms { max-width: 52rem }
+main.medium { max-width: 52rem }
 .field-row { display: grid; grid-template-columns: repeat(auto-fit, minmax(9rem, 1fr)); gap: 1rem }
 
 /* Signing in. */
@@ -35,6 +35,8 @@ main.terms { max-width: 52rem }
 fieldset[name=code] { display: contents }
 
 /* A claim. */
+.claim-card { color: inherit; text-decoration: none }
+.claim-card:hover { border-color: var(--ring) }
 main.claim { max-width: 80rem }
 main.claim h1 { overflow-wrap: anywhere }
 .claim-body { display: grid; grid-template-columns: minmax(0, 1fr); align-items: start; gap: 2rem }
@@ -76,6 +78,7 @@ main.statement { max-width: 52rem; overflow-wrap: anywhere }
 .step h2 { display: flex; align-items: center; gap: 0.625rem }
 .step h2 span { display: grid; place-items: center; width: 1.75rem; height: 1.75rem; border-radius: 50%; background: var(--selected); color: var(--primary-text); font: 600 0.875rem var(--font-sans) }
 .captioned small { display: block; color: var(--muted-foreground); font-weight: 400 }
+.captioned small.warning { color: var(--warning) }
 .signature { gap: 0.25rem; break-inside: avoid }
 .signer { font: italic 1.75rem var(--font-heading); color: var(--primary-text) }
 .meter { display: grid; gap: 0.375rem; font-variant-numeric: tabular-nums }

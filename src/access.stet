@@ -3,11 +3,23 @@
 import calls
 import server/backend { User }
 import server/private_rows { Private }
+import ../share/money { Amount }
 import ./claim_file { ClaimFile }
 import ./roles { Role }
 import ./state { State }
 
 fn role_of(user: User) -> Role { roles.with_rank(user.role) }
+
+pub fn is_staff(user: User) -> Bool { role_of(user) is not :policyholder }
+
+// The limit that a user's desk measures claims against.
+pub fn signing_reach(db: State, user: User) -> Amount? {
+  match role_of(user) {
+    :policyholder => none
+    :adjuster => db.signing_limits.get(user.id)
+    :manager => db.signing_limits.all().values().max()
+  }
+}
 
 pub fn check_manager(user: User) {
   if role_of(user) is not :manager { fail calls.forbidden("Only a claims manager can do that.") }

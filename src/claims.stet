@@ -4,23 +4,9 @@ import time
 import server/backend { Tx, User }
 import server/private_rows { Private }
 import ../share/losses { Loss }
-import ./access
 import ./claim_file { ClaimFile }
 import ./ledger { Ledger }
 import ./state { State }
-
-pub data Summary { key id: Text, loss: Loss }
-
-export query mine(user: User, db: State) -> List<Summary> {
-  var found = List<Summary>()
-  for row in db.claims.all_with_key(it => it.holder, user.id).reversed() {
-    stored = row.value()
-    file = access.open(user, stored) else continue
-    found.push(Summary { id: row.key(), loss: file.loss })
-  }
-
-  found
-}
 
 // Returns the new claim's id.
 export mutation report(user: User, edit db: State, edit tx: Tx, loss: Loss) -> Text {

@@ -1,6 +1,7 @@
 import test_tabs { css }
 import server/scenarios
 import ./account { joined }
+import ./lists
 import ./main { play }
 
 // A scene starts on 2027-03-01.
@@ -23,7 +24,7 @@ test "a policyholder reports a loss, and nobody else's list has it" with scenari
     tab.click("Open the claim")
     tab.visit("/")
     expect tab.texts(css(".claim-card h2")) == ["Storm"]
-    expect joined("bo").send(Server.claims.mine()).is_empty()
+    expect joined("bo").send(Server.lists.mine()).is_empty()
   })
 }
 

@@ -5,6 +5,7 @@ import ./account
 import ./account_mail
 import ./claims
 import ./listing
+import ./lists
 import ./overview
 import ./people
 import ./policy
@@ -26,6 +27,7 @@ pub fn add(edit router: backend.Router) {
   account.add_routes(edit router)
   claims.add_routes(edit router)
   listing.add_routes(edit router)
+  lists.add_routes(edit router)
   overview.add_routes(edit router)
   people.add_routes(edit router)
   policy.add_routes(edit router)

@@ -33,7 +33,7 @@ pub view Shell(children: view()) in Layout {
     <header>
       <Brand/>
       <nav>
-        <a href="/" aria-current={if @section is "" | "claims" | "report" { "page" }}>
+        <a href="/" aria-current={if @section is "" | "claims" | "mine" | "report" { "page" }}>
           <Icon name={icons.folder_open}/>"Claims"
         </a>
         <a href="/terms" aria-current={if @section == "terms" { "page" }}>
@@ -51,6 +51,9 @@ pub view Shell(children: view()) in Layout {
             <Avatar name={@name}/> <span class="wide-only">{@name}</span>
           }
           <menus.MenuLink href="/account">"Your account"</menus.MenuLink>
+          if @role is not :policyholder {
+            <menus.MenuLink href="/mine">"Your own claims"</menus.MenuLink>
+          }
           <menus.MenuItem on.click={Server.sign_out("/")}>"Sign out"</menus.MenuItem>
         </menus.Menu>
       </div>

@@ -1,6 +1,6 @@
 // The icons and badges that several screens use.
 import icons { Icon }
-import ../../share/losses { Status }
+import ../../share/losses { Cause, Status }
 import ../../share/terms { Category }
 
 pub view CategoryIcon(category: Category) {
@@ -15,6 +15,19 @@ pub view CategoryIcon(category: Category) {
     :valuables => icons.gem
     :hobbies => icons.bike
     :other => icons.box
+  }
+
+  <span class="tile"><Icon name={@icon}/></span>
+}
+
+pub view CauseIcon(cause: Cause) {
+  live icon = match cause {
+    :burst_pipe => icons.droplets
+    :leak => icons.droplet
+    :fire => icons.flame
+    :storm => icons.cloud_lightning
+    :break_in => icons.door_open
+    :other => icons.house
   }
 
   <span class="tile"><Icon name={@icon}/></span>

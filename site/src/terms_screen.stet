@@ -15,7 +15,7 @@ view TermsScreen() at "/terms" in Shell {
   live role = await Server.account.my_role()
 
   <title>"Policy terms"</title>
-  <main class="flow terms">
+  <main class="flow medium">
     <hgroup>
       <h1>"Policy terms"</h1>
       <p>"These apply to losses reported from now on. An earlier claim keeps its own."</p>

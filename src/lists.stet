@@ -1,0 +1,113 @@
+// Lists of claims: a policyholder's own, and the desk from which staff work on everyone's.
+import fields
+import text_search
+import extra/data_table { Query, ServerPage }
+import server/backend { User }
+import ../share/losses { Loss, Status }
+import ../share/money { Amount, Usd }
+import ./access
+import ./account
+import ./claim_file { ClaimFile }
+import ./state { State }
+
+// `expected` is what the running total will be if everything that's waiting is accepted.
+pub data Summary {
+  key id: Text,
+  reference: Text,
+  holder: Text,
+  loss: Loss,
+  status: Status,
+  drafts: Int,
+  waiting_since: Moment?,
+  paid: Usd,
+  expected: Usd,
+}
+
+pub Summary is fields.Fields
+
+fn summarize(db: State, id: Str, holder_id: Str, file: ClaimFile) -> Summary {
+  sent = file.sent_items()
+  pending = if sent.size > 0 { file.estimate()?.payment else 0 } else { 0 }
+  Summary {
+    id,
+    reference: claim_file.reference(id),
+    holder: account.name_of(db, holder_id),
+    loss: file.loss,
+    status: file.status(),
+    drafts: file.open_items.size - sent.size,
+    waiting_since: sent.values().filter_map(it => it.sent_at).min(),
+    paid: file.ledger.paid(),
+    expected: file.ledger.paid() + pending,
+  }
+}
+
+// The newest comes first.
+export query mine(user: User, db: State) -> List<Summary> {
+  var found = List<Summary>()
+  for row in db.claims.all_with_key(it => it.holder, user.id).reversed() {
+    stored = row.value()
+    file = access.open(user, stored) else continue
+    found.push(summarize(db, row.key(), stored.owner, file))
+  }
+
+  found
+}
+
+pub type Tray = open | not_sent | settled | everything
+
+table Tray.holds(self, status: Status) -> Bool {
+  :open       | :in_review or :ready => true
+  :not_sent   | :not_sent            => true
+  :settled    | :settled             => true
+  :everything | _                    => true
+  _           | _                    => false
+}
+
+// `reach` is an adjuster's own signing limit, or for a manager the highest that anyone has.
+pub data Desk { in_review: Int, ready: Int, paid: Usd, reach: Amount?, page: ServerPage<Summary> }
+
+// A policyholder has no desk.
+export query desk(user: User, db: State, tray: Tray, query: Query) -> Desk? {
+  if not access.is_staff(user) { return none }
+  var all = List<Summary>()
+  for row in db.claims.all() {
+    stored = row.value()
+    file = access.open(user, stored) else continue
+    all.push(summarize(db, row.key(), stored.owner, file))
+  }
+
+  words = query.search_words()
+  var found = all.filter(it => tray.holds(it.status) and it.has_words(words))
+  sort(edit found, query.order("waiting_since"))
+  Desk {
+    in_review: all.count(it => it.status is :in_review),
+    ready: all.count(it => it.status is :ready),
+    paid: all.sum(it => it.paid),
+    reach: access.signing_reach(db, user),
+    page: query.page_of(found),
+  }
+}
+
+fn Summary.has_words(self, words: [Text]) -> Bool {
+  words.all(
+    word => text_search.contains("{@reference} {@holder} {@loss.cause.label} {@loss.address}", word)
+  )
+}
+
+fn sort(edit found: List<Summary>, order: data_table.Sort) {
+  match order.field {
+    "holder" => found.sort_by(it => text_search.fold(it.holder))
+    "loss.date" => found.sort_by(it => it.loss.date)
+    "status" => found.sort_by(it => Int(it.status))
+    "paid" => found.sort_by(it => it.paid)
+    "expected" => found.sort_by(it => it.expected)
+
+    // Those that aren't waiting go last, with the newest first.
+    else => {
+      found.reverse()
+      found.sort_by(it => it.waiting_since?.ms() else Int.max_value())
+    }
+  }
+
+  if order.is_descending { found.reverse() }
+}

@@ -1,0 +1,67 @@
+import test_tabs { css }
+import server/scenarios { wait }
+import ./account { joined, signed_in }
+import ./listing { claim_with, send_more, sofa, television }
+import ./main { play }
+import ./people { adjuster_with }
+import ./rulings { accept_all }
+import ./signing { accept_and_sign }
+
+test "the desk puts the longest wait first, and marks what's over a limit"
+    with scenarios, test_tabs {
+  play(() => {
+    (jo, _) = (adjuster_with("jo", 2_500), adjuster_with("sam", 4_020))
+    ann = joined("ann")
+    reopened = claim_with(ann, [sofa])
+    accept_and_sign(jo, reopened)
+    accept_all(jo, claim_with(joined("bo"), [television]))
+    wait(1m)
+    send_more(ann, reopened, [television])
+    wait(1m)
+    _ = claim_with(joined("cy"), [sofa])
+    accept_and_sign(jo, claim_with(joined("di"), [television]))
+    ed = joined("ed")
+    _ = ed.send(Server.listing.add(claim_with(ed, []), sofa))
+
+    tab = jo.open_tab("/")
+    expect tab.texts(css(".stats dd")) == ["2", "1", "$3,520.00", "$2,500.00"]
+    expect tab.texts(css(".row-link")) == ["bo", "ann", "cy"]
+    expect tab.texts(css("td .badge")) == ["Ready to sign", "In review", "In review"]
+    expect tab.texts(css("td:nth-child(5)")) == ["$0.00", "$1,020.00", "$0.00"]
+    expect tab.texts(css(".captioned > *"))
+      == ["$2,500.00", "$4,020.00", "Over your limit", "$1,020.00"]
+    tab.click("Settled")
+    expect tab.texts(css(".row-link")) == ["di"]
+    tab.click("All")
+    tab.click("Expected total")
+    expect tab.texts(css(".row-link")) == ["ed", "cy", "bo", "di", "ann"]
+    tab.type("Search", "ANN alder")
+    wait(1s)
+    expect tab.texts(css(".row-link")) == ["ann"]
+
+    office = signed_in("admin").open_tab("/")
+    expect office.texts(css(".stats dd"))[3] == "$4,020.00"
+    expect office.count(css(".captioned small")) == 0
+  })
+}
+
+test "a policyholder's list has their own claims, and what's paid on each"
+    with scenarios, test_tabs {
+  play(() => {
+    ann = joined("ann")
+    tab = ann.open_tab("/")
+    expect tab.is_visible("You have no claims")
+    accept_and_sign(adjuster_with("jo", 2_500), claim_with(ann, [sofa]))
+    _ = ann.send(Server.listing.add(claim_with(ann, [television], date: "2027-02-28"), sofa))
+    _ = claim_with(joined("bo"), [sofa])
+
+    tab.reload()
+    expect tab.texts(css(".claim-card p")) == [
+      "You have 1 item to send.",
+      "$0.00 paid",
+      "If you find more, you can still add it.",
+      "$1,020.00 paid",
+    ]
+    expect ann.send(Server.lists.desk(:everything, Query {})) is none
+  })
+}
