@@ -16,12 +16,15 @@
 .input.amount input { text-align: end }
 td .field-error { display: block; white-space: normal }
 main.medium { max-width: 52rem }
+main.medium > form, .working, .alert { max-width: none }
+td > .with-icon { padding-block: 0.25rem }
 .field-row { display: grid; grid-template-columns: repeat(auto-fit, minmax(9rem, 1fr)); gap: 1rem }
 
 /* Signing in. */
 .welcome { display: grid; grid-template-columns: repeat(auto-fit, minmax(min(24rem, 100%), 1fr)); align-items: center; min-height: 100dvh; padding: 0 }
 .welcome .sign-in { margin-block: 2rem; width: calc(100% - 2rem) }
 .pitch { align-self: stretch; display: grid; align-content: center; gap: 1.5rem; padding: clamp(1.5rem, 6vw, 5rem); background: #15395a; color: #f4f1ea }
+.pitch > * { margin: 0 }
 .pitch .brand { display: flex; align-items: center; gap: 0.5rem; color: inherit; font-size: 1.25rem; font-weight: 600; text-decoration: none }
 .pitch .brand svg { color: inherit }
 .pitch h1 { color: inherit; font-size: clamp(2rem, 4vw, 3.25rem); line-height: 1.1 }
@@ -37,14 +40,13 @@ fieldset[name=code] { display: contents }
 /* A claim. */
 .claim-card { color: inherit; text-decoration: none }
 .claim-card:hover { border-color: var(--ring) }
-main.claim { max-width: 80rem }
 main.claim h1 { overflow-wrap: anywhere }
 .claim-body { display: grid; grid-template-columns: minmax(0, 1fr); align-items: start; gap: 2rem }
 .claim-body > * { --gap: 1.25rem }
 .claim-body aside h2 { font-size: 1.125rem }
 .payments strong { margin-inline-start: auto }
 .meter small { color: var(--muted-foreground) }
-@media (min-width: 68rem) { .claim-body { grid-template-columns: minmax(0, 1fr) 23rem } }
+@media (min-width: 68rem) { .claim-body { grid-template-columns: minmax(0, 1fr) 22rem } }
 dialog.roomy { width: 36rem }
 .row-buttons { display: flex; justify-content: end; gap: 0.25rem }
 .working { padding: 0.75rem 1rem; border-radius: var(--radius); background: var(--muted); color: var(--muted-foreground) }
@@ -55,12 +57,14 @@ dialog.roomy { width: 36rem }
 .item-title:hover { color: var(--primary-text); text-decoration: underline }
 .reason { margin-top: 0.25rem; padding-inline-start: 0.5rem; border-inline-start: 2px solid var(--input); font-style: italic; overflow-wrap: anywhere }
 .sheet-title { display: flex; align-items: center; gap: 0.75rem; overflow-wrap: anywhere }
+.sheet-title h2 { margin: 0 }
 .sheet-title > button { margin-inline-start: auto }
 
 /* A bar and its sum share their colors. */
 .bar { display: flex; gap: 2px; height: 0.5rem; overflow: hidden; border-radius: 0.25rem; background: var(--secondary); print-color-adjust: exact }
 .bar.tall { height: 1.25rem }
 .payment { background: var(--chart-1) }
+.pending { background: repeating-linear-gradient(135deg, var(--chart-1) 0 2px, var(--selected) 2px 5px) }
 .deductible { background: light-dark(#7b5ea7, #b39ddb) }
 .over-limits { background: var(--warning-mark) }
 .wear { background: light-dark(#c4bdb2, #6b655c) }

@@ -31,7 +31,7 @@ pub view BelongingFields(edit belonging: Draft<Belonging>, under: Terms) {
       required
     />
   </div>
-  <div class="field-row thirds">
+  <div class="field-row">
     <Field label="How many" inputmode="numeric" value={edit @belonging.quantity} required/>
     <Field label="Age in years" inputmode="numeric" value={edit @belonging.years} required/>
     <Field label="and months" inputmode="numeric" value={edit @belonging.months} required/>

@@ -8,7 +8,7 @@ import ./breakdown { Breakdown, Segment }
 pub view Totals(file: Overview) {
   <dl class="stats">
     <div>
-      <dt>"Listed"</dt>
+      <dt>"As listed"</dt>
       <dd>{dollars(file.entries.sum(it => it.item.listed.replacement()))}</dd>
       <dd>"to replace {file.entries.size.with_noun("item", "items")}"</dd>
     </div>
@@ -37,6 +37,9 @@ pub view NextSettlement(file: Overview) {
         :ready => "Every item that was sent has a ruling."
         :in_review => "This supposes that each waiting item is accepted."
         else => "This supposes that the new items are sent and accepted."
+      }
+      if file.status is :ready | :in_review and file.entries.any(it => not it.item.is_sent()) {
+        " It leaves out what hasn't been sent."
       }
     </p>
     is_theirs = is_ready and file.may_decide

@@ -27,7 +27,7 @@ pub view DeskView(
     data_table.column("holder", "Policyholder", cell_class: "wrap"),
     data_table.column("loss.date", "Day of loss"),
     data_table.column("status", "Status"),
-    data_table.column("waiting_since", "Waiting since"),
+    data_table.column("waiting_since", "Sent"),
     data_table.column("paid", "Paid"),
     data_table.column("expected", "Expected total"),
   ]

@@ -30,7 +30,9 @@ pub view WearStep(sheet: Worksheet, under: Terms) {
 
   <section class="step wear-step">
     <h2><span>"1"</span>"Take off wear"</h2>
-    <p>"Each item loses part of its price for every year of its age, at its category's rate."</p>
+    <p>
+      "Each item loses its category's rate for every year of its age, until nothing is left of its price."
+    </p>
     <data_table.Table table={@table} label="Wear" empty="No item was accepted.">
       view cell(row, field) {
         belonging = row.line.belonging

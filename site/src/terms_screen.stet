@@ -46,7 +46,8 @@ view TermsForm(current: Terms) {
     <Deductible>
       <div>
         <label class="input amount">
-          "$"<input aria-label="Deductible" inputmode="decimal" value={edit @draft.deductible}/>
+          <span>"$"</span>
+          <input aria-label="Deductible" inputmode="decimal" value={edit @draft.deductible}/>
         </label>
       </div>
     </Deductible>
@@ -59,12 +60,12 @@ view TermsForm(current: Terms) {
             inputmode="decimal"
             value={edit @draft.covers[Int(cover.category)].wear_rate}
           />
-          "%"
+          <span>"%"</span>
         </label>
       }
       view limit(cover) {
         <label class="input amount">
-          "$"
+          <span>"$"</span>
           <input
             aria-label="Limit for {cover.category.label}"
             inputmode="decimal"
