@@ -52,6 +52,8 @@ dialog.roomy { width: 36rem }
 .working { padding: 0.75rem 1rem; border-radius: var(--radius); background: var(--muted); color: var(--muted-foreground) }
 .working strong { color: var(--foreground) }
 .working h3 { font: inherit; font-weight: 600; color: var(--foreground) }
+.prose { white-space: pre-wrap; overflow-wrap: anywhere }
+.claim-body [role=tabpanel].stack { padding-top: 0; --gap: 1rem }
 .row:empty { display: none }
 .item-title { font-weight: 600; text-align: start }
 .item-title:hover { color: var(--primary-text); text-decoration: underline }

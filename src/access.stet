@@ -41,18 +41,20 @@ pub fn open<T>(user: User, stored: Private<T>) -> read T? {
 
 // To `list` is to say what was lost, to `review` is to see what only staff may, and to `decide` is
 // to rule or to sign.
-pub type Action = read | list | review | decide
+pub type Action = read | list | review | decide | change_terms
 
 // Returns why someone who can see a claim may not do this to it. The first row that matches wins.
 table refusal(action: Action, is_holder: Bool, role: Role) -> Str? {
-  :read   | _     | _                     => none
-  :list   | true  | _                     => none
-  :list   | false | _                     => "Only the policyholder can change what they've reported."
-  :review | false | :adjuster or :manager => none
-  :review | _     | _                     => "That's only for the staff who handle this claim."
-  :decide | true  | _                     => "You can't decide your own claim."
-  :decide | false | :adjuster             => none
-  :decide | false | _                     => "Only an adjuster can rule on items or sign."
+  :read         | _     | _                     => none
+  :list         | true  | _                     => none
+  :list         | false | _                     => "Only the policyholder can change what they've reported."
+  :review       | false | :adjuster or :manager => none
+  :review       | _     | _                     => "That's only for the staff who handle this claim."
+  :decide       | true  | _                     => "You can't decide your own claim."
+  :decide       | false | :adjuster             => none
+  :decide       | false | _                     => "Only an adjuster can rule on items or sign."
+  :change_terms | false | :manager              => none
+  :change_terms | _     | _                     => "Only a claims manager can do that, and not for their own claim."
 }
 
 pub fn may(user: User, holder_id: Str, action: Action) -> Bool {

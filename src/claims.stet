@@ -1,11 +1,14 @@
-// Reporting a loss, which opens a claim.
-import calls
+// Reporting a loss, which opens a claim, and putting a claim right before it has been settled.
+import calls { Edit, Seen }
 import time
 import server/backend { Tx, User }
 import server/private_rows { Private }
 import ../share/losses { Loss }
+import ../share/terms { Terms }
+import ./access
 import ./claim_file { ClaimFile }
 import ./ledger { Ledger }
+import ./lists { Summary }
 import ./state { State }
 
 // Returns the new claim's id.
@@ -15,6 +18,71 @@ export mutation report(user: User, edit db: State, edit tx: Tx, loss: Loss) -> T
   file = ClaimFile { loss, reported_at: tx.now, ledger: Ledger(db.terms) }
   db.claims.insert(id, Private(user.id, file))
   id
+}
+
+// `newer_terms` is for a manager who could apply them, and `other_claims` is for staff.
+pub data Details {
+  reported_at: Moment,
+  may_correct: Bool,
+  may_discard: Bool,
+  newer_terms: Terms?,
+  other_claims: List<Summary>,
+}
+
+export query details(user: User, db: State, id: Text) -> Details {
+  access.OpenClaim { holder_id, file, .. } = access.claim_for(db, user, id, :read)
+  is_unsettled = file.ledger.settlements.is_empty()
+  may_move = is_unsettled and access.may(user, holder_id, :change_terms)
+  may_review = access.may(user, holder_id, :review)
+  Details {
+    reported_at: file.reported_at,
+    may_correct: is_unsettled and access.may(user, holder_id, :list),
+    may_discard: not file.was_sent and access.may(user, holder_id, :list),
+    newer_terms: if may_move and db.terms != file.ledger.terms { db.terms } else { none },
+    other_claims: lists.held_by(db, user, holder_id).filter(it => may_review and it.id != id),
+  }
+}
+
+export mutation correct(
+  user: User,
+  edit db: State,
+  edit tx: Tx,
+  id: Text,
+  edited: Edit<Loss>,
+) -> Loss {
+  var opened = access.claim_for(db, user, id, :list)
+  check_unsettled(opened.file)
+  loss = edited.over(opened.file.loss)
+  check_date(db, user.id, id, loss.date, tx.now)
+  opened.file.loss = loss
+  opened.save(edit db)
+  loss
+}
+
+// allow(mass-assignment): The terms that were seen are only compared, and never saved.
+export mutation apply_current_terms(user: User, edit db: State, id: Text, seen: Seen<Terms>) {
+  var opened = access.claim_for(db, user, id, :change_terms)
+  check_unsettled(opened.file)
+  seen.check_unchanged(db.terms)
+  opened.file.ledger = Ledger(db.terms)
+  opened.save(edit db)
+}
+
+export mutation discard(user: User, edit db: State, id: Text, seen_item_ids: Seen<List<Text>>) {
+  file = access.claim_for(db, user, id, :list).file
+  check_unsettled(file)
+  if file.was_sent {
+    fail calls.invalid("This claim has been sent to an adjuster, so it stays on file.")
+  }
+
+  seen_item_ids.check_unchanged(file.open_items.keys())
+  db.claims.remove(id)
+}
+
+fn check_unsettled(file: ClaimFile) {
+  if not file.ledger.settlements.is_empty() {
+    fail calls.invalid("A settlement has been signed, so that can't be changed now.")
+  }
 }
 
 // The server doesn't know the policyholder's time zone, so it goes by the one that's furthest

@@ -1,8 +1,12 @@
 import test_tabs { css }
 import server/scenarios
-import ./account { joined }
+import ./account { joined, signed_in }
+import ./listing { claim_with, sofa }
 import ./lists
 import ./main { play }
+import ./people { adjuster_with }
+import ./policy { set_deductible }
+import ./signing { accept_and_sign }
 
 // A scene starts on 2027-03-01.
 pub fn burst_pipe(date: Str = "2027-02-26") -> Loss {
@@ -44,5 +48,65 @@ test "one loss can't be reported twice, though a neighbor may have one that day"
     expect ann.send(Server.claims.report(Loss { ..burst_pipe(), cause: :leak })) fails e
       and e.message.starts_with("You already have a claim for that day.")
     _ = joined("bo").send(Server.claims.report(burst_pipe()))
+  })
+}
+
+test "a policyholder corrects a claim, and discards one made by mistake" with scenarios, test_tabs {
+  play(() => {
+    ann = joined("ann")
+    (kept, mistake) = (claim_with(ann, [sofa]), claim_with(ann, [], date: "2027-02-20"))
+    office = signed_in("admin").open_tab("/claims/{kept}")
+    expect office.texts(css(".other-claims small")) == ["Feb 20, 2027 · $0.00 paid"]
+
+    tab = ann.open_tab("/claims/{mistake}")
+    tab.click("The loss")
+    tab.click("Correct the details")
+    tab.type("Cause", "fire")
+    tab.type("Day it happened", "2027-02-26")
+    tab.click("Save")
+    expect tab.has_text(css("dialog"), "You already have a claim for that day.")
+    tab.type("Day it happened", "2027-02-20")
+    tab.click("Save")
+    expect tab.is_visible("Fire or smoke at 14 Alder Row")
+
+    tab.click("Discard the claim")
+    tab.click("Discard")
+    expect tab.texts(css(".claim-card h2")) == ["Burst pipe"]
+    expect ann.send(Server.claims.discard(kept, Seen.of([]))) fails e
+      and e.message == "This claim has been sent to an adjuster, so it stays on file."
+  })
+}
+
+test "staff can't correct or discard a claim" with scenarios {
+  play(() => {
+    id = claim_with(joined("ann"), [])
+    edited = Edit.of(burst_pipe(), burst_pipe("2027-01-01"))
+    for who in [signed_in("admin"), adjuster_with("jo", none)] {
+      expect who.send(Server.claims.correct(id, edited)) fails e and e.kind is :forbidden
+      expect who.send(Server.claims.discard(id, Seen.of([]))) fails e and e.kind is :forbidden
+    }
+  })
+}
+
+test "a manager can move a claim to the current terms, until it's signed"
+    with scenarios, test_tabs {
+  play(() => {
+    (ann, jo, manager) = (joined("ann"), adjuster_with("jo", 5_000), signed_in("admin"))
+    id = claim_with(ann, [sofa])
+    set_deductible(manager, 200)
+    moving = Server.claims.apply_current_terms(id, Seen.of(manager.send(Server.policy.current())))
+    for who in [copy ann, copy jo] { expect who.send(moving) fails e and e.kind is :forbidden }
+
+    office = manager.open_tab("/claims/{id}?show=terms")
+    expect office.texts(css(".sum .total dd")) == ["$1,020.00"]
+    office.click("Apply the current terms")
+    office.click("Move it")
+    expect office.texts(css(".sum .total dd")) == ["$1,320.00"]
+
+    accept_and_sign(jo, id)
+    too_late = "A settlement has been signed, so that can't be changed now."
+    expect manager.send(moving) fails e and e.message == too_late
+    edited = Edit.of(burst_pipe(), burst_pipe("2027-01-01"))
+    expect ann.send(Server.claims.correct(id, edited)) fails e and e.message == too_late
   })
 }

@@ -41,10 +41,12 @@ fn summarize(db: State, id: Str, holder_id: Str, file: ClaimFile) -> Summary {
   }
 }
 
+export query mine(user: User, db: State) -> List<Summary> { held_by(db, user, user.id) }
+
 // The newest comes first.
-export query mine(user: User, db: State) -> List<Summary> {
+pub fn held_by(db: State, user: User, holder_id: Str) -> List<Summary> {
   var found = List<Summary>()
-  for row in db.claims.all_with_key(it => it.holder, user.id).reversed() {
+  for row in db.claims.all_with_key(it => it.holder, holder_id).reversed() {
     stored = row.value()
     file = access.open(user, stored) else continue
     found.push(summarize(db, row.key(), stored.owner, file))

@@ -19,6 +19,10 @@ pub fn opens_blank(file: ClaimFile, actor: Actor, current: Terms) -> Bool {
     and file.ledger.terms == current
 }
 
+pub fn may_be_discarded(file: ClaimFile, actor: Actor) -> Bool {
+  actor.is_holder and not file.was_sent and file.ledger.settlements.is_empty()
+}
+
 pub fn only_holder_lists(was: ClaimFile, now: ClaimFile, actor: Actor) -> Bool {
   if actor.is_holder { return true }
   now.loss == was.loss
@@ -52,10 +56,13 @@ pub fn keeps_terms(was: ClaimFile, now: ClaimFile, actor: Actor, current: Terms)
 
 // ## Settlements
 
-// A change may add one settlement, which the rules below then judge.
+// A change may add one settlement, which the rules below then judge. The loss is part of what was
+// signed.
 pub fn keeps_settlements(was: ClaimFile, now: ClaimFile, _actor: Actor) -> Bool {
   (earlier, later) = (was.ledger.settlements[..], now.ledger.settlements[..])
-  earlier.size <= later.size <= earlier.size + 1 and later[..earlier.size] == earlier
+  earlier.size <= later.size <= earlier.size + 1
+    and later[..earlier.size] == earlier
+    and (later.is_empty() or now.loss == was.loss)
 }
 
 pub fn signer_has_authority(was: ClaimFile, now: ClaimFile, actor: Actor) -> Bool {

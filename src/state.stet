@@ -11,8 +11,8 @@ import ./balance
 import ./claim_file { ClaimFile }
 import ./roles { Role }
 import ./rules {
-  Actor, keeps_settlements, keeps_terms, only_adjuster_rules, only_holder_lists, opens_blank,
-  pays_what_is_due, settles_items_once, signer_has_authority, stays_within_limits,
+  Actor, keeps_settlements, keeps_terms, may_be_discarded, only_adjuster_rules, only_holder_lists,
+  opens_blank, pays_what_is_due, settles_items_once, signer_has_authority, stays_within_limits,
   takes_deductible_once,
 }
 
@@ -87,7 +87,8 @@ pub State is saved_state.Stored {
       (_, old_row, new_row) => match (old_row, new_row) {
         (none, some(row)) => opens_blank(inside(row), actor(before, tx, row), before.terms)
         (some(was), some(now)) => now.owner == was.owner
-        else => true
+        (some(row), none) => may_be_discarded(inside(row), actor(before, tx, row))
+        (none, none) => true
       },
     )
     kept_opening =

@@ -80,6 +80,13 @@ test "a claim starts blank, and stays in its reporter's name" {
   )
 }
 
+test "only its policyholder discards a claim, and only if nothing was sent" (role: Role) {
+  who = each("ann", "bo")
+  expect is_allowed(state_with(blank_file()), who, role, db => db.claims.remove("1"))
+    == (who == "ann")
+  expect not is_allowed(state_with(sent_file()), who, role, db => db.claims.remove("1"))
+}
+
 test "only the policyholder says what was lost" (role: Role) {
   (file, who) = (sent_file(), each("ann", "bo"))
   swapped = Item { listed: television, sent_at: Moment.epoch() }
@@ -147,6 +154,7 @@ test "a signed settlement never changes, and nor do its terms" (role: Role) {
   var file = signed(ruled_file())
   file.ledger.terms.deductible = 900
   who = each("ann", "jo")
+  expect not may_edit(file, who, role, it => { it.loss.cause = :fire })
   expect not may_edit(file, who, role, it => it.ledger.settlements.clear())
   expect not may_edit(file, who, role, it => { it.ledger.settlements[0].worksheet.payment = 5 })
   expect not may_edit(file, who, role, it => { it.ledger.terms = starting_terms })

@@ -1,13 +1,23 @@
 // One claim. The policyholder and the staff see the same screen, each with their own buttons.
 import locale
+import widgets/tabs
+import ../../src/claims
 import ../../src/overview
 import ./claim_money { Limits, NextSettlement, SignedSettlements, Totals }
 import ./items_table { ItemsTable }
 import ./layout { Shell }
+import ./loss_details { ClaimTerms, LossDetails, OtherClaims }
 import ./pictures { StatusBadge }
 
-view ClaimScreen(id: Text) at "/claims/{id}" in Shell {
+table Part   | label: Str {
+  belongings | "Belongings"
+  loss       | "The loss"
+  terms      | "Its terms"
+}
+
+view ClaimScreen(id: Text, edit show: Part = :belongings) at "/claims/{id}" in Shell {
   live file = await Server.overview.of_claim(id)
+  live details = await Server.claims.details(id)
 
   <title>"Claim {@file.reference}"</title>
   <main class="flow claim">
@@ -21,12 +31,28 @@ view ClaimScreen(id: Text) at "/claims/{id}" in Shell {
     <div class="claim-body">
       <div class="stack">
         <Totals file={@file}/>
-        <ItemsTable file={@file}/>
+        <tabs.Tabs
+          id="parts"
+          aria-label="Parts of the claim"
+          items={Part.all}
+          selected={@show}
+          on.select={@show = value}
+        >
+          view label(tab) { {tab.label} }
+        </tabs.Tabs>
+        <tabs.Panel id="parts" class="stack">
+          match @show {
+            :belongings => <ItemsTable file={@file}/>
+            :loss => <LossDetails file={@file} details={@details}/>
+            :terms => <ClaimTerms file={@file} newer={@details.newer_terms}/>
+          }
+        </tabs.Panel>
       </div>
       <aside class="stack">
         <NextSettlement file={@file}/>
         <SignedSettlements file={@file}/>
         <Limits limits={@file.limits}/>
+        <OtherClaims others={@details.other_claims}/>
       </aside>
     </div>
   </main>
