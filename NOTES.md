@@ -41,4 +41,6 @@ Who sees what
 - A new adjuster can't sign until a manager gives them a limit, and they lose it if their role changes or their account is disabled.
 - A loss can't be dated in the future. Its details can be corrected until the first settlement.
 - A claim can be discarded only if nothing in it was ever sent.
+- A policyholder's message stays on the desk until staff reply, or say that no reply is needed.
+- A claim holds up to 1,000 unsettled items at a time.
 - Amounts are in US dollars. The app records what's owed, and moves no money.

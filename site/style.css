@@ -54,6 +54,11 @@ dialog.roomy { width: 36rem }
 .working h3 { font: inherit; font-weight: 600; color: var(--foreground) }
 .prose { white-space: pre-wrap; overflow-wrap: anywhere }
 .claim-body [role=tabpanel].stack { padding-top: 0; --gap: 1rem }
+.composer { max-width: none }
+.timeline { display: grid; gap: 1rem; margin: 0.5rem 0 0; padding: 0; max-width: none }
+.timeline li { align-items: start; margin: 0 }
+.timeline p { margin: 0 }
+.timeline .message { padding: 0.625rem 0.875rem; border: 1px solid var(--border); border-radius: var(--radius); background: var(--card) }
 .row:empty { display: none }
 .item-title { font-weight: 600; text-align: start }
 .item-title:hover { color: var(--primary-text); text-decoration: underline }

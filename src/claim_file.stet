@@ -13,7 +13,11 @@ pub data ClaimFile {
   ledger: Ledger,
   open_items: Map<Text, Item> = Map(),
   was_sent: Bool = false,
+  unanswered: Unanswered? = none,
 }
+
+// The messages from the policyholder that staff haven't replied to.
+pub data Unanswered { since: Moment, latest_id: Text }
 
 pub fn ClaimFile.status(self) -> Status {
   if @open_items.any((_, item) => item.is_waiting()) { return :in_review }

@@ -2,11 +2,11 @@
 import calls { Edit, Seen }
 import time
 import server/backend { Tx, User }
-import server/private_rows { Private }
 import ../share/losses { Loss }
 import ../share/terms { Terms }
 import ./access
 import ./claim_file { ClaimFile }
+import ./history
 import ./ledger { Ledger }
 import ./lists { Summary }
 import ./state { State }
@@ -16,7 +16,10 @@ export mutation report(user: User, edit db: State, edit tx: Tx, loss: Loss) -> T
   id = tx.new_id()
   check_date(db, user.id, id, loss.date, tx.now)
   file = ClaimFile { loss, reported_at: tx.now, ledger: Ledger(db.terms) }
-  db.claims.insert(id, Private(user.id, file))
+  if db.claims.has(id) { panic("a new id hasn't been used") }
+  opened = access.OpenClaim { id, holder_id: user.id, file }
+  opened.save(edit db)
+  history.record(edit db, edit tx, opened, "reported the loss.")
   id
 }
 
@@ -54,21 +57,38 @@ export mutation correct(
   check_unsettled(opened.file)
   loss = edited.over(opened.file.loss)
   check_date(db, user.id, id, loss.date, tx.now)
+  if loss != opened.file.loss {
+    history.record(edit db, edit tx, opened, "corrected the details of the loss.")
+  }
+
   opened.file.loss = loss
   opened.save(edit db)
   loss
 }
 
 // allow(mass-assignment): The terms that were seen are only compared, and never saved.
-export mutation apply_current_terms(user: User, edit db: State, id: Text, seen: Seen<Terms>) {
+export mutation apply_current_terms(
+  user: User,
+  edit db: State,
+  edit tx: Tx,
+  id: Text,
+  seen: Seen<Terms>,
+) {
   var opened = access.claim_for(db, user, id, :change_terms)
   check_unsettled(opened.file)
   seen.check_unchanged(db.terms)
   opened.file.ledger = Ledger(db.terms)
   opened.save(edit db)
+  history.record(edit db, edit tx, opened, "moved the claim to the current terms.")
 }
 
-export mutation discard(user: User, edit db: State, id: Text, seen_item_ids: Seen<List<Text>>) {
+export mutation discard(
+  user: User,
+  edit db: State,
+  edit tx: Tx,
+  id: Text,
+  seen_item_ids: Seen<List<Text>>,
+) {
   file = access.claim_for(db, user, id, :list).file
   check_unsettled(file)
   if file.was_sent {
@@ -77,6 +97,7 @@ export mutation discard(user: User, edit db: State, id: Text, seen_item_ids: See
 
   seen_item_ids.check_unchanged(file.open_items.keys())
   db.claims.remove(id)
+  _ = db.history.remove_range(:under(id))
 }
 
 fn check_unsettled(file: ClaimFile) {

@@ -3,8 +3,10 @@ import calls { Edit, Seen }
 import server/backend { Tx, User }
 import ../share/belongings { Belonging }
 import ../share/items { Item }
+import ../share/money { dollars }
 import ./access
 import ./claim_file { ClaimFile }
+import ./history
 import ./state { State }
 
 // A claim is saved as one row, so this keeps one person from making that enormous.
@@ -27,6 +29,7 @@ export mutation add(user: User, edit db: State, edit tx: Tx, id: Text, listed: B
 export mutation change(
   user: User,
   edit db: State,
+  edit tx: Tx,
   id: Text,
   item_id: Text,
   edited: Edit<Belonging>,
@@ -36,14 +39,24 @@ export mutation change(
   listed = edited.over(item.listed)
   opened.file.open_items[item_id] = Item { ..item, listed }
   opened.save(edit db)
+  if listed != item.listed { record_if_sent(edit db, edit tx, opened, "changed", item) }
   listed
 }
 
-export mutation remove(user: User, edit db: State, id: Text, item_id: Text, seen: Seen<Item>) {
+export mutation remove(
+  user: User,
+  edit db: State,
+  edit tx: Tx,
+  id: Text,
+  item_id: Text,
+  seen: Seen<Item>,
+) {
   var opened = access.claim_for(db, user, id, :list)
-  seen.check_unchanged(changeable(opened.file, item_id))
+  item = changeable(opened.file, item_id)
+  seen.check_unchanged(item)
   opened.file.open_items.retain((other_id, _) => other_id != item_id)
   opened.save(edit db)
+  record_if_sent(edit db, edit tx, opened, "removed", item)
 }
 
 // Sends the drafts that the policyholder was shown, and not any that they've added elsewhere since.
@@ -52,6 +65,12 @@ export mutation send(user: User, edit db: State, edit tx: Tx, id: Text, item_ids
   count = opened.file.send(item_ids, tx.now)
   if count == 0 { fail calls.invalid("There's nothing left to send.") }
   opened.save(edit db)
+  history.record(
+    edit db,
+    edit tx,
+    opened,
+    "sent {count.with_noun("item", "items")} to be ruled on.",
+  )
 }
 
 fn changeable(file: ClaimFile, item_id: Str) -> Item {
@@ -61,4 +80,11 @@ fn changeable(file: ClaimFile, item_id: Str) -> Item {
   }
 
   item
+}
+
+fn record_if_sent(edit db: State, edit tx: Tx, opened: access.OpenClaim, verb: Str, was: Item) {
+  if not was.is_sent() { return }
+  worth = dollars(was.listed.value(opened.file.ledger.terms))
+  deed = "{verb} “{was.listed.description}”, which was worth {worth} after wear."
+  history.record(edit db, edit tx, opened, deed)
 }

@@ -18,6 +18,7 @@ pub data Summary {
   loss: Loss,
   status: Status,
   drafts: Int,
+  needs_reply: Bool,
   waiting_since: Moment?,
   paid: Usd,
   expected: Usd,
@@ -28,6 +29,8 @@ pub Summary is fields.Fields
 fn summarize(db: State, id: Str, holder_id: Str, file: ClaimFile) -> Summary {
   sent = file.sent_items()
   pending = if sent.size > 0 { file.estimate()?.payment else 0 } else { 0 }
+  var sent_times = sent.values().filter_map(it => it.sent_at)
+  if file.unanswered is some(unanswered) { sent_times.push(unanswered.since) }
   Summary {
     id,
     reference: claim_file.reference(id),
@@ -35,7 +38,8 @@ fn summarize(db: State, id: Str, holder_id: Str, file: ClaimFile) -> Summary {
     loss: file.loss,
     status: file.status(),
     drafts: file.open_items.size - sent.size,
-    waiting_since: sent.values().filter_map(it => it.sent_at).min(),
+    needs_reply: file.unanswered is not none,
+    waiting_since: sent_times.min(),
     paid: file.ledger.paid(),
     expected: file.ledger.paid() + pending,
   }
@@ -57,12 +61,13 @@ pub fn held_by(db: State, user: User, holder_id: Str) -> List<Summary> {
 
 pub type Tray = open | not_sent | settled | everything
 
-table Tray.holds(self, status: Status) -> Bool {
-  :open       | :in_review or :ready => true
-  :not_sent   | :not_sent            => true
-  :settled    | :settled             => true
-  :everything | _                    => true
-  _           | _                    => false
+table Tray.holds(self, status: Status, needs_reply: Bool) -> Bool {
+  :open       | :in_review or :ready | _    => true
+  :open       | _                    | true => true
+  :not_sent   | :not_sent            | _    => true
+  :settled    | :settled             | _    => true
+  :everything | _                    | _    => true
+  _           | _                    | _    => false
 }
 
 // `reach` is an adjuster's own signing limit, or for a manager the highest that anyone has.
@@ -79,7 +84,7 @@ export query desk(user: User, db: State, tray: Tray, query: Query) -> Desk? {
   }
 
   words = query.search_words()
-  var found = all.filter(it => tray.holds(it.status) and it.has_words(words))
+  var found = all.filter(it => tray.holds(it.status, it.needs_reply) and it.has_words(words))
   sort(edit found, query.order("waiting_since"))
   Desk {
     in_review: all.count(it => it.status is :in_review),

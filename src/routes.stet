@@ -4,6 +4,7 @@ import server/http
 import ./account
 import ./account_mail
 import ./claims
+import ./history
 import ./listing
 import ./lists
 import ./overview
@@ -26,6 +27,7 @@ pub fn config() -> http.Config {
 pub fn add(edit router: backend.Router) {
   account.add_routes(edit router)
   claims.add_routes(edit router)
+  history.add_routes(edit router)
   listing.add_routes(edit router)
   lists.add_routes(edit router)
   overview.add_routes(edit router)

@@ -1,52 +1,90 @@
 // How an adjuster rules on items. Each call brings the item as they saw it, so that nobody accepts
 // a price that the policyholder has raised since, or overrules a colleague without knowing.
 import calls { Seen }
-import server/backend { User }
+import server/backend { Tx, User }
 import ../share/belongings { Belonging }
 import ../share/items { Correction, Item, Reason, Ruling }
 import ./access
+import ./history
 import ./state { State }
 
-export mutation accept(user: User, edit db: State, id: Text, item_id: Text, seen: Seen<Item>) {
-  rule(user, edit db, id, item_id, seen, some(:accepted))
+export mutation accept(
+  user: User,
+  edit db: State,
+  edit tx: Tx,
+  id: Text,
+  item_id: Text,
+  seen: Seen<Item>,
+) {
+  rule(user, edit db, edit tx, id, item_id, seen, some(:accepted))
 }
 
 export mutation correct(
   user: User,
   edit db: State,
+  edit tx: Tx,
   id: Text,
   item_id: Text,
   seen: Seen<Item>,
   belonging: Belonging,
   reason: Reason,
 ) {
-  rule(user, edit db, id, item_id, seen, some(:corrected(Correction { belonging, reason })))
+  rule(user, edit db, edit tx, id, item_id, seen, some(:corrected(Correction {
+    belonging,
+    reason,
+  })))
 }
 
 export mutation decline(
   user: User,
   edit db: State,
+  edit tx: Tx,
   id: Text,
   item_id: Text,
   seen: Seen<Item>,
   reason: Reason,
 ) {
-  rule(user, edit db, id, item_id, seen, some(:declined(reason)))
+  rule(user, edit db, edit tx, id, item_id, seen, some(:declined(reason)))
 }
 
-export mutation take_back(user: User, edit db: State, id: Text, item_id: Text, seen: Seen<Item>) {
-  rule(user, edit db, id, item_id, seen, none)
+export mutation take_back(
+  user: User,
+  edit db: State,
+  edit tx: Tx,
+  id: Text,
+  item_id: Text,
+  seen: Seen<Item>,
+) {
+  rule(user, edit db, edit tx, id, item_id, seen, none)
 }
 
 // Accepts every item that's waiting. `seen` has those that were shown, in order.
-export mutation accept_rest(user: User, edit db: State, id: Text, seen: Seen<List<Item>>) {
+export mutation accept_rest(
+  user: User,
+  edit db: State,
+  edit tx: Tx,
+  id: Text,
+  seen: Seen<List<Item>>,
+) {
   var opened = access.claim_for(db, user, id, :decide)
-  seen.check_unchanged(opened.file.open_items.values().filter(it => it.is_waiting()))
+  waiting = opened.file.open_items.values().filter(it => it.is_waiting())
+  seen.check_unchanged(waiting)
+  if waiting.is_empty() { return }
   opened.file.accept_waiting()
   opened.save(edit db)
+  deed = "accepted {waiting.size.with_noun("item", "items")} as listed."
+  history.record(edit db, edit tx, opened, deed)
 }
 
-fn rule(user: User, edit db: State, id: Str, item_id: Str, seen: Seen<Item>, ruling: Ruling?) {
+fn rule(
+  user: User,
+  edit db: State,
+  edit tx: Tx,
+  id: Str,
+  item_id: Str,
+  seen: Seen<Item>,
+  ruling: Ruling?,
+) {
   var opened = access.claim_for(db, user, id, :decide)
   item = opened.file.open_item(item_id)
   if not item.is_sent() {
@@ -60,4 +98,14 @@ fn rule(user: User, edit db: State, id: Str, item_id: Str, seen: Seen<Item>, rul
 
   opened.file.open_items[item_id] = Item { ..item, ruling }
   opened.save(edit db)
+  history.record(edit db, edit tx, opened, describe(item.listed.description, ruling))
+}
+
+fn describe(description: Str, ruling: Ruling?) -> Text {
+  match ruling {
+    some(:accepted) => "accepted “{description}”."
+    some(:corrected(correction)) => "corrected “{description}”: {correction.reason}"
+    some(:declined(reason)) => "declined “{description}”: {reason}"
+    none => "took back the ruling on “{description}”."
+  }
 }

@@ -10,6 +10,7 @@ import ../share/terms { Terms }
 import ./access
 import ./account
 import ./claim_file { ClaimFile }
+import ./history
 import ./ledger { Signature, accepted_in }
 import ./state { State }
 
@@ -91,4 +92,6 @@ export mutation sign(user: User, edit db: State, edit tx: Tx, id: Text, seen: Se
 
   opened.file.settle(signature)
   opened.save(edit db)
+  deed = "signed settlement {proposal.number}, for {dollars(proposal.payment)}."
+  history.record(edit db, edit tx, opened, deed)
 }

@@ -20,6 +20,9 @@ import ./rules {
 pub type UserName = Text
   where not it.is_blank() and it.char_count() <= 100, "Enter a name of up to 100 characters."
 
+// A message, or something that was done on a claim.
+pub data Event { author_id: Text, at: Moment, text: Text, is_message: Bool }
+
 pub data ClaimIndexes { holder: store.Index<Text>, loss: store.Index<(Text, time.Date)> }
 
 pub ClaimIndexes is store.Indexes<Text, Private<ClaimFile>> {
@@ -38,6 +41,7 @@ pub type State {
   pub terms: Terms = starting_terms,
   pub signing_limits: store.Table<Text, Amount> = store.Table(),  // by adjuster
   pub claims: store.Table<Text, Private<ClaimFile>, store.InMemory, ClaimIndexes> = store.Table(),
+  pub history: store.Table<(Text, Text), Private<Event>> = store.Table(),  // by claim and id
 }
 
 pub State is store.Tables
@@ -62,7 +66,7 @@ pub State is saved_state.Stored {
   // nothing is saved. To add a rule, copy one of these, and test it in state.tests.
   fn rules(before: State, after: State, edit tx: saved_state.Tx) {
     // A new table won't compile until it's listed here. Give it a rule, or write `name: _`.
-    State { names, terms: _, signing_limits, claims } = after
+    State { names, terms: _, signing_limits, claims, history } = after
 
     only_own_name = names.all_changes(before.names, (member_id, _, _) => member_id == tx.user_id)
     kept_names = tx.keeps_rule(
@@ -131,6 +135,13 @@ pub State is saved_state.Stored {
     within_limits = all_edits(before, after, tx, stays_within_limits)
     kept_within_limits = tx.keeps_rule("no category is paid beyond its limit", within_limits)
     proved require kept_within_limits
+
+    only_grows = history.all_changes(before.history, ((claim_id, _), old_row, new_row) => {
+      old_row is none or (new_row is none and not claims.has(claim_id))
+    })
+
+    kept_history = tx.keeps_rule("a claim's history is never rewritten", only_grows)
+    proved require kept_history
 
     if not tx.skips_proof {
       proved require if before.is_balanced() { after.is_balanced() }

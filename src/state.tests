@@ -116,6 +116,16 @@ test "only an adjuster rules, and not on their own claim" (role: Role) {
   expect not may_edit(ruled_file(), who, role, it => { it.open_items = Map() })
 }
 
+test "a claim's history is never rewritten" (role: Role) {
+  var before = state_with(sent_file())
+  said = Event { author_id: "ann", at: Moment.epoch(), text: "Hello", is_message: true }
+  before.history.put(("1", "a"), Private("ann", said))
+  reworded = Private("ann", Event { ..said, text: "Goodbye" })
+  expect is_allowed(before, "ann", role, db => db.history.put(("1", "b"), reworded))
+  expect not is_allowed(before, "ann", role, db => db.history.put(("1", "a"), reworded))
+  expect not is_allowed(before, "ann", role, db => db.history.remove(("1", "a")))
+}
+
 // ## Settlements
 
 fn signed(take file: ClaimFile, signer_id: Str = "jo", limit: Amount = 1_020) -> ClaimFile {

@@ -2,22 +2,30 @@
 import locale
 import widgets/tabs
 import ../../src/claims
+import ../../src/history
 import ../../src/overview
 import ./claim_money { Limits, NextSettlement, SignedSettlements, Totals }
 import ./items_table { ItemsTable }
 import ./layout { Shell }
 import ./loss_details { ClaimTerms, LossDetails, OtherClaims }
 import ./pictures { StatusBadge }
+import ./timeline { TimelineView }
 
 table Part   | label: Str {
   belongings | "Belongings"
+  messages   | "Messages"
   loss       | "The loss"
   terms      | "Its terms"
 }
 
-view ClaimScreen(id: Text, edit show: Part = :belongings) at "/claims/{id}" in Shell {
+view ClaimScreen(
+  id: Text,
+  edit show: Part = :belongings,
+  older: Text = "",
+) at "/claims/{id}" in Shell {
   live file = await Server.overview.of_claim(id)
   live details = await Server.claims.details(id)
+  live events = await Server.history.timeline(id, older)
 
   <title>"Claim {@file.reference}"</title>
   <main class="flow claim">
@@ -38,11 +46,17 @@ view ClaimScreen(id: Text, edit show: Part = :belongings) at "/claims/{id}" in S
           selected={@show}
           on.select={@show = value}
         >
-          view label(tab) { {tab.label} }
+          view label(tab) {
+            {tab.label}
+            if tab is :messages and @events.unanswered_id is not none {
+              <span class="badge danger">"New"</span>
+            }
+          }
         </tabs.Tabs>
         <tabs.Panel id="parts" class="stack">
           match @show {
             :belongings => <ItemsTable file={@file}/>
+            :messages => <TimelineView id={id} timeline={@events} is_newest={older.is_empty()}/>
             :loss => <LossDetails file={@file} details={@details}/>
             :terms => <ClaimTerms file={@file} newer={@details.newer_terms}/>
           }

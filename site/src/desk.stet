@@ -64,7 +64,10 @@ pub view DeskView(
           match field {
             "holder" => <ClaimName summary={summary}/>
             "loss.date" => "{locale.date(summary.loss.date)}"
-            "status" => <StatusBadge status={summary.status}/>
+            "status" => <div class="row">
+              <StatusBadge status={summary.status}/>
+              if summary.needs_reply { <span class="badge danger">"Needs a reply"</span> }
+            </div>
             "waiting_since" => if summary.waiting_since is some(since) {
               <relative_time.RelativeTime at={since} is_past={true}/>
             }
@@ -86,7 +89,8 @@ pub view DeskView(
 }
 
 fn is_out_of_reach(work: Desk, summary: Summary) -> Bool {
-  summary.waiting_since is not none and not (work.reach is some(most) and summary.expected <= most)
+  summary.status is :in_review | :ready
+    and not (work.reach is some(most) and summary.expected <= most)
 }
 
 view DeskTotals(work: Desk, role: Role) {

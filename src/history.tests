@@ -1,0 +1,70 @@
+import calls { Edit }
+import test_tabs { css }
+import server/scenarios { becomes_true }
+import ../share/belongings { Belonging }
+import ./account { joined }
+import ./listing { claim_with, entries_of, sofa, television }
+import ./main { play }
+import ./people { adjuster_with }
+import ./rulings
+import ./signing { accept_and_sign }
+
+test "the history says who did what, with the newest first" with scenarios, test_tabs {
+  play(() => {
+    (ann, jo) = (joined("ann"), adjuster_with("jo", 5_000))
+    id = claim_with(ann, [sofa, television])
+    [first, second] = entries_of(jo, id) else panic("two were listed")
+    _ = ann.send(Server.listing.change(id, first.id, Edit.of(sofa, Belonging { ..sofa, years: 0 })))
+    jo.send(Server.rulings.decline(id, second.id, Seen.of(second.item), "It still works."))
+    accept_and_sign(jo, id)
+
+    tab = ann.open_tab("/claims/{id}")
+    tab.click("Messages")
+    expect tab.texts(css(".timeline p")) == [
+      "jo signed settlement 1, for $1,500.00.",
+      "jo accepted 1 item as listed.",
+      "jo declined “Television”: It still works.",
+      "ann changed “Sofa”, which was worth $1,520.00 after wear.",
+      "ann sent 2 items to be ruled on.",
+      "ann reported the loss.",
+    ]
+  })
+}
+
+test "a message stays on the desk until it's answered or needs no reply" with scenarios, test_tabs {
+  play(() => {
+    (ann, jo) = (joined("ann"), adjuster_with("jo", none))
+    id = claim_with(ann, [])
+    home = ann.open_tab("/claims/{id}?show=messages")
+    home.type("Message", "May I throw the sofa out?")
+    home.click("Send the message")
+
+    desk = jo.open_tab("/")
+    expect desk.texts(css("td .badge")) == ["Not sent", "Needs a reply"]
+    desk.visit(home.address())
+    desk.type("Message", "Yes, but take a photo first.")
+    desk.click("Send the message")
+    expect becomes_true(15s, () => home.is_visible("Yes, but take a photo first."))
+    expect jo.open_tab("/").count(css(".row-link")) == 0
+
+    ann.send(Server.history.write(id, "Thank you!"))
+    thanks = Seen.of(jo.send(Server.history.timeline(id, "")).unanswered_id else panic("it's new"))
+    ann.send(Server.history.write(id, "That's all."))
+    expect jo.send(Server.history.skip_reply(id, thanks)) fails e and e.code == "changed_elsewhere"
+    expect ann.send(Server.history.skip_reply(id, thanks)) fails e and e.kind is :forbidden
+    desk.reload()
+    desk.click("No reply is needed")
+    expect jo.open_tab("/").count(css(".row-link")) == 0
+  })
+}
+
+test "a long history comes in pages, and has nothing from another claim" with scenarios, test_tabs {
+  play(() => {
+    ann = joined("ann")
+    (id, _) = (claim_with(ann, []), claim_with(ann, [sofa], date: "2027-01-05"))
+    for number in 1..=51 { ann.send(Server.history.write(id, "Note {number}")) }
+    tab = ann.open_tab("/claims/{id}?show=messages")
+    tab.click("Older")
+    expect tab.texts(css(".timeline p")) == ["Note 1", "ann reported the loss."]
+  })
+}
