@@ -54,6 +54,10 @@ dialog.roomy { width: 36rem }
 .working h3 { font: inherit; font-weight: 600; color: var(--foreground) }
 .prose { white-space: pre-wrap; overflow-wrap: anywhere }
 .claim-body [role=tabpanel].stack { padding-top: 0; --gap: 1rem }
+.photo { height: 18rem; overflow: hidden; border-radius: var(--radius); background: var(--muted) }
+.thumbnail img { display: block; width: 3rem; height: 3rem; object-fit: cover; border-radius: var(--radius) }
+.thumbnail[aria-pressed=true] img { outline: 2px solid var(--ring); outline-offset: 1px }
+.drop-zone.empty { padding: 1.25rem }
 .composer { max-width: none }
 .timeline { display: grid; gap: 1rem; margin: 0.5rem 0 0; padding: 0; max-width: none }
 .timeline li { align-items: start; margin: 0 }

@@ -82,13 +82,7 @@ export mutation apply_current_terms(
   history.record(edit db, edit tx, opened, "moved the claim to the current terms.")
 }
 
-export mutation discard(
-  user: User,
-  edit db: State,
-  edit tx: Tx,
-  id: Text,
-  seen_item_ids: Seen<List<Text>>,
-) {
+export mutation discard(user: User, edit db: State, id: Text, seen_item_ids: Seen<List<Text>>) {
   file = access.claim_for(db, user, id, :list).file
   check_unsettled(file)
   if file.was_sent {
@@ -97,6 +91,7 @@ export mutation discard(
 
   seen_item_ids.check_unchanged(file.open_items.keys())
   db.claims.remove(id)
+  _ = db.photos.remove_range(:under(id))
   _ = db.history.remove_range(:under(id))
 }
 

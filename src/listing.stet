@@ -56,6 +56,7 @@ export mutation remove(
   seen.check_unchanged(item)
   opened.file.open_items.retain((other_id, _) => other_id != item_id)
   opened.save(edit db)
+  _ = db.photos.remove_range(:under((id, item_id)))
   record_if_sent(edit db, edit tx, opened, "removed", item)
 }
 

@@ -10,6 +10,7 @@ import ./access
 import ./account
 import ./claim_file { ClaimFile }
 import ./ledger { Ledger }
+import ./photos
 import ./state { State }
 
 pub data Overview {
@@ -35,6 +36,7 @@ pub data Entry {
   item: Item,
   replacement: Usd,
   value: Usd,
+  photo_ids: List<Text> = [],
   settlement: Int? = none,
   may_change: Bool = false,
   may_rule: Bool = false,
@@ -58,7 +60,8 @@ export query of_claim(user: User, db: State, id: Text) -> Overview {
     holder: account.name_of(db, holder_id),
     loss: file.loss,
     terms: file.ledger.terms,
-    entries: entries(file, may_list, may_decide),
+    entries: entries(file, may_list, may_decide)
+      .map(it => Entry { ..it, photo_ids: photos.ids_for(db, id, it.id) }),
     status: file.status(),
     paid: file.ledger.paid(),
     deductible_taken: file.ledger.deductible_taken(),

@@ -1,6 +1,7 @@
 // The server's routes.
 import server/backend
 import server/http
+import server/verbs { Verbs }
 import ./account
 import ./account_mail
 import ./claims
@@ -9,6 +10,7 @@ import ./listing
 import ./lists
 import ./overview
 import ./people
+import ./photos
 import ./policy
 import ./reset
 import ./rulings
@@ -32,11 +34,13 @@ pub fn add(edit router: backend.Router) {
   lists.add_routes(edit router)
   overview.add_routes(edit router)
   people.add_routes(edit router)
+  photos.add_routes(edit router)
   policy.add_routes(edit router)
   reset.add_routes(edit router)
   rulings.add_routes(edit router)
   signing.add_routes(edit router)
   statements.add_routes(edit router)
+  router.stream("GET /photos/:id/:item_id/:photo_id", photos.send)
   backend.add_sign_out(edit router, database)
   router.background(() => account_mail.send_codes(database))
   router.background(() => account_mail.send_links(database))

@@ -1,6 +1,8 @@
 // What the server saves, and the rules that it follows. Rows are held in memory, and each change is
 // synced to a log on disk before the reply is sent.
 import time
+import server/attachments
+import server/backend_uploads { SavedFile }
 import server/members
 import server/private_rows { Private }
 import server/saved_state
@@ -42,6 +44,9 @@ pub type State {
   pub signing_limits: store.Table<Text, Amount> = store.Table(),  // by adjuster
   pub claims: store.Table<Text, Private<ClaimFile>, store.InMemory, ClaimIndexes> = store.Table(),
   pub history: store.Table<(Text, Text), Private<Event>> = store.Table(),  // by claim and id
+
+  // By claim, item and id.
+  pub photos: store.Table<(Text, Text, Text), Private<SavedFile>> = store.Table(),
 }
 
 pub State is store.Tables
@@ -55,18 +60,22 @@ pub const store_options: saved_state.Options = saved_state.Options {
     names: :confirmed_emails,
     top_role: Role.manager.rank(),  // so that a manager who leaves can be removed by another
   },
+
+  // Anyone can join, so each person's photos have a quota.
+  files: attachments.Options { max_bytes_per_owner: 1_000_000_000, max_files_per_owner: 5_000 },
 }
 
 pub State is saved_state.Stored {
   keeps_members = true
   keeps_jobs = true
+  keeps_files = true
   staff_role = Role.manager.rank()  // The lowest rank for an export that takes `Staff`.
 
   // This runs after every change, whichever mutation, job or sign-up made it. If a rule is broken,
   // nothing is saved. To add a rule, copy one of these, and test it in state.tests.
   fn rules(before: State, after: State, edit tx: saved_state.Tx) {
     // A new table won't compile until it's listed here. Give it a rule, or write `name: _`.
-    State { names, terms: _, signing_limits, claims, history } = after
+    State { names, terms: _, signing_limits, claims, history, photos: _ } = after
 
     only_own_name = names.all_changes(before.names, (member_id, _, _) => member_id == tx.user_id)
     kept_names = tx.keeps_rule(

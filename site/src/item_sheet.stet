@@ -5,6 +5,7 @@ import ../../share/belongings { Belonging }
 import ../../share/terms { Terms }
 import ../../src/overview { Entry, Overview }
 import ./belonging_fields { WearSentence }
+import ./item_photos { ItemPhotos, PhotoDrop }
 import ./items_table { StageBadge }
 import ./ruling_forms { RulingPanel }
 import ./wording { title_of }
@@ -21,6 +22,8 @@ pub view ItemSheet(file: Overview, entry: Entry, on.close) {
           <Icon name={icons.x}/>
         </button>
       </div>
+      <ItemPhotos id={file.id} entry={entry}/>
+      if file.may_list and entry.settlement is none { <PhotoDrop id={file.id} item_id={entry.id}/> }
       <Valuation heading="As listed" belonging={@item.listed} under={file.terms}/>
       if @item.ruling is some(:corrected(correction)) {
         <Valuation heading="As corrected" belonging={correction.belonging} under={file.terms}/>

@@ -14,7 +14,7 @@ pub view ItemsTable(file: Overview) {
     data_table.column("replacement", "To replace"),
     data_table.column("value", "After wear"),
     data_table.column("stage", "Status", has_data: false),
-    data_table.actions_column("Actions", 88),
+    data_table.actions_column("Actions", 120),
   ]
   live table = data_table.table(file.entries, entry => entry.id, @columns)
   var editing_id = ""
@@ -36,7 +36,12 @@ pub view ItemsTable(file: Overview) {
         "value" => <strong>{dollars(entry.value)}</strong>
         "stage" => <StageBadge entry={entry}/>
         "actions" => if entry.may_change {
-          <ListingButtons id={file.id} entry={entry} on.change={@editing_id = entry.id}/>
+          <ListingButtons
+            id={file.id}
+            entry={entry}
+            on.change={@editing_id = entry.id}
+            on.open={@open_id = entry.id}
+          />
         } else if entry.may_rule {
           <RulingButtons id={file.id} entry={entry} on.open={@open_id = entry.id}/>
         }
@@ -61,7 +66,12 @@ view ItemName(entry: Entry, on.open) {
     <CategoryIcon category={@shown.category}/>
     <div>
       <button class="plain item-title" on.click={on.open()}>{title_of(@shown)}</button>
-      <small>"{@shown.category.label} · {age(@shown)}"</small>
+      <small>
+        "{@shown.category.label} · {age(@shown)}"
+        if not entry.photo_ids.is_empty() {
+          " · {entry.photo_ids.size.with_noun("photo", "photos")}"
+        }
+      </small>
       if entry.item.ruling?.reason() is some(reason) { <small class="reason">{reason}</small> }
     </div>
   </div>

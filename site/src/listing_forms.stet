@@ -83,11 +83,19 @@ pub view ItemEditor(file: Overview, entry: Entry, on.close) {
   </dialog.Dialog>
 }
 
-pub view ListingButtons(id: Text, entry: Entry, on.change) {
+pub view ListingButtons(id: Text, entry: Entry, on.change, on.open) {
   live description = entry.item.listed.description
   live decision = calls.deciding_on(entry.item)
 
   <div class="row-buttons">
+    <button
+      class="ghost icon"
+      aria-label="Photos of {@description}"
+      data-tip="Photos"
+      on.click={on.open()}
+    >
+      <Icon name={icons.camera}/>
+    </button>
     <button
       class="ghost icon"
       aria-label="Change {@description}"

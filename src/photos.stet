@@ -1,0 +1,71 @@
+// Photos of an item or its receipt, which the policyholder adds as evidence.
+import calls
+import server/backend { After, Request, Tx, User }
+import server/backend_uploads { SavedFile }
+import server/http
+import server/private_rows { Private }
+import ./access
+import ./history
+import ./state { State, database }
+
+const max_for_each_item = 8
+
+export mutation add(
+  _: User,
+  id: Text,
+  item_id: Text,
+  photo: calls.Upload<10_000_000>,
+) -> After<NewPhoto, ()> {
+  run in background
+
+  After(NewPhoto { id, item_id, photo })
+}
+
+data NewPhoto { id: Text, item_id: Text, photo: calls.Upload<10_000_000> }
+
+NewPhoto is backend_uploads.Change {
+  fn save(self, user: User, edit db: State, edit tx: Tx, file: SavedFile) {
+    opened = access.claim_for(db, user, @id, :list)
+    item = opened.file.open_item(@item_id)
+    if not file.is_picture() {
+      fail calls.invalid("Choose a JPEG, PNG, GIF or WebP picture.")
+    }
+
+    if ids_for(db, @id, @item_id).size >= max_for_each_item {
+      fail calls.invalid("An item can have up to {max_for_each_item} photos.")
+    }
+
+    db.photos.insert((@id, @item_id, tx.new_id()), Private(opened.holder_id, file))
+    if item.is_sent() {
+      history.record(edit db, edit tx, opened, "added a photo of “{item.listed.description}”.")
+    }
+  }
+}
+
+export mutation remove(user: User, edit db: State, id: Text, item_id: Text, photo_id: Text) {
+  item = access.claim_for(db, user, id, :list).file.open_item(item_id)
+  if item.ruling is not none {
+    fail calls.invalid("An adjuster has ruled on that item, so its photos stay on file.")
+  }
+
+  db.photos.remove((id, item_id, photo_id))
+}
+
+pub fn ids_for(db: State, id: Str, item_id: Str) -> List<Text> {
+  db.photos.all().under((id, item_id)).keys().map(key => copy key.2)
+}
+
+pub fn send(
+  caller: http.SignedIn<Text>,
+  edit out: http.Stream,
+  request: Request,
+  id: Str,
+  item_id: Str,
+  photo_id: Str,
+) {
+  folder = database.upload_folder()
+  backend_uploads.send(request, caller, database.state(), folder, edit out, (db, user) => {
+    stored = db.photos.get((id, item_id, photo_id)) else fail calls.not_found()
+    access.open(user, stored) else fail calls.not_found()
+  })
+}
