@@ -44,4 +44,5 @@ Who sees what
 - A policyholder's message stays on the desk until staff reply, or say that no reply is needed.
 - A claim holds up to 1,000 unsettled items at a time.
 - The policyholder can add up to eight photos of 10 MB each to an unsettled item, and 1 GB in all. They can't remove one while the item has a ruling.
+- The policyholder is mailed a link when staff write to them or sign a settlement.
 - Amounts are in US dollars. The app records what's owed, and moves no money.

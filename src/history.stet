@@ -5,6 +5,7 @@ import server/private_rows { Private }
 import ./access { OpenClaim }
 import ./account
 import ./claim_file { Unanswered }
+import ./news
 import ./state { Event, State }
 
 pub type Message = Text
@@ -35,6 +36,7 @@ export mutation write(user: User, edit db: State, edit tx: Tx, id: Text, message
   latest_id = add(edit db, edit tx, opened, message.trim(), is_message: true)
   if access.may(user, opened.holder_id, :review) {
     opened.file.unanswered = none
+    news.tell_holder(edit tx, opened, :message)
   } else {
     opened.file.unanswered = Unanswered {
       since: opened.file.unanswered?.since else tx.now,

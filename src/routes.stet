@@ -8,6 +8,7 @@ import ./claims
 import ./history
 import ./listing
 import ./lists
+import ./news
 import ./overview
 import ./people
 import ./photos
@@ -44,6 +45,7 @@ pub fn add(edit router: backend.Router) {
   backend.add_sign_out(edit router, database)
   router.background(() => account_mail.send_codes(database))
   router.background(() => account_mail.send_links(database))
+  router.background(() => news.send_until_stopped())
 }
 
 // Says who sent each request.

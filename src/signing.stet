@@ -12,6 +12,7 @@ import ./account
 import ./claim_file { ClaimFile }
 import ./history
 import ./ledger { Signature, accepted_in }
+import ./news
 import ./state { State }
 
 // What an adjuster puts their name to. `digest` changes with any item, ruling or term, even if the
@@ -94,4 +95,5 @@ export mutation sign(user: User, edit db: State, edit tx: Tx, id: Text, seen: Se
   opened.save(edit db)
   deed = "signed settlement {proposal.number}, for {dollars(proposal.payment)}."
   history.record(edit db, edit tx, opened, deed)
+  news.tell_holder(edit tx, opened, :settlement)
 }
