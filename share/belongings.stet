@@ -21,7 +21,11 @@ pub data Belonging {
   months: Months = 0,
 }
 
-pub fn Belonging.replacement(self) -> Usd { @price * @quantity }
+pub fn Belonging.replacement(self) -> Usd {
+  claim result.units == @price.units * @quantity
+
+  @price * @quantity
+}
 
 // A rate in tenths of a percent, times an age in months, comes to this when nothing is left.
 const worn_out = 1_000 * 12

@@ -38,6 +38,8 @@ pub spec fn within_limit(book: Ledger, items: [ItemLine], category: Category) ->
 
 // Whether a worksheet applies what's left of the limits, and then what's left of the deductible.
 pub spec fn is_next(book: Ledger, sheet: Worksheet) -> Bool {
+  opaque
+
   applies_limits = every it: Category {
     worth_of(sheet.items, it) >= 0 and covered_on(sheet, it) == within_limit(book, sheet.items, it)
   }
@@ -51,6 +53,8 @@ pub spec fn is_next(book: Ledger, sheet: Worksheet) -> Bool {
 
 // Whether the settlements add up to what a single one for all of their items would have been.
 pub spec fn is_balanced(book: Ledger) -> Bool {
+  opaque
+
   total = covered_in_all(book, Category.all)
   (every it: Category { covered(book, it) == min(worth(book, it), limit(book, it)) })
     and borne(book) == min(total, book.terms.deductible.units)

@@ -20,6 +20,10 @@ pub data ClaimFile {
 pub data Unanswered { since: Moment, latest_id: Text }
 
 pub fn ClaimFile.status(self) -> Status {
+  spec has_sent = any _, item in @open_items { item.sent_at is not none }
+  spec all_ruled = every _, item in @open_items { item.sent_at is none or item.ruling is not none }
+  claim (result is :ready) == (has_sent and all_ruled)
+
   if @open_items.any((_, item) => item.is_waiting()) { return :in_review }
   if @open_items.any((_, item) => item.is_sent()) { return :ready }
   if @ledger.settlements.is_empty() { :not_sent } else { :settled }

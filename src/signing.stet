@@ -78,21 +78,34 @@ export query authority(user: User, db: State, id: Text) -> Authority? {
 
 export mutation sign(user: User, edit db: State, edit tx: Tx, id: Text, seen: Seen<Proposal>) {
   var opened = access.claim_for(db, user, id, :decide)
-  (proposal, limit) = (Proposal(opened.file), db.signing_limits.get(user.id))
-  if obstacle(opened.file, proposal.running_total, limit) is some(reason) {
-    fail calls.forbidden(reason)
-  }
-
-  seen.check_unchanged(proposal)
-
-  signature = Signature {
-    signer_id: user.id,
-    limit: limit else panic("that's an obstacle"),
-    at: tx.now,
-  }
-
-  opened.file.settle(signature)
+  limit = check_signable(opened.file, db.signing_limits.get(user.id), seen)
+  announce(edit db, edit tx, opened, seen.value)
+  opened.file.settle(Signature { signer_id: user.id, limit, at: tx.now })
   opened.save(edit db)
+}
+
+// Returns the limit, which is then known to be there.
+fn check_signable(file: ClaimFile, limit: Amount?, seen: Seen<Proposal>) -> Amount {
+  claim if succeeds { limit == result }
+  claim if succeeds {
+    every _, item in file.open_items { not item.is_waiting() }
+  }
+
+  claim if succeeds {
+    file.ledger.paid() + file.ledger.work_out(accepted_in(file.sent_items())).payment <= result
+  }
+
+  proposal = Proposal(file)
+  if obstacle(file, proposal.running_total, limit) is some(reason) { fail calls.forbidden(reason) }
+  seen.check_unchanged(proposal)
+  limit else panic("having no limit is an obstacle")
+}
+
+fn announce(edit db: State, edit tx: Tx, opened: access.OpenClaim, proposal: Proposal) {
+  // These spare the proofs of `State.rules` from following the history and the mail.
+  claim identical(db, State { ..old db, history: db.history })
+  claim tx.user_id == old tx.user_id and tx.role == old tx.role
+
   deed = "signed settlement {proposal.number}, for {dollars(proposal.payment)}."
   history.record(edit db, edit tx, opened, deed)
   news.tell_holder(edit tx, opened, :settlement)

@@ -72,7 +72,7 @@ pub State is saved_state.Stored {
   staff_role = Role.manager.rank()  // The lowest rank for an export that takes `Staff`.
 
   // This runs after every change, whichever mutation, job or sign-up made it. If a rule is broken,
-  // nothing is saved. To add a rule, copy one of these, and test it in state.tests.
+  // nothing is saved. Each `proved require` shows that no mutation can break its rule.
   fn rules(before: State, after: State, edit tx: saved_state.Tx) {
     // A new table won't compile until it's listed here. Give it a rule, or write `name: _`.
     State { names, terms: _, signing_limits, claims, history, photos: _ } = after
@@ -152,6 +152,7 @@ pub State is saved_state.Stored {
     kept_history = tx.keeps_rule("a claim's history is never rewritten", only_grows)
     proved require kept_history
 
+    // This one is only proved, and never runs. balance.stet says what it means for a claim.
     if not tx.skips_proof {
       proved require if before.is_balanced() { after.is_balanced() }
     }
