@@ -39,6 +39,7 @@ fieldset[name=code] { display: contents }
 
 /* A claim. */
 .claim-card { color: inherit; text-decoration: none }
+.claim-card :is(h2, p), .signature p { margin: 0 }
 .claim-card:hover { border-color: var(--ring) }
 main.claim h1 { overflow-wrap: anywhere }
 .claim-body { display: grid; grid-template-columns: minmax(0, 1fr); align-items: start; gap: 2rem }
@@ -58,6 +59,7 @@ dialog.roomy { width: 36rem }
 .thumbnail img { display: block; width: 3rem; height: 3rem; object-fit: cover; border-radius: var(--radius) }
 .thumbnail[aria-pressed=true] img { outline: 2px solid var(--ring); outline-offset: 1px }
 .drop-zone.empty { padding: 1.25rem }
+.steps { display: grid; gap: 0.625rem; margin: 0; padding-inline-start: 1.25rem; list-style: decimal }
 .composer { max-width: none }
 .timeline { display: grid; gap: 1rem; margin: 0.5rem 0 0; padding: 0; max-width: none }
 .timeline li { align-items: start; margin: 0 }

@@ -58,3 +58,19 @@ test "a further statement shows what the first one used up" with scenarios, test
     expect ann.send(Server.statements.numbered(id, each(-1, 0, 3))) fails e and e.kind is :not_found
   })
 }
+
+test "a long list is paged and can be searched, but its statement has every line"
+    with scenarios, test_tabs {
+  play(() => {
+    ann = joined("ann")
+    id = claim_with(ann, List.filled_by(30, i => thing("Book {i + 1}", :books, 20)))
+    tab = ann.open_tab("/claims/{id}")
+    expect tab.count(css(".item-title")) == 25
+    tab.type("Search", "Book 29")
+    scenarios.wait(1s)
+    expect tab.texts(css(".item-title")) == ["Book 29"]
+    tab.click("See each step")
+    expect tab.count(css(".wear-step tbody tr")) == 30
+    expect tab.texts(css(".sum .total dd")) == ["$100.00"]
+  })
+}

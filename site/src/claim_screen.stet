@@ -63,6 +63,7 @@ view ClaimScreen(
         </tabs.Panel>
       </div>
       <aside class="stack">
+        if @file.entries.is_empty() and @file.may_list { <WhatHappensNext/> }
         <NextSettlement file={@file}/>
         <SignedSettlements file={@file}/>
         <Limits limits={@file.limits}/>
@@ -70,4 +71,16 @@ view ClaimScreen(
       </aside>
     </div>
   </main>
+}
+
+view WhatHappensNext() {
+  <div class="card stack">
+    <h2>"What happens next"</h2>
+    <ol class="steps">
+      <li>"List each thing that was ruined, with its age and what a new one costs today."</li>
+      <li>"Send the list. An adjuster rules on each item, and may write to you."</li>
+      <li>"We take off wear, apply the category limits and subtract the deductible."</li>
+      <li>"If you find more later, add it here. The deductible is only taken once."</li>
+    </ol>
+  </div>
 }

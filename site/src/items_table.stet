@@ -23,6 +23,9 @@ pub view ItemsTable(file: Overview) {
   <div class="row">
     if file.may_list { <ListingBar file={file}/> }
     if file.may_decide { <AcceptRestButton file={file}/> }
+    if file.entries.size > 10 or @table.shown_query.is_filtered() {
+      <div class="end"><data_table.Search table={@table}/></div>
+    }
   </div>
   <data_table.Table
     table={@table}
@@ -49,7 +52,7 @@ pub view ItemsTable(file: Overview) {
       }
     }
   </data_table.Table>
-  if file.entries.size > 25 { <data_table.Footer table={@table}/> }
+  if file.entries.size > 25 or @table.page_count > 1 { <data_table.Footer table={@table}/> }
 
   if file.entries.first_where(it => it.id == @editing_id) is some(entry) {
     <ItemEditor file={file} entry={entry} on.close={@editing_id = ""}/>
