@@ -141,6 +141,11 @@ test "a figure that makes no sense is explained, and what was typed stays"
     expect tab.is_visible("Enter a price from $0.01 to $1,000,000.")
     expect tab.is_visible("Enter from 0 to 11 months.")
     expect tab.value("What it is") == "Sofa" and entries_of(ann, id).is_empty()
+
+    tab.type("Price of one new, in dollars", "1,200")
+    tab.type("and months", "0")
+    tab.click("Add to the list")
+    expect entries_of(ann, id)[0].replacement == 1_200
   })
 }
 

@@ -48,6 +48,7 @@ test "a manager invites another, demotes them, and disables them" with scenarios
     expect ann.send(Server.people.list()).size == 2
     office.click("Change ann@example.com")
     office.click("Make policyholder")
+    office.click("Change it")
     expect ann.send(Server.people.list()) fails e and e.kind is :forbidden
     office.click("Change ann@example.com")
     office.click("Disable")
@@ -96,5 +97,13 @@ test "only an adjuster has a signing limit" with scenarios {
     expect listed(manager, "jo").signing_limit is none
     expect set_limit("jo", 100) fails e
       and e.message == "Only an adjuster can have a signing limit."
+  })
+}
+
+test "an adjuster who is disabled loses their signing limit" with scenarios {
+  play(() => {
+    (manager, _) = (signed_in("admin"), adjuster_with("jo", 2_500))
+    manager.send(Server.people.set_disabled(id_of(manager, "jo"), true))
+    expect listed(manager, "jo").signing_limit is none
   })
 }

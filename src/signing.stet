@@ -5,6 +5,7 @@ import json { Json }
 import sha256
 import server/backend { Tx, User }
 import ../share/items { Item }
+import ../share/losses { Loss }
 import ../share/money { Amount, Usd, dollars }
 import ../share/terms { Terms }
 import ./access
@@ -15,16 +16,16 @@ import ./ledger { Signature, accepted_in }
 import ./news
 import ./state { State }
 
-// What an adjuster puts their name to. `digest` changes with any item, ruling or term, even if the
-// payment stays the same.
+// What an adjuster puts their name to. `digest` changes with the loss, the terms, or any item or
+// ruling, even if the payment stays the same.
 pub data Proposal { number: Int, payment: Usd, running_total: Usd, digest: Text }
 
-data Basis { items: Map<Text, Item>, terms: Terms }
+data Basis { items: Map<Text, Item>, terms: Terms, loss: Loss }
 
 Basis is Json
 
 pub fn Proposal.new(file: ClaimFile) -> Proposal {
-  basis = Basis { items: file.sent_items(), terms: file.ledger.terms }
+  basis = Basis { items: file.sent_items(), terms: file.ledger.terms, loss: file.loss }
   payment = file.ledger.work_out(accepted_in(basis.items)).payment
   Proposal {
     number: file.ledger.settlements.size + 1,

@@ -1,8 +1,10 @@
+import calls { Edit }
 import tasks
 import test_tabs { css }
 import server/scenarios { TestClient, becomes_true, kill, start, wait }
 import ../share/belongings { Belonging, thing }
 import ./account { joined, signed_in }
+import ./claims { burst_pipe }
 import ./listing { claim_with, entries_of, send_more, sofa, television }
 import ./main { play }
 import ./people { adjuster_with, set_limit }
@@ -88,6 +90,17 @@ test "a changed ruling stops a signature, even if the payment is the same" with 
     sam.send(Server.rulings.correct(id, entry.id, Seen.of(entry.item), dearer, "It's larger."))
     expect proposal_for(jo, id).payment == seen.payment
     expect jo.send(Server.signing.sign(id, Seen.of(seen))) fails e and e.code == "changed_elsewhere"
+  })
+}
+
+test "a loss that has been given another date stops a signature" with scenarios {
+  play(() => {
+    (ann, jo) = (joined("ann"), adjuster_with("jo", 5_000))
+    id = claim_with(ann, [sofa])
+    accept_all(jo, id)
+    signing = Server.signing.sign(id, Seen.of(proposal_for(jo, id)))
+    _ = ann.send(Server.claims.correct(id, Edit.of(burst_pipe(), burst_pipe("2027-01-01"))))
+    expect jo.send(signing) fails e and e.code == "changed_elsewhere"
   })
 }
 

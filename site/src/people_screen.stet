@@ -3,6 +3,7 @@
 import avatar { Avatar }
 import icons { Icon }
 import extra/data_table
+import widgets/dialog
 import widgets/menus
 import ../../share/money { dollars }
 import ../../src/people { Person }
@@ -76,9 +77,7 @@ view PersonMenu(person: Person) {
   <menus.Menu class="ghost icon" aria-label="Change {person.email}">
     view label() { <Icon name={icons.ellipsis}/> }
     for role in Role.all.filter(it => it != person.role) key role {
-      <menus.MenuItem on.click={await Server.people.set_role(person.id, role)}>
-        "Make {role.name}"
-      </menus.MenuItem>
+      <menus.MenuItem on.click={await change_role(person, role)}>"Make {role.name}"</menus.MenuItem>
     }
     <menus.MenuItem on.click={await Server.people.set_disabled(person.id, not person.is_disabled)}>
       if person.is_disabled { "Enable" } else { "Disable" }
@@ -89,4 +88,20 @@ view PersonMenu(person: Person) {
       </menus.MenuItem>
     }
   </menus.Menu>
+}
+
+fn change_role(person: Person, role: Role) {
+  detail = match role {
+    :policyholder => "They'll see only their own claims."
+    :adjuster => "They'll see every claim and rule on items. To sign, they also need a limit."
+    :manager => "They'll see every claim, set the terms and limits, and be able to demote you."
+  }
+
+  if await dialog.confirm(
+    "Change the role of {person.email}?",
+    detail: detail,
+    accept: "Change it",
+  ) {
+    await Server.people.set_role(person.id, role)
+  }
 }
