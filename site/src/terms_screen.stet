@@ -3,7 +3,7 @@ import editing { Draft }
 import extra/data_table
 import widgets/toasts
 import ../../share/money { dollars }
-import ../../share/terms { Cover, Terms }
+import ../../share/terms { Category, Terms }
 import ../../src/account
 import ../../src/policy
 import ./layout { Shell }
@@ -24,16 +24,32 @@ view TermsScreen() at "/terms" in Shell {
   </main>
 }
 
+fn columns() -> List<data_table.Column> {
+  [
+    data_table.column("category", "Category", sortable: false),
+    data_table.column("wear_rate", "Wear each year", sortable: false),
+    data_table.column("limit", "Limit for each loss", sortable: false),
+  ]
+}
+
 pub view TermsSheet(shown: Terms) {
+  live table = data_table.table(shown.covers, cover => cover.category.name, columns())
+
   <Deductible><strong class="figure">{dollars(shown.deductible)}</strong></Deductible>
-  <CoverTable covers={shown.covers}>
-    view rate(cover) { {percent(cover.wear_rate)} }
-    view limit(cover) { {dollars(cover.limit)} }
-  </CoverTable>
+  <data_table.Table table={@table} label="Categories">
+    view cell(cover, field) {
+      match field {
+        "wear_rate" => "{percent(cover.wear_rate)}"
+        "limit" => "{dollars(cover.limit)}"
+        else => <CategoryName category={cover.category}/>
+      }
+    }
+  </data_table.Table>
 }
 
 view TermsForm(current: Terms) {
   var draft = Draft.of(current)
+  live table = data_table.table(current.covers, cover => cover.category.name, columns())
 
   <form
     edits={edit @draft}
@@ -43,40 +59,25 @@ view TermsForm(current: Terms) {
       toasts.show("The terms are saved.", kind: :success)
     }
   >
-    <Deductible>
-      <div>
-        <label class="input amount">
-          <span>"$"</span>
-          <input aria-label="Deductible" inputmode="decimal" value={edit @draft.deductible}/>
-        </label>
-      </div>
-    </Deductible>
-    // The current terms list every category in order, so a category's number is its position.
-    <CoverTable covers={current.covers}>
-      view rate(cover) {
-        <label class="input amount">
-          <input
-            aria-label="Yearly wear for {cover.category.label}"
-            inputmode="decimal"
-            value={edit @draft.covers[Int(cover.category)].wear_rate}
-          />
-          <span>"%"</span>
-        </label>
+    <Deductible><div><DollarField aria-label="Deductible" value={edit @draft.deductible}/></div></Deductible>
+    <data_table.Table table={@table} label="Categories">
+      view cell(cover, field) {
+        // The current terms list every category in order, so a category's number is its position.
+        (i, name) = (Int(cover.category), cover.category.label)
+        match field {
+          "wear_rate" => <PercentField aria-label="Yearly wear for {name}" value={edit @draft.covers[i].wear_rate}/>
+          "limit" => <DollarField aria-label="Limit for {name}" value={edit @draft.covers[i].limit}/>
+          else => <CategoryName category={cover.category}/>
+        }
       }
-      view limit(cover) {
-        <label class="input amount">
-          <span>"$"</span>
-          <input
-            aria-label="Limit for {cover.category.label}"
-            inputmode="decimal"
-            value={edit @draft.covers[Int(cover.category)].limit}
-          />
-        </label>
-      }
-    </CoverTable>
+    </data_table.Table>
     <footer><button class="primary">"Save the terms"</button></footer>
   </form>
 }
+
+view DollarField(...input) { <label class="input amount"><span>"$"</span><input inputmode="decimal" .../></label> }
+
+view PercentField(...input) { <label class="input amount"><input inputmode="decimal" .../><span>"%"</span></label> }
 
 view Deductible(children: view()) {
   <div class="card spread">
@@ -88,23 +89,6 @@ view Deductible(children: view()) {
   </div>
 }
 
-view CoverTable(covers: List<Cover>, rate: view(Cover), limit: view(Cover)) {
-  live columns = [
-    data_table.column("category", "Category", sortable: false),
-    data_table.column("wear_rate", "Wear each year", sortable: false),
-    data_table.column("limit", "Limit for each loss", sortable: false),
-  ]
-  live table = data_table.table(covers, cover => cover.category.name, @columns)
-
-  <data_table.Table table={@table} label="Categories">
-    view cell(cover, field) {
-      match field {
-        "wear_rate" => rate(cover)
-        "limit" => limit(cover)
-        else => <div class="with-icon">
-          <CategoryIcon category={cover.category}/>{cover.category.label}
-        </div>
-      }
-    }
-  </data_table.Table>
+view CategoryName(category: Category) {
+  <div class="with-icon"><CategoryIcon category={category}/>{category.label}</div>
 }
