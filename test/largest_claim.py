@@ -1,0 +1,107 @@
+#!/usr/bin/env python3
+"""Takes the largest claim that's allowed through the built server, from its report to its signature."""
+import http.client
+import json
+import os
+import re
+import subprocess
+import time
+
+PORT = int(os.environ["PORT"])
+PASSWORD = "a-password"
+MOST_ITEMS = 1_000
+
+# Each character of this description takes four bytes.
+LARGEST_ITEM = {
+    "description": "\N{GEM STONE}" * 120,
+    "category": "valuables",
+    "quantity": 9_999,
+    "price": 1_000_000,
+    "years": 999,
+    "months": 11,
+}
+
+
+class Client:
+    cookie = ""
+
+    def call(self, route, expected_status=200, **arguments):
+        connection = http.client.HTTPConnection("127.0.0.1", PORT, timeout=60)
+        headers = {
+            "content-type": "application/json",
+            "cookie": self.cookie,
+            "origin": f"http://127.0.0.1:{PORT}",
+            "idempotency-key": os.urandom(16).hex(),
+        }
+        body = json.dumps(arguments, ensure_ascii=False).encode()
+        connection.request("POST", f"/_calls/{route}", body, headers)
+        reply = connection.getresponse()
+        text = reply.read()
+        assert reply.status == expected_status, (route, reply.status, text[:300])
+        self.cookie = (reply.getheader("set-cookie") or self.cookie).split(";")[0]
+        return json.loads(text)
+
+
+def logged(pattern):
+    """Waits for something in the server's log, where it prints mail."""
+    for _ in range(300):
+        with open("server.log") as log:
+            if found := re.search(pattern, log.read()):
+                return found[1]
+        time.sleep(0.1)
+    raise TimeoutError(pattern)
+
+
+def signed_in(email):
+    client = Client()
+    client.call("account/sign_in", email=email, password=PASSWORD)
+    return client
+
+
+def invited(manager, role):
+    email = f"{role}@example.com"
+    manager.call("people/invite", name=role, email=email, role=role)
+    code = logged(rf"(?s){email}.*?/reset#(\w+)")
+    Client().call("reset/set_password", code=code, password=PASSWORD)
+    return signed_in(email)
+
+
+def settle_largest_claim():
+    manager = signed_in("admin@example.com")
+    holder, adjuster = invited(manager, "policyholder"), invited(manager, "adjuster")
+    adjuster_id = next(it["id"] for it in manager.call("people/list") if it["role"] == "adjuster")
+    manager.call("people/set_signing_limit", id=adjuster_id, edited={"was": None, "now": 1_000})
+
+    loss = {"cause": "fire", "date": "2020-01-01", "address": "a" * 200, "story": "s" * 2_000}
+    claim = holder.call("claims/report", loss=loss)
+    item_ids = [holder.call("listing/add", id=claim, listed=LARGEST_ITEM) for _ in range(MOST_ITEMS)]
+    refusal = holder.call("listing/add", 400, id=claim, listed=LARGEST_ITEM)
+    assert refusal["message"].startswith("This list is full.")
+    holder.call("listing/send", id=claim, item_ids=item_ids)
+
+    entries = adjuster.call("overview/of_claim", id=claim)["entries"]
+    adjuster.call("rulings/accept_rest", id=claim, seen=[entry["item"] for entry in entries])
+    proposal = adjuster.call("signing/authority", id=claim)["proposal"]
+    adjuster.call("signing/sign", id=claim, seen=proposal)
+
+    # That's the limit of $1,500 for jewelry, less the deductible of $500.
+    worksheet = holder.call("statements/numbered", id=claim, number=1)["worksheet"]
+    assert len(worksheet["items"]) == MOST_ITEMS and worksheet["payment"] == 1_000
+
+
+def main():
+    settings = {"ADMIN_EMAIL": "admin@example.com", "ADMIN_PASSWORD": PASSWORD, "SMTP": "log"}
+    with open("server.log", "w") as log:
+        server = subprocess.Popen(
+            [os.environ["PROGRAM"]], env=os.environ | settings, stdout=log, stderr=log
+        )
+    try:
+        logged(r"(listening)")
+        settle_largest_claim()
+    finally:
+        server.terminate()
+        server.wait()
+
+
+if __name__ == "__main__":
+    main()
