@@ -19,6 +19,9 @@ test "the desk puts the longest wait first, and marks what's over a limit"
     send_more(ann, reopened, [television])
     wait(1m)
     _ = claim_with(joined("cy"), [sofa])
+
+    // Sending more doesn't lose Ann her place, and this one is all over the limit.
+    send_more(ann, reopened, [television])
     accept_and_sign(jo, claim_with(joined("di"), [television]))
     ed = joined("ed")
     _ = ed.send(Server.listing.add(claim_with(ed, []), sofa))

@@ -6,6 +6,7 @@ import ./listing { claim_with, send_more, sofa, television }
 import ./main { play }
 import ./people { adjuster_with }
 import ./signing { accept_and_sign }
+import ./statements { width_of }
 
 test "a claim's screen keeps what's paid, what's pending and a draft apart"
     with scenarios, test_tabs {
@@ -30,9 +31,19 @@ test "a claim's screen keeps what's paid, what's pending and a draft apart"
       "$1,520.00 settled, of $10,000.00",
       "$1,200.00 settled and $1,800.00 pending, of $3,000.00",
     ]
-    expect (tab.attribute(css(".limits .pending"), "style") else "").contains("60")
+    expect width_of(tab, ".limits .meter:last-child .payment") == 40.0
+    expect width_of(tab, ".limits .pending") == 60.0
+    tab.click("The loss")
+    expect not tab.is_visible("Discard the claim") and not tab.is_visible("Correct the details")
     tab.click("See each step")
     expect tab.address() == "/claims/{id}/settlements/2"
+
+    accept_and_sign(adjuster_with("sam", 5_000), id)
+    later = ann.open_tab("/claims/{id}")
+    expect later.texts(css(".payments strong")) == ["$2,220.00", "$1,800.00"]
+    expect later.texts(css(".payments small")) == ["jo, Mar 1, 2027", "sam, Mar 1, 2027"]
+    expect later.texts(css(".stats dd"))[2..]
+      == ["$500.00", "of $500.00", "$4,020.00", "in 2 settlements"]
   })
 }
 

@@ -29,10 +29,8 @@ export mutation correct(
   belonging: Belonging,
   reason: Reason,
 ) {
-  rule(user, edit db, edit tx, id, item_id, seen, some(:corrected(Correction {
-    belonging,
-    reason,
-  })))
+  correction = Correction { belonging, reason }
+  rule(user, edit db, edit tx, id, item_id, seen, some(:corrected(correction)))
 }
 
 export mutation decline(

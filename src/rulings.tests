@@ -89,6 +89,7 @@ test "an adjuster rules on each item, and the policyholder sees why" with scenar
     desk.click("Accept as corrected")
     expect desk.has_text(css("dialog"), "Nothing has been corrected.")
     desk.type("Age in years", "2")
+    desk.type("Price of one new, in dollars", "3000")
     desk.click("Accept as corrected")
 
     desk.click("Rule on Bike")
@@ -98,10 +99,11 @@ test "an adjuster rules on each item, and the policyholder sees why" with scenar
 
     home = ann.open_tab("/claims/{id}")
     expect home.texts(css(".items .badge")) == ["Accepted", "Corrected", "Declined"]
-    expect home.texts(css(".items td > strong")) == ["$1,520.00", "$2,800.00", "$0.00"]
+    expect home.texts(css(".items td > strong")) == ["$1,520.00", "$2,100.00", "$0.00"]
+    expect home.texts(css(".items td:nth-child(2)")) == ["$2,000.00", "$3,000.00", "$700.00"]
     expect home.texts(css(".items .reason")) == ["It's the 2025 model.", "It was in the dry shed."]
     home.click("Television")
-    expect home.texts(css(".working strong")) == ["$3,400.00", "$2,800.00"]
+    expect home.texts(css(".working strong")) == ["$3,400.00", "$2,100.00"]
 
     desk.click("Rule on Bike")
     desk.click("Take back the ruling")

@@ -9,6 +9,7 @@ import ./listing { claim_with, entries_of, send_more, sofa, television }
 import ./main { play }
 import ./people { adjuster_with, set_limit }
 import ./rulings { accept_all }
+import ./statements { width_of }
 import ./overview
 
 fn proposal_for(adjuster: TestClient, id: Str) -> Proposal {
@@ -160,6 +161,8 @@ test "a junior adjuster is told who can sign, and that adjuster does" with scena
 
     junior = jo.open_tab("/claims/{id}/settlements/2")
     expect junior.texts(css(".meter strong")) == ["$4,020.00", "$3,500.00"]
+    expect width_of(junior, ".meter .payment") == 87.0
+      and width_of(junior, ".meter .over-limits") == 12.9
     expect junior.is_visible("This total is within the authority of sam.")
     for tab in [
       junior,

@@ -1,5 +1,5 @@
 import calls { Seen }
-import test_tabs { css }
+import test_tabs { BrowserTab, css }
 import server/scenarios
 import ../share/belongings { thing }
 import ./account { joined }
@@ -8,6 +8,12 @@ import ./main { play }
 import ./people { adjuster_with }
 import ./signing { accept_and_sign }
 import ./rulings
+
+// Returns the percentage of its bar that a segment takes.
+pub fn width_of(tab: BrowserTab, selector: Str) -> F64 {
+  style = tab.attribute(css(selector), "style") else panic("it has a width")
+  (style.cut('%').0.cut(':').1 else "").trim().to_float() else panic("that's a percentage")
+}
 
 test "a statement shows each step, in figures and in its bar" with scenarios, test_tabs {
   play(() => {
@@ -23,11 +29,8 @@ test "a statement shows each step, in figures and in its bar" with scenarios, te
       == ["$1,520.00", "$0.00", "$1,520.00", "$3,400.00", "−$400.00", "$3,000.00"]
     expect tab.texts(css(".working"))
       == ["$4,520.00 covered, less $500.00, leaves $4,020.00 to pay."]
-    for (part, width) in [
-      ("payment", "67"), ("deductible", "8.3"), ("over-limits", "6.6"), ("wear", "18"),
-    ] {
-      expect (tab.attribute(css(".bar .{part}"), "style") else "").contains(width)
-    }
+    expect ["payment", "deductible", "over-limits", "wear"].map(it => width_of(tab, ".bar .{it}"))
+      == [67.0, 8.3, 6.6, 18.0]
   })
 }
 

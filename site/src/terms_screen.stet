@@ -59,14 +59,22 @@ view TermsForm(current: Terms) {
       toasts.show("The terms are saved.", kind: :success)
     }
   >
-    <Deductible><div><DollarField aria-label="Deductible" value={edit @draft.deductible}/></div></Deductible>
+    <Deductible>
+      <div><DollarField aria-label="Deductible" value={edit @draft.deductible}/></div>
+    </Deductible>
     <data_table.Table table={@table} label="Categories">
       view cell(cover, field) {
         // The current terms list every category in order, so a category's number is its position.
         (i, name) = (Int(cover.category), cover.category.label)
         match field {
-          "wear_rate" => <PercentField aria-label="Yearly wear for {name}" value={edit @draft.covers[i].wear_rate}/>
-          "limit" => <DollarField aria-label="Limit for {name}" value={edit @draft.covers[i].limit}/>
+          "wear_rate" => <PercentField
+            aria-label="Yearly wear for {name}"
+            value={edit @draft.covers[i].wear_rate}
+          />
+          "limit" => <DollarField
+            aria-label="Limit for {name}"
+            value={edit @draft.covers[i].limit}
+          />
           else => <CategoryName category={cover.category}/>
         }
       }
@@ -75,9 +83,13 @@ view TermsForm(current: Terms) {
   </form>
 }
 
-view DollarField(...input) { <label class="input amount"><span>"$"</span><input inputmode="decimal" .../></label> }
+view DollarField(...input) {
+  <label class="input amount"><span>"$"</span><input inputmode="decimal" .../></label>
+}
 
-view PercentField(...input) { <label class="input amount"><input inputmode="decimal" .../><span>"%"</span></label> }
+view PercentField(...input) {
+  <label class="input amount"><input inputmode="decimal" .../><span>"%"</span></label>
+}
 
 view Deductible(children: view()) {
   <div class="card spread">
