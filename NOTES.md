@@ -7,6 +7,7 @@
 - **May a manager sign?** Not here. Whoever gives out authority doesn't use it.
 - **Can wear take an item's whole price?** Yes. The brief names no floor, so an old enough item is worth nothing.
 - **How is a wrong settlement put right?** A signed one is final. Something that was declined can be listed again, but there's no way to take money back.
+- **Who counts as a policyholder?** Anyone who joins. The app has no list of policies, so staff have to check that the home is insured.
 
 ## Rules that must always hold
 Money
@@ -45,4 +46,5 @@ Who sees what
 - A claim holds up to 1,000 unsettled items at a time.
 - The policyholder can add up to eight photos of 10 MB each to an unsettled item, and 1 GB in all. They can't remove one while the item has a ruling.
 - The policyholder is mailed a link when staff write to them or sign a settlement.
+- A new server has a $500 deductible and a starting rate and limit for each of ten fixed categories.
 - Amounts are in US dollars. The app records what's owed, and moves no money.
