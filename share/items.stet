@@ -19,7 +19,7 @@ pub fn Item.is_waiting(self) -> Bool { @is_sent() and @ruling is none }
 // Returns the figures that a settlement would use, or none if the item was declined.
 pub fn Item.counted(self) -> Belonging? {
   claim (result is none) == (@ruling is some(:declined(_)))
-  claim if @ruling is some(:accepted) { result == @listed }
+  claim if @ruling is none | some(:accepted) { result == @listed }
   claim if @ruling is some(:corrected(correction)) { result == correction.belonging }
 
   match @ruling {

@@ -6,7 +6,7 @@ import ./ledger { Ledger, Settlement }
 
 pub spec fn paid(book: Ledger) -> Int { book.settlements.sum(it => it.worksheet.payment.units) }
 
-spec fn borne(book: Ledger) -> Int { book.settlements.sum(it => it.worksheet.deductible.units) }
+pub spec fn borne(book: Ledger) -> Int { book.settlements.sum(it => it.worksheet.deductible.units) }
 
 spec fn limit(book: Ledger, category: Category) -> Int { book.terms.cover(category).limit.units }
 

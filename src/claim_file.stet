@@ -3,7 +3,9 @@ import calls
 import ../share/items { Item }
 import ../share/losses { Loss, Status }
 import ../share/worksheets { Worksheet }
+import ./balance
 import ./ledger { Ledger, Signature, accepted_in }
+import ./rules
 
 // `open_items` are those that haven't been settled, by id. `was_sent` stays true once any item has
 // been sent, even if that's then removed.
@@ -86,6 +88,17 @@ pub fn ClaimFile.accept_waiting(edit self) {
 pub fn ClaimFile.settle(edit self, signature: Signature) {
   claim every id, item in @open_items { (old @open_items).get(id) == item }
   claim every id, item in old @open_items { @open_items.has(id) != item.is_sent() }
+
+  // `State.rules` asks for these. Proving them here keeps each of its proofs for `sign` short.
+  claim identical(self, ClaimFile { ..old self, ledger: @ledger, open_items: @open_items })
+  claim identical(@ledger.terms, old @ledger.terms)
+  claim rules.keeps_settlements(old self, self)
+  claim rules.pays_what_is_due(old self, self)
+  claim if rules.takes_deductible_once(old self, self) returns holds { holds }
+  claim rules.stays_within_limits(old self, self)
+  claim if (old self).status() is :ready { rules.settles_items_once(old self, self) }
+  claim if (old self).status() is :ready { rules.has_only_awarded_lines(old self, self) }
+  claim if balance.is_balanced(old @ledger) { balance.is_balanced(@ledger) }
 
   @ledger.settle(@sent_items(), signature)
   @open_items.retain((_, item) => not item.is_sent())

@@ -5,6 +5,7 @@ import ../share/money { Amount, Usd }
 import ../share/terms { Category, Terms }
 import ../share/worksheets { CategoryLine, ItemLine, Worksheet, covered_in }
 import ./balance
+import ./rules
 
 // `limit` is the signer's limit at the time.
 pub data Signature { signer_id: Text, limit: Amount, at: Moment }
@@ -27,7 +28,11 @@ pub fn Ledger.paid(self) -> Usd {
   @settlements.sum(it => it.worksheet.payment)
 }
 
-pub fn Ledger.deductible_taken(self) -> Usd { @settlements.sum(it => it.worksheet.deductible) }
+pub fn Ledger.deductible_taken(self) -> Usd {
+  claim result.units == balance.borne(self)
+
+  @settlements.sum(it => it.worksheet.deductible)
+}
 
 pub fn Ledger.limit_used(self, category: Category) -> Usd {
   claim result.units == balance.covered(self, category)
@@ -64,11 +69,21 @@ fn Ledger.apply_limit(self, items: [ItemLine], category: Category) -> CategoryLi
   CategoryLine { category, value, limit_left, covered: min(value, limit_left) }
 }
 
+// An item with no ruling counts as it's listed, which is for an estimate.
 pub fn accepted_in(items: Map<Text, Item>) -> List<Belonging> {
+  claim result == items.values()
+    .filter_map(it => if it.ruling is none { some(it.listed) } else { rules.awarded(it) })
+
   items.values().filter_map(item => item.counted())
 }
 
 pub fn Ledger.settle(edit self, items: Map<Text, Item>, signature: Signature) {
+  spec due = (old self).work_out(accepted_in(items))
+  claim identical(@terms, old @terms)
+  claim identical(
+    @settlements,
+    old @settlements + [Settlement { items, worksheet: due, signature }],
+  )
   claim if balance.is_balanced(old self) { balance.is_balanced(self) }
   claim every it: Category { balance.covered(self, it) <= @terms.cover(it).limit.units }
 

@@ -1,5 +1,7 @@
 // The rules about how a claim may change, which `State.rules` holds every mutation to. They're
 // written apart from the mutations and from access.stet, so that a slip there isn't here too.
+import ../share/belongings { Belonging }
+import ../share/items { Item }
 import ../share/money { Amount }
 import ../share/terms { Category, Terms }
 import ./claim_file { ClaimFile }
@@ -58,7 +60,7 @@ pub fn keeps_terms(was: ClaimFile, now: ClaimFile, actor: Actor, current: Terms)
 
 // A change may add one settlement, which the rules below then judge. The loss is part of what was
 // signed.
-pub fn keeps_settlements(was: ClaimFile, now: ClaimFile, _actor: Actor) -> Bool {
+pub fn keeps_settlements(was: ClaimFile, now: ClaimFile) -> Bool {
   (earlier, later) = (was.ledger.settlements[..], now.ledger.settlements[..])
   earlier.size <= later.size <= earlier.size + 1
     and later[..earlier.size] == earlier
@@ -74,26 +76,41 @@ pub fn signer_has_authority(was: ClaimFile, now: ClaimFile, actor: Actor) -> Boo
 }
 
 // It settles all that was sent and nothing else, and those items then leave the open list.
-pub fn settles_items_once(was: ClaimFile, now: ClaimFile, _actor: Actor) -> Bool {
+pub fn settles_items_once(was: ClaimFile, now: ClaimFile) -> Bool {
   added = new_settlement(was, now) else return true
   added.items.all((id, item) => {
     item.ruling is not none and was.open_items.get(id) == item and not now.open_items.has(id)
   }) and was.open_items.all((id, item) => item.sent_at is none or added.items.has(id))
 }
 
-pub fn pays_what_is_due(was: ClaimFile, now: ClaimFile, _actor: Actor) -> Bool {
+pub fn pays_what_is_due(was: ClaimFile, now: ClaimFile) -> Bool {
   added = new_settlement(was, now) else return true
   added.worksheet == was.ledger.work_out(accepted_in(added.items))
 }
 
-// This rule and the next don't use `work_out`, so they would catch a mistake in it.
-pub fn takes_deductible_once(was: ClaimFile, now: ClaimFile, _actor: Actor) -> Bool {
+// The figures that an adjuster has agreed to, if any.
+pub fn awarded(item: Item) -> Belonging? {
+  match try item.ruling {
+    :accepted => item.listed
+    :corrected(correction) => correction.belonging
+    :declined(_) => none
+  }
+}
+
+// This rule and the next two don't use `accepted_in` or `work_out`, so they would catch a mistake
+// in those.
+pub fn has_only_awarded_lines(was: ClaimFile, now: ClaimFile) -> Bool {
+  added = new_settlement(was, now) else return true
+  added.worksheet.items.map(it => it.belonging) == added.items.values().filter_map(awarded)
+}
+
+pub fn takes_deductible_once(was: ClaimFile, now: ClaimFile) -> Bool {
   added = new_settlement(was, now) else return true
   (taken, deductible) = (now.ledger.deductible_taken(), now.ledger.terms.deductible)
   taken == deductible or (taken < deductible and added.worksheet.payment == 0)
 }
 
-pub fn stays_within_limits(was: ClaimFile, now: ClaimFile, _actor: Actor) -> Bool {
+pub fn stays_within_limits(was: ClaimFile, now: ClaimFile) -> Bool {
   new_settlement(was, now) is none
     or Category.all.all(it => now.ledger.limit_used(it) <= now.ledger.terms.cover(it).limit)
 }

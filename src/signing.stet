@@ -88,10 +88,7 @@ export mutation sign(user: User, edit db: State, edit tx: Tx, id: Text, seen: Se
 // Returns the limit, which is then known to be there.
 fn check_signable(file: ClaimFile, limit: Amount?, seen: Seen<Proposal>) -> Amount {
   claim if succeeds { limit == result }
-  claim if succeeds {
-    every _, item in file.open_items { not item.is_waiting() }
-  }
-
+  claim if succeeds { file.status() is :ready }
   claim if succeeds {
     file.ledger.paid() + file.ledger.work_out(accepted_in(file.sent_items())).payment <= result
   }

@@ -13,9 +13,9 @@ import ./balance
 import ./claim_file { ClaimFile }
 import ./roles { Role }
 import ./rules {
-  Actor, keeps_settlements, keeps_terms, may_be_discarded, only_adjuster_rules, only_holder_lists,
-  opens_blank, pays_what_is_due, settles_items_once, signer_has_authority, stays_within_limits,
-  takes_deductible_once,
+  Actor, has_only_awarded_lines, keeps_settlements, keeps_terms, may_be_discarded,
+  only_adjuster_rules, only_holder_lists, opens_blank, pays_what_is_due, settles_items_once,
+  signer_has_authority, stays_within_limits, takes_deductible_once,
 }
 
 // A form shows the message that follows each `where`.
@@ -121,7 +121,7 @@ pub State is saved_state.Stored {
     kept_claim_terms = tx.keeps_rule("a claim keeps its terms", same_terms)
     proved require kept_claim_terms
 
-    is_final = all_edits(before, after, tx, keeps_settlements)
+    is_final = all_edits(before, after, tx, (was, now, _) => keeps_settlements(was, now))
     kept_is_final = tx.keeps_rule("a signed settlement never changes", is_final)
     proved require kept_is_final
 
@@ -129,19 +129,23 @@ pub State is saved_state.Stored {
     kept_has_authority = tx.keeps_rule("the signer's limit covers the running total", has_authority)
     proved require kept_has_authority
 
-    settled_once = all_edits(before, after, tx, settles_items_once)
+    settled_once = all_edits(before, after, tx, (was, now, _) => settles_items_once(was, now))
     kept_settled_once = tx.keeps_rule("each item is ruled on, and then settled once", settled_once)
     proved require kept_settled_once
 
-    is_due = all_edits(before, after, tx, pays_what_is_due)
+    is_due = all_edits(before, after, tx, (was, now, _) => pays_what_is_due(was, now))
     kept_is_due = tx.keeps_rule("a settlement pays for what was accepted", is_due)
     proved require kept_is_due
 
-    one_deductible = all_edits(before, after, tx, takes_deductible_once)
+    as_ruled = all_edits(before, after, tx, (was, now, _) => has_only_awarded_lines(was, now))
+    kept_as_ruled = tx.keeps_rule("a settlement's lines follow the rulings", as_ruled)
+    proved require kept_as_ruled
+
+    one_deductible = all_edits(before, after, tx, (was, now, _) => takes_deductible_once(was, now))
     kept_one_deductible = tx.keeps_rule("the deductible is taken once", one_deductible)
     proved require kept_one_deductible
 
-    within_limits = all_edits(before, after, tx, stays_within_limits)
+    within_limits = all_edits(before, after, tx, (was, now, _) => stays_within_limits(was, now))
     kept_within_limits = tx.keeps_rule("no category is paid beyond its limit", within_limits)
     proved require kept_within_limits
 

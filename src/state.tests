@@ -1,6 +1,6 @@
 // These tests break each rule in `State.rules` on purpose. The mutations never do, so nothing else
 // would notice if a rule were weakened or removed.
-import ../share/items { Item }
+import ../share/items { Correction, Item, Ruling }
 import ./claims { burst_pipe }
 import ./ledger { Ledger, Signature }
 import ./listing { sofa, television }
@@ -19,9 +19,9 @@ fn sent_file() -> ClaimFile {
   file
 }
 
-fn ruled_file() -> ClaimFile {
+fn ruled_file(ruling: Ruling = :accepted) -> ClaimFile {
   var file = sent_file()
-  file.open_items["sofa"] = Item { listed: sofa, sent_at: Moment.epoch(), ruling: some(:accepted) }
+  file.open_items["sofa"] = Item { listed: sofa, sent_at: Moment.epoch(), ruling: some(ruling) }
   file
 }
 
@@ -190,14 +190,24 @@ test "a settlement pays for what was accepted" {
   expect not may_sign(ruled_file(), short)
 }
 
-// The rule above would refuse these too, so this asks the two rules themselves.
+// The rule above would refuse what the next two tests try, so they ask the other rules themselves.
+test "a settlement's lines follow its own rulings, and no others" {
+  corrected = Ruling.corrected(Correction { belonging: television, reason: "It's a TV." })
+  rulings: List<Ruling> = [:accepted, corrected, :declined("It's dry.")]
+  (given, paid_as) = (rulings[each(0..3)], rulings[each(0..3)])
+  was = ruled_file(given)
+  var now = signed(ruled_file(paid_as))
+  now.ledger.settlements[0].items = was.open_items
+  expect has_only_awarded_lines(was, now) == (given == paid_as)
+  expect not has_only_awarded_lines(sent_file(), signed(sent_file()))
+}
+
 test "a second deductible is refused, and so is a cent over a limit" {
-  jo = Actor { id: "jo", rank: Role.adjuster.rank(), is_holder: false, signing_limit: 9_000 }
   was = reopened_file()
   var now = signed(was)
-  expect takes_deductible_once(was, now, jo) and stays_within_limits(was, now, jo)
+  expect takes_deductible_once(was, now) and stays_within_limits(was, now)
 
   now.ledger.settlements[1].worksheet.deductible = each(500, -0.01)
   now.ledger.settlements[0].worksheet.categories[Int(television.category)].covered = 0.01
-  expect not takes_deductible_once(was, now, jo) and not stays_within_limits(was, now, jo)
+  expect not takes_deductible_once(was, now) and not stays_within_limits(was, now)
 }
