@@ -23,11 +23,37 @@ pub data Worksheet {
   payment: Usd,
 }
 
-pub fn Worksheet.replacement(self) -> Usd { @items.sum(it => it.belonging.replacement()) }
-pub fn Worksheet.value(self) -> Usd { @items.sum(it => it.value) }
-pub fn Worksheet.wear(self) -> Usd { @replacement() - @value() }
-pub fn Worksheet.over_limits(self) -> Usd { @value() - @covered }
+pub fn Worksheet.replacement(self) -> Usd {
+  claim result.units == @items.sum(it => it.belonging.price.units * it.belonging.quantity)
+
+  @items.sum(it => it.belonging.replacement())
+}
+
+pub fn Worksheet.value(self) -> Usd {
+  claim result.units == @items.sum(it => it.value.units)
+
+  @items.sum(it => it.value)
+}
+
+pub fn Worksheet.wear(self) -> Usd {
+  claim @value() + result == @replacement()
+
+  @replacement() - @value()
+}
+
+pub fn Worksheet.over_limits(self) -> Usd {
+  claim @covered + result == @value()
+
+  @value() - @covered
+}
 
 pub fn covered_in(categories: [CategoryLine], category: Category) -> Usd {
+  // The code and balance.stet both call this, so only this claim would notice a slip in it.
+  claim if categories.any(it => it.category == category) {
+    any line in categories { line.category == category and line.covered == result }
+  } else {
+    result == 0
+  }
+
   categories.first_where(it => it.category == category)?.covered else 0
 }

@@ -1,7 +1,7 @@
 // The proof that a claim's money comes out right, however many settlements it has. None of this
 // runs. Amounts here are in cents, which can't overflow in a proof.
 import ../share/terms { Category }
-import ../share/worksheets { ItemLine, Worksheet, covered_in }
+import ../share/worksheets { CategoryLine, ItemLine, Worksheet, covered_in }
 import ./ledger { Ledger, Settlement }
 
 pub spec fn paid(book: Ledger) -> Int { book.settlements.sum(it => it.worksheet.payment.units) }
@@ -51,6 +51,16 @@ pub spec fn is_next(book: Ledger, sheet: Worksheet) -> Bool {
     and sheet.payment.units == sheet.covered.units - sheet.deductible.units
 }
 
+// Whether a category's line has the right figures: what these items in it are worth, what the
+// earlier settlements left of its limit, and the smaller of the two.
+pub spec fn is_explained(book: Ledger, items: [ItemLine], line: CategoryLine) -> Bool {
+  opaque
+
+  line.value.units == worth_of(items, line.category)
+    and line.limit_left.units == limit(book, line.category) - covered(book, line.category)
+    and line.covered == min(line.value, line.limit_left)
+}
+
 // Whether the settlements add up to what a single one for all of their items would have been.
 pub spec fn is_balanced(book: Ledger) -> Bool {
   opaque
@@ -59,6 +69,12 @@ pub spec fn is_balanced(book: Ledger) -> Bool {
   (every it: Category { covered(book, it) == min(worth(book, it), limit(book, it)) })
     and borne(book) == min(total, book.terms.deductible.units)
     and paid(book) == total - borne(book)
+}
+
+pub spec fn is_never_negative(sheet: Worksheet) -> Bool {
+  sheet.payment >= 0
+    and 0 <= sheet.deductible <= sheet.deductible_left
+    and every line in sheet.categories { 0 <= line.covered <= line.limit_left }
 }
 
 pub proof fn stays_balanced(earlier: Ledger, added: Settlement, later: Ledger) {

@@ -85,13 +85,24 @@ pub fn ClaimFile.accept_waiting(edit self) {
   }
 }
 
+// The running total in cents, once everything that has been sent is settled.
+pub spec fn ClaimFile.next_total(self) -> Int {
+  balance.paid(@ledger) + @ledger.work_out(accepted_in(@sent_items())).payment.units
+}
+
 pub fn ClaimFile.settle(edit self, signature: Signature) {
   claim every id, item in @open_items { (old @open_items).get(id) == item }
   claim every id, item in old @open_items { @open_items.has(id) != item.is_sent() }
 
+  // What's signed is the estimate that was on the screen.
+  claim if (old self).status() is :ready { @ledger.settlements.last()?.worksheet == (old self).estimate() }
+
   // `State.rules` asks for these. Proving them here keeps each of its proofs for `sign` short.
   claim identical(self, ClaimFile { ..old self, ledger: @ledger, open_items: @open_items })
   claim identical(@ledger.terms, old @ledger.terms)
+  claim @ledger.settlements.get(old @ledger.settlements.size)?.signature == signature
+  claim balance.paid(@ledger) == (old self).next_total()
+  claim rules.keeps_what_was_reported(old self, self)
   claim rules.keeps_settlements(old self, self)
   claim rules.pays_what_is_due(old self, self)
   claim if rules.takes_deductible_once(old self, self) returns holds { holds }

@@ -43,7 +43,16 @@ pub fn Ledger.limit_used(self, category: Category) -> Usd {
 // Returns what the next settlement would be, if it were for these belongings.
 pub fn Ledger.work_out(self, accepted: [Belonging]) -> Worksheet {
   claim result.items == accepted.map(it => ItemLine { belonging: it, value: it.value(@terms) })
+  claim result.items.map(it => it.belonging) == accepted
   claim balance.is_next(self, result)
+
+  // These are the figures by which a statement explains its payment.
+  claim result.categories.map(it => it.category) == Category.all
+  claim every line in result.categories { balance.is_explained(self, result.items, line) }
+  claim result.deductible_left.units == @terms.deductible.units - balance.borne(self)
+
+  // No settlement asks for money back, or shows less than nothing left.
+  claim if balance.is_balanced(self) { balance.is_never_negative(result) }
 
   items = accepted.map(belonging => ItemLine { belonging, value: belonging.value(@terms) })
   categories = Category.all.map(category => @apply_limit(items, category))
@@ -63,6 +72,7 @@ pub fn Ledger.work_out(self, accepted: [Belonging]) -> Worksheet {
 fn Ledger.apply_limit(self, items: [ItemLine], category: Category) -> CategoryLine {
   claim result.category == category
   claim result.covered.units == balance.within_limit(self, items, category)
+  claim balance.is_explained(self, items, result)
 
   value = items.sum(it => if it.belonging.category == category { it.value } else { 0 })
   limit_left = @terms.cover(category).limit - @limit_used(category)
@@ -73,6 +83,9 @@ fn Ledger.apply_limit(self, items: [ItemLine], category: Category) -> CategoryLi
 pub fn accepted_in(items: Map<Text, Item>) -> List<Belonging> {
   claim result == items.values()
     .filter_map(it => if it.ruling is none { some(it.listed) } else { rules.awarded(it) })
+  claim if every _, item in items { item.ruling is not none } {
+    result == items.values().filter_map(rules.awarded)
+  }
 
   items.values().filter_map(item => item.counted())
 }

@@ -38,6 +38,14 @@ test "a later settlement gets only what's left of its own category's limit" {
   expect payments([[ring], [ring], [ring, lamp]]) == [700, 300, 300]
 }
 
+test "a further worksheet says what the first one left of each limit and of the deductible" {
+  book = settled(starting_terms, [[thing("Atlas", :books, 300)]])
+  sheet = book.work_out([thing("Folio", :books, 1_000, years: 2), thing("Map", :books, 50)])
+  expect sheet.categories.filter(it => it.value > 0)
+    == [CategoryLine { category: :books, value: 950, limit_left: 700, covered: 700 }]
+  expect sheet.deductible_left == 200 and sheet.payment == 500
+}
+
 // Small figures in three categories, so that limits and the deductible are often reached.
 data Sample { category: u8, cents: u16, months: u8 }
 

@@ -26,7 +26,10 @@ pub fn may_be_discarded(file: ClaimFile, actor: Actor) -> Bool {
 }
 
 pub fn only_holder_lists(was: ClaimFile, now: ClaimFile, actor: Actor) -> Bool {
-  if actor.is_holder { return true }
+  actor.is_holder or keeps_what_was_reported(was, now)
+}
+
+pub fn keeps_what_was_reported(was: ClaimFile, now: ClaimFile) -> Bool {
   now.loss == was.loss
     and now.open_items.all((id, item) => {
       was.open_items.get(id) is some(earlier)

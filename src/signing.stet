@@ -89,9 +89,7 @@ export mutation sign(user: User, edit db: State, edit tx: Tx, id: Text, seen: Se
 fn check_signable(file: ClaimFile, limit: Amount?, seen: Seen<Proposal>) -> Amount {
   claim if succeeds { limit == result }
   claim if succeeds { file.status() is :ready }
-  claim if succeeds {
-    file.ledger.paid() + file.ledger.work_out(accepted_in(file.sent_items())).payment <= result
-  }
+  claim if succeeds { file.next_total() <= result.units }
 
   proposal = Proposal(file)
   if obstacle(file, proposal.running_total, limit) is some(reason) { fail calls.forbidden(reason) }

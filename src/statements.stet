@@ -8,7 +8,8 @@ import ../share/terms { Terms }
 import ../share/worksheets { Worksheet }
 import ./access
 import ./account
-import ./claim_file
+import ./claim_file { ClaimFile }
+import ./ledger { Ledger }
 import ./signing { Authority }
 import ./state { State }
 
@@ -29,7 +30,24 @@ pub data Statement {
   standing: Standing,
 }
 
+// Whether a statement has the worksheet that was signed, or else the claim's estimate.
+spec fn is_faithful(shown: Statement, file: ClaimFile, number: Int) -> Bool {
+  Ledger { terms: under, settlements } = file.ledger
+  has_worksheet = match shown.standing {
+    :signed(_) => settlements.get(number - 1)?.worksheet == shown.worksheet
+    :estimate(_) => number == settlements.size + 1 and file.estimate() == shown.worksheet
+  }
+
+  has_worksheet
+    and shown.terms == under
+    and shown.paid_before.units == settlements[..number - 1].sum(it => it.worksheet.payment.units)
+}
+
 export query numbered(user: User, db: State, id: Text, number: Int) -> Statement {
+  claim if succeeds {
+    is_faithful(result, access.claim_for(db, user, id, :read).file, number)
+  }
+
   opened = access.claim_for(db, user, id, :read)
   (file, settlements) = (opened.file, opened.file.ledger.settlements)
   if number == settlements.size + 1 and file.estimate() is some(worksheet) {
