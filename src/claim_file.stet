@@ -52,9 +52,12 @@ pub fn ClaimFile.open_item(self, item_id: Str) -> Item {
 
 // Sends those of these items that are drafts, and returns how many that was.
 pub fn ClaimFile.send(edit self, item_ids: [Text], now: Moment) -> Int {
+  claim if result > 0 { @was_sent } else { identical(self, old self) }
+
   spec was = @open_items
   var count = 0
   for item_id in item_ids {
+    invariant count > 0 or (count == 0 and identical(@open_items, was))
     invariant every id: Text {
       @open_items.get(id) == was.get(id)
         or (@open_items.get(id)?.ruling is none and was.get(id)?.ruling is none)
@@ -103,6 +106,7 @@ pub fn ClaimFile.settle(edit self, signature: Signature) {
   claim @ledger.settlements.get(old @ledger.settlements.size)?.signature == signature
   claim balance.paid(@ledger) == (old self).next_total()
   claim rules.keeps_what_was_reported(old self, self)
+  claim rules.remembers_sending(old self, self)
   claim rules.keeps_settlements(old self, self)
   claim rules.pays_what_is_due(old self, self)
   claim if rules.takes_deductible_once(old self, self) returns holds { holds }

@@ -1,7 +1,7 @@
 import test_tabs { css }
 import server/scenarios
 import ./account { joined, signed_in }
-import ./listing { claim_with, sofa }
+import ./listing { claim_with, entries_of, sofa }
 import ./lists
 import ./main { play }
 import ./people { adjuster_with }
@@ -73,6 +73,18 @@ test "a policyholder corrects a claim, and discards one made by mistake" with sc
     tab.click("Discard")
     expect tab.texts(css(".claim-card h2")) == ["Burst pipe"]
     expect ann.send(Server.claims.discard(kept, Seen.of([]))) fails e
+      and e.message == "This claim has been sent to an adjuster, so it stays on file."
+  })
+}
+
+test "removing all that was sent doesn't let a claim be discarded" with scenarios {
+  play(() => {
+    ann = joined("ann")
+    id = claim_with(ann, [sofa])
+    entry = copy entries_of(ann, id)[0]
+    ann.send(Server.listing.remove(id, entry.id, Seen.of(entry.item)))
+    expect not ann.send(Server.claims.details(id)).may_discard
+    expect ann.send(Server.claims.discard(id, Seen.of([]))) fails e
       and e.message == "This claim has been sent to an adjuster, so it stays on file."
   })
 }

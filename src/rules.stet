@@ -25,6 +25,13 @@ pub fn may_be_discarded(file: ClaimFile, actor: Actor) -> Bool {
   actor.is_holder and not file.was_sent and file.ledger.settlements.is_empty()
 }
 
+// `may_be_discarded` goes by `was_sent`, so sending has to set that, and nothing may clear it.
+pub fn remembers_sending(was: ClaimFile, now: ClaimFile) -> Bool {
+  if now.was_sent { return true }
+  not was.was_sent
+    and now.open_items.all((id, item) => item.sent_at == was.open_items.get(id)?.sent_at)
+}
+
 pub fn only_holder_lists(was: ClaimFile, now: ClaimFile, actor: Actor) -> Bool {
   actor.is_holder or keeps_what_was_reported(was, now)
 }

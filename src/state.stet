@@ -14,8 +14,8 @@ import ./claim_file { ClaimFile }
 import ./roles { Role }
 import ./rules {
   Actor, has_only_awarded_lines, keeps_settlements, keeps_terms, may_be_discarded,
-  only_adjuster_rules, only_holder_lists, opens_blank, pays_what_is_due, settles_items_once,
-  signer_has_authority, stays_within_limits, takes_deductible_once,
+  only_adjuster_rules, only_holder_lists, opens_blank, pays_what_is_due, remembers_sending,
+  settles_items_once, signer_has_authority, stays_within_limits, takes_deductible_once,
 }
 
 // A form shows the message that follows each `where`.
@@ -107,6 +107,10 @@ pub State is saved_state.Stored {
     kept_opening =
       tx.keeps_rule("a claim starts blank, and stays in its reporter's name", opened_fairly)
     proved require kept_opening
+
+    is_remembered = all_edits(before, after, tx, (was, now, _) => remembers_sending(was, now))
+    kept_sending = tx.keeps_rule("a claim that was ever sent is marked as sent", is_remembered)
+    proved require kept_sending
 
     listed_fairly = all_edits(before, after, tx, only_holder_lists)
     kept_listing = tx.keeps_rule("only the policyholder says what was lost", listed_fairly)

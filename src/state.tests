@@ -87,6 +87,19 @@ test "only its policyholder discards a claim, and only if nothing was sent" (rol
   expect not is_allowed(state_with(sent_file()), who, role, db => db.claims.remove("1"))
 }
 
+test "a claim that was ever sent is marked as sent" {
+  emptied = ClaimFile { ..blank_file(), was_sent: true }
+  is_marked = each(true, false)
+  for (was, now) in [
+    (blank_file(), sent_file()),
+    (sent_file(), blank_file()),
+    (emptied, blank_file()),
+  ] {
+    edited = ClaimFile { ..now, was_sent: is_marked }
+    expect may_edit(was, "ann", :policyholder, it => { it = edited }) == is_marked
+  }
+}
+
 test "only the policyholder says what was lost" (role: Role) {
   (file, who) = (sent_file(), each("ann", "bo"))
   swapped = Item { listed: television, sent_at: Moment.epoch() }
