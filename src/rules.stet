@@ -7,6 +7,7 @@ import ../share/terms { Category, Terms }
 import ./claim_file { ClaimFile }
 import ./ledger { Settlement, accepted_in }
 import ./roles { Role }
+import ./state { Event }
 
 // Who is making a change, and what they are to the claim.
 pub data Actor { id: Text, rank: Int, is_holder: Bool, signing_limit: Amount? }
@@ -64,6 +65,13 @@ pub fn only_adjuster_rules(was: ClaimFile, now: ClaimFile, actor: Actor) -> Bool
 pub fn keeps_terms(was: ClaimFile, now: ClaimFile, actor: Actor, current: Terms) -> Bool {
   now.ledger.terms == was.ledger.terms
     or (actor.is_manager() and now.ledger.settlements.is_empty() and now.ledger.terms == current)
+}
+
+// Nobody writes in someone else's name, or on a claim that they can't see.
+pub fn may_record(event: Event, actor: Actor, now: Moment) -> Bool {
+  event.author_id == actor.id
+    and event.at == now
+    and (actor.is_holder or actor.is_adjuster() or actor.is_manager())
 }
 
 // ## Settlements

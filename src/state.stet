@@ -13,7 +13,7 @@ import ./balance
 import ./claim_file { ClaimFile }
 import ./roles { Role }
 import ./rules {
-  Actor, has_only_awarded_lines, keeps_settlements, keeps_terms, may_be_discarded,
+  Actor, has_only_awarded_lines, keeps_settlements, keeps_terms, may_be_discarded, may_record,
   only_adjuster_rules, only_holder_lists, opens_blank, pays_what_is_due, remembers_sending,
   settles_items_once, signer_has_authority, stays_within_limits, takes_deductible_once,
 }
@@ -160,10 +160,39 @@ pub State is saved_state.Stored {
     kept_history = tx.keeps_rule("a claim's history is never rewritten", only_grows)
     proved require kept_history
 
+    recorded_fairly = history.all_changes(before.history, (_, _, new_row) => {
+      row = new_row else return true
+      may_record(inside(row), actor(before, tx, row), tx.now)
+    })
+
+    kept_authors = tx.keeps_rule("a line of history says who wrote it, and when", recorded_fairly)
+    proved require kept_authors
+
     // This one is only proved, and never runs. balance.stet says what it means for a claim.
     if not tx.skips_proof {
       proved require if before.is_balanced() { after.is_balanced() }
     }
+  }
+
+  // These are proved for every change too, and a new release tests them on all the rows that it
+  // starts with. A row's own owner decides who may open it, so that has to match its claim's.
+  fn invariants(before: State, after: State, edit checks: saved_state.Checks) {
+    State { claims, history, .. } = after
+
+    history_is_holders = history.all_changes(before.history, ((claim_id, _), _, row) => {
+      row is none or row?.owner == claims.get(claim_id)?.owner
+    })
+
+    kept_history_owners =
+      checks.keeps_rule("a claim's history belongs to its policyholder", history_is_holders)
+    proved require kept_history_owners
+
+    leaves_nothing = claims.all_changes(before.claims, (id, _, row) => {
+      row is not none or history.count_under(id) == 0
+    })
+
+    kept_nothing_left = checks.keeps_rule("a discarded claim leaves nothing behind", leaves_nothing)
+    proved require kept_nothing_left
   }
 }
 
@@ -188,7 +217,7 @@ fn all_edits(
   })
 }
 
-fn actor(db: State, tx: saved_state.Tx, row: Private<ClaimFile>) -> Actor {
+fn actor<T>(db: State, tx: saved_state.Tx, row: Private<T>) -> Actor {
   Actor {
     id: tx.user_id,
     rank: tx.role,
@@ -198,6 +227,6 @@ fn actor(db: State, tx: saved_state.Tx, row: Private<ClaimFile>) -> Actor {
 }
 
 // This is for the rules alone, which main.stet makes sure of.
-fn inside(row: Private<ClaimFile>) -> read ClaimFile {
+fn inside<T>(row: Private<T>) -> read T {
   row.read(private_rows.read_as(row.owner)) else panic("a row's owner can read it")
 }

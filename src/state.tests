@@ -139,6 +139,40 @@ test "a claim's history is never rewritten" (role: Role) {
   expect not is_allowed(before, "ann", role, db => db.history.remove(("1", "a")))
 }
 
+fn hello_from(author_id: Str) -> Event {
+  Event { author_id, at: Moment.epoch(), text: "Hello", is_message: true }
+}
+
+fn may_write(user_id: Str, role: Role, event: Event, owner: Str = "ann", id: Str = "1") -> Bool {
+  line = Private(owner, event)
+  is_allowed(state_with(sent_file()), user_id, role, db => db.history.put((id, "a"), line))
+}
+
+test "only a claim's people add to its history, each in their own name" (role: Role) {
+  who = each("ann", "bo")
+  expect may_write(who, role, hello_from(who)) == (who == "ann" or role is not :policyholder)
+  expect not may_write(who, role, hello_from("jo"))
+  expect not may_write(who, role, Event { ..hello_from(who), at: Moment.epoch() - 1h })
+}
+
+test "a claim's history belongs to its policyholder" (role: Role) {
+  who = each("ann", "bo")
+  expect not may_write(who, role, hello_from(who), owner: "bo")
+  expect not may_write(who, role, hello_from(who), id: "2")
+}
+
+test "a discarded claim leaves nothing behind" {
+  var before = state_with(blank_file())
+  before.history.put(("1", "a"), Private("ann", hello_from("ann")))
+  clears_history = each(true, false)
+  is_discarded = is_allowed(before, "ann", :policyholder, db => {
+    db.claims.remove("1")
+    if clears_history { db.history.clear() }
+  })
+
+  expect is_discarded == clears_history
+}
+
 // ## Settlements
 
 fn signed(take file: ClaimFile, signer_id: Str = "jo", limit: Amount = 1_020) -> ClaimFile {
