@@ -75,7 +75,7 @@ pub State is saved_state.Stored {
   // nothing is saved. Each `proved require` shows that no mutation can break its rule.
   fn rules(before: State, after: State, edit tx: saved_state.Tx) {
     // A new table won't compile until it's listed here. Give it a rule, or write `name: _`.
-    State { names, terms: _, signing_limits, claims, history, photos: _ } = after
+    State { names, terms: _, signing_limits, claims, history, photos } = after
 
     only_own_name = names.all_changes(before.names, (member_id, _, _) => member_id == tx.user_id)
     kept_names = tx.keeps_rule(
@@ -168,6 +168,23 @@ pub State is saved_state.Stored {
     kept_authors = tx.keeps_rule("a line of history says who wrote it, and when", recorded_fairly)
     proved require kept_authors
 
+    evidence_stays = photos.all_changes(
+      before.photos,
+      ((claim_id, item_id, _), old_row, new_row) => {
+        stored = before.claims.get(claim_id) else return false
+        open_item = inside(stored).open_items.get(item_id)
+        stored.owner == tx.user_id and match (old_row, new_row) {
+          (none, _) => open_item is not none
+          (_, none) => not claims.has(claim_id) or (open_item is some(item) and item.ruling is none)
+          else => false
+        }
+      },
+    )
+
+    kept_photos =
+      tx.keeps_rule("only the policyholder changes photos, and a ruling keeps them", evidence_stays)
+    proved require kept_photos
+
     // This one is only proved, and never runs. balance.stet says what it means for a claim.
     if not tx.skips_proof {
       proved require if before.is_balanced() { after.is_balanced() }
@@ -177,7 +194,7 @@ pub State is saved_state.Stored {
   // These are proved for every change too, and a new release tests them on all the rows that it
   // starts with. A row's own owner decides who may open it, so that has to match its claim's.
   fn invariants(before: State, after: State, edit checks: saved_state.Checks) {
-    State { claims, history, .. } = after
+    State { claims, history, photos, .. } = after
 
     history_is_holders = history.all_changes(before.history, ((claim_id, _), _, row) => {
       row is none or row?.owner == claims.get(claim_id)?.owner
@@ -187,8 +204,16 @@ pub State is saved_state.Stored {
       checks.keeps_rule("a claim's history belongs to its policyholder", history_is_holders)
     proved require kept_history_owners
 
+    photos_are_holders = photos.all_changes(before.photos, ((claim_id, _, _), _, row) => {
+      row is none or row?.owner == claims.get(claim_id)?.owner
+    })
+
+    kept_photo_owners =
+      checks.keeps_rule("a claim's photos belong to its policyholder", photos_are_holders)
+    proved require kept_photo_owners
+
     leaves_nothing = claims.all_changes(before.claims, (id, _, row) => {
-      row is not none or history.count_under(id) == 0
+      row is not none or (history.count_under(id) == 0 and photos.count_under(id) == 0)
     })
 
     kept_nothing_left = checks.keeps_rule("a discarded claim leaves nothing behind", leaves_nothing)

@@ -164,13 +164,57 @@ test "a claim's history belongs to its policyholder" (role: Role) {
 test "a discarded claim leaves nothing behind" {
   var before = state_with(blank_file())
   before.history.put(("1", "a"), Private("ann", hello_from("ann")))
-  clears_history = each(true, false)
+  before.photos.put(("1", "sofa", "a"), photo_of("ann"))
+  (clears_history, clears_photos) = (each(true, false), each(true, false))
   is_discarded = is_allowed(before, "ann", :policyholder, db => {
     db.claims.remove("1")
     if clears_history { db.history.clear() }
+    if clears_photos { db.photos.clear() }
   })
 
-  expect is_discarded == clears_history
+  expect is_discarded == (clears_history and clears_photos)
+}
+
+// ## Photos
+
+fn photo_of(owner: Str, name: Str = "sofa.png") -> Private<SavedFile> {
+  Private(owner, SavedFile { file: attachments.fake_file(), name, media_type: "image/png" })
+}
+
+fn may_add_photo(file: ClaimFile, user_id: Str, role: Role, owner: Str = "ann") -> Bool {
+  is_allowed(
+    state_with(file),
+    user_id,
+    role,
+    db => db.photos.put(("1", "sofa", "a"), photo_of(owner)),
+  )
+}
+
+test "only the policyholder adds a photo, as their own and to an unsettled item" (role: Role) {
+  who = each("ann", "bo")
+  for file in [sent_file(), ruled_file()] {
+    expect may_add_photo(file, who, role) == (who == "ann")
+  }
+
+  for file in [blank_file(), signed(ruled_file())] { expect not may_add_photo(file, who, role) }
+  expect not may_add_photo(sent_file(), who, role, owner: "bo")
+}
+
+fn state_with_photo(file: ClaimFile) -> State {
+  var sample = state_with(file)
+  sample.photos.put(("1", "sofa", "a"), photo_of("ann"))
+  sample
+}
+
+test "only the policyholder removes a photo, before a ruling, and nobody swaps one" (role: Role) {
+  (waiting, who) = (state_with_photo(sent_file()), each("ann", "bo"))
+  expect is_allowed(waiting, who, role, db => db.photos.clear()) == (who == "ann")
+  for file in [ruled_file(), signed(ruled_file())] {
+    expect not is_allowed(state_with_photo(file), who, role, db => db.photos.clear())
+  }
+
+  other = photo_of("ann", name: "other.png")
+  expect not is_allowed(waiting, who, role, db => db.photos.put(("1", "sofa", "a"), other))
 }
 
 // ## Settlements
