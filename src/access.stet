@@ -57,6 +57,21 @@ table refusal(action: Action, is_holder: Bool, role: Role) -> Str? {
   :change_terms | _     | _                     => "Only a claims manager can do that, and not for their own claim."
 }
 
+// The same rules as NOTES.md words them, for the claims here and on the mutations.
+pub spec fn is_entitled(db: State, user: User, id: Str, action: Action) -> Bool {
+  stored = db.claims.row(id) else return false
+  is_holder = stored.owner == user.id
+  is_adjuster = user.role == Role.adjuster.rank() and not is_holder
+  is_manager = user.role == Role.manager.rank() and not is_holder
+  match action {
+    :read => is_holder or is_adjuster or is_manager
+    :list => is_holder
+    :review => is_adjuster or is_manager
+    :decide => is_adjuster
+    :change_terms => is_manager
+  }
+}
+
 pub fn may(user: User, holder_id: Str, action: Action) -> Bool {
   refusal(action, is_holder: holder_id == user.id, role: role_of(user)) is none
 }
@@ -66,6 +81,10 @@ pub data OpenClaim { id: Text, holder_id: Text, file: ClaimFile }
 
 // Someone else's claim gets the same answer as one that doesn't exist.
 pub fn claim_for(db: State, user: User, id: Str, action: Action) -> OpenClaim {
+  claim succeeds == is_entitled(db, user, id, action)
+  claim if succeeds { result.id == id and db.claims.row(id)?.owner == result.holder_id }
+  claim if succeeds { identical(db.saved_file(id), some(result.file)) }
+
   missing = "We can't find that claim."
   stored = db.claims.get(id) else fail calls.not_found(missing)
   file = open(user, stored) else fail calls.not_found(missing)
@@ -76,4 +95,8 @@ pub fn claim_for(db: State, user: User, id: Str, action: Action) -> OpenClaim {
   OpenClaim { id, holder_id: stored.owner, file }
 }
 
-pub fn OpenClaim.save(self, edit db: State) { db.claims.put(@id, Private(@holder_id, @file)) }
+pub fn OpenClaim.save(self, edit db: State) {
+  claim identical(db.saved_file(@id), some(@file))
+
+  db.claims.put(@id, Private(@holder_id, @file))
+}

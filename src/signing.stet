@@ -10,9 +10,10 @@ import ../share/money { Amount, Usd, dollars }
 import ../share/terms { Terms }
 import ./access
 import ./account
+import ./balance
 import ./claim_file { ClaimFile }
 import ./history
-import ./ledger { Signature, accepted_in }
+import ./ledger { Ledger, Signature, accepted_in }
 import ./news
 import ./state { State }
 
@@ -25,6 +26,10 @@ data Basis { items: Map<Text, Item>, terms: Terms, loss: Loss }
 Basis is Json
 
 pub fn Proposal.new(file: ClaimFile) -> Proposal {
+  claim result.number == file.ledger.settlements.size + 1
+  claim result.running_total.units == file.next_total()
+  claim if file.status() is :ready { file.estimate()?.payment == result.payment }
+
   basis = Basis { items: file.sent_items(), terms: file.ledger.terms, loss: file.loss }
   payment = file.ledger.work_out(accepted_in(basis.items)).payment
   Proposal {
@@ -77,19 +82,44 @@ export query authority(user: User, db: State, id: Text) -> Authority? {
   Authority { obstacle: why_not, proposal, limit, signers }
 }
 
+// An adjuster is signing what they were shown, on a claim that's ready and within their limit.
+spec fn is_fair(db: State, user: User, id: Str, shown: Proposal) -> Bool {
+  (some(file), some(limit)) = (db.saved_file(id), db.signing_limits.row(user.id)) else return false
+  access.is_entitled(db, user, id, :decide)
+    and file.status() is :ready
+    and file.next_total() <= limit.units
+    and shown == Proposal(file)
+}
+
+spec fn ends_with(book: Ledger, shown: Proposal) -> Bool {
+  book.settlements.size == shown.number
+    and book.settlements.last()?.worksheet.payment == shown.payment
+    and balance.paid(book) == shown.running_total.units
+}
+
 export mutation sign(user: User, edit db: State, edit tx: Tx, id: Text, seen: Seen<Proposal>) {
+  // `State.rules` would hold if every signature were refused, so this says which ones are saved.
+  claim succeeds == is_fair(old db, user, id, seen.value)
+  claim if succeeds {
+    db.saved_file(id) is some(file) and ends_with(file.ledger, seen.value)
+  }
+
   var opened = access.claim_for(db, user, id, :decide)
   limit = check_signable(opened.file, db.signing_limits.get(user.id), seen)
   announce(edit db, edit tx, opened, seen.value)
   opened.file.settle(Signature { signer_id: user.id, limit, at: tx.now })
+  prove ends_with(opened.file.ledger, seen.value)
   opened.save(edit db)
 }
 
 // Returns the limit, which is then known to be there.
 fn check_signable(file: ClaimFile, limit: Amount?, seen: Seen<Proposal>) -> Amount {
+  claim succeeds
+    == (file.status() is :ready
+      and limit is some(most)
+      and file.next_total() <= most.units
+      and seen.value == Proposal(file))
   claim if succeeds { limit == result }
-  claim if succeeds { file.status() is :ready }
-  claim if succeeds { file.next_total() <= result.units }
 
   proposal = Proposal(file)
   if obstacle(file, proposal.running_total, limit) is some(reason) { fail calls.forbidden(reason) }
@@ -100,7 +130,13 @@ fn check_signable(file: ClaimFile, limit: Amount?, seen: Seen<Proposal>) -> Amou
 fn announce(edit db: State, edit tx: Tx, opened: access.OpenClaim, proposal: Proposal) {
   // These spare the proofs of `State.rules` from following the history and the mail.
   claim identical(db, State { ..old db, history: db.history })
-  claim tx.user_id == old tx.user_id and tx.role == old tx.role
+  claim tx.user_id == old tx.user_id and tx.role == old tx.role and tx.now == old tx.now
+  claim every key: (Text, Text) {
+    identical(db.history.row(key), (old db).history.row(key))
+      or (db.saved_event(key) is some(event)
+        and event.author_id == tx.user_id
+        and event.at == tx.now)
+  }
 
   deed = "signed settlement {proposal.number}, for {dollars(proposal.payment)}."
   history.record(edit db, edit tx, opened, deed)

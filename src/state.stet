@@ -227,6 +227,10 @@ spec fn State.is_balanced(self) -> Bool {
   }
 }
 
+// Only a proof can look inside a private row by these.
+pub spec fn State.saved_file(self, id: Str) -> ClaimFile? { inside(try @claims.row(id)) }
+pub spec fn State.saved_event(self, key: (Text, Text)) -> Event? { inside(try @history.row(key)) }
+
 pub proof fn new_state_is_balanced() { claim State {}.is_balanced() }
 
 // Whether a rule holds for each claim that a change has edited.
