@@ -73,9 +73,20 @@ pub fn ClaimFile.send(edit self, item_ids: [Text], now: Moment) -> Int {
   count
 }
 
+pub spec fn accepted_if_waiting(found: Item?) -> Item? {
+  item = try found
+  if item.sent_at is none or item.ruling is not none { item } else { Item { ..item, ruling: some(:accepted) } }
+}
+
 pub fn ClaimFile.accept_waiting(edit self) {
+  claim every id: Text { @open_items.get(id) == accepted_if_waiting((old @open_items).get(id)) }
+
   spec was = @open_items
-  for item_id in @open_items.keys() {
+  item_ids = @open_items.keys()
+  for done, item_id in item_ids {
+    invariant every id: Text {
+      @open_items.get(id) == if item_ids[..done].has(id) { accepted_if_waiting(was.get(id)) } else { was.get(id) }
+    }
     invariant every id: Text {
       @open_items.get(id)?.listed == was.get(id)?.listed
         and @open_items.get(id)?.sent_at == was.get(id)?.sent_at

@@ -5,8 +5,21 @@ import server/backend { Tx, User }
 import ../share/belongings { Belonging }
 import ../share/items { Correction, Item, Reason, Ruling }
 import ./access
+import ./claim_file
 import ./history
 import ./state { State }
+
+spec fn saved_item(db: State, id: Str, item_id: Str) -> Item? {
+  (try db.saved_file(id)).open_items.get(item_id)
+}
+
+// `State.rules` would hold if every ruling were refused, so each mutation claims to save a fair
+// one. That's an adjuster's, on an item that has been sent and is still as they saw it.
+spec fn is_fair(db: State, user: User, id: Str, item_id: Str, shown: Item) -> Bool {
+  access.is_entitled(db, user, id, :decide)
+    and saved_item(db, id, item_id) == shown
+    and shown.sent_at is not none
+}
 
 export mutation accept(
   user: User,
@@ -16,6 +29,11 @@ export mutation accept(
   item_id: Text,
   seen: Seen<Item>,
 ) {
+  claim succeeds == is_fair(old db, user, id, item_id, seen.value)
+  claim if succeeds {
+    saved_item(db, id, item_id) == Item { ..seen.value, ruling: some(:accepted) }
+  }
+
   rule(user, edit db, edit tx, id, item_id, seen, some(:accepted))
 }
 
@@ -29,6 +47,13 @@ export mutation correct(
   belonging: Belonging,
   reason: Reason,
 ) {
+  spec corrected = Ruling.corrected(Correction { belonging, reason })
+  claim succeeds
+    == (is_fair(old db, user, id, item_id, seen.value) and belonging != seen.value.listed)
+  claim if succeeds {
+    saved_item(db, id, item_id) == Item { ..seen.value, ruling: some(corrected) }
+  }
+
   correction = Correction { belonging, reason }
   rule(user, edit db, edit tx, id, item_id, seen, some(:corrected(correction)))
 }
@@ -42,6 +67,11 @@ export mutation decline(
   seen: Seen<Item>,
   reason: Reason,
 ) {
+  claim succeeds == is_fair(old db, user, id, item_id, seen.value)
+  claim if succeeds {
+    saved_item(db, id, item_id) == Item { ..seen.value, ruling: some(:declined(reason)) }
+  }
+
   rule(user, edit db, edit tx, id, item_id, seen, some(:declined(reason)))
 }
 
@@ -53,6 +83,11 @@ export mutation take_back(
   item_id: Text,
   seen: Seen<Item>,
 ) {
+  claim succeeds == is_fair(old db, user, id, item_id, seen.value)
+  claim if succeeds {
+    saved_item(db, id, item_id) == Item { ..seen.value, ruling: none }
+  }
+
   rule(user, edit db, edit tx, id, item_id, seen, none)
 }
 
@@ -64,6 +99,16 @@ export mutation accept_rest(
   id: Text,
   seen: Seen<List<Item>>,
 ) {
+  claim succeeds
+    == (access.is_entitled(old db, user, id, :decide)
+      and (old db).saved_file(id) is some(file)
+      and file.open_items.values().filter(it => it.is_waiting()) == seen.value)
+  claim if succeeds {
+    every item_id: Text {
+      saved_item(db, id, item_id) == claim_file.accepted_if_waiting(saved_item(old db, id, item_id))
+    }
+  }
+
   var opened = access.claim_for(db, user, id, :decide)
   waiting = opened.file.open_items.values().filter(it => it.is_waiting())
   seen.check_unchanged(waiting)
