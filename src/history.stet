@@ -20,6 +20,15 @@ const page_size = 50
 
 // The newest comes first.
 export query timeline(user: User, db: State, id: Text, cursor: Text) -> Timeline {
+  // Each line is one that's saved under this claim. A proof can't tell which are on which page.
+  claim if succeeds {
+    every line in result.lines {
+      db.saved_event((id, line.id)) is some(event)
+        and line.author == account.name_of(db, event.author_id)
+        and (line.at, line.text, line.is_message) == (event.at, event.text, event.is_message)
+    }
+  }
+
   opened = access.claim_for(db, user, id, :read)
   page = db.history.all().under(id).reversed().page(cursor, page_size, ((_, event_id), stored) => {
     Event { author_id, at, text, is_message } = try access.open(user, stored)

@@ -49,14 +49,19 @@ export query mine(user: User, db: State) -> List<Summary> { held_by(db, user, us
 
 // The newest comes first.
 pub fn held_by(db: State, user: User, holder_id: Str) -> List<Summary> {
-  var found = List<Summary>()
-  for row in db.claims.all_with_key(it => it.holder, holder_id).reversed() {
-    stored = row.value()
-    file = access.open(user, stored) else continue
-    found.push(summarize(db, row.key(), stored.owner, file))
-  }
+  ids_held_by(db, holder_id).filter_map(id => summary_for(db, user, id))
+}
 
-  found
+pub fn ids_held_by(db: State, holder_id: Str) -> List<Text> {
+  claim every id: Text { result.has(id) == (db.claims.row(id)?.owner == holder_id) }
+  claim result.strictly_sorted((a, b) => a > b)
+
+  db.claims.all_with_key(it => it.holder, holder_id).reversed().keys()
+}
+
+pub fn summary_for(db: State, user: User, id: Str) -> Summary? {
+  stored = try db.claims.get(id)
+  summarize(db, id, stored.owner, try access.open(user, stored))
 }
 
 pub type Tray = open | not_sent | settled | everything

@@ -54,6 +54,7 @@ export query of_claim(user: User, db: State, id: Text) -> Overview {
   may_list = access.may(user, holder_id, :list)
   may_decide = access.may(user, holder_id, :decide)
   estimate = file.estimate()
+  photo_ids = photos.ids_by_item(photos.keys_for(db, id))
   Overview {
     id,
     reference: claim_file.reference(id),
@@ -61,7 +62,7 @@ export query of_claim(user: User, db: State, id: Text) -> Overview {
     loss: file.loss,
     terms: file.ledger.terms,
     entries: entries(file, may_list, may_decide)
-      .map(it => Entry { ..it, photo_ids: photos.ids_for(db, id, it.id) }),
+      .map(it => Entry { ..it, photo_ids: photo_ids.get(it.id) else [] }),
     status: file.status(),
     paid: file.ledger.paid(),
     deductible_taken: file.ledger.deductible_taken(),

@@ -8,6 +8,9 @@ import ./access
 import ./history
 import ./state { State, database }
 
+// The ids of a claim, an item on it and a photo of that.
+pub type PhotoKey = (Text, Text, Text)
+
 const max_for_each_item = 8
 
 export mutation add(
@@ -31,7 +34,7 @@ NewPhoto is backend_uploads.Change {
       fail calls.invalid("Choose a JPEG, PNG, GIF or WebP picture.")
     }
 
-    if ids_for(db, @id, @item_id).size >= max_for_each_item {
+    if db.photos.count_under((@id, @item_id)) >= max_for_each_item {
       fail calls.invalid("An item can have up to {max_for_each_item} photos.")
     }
 
@@ -51,8 +54,21 @@ export mutation remove(user: User, edit db: State, id: Text, item_id: Text, phot
   db.photos.remove((id, item_id, photo_id))
 }
 
-pub fn ids_for(db: State, id: Str, item_id: Str) -> List<Text> {
-  db.photos.all().under((id, item_id)).keys().map(key => copy key.2)
+// The keys of all the photos on a claim.
+pub fn keys_for(db: State, id: Str) -> List<PhotoKey> {
+  claim every key: PhotoKey {
+    result.has(key) == (key.0 == id and db.photos.row(key) is not none)
+  }
+
+  claim result.strictly_sorted((a, b) => a < b)
+
+  db.photos.all().under(id).keys()
+}
+
+pub fn ids_by_item(keys: [PhotoKey]) -> Map<Text, List<Text>> {
+  var ids = Map<Text, List<Text>>()
+  for (_, item_id, photo_id) in keys { ids.get_or_insert(item_id, []).push(photo_id) }
+  ids
 }
 
 pub fn send(
@@ -65,7 +81,11 @@ pub fn send(
 ) {
   folder = database.upload_folder()
   backend_uploads.send(request, caller, database.state(), folder, edit out, (db, user) => {
-    stored = db.photos.get((id, item_id, photo_id)) else fail calls.not_found()
-    access.open(user, stored) else fail calls.not_found()
+    find(db, user, (id, item_id, photo_id))
   })
+}
+
+pub fn find(db: State, user: User, key: PhotoKey) -> SavedFile {
+  stored = db.photos.get(key) else fail calls.not_found()
+  access.open(user, stored) else fail calls.not_found()
 }

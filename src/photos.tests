@@ -56,6 +56,7 @@ test "a photo goes when its item or its claim does" with scenarios {
     id = claim_with(ann, [])
     item_ids = [sofa, television].map(it => ann.send(Server.listing.add(id, it)))
     addresses = item_ids.map(it => add_photo(ann, id, it))
+    expect entries_of(ann, id).map(it => it.photo_ids.size) == [1, 1]
     ann.send(Server.listing.remove(id, item_ids[0], Seen.of(entries_of(ann, id)[0].item)))
     expect addresses.map(it => ann.get(it).status()) == [404, 200]
     ann.send(Server.claims.discard(id, Seen.of([copy item_ids[1]])))

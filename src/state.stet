@@ -218,6 +218,8 @@ pub State is saved_state.Stored {
 
     kept_nothing_left = checks.keeps_rule("a discarded claim leaves nothing behind", leaves_nothing)
     proved require kept_nothing_left
+
+    proved require if before.has_right_owners() and checks.have_passed() { after.has_right_owners() }
   }
 }
 
@@ -227,11 +229,26 @@ spec fn State.is_balanced(self) -> Bool {
   }
 }
 
+pub proof fn new_state_is_balanced() { claim State {}.is_balanced() }
+
+// This is what the invariants come to, and privacy.stet relies on it.
+pub spec fn State.has_right_owners(self) -> Bool {
+  history_matches = every key: (Text, Text) {
+    if @history.row(key) is some(row) { @claims.row(key.0)?.owner == row.owner }
+  }
+
+  photos_match = every key: (Text, Text, Text) {
+    if @photos.row(key) is some(row) { @claims.row(key.0)?.owner == row.owner }
+  }
+
+  history_matches and photos_match
+}
+
+pub proof fn new_state_has_right_owners() { claim State {}.has_right_owners() }
+
 // Only a proof can look inside a private row by these.
 pub spec fn State.saved_file(self, id: Str) -> ClaimFile? { inside(try @claims.row(id)) }
 pub spec fn State.saved_event(self, key: (Text, Text)) -> Event? { inside(try @history.row(key)) }
-
-pub proof fn new_state_is_balanced() { claim State {}.is_balanced() }
 
 // Whether a rule holds for each claim that a change has edited.
 fn all_edits(

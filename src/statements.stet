@@ -45,7 +45,12 @@ spec fn is_faithful(shown: Statement, file: ClaimFile, number: Int) -> Bool {
 
 export query numbered(user: User, db: State, id: Text, number: Int) -> Statement {
   claim if succeeds {
-    is_faithful(result, access.claim_for(db, user, id, :read).file, number)
+    db.saved_file(id) is some(saved) and is_faithful(result, saved, number)
+  }
+
+  // No signing limit is given to the claim's own policyholder, even if they're on the staff.
+  claim if succeeds and db.claims.row(id)?.owner == user.id {
+    result.standing is :estimate(none) | :signed(Signed { limit: none, .. })
   }
 
   opened = access.claim_for(db, user, id, :read)

@@ -1,0 +1,144 @@
+// Proves that what a policyholder is sent doesn't depend on anyone else's claims, or on a signing
+// limit. Nothing calls this code. Each function asks one query of two servers' data, and claims
+// that the replies or the refusals are the same. Add one for each new query.
+import extra/data_table { Query }
+import server/backend { User }
+import server/private_rows { Private }
+import ./account
+import ./claims
+import ./history
+import ./lists { Tray }
+import ./overview
+import ./policy
+import ./roles { Role }
+import ./signing
+import ./state { State }
+import ./statements
+import ./photos { PhotoKey }
+
+pub type Worlds { one: State, other: State }
+
+// The user is a policyholder, and the worlds agree on the names, the terms and what's that user's.
+// Everything else may differ, in any number of rows.
+spec fn Worlds.look_alike_to(self, user: User) -> Bool {
+  user.role == Role.policyholder.rank()
+    and identical(@one.names, @other.names)
+    and identical(@one.terms, @other.terms)
+    and (every id: Text { agree_for(user, @one.claims.row(id), @other.claims.row(id)) })
+    and every key: PhotoKey {
+      agree_for(user, @one.photos.row(key), @other.photos.row(key))
+    }
+}
+
+spec fn agree_for<T>(user: User, one: Private<T>?, other: Private<T>?) -> Bool {
+  identical(one, other) or (one?.owner != user.id and other?.owner != user.id)
+}
+
+type Outcome<T, E> = replied(T) | refused(E)
+
+fn outcome<T, E>(db: State, ask: fn(State) -> T fails E) -> Outcome<T, E> {
+  :replied(ask(db) catch refusal { return :refused(refusal) })
+}
+
+fn Worlds.answer_alike<T, E>(self, ask: fn(State) -> T fails E) -> ProofOnly<Bool> fails nothing {
+  (first, second) = (outcome(@one, ask), outcome(@other, ask))
+  proof_only(identical(first, second))
+}
+
+// ## Queries
+
+pub fn my_name_tells_nothing(worlds: Worlds, user: User) -> ProofOnly<Bool> {
+  proved require worlds.look_alike_to(user)
+  claim result
+
+  worlds.answer_alike(db => account.my_name(user, db))
+}
+
+pub fn terms_tell_nothing(worlds: Worlds, user: User) -> ProofOnly<Bool> {
+  proved require worlds.look_alike_to(user)
+  claim result
+
+  worlds.answer_alike(db => policy.current(user, db))
+}
+
+pub fn desk_tells_nothing(worlds: Worlds, user: User, tray: Tray, query: Query) -> ProofOnly<Bool> {
+  proved require worlds.look_alike_to(user)
+  claim result
+
+  worlds.answer_alike(db => lists.desk(user, db, tray, query))
+}
+
+pub fn mine_tells_nothing(worlds: Worlds, user: User) -> ProofOnly<Bool> {
+  proved require worlds.look_alike_to(user)
+  claim result
+
+  // Both walks give the same ids, since each has just the user's own, in order.
+  (ids, other_ids) =
+    (lists.ids_held_by(worlds.one, user.id), lists.ids_held_by(worlds.other, user.id))
+  proof same_members_sorted(ids, other_ids, (a, b) => a > b)
+  prove every id in ids {
+    identical(lists.summary_for(worlds.one, user, id), lists.summary_for(worlds.other, user, id))
+  }
+
+  worlds.answer_alike(db => lists.mine(user, db))
+}
+
+pub fn details_tell_nothing(worlds: Worlds, user: User, id: Text) -> ProofOnly<Bool> {
+  proved require worlds.look_alike_to(user)
+  claim result
+
+  worlds.answer_alike(db => claims.details(user, db, id))
+}
+
+pub fn authority_tells_nothing(worlds: Worlds, user: User, id: Text) -> ProofOnly<Bool> {
+  proved require worlds.look_alike_to(user)
+  claim result
+
+  worlds.answer_alike(db => signing.authority(user, db, id))
+}
+
+pub fn statement_tells_nothing(
+  worlds: Worlds,
+  user: User,
+  id: Text,
+  number: Int,
+) -> ProofOnly<Bool> {
+  proved require worlds.look_alike_to(user)
+  claim result
+
+  worlds.answer_alike(db => statements.numbered(user, db, id, number))
+}
+
+pub fn overview_tells_nothing(worlds: Worlds, user: User, id: Text) -> ProofOnly<Bool> {
+  proved require worlds.look_alike_to(user)
+  proved require worlds.one.has_right_owners() and worlds.other.has_right_owners()
+  claim result
+
+  (keys, other_keys) = (photos.keys_for(worlds.one, id), photos.keys_for(worlds.other, id))
+  if worlds.one.claims.get(id)?.owner == user.id {
+    proof same_members_sorted(keys, other_keys, (a, b) => a < b)
+  }
+
+  worlds.answer_alike(db => overview.of_claim(user, db, id))
+}
+
+pub fn photo_tells_nothing(worlds: Worlds, user: User, key: PhotoKey) -> ProofOnly<Bool> {
+  proved require worlds.look_alike_to(user)
+  claim result
+
+  worlds.answer_alike(db => photos.find(db, user, key))
+}
+
+// A proof can't compare the pages of two tables, so these worlds share their history. The claim on
+// `timeline` says that it shows no line from another claim.
+pub fn timeline_tells_nothing(
+  worlds: Worlds,
+  user: User,
+  id: Text,
+  cursor: Text,
+) -> ProofOnly<Bool> {
+  proved require worlds.look_alike_to(user) and identical(worlds.one.history, worlds.other.history)
+  claim result
+
+  worlds.answer_alike(db => history.timeline(user, db, id, cursor))
+}
