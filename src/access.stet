@@ -82,7 +82,10 @@ pub data OpenClaim { id: Text, holder_id: Text, file: ClaimFile }
 // Someone else's claim gets the same answer as one that doesn't exist.
 pub fn claim_for(db: State, user: User, id: Str, action: Action) -> OpenClaim {
   claim succeeds == is_entitled(db, user, id, action)
-  claim if succeeds { result.id == id and db.claims.row(id)?.owner == result.holder_id }
+  claim if succeeds {
+    result.id == id and db.claims.row(id)?.owner == result.holder_id
+  }
+
   claim if succeeds { identical(db.saved_file(id), some(result.file)) }
 
   missing = "We can't find that claim."

@@ -75,18 +75,26 @@ pub fn ClaimFile.send(edit self, item_ids: [Text], now: Moment) -> Int {
 
 pub spec fn accepted_if_waiting(found: Item?) -> Item? {
   item = try found
-  if item.sent_at is none or item.ruling is not none { item } else { Item { ..item, ruling: some(:accepted) } }
+  if item.sent_at is none or item.ruling is not none {
+    item
+  } else {
+    Item { ..item, ruling: some(:accepted) }
+  }
 }
 
 pub fn ClaimFile.accept_waiting(edit self) {
-  claim every id: Text { @open_items.get(id) == accepted_if_waiting((old @open_items).get(id)) }
+  claim every id: Text {
+    @open_items.get(id) == accepted_if_waiting((old @open_items).get(id))
+  }
 
   spec was = @open_items
   item_ids = @open_items.keys()
   for done, item_id in item_ids {
     invariant every id: Text {
-      @open_items.get(id) == if item_ids[..done].has(id) { accepted_if_waiting(was.get(id)) } else { was.get(id) }
+      @open_items.get(id)
+        == if item_ids[..done].has(id) { accepted_if_waiting(was.get(id)) } else { was.get(id) }
     }
+
     invariant every id: Text {
       @open_items.get(id)?.listed == was.get(id)?.listed
         and @open_items.get(id)?.sent_at == was.get(id)?.sent_at
@@ -109,7 +117,9 @@ pub fn ClaimFile.settle(edit self, signature: Signature) {
   claim every id, item in old @open_items { @open_items.has(id) != item.is_sent() }
 
   // What's signed is the estimate that was on the screen.
-  claim if (old self).status() is :ready { @ledger.settlements.last()?.worksheet == (old self).estimate() }
+  claim if (old self).status() is :ready {
+    @ledger.settlements.last()?.worksheet == (old self).estimate()
+  }
 
   // `State.rules` asks for these. Proving them here keeps each of its proofs for `sign` short.
   claim identical(self, ClaimFile { ..old self, ledger: @ledger, open_items: @open_items })

@@ -219,7 +219,9 @@ pub State is saved_state.Stored {
     kept_nothing_left = checks.keeps_rule("a discarded claim leaves nothing behind", leaves_nothing)
     proved require kept_nothing_left
 
-    proved require if before.has_right_owners() and checks.have_passed() { after.has_right_owners() }
+    proved require if before.has_right_owners() and checks.have_passed() {
+      after.has_right_owners()
+    }
   }
 }
 
