@@ -28,20 +28,24 @@ data NewPhoto { id: Text, item_id: Text, photo: calls.Upload<10_000_000> }
 
 NewPhoto is backend_uploads.Change {
   fn save(self, user: User, edit db: State, edit tx: Tx, file: SavedFile) {
-    opened = access.claim_for(db, user, @id, :list)
-    item = opened.file.open_item(@item_id)
-    if not file.is_picture() {
-      fail calls.invalid("Choose a JPEG, PNG, GIF or WebP picture.")
-    }
+    attach(user, edit db, edit tx, @id, @item_id, file)
+  }
+}
 
-    if db.photos.count_under((@id, @item_id)) >= max_for_each_item {
-      fail calls.invalid("An item can have up to {max_for_each_item} photos.")
-    }
+pub fn attach(user: User, edit db: State, edit tx: Tx, id: Str, item_id: Str, file: SavedFile) {
+  opened = access.claim_for(db, user, id, :list)
+  item = opened.file.open_item(item_id)
+  if not file.is_picture() {
+    fail calls.invalid("Choose a JPEG, PNG, GIF or WebP picture.")
+  }
 
-    db.photos.insert((@id, @item_id, tx.new_id()), Private(opened.holder_id, file))
-    if item.is_sent() {
-      history.record(edit db, edit tx, opened, "added a photo of “{item.listed.description}”.")
-    }
+  if keys_for(db, id).count(key => key.1 == item_id) >= max_for_each_item {
+    fail calls.invalid("An item can have up to {max_for_each_item} photos.")
+  }
+
+  db.photos.insert((id, item_id, tx.new_id()), Private(opened.holder_id, file))
+  if item.is_sent() {
+    history.record(edit db, edit tx, opened, "added a photo of “{item.listed.description}”.")
   }
 }
 

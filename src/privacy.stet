@@ -1,6 +1,8 @@
 // Proves that what a policyholder is sent doesn't depend on anyone else's claims, or on a signing
 // limit. Nothing calls this code. Each function asks one query of two servers' data, and claims
 // that the replies or the refusals are the same. Add one for each new query.
+part privacy_of_changes
+
 import extra/data_table { Query }
 import server/backend { User }
 import server/private_rows { Private }
@@ -9,12 +11,12 @@ import ./claims
 import ./history
 import ./lists { Tray }
 import ./overview
+import ./photos { PhotoKey }
 import ./policy
 import ./roles { Role }
 import ./signing
 import ./state { State }
 import ./statements
-import ./photos { PhotoKey }
 
 pub type Worlds { one: State, other: State }
 
@@ -25,6 +27,9 @@ spec fn Worlds.look_alike_to(self, user: User) -> Bool {
     and identical(@one.names, @other.names)
     and identical(@one.terms, @other.terms)
     and (every id: Text { agree_for(user, @one.claims.row(id), @other.claims.row(id)) })
+    and (every key: (Text, Text) {
+      agree_for(user, @one.history.row(key), @other.history.row(key))
+    })
     and every key: PhotoKey {
       agree_for(user, @one.photos.row(key), @other.photos.row(key))
     }
@@ -44,8 +49,6 @@ fn Worlds.answer_alike<T, E>(self, ask: fn(State) -> T fails E) -> ProofOnly<Boo
   (first, second) = (outcome(@one, ask), outcome(@other, ask))
   proof_only(identical(first, second))
 }
-
-// ## Queries
 
 pub fn my_name_tells_nothing(worlds: Worlds, user: User) -> ProofOnly<Bool> {
   proved require worlds.look_alike_to(user)
@@ -109,16 +112,24 @@ pub fn statement_tells_nothing(
   worlds.answer_alike(db => statements.numbered(user, db, id, number))
 }
 
+// A step for the proofs that list a claim's photos.
+fn Worlds.compare_photos(self, user: User, id: Str) {
+  proved require @look_alike_to(user) and @one.has_right_owners() and @other.has_right_owners()
+  claim if @one.claims.row(id)?.owner == user.id {
+    identical(photos.keys_for(@one, id), photos.keys_for(@other, id))
+  }
+
+  if @one.claims.get(id)?.owner != user.id { return }
+  (keys, other_keys) = (photos.keys_for(@one, id), photos.keys_for(@other, id))
+  proof same_members_sorted(keys, other_keys, (a, b) => a < b)
+}
+
 pub fn overview_tells_nothing(worlds: Worlds, user: User, id: Text) -> ProofOnly<Bool> {
   proved require worlds.look_alike_to(user)
   proved require worlds.one.has_right_owners() and worlds.other.has_right_owners()
   claim result
 
-  (keys, other_keys) = (photos.keys_for(worlds.one, id), photos.keys_for(worlds.other, id))
-  if worlds.one.claims.get(id)?.owner == user.id {
-    proof same_members_sorted(keys, other_keys, (a, b) => a < b)
-  }
-
+  worlds.compare_photos(user, id)
   worlds.answer_alike(db => overview.of_claim(user, db, id))
 }
 
