@@ -1,6 +1,6 @@
 import calls { Edit, Seen }
 import server/access_test { Customer }
-import server/scenarios { TestClient, anonymous }
+import server/scenarios { Reply, TestClient, anonymous }
 import server/two_worlds
 import ../share/belongings { Belonging, thing }
 import ../share/items { Item }
@@ -9,12 +9,14 @@ import ../share/money { Amount }
 import ./account { joined, signed_in }
 import ./claims { burst_pipe }
 import ./history
-import ./listing { claim_with, entries_of, send_more, sofa }
+import ./listing { claim_with, entries_of, send_more, sofa, television }
 import ./main { play }
+import ./overview
 import ./people { adjuster_with, invited }
-import ./photos { add_photo }
+import ./photos { add_photo, upload }
 import ./rulings { accept_all }
 import ./signing { accept_and_sign }
+import ./statements
 
 // This fails if a user can see or change what's another's, or use what's only for staff. It finds
 // each export by itself.
@@ -32,29 +34,46 @@ test "each route keeps users apart" with scenarios {
 test "only a manager can tell what someone's email address is" with scenarios {
   set_time_limit(5m)
   two_worlds.run(play, worlds => {
-    (admin, (bo, _)) = (signed_in("admin"), invited("bo", :adjuster))
+    (admin, (bo, bo_id)) = (signed_in("admin"), invited("bo", :adjuster))
     _ = worlds.secretly_either(
       owner: admin,
       outsiders: [bo, anonymous()],
       () => admin.post_call(Server.people.invite("Ann", "ann@example.com", :policyholder)),
       () => admin.post_call(Server.people.invite("Ann", "amy@example.com", :policyholder)),
     )
+
+    id = claim_with_photo(bo)
+    shown = overview_of(bo, id)
+    for outsider in [anonymous(), copy bo] { pry(outsider, id, shown) }
+    _ = bo.post_call(Server.people.set_signing_limit(bo_id, first_limit(100)))
   })
 }
 
 // Signing in is left out, because every test account has the same password, and Bo would try it
 // with Ann's address.
 test "a policyholder can't tell that another has a claim" with scenarios {
-  set_time_limit(5m)
+  set_time_limit(10m)
   two_worlds.run(
     play,
     worlds => {
       (ann, bo) = (joined("ann"), joined("bo"))
-      _ = worlds.secretly(
-        owner: ann,
-        outsiders: [bo, anonymous()],
-        () => ann.post_call(Server.claims.report(burst_pipe())),
-      )
+      jo = adjuster_with("jo", 50_000)
+
+      // A server's first upload takes longer, which would show in the time that Bo's ids start
+      // with.
+      _ = claim_with_photo(jo)
+      hidden = worlds.secretly(owner: ann, outsiders: [bo, anonymous()], () => {
+        id = set_up_claim("ann", ann, jo) catch e { panic("{e}") }
+        overview_of(ann, id)
+      })
+
+      // Bo's loss is on the same day as Ann's, and he tries her ids on his own claim too.
+      own = overview_of(bo, claim_with_photo(bo))
+      for (claim_from, item_from) in [(hidden, hidden), (hidden, own), (own, hidden), (own, own)] {
+        for outsider in [anonymous(), copy bo] {
+          pry(outsider, claim_from.text_at("id"), item_from)
+        }
+      }
     },
     except: ["POST /_calls/account/sign_in"],
   )
@@ -74,7 +93,40 @@ test "a policyholder can't tell what an adjuster's signing limit is" with scenar
     accept_and_sign(jo, id)
     send_more(ann, id, [sofa])
     accept_all(jo, id)
+    _ = add_photo(ann, id, ann.send(Server.listing.add(id, sofa)))
+    pry(ann, id, overview_of(ann, id))
   })
+}
+
+fn claim_with_photo(holder: TestClient) -> Text {
+  id = claim_with(holder, [sofa])
+  _ = add_photo(holder, id, holder.send(Server.listing.add(id, sofa)))
+  id
+}
+
+fn overview_of(viewer: TestClient, id: Str) -> Reply {
+  viewer.post_call(Server.overview.of_claim(id))
+}
+
+// Makes the calls that two_worlds can't make up, since their arguments have to agree. They're about
+// the second item in `shown`, which has a photo.
+fn pry(outsider: TestClient, id: Str, shown: Reply) {
+  (item_id, photo_id) = (shown.text_at("entries.1.id"), shown.text_at("entries.1.photo_ids.0"))
+  seen = Seen.of(Item { listed: sofa })
+  _ = outsider.get("/photos/{id}/{item_id}/{photo_id}")
+  _ = outsider.post_call(Server.history.timeline(id, ""))
+  for number in 1..=3 {
+    _ = outsider.post_call(Server.statements.numbered(id, number))
+  }
+
+  _ = outsider.post_call(Server.photos.add(id, item_id, upload()))
+  _ = outsider.post_call(Server.photos.remove(id, item_id, photo_id))
+  _ = outsider.post_call(Server.rulings.correct(id, item_id, seen, television, "It's a TV."))
+  _ = outsider.post_call(Server.listing.add(id, sofa))
+  _ = outsider.post_call(Server.listing.change(id, item_id, Edit.of(sofa, television)))
+  _ = outsider.post_call(Server.listing.send(id, [copy item_id]))
+  _ = outsider.post_call(Server.listing.remove(id, item_id, seen))
+  _ = outsider.post_call(Server.claims.discard(id, Seen.of([])))
 }
 
 fn first_limit(limit: Amount?) -> Edit<Amount?> { Edit.of(none, limit) }
@@ -100,7 +152,7 @@ fn set_up_users(name: Str) -> Customer {
   // Policyholders see this adjuster's name, so it mustn't look like a leak of one of theirs.
   adjuster = adjuster_with("adjuster-{name[..1]}", 50_000)
   (leaver, leaver_id) = invited("left-{name}", :adjuster)
-  set_up_claim(name, user, adjuster)
+  _ = set_up_claim(name, user, adjuster)
   set_up_mistakes(name, user)
   Customer {
     people: [user],
@@ -112,7 +164,7 @@ fn set_up_users(name: Str) -> Customer {
 }
 
 // The claim ends up with a settlement, a message, an item that's waiting, a draft and a photo.
-fn set_up_claim(name: Str, user: TestClient, adjuster: TestClient) {
+fn set_up_claim(name: Str, user: TestClient, adjuster: TestClient) -> Text {
   id = user.send(Server.claims.report(Loss { ..burst_pipe(), address: "{name} house" }))
   listed = thing("{name} sofa", :furniture, 900)
   send_more(user, id, [listed])
@@ -127,6 +179,7 @@ fn set_up_claim(name: Str, user: TestClient, adjuster: TestClient) {
   })))
 
   _ = add_photo(user, id, draft_id)
+  id
 }
 
 fn rule_every_way(adjuster: TestClient, id: Str, corrected: Belonging) {

@@ -10,14 +10,13 @@ import ./rulings { accept_all }
 
 const png_start: List<u8> = [0x89, 'P', 'N', 'G', 13, 10, 26, 10, 0, 0, 0, 13, 'I', 'H', 'D', 'R']
 
+pub fn upload(bytes: [u8] = png_start) -> calls.Upload<10_000_000> {
+  calls.Upload { client_file_name: "a.png", client_content_type: "image/png", bytes }
+}
+
 // Returns the photo's address.
 pub fn add_photo(holder: TestClient, id: Str, item_id: Str, bytes: [u8] = png_start) -> Text {
-  holder.send(Server.photos.add(id, item_id, calls.Upload {
-    client_file_name: "a.png",
-    client_content_type: "image/png",
-    bytes,
-  }))
-
+  holder.send(Server.photos.add(id, item_id, upload(bytes)))
   entry = entries_of(holder, id).first_where(it => it.id == item_id) else panic("it's listed")
   "/photos/{id}/{item_id}/{entry.photo_ids.last() else panic("it was added")}"
 }
