@@ -1,4 +1,5 @@
 import calls { Edit, Seen }
+import extra/data_table { Query }
 import server/access_test { Customer }
 import server/scenarios { Reply, TestClient, anonymous }
 import server/two_worlds
@@ -6,10 +7,12 @@ import ../share/belongings { Belonging, thing }
 import ../share/items { Item }
 import ../share/losses { Loss }
 import ../share/money { Amount }
+import ../share/terms { Category }
 import ./account { joined, signed_in }
 import ./claims { burst_pipe }
 import ./history
 import ./listing { claim_with, entries_of, send_more, sofa, television }
+import ./lists
 import ./main { play }
 import ./overview
 import ./people { adjuster_with, invited }
@@ -20,6 +23,10 @@ import ./statements
 
 // This fails if a user can see or change what's another's, or use what's only for staff. It finds
 // each export by itself.
+//
+// It says that three aren't tested. For listing/send it repeats a report, and a second claim for
+// one day is refused. lists/desk and signing/authority give a policyholder nothing for it to look
+// for. privacy.stet proves all three, and the two-worlds tests below try them.
 test "each route keeps users apart" with scenarios {
   set_time_limit(10m)
   access_test.run(play, set_up_users, [
@@ -98,6 +105,19 @@ test "a policyholder can't tell what an adjuster's signing limit is" with scenar
   })
 }
 
+test "staff who are demoted can no longer see other people's claims" with scenarios {
+  play(() => {
+    (ann, (jo, jo_id)) = (joined("ann"), invited("jo", each(:adjuster, :manager)))
+    id = claim_with(ann, [sofa])
+    address = add_photo(ann, id, entries_of(jo, id)[0].id)
+    expect jo.get(address).status() == 200
+
+    signed_in("admin").send(Server.people.set_role(jo_id, :policyholder))
+    expect jo.get(address).status() == 404 and overview_of(jo, id).status() == 404
+    expect jo.send(Server.lists.desk(:everything, Query {})) is none
+  })
+}
+
 fn claim_with_photo(holder: TestClient) -> Text {
   id = claim_with(holder, [sofa])
   _ = add_photo(holder, id, holder.send(Server.listing.add(id, sofa)))
@@ -147,16 +167,22 @@ const only_for_staff: List<Text> = [
 // prints a line to add here, and a release waits for that.
 fn set_up_users(name: Str) -> Customer {
   (user, signed_out, admin) = (joined(name), joined("old-{name}"), signed_in("admin"))
+  joined("new-{name}").send(Server.account.change_password("a-password", "another-password"))
   expect signed_out.post("/_calls/sign_out", "").status() == 204
 
-  // Policyholders see this adjuster's name, so it mustn't look like a leak of one of theirs.
-  adjuster = adjuster_with("adjuster-{name[..1]}", 50_000)
+  // Policyholders see the signer's name, so it mustn't look like a leak of one of theirs.
+  (signer, signer_id) = invited("signer-{name[..1]}", :adjuster)
+
+  // This one sends nothing, which leaves the test free to try them on requests that only work once.
+  (adjuster, _) = invited("adjuster-{name[..1]}", :adjuster)
   (leaver, leaver_id) = invited("left-{name}", :adjuster)
-  _ = set_up_claim(name, user, adjuster)
+  _ = admin.send(Server.people.set_signing_limit(signer_id, first_limit(50_000)))
+  id = set_up_claim(name, user, signer)
+  correct_to_each_category(name, signer, id)
   set_up_mistakes(name, user)
   Customer {
     people: [user],
-    staff: [copy admin, copy adjuster],  // They may see every user's data.
+    staff: [copy admin, signer, copy adjuster],  // They may see every user's data.
     staff_only: only_for_staff,
     refused: [(signed_out, "/_calls/account/my_name"), (adjuster, not_for_adjusters)],
     leavers: [(leaver, admin.new_call(Server.people.set_disabled(leaver_id, true)))],
@@ -187,6 +213,18 @@ fn rule_every_way(adjuster: TestClient, id: Str, corrected: Belonging) {
   adjuster.send(Server.rulings.accept(id, item_id, first_item(adjuster, id)))
   adjuster.send(Server.rulings.correct(id, item_id, first_item(adjuster, id), corrected, "Older."))
   adjuster.send(Server.rulings.decline(id, item_id, first_item(adjuster, id), "Dry."))
+  adjuster.send(Server.rulings.take_back(id, item_id, first_item(adjuster, id)))
+}
+
+fn correct_to_each_category(name: Str, adjuster: TestClient, id: Str) {
+  item_id = copy entries_of(adjuster, id)[0].id
+  for category in Category.all {
+    corrected = thing("{name} chair", category, 90)
+    adjuster.send(
+      Server.rulings.correct(id, item_id, first_item(adjuster, id), corrected, "Smaller.")
+    )
+  }
+
   adjuster.send(Server.rulings.take_back(id, item_id, first_item(adjuster, id)))
 }
 
