@@ -46,6 +46,10 @@ pub fn ClaimFile.estimate(self) -> Worksheet? {
   @ledger.work_out(accepted_in(if sent.size > 0 { sent } else { @open_items }))
 }
 
+pub fn ClaimFile.has_item(self, item_id: Str) -> Bool {
+  @open_items.has(item_id) or @ledger.settlements.any(it => it.items.has(item_id))
+}
+
 pub fn ClaimFile.open_item(self, item_id: Str) -> Item {
   @open_items.get(item_id) else fail calls.invalid("That item has been settled or removed.")
 }
@@ -58,6 +62,7 @@ pub fn ClaimFile.send(edit self, item_ids: [Text], now: Moment) -> Int {
   var count = 0
   for item_id in item_ids {
     invariant count > 0 or (count == 0 and identical(@open_items, was))
+    invariant every id: Text { @open_items.has(id) == was.has(id) }
     invariant every id: Text {
       @open_items.get(id) == was.get(id)
         or (@open_items.get(id)?.ruling is none and was.get(id)?.ruling is none)
@@ -129,6 +134,7 @@ pub fn ClaimFile.settle(edit self, signature: Signature) {
   claim rules.keeps_what_was_reported(old self, self)
   claim rules.remembers_sending(old self, self)
   claim rules.keeps_settlements(old self, self)
+  claim rules.reopens_nothing(old self, self)
   claim rules.pays_what_is_due(old self, self)
   claim if rules.takes_deductible_once(old self, self) returns holds { holds }
   claim rules.stays_within_limits(old self, self)

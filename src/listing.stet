@@ -20,7 +20,7 @@ export mutation add(user: User, edit db: State, edit tx: Tx, id: Text, listed: B
   }
 
   item_id = tx.new_id()
-  if opened.file.open_items.has(item_id) { panic("a new id hasn't been used") }
+  if opened.file.has_item(item_id) { panic("a new id hasn't been used") }
   opened.file.open_items[item_id] = Item { listed }
   opened.save(edit db)
   item_id

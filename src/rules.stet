@@ -101,6 +101,31 @@ pub fn settles_items_once(was: ClaimFile, now: ClaimFile) -> Bool {
   }) and was.open_items.all((id, item) => item.sent_at is none or added.items.has(id))
 }
 
+// Otherwise a settled item could come back, and be ruled on and settled again.
+pub fn reopens_nothing(was: ClaimFile, now: ClaimFile) -> Bool {
+  now.open_items.all((id, _) => {
+    was.open_items.has(id) or was.ledger.settlements.all(it => not it.items.has(id))
+  })
+}
+
+// Each item is either open or in just one settlement.
+spec fn has_each_item_once(file: ClaimFile) -> Bool {
+  signed = file.ledger.settlements
+  every i in 0..signed.size {
+    every id: Text {
+      if signed[i].items.has(id) {
+        not file.open_items.has(id) and every j in 0..i { not signed[j].items.has(id) }
+      }
+    }
+  }
+}
+
+// A claim starts with no settlement, and then each change keeps these three rules.
+pub proof fn no_item_is_settled_twice(was: ClaimFile, now: ClaimFile) {
+  require keeps_settlements(was, now), settles_items_once(was, now), reopens_nothing(was, now)
+  claim if has_each_item_once(was) { has_each_item_once(now) }
+}
+
 pub fn pays_what_is_due(was: ClaimFile, now: ClaimFile) -> Bool {
   added = new_settlement(was, now) else return true
   added.worksheet == was.ledger.work_out(accepted_in(added.items))

@@ -15,7 +15,8 @@ import ./roles { Role }
 import ./rules {
   Actor, has_only_awarded_lines, keeps_settlements, keeps_terms, may_be_discarded, may_record,
   only_adjuster_rules, only_holder_lists, opens_blank, pays_what_is_due, remembers_sending,
-  settles_items_once, signer_has_authority, stays_within_limits, takes_deductible_once,
+  reopens_nothing, settles_items_once, signer_has_authority, stays_within_limits,
+  takes_deductible_once,
 }
 
 // A form shows the message that follows each `where`.
@@ -136,6 +137,10 @@ pub State is saved_state.Stored {
     settled_once = all_edits(before, after, tx, (was, now, _) => settles_items_once(was, now))
     kept_settled_once = tx.keeps_rule("each item is ruled on, and then settled once", settled_once)
     proved require kept_settled_once
+
+    stays_settled = all_edits(before, after, tx, (was, now, _) => reopens_nothing(was, now))
+    kept_stays_settled = tx.keeps_rule("a settled item is never opened again", stays_settled)
+    proved require kept_stays_settled
 
     is_due = all_edits(before, after, tx, (was, now, _) => pays_what_is_due(was, now))
     kept_is_due = tx.keeps_rule("a settlement pays for what was accepted", is_due)

@@ -275,6 +275,13 @@ test "each item is ruled on, and then settled once" {
   expect not may_sign(was, now)
 }
 
+test "a settled item is never opened again, though one like it can be listed" {
+  (file, item_id) = (signed(ruled_file()), each("sofa", "second sofa"))
+  expect may_edit(file, "ann", :policyholder, it => {
+    it.open_items[item_id] = Item { listed: sofa }
+  }) == (item_id != "sofa")
+}
+
 test "a settlement pays for what was accepted" {
   var short = signed(ruled_file())
   short.ledger.settlements[0].worksheet.payment -= 0.01
