@@ -14,6 +14,7 @@ pub data Actor { id: Text, rank: Int, is_holder: Bool, signing_limit: Amount? }
 
 fn Actor.is_manager(self) -> Bool { @rank == Role.manager.rank() and not @is_holder }
 fn Actor.is_adjuster(self) -> Bool { @rank == Role.adjuster.rank() and not @is_holder }
+pub fn Actor.is_involved(self) -> Bool { @is_holder or @is_adjuster() or @is_manager() }
 
 pub fn opens_blank(file: ClaimFile, actor: Actor, current: Terms) -> Bool {
   actor.is_holder
@@ -69,9 +70,7 @@ pub fn keeps_terms(was: ClaimFile, now: ClaimFile, actor: Actor, current: Terms)
 
 // Nobody writes in someone else's name, or on a claim that they can't see.
 pub fn may_record(event: Event, actor: Actor, now: Moment) -> Bool {
-  event.author_id == actor.id
-    and event.at == now
-    and (actor.is_holder or actor.is_adjuster() or actor.is_manager())
+  event.author_id == actor.id and event.at == now and actor.is_involved()
 }
 
 // ## Settlements

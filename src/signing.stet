@@ -64,6 +64,10 @@ pub data Authority { proposal: Proposal, limit: Amount?, obstacle: Text?, signer
 
 // The policyholder gets none, since signing limits are only for staff to know.
 export query authority(user: User, db: State, id: Text) -> Authority? {
+  claim if succeeds {
+    (result is not none) == access.is_entitled(db, user, id, :review)
+  }
+
   opened = access.claim_for(db, user, id, :read)
   if not access.may(user, opened.holder_id, :review) { return none }
 

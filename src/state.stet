@@ -109,6 +109,10 @@ pub State is saved_state.Stored {
       tx.keeps_rule("a claim starts blank, and stays in its reporter's name", opened_fairly)
     proved require kept_opening
 
+    no_stranger = all_edits(before, after, tx, (_, _, who) => who.is_involved())
+    kept_no_stranger = tx.keeps_rule("no policyholder changes another's claim", no_stranger)
+    proved require kept_no_stranger
+
     is_remembered = all_edits(before, after, tx, (was, now, _) => remembers_sending(was, now))
     kept_sending = tx.keeps_rule("a claim that was ever sent is marked as sent", is_remembered)
     proved require kept_sending

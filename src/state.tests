@@ -1,6 +1,7 @@
 // These tests break each rule in `State.rules` on purpose. The mutations never do, so nothing else
 // would notice if a rule were weakened or removed.
 import ../share/items { Correction, Item, Ruling }
+import ./claim_file { Unanswered }
 import ./claims { burst_pipe }
 import ./ledger { Ledger, Signature }
 import ./listing { sofa, television }
@@ -85,6 +86,12 @@ test "only its policyholder discards a claim, and only if nothing was sent" (rol
   expect is_allowed(state_with(blank_file()), who, role, db => db.claims.remove("1"))
     == (who == "ann")
   expect not is_allowed(state_with(sent_file()), who, role, db => db.claims.remove("1"))
+}
+
+test "no policyholder changes another's claim" (role: Role) {
+  waiting = Unanswered { since: Moment.epoch(), latest_id: "a" }
+  file = ClaimFile { ..sent_file(), unanswered: waiting }
+  expect may_edit(file, "bo", role, it => { it.unanswered = none }) == (role is not :policyholder)
 }
 
 test "a claim that was ever sent is marked as sent" {
