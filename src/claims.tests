@@ -1,3 +1,4 @@
+import tasks
 import test_tabs { css }
 import server/scenarios
 import ./account { joined, signed_in }
@@ -51,6 +52,18 @@ test "one loss can't be reported twice, though a neighbor may have one that day"
   })
 }
 
+test "a loss that's reported from three devices at once gets one claim" with scenarios {
+  play(() => {
+    ann = joined("ann")
+    simulate(only: [], () => {
+      replies = tasks.map_index(3, _ => ann.post_call(Server.claims.report(burst_pipe())))
+      expect replies.map(it => it.status()).sorted() == [200, 400, 400]
+    })
+
+    expect ann.send(Server.lists.mine()).size == 1
+  })
+}
+
 test "a policyholder corrects a claim, and discards one made by mistake" with scenarios, test_tabs {
   play(() => {
     ann = joined("ann")
@@ -86,6 +99,21 @@ test "removing all that was sent doesn't let a claim be discarded" with scenario
     expect not ann.send(Server.claims.details(id)).may_discard
     expect ann.send(Server.claims.discard(id, Seen.of([]))) fails e
       and e.message == "This claim has been sent to an adjuster, so it stays on file."
+  })
+}
+
+test "a claim that's sent and discarded at once is one or the other" with scenarios {
+  play(() => {
+    ann = joined("ann")
+    id = claim_with(ann, [])
+    item_ids: List<Text> = [ann.send(Server.listing.add(id, sofa))]
+    rivals = [Server.listing.send(id, item_ids), Server.claims.discard(id, Seen.of(item_ids))]
+    [is_sent, is_discarded] = simulate(only: [], () => {
+      tasks.map_index(2, i => ann.post_call(rivals[i]).status() == 200)
+    }) else panic("there were two calls")
+
+    expect is_sent != is_discarded
+    expect ann.send(Server.lists.mine()).is_empty() == is_discarded
   })
 }
 

@@ -136,6 +136,26 @@ test "of three adjusters who sign at once, exactly one succeeds" with scenarios 
   })
 }
 
+test "an item that's declined while it's being signed for is either declined or paid"
+    with scenarios {
+  play(() => {
+    adjusters = ["jo", "sam"].map(name => adjuster_with(name, 5_000))
+    id = claim_with(joined("ann"), [sofa])
+    accept_all(adjusters[0], id)
+    entry = copy entries_of(adjusters[1], id)[0]
+    rivals = [
+      Server.signing.sign(id, Seen.of(proposal_for(adjusters[0], id))),
+      Server.rulings.decline(id, entry.id, Seen.of(entry.item), "It dried out."),
+    ]
+    [is_signed, is_declined] = simulate(only: [], () => {
+      tasks.map_index(2, i => adjusters[i].post_call(rivals[i]).status() == 200)
+    }) else panic("there were two calls")
+
+    expect is_signed != is_declined
+    expect paid_on(adjusters[0], id) == if is_signed { 1_020 } else { 0 }
+  })
+}
+
 test "a settlement is paid once, even if the server crashes or its disk fails" with scenarios {
   play(() => {
     jo = adjuster_with("jo", 5_000)
