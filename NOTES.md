@@ -7,6 +7,7 @@
 - **May a manager sign?** Not here. Whoever gives out authority doesn't use it.
 - **Can wear take an item's whole price?** Yes. The brief names no floor, so an old enough item is worth nothing.
 - **How is a wrong settlement put right?** A signed one is final. Something that was declined can be listed again, but there's no way to take money back.
+- **Should a message keep a claim on file?** Not here. Until an item has been sent, the policyholder can discard the claim, and its messages go with it, even those from staff.
 - **Who counts as a policyholder?** Anyone who joins. The app has no list of policies, so staff have to check that the home is insured.
 
 ## Rules that must always hold
@@ -22,9 +23,9 @@ Authority
 6. Only an adjuster signs, and only if their limit covers the claim's running total.
 7. Only an adjuster rules on an item. Nobody rules on or signs their own claim.
 8. Only a manager sets the wear rates, the category limits, the deductible and the signing limits.
-9. Only the policyholder describes their loss and lists their belongings, and they can't change an item that has a ruling.
+9. Only the policyholder describes their loss and lists their belongings, with photos. They can't change an item that has a ruling, or remove its photos.
 10. A policyholder has one claim for each day of loss.
-11. A claim's history is never rewritten.
+11. A claim's history is never rewritten, and each line has its real author and time. It goes only with a discarded claim, and a claim can't be discarded once any item on it has been sent.
 
 Who sees what
 
@@ -41,10 +42,9 @@ Who sees what
 - A settlement covers everything that has been sent, so each of those items needs a ruling first. That stops a large loss from being signed a piece at a time.
 - A new adjuster can't sign until a manager gives them a limit, and they lose it if their role changes or their account is disabled.
 - A loss can't be dated in the future. Its details can be corrected until the first settlement.
-- A claim can be discarded only if nothing in it was ever sent.
 - A policyholder's message stays on the desk until staff reply, or say that no reply is needed.
 - A claim holds up to 1,000 unsettled items at a time.
-- The policyholder can add up to eight photos of 10 MB each to an unsettled item, and 1 GB in all. They can't remove one while the item has a ruling.
+- The policyholder can add up to eight photos of 10 MB each to an unsettled item, and 1 GB in all.
 - The policyholder is mailed a link when staff write to them or sign a settlement.
 - A new server has a $500 deductible and a starting rate and limit for each of ten fixed categories.
 - Amounts are in US dollars. The app records what's owed, and moves no money.

@@ -10,30 +10,45 @@ That account is the first claims manager. Check the starting figures under Terms
     stet prove --thorough && stet test --thorough --scripts    # a change has to pass both
 
 ## What's proved
-These are proved for every mutation:
+For every mutation, including any that's added later:
 - The deductible is taken once on a claim, and nothing is paid before it has all been taken.
 - No category is paid beyond its limit.
 - However a claim is split into settlements, its total is what its accepted items are worth, within the limits, less one deductible.
 - Only an adjuster signs, never on their own claim, and only if their limit covers the running total.
-- A settlement covers just the items that were sent. Each needs a ruling first, and then leaves the open list. Picking out the accepted ones to pay for is only tested.
-- A signed settlement never changes, and nor do its terms. A claim's history is never edited, and goes only with a discarded claim.
-- Only the policyholder lists belongings, only an adjuster rules, and only a manager sets terms and signing limits.
+- A settlement covers just the items that were sent, and each needs a ruling first. It counts an accepted item as listed, a corrected one as corrected, and a declined one not at all. No item is settled twice, though only staff can notice a belonging that's listed twice.
+- A signed settlement never changes, and nor do its terms.
+- A claim can't be discarded once any item on it has been sent. Its history is never edited, and goes only with a discarded claim. Each line has its real author and time.
+- Only the policyholder lists belongings, only an adjuster rules, and only a manager sets terms and signing limits. No policyholder changes another's claim.
+- Only the policyholder adds or removes a photo, and none is removed from an item that has a ruling. A claim's photos and history always belong to its policyholder.
 
-These are proved for one function each: wear is the rate times the age, rounded down and at most the price; and the only function that opens a saved claim, message or photo for a query does so just for its policyholder and for staff.
+For today's queries and mutations:
+- **Privacy.** No reply or refusal that a policyholder gets about claims, photos, messages or terms depends on anyone else's claims, or on the current signing limits. Nor can their own changes copy any of that to where they could read it. For the history, this stops at showing no line from another claim, and doesn't cover the paging.
+- A statement leaves out the signer's limit, and who may sign, for the claim's own policyholder, even one who is on the staff. Adjusters and managers can open any claim.
+- **Fair requests are saved.** A ruling is saved, just as it was given, exactly when an adjuster gives it on someone else's sent item that's still as they saw it. A correction also has to change something. A signature is saved exactly when such an adjuster signs the current proposal for a ready claim, within their limit, and it pays the sum that was proposed.
+- **Statements.** Wear is the rate times the age, rounded down and at most the price. Each category's worth, what's left of its limit, what's left of the deductible and what was paid before are right, and no payment is negative. A signed statement has the worksheet that was signed, and a ready claim's has the one that will be.
 
-The proofs trust Stet's store and sign-in. They cover this code's changes, and not rows that other code has saved.
+### Where the proofs stop
+- They trust Stet's store and sign-in, and say nothing of timing, a panic or a full disk.
+- They end at the value that the server returns, and don't cover how the page draws it.
+- They cover this code's changes, and not rows that other code has saved.
+- A new query or mutation has no privacy proof until it's added to src/privacy.stet or src/privacy_of_changes.stet.
+
+## What's checked at run time
+- A unique index refuses a policyholder's second claim for one day.
+- Each change is checked against the rules in src/state.stet, though they're proved too.
+- A new release won't start on saved photos or history that don't belong to their claim's policyholder.
 
 ## What's only tested
-- That no reply gives a policyholder someone else's claim, or a signing limit.
-- That a policyholder has one claim for each day, which a unique index enforces.
-- That a ruling or a signature from a screen that's out of date is refused, and that a fair one is saved.
-- What the screens show, the desk, what the history records, photos, mail and accounts.
+- Privacy where its proof stops: the routes for accounts and people, a history's paging, sending a photo's bytes, mail, what staff's changes copy, and that no other reply shows the limit that's saved with a signature. The tests in src/access.tests find each route by themselves.
+- That a proposal changes whenever the loss or a ruling does, so that a signature from an old screen is refused even if the sum is the same.
+- That fair requests other than rulings and signatures are saved.
+- What the screens show, the figures on an overview and the desk, an estimate for items that have no ruling, what the history records, the limits on photos, and accounts.
 - Races, lost replies and crashes, and a claim of 1,000 items on the built server.
 
 ## Finding your way
 - share/ has the types and the sum for wear, which both sides use.
 - src/ledger.stet works out a settlement, and src/balance.stet proves that they add up.
-- src/state.stet and src/rules.stet have what's saved and how it may change, and src/access.stet says who may see and do what. src/routes.stet lists the files of queries and mutations.
+- src/state.stet and src/rules.stet have what's saved and how it may change, and src/access.stet says who may see and do what. src/privacy.stet has the proof of privacy. src/routes.stet lists the files of queries and mutations.
 - site/ is the page, which starts in site/src/app.stet.
 
 The page uses Stet's look, data tables, dialogs, tabs, menus, toasts, tooltips, uploads and zoomable pictures. It leaves out the combobox, since a plain select suits ten categories; panes, since a claim scrolls as one page; and shortcuts, since no command is used often enough to need a key.
