@@ -107,3 +107,12 @@ test "an adjuster who is disabled loses their signing limit" with scenarios {
     expect listed(manager, "jo").signing_limit is none
   })
 }
+
+test "an adjuster who is disabled can't be given a signing limit" with scenarios {
+  play(() => {
+    (manager, (_, jo_id)) = (signed_in("admin"), invited("jo", :adjuster))
+    manager.send(Server.people.set_disabled(jo_id, true))
+    expect set_limit("jo", 9_000) fails e
+      and e.message == "Enable their account before you give them a signing limit."
+  })
+}
