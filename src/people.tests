@@ -116,3 +116,50 @@ test "an adjuster who is disabled can't be given a signing limit" with scenarios
       and e.message == "Enable their account before you give them a signing limit."
   })
 }
+
+type AccountChange =
+  | give_limit
+  | remove_limit
+  | give_role(Role)
+  | invite_as(Role)
+  | disable
+  | enable
+
+// A manager may ask for any of these at any time, so some are refused.
+fn AccountChange.attempt(self, manager: TestClient, person: Person) {
+  (id, limit) = (person.id, person.signing_limit)
+  _ = match self {
+    :give_limit => manager.post_call(Server.people.set_signing_limit(id, Edit.of(limit, some(100))))
+    :remove_limit => manager.post_call(Server.people.set_signing_limit(id, Edit.of(limit, none)))
+    :give_role(role) => manager.post_call(Server.people.set_role(id, role))
+    :invite_as(role) => manager.post_call(Server.people.invite("jo", person.email, role))
+    :disable => manager.post_call(Server.people.set_disabled(id, true))
+    :enable => manager.post_call(Server.people.set_disabled(id, false))
+  }
+}
+
+const account_changes: List<AccountChange> = [
+  :give_limit, :remove_limit, :give_role(:policyholder), :give_role(:adjuster),
+  :give_role(:manager), :invite_as(:policyholder), :invite_as(:adjuster), :invite_as(:manager),
+  :disable, :enable,
+]
+
+test "after any two changes to an account, only an enabled adjuster has a limit" with scenarios {
+  play(() => {
+    manager = signed_in("admin")
+    manager.send(Server.people.invite("jo", "jo@example.com", :adjuster))
+    changes: List<AccountChange> = [
+      :give_limit,
+      each(account_changes),
+      each(account_changes),
+      :give_limit,
+    ]
+    for change in changes {
+      change.attempt(manager, listed(manager, "jo"))
+      jo = listed(manager, "jo")
+      may_sign = jo.role is :adjuster and not jo.is_disabled
+      expect may_sign or jo.signing_limit is none
+      if may_sign and change is :give_limit { expect jo.signing_limit == 100 }
+    }
+  })
+}
