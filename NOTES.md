@@ -40,7 +40,7 @@ Who sees what
 - Belongings are drafts until the policyholder sends them. Staff can see a draft, but can't rule on it.
 - An adjuster accepts an item, accepts it with corrected figures, or declines it. The last two need a reason, which the policyholder sees. A ruling can be changed or taken back until it's signed.
 - A settlement covers everything that has been sent, so each of those items needs a ruling first. That stops a large loss from being signed a piece at a time.
-- A new adjuster can't sign until a manager gives them a limit, and they lose it if their role changes or their account is disabled.
+- A new adjuster can't sign until a manager gives them a limit, and they lose it if their role changes or their account is disabled. They can't be given another until it's enabled.
 - A loss can't be dated in the future. Its details can be corrected until the first settlement.
 - A policyholder's message stays on the desk until staff reply, or say that no reply is needed.
 - A claim holds up to 1,000 unsettled items at a time.

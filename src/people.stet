@@ -97,12 +97,17 @@ export mutation set_signing_limit(
   id: Text,
   edited: Edit<Amount?>,
 ) -> Amount? {
-  if tx.members.get(id)?.role != Role.adjuster.rank() {
+  member = tx.members.get(id)
+  if member?.role != Role.adjuster.rank() {
     fail calls.invalid("Only an adjuster can have a signing limit.")
   }
 
   limit = edited.over(db.signing_limits.get(id))
   if limit is some(amount) {
+    if member?.disabled == true {
+      fail calls.invalid("Enable their account before you give them a signing limit.")
+    }
+
     db.signing_limits.put(id, amount)
   } else {
     db.signing_limits.remove(id)
