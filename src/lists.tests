@@ -68,3 +68,12 @@ test "a policyholder's list has their own claims, and what's paid on each"
     expect ann.send(Server.lists.desk(:everything, Query {})) is none
   })
 }
+
+test "a manager is warned if only the claim's own policyholder has a high enough limit"
+    with scenarios, test_tabs {
+  play(() => {
+    (jo, sam) = (adjuster_with("jo", 9_000), adjuster_with("sam", 100))
+    accept_all(sam, claim_with(jo, [sofa]))
+    expect signed_in("admin").open_tab("/").count(css(".captioned .warning")) == 1
+  })
+}
