@@ -1,3 +1,4 @@
+import calls { Seen }
 import test_tabs { css }
 import server/scenarios { wait }
 import ./account { joined, signed_in }
@@ -5,7 +6,7 @@ import ./listing { claim_with, send_more, sofa, television }
 import ./main { play }
 import ./people { adjuster_with }
 import ./rulings { accept_all }
-import ./signing { accept_and_sign }
+import ./signing { accept_and_sign, proposal_for }
 
 test "the desk puts the longest wait first, and marks what's over a limit"
     with scenarios, test_tabs {
@@ -75,5 +76,18 @@ test "a manager is warned if only the claim's own policyholder has a high enough
     (jo, sam) = (adjuster_with("jo", 9_000), adjuster_with("sam", 100))
     accept_all(sam, claim_with(jo, [sofa]))
     expect signed_in("admin").open_tab("/").count(css(".captioned .warning")) == 1
+  })
+}
+
+test "a manager is warned exactly when every adjuster's signature would be refused"
+    with scenarios, test_tabs {
+  play(() => {
+    limits: List<Amount?> = [none, 1_019.99, 1_020]
+    (jo, sam) = (adjuster_with("jo", each(limits)), adjuster_with("sam", each(limits)))
+    id = claim_with(if each(true, false) { jo } else { joined("ann") }, [sofa])
+    accept_all(sam, id)
+    is_warned = signed_in("admin").open_tab("/").count(css(".captioned .warning")) == 1
+    signing = Server.signing.sign(id, Seen.of(proposal_for(sam, id)))
+    expect is_warned == [jo, sam].all(it => it.post_call(signing).status() != 200)
   })
 }

@@ -12,7 +12,7 @@ import ./rulings { accept_all }
 import ./statements { width_of }
 import ./overview
 
-fn proposal_for(adjuster: TestClient, id: Str) -> Proposal {
+pub fn proposal_for(adjuster: TestClient, id: Str) -> Proposal {
   adjuster.send(Server.signing.authority(id))?.proposal else panic("staff are shown it")
 }
 
