@@ -3,7 +3,7 @@
 import calls
 import server/backend { User }
 import server/private_rows { Private }
-import ../share/money { Amount }
+import ../share/money { Amount, Usd }
 import ./claim_file { ClaimFile }
 import ./roles { Role }
 import ./state { State }
@@ -12,13 +12,29 @@ fn role_of(user: User) -> Role { roles.with_rank(user.role) }
 
 pub fn is_staff(user: User) -> Bool { role_of(user) is not :policyholder }
 
-// The limit that a user's desk measures claims against.
+// The limit that's shown on a user's desk.
 pub fn signing_reach(db: State, user: User) -> Amount? {
   match role_of(user) {
     :policyholder => none
     :adjuster => db.signing_limits.get(user.id)
     :manager => db.signing_limits.all().values().max()
   }
+}
+
+// The ids of those who could sign for this total on a policyholder's claim, lowest limit first.
+pub fn signers_for(db: State, holder_id: Str, total: Usd) -> List<Text> {
+  db.signing_limits.all()
+    .to_list()
+    .filter(((signer_id, most)) => most >= total and signer_id != holder_id)
+    .sorted_by(((_, most)) => most)
+    .map(((signer_id, _)) => copy signer_id)
+}
+
+// Whether an adjuster has to leave a total to a colleague, or a manager has to raise a limit.
+pub fn is_out_of_reach(db: State, user: User, holder_id: Str, total: Usd) -> Bool {
+  signers = signers_for(db, holder_id, total)
+  if role_of(user) is :manager { return signers.is_empty() }
+  may(user, holder_id, :decide) and not signers.has(user.id)
 }
 
 pub fn check_manager(user: User) {

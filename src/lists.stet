@@ -14,6 +14,7 @@ import ./state { State }
 pub data Summary {
   key id: Text,
   reference: Text,
+  holder_id: Text,
   holder: Text,
   loss: Loss,
   status: Status,
@@ -34,6 +35,7 @@ fn summarize(db: State, id: Str, holder_id: Str, file: ClaimFile) -> Summary {
   Summary {
     id,
     reference: claim_file.reference(id),
+    holder_id,
     holder: account.name_of(db, holder_id),
     loss: file.loss,
     status: file.status(),
@@ -76,7 +78,15 @@ table Tray.holds(self, status: Status, needs_reply: Bool) -> Bool {
 }
 
 // `reach` is an adjuster's own signing limit, or for a manager the highest that anyone has.
-pub data Desk { in_review: Int, ready: Int, paid: Usd, reach: Amount?, page: ServerPage<Summary> }
+// `out_of_reach` has the ids of this page's claims that need a higher limit.
+pub data Desk {
+  in_review: Int,
+  ready: Int,
+  paid: Usd,
+  reach: Amount?,
+  out_of_reach: List<Text>,
+  page: ServerPage<Summary>,
+}
 
 // A policyholder has no desk.
 export query desk(user: User, db: State, tray: Tray, query: Query) -> Desk? {
@@ -91,12 +101,17 @@ export query desk(user: User, db: State, tray: Tray, query: Query) -> Desk? {
   words = query.search_words()
   var found = all.filter(it => tray.holds(it.status, it.needs_reply) and it.has_words(words))
   sort(edit found, query.order("waiting_since"))
+  page = query.page_of(found)
   Desk {
     in_review: all.count(it => it.status is :in_review),
     ready: all.count(it => it.status is :ready),
     paid: all.sum(it => it.paid),
     reach: access.signing_reach(db, user),
-    page: query.page_of(found),
+    out_of_reach: page.rows
+      .filter(it => it.status is :in_review | :ready)
+      .filter(it => access.is_out_of_reach(db, user, it.holder_id, it.expected))
+      .map(it => copy it.id),
+    page,
   }
 }
 

@@ -72,11 +72,8 @@ export query authority(user: User, db: State, id: Text) -> Authority? {
   if not access.may(user, opened.holder_id, :review) { return none }
 
   (proposal, limit) = (Proposal(opened.file), db.signing_limits.get(user.id))
-  signers = db.signing_limits.all()
-    .to_list()
-    .filter(((signer_id, most)) => most >= proposal.running_total and signer_id != opened.holder_id)
-    .sorted_by(((_, most)) => most)
-    .map(((signer_id, _)) => account.name_of(db, signer_id))
+  signers = access.signers_for(db, opened.holder_id, proposal.running_total)
+    .map(signer_id => account.name_of(db, signer_id))
   why_not: Text? = if access.may(user, opened.holder_id, :decide) {
     obstacle(opened.file, proposal.running_total, limit)
   } else {

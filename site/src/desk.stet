@@ -74,9 +74,9 @@ pub view DeskView(
             "paid" => "{dollars(summary.paid)}"
             else => <div class="captioned">
               <strong>{dollars(summary.expected)}</strong>
-              if is_out_of_reach(work, summary) {
+              if work.out_of_reach.has(summary.id) {
                 <small class="warning">
-                  if role is :manager { "Over every limit" } else { "Over your limit" }
+                  if role is :manager { "Nobody can sign" } else { "Over your limit" }
                 </small>
               }
             </div>
@@ -86,11 +86,6 @@ pub view DeskView(
       <data_table.Footer table={@table}/>
     </tabs.Panel>
   </main>
-}
-
-fn is_out_of_reach(work: Desk, summary: Summary) -> Bool {
-  summary.status is :in_review | :ready
-    and not (work.reach is some(most) and summary.expected <= most)
 }
 
 view DeskTotals(work: Desk, role: Role) {
