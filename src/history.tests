@@ -2,11 +2,14 @@ import calls { Edit }
 import test_tabs { css }
 import server/scenarios { becomes_true }
 import ../share/belongings { Belonging }
+import ../share/losses { Loss }
 import ./account { joined }
+import ./claims { burst_pipe }
 import ./listing { claim_with, entries_of, sofa, television }
 import ./main { play }
 import ./people { adjuster_with }
-import ./rulings
+import ./photos { add_photo }
+import ./rulings { accept_all }
 import ./signing { accept_and_sign }
 
 test "the history says who did what, with the newest first" with scenarios, test_tabs {
@@ -66,5 +69,25 @@ test "a long history comes in pages, and has nothing from another claim" with sc
     tab = ann.open_tab("/claims/{id}?show=messages")
     tab.click("Older")
     expect tab.texts(css(".timeline p")) == ["Note 1", "ann reported the loss."]
+  })
+}
+
+test "the history keeps the day that a loss was moved from, and notes a removed photo"
+    with scenarios {
+  play(() => {
+    (ann, jo) = (joined("ann"), adjuster_with("jo", none))
+    id = claim_with(ann, [sofa])
+    item_id = copy entries_of(ann, id)[0].id
+    _ = add_photo(ann, id, item_id)
+    ann.send(Server.photos.remove(id, item_id, entries_of(ann, id)[0].photo_ids[0]))
+    accept_all(jo, id)
+    moved = Loss { ..burst_pipe("2026-01-01"), cause: :fire }
+    _ = ann.send(Server.claims.correct(id, Edit.of(burst_pipe(), moved)))
+    expect jo.send(Server.history.timeline(id, "")).lines[..4].map(it => copy it.text) == [
+      "corrected the details of the loss. The cause was “Burst pipe”. The day was 2027-02-26.",
+      "accepted 1 item as listed.",
+      "removed a photo of “Sofa”.",
+      "added a photo of “Sofa”.",
+    ]
   })
 }
