@@ -91,3 +91,21 @@ test "the history keeps the day that a loss was moved from, and notes a removed 
     ]
   })
 }
+
+test "whichever detail of a sent loss is corrected, staff can still read what it was"
+    with scenarios {
+  play(() => {
+    (ann, jo, was) = (joined("ann"), adjuster_with("jo", none), burst_pipe())
+    id = claim_with(ann, [sofa])
+    Loss { cause, date, address, story } = was  // A new detail won't compile until it's listed.
+    corrections: List<(Loss, Text)> = [
+      (Loss { ..was, cause: :fire }, cause.label),
+      (burst_pipe("2026-01-01"), "{date}"),
+      (Loss { ..was, address: "2 Elm Way" }, address),
+      (Loss { ..was, story: "It burned." }, story),
+    ]
+    (now, earlier) = each(corrections)
+    _ = ann.send(Server.claims.correct(id, Edit.of(was, now)))
+    expect jo.send(Server.history.timeline(id, "")).lines[0].text.contains(earlier)
+  })
+}

@@ -68,6 +68,14 @@ pub fn keeps_terms(was: ClaimFile, now: ClaimFile, actor: Actor, current: Terms)
     or (actor.is_manager() and now.ledger.settlements.is_empty() and now.ledger.terms == current)
 }
 
+// If this is false, staff may have relied on what has gone, so the history has to say so.
+pub fn keeps_what_was_sent(was: ClaimFile, now: ClaimFile) -> Bool {
+  (not was.was_sent or now.loss == was.loss)
+    and was.open_items.all(
+      (id, item) => item.sent_at is none or now.open_items.get(id)?.listed == item.listed
+    )
+}
+
 // Nobody writes in someone else's name, or on a claim that they can't see.
 pub fn may_record(event: Event, actor: Actor, now: Moment) -> Bool {
   event.author_id == actor.id and event.at == now and actor.is_involved()

@@ -13,10 +13,10 @@ import ./balance
 import ./claim_file { ClaimFile }
 import ./roles { Role }
 import ./rules {
-  Actor, has_only_awarded_lines, keeps_settlements, keeps_terms, may_be_discarded, may_record,
-  only_adjuster_rules, only_holder_lists, opens_blank, pays_what_is_due, remembers_sending,
-  reopens_nothing, settles_items_once, signer_has_authority, stays_within_limits,
-  takes_deductible_once,
+  Actor, has_only_awarded_lines, keeps_settlements, keeps_terms, keeps_what_was_sent,
+  may_be_discarded, may_record, only_adjuster_rules, only_holder_lists, opens_blank,
+  pays_what_is_due, remembers_sending, reopens_nothing, settles_items_once, signer_has_authority,
+  stays_within_limits, takes_deductible_once,
 }
 
 // A form shows the message that follows each `where`.
@@ -194,6 +194,25 @@ pub State is saved_state.Stored {
       tx.keeps_rule("only the policyholder changes photos, and a ruling keeps them", evidence_stays)
     proved require kept_photos
 
+    edits_show = claims.all_changes(before.claims, (id, old_row, new_row) => {
+      (some(was), some(now)) = (old_row, new_row) else return true
+      was.owner != tx.user_id
+        or keeps_what_was_sent(inside(was), inside(now))
+        or adds_to_history(before, after, id)
+    })
+
+    kept_edits = tx.keeps_rule("a policyholder's change to what was sent is recorded", edits_show)
+    proved require kept_edits
+
+    photos_show = photos.all_changes(before.photos, ((claim_id, item_id, _), _, _) => {
+      stored = claims.get(claim_id) else return true
+      inside(stored).open_items.get(item_id)?.sent_at is none
+        or adds_to_history(before, after, claim_id)
+    })
+
+    kept_photo_edits = tx.keeps_rule("a change to a sent item's photos is recorded", photos_show)
+    proved require kept_photo_edits
+
     // This one is only proved, and never runs. balance.stet says what it means for a claim.
     if not tx.skips_proof {
       proved require if before.is_balanced() { after.is_balanced() }
@@ -272,6 +291,10 @@ fn all_edits(
     (some(was), some(now)) = (old_row, new_row) else return true
     rule(inside(was), inside(now), actor(before, tx, was))
   })
+}
+
+fn adds_to_history(before: State, after: State, claim_id: Str) -> Bool {
+  after.history.count_under(claim_id) > before.history.count_under(claim_id)
 }
 
 fn actor<T>(db: State, tx: saved_state.Tx, row: Private<T>) -> Actor {

@@ -42,10 +42,27 @@ fn is_allowed(before: State, user_id: Str, role: Role, make_edit: fn(edit State)
   tx.broken_rule is none
 }
 
+fn is_allowed_if_recorded(
+  before: State,
+  user_id: Str,
+  role: Role,
+  make_edit: fn(edit State),
+) -> Bool {
+  is_allowed(before, user_id, role, db => {
+    make_edit(edit db)
+    db.history.put(("1", "z"), Private("ann", hello_from(user_id)))
+  })
+}
+
 fn may_edit(file: ClaimFile, user_id: Str, role: Role, make_edit: fn(edit ClaimFile)) -> Bool {
   var edited = copy file
   make_edit(edit edited)
-  is_allowed(state_with(file), user_id, role, db => db.claims.put("1", Private("ann", edited)))
+  is_allowed_if_recorded(
+    state_with(file),
+    user_id,
+    role,
+    db => db.claims.put("1", Private("ann", edited)),
+  )
 }
 
 test "only a manager can set someone else's name" (role: Role) {
@@ -91,7 +108,9 @@ test "only its policyholder discards a claim, and only if nothing was sent" (rol
 test "no policyholder changes another's claim" (role: Role) {
   waiting = Unanswered { since: Moment.epoch(), latest_id: "a" }
   file = ClaimFile { ..sent_file(), unanswered: waiting }
-  expect may_edit(file, "bo", role, it => { it.unanswered = none }) == (role is not :policyholder)
+  answered = Private("ann", sent_file())
+  expect is_allowed(state_with(file), "bo", role, db => db.claims.put("1", answered))
+    == (role is not :policyholder)
 }
 
 test "a claim that was ever sent is marked as sent" {
@@ -189,7 +208,7 @@ fn photo_of(owner: Str, name: Str = "sofa.png") -> Private<SavedFile> {
 }
 
 fn may_add_photo(file: ClaimFile, user_id: Str, role: Role, owner: Str = "ann") -> Bool {
-  is_allowed(
+  is_allowed_if_recorded(
     state_with(file),
     user_id,
     role,
@@ -215,13 +234,45 @@ fn state_with_photo(file: ClaimFile) -> State {
 
 test "only the policyholder removes a photo, before a ruling, and nobody swaps one" (role: Role) {
   (waiting, who) = (state_with_photo(sent_file()), each("ann", "bo"))
-  expect is_allowed(waiting, who, role, db => db.photos.clear()) == (who == "ann")
+  expect is_allowed_if_recorded(waiting, who, role, db => db.photos.clear()) == (who == "ann")
   for file in [ruled_file(), signed(ruled_file())] {
-    expect not is_allowed(state_with_photo(file), who, role, db => db.photos.clear())
+    expect not is_allowed_if_recorded(state_with_photo(file), who, role, db => db.photos.clear())
   }
 
   other = photo_of("ann", name: "other.png")
-  expect not is_allowed(waiting, who, role, db => db.photos.put(("1", "sofa", "a"), other))
+  expect not is_allowed_if_recorded(
+    waiting,
+    who,
+    role,
+    db => db.photos.put(("1", "sofa", "a"), other),
+  )
+}
+
+test "a draft can change with no line of history, but nothing that was sent can" {
+  is_sent = each(true, false)
+  var file = sent_file()
+  if not is_sent {
+    file.was_sent = false
+    file.open_items["sofa"] = Item { listed: sofa }
+  }
+
+  var moved = copy file, swapped = copy file
+  moved.loss.cause = :fire
+  swapped.open_items["sofa"] = Item {
+    listed: television,
+    sent_at: file.open_items.get("sofa")?.sent_at,
+  }
+
+  for edited in [moved, swapped, ClaimFile { ..file, open_items: Map() }] {
+    row = Private("ann", edited)
+    expect is_allowed(state_with(file), "ann", :policyholder, db => db.claims.put("1", row))
+      != is_sent
+  }
+
+  (before, second) = (state_with_photo(file), photo_of("ann"))
+  expect is_allowed(before, "ann", :policyholder, db => db.photos.clear()) != is_sent
+  expect is_allowed(before, "ann", :policyholder, db => db.photos.put(("1", "sofa", "b"), second))
+    != is_sent
 }
 
 // ## Settlements
