@@ -25,7 +25,7 @@ Authority
 8. Only a manager sets the wear rates, the category limits, the deductible and the signing limits.
 9. Only the policyholder describes their loss and lists their belongings, with photos. They can't change an item that has a ruling, or remove its photos.
 10. A policyholder has one claim for each day of loss.
-11. A claim's history is never rewritten, and each line has its real author and time. It goes only with a discarded claim, and a claim can't be discarded once any item on it has been sent.
+11. A claim's history is never rewritten, and each line has its real author and time. It goes only with a discarded claim, and a claim can't be discarded once any item on it has been sent. It records each change to a sent item or its photos, and from then on, what the details of the loss were before each correction.
 
 Who sees what
 

@@ -58,12 +58,23 @@ export mutation correct(
   loss = edited.over(opened.file.loss)
   check_date(db, user.id, id, loss.date, tx.now)
   if loss != opened.file.loss {
-    history.record(edit db, edit tx, opened, "corrected the details of the loss.")
+    earlier = if opened.file.was_sent { replaced_details(opened.file.loss, loss) } else { "" }
+    history.record(edit db, edit tx, opened, "corrected the details of the loss.{earlier}")
   }
 
   opened.file.loss = loss
   opened.save(edit db)
   loss
+}
+
+// Staff may have ruled on these, and need them to notice one loss that has become two claims.
+fn replaced_details(was: Loss, now: Loss) -> Text {
+  var words = ""
+  if was.cause != now.cause { words += " The cause was “{was.cause.label}”." }
+  if was.date != now.date { words += " The day was {was.date}." }
+  if was.address != now.address { words += " The address was “{was.address}”." }
+  if was.story != now.story { words += " The report said: “{was.story}”" }
+  words
 }
 
 // allow(mass-assignment): The terms that were seen are only compared, and never saved.

@@ -49,13 +49,25 @@ pub fn attach(user: User, edit db: State, edit tx: Tx, id: Str, item_id: Str, fi
   }
 }
 
-export mutation remove(user: User, edit db: State, id: Text, item_id: Text, photo_id: Text) {
-  item = access.claim_for(db, user, id, :list).file.open_item(item_id)
+export mutation remove(
+  user: User,
+  edit db: State,
+  edit tx: Tx,
+  id: Text,
+  item_id: Text,
+  photo_id: Text,
+) {
+  opened = access.claim_for(db, user, id, :list)
+  item = opened.file.open_item(item_id)
   if item.ruling is not none {
     fail calls.invalid("An adjuster has ruled on that item, so its photos stay on file.")
   }
 
+  if not db.photos.has((id, item_id, photo_id)) { return }
   db.photos.remove((id, item_id, photo_id))
+  if item.is_sent() {
+    history.record(edit db, edit tx, opened, "removed a photo of “{item.listed.description}”.")
+  }
 }
 
 // The keys of all the photos on a claim.
