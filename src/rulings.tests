@@ -1,12 +1,13 @@
 import calls { Edit }
 import test_tabs { css }
-import server/scenarios { TestClient }
+import server/scenarios { TestClient, wait }
 import ../share/belongings { thing }
 import ./account { joined, signed_in }
 import ./listing { claim_with, entries_of, send_more, sofa, television }
 import ./main { play }
 import ./overview { Entry }
 import ./people { invited }
+import ./photos { add_photo }
 
 fn waiting_in(viewer: TestClient, id: Str) -> Seen<List<Item>> {
   Seen.of(entries_of(viewer, id).map(it => copy it.item).filter(it => it.is_waiting()))
@@ -108,5 +109,24 @@ test "an adjuster rules on each item, and the policyholder sees why" with scenar
     desk.click("Rule on Bike")
     desk.click("Take back the ruling")
     expect entries_of(ann, id)[2].may_change
+  })
+}
+
+test "an item isn't accepted on a receipt that has just been removed" with scenarios, test_tabs {
+  play(() => {
+    (ann, (jo, _)) = (joined("ann"), invited("jo", :adjuster))
+    id = claim_with(ann, [television])
+    item_id = copy entries_of(ann, id)[0].id
+    _ = add_photo(ann, id, item_id)
+    desk = jo.open_tab("/claims/{id}")
+    desk.click("Rule on Television")
+    ann.send(Server.photos.remove(id, item_id, entries_of(ann, id)[0].photo_ids[0]))
+    wait(each(0s, 15s))
+
+    desk.click("Accept as listed")
+    expect entries_of(ann, id)[0].item.is_waiting() and desk.count(css(".thumbnail")) == 0
+    wait(5s)
+    desk.click("Accept as listed")
+    expect entries_of(ann, id)[0].item.ruling is some(:accepted)
   })
 }
