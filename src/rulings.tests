@@ -58,6 +58,35 @@ test "a price can't be raised while an adjuster looks at it, or after their ruli
   })
 }
 
+type Meddling = nothing | change_item | remove_item | remove_photo | swap_photo
+
+test "any ruling is saved just if the policyholder has taken back nothing that was shown"
+    with scenarios {
+  play(() => {
+    (ann, (jo, _)) = (joined("ann"), invited("jo", :adjuster))
+    id = claim_with(ann, [sofa])
+    _ = add_photo(ann, id, entries_of(ann, id)[0].id)
+    Entry { id: item_id, item, photo_ids, .. } = copy entries_of(jo, id)[0]
+    (seen, meddling) = (Seen.of(item), each(Meddling.all))
+    ruling = each(
+      Server.rulings.accept(id, item_id, seen),
+      Server.rulings.correct(id, item_id, seen, thing("Stool", :furniture, 40), "It's a stool."),
+      Server.rulings.decline(id, item_id, seen, "No."),
+      Server.rulings.accept_rest(id, waiting_in(jo, id)),
+    )
+
+    match meddling {
+      :nothing => {}
+      :change_item => _ = ann.send(Server.listing.change(id, item_id, Edit.of(sofa, television)))
+      :remove_item => ann.send(Server.listing.remove(id, item_id, seen))
+      :remove_photo | :swap_photo => ann.send(Server.photos.remove(id, item_id, photo_ids[0]))
+    }
+
+    if meddling is :swap_photo { _ = add_photo(ann, id, item_id) }
+    expect (jo.post_call(ruling).status() == 200) == (meddling is :nothing)
+  })
+}
+
 test "nobody accepts a draft, or an item that they weren't shown" with scenarios {
   play(() => {
     (ann, (jo, _)) = (joined("ann"), invited("jo", :adjuster))
