@@ -45,6 +45,7 @@ Who sees what
 - A policyholder's message stays on the desk until staff reply, or say that no reply is needed.
 - A claim holds up to 1,000 unsettled items at a time.
 - The policyholder can add up to eight photos of 10 MB each to an unsettled item, and 1 GB in all.
+- If the policyholder removes a photo while an adjuster has its item on their screen, the adjuster is asked to look again before their ruling is saved.
 - The policyholder is mailed a link when staff write to them or sign a settlement.
 - A new server has a $500 deductible and a starting rate and limit for each of ten fixed categories.
 - Amounts are in US dollars. The app records what's owed, and moves no money.

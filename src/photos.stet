@@ -4,6 +4,7 @@ import server/backend { After, Request, Tx, User }
 import server/backend_uploads { SavedFile }
 import server/http
 import server/private_rows { Private }
+import ../share/items { Item }
 import ./access
 import ./history
 import ./state { State, database }
@@ -57,7 +58,7 @@ export mutation remove(
   item_id: Text,
   photo_id: Text,
 ) {
-  opened = access.claim_for(db, user, id, :list)
+  var opened = access.claim_for(db, user, id, :list)
   item = opened.file.open_item(item_id)
   if item.ruling is not none {
     fail calls.invalid("An adjuster has ruled on that item, so its photos stay on file.")
@@ -66,6 +67,8 @@ export mutation remove(
   if not db.photos.has((id, item_id, photo_id)) { return }
   db.photos.remove((id, item_id, photo_id))
   if item.is_sent() {
+    opened.file.open_items[item_id] = Item { ..item, photos_removed: item.photos_removed + 1 }
+    opened.save(edit db)
     history.record(edit db, edit tx, opened, "removed a photo of “{item.listed.description}”.")
   }
 }
