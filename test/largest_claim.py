@@ -26,6 +26,11 @@ class Client:
     cookie = ""
 
     def call(self, route, expected_status=200, **arguments):
+        status, text = self.post(route, **arguments)
+        assert status == expected_status, (route, status, text[:300])
+        return json.loads(text)
+
+    def post(self, route, **arguments):
         connection = http.client.HTTPConnection("127.0.0.1", PORT, timeout=60)
         headers = {
             "content-type": "application/json",
@@ -36,10 +41,8 @@ class Client:
         body = json.dumps(arguments, ensure_ascii=False).encode()
         connection.request("POST", f"/_calls/{route}", body, headers)
         reply = connection.getresponse()
-        text = reply.read()
-        assert reply.status == expected_status, (route, reply.status, text[:300])
         self.cookie = (reply.getheader("set-cookie") or self.cookie).split(";")[0]
-        return json.loads(text)
+        return reply.status, reply.read()
 
 
 def logged(pattern):
@@ -58,8 +61,8 @@ def signed_in(email):
     return client
 
 
-def invited(manager, role):
-    email = f"{role}@example.com"
+def invited(manager, role, mailbox=None):
+    email = f"{mailbox or role}@example.com"
     manager.call("people/invite", name=role, email=email, role=role)
     code = logged(rf"(?s){email}.*?/reset#(\w+)")
     Client().call("reset/set_password", code=code, password=PASSWORD)
@@ -89,19 +92,22 @@ def settle_largest_claim():
     assert len(worksheet["items"]) == MOST_ITEMS and worksheet["payment"] == 1_000
 
 
-def main():
+def on_new_server(scene, **more_settings):
     settings = {"ADMIN_EMAIL": "admin@example.com", "ADMIN_PASSWORD": PASSWORD, "SMTP": "log"}
     with open("server.log", "w") as log:
         server = subprocess.Popen(
-            [os.environ["PROGRAM"]], env=os.environ | settings, stdout=log, stderr=log
+            [os.environ["PROGRAM"]],
+            env=os.environ | settings | more_settings,
+            stdout=log,
+            stderr=log,
         )
     try:
         logged(r"(listening)")
-        settle_largest_claim()
+        scene()
     finally:
         server.terminate()
         server.wait()
 
 
 if __name__ == "__main__":
-    main()
+    on_new_server(settle_largest_claim)

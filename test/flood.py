@@ -1,0 +1,51 @@
+#!/usr/bin/env python3
+"""Has one policyholder save all that they can on the built server, which must go on serving others."""
+import datetime
+import sys
+from concurrent.futures import ThreadPoolExecutor
+
+sys.dont_write_bytecode = True
+from largest_claim import invited, on_new_server, signed_in
+
+LONGEST_TEXT = "\N{GEM STONE}" * 2_000
+MOST_CALLS = 40_000
+DEVICES = 8
+
+
+def loss(days_earlier):
+    day = datetime.date(2020, 1, 1) - datetime.timedelta(days_earlier)
+    return {"cause": "fire", "date": str(day), "address": "a" * 200, "story": LONGEST_TEXT}
+
+
+def repeat_until_refused(post):
+    def from_device(first):
+        for number in range(first, MOST_CALLS, DEVICES):
+            status, text = post(number)
+            assert status < 500, (number, status, text)
+            if status != 200:
+                return
+
+    with ThreadPoolExecutor(DEVICES) as pool:
+        list(pool.map(from_device, range(DEVICES)))
+
+
+def flood_with_claims():
+    manager = signed_in("admin@example.com")
+    vandal = invited(manager, "policyholder")
+    repeat_until_refused(lambda number: vandal.post("claims/report", loss=loss(number)))
+    desk = manager.call("lists/desk", tray="everything", query={})
+    manager.call("claims/details", id=desk["page"]["rows"][0]["id"])
+
+
+def flood_with_messages():
+    manager = signed_in("admin@example.com")
+    vandal = invited(manager, "policyholder")
+    claim = vandal.call("claims/report", loss=loss(0))
+    repeat_until_refused(lambda _: vandal.post("history/write", id=claim, message=LONGEST_TEXT))
+    invited(manager, "policyholder", "neighbor").call("claims/report", loss=loss(0))
+    manager.call("history/write", id=claim, message="Please stop.")
+
+
+if __name__ == "__main__":
+    on_new_server(flood_with_messages, DATA="messages", STET_MEMORY="256M")
+    on_new_server(flood_with_claims, DATA="claims")
