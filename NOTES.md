@@ -44,6 +44,7 @@ Who sees what
 - A loss can't be dated in the future. Its details can be corrected until the first settlement.
 - A policyholder's message stays on the desk until staff reply, or say that no reply is needed.
 - A claim holds up to 1,000 unsettled items at a time.
+- An account holds up to 50 claims. Its own messages and changes can add up to 20 MB or 20,000 lines to their history, and what staff add doesn't count.
 - The policyholder can add up to eight photos of 10 MB each to an unsettled item, and 1 GB in all.
 - If the policyholder removes a photo while an adjuster has its item on their screen, the adjuster is asked to look again before their ruling is saved.
 - The policyholder is mailed a link when staff write to them or sign a settlement.

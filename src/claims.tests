@@ -2,7 +2,7 @@ import tasks
 import test_tabs { css }
 import server/scenarios
 import ./account { joined, signed_in }
-import ./listing { claim_with, entries_of, sofa }
+import ./listing { claim_with, entries_of, send_more, sofa }
 import ./lists
 import ./main { play }
 import ./people { adjuster_with }
@@ -61,6 +61,25 @@ test "a loss that's reported from three devices at once gets one claim" with sce
     })
 
     expect ann.send(Server.lists.mine()).size == 1
+  })
+}
+
+test "a policyholder gets 50 claims, even if they race, and a neighbor isn't affected"
+    with scenarios {
+  play(() => {
+    ann = joined("ann")
+    ids = List.filled_by(49, i => claim_with(ann, [], date: "{1970 + i}-01-01"))
+    replies =
+      tasks.map_index(3, i => ann.post_call(Server.claims.report(burst_pipe("{2020 + i}-01-01"))))
+    expect replies.map(it => it.status()).sorted() == [200, 409, 409]
+    expect claim_with(ann, []) fails e
+      and e.message == "You have as many claims as one account can hold."
+    _ = claim_with(joined("bo"), [sofa])
+
+    send_more(ann, ids[0], [sofa])
+    accept_and_sign(adjuster_with("jo", 5_000), ids[0])
+    ann.send(Server.claims.discard(ids[1], Seen.of([])))
+    _ = claim_with(ann, [])
   })
 }
 

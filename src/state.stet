@@ -38,13 +38,35 @@ pub ClaimIndexes is store.Indexes<Text, Private<ClaimFile>> {
   }
 }
 
+// The bytes of history that each policyholder has added to their own claims.
+pub data HistoryIndexes { own_bytes: store.Index<Text> }
+
+pub HistoryIndexes is store.Indexes<(Text, Text), Private<Event>> {
+  fn add_keys(edit self, _key: (Text, Text), stored: Private<Event>) {
+    event = stored.read_for_index(@own_bytes)
+    if event.author_id == stored.owner {
+      @own_bytes.add_amount(stored.owner, max(event.text.size, least_line_bytes))
+    }
+  }
+}
+
+// Anyone can join, and rows are held in memory, so each person's claims and history have quotas.
+const max_claims_each = 50
+const max_history_bytes_each = 20_000_000
+
+// Even a short line takes about this much, with its key and the record of its request.
+const least_line_bytes = 1_000
+
 // A private row's owner is the policyholder.
 pub type State {
   pub names: store.Table<Text, UserName> = store.Table(),  // by user id
   pub terms: Terms = starting_terms,
   pub signing_limits: store.Table<Text, Amount> = store.Table(),  // by adjuster
   pub claims: store.Table<Text, Private<ClaimFile>, store.InMemory, ClaimIndexes> = store.Table(),
-  pub history: store.Table<(Text, Text), Private<Event>> = store.Table(),  // by claim and id
+
+  // By claim and id.
+  pub history: store.Table<(Text, Text), Private<Event>, store.InMemory, HistoryIndexes> =
+    store.Table(),
 
   // By claim, item and id.
   pub photos: store.Table<(Text, Text, Text), Private<SavedFile>> = store.Table(),
@@ -213,6 +235,8 @@ pub State is saved_state.Stored {
     kept_photo_edits = tx.keeps_rule("a change to a sent item's photos is recorded", photos_show)
     proved require kept_photo_edits
 
+    check_quotas(before, after, edit tx)
+
     // This one is only proved, and never runs. balance.stet says what it means for a claim.
     if not tx.skips_proof {
       proved require if before.is_balanced() { after.is_balanced() }
@@ -279,6 +303,28 @@ pub proof fn new_state_has_right_owners() { claim State {}.has_right_owners() }
 // Only a proof can look inside a private row by these.
 pub spec fn State.saved_file(self, id: Str) -> ClaimFile? { inside(try @claims.row(id)) }
 pub spec fn State.saved_event(self, key: (Text, Text)) -> Event? { inside(try @history.row(key)) }
+
+// The mutations leave these to be checked here, so that a new one can't forget. Someone who is over
+// a quota can still do whatever doesn't add to it, and staff can still work on their claims.
+fn check_quotas(before: State, after: State, edit tx: saved_state.Tx) {
+  has_few_claims = after.claims.all_new_values(
+    before.claims,
+    row => row.owner,
+    holder_id => after.claims.count_by(it => it.holder, holder_id) <= max_claims_each,
+  )
+  tx.guard_rule(
+    "a policyholder's claims are within their quota",
+    has_few_claims,
+    message: "You have as many claims as one account can hold.",
+  )
+
+  written = after.history.sum_by(it => it.own_bytes, tx.user_id)
+  tx.guard_rule(
+    "a policyholder's history is within their quota",
+    written <= max(max_history_bytes_each, before.history.sum_by(it => it.own_bytes, tx.user_id)),
+    message: "Your claims have as many messages and changes as one account can hold.",
+  )
+}
 
 // Whether a rule holds for each claim that a change has edited.
 fn all_edits(

@@ -201,6 +201,34 @@ test "a discarded claim leaves nothing behind" {
   expect is_discarded == (clears_history and clears_photos)
 }
 
+// ## Quotas
+
+fn state_with_lines(count: Int, line: Event) -> State {
+  var sample = state_with(sent_file())
+  for number in 0..count { sample.history.put(("1", "{number}"), Private("ann", line)) }
+  sample
+}
+
+fn may_add_line(before: State, role: Role, line: Event) -> Bool {
+  is_allowed(before, line.author_id, role, db => db.history.put(("1", "z"), Private("ann", line)))
+}
+
+test "a policyholder's history fills up at 20 MB or 20,000 lines, and staff can still add to it" {
+  (size, most) = each((8_000, 2_500), (1, 20_000))
+  line = Event { ..hello_from("ann"), text: "a".repeat(size) }
+  expect may_add_line(state_with_lines(most - 1, line), :policyholder, line)
+
+  full = state_with_lines(most, line)
+  expect not may_add_line(full, :policyholder, hello_from("ann"))
+  expect may_add_line(full, :adjuster, hello_from("jo"))
+}
+
+test "what staff write counts toward nobody's quota" {
+  busy = state_with_lines(2_501, Event { ..hello_from("jo"), text: "a".repeat(8_000) })
+  expect may_add_line(busy, :policyholder, hello_from("ann"))
+  expect may_add_line(busy, :adjuster, hello_from("jo"))
+}
+
 // ## Photos
 
 fn photo_of(owner: Str, name: Str = "sofa.png") -> Private<SavedFile> {
