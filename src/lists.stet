@@ -1,14 +1,18 @@
 // Lists of claims: a policyholder's own, and the desk from which staff work on everyone's.
 import fields
 import text_search
+import time
 import extra/data_table { Query, ServerPage }
 import server/backend { User }
-import ../share/losses { Loss, Status }
+import ../share/losses { Cause, Status }
 import ../share/money { Amount, Usd }
 import ./access
 import ./account
 import ./claim_file { ClaimFile }
 import ./state { State }
+
+// A loss without its story, which is too long for the desk to hold for every claim.
+pub data Heading { cause: Cause, date: time.Date, address: Text }
 
 // `expected` is what the running total will be if everything that's waiting is accepted.
 pub data Summary {
@@ -16,7 +20,7 @@ pub data Summary {
   reference: Text,
   holder_id: Text,
   holder: Text,
-  loss: Loss,
+  loss: Heading,
   status: Status,
   drafts: Int,
   needs_reply: Bool,
@@ -37,7 +41,7 @@ fn summarize(db: State, id: Str, holder_id: Str, file: ClaimFile) -> Summary {
     reference: claim_file.reference(id),
     holder_id,
     holder: account.name_of(db, holder_id),
-    loss: file.loss,
+    loss: Heading { cause: file.loss.cause, date: file.loss.date, address: file.loss.address },
     status: file.status(),
     drafts: file.open_items.size - sent.size,
     needs_reply: file.unanswered is not none,

@@ -2,6 +2,7 @@ import calls { Seen }
 import test_tabs { css }
 import server/scenarios { wait }
 import ./account { joined, signed_in }
+import ./claims { burst_pipe }
 import ./listing { claim_with, send_more, sofa, television }
 import ./main { play }
 import ./people { adjuster_with }
@@ -89,5 +90,18 @@ test "a manager is warned exactly when every adjuster's signature would be refus
     is_warned = signed_in("admin").open_tab("/").count(css(".captioned .warning")) == 1
     signing = Server.signing.sign(id, Seen.of(proposal_for(sam, id)))
     expect is_warned == [jo, sam].all(it => it.post_call(signing).status() != 200)
+  })
+}
+
+test "a list of claims doesn't carry their stories" with scenarios {
+  play(() => {
+    ann = joined("ann")
+    _ = claim_with(ann, [sofa])
+    for reply in [
+      ann.post_call(Server.lists.mine()),
+      signed_in("admin").post_call(Server.lists.desk(:open, Query {})),
+    ] {
+      expect reply.contains(burst_pipe().address) and not reply.contains(burst_pipe().story)
+    }
   })
 }
