@@ -109,3 +109,15 @@ test "whichever detail of a sent loss is corrected, staff can still read what it
     expect jo.send(Server.history.timeline(id, "")).lines[0].text.contains(earlier)
   })
 }
+
+test "a half-written message is still there after a look at the belongings"
+    with scenarios, test_tabs {
+  play(() => {
+    ann = joined("ann")
+    tab = ann.open_tab("/claims/{claim_with(ann, [sofa])}?show=messages")
+    tab.type("Message", "The sofa cost")
+    tab.click("Belongings")
+    tab.click("Messages")
+    expect tab.value("Message") == "The sofa cost"
+  })
+}
