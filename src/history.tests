@@ -110,13 +110,14 @@ test "whichever detail of a sent loss is corrected, staff can still read what it
   })
 }
 
-test "a half-written message is still there after a look at the belongings"
+test "a half-written message is still there after a look at any other tab"
     with scenarios, test_tabs {
   play(() => {
     ann = joined("ann")
     tab = ann.open_tab("/claims/{claim_with(ann, [sofa])}?show=messages")
     tab.type("Message", "The sofa cost")
-    tab.click("Belongings")
+    tab.click(each("Belongings", "The loss", "Its terms"))
+    expect not tab.is_visible("Send the message")
     tab.click("Messages")
     expect tab.value("Message") == "The sofa cost"
   })

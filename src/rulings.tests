@@ -159,3 +159,18 @@ test "an item isn't accepted on a receipt that has just been removed" with scena
     expect entries_of(ann, id)[0].item.ruling is some(:accepted)
   })
 }
+
+test "a half-written ruling is still there after a look at any other tab"
+    with scenarios, test_tabs {
+  play(() => {
+    (ann, (jo, _)) = (joined("ann"), invited("jo", :adjuster))
+    desk = jo.open_tab("/claims/{claim_with(ann, [sofa])}")
+    (begun, reason) = (each("Correct", "Decline"), "Reason, for the policyholder")
+    desk.click("Rule on Sofa")
+    desk.click(begun)
+    desk.type(reason, "The receipt says")
+    desk.click(each("Accept", "Correct", "Decline"))
+    desk.click(begun)
+    expect desk.value(reason) == "The receipt says"
+  })
+}
