@@ -56,10 +56,15 @@ view ClaimScreen(
         <tabs.Panel id="parts" class="stack">
           match @show {
             :belongings => <ItemsTable file={@file}/>
-            :messages => <TimelineView id={id} timeline={@events} is_newest={older.is_empty()}/>
+            :messages => {}
             :loss => <LossDetails file={@file} details={@details}/>
             :terms => <ClaimTerms file={@file} newer={@details.newer_terms}/>
           }
+
+          // This is only hidden, so that a half-written message isn't lost.
+          <div class="stack" hidden={@show is not :messages}>
+            <TimelineView id={id} timeline={@events} is_newest={older.is_empty()}/>
+          </div>
         </tabs.Panel>
       </div>
       <aside class="stack">

@@ -65,19 +65,20 @@ table Choice | label: Str {
 pub view RulingPanel(file: Overview, entry: Entry, on.done) {
   live decision = calls.deciding_on(entry.item)
   var choice = Choice.accept
+  var opened = Set<Choice>()
 
   <tabs.Tabs
     id="ruling"
     aria-label="Ruling"
     items={Choice.all}
     selected={@choice}
-    on.select={@choice = value}
+    on.select={@choice = value; @opened.add(value)}
   >
     view label(tab) { {tab.label} }
   </tabs.Tabs>
   <tabs.Panel id="ruling">
-    match @choice {
-      :accept => <div class="row">
+    if @choice is :accept {
+      <div class="row">
         <button
           class="primary"
           on.click={
@@ -98,13 +99,17 @@ pub view RulingPanel(file: Overview, entry: Entry, on.done) {
           </button>
         }
       </div>
-      :correct => <CorrectionForm
-        file={file}
-        entry={entry}
-        seen={@decision.seen}
-        on.done={on.done()}
-      />
-      :decline => <form
+    }
+
+    // Once a form has been opened it's only hidden, so that what was typed isn't lost.
+    if @opened.has(:correct) {
+      <div hidden={@choice is not :correct}>
+        <CorrectionForm file={file} entry={entry} seen={@decision.seen} on.done={on.done()}/>
+      </div>
+    }
+    if @opened.has(:decline) {
+      <form
+        hidden={@choice is not :decline}
         on.submit={
           await Server.rulings.decline(file.id, entry.id, @decision.seen, form)
           on.done()
