@@ -11,8 +11,12 @@ pub type Ruling = accepted | corrected(Correction) | declined(Reason)
 // An item is a draft until it's sent. `listed` is always what the policyholder wrote.
 // `photos_removed` counts from when it was sent, so that a ruling is refused if it comes from a
 // screen that showed one of those.
-pub data Item { listed: Belonging, sent_at: Moment? = none, ruling: Ruling? = none, photos_removed: Int = 0 }
-  where ruling is none or sent_at is not none
+pub data Item {
+  listed: Belonging,
+  sent_at: Moment? = none,
+  ruling: Ruling? = none,
+  photos_removed: Int = 0,
+} where ruling is none or sent_at is not none
 
 pub fn Item.is_sent(self) -> Bool { @sent_at is not none }
 

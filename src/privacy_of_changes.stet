@@ -181,7 +181,11 @@ pub fn removing_a_photo_tells_nothing(
   proved require worlds.one.has_right_owners() and worlds.other.has_right_owners()
   claim result
 
-  worlds.change_alike(user, start, (db, tx) => photos.remove(user, edit db, edit tx, key.0, key.1, key.2))
+  worlds.change_alike(
+    user,
+    start,
+    (db, tx) => photos.remove(user, edit db, edit tx, key.0, key.1, key.2),
+  )
 }
 
 // What only staff may do, though anyone can ask.

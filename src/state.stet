@@ -271,6 +271,19 @@ pub State is saved_state.Stored {
     kept_nothing_left = checks.keeps_rule("a discarded claim leaves nothing behind", leaves_nothing)
     proved require kept_nothing_left
 
+    // For a start, the prover needs each half of `has_right_owners` written out first.
+    proved require if before.has_right_owners() and checks.have_passed() {
+      every key: (Text, Text) {
+        if history.row(key) is some(row) { claims.row(key.0)?.owner == row.owner }
+      }
+    }
+
+    proved require if before.has_right_owners() and checks.have_passed() {
+      every key: (Text, Text, Text) {
+        if photos.row(key) is some(row) { claims.row(key.0)?.owner == row.owner }
+      }
+    }
+
     proved require if before.has_right_owners() and checks.have_passed() {
       after.has_right_owners()
     }

@@ -72,7 +72,10 @@ pub view RulingPanel(file: Overview, entry: Entry, on.done) {
     aria-label="Ruling"
     items={Choice.all}
     selected={@choice}
-    on.select={@choice = value; @opened.add(value)}
+    on.select={
+      @choice = value
+      @opened.add(value)
+    }
   >
     view label(tab) { {tab.label} }
   </tabs.Tabs>
