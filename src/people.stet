@@ -97,6 +97,14 @@ export mutation set_signing_limit(
   id: Text,
   edited: Edit<Amount?>,
 ) -> Amount? {
+  // `State.rules` would hold if a manager's change gave anyone any limit at all.
+  claim if succeeds {
+    db.signing_limits.row(id) == result
+      and db.signing_limits.differs_only_at(old db.signing_limits, id)
+  }
+
+  claim if succeeds { result == edited.over((old db).signing_limits.row(id)) }
+
   member = tx.members.get(id)
   if member?.role != Role.adjuster.rank() {
     fail calls.invalid("Only an adjuster can have a signing limit.")

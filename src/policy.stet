@@ -9,6 +9,9 @@ export query current(_: User, db: State) -> Terms { db.terms }
 
 // allow(mass-assignment): A manager sets all of the terms.
 export mutation change(user: User, edit db: State, edited: Edit<Terms>) -> Terms {
+  // `State.rules` would hold if a manager's change saved any terms at all.
+  claim if succeeds { db.terms == edited.over(old db.terms) }
+
   access.check_manager(user)
   changed = edited.over(db.terms)
   if changed.covers.map(it => it.category) != Category.all {

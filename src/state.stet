@@ -118,6 +118,12 @@ pub State is saved_state.Stored {
     kept_signing_limits = tx.keeps_rule("only a manager sets a signing limit", by_manager)
     proved require kept_signing_limits
 
+    // Every rule here goes by the user's role, so none would mean much if anyone could take one.
+    tx.guard_rule(
+      "only a manager gives out a role",
+      tx.members.new_roles().is_empty() or tx.role >= Role.manager.rank(),
+    )
+
     opened_fairly = claims.all_changes(
       before.claims,
       (_, old_row, new_row) => match (old_row, new_row) {

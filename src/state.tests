@@ -79,6 +79,15 @@ test "only a manager sets a signing limit" (role: Role) {
     == (role is :manager)
 }
 
+test "only a manager gives out a role" {
+  role = each(Role.all)
+  var tx = saved_state.fake_tx("bo", Moment.epoch(), role.rank())
+  member = members.add_account(edit tx, "ann", members.no_password(), database)
+  members.set_role(edit tx, member.id, Role.adjuster.rank(), members.allowed_by_app(), database)
+  saved_state.run_rules(State {}, State {}, edit tx)
+  expect (tx.broken_rule is none) == (role is :manager)
+}
+
 fn may_open(user_id: Str, file: ClaimFile) -> Bool {
   is_allowed(State {}, user_id, :policyholder, db => db.claims.put("1", Private("ann", file)))
 }
