@@ -1,14 +1,20 @@
 # Notes
 
 ## Open questions for the owner
+Please answer these before a release. Each is a harm that today's rules permit.
+- **What makes two reports the same loss?** Here, the same account and the same day, which may be any day in the past. So one loss under two dates or two accounts gets two sets of limits, and an adjuster with a $2,500 limit can sign $5,000 for it. Staff are shown that account's other claims, but not another account's at the same address. A manager could have to clear any claim that's near another in date or address.
+- **Should rulings stand when the loss is corrected?** Here they do, even if its day, cause or address changes, and the history shows what those were. The items could go back for new rulings instead.
+- **Does declining take authority?** Not here. An adjuster whose limit is $0 can decline a $10,000 item that a senior accepted, and sign that for good. The limit could have to cover what was claimed, and not just what's paid.
+- **May a manager have a claim here?** They may, and nothing keeps them from favoring it. They can set the deductible to $0, report their loss and set it back, since changes to the terms aren't recorded. They can also invite their own second address as an adjuster. A second manager could have to approve such a claim.
+- **Should a message keep a claim on file?** Not here. Until an item has been sent, the policyholder can discard the claim, and its messages go with it, even staff's word that the loss isn't covered. Any message from staff could stop that, though a claim that was opened by mistake would then stay.
+- **Who counts as a policyholder?** Anyone who joins, under any name. The app has no list of policies, so staff have to check that the home is insured. Each account has quotas, but many accounts could still fill the server, and staff can't remove their claims. Joining could be by invitation alone.
+
+The brief leaves these open too.
 - **Is the running total before or after the deductible?** Here it's after: all that has been paid on the claim, plus the settlement that's being signed. A limit that equals it covers it.
 - **Which terms apply when the manager changes them?** A claim keeps those in force when it was reported. Until its first settlement, a manager may move it to the current ones.
-- **What makes two reports the same loss?** Here, the same policyholder and the same day. The app can't tell that one loss was reported under two dates, so it shows staff the policyholder's other claims.
 - **May a manager sign?** Not here. Whoever gives out authority doesn't use it.
 - **Can wear take an item's whole price?** Yes. The brief names no floor, so an old enough item is worth nothing.
 - **How is a wrong settlement put right?** A signed one is final. Something that was declined can be listed again, but there's no way to take money back.
-- **Should a message keep a claim on file?** Not here. Until an item has been sent, the policyholder can discard the claim, and its messages go with it, even those from staff.
-- **Who counts as a policyholder?** Anyone who joins. The app has no list of policies, so staff have to check that the home is insured.
 
 ## Rules that must always hold
 Money
@@ -22,7 +28,7 @@ Authority
 
 6. Only an adjuster signs, and only if their limit covers the claim's running total.
 7. Only an adjuster rules on an item. Nobody rules on or signs their own claim.
-8. Only a manager sets the wear rates, the category limits, the deductible and the signing limits.
+8. Only a manager sets the wear rates, the category limits, the deductible and the signing limits, or gives out a role.
 9. Only the policyholder describes their loss and lists their belongings, with photos. They can't change an item that has a ruling, or remove its photos.
 10. A policyholder has one claim for each day of loss.
 11. A claim's history is never rewritten, and each line has its real author and time. It goes only with a discarded claim, and a claim can't be discarded once any item on it has been sent. It records each change to a sent item or its photos, and from then on, what the details of the loss were before each correction.
@@ -39,7 +45,7 @@ Who sees what
 - If a settlement is smaller than the deductible, it pays nothing, and the rest of the deductible comes off the next.
 - Belongings are drafts until the policyholder sends them. Staff can see a draft, but can't rule on it.
 - An adjuster accepts an item, accepts it with corrected figures, or declines it. The last two need a reason, which the policyholder sees. A ruling can be changed or taken back until it's signed.
-- A settlement covers everything that has been sent, so each of those items needs a ruling first. That stops a large loss from being signed a piece at a time.
+- A settlement covers everything that has been sent, so each of those items needs a ruling first. Drafts stay behind, and don't count toward the running total.
 - A new adjuster can't sign until a manager gives them a limit, and they lose it if their role changes or their account is disabled. They can't be given another until it's enabled.
 - A loss can't be dated in the future. Its details can be corrected until the first settlement.
 - A policyholder's message stays on the desk until staff reply, or say that no reply is needed.
