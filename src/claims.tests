@@ -136,6 +136,29 @@ test "a claim that's sent and discarded at once is one or the other" with scenar
   })
 }
 
+test "a claim that staff have written on can't be discarded, even from an older screen"
+    with scenarios, test_tabs {
+  play(() => {
+    (ann, jo) = (joined("ann"), adjuster_with("jo", 10_000))
+    (own, answered) = (claim_with(ann, []), claim_with(ann, [], date: "2027-01-05"))
+    ann.send(Server.history.write(own, "I opened this by mistake."))
+    older = ann.open_tab("/claims/{answered}?show=loss")
+    older.click("Discard the claim")
+    jo.send(Server.history.write(answered, "This isn't covered"))
+
+    refusal = "Our staff have written on this claim, so it stays on file."
+    older.click("Discard")
+    expect ann.send(Server.lists.mine()).size == 2 and older.screen().contains(refusal)
+    expect ann.send(Server.claims.discard(answered, Seen.of([]))) fails e and e.message == refusal
+    expect not ann.open_tab("/claims/{answered}?show=loss").is_visible("Discard the claim")
+
+    tab = ann.open_tab("/claims/{own}?show=loss")
+    tab.click("Discard the claim")
+    tab.click("Discard")
+    expect ann.send(Server.lists.mine()).map(it => copy it.id) == [answered]
+  })
+}
+
 test "staff can't correct or discard a claim" with scenarios {
   play(() => {
     id = claim_with(joined("ann"), [])
