@@ -197,6 +197,13 @@ pub State is saved_state.Stored {
     kept_history = tx.keeps_rule("a claim's history is never rewritten", only_grows)
     proved require kept_history
 
+    staff_word_stays = history.all_old_rows(before.history, row => {
+      not (inside(row).is_message and inside(row).author_id != row.owner)
+    })
+
+    kept_staff_word = tx.keeps_rule("a message from staff is never removed", staff_word_stays)
+    proved require kept_staff_word
+
     recorded_fairly = history.all_changes(before.history, (_, _, new_row) => {
       row = new_row else return true
       may_record(inside(row), actor(before, tx, row), tx.now)

@@ -210,6 +210,18 @@ test "a discarded claim leaves nothing behind" {
   expect is_discarded == (clears_history and clears_photos)
 }
 
+test "a message from staff is never removed, even with its claim" (role: Role, is_message: Bool) {
+  author_id = each("ann", "jo")
+  var before = state_with(blank_file())
+  before.history.put(("1", "a"), Private("ann", Event { ..hello_from(author_id), is_message }))
+  is_discarded = is_allowed(before, "ann", role, db => {
+    db.claims.remove("1")
+    db.history.clear()
+  })
+
+  expect is_discarded == (author_id == "ann" or not is_message)
+}
+
 // ## Quotas
 
 fn state_with_lines(count: Int, line: Event) -> State {
