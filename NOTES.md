@@ -6,7 +6,6 @@ Please answer these before a release. Each is a harm that today's rules permit.
 - **Should rulings stand when the loss is corrected?** Here they do, even if its day, cause or address changes, and the history shows what those were. The items could go back for new rulings instead.
 - **Does declining take authority?** Not here. An adjuster whose limit is $0 can decline a $10,000 item that a senior accepted, and sign that for good. The limit could have to cover what was claimed, and not just what's paid.
 - **May a manager have a claim here?** They may, and nothing keeps them from favoring it. They can set the deductible to $0, report their loss and set it back, since changes to the terms aren't recorded. They can also invite their own second address as an adjuster. A second manager could have to approve such a claim.
-- **Should a message keep a claim on file?** Not here. Until an item has been sent, the policyholder can discard the claim, and its messages go with it, even staff's word that the loss isn't covered. Any message from staff could stop that, though a claim that was opened by mistake would then stay.
 - **Who counts as a policyholder?** Anyone who joins, under any name. The app has no list of policies, so staff have to check that the home is insured. Each account has quotas, but many accounts could still fill the server, and staff can't remove their claims. Joining could be by invitation alone.
 
 The brief leaves these open too.
@@ -31,7 +30,7 @@ Authority
 8. Only a manager sets the wear rates, the category limits, the deductible and the signing limits, or gives out a role.
 9. Only the policyholder describes their loss and lists their belongings, with photos. They can't change an item that has a ruling, or remove its photos.
 10. A policyholder has one claim for each day of loss.
-11. A claim's history is never rewritten, and each line has its real author and time. It goes only with a discarded claim, and a claim can't be discarded once any item on it has been sent. It records each change to a sent item or its photos, and from then on, what the details of the loss were before each correction.
+11. A claim's history is never rewritten, and each line has its real author and time. It goes only with a discarded claim, and a claim can't be discarded once any item on it has been sent, or anyone but its policyholder has written a message on it. It records each change to a sent item or its photos, and from then on, what the details of the loss were before each correction.
 
 Who sees what
 
@@ -49,6 +48,7 @@ Who sees what
 - A new adjuster can't sign until a manager gives them a limit, and they lose it if their role changes or their account is disabled. They can't be given another until it's enabled.
 - A loss can't be dated in the future. Its details can be corrected until the first settlement.
 - A policyholder's message stays on the desk until staff reply, or say that no reply is needed.
+- Only a message from staff stops an unsent claim from being discarded. A manager's moving it to the current terms doesn't.
 - A claim holds up to 1,000 unsettled items at a time.
 - An account holds up to 50 claims. Its own messages and changes can add up to 20 MB or 20,000 lines to their history, and what staff add doesn't count.
 - The policyholder can add up to eight photos of 10 MB each to an unsettled item, and 1 GB in all.

@@ -40,7 +40,9 @@ export query details(user: User, db: State, id: Text) -> Details {
   Details {
     reported_at: file.reported_at,
     may_correct: is_unsettled and access.may(user, holder_id, :list),
-    may_discard: not file.was_sent and access.may(user, holder_id, :list),
+    may_discard: access.may(user, holder_id, :list)
+      and not file.was_sent
+      and not history.has_staff_message(db, id),
     newer_terms: if may_move and db.terms != file.ledger.terms { db.terms } else { none },
     other_claims: lists.held_by(db, user, holder_id).filter(it => may_review and it.id != id),
   }
@@ -98,6 +100,10 @@ export mutation discard(user: User, edit db: State, id: Text, seen_item_ids: See
   check_unsettled(file)
   if file.was_sent {
     fail calls.invalid("This claim has been sent to an adjuster, so it stays on file.")
+  }
+
+  if history.has_staff_message(db, id) {
+    fail calls.invalid("Our staff have written on this claim, so it stays on file.")
   }
 
   seen_item_ids.check_unchanged(file.open_items.keys())

@@ -5,7 +5,7 @@ import ./account { joined, signed_in }
 import ./listing { claim_with, entries_of, send_more, sofa }
 import ./lists
 import ./main { play }
-import ./people { adjuster_with }
+import ./people { adjuster_with, invited }
 import ./policy { set_deductible }
 import ./signing { accept_and_sign }
 
@@ -156,6 +156,39 @@ test "a claim that staff have written on can't be discarded, even from an older 
     tab.click("Discard the claim")
     tab.click("Discard")
     expect ann.send(Server.lists.mine()).map(it => copy it.id) == [answered]
+  })
+}
+
+test "a message keeps a claim if its author was staff then, and it isn't their own claim"
+    with scenarios {
+  play(() => {
+    (ann, (jo, jo_id)) = (joined("ann"), invited("jo", each(:adjuster, :manager)))
+    (hers, own) = (claim_with(ann, []), claim_with(jo, []))
+    for id in [copy hers, copy own] { jo.send(Server.history.write(id, "This isn't covered")) }
+    jo.send(Server.claims.discard(own, Seen.of([])))
+
+    signed_in("admin").send(Server.people.set_role(jo_id, :policyholder))
+    scenarios.kill()
+    scenarios.start([])
+    expect ann.send(Server.claims.discard(hers, Seen.of([]))) fails e
+      and e.message.starts_with("Our staff have written")
+  })
+}
+
+test "a claim that's written on and discarded at once is one or the other" with scenarios {
+  play(() => {
+    people = [adjuster_with("jo", none), joined("ann")]
+    id = claim_with(people[1], [])
+    rivals = [
+      Server.history.write(id, "This isn't covered"),
+      Server.claims.discard(id, Seen.of([])),
+    ]
+    [is_written, is_discarded] = simulate(only: [], () => {
+      tasks.map_index(2, i => people[i].post_call(rivals[i]).status() == 200)
+    }) else panic("there were two calls")
+
+    expect is_written != is_discarded
+    expect people[1].send(Server.lists.mine()).is_empty() == is_discarded
   })
 }
 

@@ -65,6 +65,18 @@ export mutation skip_reply(user: User, edit db: State, id: Text, seen_id: Seen<T
   opened.save(edit db)
 }
 
+// This goes by who wrote each message, and not by their role, which may have changed since.
+pub fn has_staff_message(db: State, id: Str) -> Bool {
+  claim result == any key: (Text, Text) {
+    key.0 == id
+      and db.saved_event(key) is some(event)
+      and event.is_message
+      and db.history.row(key)?.owner != event.author_id
+  }
+
+  db.history.count_by(it => it.from_staff, id) > 0
+}
+
 // `deed` follows the user's name, as in "accepted “Sofa”."
 pub fn record(edit db: State, edit tx: Tx, opened: OpenClaim, deed: Str) {
   _ = add(edit db, edit tx, opened, deed, is_message: false)

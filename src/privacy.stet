@@ -88,6 +88,7 @@ pub fn mine_tells_nothing(worlds: Worlds, user: User) -> ProofOnly<Bool> {
 
 pub fn details_tell_nothing(worlds: Worlds, user: User, id: Text) -> ProofOnly<Bool> {
   proved require worlds.look_alike_to(user)
+  proved require worlds.one.has_right_owners() and worlds.other.has_right_owners()
   claim result
 
   worlds.answer_alike(db => claims.details(user, db, id))

@@ -71,6 +71,7 @@ pub fn discarding_tells_nothing(
   seen: Seen<List<Text>>,
 ) -> ProofOnly<Bool> {
   proved require worlds.look_alike_to(user)
+  proved require worlds.one.has_right_owners() and worlds.other.has_right_owners()
   claim result
 
   worlds.change_alike(user, start, (db, _) => claims.discard(user, edit db, id, seen))

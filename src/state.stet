@@ -38,14 +38,17 @@ pub ClaimIndexes is store.Indexes<Text, Private<ClaimFile>> {
   }
 }
 
-// The bytes of history that each policyholder has added to their own claims.
-pub data HistoryIndexes { own_bytes: store.Index<Text> }
+// `own_bytes` is what each policyholder has added to their own claims' history, and `from_staff` has
+// the messages that anyone else has written, by claim.
+pub data HistoryIndexes { own_bytes: store.Index<Text>, from_staff: store.Index<Text> }
 
 pub HistoryIndexes is store.Indexes<(Text, Text), Private<Event>> {
-  fn add_keys(edit self, _key: (Text, Text), stored: Private<Event>) {
+  fn add_keys(edit self, key: (Text, Text), stored: Private<Event>) {
     event = stored.read_for_index(@own_bytes)
     if event.author_id == stored.owner {
       @own_bytes.add_amount(stored.owner, max(event.text.size, least_line_bytes))
+    } else if event.is_message {
+      @from_staff.add(key.0)
     }
   }
 }
