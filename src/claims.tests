@@ -7,7 +7,9 @@ import ./lists
 import ./main { play }
 import ./people { adjuster_with, invited }
 import ./policy { set_deductible }
+import ./rulings { accept_all, take_back_first }
 import ./signing { accept_and_sign }
+import ./overview
 
 // A scene starts on 2027-03-01.
 pub fn burst_pipe(date: Str = "2027-02-26") -> Loss {
@@ -106,6 +108,41 @@ test "a policyholder corrects a claim, and discards one made by mistake" with sc
     expect tab.texts(css(".claim-card h2")) == ["Burst pipe"]
     expect ann.send(Server.claims.discard(kept, Seen.of([]))) fails e
       and e.message == "This claim has been sent to an adjuster, so it stays on file."
+  })
+}
+
+test "only the story of a loss can change under a ruling" with scenarios, test_tabs {
+  play(() => {
+    (ann, jo, was) = (joined("ann"), adjuster_with("jo", 10_000), burst_pipe())
+    id = claim_with(ann, [sofa])
+    accept_all(jo, id)
+    refusal =
+      "An adjuster has to take back the rulings before the day, cause or address can change."
+    for now in [
+      burst_pipe("2027-02-25"),
+      Loss { ..was, cause: :fire },
+      Loss { ..was, address: "2 Oak Rd" },
+      Loss { ..was, address: "14 ALDER ROW" },
+      Loss { ..was, cause: :fire, story: "It burned." },
+    ] {
+      expect ann.send(Server.claims.correct(id, Edit.of(was, now))) fails e and e.message == refusal
+    }
+
+    retold = Loss { ..was, story: "It was above the hall." }
+    _ = ann.send(Server.claims.correct(id, Edit.of(was, retold)))
+    expect jo.send(Server.overview.of_claim(id)).loss == retold
+    expect entries_of(jo, id)[0].item.ruling is some(:accepted)
+
+    tab = ann.open_tab("/claims/{id}?show=loss")
+    tab.click("Correct the details")
+    tab.type("Cause", "fire")
+    tab.click("Save")
+    expect tab.has_text(css("dialog"), refusal)
+    take_back_first(jo, id)
+    tab.click("Save")
+    expect tab.is_visible("Fire or smoke at 14 Alder Row")
+    expect jo.send(Server.history.timeline(id, "")).lines[0].text
+      == "corrected the details of the loss. The cause was “Burst pipe”."
   })
 }
 

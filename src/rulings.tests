@@ -17,6 +17,12 @@ pub fn accept_all(adjuster: TestClient, id: Str) {
   adjuster.send(Server.rulings.accept_rest(id, waiting_in(adjuster, id)))
 }
 
+// Takes back the ruling on the claim's first item.
+pub fn take_back_first(adjuster: TestClient, id: Str) {
+  entry = copy entries_of(adjuster, id)[0]
+  adjuster.send(Server.rulings.take_back(id, entry.id, Seen.of(entry.item)))
+}
+
 test "a manager can't rule, and nor can the policyholder, even if they're an adjuster"
     with scenarios {
   play(() => {
