@@ -1,6 +1,6 @@
 import tasks
 import test_tabs { css }
-import server/scenarios
+import server/scenarios { TestClient }
 import ./account { joined, signed_in }
 import ./listing { claim_with, entries_of, send_more, sofa }
 import ./lists
@@ -18,6 +18,11 @@ pub fn burst_pipe(date: Str = "2027-02-26") -> Loss {
     address: "14 Alder Row",
     story: "A pipe burst above the living room.",
   }
+}
+
+pub fn correct_loss(holder: TestClient, id: Str, now: Loss) {
+  was = holder.send(Server.overview.of_claim(id)).loss
+  _ = holder.send(Server.claims.correct(id, Edit.of(was, now)))
 }
 
 test "a policyholder reports a loss, and nobody else's list has it" with scenarios, test_tabs {

@@ -2,6 +2,7 @@
 // written apart from the mutations and from access.stet, so that a slip there isn't here too.
 import ../share/belongings { Belonging }
 import ../share/items { Item }
+import ../share/losses { Loss }
 import ../share/money { Amount }
 import ../share/terms { Category, Terms }
 import ./claim_file { ClaimFile }
@@ -61,6 +62,15 @@ pub fn only_adjuster_rules(was: ClaimFile, now: ClaimFile, actor: Actor) -> Bool
   if actor.is_adjuster() { return true }
   now.open_items.all((id, item) => item.ruling is none or was.open_items.get(id) == item)
     and was.open_items.all((id, item) => item.ruling is none or now.open_items.get(id) == item)
+}
+
+// A ruling is about what happened, when and where, so only the story can change under one.
+pub fn keeps_ruled_loss(was: ClaimFile, now: ClaimFile) -> Bool {
+  has_only_new_story(was, now) or was.open_items.all((_, item) => item.ruling is none)
+}
+
+fn has_only_new_story(was: ClaimFile, now: ClaimFile) -> Bool {
+  now.loss == Loss { ..was.loss, story: now.loss.story }
 }
 
 pub fn keeps_terms(was: ClaimFile, now: ClaimFile, actor: Actor, current: Terms) -> Bool {

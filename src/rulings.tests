@@ -2,7 +2,9 @@ import calls { Edit }
 import test_tabs { css }
 import server/scenarios { TestClient, wait }
 import ../share/belongings { thing }
+import ../share/losses { Loss }
 import ./account { joined, signed_in }
+import ./claims { burst_pipe, correct_loss }
 import ./listing { claim_with, entries_of, send_more, sofa, television }
 import ./main { play }
 import ./overview { Entry }
@@ -64,7 +66,15 @@ test "a price can't be raised while an adjuster looks at it, or after their ruli
   })
 }
 
-type Meddling = nothing | change_item | remove_item | remove_photo | swap_photo
+type Meddling =
+  | nothing
+  | change_item
+  | remove_item
+  | remove_photo
+  | swap_photo
+  | change_day
+  | change_cause
+  | change_address
 
 test "any ruling is saved just if the policyholder has taken back nothing that was shown"
     with scenarios {
@@ -86,6 +96,9 @@ test "any ruling is saved just if the policyholder has taken back nothing that w
       :change_item => _ = ann.send(Server.listing.change(id, item_id, Edit.of(sofa, television)))
       :remove_item => ann.send(Server.listing.remove(id, item_id, seen))
       :remove_photo | :swap_photo => ann.send(Server.photos.remove(id, item_id, photo_ids[0]))
+      :change_day => correct_loss(ann, id, burst_pipe("2027-01-05"))
+      :change_cause => correct_loss(ann, id, Loss { ..burst_pipe(), cause: :fire })
+      :change_address => correct_loss(ann, id, Loss { ..burst_pipe(), address: "2 Oak Rd" })
     }
 
     if meddling is :swap_photo { _ = add_photo(ann, id, item_id) }

@@ -13,10 +13,10 @@ import ./balance
 import ./claim_file { ClaimFile }
 import ./roles { Role }
 import ./rules {
-  Actor, has_only_awarded_lines, keeps_settlements, keeps_terms, keeps_what_was_sent,
-  may_be_discarded, may_record, only_adjuster_rules, only_holder_lists, opens_blank,
-  pays_what_is_due, remembers_sending, reopens_nothing, settles_items_once, signer_has_authority,
-  stays_within_limits, takes_deductible_once,
+  Actor, has_only_awarded_lines, keeps_ruled_loss, keeps_settlements, keeps_terms,
+  keeps_what_was_sent, may_be_discarded, may_record, only_adjuster_rules, only_holder_lists,
+  opens_blank, pays_what_is_due, remembers_sending, reopens_nothing, settles_items_once,
+  signer_has_authority, stays_within_limits, takes_deductible_once,
 }
 
 // A form shows the message that follows each `where`.
@@ -38,8 +38,8 @@ pub ClaimIndexes is store.Indexes<Text, Private<ClaimFile>> {
   }
 }
 
-// `own_bytes` is what each policyholder has added to their own claims' history, and `from_staff` has
-// the messages that anyone else has written, by claim.
+// `own_bytes` is what each policyholder has added to their own claims' history, and `from_staff`
+// has the messages that anyone else has written, by claim.
 pub data HistoryIndexes { own_bytes: store.Index<Text>, from_staff: store.Index<Text> }
 
 pub HistoryIndexes is store.Indexes<(Text, Text), Private<Event>> {
@@ -155,6 +155,10 @@ pub State is saved_state.Stored {
     ruled_fairly = all_edits(before, after, tx, only_adjuster_rules)
     kept_rulings = tx.keeps_rule("only an adjuster rules, and not on their own claim", ruled_fairly)
     proved require kept_rulings
+
+    same_loss = all_edits(before, after, tx, (was, now, _) => keeps_ruled_loss(was, now))
+    kept_ruled_loss = tx.keeps_rule("only a loss's story changes under a ruling", same_loss)
+    proved require kept_ruled_loss
 
     same_terms =
       all_edits(before, after, tx, (was, now, who) => keeps_terms(was, now, who, before.terms))

@@ -1,6 +1,7 @@
 // These tests break each rule in `State.rules` on purpose. The mutations never do, so nothing else
 // would notice if a rule were weakened or removed.
 import ../share/items { Correction, Item, Ruling }
+import ../share/losses { Loss }
 import ./claim_file { Unanswered }
 import ./claims { burst_pipe }
 import ./ledger { Ledger, Signature }
@@ -162,6 +163,20 @@ test "only an adjuster rules, and not on their own claim" (role: Role) {
   swapped = Item { listed: television, sent_at: Moment.epoch(), ruling: some(:accepted) }
   expect not may_edit(ruled_file(), who, role, it => { it.open_items["sofa"] = swapped })
   expect not may_edit(ruled_file(), who, role, it => { it.open_items = Map() })
+}
+
+test "only a loss's story changes under a ruling" (ruling: Ruling) {
+  (was, has_ruling) = (burst_pipe(), each(true, false))
+  var file = if has_ruling { ruled_file(ruling) } else { sent_file() }
+  file.open_items["tv"] = Item { listed: television, sent_at: Moment.epoch() }
+  expect may_edit(file, "ann", :policyholder, it => { it.loss.story = "It burned." })
+  for now in [
+    Loss { ..was, cause: :fire },
+    burst_pipe("2026-01-01"),
+    Loss { ..was, address: "2" },
+  ] {
+    expect may_edit(file, "ann", :policyholder, it => { it.loss = now }) != has_ruling
+  }
 }
 
 test "a claim's history is never rewritten" (role: Role) {
