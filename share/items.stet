@@ -9,13 +9,14 @@ pub data Correction { belonging: Belonging, reason: Reason }
 pub type Ruling = accepted | corrected(Correction) | declined(Reason)
 
 // An item is a draft until it's sent. `listed` is always what the policyholder wrote.
-// `photos_removed` counts from when it was sent, so that a ruling is refused if it comes from a
-// screen that showed one of those.
+// The two counts run from when it was sent, so that a ruling is refused if it comes from a screen
+// that showed a removed photo, or the loss's earlier day, cause or address.
 pub data Item {
   listed: Belonging,
   sent_at: Moment? = none,
   ruling: Ruling? = none,
   photos_removed: Int = 0,
+  loss_revisions: Int = 0,
 } where ruling is none or sent_at is not none
 
 pub fn Item.is_sent(self) -> Bool { @sent_at is not none }

@@ -54,6 +54,23 @@ pub fn ClaimFile.open_item(self, item_id: Str) -> Item {
   @open_items.get(item_id) else fail calls.invalid("That item has been settled or removed.")
 }
 
+// A ruling goes by the day, the cause and the address, so only the story can change under one.
+pub fn ClaimFile.correct_loss(edit self, loss: Loss) {
+  if (loss.date, loss.cause, loss.address) != (@loss.date, @loss.cause, @loss.address) {
+    if @open_items.any((_, item) => item.ruling is not none) {
+      fail calls.invalid(
+        "An adjuster has to take back the rulings before the day, cause or address can change."
+      )
+    }
+
+    for _, edit item in @open_items {
+      if item.is_sent() { item.loss_revisions += 1 }
+    }
+  }
+
+  @loss = loss
+}
+
 // Sends those of these items that are drafts, and returns how many that was.
 pub fn ClaimFile.send(edit self, item_ids: [Text], now: Moment) -> Int {
   claim if result > 0 { @was_sent } else { identical(self, old self) }

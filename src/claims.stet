@@ -64,12 +64,12 @@ export mutation correct(
     history.record(edit db, edit tx, opened, "corrected the details of the loss.{earlier}")
   }
 
-  opened.file.loss = loss
+  opened.file.correct_loss(loss)
   opened.save(edit db)
   loss
 }
 
-// Staff may have ruled on these, and need them to notice one loss that has become two claims.
+// Staff may have relied on these, and need them to notice one loss that has become two claims.
 fn replaced_details(was: Loss, now: Loss) -> Text {
   var words = ""
   if was.cause != now.cause { words += " The cause was “{was.cause.label}”." }

@@ -80,12 +80,12 @@ test "the history keeps the day that a loss was moved from, and notes a removed 
     item_id = copy entries_of(ann, id)[0].id
     _ = add_photo(ann, id, item_id)
     ann.send(Server.photos.remove(id, item_id, entries_of(ann, id)[0].photo_ids[0]))
-    accept_all(jo, id)
     moved = Loss { ..burst_pipe("2026-01-01"), cause: :fire }
     _ = ann.send(Server.claims.correct(id, Edit.of(burst_pipe(), moved)))
+    accept_all(jo, id)
     expect jo.send(Server.history.timeline(id, "")).lines[..4].map(it => copy it.text) == [
-      "corrected the details of the loss. The cause was “Burst pipe”. The day was 2027-02-26.",
       "accepted 1 item as listed.",
+      "corrected the details of the loss. The cause was “Burst pipe”. The day was 2027-02-26.",
       "removed a photo of “Sofa”.",
       "added a photo of “Sofa”.",
     ]

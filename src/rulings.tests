@@ -1,4 +1,5 @@
 import calls { Edit }
+import tasks
 import test_tabs { css }
 import server/scenarios { TestClient, wait }
 import ../share/belongings { thing }
@@ -103,6 +104,25 @@ test "any ruling is saved just if the policyholder has taken back nothing that w
 
     if meddling is :swap_photo { _ = add_photo(ann, id, item_id) }
     expect (jo.post_call(ruling).status() == 200) == (meddling is :nothing)
+  })
+}
+
+test "of a ruling and a change of cause at the same moment, just one is saved" with scenarios {
+  play(() => {
+    people = [invited("jo", :adjuster).0, joined("ann")]
+    id = claim_with(people[1], [sofa])
+    (accepting, fire) = (
+      Server.rulings.accept_rest(id, waiting_in(people[0], id)),
+      Server.claims.correct(id, Edit.of(burst_pipe(), Loss { ..burst_pipe(), cause: :fire })),
+    )
+    [is_accepted, is_changed] = simulate(only: [], () => {
+      tasks.map_index(2, i => {
+        reply = if i == 0 { people[0].post_call(accepting) } else { people[1].post_call(fire) }
+        reply.status() == 200
+      })
+    }) else panic("there were two calls")
+
+    expect is_accepted != is_changed
   })
 }
 

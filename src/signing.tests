@@ -1,14 +1,13 @@
-import calls { Edit }
 import tasks
 import test_tabs { css }
 import server/scenarios { TestClient, becomes_true, kill, start, wait }
 import ../share/belongings { Belonging, thing }
 import ./account { joined, signed_in }
-import ./claims { burst_pipe }
+import ./claims { burst_pipe, correct_loss }
 import ./listing { claim_with, entries_of, send_more, sofa, television }
 import ./main { play }
 import ./people { adjuster_with, set_limit }
-import ./rulings { accept_all }
+import ./rulings { accept_all, take_back_first }
 import ./statements { width_of }
 import ./overview
 
@@ -94,13 +93,20 @@ test "a changed ruling stops a signature, even if the payment is the same" with 
   })
 }
 
-test "a loss that has been given another date stops a signature" with scenarios {
+test "a loss that has been given another date or story stops a signature" with scenarios {
   play(() => {
     (ann, jo) = (joined("ann"), adjuster_with("jo", 5_000))
     id = claim_with(ann, [sofa])
     accept_all(jo, id)
     signing = Server.signing.sign(id, Seen.of(proposal_for(jo, id)))
-    _ = ann.send(Server.claims.correct(id, Edit.of(burst_pipe(), burst_pipe("2027-01-01"))))
+    if each(true, false) {
+      correct_loss(ann, id, Loss { ..burst_pipe(), story: "It was above the hall." })
+    } else {
+      take_back_first(jo, id)
+      correct_loss(ann, id, burst_pipe("2027-01-01"))
+      accept_all(jo, id)
+    }
+
     expect jo.send(signing) fails e and e.code == "changed_elsewhere"
   })
 }
