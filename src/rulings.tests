@@ -2,7 +2,7 @@ import calls { Edit }
 import tasks
 import test_tabs { css }
 import server/scenarios { TestClient, wait }
-import ../share/belongings { thing }
+import ../share/belongings { Price, thing }
 import ../share/losses { Loss }
 import ./account { joined, signed_in }
 import ./claims { burst_pipe, correct_loss }
@@ -20,7 +20,17 @@ pub fn accept_all(adjuster: TestClient, id: Str) {
   adjuster.send(Server.rulings.accept_rest(id, waiting_in(adjuster, id)))
 }
 
-// Takes back the ruling on the claim's first item.
+pub fn decline_first(adjuster: TestClient, id: Str) {
+  entry = copy entries_of(adjuster, id)[0]
+  adjuster.send(Server.rulings.decline(id, entry.id, Seen.of(entry.item), "It dried out."))
+}
+
+pub fn reprice_first(adjuster: TestClient, id: Str, price: Price) {
+  entry = copy entries_of(adjuster, id)[0]
+  corrected = Belonging { ..entry.item.listed, price }
+  adjuster.send(Server.rulings.correct(id, entry.id, Seen.of(entry.item), corrected, "The receipt."))
+}
+
 pub fn take_back_first(adjuster: TestClient, id: Str) {
   entry = copy entries_of(adjuster, id)[0]
   adjuster.send(Server.rulings.take_back(id, entry.id, Seen.of(entry.item)))

@@ -7,7 +7,7 @@ import ./claims { burst_pipe, correct_loss }
 import ./listing { claim_with, entries_of, send_more, sofa, television }
 import ./main { play }
 import ./people { adjuster_with, set_limit }
-import ./rulings { accept_all, take_back_first }
+import ./rulings { accept_all, decline_first, reprice_first, take_back_first }
 import ./statements { width_of }
 import ./overview
 
@@ -37,6 +37,42 @@ test "a limit has to cover the running total, to the cent, and not just the new 
       and e.message == "The running total of $1,020.01 is over your signing limit of $1,020.00."
     sign_next(adjuster_with("sam", 1_020.01), id)
     expect paid_on(ann, id) == 1_020.01
+  })
+}
+
+test "declining takes the authority to have paid, and a signed cut isn't counted again"
+    with scenarios {
+  play(() => {
+    (ann, jo) = (joined("ann"), adjuster_with("jo", 0))
+    id = claim_with(ann, [thing("Table", :furniture, 10_000)])
+    accept_all(adjuster_with("sam", 10_000), id)
+    decline_first(jo, id)
+    expect sign_next(jo, id) fails e and e.kind is :forbidden
+    set_limit("jo", 9_499.99)
+    expect sign_next(jo, id) fails e
+      and e.message
+        == "With every item accepted as listed, the running total would be $9,500.00, which is over your signing limit of $9,499.99."
+    set_limit("jo", 9_500)
+    sign_next(jo, id)
+    expect paid_on(ann, id) == 0
+
+    send_more(ann, id, [thing("Chair", :furniture, 700)])
+    set_limit("jo", 200)
+    accept_and_sign(jo, id)
+    expect paid_on(ann, id) == 200
+  })
+}
+
+test "a correction takes authority for the greater figure, whichever way it goes" with scenarios {
+  play(() => {
+    (ann, jo) = (joined("ann"), adjuster_with("jo", 2_499.99))
+    is_cut = each(true, false)
+    id = claim_with(ann, [thing("Sofa", :furniture, if is_cut { 3_000 } else { 1_000 })])
+    reprice_first(jo, id, if is_cut { 1_000 } else { 3_000 })
+    expect sign_next(jo, id) fails e and e.message.ends_with("your signing limit of $2,499.99.")
+    set_limit("jo", 2_500)
+    sign_next(jo, id)
+    expect paid_on(ann, id) == if is_cut { 500 } else { 2_500 }
   })
 }
 
