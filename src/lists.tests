@@ -1,13 +1,14 @@
 import calls { Seen }
 import test_tabs { css }
 import server/scenarios { wait }
+import ../share/belongings { Price, thing }
 import ./account { joined, signed_in }
 import ./claims { burst_pipe }
 import ./listing { claim_with, send_more, sofa, television }
 import ./main { play }
-import ./people { adjuster_with }
-import ./rulings { accept_all }
-import ./signing { accept_and_sign, proposal_for }
+import ./people { adjuster_with, set_limit }
+import ./rulings { accept_all, decline_first, reprice_first }
+import ./signing { accept_and_sign, proposal_for, sign_next }
 
 test "the desk puts the longest wait first, and marks what's over a limit"
     with scenarios, test_tabs {
@@ -90,6 +91,41 @@ test "a manager is warned exactly when every adjuster's signature would be refus
     is_warned = signed_in("admin").open_tab("/").count(css(".captioned .warning")) == 1
     signing = Server.signing.sign(id, Seen.of(proposal_for(sam, id)))
     expect is_warned == [jo, sam].all(it => it.post_call(signing).status() != 200)
+  })
+}
+
+type Verdict = accept | cut | raise | decline
+
+test "the desk, the named signers and signing all ask for the greater total, to the cent"
+    with scenarios {
+  play(() => {
+    (ann, jo, manager) = (joined("ann"), adjuster_with("jo", 700), signed_in("admin"))
+    id = claim_with(ann, [thing("Chair", :furniture, 1_200)])
+    reprice_first(jo, id, 600)
+    sign_next(jo, id)
+
+    // $100 has been paid, and $9,400 is left of the limit for furniture.
+    (price, verdict): (Price, Verdict) = (each(3_000, 20_000), each(Verdict.all))
+    send_more(ann, id, [thing("Sofa", :furniture, price)])
+    match verdict {
+      :accept => accept_all(jo, id)
+      :cut => reprice_first(jo, id, price - 1_000)
+      :raise => reprice_first(jo, id, price + 1_000)
+      :decline => decline_first(jo, id)
+    }
+
+    needed: Amount = if price == 20_000 { 9_500 } else if verdict is :raise { 4_100 } else { 3_100 }
+    for limit in [needed - 0.01, needed] {
+      set_limit("jo", limit)
+      is_enough = limit == needed
+      for viewer in [copy jo, copy manager] {
+        expect viewer.send(Server.lists.desk(:open, Query {}))?.out_of_reach.is_empty() == is_enough
+        expect viewer.send(Server.signing.authority(id))?.signers.has("jo") == is_enough
+      }
+
+      signing = Server.signing.sign(id, Seen.of(proposal_for(jo, id)))
+      expect jo.post_call(signing).status() == if is_enough { 200 } else { 403 }
+    }
   })
 }
 

@@ -110,6 +110,13 @@ pub fn signer_has_authority(was: ClaimFile, now: ClaimFile, actor: Actor) -> Boo
     and now.ledger.paid() <= added.signature.limit
 }
 
+// Nobody refuses money that they couldn't have paid.
+pub fn signer_could_pay_as_listed(was: ClaimFile, now: ClaimFile) -> Bool {
+  added = new_settlement(was, now) else return true
+  asked = was.ledger.work_out(added.items.values().map(it => it.listed)).payment
+  was.ledger.paid() + asked <= added.signature.limit
+}
+
 // It settles all that was sent and nothing else, and those items then leave the open list.
 pub fn settles_items_once(was: ClaimFile, now: ClaimFile) -> Bool {
   added = new_settlement(was, now) else return true

@@ -16,7 +16,7 @@ import ./rules {
   Actor, has_only_awarded_lines, keeps_ruled_loss, keeps_settlements, keeps_terms,
   keeps_what_was_sent, may_be_discarded, may_record, only_adjuster_rules, only_holder_lists,
   opens_blank, pays_what_is_due, remembers_sending, reopens_nothing, settles_items_once,
-  signer_has_authority, stays_within_limits, takes_deductible_once,
+  signer_could_pay_as_listed, signer_has_authority, stays_within_limits, takes_deductible_once,
 }
 
 // A form shows the message that follows each `where`.
@@ -172,6 +172,10 @@ pub State is saved_state.Stored {
     has_authority = all_edits(before, after, tx, signer_has_authority)
     kept_has_authority = tx.keeps_rule("the signer's limit covers the running total", has_authority)
     proved require kept_has_authority
+
+    could_pay = all_edits(before, after, tx, (was, now, _) => signer_could_pay_as_listed(was, now))
+    kept_could_pay = tx.keeps_rule("the signer's limit covers the total as listed", could_pay)
+    proved require kept_could_pay
 
     settled_once = all_edits(before, after, tx, (was, now, _) => settles_items_once(was, now))
     kept_settled_once = tx.keeps_rule("each item is ruled on, and then settled once", settled_once)

@@ -373,6 +373,15 @@ test "only an adjuster signs, in their own name and within their own limit" (rol
   expect not may_sign(reopened_file(), signed(reopened_file(), limit: each(1_020, 9_000)))
 }
 
+test "the signer's limit covers the total as listed, whatever the ruling" (ruling: Ruling) {
+  (was, limit): (ClaimFile, Amount) = (ruled_file(ruling), each(0, 1_019.99, 1_020))
+  now = signed(was, limit: limit)
+  var before = state_with(was)
+  before.signing_limits.put("jo", limit)
+  is_signed = is_allowed(before, "jo", :adjuster, db => db.claims.put("1", Private("ann", now)))
+  expect is_signed == (limit == 1_020 and now.ledger.paid() <= limit)
+}
+
 test "a signed settlement never changes, and nor do its terms" (role: Role) {
   var file = signed(ruled_file())
   file.ledger.terms.deductible = 900
