@@ -3,7 +3,6 @@
 ## Open questions for the owner
 Please answer these before a release. Each is a harm that today's rules permit.
 - **What makes two reports the same loss?** Here, the same account and the same day, which may be any day in the past. So one loss under two dates or two accounts gets two sets of limits, and an adjuster with a $2,500 limit can sign $5,000 for it. Staff are shown that account's other claims, but not another account's at the same address. A manager could have to clear any claim that's near another in date or address.
-- **Does declining take authority?** Not here. An adjuster whose limit is $0 can decline a $10,000 item that a senior accepted, and sign that for good. The limit could have to cover what was claimed, and not just what's paid.
 - **May a manager have a claim here?** They may, and nothing keeps them from favoring it. They can set the deductible to $0, report their loss and set it back, since changes to the terms aren't recorded. They can also invite their own second address as an adjuster. A second manager could have to approve such a claim.
 - **Who counts as a policyholder?** Anyone who joins, under any name. The app has no list of policies, so staff have to check that the home is insured. Each account has quotas, but many accounts could still fill the server, and staff can't remove their claims. Joining could be by invitation alone.
 
@@ -24,7 +23,7 @@ Money
 
 Authority
 
-6. Only an adjuster signs, and only if their limit covers the claim's running total.
+6. Only an adjuster signs, and only if their limit covers both the claim's running total and what that would be if every item in this settlement were accepted as listed. Earlier settlements count as they were signed.
 7. Only an adjuster rules on an item. Nobody rules on or signs their own claim.
 8. Only a manager sets the wear rates, the category limits, the deductible and the signing limits, or gives out a role.
 9. Only the policyholder describes their loss and lists their belongings, with photos. They can't change an item that has a ruling, or remove its photos. While any item has a ruling, the loss's day, cause and address can't change.
@@ -44,6 +43,7 @@ Who sees what
 - Belongings are drafts until the policyholder sends them. Staff can see a draft, but can't rule on it.
 - An adjuster accepts an item, accepts it with corrected figures, or declines it. The last two need a reason, which the policyholder sees. A ruling can be changed or taken back until it's signed.
 - A settlement covers everything that has been sent, so each of those items needs a ruling first. Drafts stay behind, and don't count toward the running total.
+- Staff are shown the total as listed when it's the greater, on the desk and above the signature. The named signers and the desk's warnings go by the greater total. Ruling needs no limit.
 - A new adjuster can't sign until a manager gives them a limit, and they lose it if their role changes or their account is disabled. They can't be given another until it's enabled.
 - A loss can't be dated in the future. Its story can be corrected until the first settlement, and so can its day, cause and address, if no item has a ruling. Any change to how the address is spelled counts.
 - A policyholder's message stays on the desk until staff reply, or say that no reply is needed.

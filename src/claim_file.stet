@@ -2,6 +2,7 @@
 import calls
 import ../share/items { Item }
 import ../share/losses { Loss, Status }
+import ../share/money { Usd }
 import ../share/worksheets { Worksheet }
 import ./balance
 import ./ledger { Ledger, Signature, accepted_in }
@@ -134,6 +135,11 @@ pub spec fn ClaimFile.next_total(self) -> Int {
   balance.paid(@ledger) + @ledger.work_out(accepted_in(@sent_items())).payment.units
 }
 
+// What the running total would be if every item that has been sent were accepted as listed.
+pub fn ClaimFile.total_as_listed(self) -> Usd {
+  @ledger.paid() + @ledger.work_out(@sent_items().values().map(it => it.listed)).payment
+}
+
 pub fn ClaimFile.settle(edit self, signature: Signature) {
   claim every id, item in @open_items { (old @open_items).get(id) == item }
   claim every id, item in old @open_items { @open_items.has(id) != item.is_sent() }
@@ -152,6 +158,8 @@ pub fn ClaimFile.settle(edit self, signature: Signature) {
   claim rules.remembers_sending(old self, self)
   claim rules.keeps_settlements(old self, self)
   claim rules.reopens_nothing(old self, self)
+  claim rules.signer_could_pay_as_listed(old self, self)
+    == ((old self).total_as_listed() <= signature.limit)
   claim rules.pays_what_is_due(old self, self)
   claim if rules.takes_deductible_once(old self, self) returns holds { holds }
   claim rules.stays_within_limits(old self, self)

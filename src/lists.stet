@@ -14,7 +14,8 @@ import ./state { State }
 // A loss without its story, which is too long for the desk to hold for every claim.
 pub data Heading { cause: Cause, date: time.Date, address: Text }
 
-// `expected` is what the running total will be if everything that's waiting is accepted.
+// `expected` is what the running total will be if everything that's waiting is accepted, and
+// `as_listed` is what it would be if nothing that's unsettled had been corrected or declined.
 pub data Summary {
   key id: Text,
   reference: Text,
@@ -27,6 +28,7 @@ pub data Summary {
   waiting_since: Moment?,
   paid: Usd,
   expected: Usd,
+  as_listed: Usd,
 }
 
 pub Summary is fields.Fields
@@ -34,6 +36,8 @@ pub Summary is fields.Fields
 fn summarize(db: State, id: Str, holder_id: Str, file: ClaimFile) -> Summary {
   sent = file.sent_items()
   pending = if sent.size > 0 { file.estimate()?.payment else 0 } else { 0 }
+  expected = file.ledger.paid() + pending
+  is_disputed = sent.any((_, item) => item.ruling is some(:corrected(_) | :declined(_)))
   var sent_times = sent.values().filter_map(it => it.sent_at)
   if file.unanswered is some(unanswered) { sent_times.push(unanswered.since) }
   Summary {
@@ -47,7 +51,8 @@ fn summarize(db: State, id: Str, holder_id: Str, file: ClaimFile) -> Summary {
     needs_reply: file.unanswered is not none,
     waiting_since: sent_times.min(),
     paid: file.ledger.paid(),
-    expected: file.ledger.paid() + pending,
+    expected,
+    as_listed: if is_disputed { file.total_as_listed() } else { expected },
   }
 }
 
@@ -113,7 +118,7 @@ export query desk(user: User, db: State, tray: Tray, query: Query) -> Desk? {
     reach: access.signing_reach(db, user),
     out_of_reach: page.rows
       .filter(it => it.status is :in_review | :ready)
-      .filter(it => access.is_out_of_reach(db, user, it.holder_id, it.expected))
+      .filter(it => access.is_out_of_reach(db, user, it.holder_id, max(it.expected, it.as_listed)))
       .map(it => copy it.id),
     page,
   }

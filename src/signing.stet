@@ -19,7 +19,13 @@ import ./state { State }
 
 // What an adjuster puts their name to. `digest` changes with the loss, the terms, or any item or
 // ruling, even if the payment stays the same.
-pub data Proposal { number: Int, payment: Usd, running_total: Usd, digest: Text }
+pub data Proposal {
+  number: Int,
+  payment: Usd,
+  running_total: Usd,
+  total_as_listed: Usd,
+  digest: Text,
+}
 
 data Basis { items: Map<Text, Item>, terms: Terms, loss: Loss }
 
@@ -28,6 +34,7 @@ Basis is Json
 pub fn Proposal.new(file: ClaimFile) -> Proposal {
   claim result.number == file.ledger.settlements.size + 1
   claim result.running_total.units == file.next_total()
+  claim result.total_as_listed == file.total_as_listed()
   claim if file.status() is :ready { file.estimate()?.payment == result.payment }
 
   basis = Basis { items: file.sent_items(), terms: file.ledger.terms, loss: file.loss }
@@ -36,15 +43,22 @@ pub fn Proposal.new(file: ClaimFile) -> Proposal {
     number: file.ledger.settlements.size + 1,
     payment,
     running_total: file.ledger.paid() + payment,
+    total_as_listed: file.total_as_listed(),
     digest: codec.hex(sha256.sha256(json.encode(basis))),
   }
 }
 
+// Refusing money takes as much authority as paying it.
+fn Proposal.limit_needed(self) -> Usd { max(@running_total, @total_as_listed) }
+
 // Returns why an adjuster who has this limit can't sign, or none if they can.
-fn obstacle(file: ClaimFile, running_total: Usd, limit: Amount?) -> Text? {
+fn obstacle(file: ClaimFile, proposal: Proposal, limit: Amount?) -> Text? {
   // The rules would hold if nobody could ever sign, so this says exactly when someone can.
   claim (result is none)
-    == (file.status() is :ready and limit is some(most) and running_total <= most)
+    == (file.status() is :ready
+      and limit is some(most)
+      and proposal.running_total <= most
+      and proposal.total_as_listed <= most)
 
   match file.status() {
     :not_sent => return "There's nothing to sign until the policyholder sends their list."
@@ -54,12 +68,17 @@ fn obstacle(file: ClaimFile, running_total: Usd, limit: Amount?) -> Text? {
   }
 
   own = limit else return "You have no signing limit yet. A claims manager can give you one."
-  if running_total <= own { return none }
-  "The running total of {dollars(running_total)} is over your signing limit of {dollars(own)}."
+  if proposal.limit_needed() <= own { return none }
+  over = "over your signing limit of {dollars(own)}."
+  if proposal.total_as_listed > proposal.running_total {
+    "With every item accepted as listed, the running total would be "
+      + "{dollars(proposal.total_as_listed)}, which is {over}"
+  } else {
+    "The running total of {dollars(proposal.running_total)} is {over}"
+  }
 }
 
-// `signers` are the names of the adjusters whose limits cover the running total, lowest limit
-// first.
+// `signers` are the names of the adjusters whose limits cover both totals, lowest limit first.
 pub data Authority { proposal: Proposal, limit: Amount?, obstacle: Text?, signers: List<Text> }
 
 // The policyholder gets none, since signing limits are only for staff to know.
@@ -72,10 +91,10 @@ export query authority(user: User, db: State, id: Text) -> Authority? {
   if not access.may(user, opened.holder_id, :review) { return none }
 
   (proposal, limit) = (Proposal(opened.file), db.signing_limits.get(user.id))
-  signers = access.signers_for(db, opened.holder_id, proposal.running_total)
+  signers = access.signers_for(db, opened.holder_id, proposal.limit_needed())
     .map(signer_id => account.name_of(db, signer_id))
   why_not: Text? = if access.may(user, opened.holder_id, :decide) {
-    obstacle(opened.file, proposal.running_total, limit)
+    obstacle(opened.file, proposal, limit)
   } else {
     "Only an adjuster can sign."
   }
@@ -89,6 +108,7 @@ spec fn is_fair(db: State, user: User, id: Str, shown: Proposal) -> Bool {
   access.is_entitled(db, user, id, :decide)
     and file.status() is :ready
     and file.next_total() <= limit.units
+    and file.total_as_listed() <= limit
     and shown == Proposal(file)
 }
 
@@ -119,11 +139,12 @@ fn check_signable(file: ClaimFile, limit: Amount?, seen: Seen<Proposal>) -> Amou
     == (file.status() is :ready
       and limit is some(most)
       and file.next_total() <= most.units
+      and file.total_as_listed() <= most
       and seen.value == Proposal(file))
   claim if succeeds { limit == result }
 
   proposal = Proposal(file)
-  if obstacle(file, proposal.running_total, limit) is some(reason) { fail calls.forbidden(reason) }
+  if obstacle(file, proposal, limit) is some(reason) { fail calls.forbidden(reason) }
   seen.check_unchanged(proposal)
   limit else panic("having no limit is an obstacle")
 }

@@ -245,6 +245,33 @@ test "a junior adjuster is told who can sign, and that adjuster does" with scena
   })
 }
 
+test "staff are shown the total as listed just when it's the greater" with scenarios, test_tabs {
+  play(() => {
+    (ann, jo, _) = (joined("ann"), adjuster_with("jo", 1_000), adjuster_with("sam", 2_500))
+    id = claim_with(ann, [thing("Sofa", :furniture, 3_000)])
+    address = "/claims/{id}/settlements/1"
+    reprice_first(jo, id, 1_000)
+    for who in [copy jo, signed_in("admin")] {
+      tab = who.open_tab(address)
+      expect tab.texts(css(".as-listed strong")) == ["$500.00", "$2,500.00"]
+      expect tab.is_visible("This total is within the authority of sam.")
+    }
+
+    expect jo.open_tab(address).texts(css(".meter .spread > span"))
+      == ["Total as listed $2,500.00", "Your limit $1,000.00"]
+    expect jo.open_tab("/").texts(css(".captioned > *"))
+      == ["$500.00", "$2,500.00 as listed", "Over your limit"]
+    expect ann.open_tab(address).count(css(".as-listed")) == 0
+
+    reprice_first(jo, id, 3_500)
+    tab = jo.open_tab(address)
+    expect tab.count(css(".as-listed")) == 0
+    expect tab.texts(css(".meter .spread > span"))
+      == ["Running total $3,000.00", "Your limit $1,000.00"]
+    expect jo.open_tab("/").texts(css(".captioned > *")) == ["$3,000.00", "Over your limit"]
+  })
+}
+
 test "a settlement that grows while the question is open isn't signed" with scenarios, test_tabs {
   play(() => {
     (ann, jo, sam) = (joined("ann"), adjuster_with("jo", 9_000), adjuster_with("sam", none))

@@ -74,6 +74,9 @@ pub view DeskView(
             "paid" => "{dollars(summary.paid)}"
             else => <div class="captioned">
               <strong>{dollars(summary.expected)}</strong>
+              if summary.as_listed > summary.expected {
+                <small>"{dollars(summary.as_listed)} as listed"</small>
+              }
               if work.out_of_reach.has(summary.id) {
                 <small class="warning">
                   if role is :manager { "Nobody can sign" } else { "Over your limit" }

@@ -48,7 +48,8 @@ pub view LimitDialog(person: Person, on.close) {
     >
       <h2>"{person.name}'s signing limit"</h2>
       <p class="muted">
-        "They can sign a settlement only if all that's paid on the claim stays within this. "
+        "They can sign a settlement only if all that's paid on the claim stays within this, "
+        "and still would if that settlement's items were all accepted as listed. "
         "Leave it blank, and they can't sign at all."
       </p>
       <Field label="Limit in dollars" inputmode="decimal" value={edit @draft}/>

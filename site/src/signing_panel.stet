@@ -11,11 +11,24 @@ import ./breakdown { Segment }
 pub view SigningPanel(id: Text, authority: Authority) {
   live proposal = authority.proposal
   live decision = calls.deciding_on(@proposal)
+  live is_cut = @proposal.total_as_listed > @proposal.running_total
 
   <div class="card stack signing">
     <h2>"Signature"</h2>
+    if @is_cut {
+      <p class="as-listed">
+        "The running total is " <strong>{dollars(@proposal.running_total)}</strong>
+        ". With every item accepted as listed, it would be "
+        <strong>{dollars(@proposal.total_as_listed)}</strong>
+        ", so the signer's limit has to cover that."
+      </p>
+    }
     if authority.limit is some(limit) {
-      <AuthorityMeter total={@proposal.running_total} limit={limit}/>
+      <AuthorityMeter
+        label={if @is_cut { "Total as listed" } else { "Running total" }}
+        total={max(@proposal.running_total, @proposal.total_as_listed)}
+        limit={limit}
+      />
     }
     if authority.obstacle is some(obstacle) {
       <p class="alert warning">{obstacle}</p>
@@ -38,12 +51,12 @@ pub view SigningPanel(id: Text, authority: Authority) {
   </div>
 }
 
-view AuthorityMeter(total: Usd, limit: Usd) {
+view AuthorityMeter(label: Str, total: Usd, limit: Usd) {
   live whole = max(total, limit)
 
   <div class="meter">
     <div class="spread">
-      <span>"Running total " <strong>{dollars(total)}</strong></span>
+      <span>"{label} " <strong>{dollars(total)}</strong></span>
       <span>"Your limit " <strong>{dollars(limit)}</strong></span>
     </div>
     <div class="bar" aria-hidden="true">
