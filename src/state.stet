@@ -11,6 +11,7 @@ import ../share/money { Amount }
 import ../share/terms { Terms, starting_terms }
 import ./balance
 import ./claim_file { ClaimFile }
+import ./record { Change, Entry }
 import ./roles { Role }
 import ./rules {
   Actor, has_only_awarded_lines, keeps_ruled_loss, keeps_settlements, keeps_terms,
@@ -73,6 +74,7 @@ pub type State {
 
   // By claim, item and id.
   pub photos: store.Table<(Text, Text, Text), Private<SavedFile>> = store.Table(),
+  pub record: store.Table<Text, Entry> = store.Table(),  // by id, which is oldest first
 }
 
 pub State is store.Tables
@@ -101,7 +103,7 @@ pub State is saved_state.Stored {
   // nothing is saved. Each `proved require` shows that no mutation can break its rule.
   fn rules(before: State, after: State, edit tx: saved_state.Tx) {
     // A new table won't compile until it's listed here. Give it a rule, or write `name: _`.
-    State { names, terms: _, signing_limits, claims, history, photos } = after
+    State { names, terms: _, signing_limits, claims, history, photos, record: _ } = after
 
     only_own_name = names.all_changes(before.names, (member_id, _, _) => member_id == tx.user_id)
     kept_names = tx.keeps_rule(
@@ -126,6 +128,40 @@ pub State is saved_state.Stored {
       "only a manager gives out a role",
       tx.members.new_roles().is_empty() or tx.role >= Role.manager.rank(),
     )
+
+    terms_show = after.terms == before.terms
+      or adds_to_record(before, after, change => change == :terms(before.terms, after.terms))
+    kept_terms_record = tx.keeps_rule("a change to the terms is recorded", terms_show)
+    proved require kept_terms_record
+
+    limits_show = signing_limits.all_changes(before.signing_limits, (id, old_limit, new_limit) => {
+      adds_to_record(before, after, change => {
+        change is :limit(whose, was, now)
+          and whose.id == id
+          and was == old_limit
+          and now == new_limit
+      })
+    })
+
+    kept_limits_record = tx.keeps_rule("a change to a signing limit is recorded", limits_show)
+    proved require kept_limits_record
+
+    roles_show = tx.members.new_roles().all(given => {
+      adds_to_record(before, after, change => {
+        change is :role(whose, _, now, _) and whose.id == given.id and now?.rank() == given.role
+      })
+    })
+
+    tx.guard_rule("a role that's given is recorded", roles_show)
+
+    record_only_grows = after.record.all_changes(before.record, (_, old_entry, new_entry) => {
+      (none, some(entry)) = (old_entry, new_entry) else return false
+      entry.author.id == tx.user_id and entry.at == tx.now and tx.role >= Role.manager.rank()
+    })
+
+    kept_record =
+      tx.keeps_rule("the record is only added to, in a manager's own name", record_only_grows)
+    proved require kept_record
 
     opened_fairly = claims.all_changes(
       before.claims,
@@ -378,6 +414,12 @@ fn all_edits(
 
 fn adds_to_history(before: State, after: State, claim_id: Str) -> Bool {
   after.history.count_under(claim_id) > before.history.count_under(claim_id)
+}
+
+fn adds_to_record(before: State, after: State, is_wanted: fn(Change) -> Bool) -> Bool {
+  not after.record.all_changes(before.record, (_, _, added) => {
+    not (added is some(entry) and is_wanted(entry.change))
+  })
 }
 
 fn actor<T>(db: State, tx: saved_state.Tx, row: Private<T>) -> Actor {

@@ -6,6 +6,7 @@ import ./claim_file { Unanswered }
 import ./claims { burst_pipe }
 import ./ledger { Ledger, Signature }
 import ./listing { sofa, television }
+import ./record { Party }
 
 fn blank_file() -> ClaimFile {
   ClaimFile {
@@ -71,22 +72,91 @@ test "only a manager can set someone else's name" (role: Role) {
   expect is_allowed(State {}, "bo", role, db => db.names.put("ann", "Ann")) == (role is :manager)
 }
 
+// These aren't recorded, which breaks a later rule even if a manager makes them.
+fn rule_broken_by(user_id: Str, role: Role, make_edit: fn(edit State)) -> Text {
+  var after = State {}, tx = saved_state.fake_tx(user_id, Moment.epoch(), role.rank())
+  make_edit(edit after)
+  saved_state.run_rules(State {}, after, edit tx)
+  "{tx.broken_rule?.reason else ""}"
+}
+
 test "only a manager sets the terms" (role: Role) {
-  expect is_allowed(State {}, "bo", role, db => { db.terms.deductible = 0 }) == (role is :manager)
+  broken = rule_broken_by("bo", role, db => { db.terms.deductible = 0 })
+  expect broken
+    == if role is :manager {
+      "a change to the terms is recorded"
+    } else {
+      "only a manager sets the terms"
+    }
 }
 
 test "only a manager sets a signing limit" (role: Role) {
-  expect is_allowed(State {}, each("jo", "bo"), role, db => db.signing_limits.put("jo", 100))
-    == (role is :manager)
+  broken = rule_broken_by(each("jo", "bo"), role, db => db.signing_limits.put("jo", 100))
+  expect broken
+    == if role is :manager {
+      "a change to a signing limit is recorded"
+    } else {
+      "only a manager sets a signing limit"
+    }
 }
 
-test "only a manager gives out a role" {
-  role = each(Role.all)
-  var tx = saved_state.fake_tx("bo", Moment.epoch(), role.rank())
+fn party(id: Str) -> Party { Party { id, name: id, email: "{id}@example.com" } }
+
+fn entry_by(author_id: Str, change: Change) -> Entry {
+  Entry { author: party(author_id), at: Moment.epoch(), change }
+}
+
+test "only a manager gives out a role, and it's recorded as it was given" {
+  (role, recorded): (Role, Role?) = (each(Role.all), each(none, some(:adjuster), some(:manager)))
+  var after = State {}, tx = saved_state.fake_tx("bo", Moment.epoch(), role.rank())
   member = members.add_account(edit tx, "ann", members.no_password(), database)
   members.set_role(edit tx, member.id, Role.adjuster.rank(), members.allowed_by_app(), database)
-  saved_state.run_rules(State {}, State {}, edit tx)
-  expect (tx.broken_rule is none) == (role is :manager)
+  if recorded is not none {
+    after.record.put("a", entry_by("bo", :role(party(member.id), none, recorded, :invitation)))
+  }
+
+  saved_state.run_rules(State {}, after, edit tx)
+  expect (tx.broken_rule is none) == (role is :manager and recorded is some(:adjuster))
+  expect (tx.broken_rule?.reason == "only a manager gives out a role") == (role is not :manager)
+}
+
+test "a change to the terms is recorded with its real values" {
+  free = Terms { ..starting_terms, deductible: 0 }
+  (was, now) = (each(starting_terms, free), each(starting_terms, free))
+  is_saved = is_allowed(State {}, "bo", :manager, db => {
+    db.terms = free
+    db.record.put("a", entry_by("bo", :terms(was, now)))
+  })
+
+  expect is_saved == (was == starting_terms and now == free)
+}
+
+test "a change to a signing limit is recorded with its real values, and whose it is" {
+  limits: List<Amount?> = [none, 100, 1_020]
+  (whose, was, now, real) = (each("jo", "ann"), each(limits), each(limits), each(limits[..2]))
+  is_saved = is_allowed(state_with(blank_file()), "bo", :manager, db => {
+    if real is some(limit) {
+      db.signing_limits.put("jo", limit)
+    } else {
+      db.signing_limits.remove("jo")
+    }
+
+    db.record.put("a", entry_by("bo", :limit(party(whose), was, now)))
+  })
+
+  expect is_saved == (whose == "jo" and was == 1_020 and now == real)
+}
+
+test "the record is only added to, in a manager's own name" (role: Role) {
+  entry = entry_by("bo", :role(party("jo"), some(:adjuster), none, :withdrawal))
+  var before = State {}
+  before.record.put("a", entry_by("bo", :limit(party("jo"), none, some(100))))
+  backdated = Entry { ..entry, at: Moment.epoch() - 1h }
+  expect is_allowed(before, "bo", role, db => db.record.put("b", entry)) == (role is :manager)
+  expect not is_allowed(before, "mo", role, db => db.record.put("b", entry))
+  expect not is_allowed(before, "bo", role, db => db.record.put("b", backdated))
+  expect not is_allowed(before, "bo", role, db => db.record.put("a", entry))
+  expect not is_allowed(before, "bo", role, db => db.record.remove("a"))
 }
 
 fn may_open(user_id: Str, file: ClaimFile) -> Bool {
