@@ -3,7 +3,6 @@
 ## Open questions for the owner
 Please answer these before a release. Each is a harm that today's rules permit.
 - **What makes two reports the same loss?** Here, the same account and the same day, which may be any day in the past. So one loss under two dates or two accounts gets two sets of limits, and an adjuster with a $2,500 limit can sign $5,000 for it. Staff are shown that account's other claims, but not another account's at the same address. A manager could have to clear any claim that's near another in date or address.
-- **May a manager have a claim here?** They may, and nothing keeps them from favoring it. They can set the deductible to $0, report their loss and set it back, since changes to the terms aren't recorded. They can also invite their own second address as an adjuster. A second manager could have to approve such a claim.
 - **Who counts as a policyholder?** Anyone who joins, under any name. The app has no list of policies, so staff have to check that the home is insured. Each account has quotas, but many accounts could still fill the server, and staff can't remove their claims. Joining could be by invitation alone.
 
 The brief leaves these open too.
@@ -29,12 +28,13 @@ Authority
 9. Only the policyholder describes their loss and lists their belongings, with photos. They can't change an item that has a ruling, or remove its photos. While any item has a ruling, the loss's day, cause and address can't change.
 10. A policyholder has one claim for each day of loss.
 11. A claim's history is never rewritten, and each line has its real author and time. It goes only with a discarded claim, and a claim can't be discarded once any item on it has been sent, or anyone but its policyholder has written a message on it. It records each change to a sent item or its photos, and from then on, what the details of the loss were before each correction.
+12. Every change to the terms, a signing limit or a role is recorded, invitations included: who, when, whose, and the values before and after. Nobody edits that record.
 
 Who sees what
 
-12. A policyholder sees only their own claims, with their photos and messages, and never sees a signing limit.
-13. Adjusters and managers see every claim. Only managers see and manage accounts.
-14. Everyone who is signed in can read the current terms. A visitor sees nothing.
+13. A policyholder sees only their own claims, with their photos and messages, and never sees a signing limit.
+14. Adjusters and managers see every claim. Only managers see and manage accounts, or read the record.
+15. Everyone who is signed in can read the current terms. A visitor sees nothing.
 
 ## Other rules that a user would notice
 - Wear is the yearly rate times the age, counted by the month, and at most the whole price. It's rounded down to the cent, in the policyholder's favor.
@@ -45,6 +45,8 @@ Who sees what
 - A settlement covers everything that has been sent, so each of those items needs a ruling first. Drafts stay behind, and don't count toward the running total.
 - Staff are shown the total as listed when it's the greater, on the desk and above the signature. The named signers and the desk's warnings go by the greater total. Ruling needs no limit.
 - A new adjuster can't sign until a manager gives them a limit, and they lose it if their role changes or their account is disabled. They can't be given another until it's enabled.
+- The record has the newest first, with each name and email address as it was then. It includes a withdrawn invitation, a manager whom ADMIN_EMAIL added, and a limit that went with a role or a disabled account. It leaves out joining, disabling and enabling, and a save that changed nothing.
+- Above the signature, and again when they confirm it, staff are told if the claim's terms differ from the current ones. That doesn't stop them.
 - A loss can't be dated in the future. Its story can be corrected until the first settlement, and so can its day, cause and address, if no item has a ruling. Any change to how the address is spelled counts.
 - A policyholder's message stays on the desk until staff reply, or say that no reply is needed.
 - Only a message from staff stops an unsent claim from being discarded. A manager's moving it to the current terms doesn't.

@@ -95,6 +95,7 @@ main.statement { max-width: 52rem; overflow-wrap: anywhere }
 .step h2 { display: flex; align-items: center; gap: 0.625rem }
 .step h2 span { display: grid; place-items: center; width: 1.75rem; height: 1.75rem; border-radius: 50%; background: var(--selected); color: var(--primary-text); font: 600 0.875rem var(--font-sans) }
 .captioned small { display: block; color: var(--muted-foreground); font-weight: 400 }
+.party { padding-block: 0.25rem; overflow-wrap: anywhere }
 .captioned small.warning { color: var(--warning) }
 .signature { gap: 0.25rem; break-inside: avoid }
 .signer { font: italic 1.75rem var(--font-heading); color: var(--primary-text) }

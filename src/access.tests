@@ -152,11 +152,13 @@ fn pry(outsider: TestClient, id: Str, shown: Reply) {
 fn first_limit(limit: Amount?) -> Edit<Amount?> { Edit.of(none, limit) }
 
 // What an adjuster may use goes after `except`, so that a route that's added later is refused too.
-const not_for_adjusters = "/_calls/people/* /_calls/policy/* except /_calls/policy/current"
+const not_for_adjusters =
+  "/_calls/people/* /_calls/record/* /_calls/policy/* except /_calls/policy/current"
 
 const only_for_staff: List<Text> = [
   "/_calls/people/*",
   "/_calls/policy/change",
+  "/_calls/record/*",
   "/_calls/rulings/*",
   "/_calls/signing/sign",
   "/_calls/claims/apply_current_terms",

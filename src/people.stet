@@ -9,10 +9,12 @@ import fields
 import server/backend { After, Staff, Tx }
 import server/members
 import server/password_reset
+import server/saved_state { Draft }
 import ../share/money { Amount }
 import ./account
 import ./account { UserName }
 import ./account_mail
+import ./record { Party }
 import ./roles
 import ./roles { Role }
 import ./state { database, State }
@@ -25,7 +27,11 @@ pub fn add_first_manager() {
     "ADMIN_PASSWORD",
     database,
     Role.manager.rank(),
-    (draft, manager) => { draft.state.names.insert(manager.id, "Claims manager") },
+    (Draft { state: db, tx }, manager) => {
+      db.names.insert(manager.id, "Claims manager")
+      whose = record.party(db, tx, manager.id)
+      record.add(edit db, edit tx, :role(whose, none, some(:manager), :server_settings))
+    },
   )
 }
 
@@ -67,23 +73,31 @@ data Invitation { name: UserName, email: Text, role: Role }
 
 Invitation is backend.Change {
   fn save(self, staff: Staff, edit db: State, edit tx: Tx) {
+    was = tx.members.any_by_name(@email).map(earlier => roles.with_rank(earlier.role))
     member = password_reset.invite(edit tx, @email, members.as_staff(staff), database)
     members.set_role(edit tx, member.id, @role.rank(), members.as_staff(staff), database)
     db.names.put(member.id, @name)
-    if @role is not :adjuster { db.signing_limits.remove(member.id) }
+    whose = record.party(db, tx, member.id)
+    record.add(edit db, edit tx, :role(whose, was, some(@role), :invitation))
+    if @role is not :adjuster { change_limit(edit db, edit tx, whose, none) }
   }
 }
 
 // Removes someone who hasn't accepted, which ends their link and frees their address.
 export mutation withdraw(staff: Staff, edit db: State, edit tx: Tx, id: Text) {
+  (whose, was) = (record.party(db, tx, id), role_of(tx, id))
   members.withdraw_invitation(edit tx, id, members.as_staff(staff), database)
   db.names.remove(id)
-  db.signing_limits.remove(id)
+  record.add(edit db, edit tx, :role(whose, was, none, :withdrawal))
+  change_limit(edit db, edit tx, whose, none)
 }
 
 export mutation set_role(staff: Staff, edit db: State, edit tx: Tx, id: Text, role: Role) {
+  (whose, was) = (record.party(db, tx, id), role_of(tx, id))
+  if was == role and id != staff.id { return }  // Their own account is refused below.
   members.set_role(edit tx, id, role.rank(), members.as_staff(staff), database)
-  if role is not :adjuster { db.signing_limits.remove(id) }
+  record.add(edit db, edit tx, :role(whose, was, some(role), :by_hand))
+  if role is not :adjuster { change_limit(edit db, edit tx, whose, none) }
 
   // A repeated request mustn't bring back a reply that was meant for their old role.
   tx.withhold_stored_responses(id)
@@ -111,16 +125,11 @@ export mutation set_signing_limit(
   }
 
   limit = edited.over(db.signing_limits.get(id))
-  if limit is some(amount) {
-    if member?.disabled == true {
-      fail calls.invalid("Enable their account before you give them a signing limit.")
-    }
-
-    db.signing_limits.put(id, amount)
-  } else {
-    db.signing_limits.remove(id)
+  if limit is not none and member?.disabled == true {
+    fail calls.invalid("Enable their account before you give them a signing limit.")
   }
 
+  change_limit(edit db, edit tx, record.party(db, tx, id), limit)
   limit
 }
 
@@ -134,8 +143,21 @@ export mutation set_disabled(
 ) {
   if is_disabled {
     members.disable(edit tx, id, members.as_staff(staff), database)
-    db.signing_limits.remove(id)
+    change_limit(edit db, edit tx, record.party(db, tx, id), none)
   } else {
     members.enable(edit tx, id, members.as_staff(staff), database)
+  }
+}
+
+fn role_of(tx: Tx, id: Str) -> Role? { roles.with_rank((try tx.members.get(id)).role) }
+
+fn change_limit(edit db: State, edit tx: Tx, whose: Party, limit: Amount?) {
+  was = db.signing_limits.get(whose.id)
+  if limit == was { return }
+  record.add(edit db, edit tx, :limit(whose, was, limit))
+  if limit is some(amount) {
+    db.signing_limits.put(whose.id, amount)
+  } else {
+    db.signing_limits.remove(whose.id)
   }
 }

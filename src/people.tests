@@ -3,6 +3,7 @@ import server/scenarios { TestClient, anonymous, checkpoint }
 import ./account { mailed_code, signed_in }
 import ./main { play }
 import ./people
+import ./record
 import ./reset
 import ./roles { Role }
 
@@ -128,7 +129,7 @@ type AccountChange =
 // A manager may ask for any of these at any time, so some are refused.
 fn AccountChange.attempt(self, manager: TestClient, person: Person) {
   (id, limit) = (person.id, person.signing_limit)
-  _ = match self {
+  reply = match self {
     :give_limit => manager.post_call(Server.people.set_signing_limit(id, Edit.of(limit, some(100))))
     :remove_limit => manager.post_call(Server.people.set_signing_limit(id, Edit.of(limit, none)))
     :give_role(role) => manager.post_call(Server.people.set_role(id, role))
@@ -136,6 +137,8 @@ fn AccountChange.attempt(self, manager: TestClient, person: Person) {
     :disable => manager.post_call(Server.people.set_disabled(id, true))
     :enable => manager.post_call(Server.people.set_disabled(id, false))
   }
+
+  expect reply.status() < 500
 }
 
 const account_changes: List<AccountChange> = [
@@ -161,5 +164,33 @@ test "after any two changes to an account, only an enabled adjuster has a limit"
       expect may_sign or jo.signing_limit is none
       if may_sign and change is :give_limit { expect jo.signing_limit == 100 }
     }
+  })
+}
+
+test "after any two changes to an account, the record leads to its role and its limit"
+    with scenarios {
+  play(() => {
+    manager = signed_in("admin")
+    manager.send(Server.people.invite("jo", "jo@example.com", :adjuster))
+    changes: List<AccountChange> = [:give_limit, each(account_changes), each(account_changes)]
+    for change in changes { change.attempt(manager, listed(manager, "jo")) }
+
+    jo = listed(manager, "jo")
+    var role: Role? = none, limit: Amount? = none
+    for line in manager.send(Server.record.list("")).lines.reversed()[1..] {
+      match line.change {
+        :role(whose, was, now, way) => {
+          expect whose.id == jo.id and was == role and (now != was or way is :invitation)
+          role = now
+        }
+        :limit(whose, was, now) => {
+          expect whose.id == jo.id and was == limit and now != was
+          limit = now
+        }
+        :terms(_, _) => panic("the terms weren't changed")
+      }
+    }
+
+    expect role == jo.role and limit == jo.signing_limit
   })
 }

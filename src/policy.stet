@@ -1,14 +1,15 @@
 // The terms that each new claim gets.
 import calls { Edit }
-import server/backend { User }
+import server/backend { Tx, User }
 import ../share/terms { Category, Terms }
 import ./access
+import ./record
 import ./state { State }
 
 export query current(_: User, db: State) -> Terms { db.terms }
 
 // allow(mass-assignment): A manager sets all of the terms.
-export mutation change(user: User, edit db: State, edited: Edit<Terms>) -> Terms {
+export mutation change(user: User, edit db: State, edit tx: Tx, edited: Edit<Terms>) -> Terms {
   // `State.rules` would hold if a manager's change saved any terms at all.
   claim if succeeds { db.terms == edited.over(old db.terms) }
 
@@ -18,6 +19,7 @@ export mutation change(user: User, edit db: State, edited: Edit<Terms>) -> Terms
     fail calls.invalid("The terms have to list each category once.")
   }
 
-  db.terms = changed
+  was = replace(edit db.terms, changed)
+  if changed != was { record.add(edit db, edit tx, :terms(was, changed)) }
   changed
 }

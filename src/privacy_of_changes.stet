@@ -213,7 +213,7 @@ fn StaffChange.make(self, user: User, edit db: State, edit tx: Tx, id: Str) {
     :sign(seen) => signing.sign(user, edit db, edit tx, id, seen)
     :skip_reply(seen) => history.skip_reply(user, edit db, id, seen)
     :apply_terms(seen) => claims.apply_current_terms(user, edit db, edit tx, id, seen)
-    :change_terms(edited) => _ = policy.change(user, edit db, edited)
+    :change_terms(edited) => _ = policy.change(user, edit db, edit tx, edited)
   }
 }
 

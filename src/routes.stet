@@ -13,6 +13,7 @@ import ./overview
 import ./people
 import ./photos
 import ./policy
+import ./record
 import ./reset
 import ./rulings
 import ./signing
@@ -37,6 +38,7 @@ pub fn add(edit router: backend.Router) {
   people.add_routes(edit router)
   photos.add_routes(edit router)
   policy.add_routes(edit router)
+  record.add_routes(edit router)
   reset.add_routes(edit router)
   rulings.add_routes(edit router)
   signing.add_routes(edit router)

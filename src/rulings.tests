@@ -28,7 +28,9 @@ pub fn decline_first(adjuster: TestClient, id: Str) {
 pub fn reprice_first(adjuster: TestClient, id: Str, price: Price) {
   entry = copy entries_of(adjuster, id)[0]
   corrected = Belonging { ..entry.item.listed, price }
-  adjuster.send(Server.rulings.correct(id, entry.id, Seen.of(entry.item), corrected, "The receipt."))
+  adjuster.send(
+    Server.rulings.correct(id, entry.id, Seen.of(entry.item), corrected, "The receipt.")
+  )
 }
 
 pub fn take_back_first(adjuster: TestClient, id: Str) {

@@ -79,7 +79,13 @@ fn obstacle(file: ClaimFile, proposal: Proposal, limit: Amount?) -> Text? {
 }
 
 // `signers` are the names of the adjusters whose limits cover both totals, lowest limit first.
-pub data Authority { proposal: Proposal, limit: Amount?, obstacle: Text?, signers: List<Text> }
+pub data Authority {
+  proposal: Proposal,
+  limit: Amount?,
+  obstacle: Text?,
+  signers: List<Text>,
+  has_other_terms: Bool,
+}
 
 // The policyholder gets none, since signing limits are only for staff to know.
 export query authority(user: User, db: State, id: Text) -> Authority? {
@@ -99,7 +105,8 @@ export query authority(user: User, db: State, id: Text) -> Authority? {
     "Only an adjuster can sign."
   }
 
-  Authority { obstacle: why_not, proposal, limit, signers }
+  has_other_terms = opened.file.ledger.terms != db.terms
+  Authority { obstacle: why_not, proposal, limit, signers, has_other_terms }
 }
 
 // An adjuster is signing what they were shown, on a claim that's ready and within their limit.

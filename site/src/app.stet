@@ -7,6 +7,7 @@ import ./account_screen
 import ./claim_screen
 import ./home_screen
 import ./people_screen
+import ./record_screen
 import ./report_screen
 import ./reset_screens
 import ./sign_in { Welcome }

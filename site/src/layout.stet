@@ -43,6 +43,9 @@ pub view Shell(children: view()) in Layout {
           <a href="/people" aria-current={if @section == "people" { "page" }}>
             <Icon name={icons.users}/>"People"
           </a>
+          <a href="/record" aria-current={if @section == "record" { "page" }}>
+            <Icon name={icons.scroll_text}/>"Record"
+          </a>
         }
       </nav>
       <div class="row">

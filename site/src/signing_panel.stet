@@ -8,6 +8,8 @@ import ../../share/money { Usd, dollars }
 import ../../src/signing { Authority }
 import ./breakdown { Segment }
 
+const other_terms = "This claim's terms differ from the current ones."
+
 pub view SigningPanel(id: Text, authority: Authority) {
   live proposal = authority.proposal
   live decision = calls.deciding_on(@proposal)
@@ -15,6 +17,14 @@ pub view SigningPanel(id: Text, authority: Authority) {
 
   <div class="card stack signing">
     <h2>"Signature"</h2>
+    if authority.has_other_terms {
+      <p class="alert warning">
+        <span>
+          "{other_terms} Compare " <a href="/claims/{id}?show=terms">"its terms"</a> " with "
+          <a href="/terms">"today's"</a> "."
+        </span>
+      </p>
+    }
     if @is_cut {
       <p class="as-listed">
         "The running total is " <strong>{dollars(@proposal.running_total)}</strong>
@@ -38,7 +48,8 @@ pub view SigningPanel(id: Text, authority: Authority) {
         class="primary"
         on.click={
           question = "Sign for {dollars(@proposal.payment)}?"
-          detail = "The claim's running total will be {dollars(@proposal.running_total)}. This can't be undone."
+          warning = if authority.has_other_terms { "{other_terms} " } else { "" }
+          detail = "{warning}The claim's running total will be {dollars(@proposal.running_total)}. This can't be undone."
           if await dialog.confirm(question, detail: detail, accept: "Sign") {
             await Server.signing.sign(id, @decision.seen)
             toasts.show("The settlement is signed.", kind: :success)
