@@ -1,0 +1,1 @@
+// Marking two near claims as separate losses.
