@@ -9,7 +9,7 @@ import ./ledger { Ledger, Signature, accepted_in }
 import ./rules
 
 // `open_items` are those that haven't been settled, by id. `was_sent` stays true once any item has
-// been sent, even if that's then removed.
+// been sent, even if that's then removed. `loss_revision` counts the changes to the day, cause or address.
 pub data ClaimFile {
   loss: Loss,
   reported_at: Moment,
@@ -17,6 +17,7 @@ pub data ClaimFile {
   open_items: Map<Text, Item> = Map(),
   was_sent: Bool = false,
   unanswered: Unanswered? = none,
+  loss_revision: Int = 0,
 }
 
 // The messages from the policyholder that staff haven't replied to.

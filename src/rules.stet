@@ -57,6 +57,10 @@ fn new_settlement(was: ClaimFile, now: ClaimFile) -> read Settlement? {
   now.ledger.settlements.get(was.ledger.settlements.size)
 }
 
+pub fn signs_a_payment(was: ClaimFile, now: ClaimFile) -> Bool {
+  new_settlement(was, now) is some(added) and added.worksheet.payment > 0
+}
+
 // Nobody else can give a ruling, or change or remove an item that has one.
 pub fn only_adjuster_rules(was: ClaimFile, now: ClaimFile, actor: Actor) -> Bool {
   if actor.is_adjuster() { return true }
@@ -67,6 +71,11 @@ pub fn only_adjuster_rules(was: ClaimFile, now: ClaimFile, actor: Actor) -> Bool
 // A ruling is about what happened, when and where, so only the story can change under one.
 pub fn keeps_ruled_loss(was: ClaimFile, now: ClaimFile) -> Bool {
   has_only_new_story(was, now) or was.open_items.all((_, item) => item.ruling is none)
+}
+
+// A mark is for one revision of each loss, so this makes it lapse, and never come back.
+pub fn counts_revisions(was: ClaimFile, now: ClaimFile) -> Bool {
+  now.loss_revision == was.loss_revision + if has_only_new_story(was, now) { 0 } else { 1 }
 }
 
 fn has_only_new_story(was: ClaimFile, now: ClaimFile) -> Bool {
@@ -84,6 +93,11 @@ pub fn keeps_what_was_sent(was: ClaimFile, now: ClaimFile) -> Bool {
     and was.open_items.all(
       (id, item) => item.sent_at is none or now.open_items.get(id)?.listed == item.listed
     )
+}
+
+// `revision` is the one that the mark names for this claim.
+pub fn may_mark(file: ClaimFile, revision: Int, actor: Actor) -> Bool {
+  actor.is_manager() and revision == file.loss_revision
 }
 
 // Nobody writes in someone else's name, or on a claim that they can't see.

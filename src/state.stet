@@ -7,17 +7,21 @@ import server/members
 import server/private_rows { Private }
 import server/saved_state
 import server/store
+import ../share/losses { Loss }
 import ../share/money { Amount }
 import ../share/terms { Terms, starting_terms }
 import ./balance
 import ./claim_file { ClaimFile }
+import ./marks { Mark, Pair, pair }
+import ./near
 import ./record { Change, Entry }
 import ./roles { Role }
 import ./rules {
-  Actor, has_only_awarded_lines, keeps_ruled_loss, keeps_settlements, keeps_terms,
-  keeps_what_was_sent, may_be_discarded, may_record, only_adjuster_rules, only_holder_lists,
-  opens_blank, pays_what_is_due, remembers_sending, reopens_nothing, settles_items_once,
-  signer_could_pay_as_listed, signer_has_authority, stays_within_limits, takes_deductible_once,
+  Actor, counts_revisions, may_mark, signs_a_payment, has_only_awarded_lines, keeps_ruled_loss,
+  keeps_settlements, keeps_terms, keeps_what_was_sent, may_be_discarded, may_record,
+  only_adjuster_rules, only_holder_lists, opens_blank, pays_what_is_due, remembers_sending,
+  reopens_nothing, settles_items_once, signer_could_pay_as_listed, signer_has_authority,
+  stays_within_limits, takes_deductible_once,
 }
 
 // A form shows the message that follows each `where`.
@@ -27,15 +31,24 @@ pub type UserName = Text
 // A message, or something that was done on a claim.
 pub data Event { author_id: Text, at: Moment, text: Text, is_message: Bool }
 
-pub data ClaimIndexes { holder: store.Index<Text>, loss: store.Index<(Text, time.Date)> }
+// The last two find near claims, by the number of the day.
+pub data ClaimIndexes {
+  holder: store.Index<Text>,
+  loss: store.Index<(Text, time.Date)>,
+  holder_and_day: store.Index<(Text, Int)>,
+  address_and_day: store.Index<(Text, Int)>,
+}
 
 pub ClaimIndexes is store.Indexes<Text, Private<ClaimFile>> {
   fn add_keys(edit self, _id: Text, stored: Private<ClaimFile>) {
     @holder.add(stored.owner)
 
     // A second claim for the same loss would get a second set of limits.
-    date = stored.read_for_index(@loss).loss.date
+    Loss { date, address, .. } = copy stored.read_for_index(@loss).loss
     @loss.add_unique((stored.owner, date))
+
+    @holder_and_day.add((stored.owner, date.day_number()))
+    @address_and_day.add((near.address_key(address), date.day_number()))
   }
 }
 
@@ -75,6 +88,7 @@ pub type State {
   // By claim, item and id.
   pub photos: store.Table<(Text, Text, Text), Private<SavedFile>> = store.Table(),
   pub record: store.Table<Text, Entry> = store.Table(),  // by id, which is oldest first
+  pub marks: store.Table<Pair, Mark> = store.Table(),
 }
 
 pub State is store.Tables
@@ -103,7 +117,7 @@ pub State is saved_state.Stored {
   // nothing is saved. Each `proved require` shows that no mutation can break its rule.
   fn rules(before: State, after: State, edit tx: saved_state.Tx) {
     // A new table won't compile until it's listed here. Give it a rule, or write `name: _`.
-    State { names, terms: _, signing_limits, claims, history, photos, record: _ } = after
+    State { names, terms: _, signing_limits, claims, history, photos, record: _, marks } = after
 
     only_own_name = names.all_changes(before.names, (member_id, _, _) => member_id == tx.user_id)
     kept_names = tx.keeps_rule(
@@ -236,6 +250,32 @@ pub State is saved_state.Stored {
     within_limits = all_edits(before, after, tx, (was, now, _) => stays_within_limits(was, now))
     kept_within_limits = tx.keeps_rule("no category is paid beyond its limit", within_limits)
     proved require kept_within_limits
+
+    is_counted = all_edits(before, after, tx, (was, now, _) => counts_revisions(was, now))
+    kept_revisions = tx.keeps_rule("a new day, cause or address ends a claim's marks", is_counted)
+    proved require kept_revisions
+
+    marked_fairly = marks.all_changes(before.marks, (key, old_mark, new_mark) => {
+      (none, some(mark)) = (old_mark, new_mark) else return false
+      (some(one), some(other)) = (claims.get(key.0), claims.get(key.2)) else return false
+      mark.author_id == tx.user_id
+        and mark.at == tx.now
+        and may_mark(inside(one), key.1, actor(before, tx, one))
+        and may_mark(inside(other), key.3, actor(before, tx, other))
+    })
+
+    kept_marks =
+      tx.keeps_rule("only a manager who holds neither claim marks a pair, for good", marked_fairly)
+    proved require kept_marks
+
+    paid_apart = claims.all_changes(before.claims, (id, old_row, new_row) => {
+      (some(was), some(now)) = (old_row, new_row) else return true
+      not signs_a_payment(inside(was), inside(now)) or is_marked_apart(after, id, now)
+    })
+
+    kept_apart =
+      tx.keeps_rule("no payment is signed beside a paid near claim without a mark", paid_apart)
+    proved require kept_apart
 
     only_grows = history.all_changes(before.history, ((claim_id, _), old_row, new_row) => {
       old_row is none or (new_row is none and not claims.has(claim_id))
@@ -409,6 +449,16 @@ fn all_edits(
   after.claims.all_changes(before.claims, (_, old_row, new_row) => {
     (some(was), some(now)) = (old_row, new_row) else return true
     rule(inside(was), inside(now), actor(before, tx, was))
+  })
+}
+
+// Whether each near claim that has paid is marked as separate from this one.
+fn is_marked_apart(db: State, id: Str, row: Private<ClaimFile>) -> Bool {
+  file = inside(row)
+  near.ids(db, id, row.owner, file.loss).all(other_id => {
+    other = db.claims.get(other_id) else return true
+    inside(other).ledger.paid() <= 0
+      or db.marks.has(pair(id, file.loss_revision, other_id, inside(other).loss_revision))
   })
 }
 

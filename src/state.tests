@@ -28,6 +28,13 @@ fn ruled_file(ruling: Ruling = :accepted) -> ClaimFile {
   file
 }
 
+fn fire() -> Loss { Loss { ..burst_pipe(), cause: :fire } }
+
+fn revise(edit file: ClaimFile, loss: Loss) {
+  file.loss = loss
+  file.loss_revision += 1
+}
+
 // The claim is Ann's. The signing limits are just enough for the sofa.
 fn state_with(file: ClaimFile) -> State {
   var sample = State {}
@@ -209,7 +216,7 @@ test "a claim that was ever sent is marked as sent" {
 test "only the policyholder says what was lost" (role: Role) {
   (file, who) = (sent_file(), each("ann", "bo"))
   swapped = Item { listed: television, sent_at: Moment.epoch() }
-  expect may_edit(file, who, role, it => { it.loss.cause = :fire }) == (who == "ann")
+  expect may_edit(file, who, role, it => revise(edit it, fire())) == (who == "ann")
   expect may_edit(file, who, role, it => { it.open_items["sofa"] = swapped }) == (who == "ann")
   expect may_edit(file, who, role, it => { it.open_items["tv"] = swapped }) == (who == "ann")
   expect may_edit(file, who, role, it => { it.open_items = Map() }) == (who == "ann")
@@ -240,12 +247,8 @@ test "only a loss's story changes under a ruling" (ruling: Ruling) {
   var file = if has_ruling { ruled_file(ruling) } else { sent_file() }
   file.open_items["tv"] = Item { listed: television, sent_at: Moment.epoch() }
   expect may_edit(file, "ann", :policyholder, it => { it.loss.story = "It burned." })
-  for now in [
-    Loss { ..was, cause: :fire },
-    burst_pipe("2026-01-01"),
-    Loss { ..was, address: "2" },
-  ] {
-    expect may_edit(file, "ann", :policyholder, it => { it.loss = now }) != has_ruling
+  for now in [fire(), burst_pipe("2026-01-01"), Loss { ..was, address: "2" }] {
+    expect may_edit(file, "ann", :policyholder, it => revise(edit it, now)) != has_ruling
   }
 }
 
@@ -391,7 +394,7 @@ test "a draft can change with no line of history, but nothing that was sent can"
   }
 
   var moved = copy file, swapped = copy file
-  moved.loss.cause = :fire
+  revise(edit moved, fire())
   swapped.open_items["sofa"] = Item {
     listed: television,
     sent_at: file.open_items.get("sofa")?.sent_at,
@@ -456,7 +459,7 @@ test "a signed settlement never changes, and nor do its terms" (role: Role) {
   var file = signed(ruled_file())
   file.ledger.terms.deductible = 900
   who = each("ann", "jo")
-  expect not may_edit(file, who, role, it => { it.loss.cause = :fire })
+  expect not may_edit(file, who, role, it => revise(edit it, fire()))
   expect not may_edit(file, who, role, it => it.ledger.settlements.clear())
   expect not may_edit(file, who, role, it => { it.ledger.settlements[0].worksheet.payment = 5 })
   expect not may_edit(file, who, role, it => { it.ledger.terms = starting_terms })
@@ -509,4 +512,65 @@ test "a second deductible is refused, and so is a cent over a limit" {
   now.ledger.settlements[1].worksheet.deductible = each(500, -0.01)
   now.ledger.settlements[0].worksheet.categories[Int(television.category)].covered = 0.01
   expect not takes_deductible_once(was, now) and not stays_within_limits(was, now)
+}
+
+// ## Near claims
+
+fn mark_by(author_id: Str) -> Mark { Mark { author_id, at: Moment.epoch(), reason: "Two homes" } }
+
+// Bob's claim is for the same day and address as Ann's.
+fn state_with_neighbor(hers: ClaimFile, his: ClaimFile) -> State {
+  var sample = state_with(hers)
+  sample.claims.insert("2", Private("bob", his))
+  sample
+}
+
+test "a new day, cause or address ends a claim's marks, and nothing else does" {
+  (was, step) = (burst_pipe(), each(-1, 0, 1))
+  for (loss, right_step) in [
+    (fire(), 1),
+    (burst_pipe("2026-01-01"), 1),
+    (Loss { ..was, address: "14 ALDER ROW" }, 1),
+    (Loss { ..was, story: "It burned." }, 0),
+  ] {
+    edited = ClaimFile { ..sent_file(), loss, loss_revision: step }
+    expect may_edit(sent_file(), "ann", :policyholder, it => { it = edited })
+      == (step == right_step)
+  }
+}
+
+test "only a manager who holds neither claim marks a pair, for good" (role: Role) {
+  var before = state_with_neighbor(sent_file(), sent_file())
+  (who, mark) = (each("ann", "bob", "mo"), mark_by("mo"))
+  expect is_allowed(before, who, role, db => db.marks.put(("1", 0, "2", 0), mark_by(who)))
+    == (who == "mo" and role is :manager)
+  for key in [pair("1", 1, "2", 0), pair("1", 0, "2", 1), pair("1", 0, "3", 0)] {
+    expect not is_allowed(before, "mo", role, db => db.marks.put(key, mark))
+  }
+
+  for forged in [mark_by("al"), Mark { ..mark, at: Moment.epoch() - 1h }] {
+    expect not is_allowed(before, "mo", role, db => db.marks.put(("1", 0, "2", 0), forged))
+  }
+
+  before.marks.put(("1", 0, "2", 0), mark_by("al"))
+  expect not is_allowed(before, "mo", role, db => db.marks.put(("1", 0, "2", 0), mark))
+  expect not is_allowed(before, "mo", role, db => db.marks.clear())
+}
+
+test "no payment is signed beside a paid near claim without a mark" {
+  rulings: List<Ruling> = [:accepted, :declined("It's dry.")]
+  (hers, his) = (each(rulings), each(rulings))
+  was = ruled_file(hers)
+  var before = state_with_neighbor(was, ClaimFile { ..signed(ruled_file(his)), loss_revision: 1 })
+  marked_revision: Int? = each(none, some(0), some(1))
+  if marked_revision is some(revision) { before.marks.put(("1", 0, "2", revision), mark_by("mo")) }
+  expect is_allowed(before, "jo", :adjuster, db => db.claims.put("1", Private("ann", signed(was))))
+    == (hers != :accepted or his != :accepted or marked_revision == 1)
+}
+
+test "one change can't pay two near claims either" {
+  expect not is_allowed(state_with_neighbor(ruled_file(), ruled_file()), "jo", :adjuster, db => {
+    db.claims.put("1", Private("ann", signed(ruled_file())))
+    db.claims.put("2", Private("bob", signed(ruled_file())))
+  })
 }
