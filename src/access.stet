@@ -56,8 +56,8 @@ pub fn open<T>(user: User, stored: Private<T>) -> read T? {
 }
 
 // To `list` is to say what was lost, to `review` is to see what only staff may, and to `decide` is
-// to rule or to sign.
-pub type Action = read | list | review | decide | change_terms
+// to rule or to sign. To `mark` is to say that a claim and one near it are separate losses.
+pub type Action = read | list | review | decide | change_terms | mark
 
 // Returns why someone who can see a claim may not do this to it. The first row that matches wins.
 table refusal(action: Action, is_holder: Bool, role: Role) -> Str? {
@@ -71,6 +71,8 @@ table refusal(action: Action, is_holder: Bool, role: Role) -> Str? {
   :decide       | false | _                     => "Only an adjuster can rule on items or sign."
   :change_terms | false | :manager              => none
   :change_terms | _     | _                     => "Only a claims manager can do that, and not for their own claim."
+  :mark         | false | :manager              => none
+  :mark         | _     | _                     => "Only a claims manager who holds neither claim can mark them."
 }
 
 // The same rules as NOTES.md words them, for the claims here and on the mutations.
@@ -84,7 +86,7 @@ pub spec fn is_entitled(db: State, user: User, id: Str, action: Action) -> Bool 
     :list => is_holder
     :review => is_adjuster or is_manager
     :decide => is_adjuster
-    :change_terms => is_manager
+    :change_terms | :mark => is_manager
   }
 }
 

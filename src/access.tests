@@ -14,6 +14,7 @@ import ./history
 import ./listing { claim_with, entries_of, send_more, sofa, television }
 import ./lists
 import ./main { play }
+import ./marks { mark_apart }
 import ./overview
 import ./people { adjuster_with, invited }
 import ./photos { add_photo, upload }
@@ -105,6 +106,35 @@ test "a policyholder can't tell what an adjuster's signing limit is" with scenar
   })
 }
 
+test "a policyholder can't tell that a claim is near theirs, or that the pair is marked"
+    with scenarios {
+  set_time_limit(5m)
+  two_worlds.run(
+    play,
+    worlds => {
+      (admin, ann, bo) = (signed_in("admin"), joined("ann"), joined("bo"))
+      jo = adjuster_with("jo", 50_000)
+      own = claim_with_photo(bo)
+      accept_all(jo, own)
+      _ = worlds.secretly(owner: ann, outsiders: [bo], () => {
+        set_up_neighbor(ann, jo, admin, own) catch e { panic("{e}") }
+        ann.post_call(Server.lists.mine())
+      })
+
+      _ = bo.post_call(Server.marks.neighbors(own))
+      _ = bo.post_call(Server.signing.authority(own))
+      pry(bo, own, overview_of(bo, own))
+    },
+    except: ["POST /_calls/account/sign_in"],
+  )
+}
+
+fn set_up_neighbor(holder: TestClient, adjuster: TestClient, manager: TestClient, near_id: Str) {
+  id = claim_with(holder, [sofa])
+  accept_and_sign(adjuster, id)
+  mark_apart(manager, id, near_id)
+}
+
 test "staff who are demoted can no longer see other people's claims" with scenarios {
   play(() => {
     (ann, (jo, jo_id)) = (joined("ann"), invited("jo", each(:adjuster, :manager)))
@@ -152,12 +182,12 @@ fn pry(outsider: TestClient, id: Str, shown: Reply) {
 fn first_limit(limit: Amount?) -> Edit<Amount?> { Edit.of(none, limit) }
 
 // What an adjuster may use goes after `except`, so that a route that's added later is refused too.
-const not_for_adjusters =
-  "/_calls/people/* /_calls/record/* /_calls/policy/* except /_calls/policy/current"
+const not_for_adjusters = "/_calls/people/* /_calls/record/* /_calls/marks/add /_calls/policy/* except /_calls/policy/current"
 
 const only_for_staff: List<Text> = [
   "/_calls/people/*",
   "/_calls/policy/change",
+  "/_calls/marks/add",
   "/_calls/record/*",
   "/_calls/rulings/*",
   "/_calls/signing/sign",
@@ -182,6 +212,9 @@ fn set_up_users(name: Str) -> Customer {
   id = set_up_claim(name, user, signer)
   correct_to_each_category(name, signer, id)
   set_up_mistakes(name, user)
+  next_day =
+    user.send(Server.claims.report(Loss { ..burst_pipe("2027-02-27"), address: "{name} barn" }))
+  mark_apart(admin, id, next_day)
   Customer {
     people: [user],
     staff: [copy admin, signer, copy adjuster],  // They may see every user's data.

@@ -9,7 +9,8 @@ import ./ledger { Ledger, Signature, accepted_in }
 import ./rules
 
 // `open_items` are those that haven't been settled, by id. `was_sent` stays true once any item has
-// been sent, even if that's then removed. `loss_revision` counts the changes to the day, cause or address.
+// been sent, even if that's then removed. `loss_revision` counts the changes to the day, cause or
+// address.
 pub data ClaimFile {
   loss: Loss,
   reported_at: Moment,
@@ -65,6 +66,7 @@ pub fn ClaimFile.correct_loss(edit self, loss: Loss) {
       )
     }
 
+    @loss_revision += 1
     for _, edit item in @open_items {
       if item.is_sent() { item.loss_revisions += 1 }
     }

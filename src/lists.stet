@@ -33,7 +33,7 @@ pub data Summary {
 
 pub Summary is fields.Fields
 
-fn summarize(db: State, id: Str, holder_id: Str, file: ClaimFile) -> Summary {
+pub fn summarize(db: State, id: Str, holder_id: Str, file: ClaimFile) -> Summary {
   sent = file.sent_items()
   pending = if sent.size > 0 { file.estimate()?.payment else 0 } else { 0 }
   expected = file.ledger.paid() + pending

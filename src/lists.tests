@@ -25,7 +25,7 @@ test "the desk puts the longest wait first, and marks what's over a limit"
 
     // Sending more doesn't lose Ann her place, and this one is all over the limit.
     send_more(ann, reopened, [television])
-    accept_and_sign(jo, claim_with(joined("di"), [television]))
+    accept_and_sign(jo, claim_with(joined("di"), [television], date: "2027-01-05"))
     ed = joined("ed")
     _ = ed.send(Server.listing.add(claim_with(ed, []), sofa))
 

@@ -1,13 +1,14 @@
-import server/scenarios { TestClient }
+import tasks
+import server/scenarios { TestClient, kill, start }
 import ../share/belongings { thing }
 import ../share/losses { Loss }
-import ./account { joined }
-import ./claims { burst_pipe }
+import ./account { joined, signed_in }
+import ./claims { burst_pipe, correct_loss }
 import ./listing { send_more }
 import ./main { play }
-import ./people { adjuster_with }
-import ./rulings { accept_all, decline_first }
-import ./signing { accept_and_sign, paid_on, sign_next }
+import ./people { adjuster_with, invited }
+import ./rulings { accept_all, decline_first, take_back_first }
+import ./signing { accept_and_sign, paid_on, proposal_for, sign_next }
 import ./overview
 
 const new_sofa = thing("Sofa", :furniture, 3_000)
@@ -32,6 +33,16 @@ fn is_held_up(adjuster: TestClient, id: Str) -> Bool {
   false
 }
 
+fn neighbor_of(viewer: TestClient, id: Str, other_id: Str) -> Neighbor {
+  viewer.send(Server.marks.neighbors(id)).first_where(it => it.id == other_id)
+    else panic("not near")
+}
+
+pub fn mark_apart(who: TestClient, id: Str, other_id: Str) {
+  seen = Seen.of(neighbor_of(signed_in("admin"), id, other_id).pair)
+  who.send(Server.marks.add(id, other_id, seen, "Two apartments"))
+}
+
 test "a second report within a week isn't paid, but it can be declined" with scenarios {
   play(() => {
     (ann, jo) = (joined("ann"), adjuster_with("jo", 10_000))
@@ -49,12 +60,26 @@ test "a second report within a week isn't paid, but it can be declined" with sce
   })
 }
 
-test "a second account at the same address isn't paid" with scenarios {
+test "a second account at the same address isn't paid until a manager marks the pair"
+    with scenarios {
   play(() => {
-    (bob, jo) = (joined("bob"), adjuster_with("jo", 10_000))
-    _ = paid_claim(joined("ann"), jo)
+    (ann, bob, jo) = (joined("ann"), joined("bob"), adjuster_with("jo", 10_000))
+    first = paid_claim(ann, jo)
     second = ready_claim(bob, jo, "2026-02-22", "1 ELM ST.")
     expect is_held_up(jo, second) and paid_on(bob, second) == 0
+    expect mark_apart(jo, second, first) fails e and e.kind is :forbidden
+
+    (from, to) = each((first, second), (second, first))
+    mark_apart(signed_in("admin"), from, to)
+    kill()
+    start([])
+    sign_next(jo, second)
+    expect paid_on(bob, second) == 2_500
+    for (holder, id) in [(ann, first), (bob, second)] {
+      send_more(holder, id, [new_chair])
+      accept_and_sign(jo, id)
+      expect paid_on(holder, id) == 2_900
+    }
   })
 }
 
@@ -69,5 +94,111 @@ test "a claim that's eight days away, or next door, needs no mark" with scenario
       sign_next(jo, id)
       expect paid_on(jo, id) == 2_500
     }
+  })
+}
+
+test "a mark lapses when the day, cause or address changes, even if it's changed back"
+    with scenarios {
+  play(() => {
+    (bob, jo, manager) = (joined("bob"), adjuster_with("jo", 10_000), signed_in("admin"))
+    first = paid_claim(joined("ann"), jo)
+    second = ready_claim(bob, jo, "2026-02-22", "1 ELM ST.")
+    stale = Seen.of(neighbor_of(manager, second, first).pair)
+    mark_apart(manager, second, first)
+
+    was = bob.send(Server.overview.of_claim(second)).loss
+    take_back_first(jo, second)
+    correct_loss(
+      bob,
+      second,
+      each(
+        Loss { ..was, date: burst_pipe("2026-02-28").date },
+        Loss { ..was, cause: :fire },
+        Loss { ..was, address: "1 Elm St" },
+      ),
+    )
+    if each(false, true) { correct_loss(bob, second, was) }
+    accept_all(jo, second)
+    expect is_held_up(jo, second) and neighbor_of(jo, first, second).mark is none
+    expect manager.send(Server.marks.add(second, first, stale, "Two apartments")) fails e
+      and e.code == "changed_elsewhere"
+
+    mark_apart(manager, second, first)
+    correct_loss(bob, second, Loss {
+      ..bob.send(Server.overview.of_claim(second)).loss,
+      story: "Upstairs.",
+    })
+
+    sign_next(jo, second)
+    expect paid_on(bob, second) == 2_500
+  })
+}
+
+test "a manager can't mark a pair if either claim is their own" with scenarios {
+  play(() => {
+    ((bob, _), jo) = (invited("bob", :manager), adjuster_with("jo", 10_000))
+    first = paid_claim(joined("ann"), jo)
+    second = ready_claim(bob, jo, "2026-02-28", "1 ELM ST.")
+    for (from, to) in [(first, second), (second, first)] {
+      expect mark_apart(bob, from, to) fails e
+        and e.message == "Only a claims manager who holds neither claim can mark them."
+    }
+
+    expect is_held_up(jo, second) and not neighbor_of(bob, first, second).may_mark
+    expect bob.send(Server.marks.neighbors(second)).is_empty()
+  })
+}
+
+test "a mark is for just its own pair, which has to be near, and is marked once" with scenarios {
+  play(() => {
+    (jo, manager) = (adjuster_with("jo", 10_000), signed_in("admin"))
+    first = paid_claim(joined("ann"), jo)
+    second = ready_claim(joined("bob"), jo, "2026-03-05", "1 Elm St")
+    third = ready_claim(joined("cy"), jo, "2026-03-05", "1 Elm St")
+    mark_apart(manager, first, second)
+    expect mark_apart(manager, second, first) fails e and e.message.contains("already marked")
+    sign_next(jo, second)
+    mark_apart(manager, third, first)
+    expect is_held_up(jo, third)
+    mark_apart(manager, third, second)
+    sign_next(jo, third)
+
+    for other_id in [ready_claim(joined("di"), jo, "2026-03-09", "1 Elm St"), copy first] {
+      marking = Server.marks.add(first, other_id, Seen.of(pair(first, 0, other_id, 0)), "In case")
+      expect manager.send(marking) fails e and e.message.contains("aren't near")
+    }
+  })
+}
+
+test "a claim that has paid nothing holds up no other, until it does pay" with scenarios {
+  play(() => {
+    (ann, bob, jo) = (joined("ann"), joined("bob"), adjuster_with("jo", 10_000))
+    first = ready_claim(ann, jo, "2026-03-01", "1 Elm St")
+    decline_first(jo, first)
+    sign_next(jo, first)
+    _ = paid_claim(bob, jo)
+
+    // This chair goes wholly toward the deductible, and the next doesn't.
+    send_more(ann, first, [new_chair])
+    accept_and_sign(jo, first)
+    send_more(ann, first, [new_chair])
+    accept_all(jo, first)
+    expect is_held_up(jo, first) and paid_on(ann, first) == 0
+  })
+}
+
+test "of two near claims that are signed at the same moment, exactly one is paid" with scenarios {
+  play(() => {
+    adjusters = ["jo", "sam"].map(name => adjuster_with(name, 10_000))
+    ids = ["ann", "bob"].map(
+      name => ready_claim(joined(name), adjusters[0], "2026-03-01", "1 Elm St")
+    )
+    rivals = ids.map(id => Server.signing.sign(id, Seen.of(proposal_for(adjusters[0], id))))
+    simulate(only: [], () => {
+      replies = tasks.map_index(2, i => adjusters[i].post_call(rivals[i]))
+      expect replies.map(it => it.status()).sorted() == [200, 403]
+    })
+
+    expect ids.map(id => paid_on(adjusters[0], id)).sorted() == [0, 2_500]
   })
 }

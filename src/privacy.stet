@@ -1,6 +1,7 @@
 // Proves that what a policyholder is sent doesn't depend on anyone else's claims, or on a signing
-// limit. Nothing calls this code. Each function asks one query of two servers' data, and claims
-// that the replies or the refusals are the same. Add one for each new query.
+// limit, a mark or the record. Nothing calls this code. Each function asks one query of two
+// servers' data, and claims that the replies or the refusals are the same. Add one for each new
+// query.
 part privacy_of_changes
 
 import extra/data_table { Query }
@@ -10,6 +11,7 @@ import ./account
 import ./claims
 import ./history
 import ./lists { Tray }
+import ./marks
 import ./overview
 import ./photos { PhotoKey }
 import ./policy
@@ -92,6 +94,13 @@ pub fn details_tell_nothing(worlds: Worlds, user: User, id: Text) -> ProofOnly<B
   claim result
 
   worlds.answer_alike(db => claims.details(user, db, id))
+}
+
+pub fn neighbors_tell_nothing(worlds: Worlds, user: User, id: Text) -> ProofOnly<Bool> {
+  proved require worlds.look_alike_to(user)
+  claim result
+
+  worlds.answer_alike(db => marks.neighbors(user, db, id))
 }
 
 pub fn authority_tells_nothing(worlds: Worlds, user: User, id: Text) -> ProofOnly<Bool> {

@@ -197,6 +197,7 @@ pub type StaffChange =
   | take_back(item_id: Text, seen: Seen<Item>)
   | accept_rest(Seen<List<Item>>)
   | sign(Seen<signing.Proposal>)
+  | mark(other_id: Text, seen: Seen<marks.Pair>, reason: Reason)
   | skip_reply(Seen<Text>)
   | apply_terms(Seen<Terms>)
   | change_terms(Edit<Terms>)
@@ -211,6 +212,7 @@ fn StaffChange.make(self, user: User, edit db: State, edit tx: Tx, id: Str) {
     :take_back(item_id, seen) => rulings.take_back(user, edit db, edit tx, id, item_id, seen)
     :accept_rest(seen) => rulings.accept_rest(user, edit db, edit tx, id, seen)
     :sign(seen) => signing.sign(user, edit db, edit tx, id, seen)
+    :mark(other_id, seen, reason) => marks.add(user, edit db, edit tx, id, other_id, seen, reason)
     :skip_reply(seen) => history.skip_reply(user, edit db, id, seen)
     :apply_terms(seen) => claims.apply_current_terms(user, edit db, edit tx, id, seen)
     :change_terms(edited) => _ = policy.change(user, edit db, edit tx, edited)

@@ -8,6 +8,7 @@ import ./claims
 import ./history
 import ./listing
 import ./lists
+import ./marks
 import ./news
 import ./overview
 import ./people
@@ -34,6 +35,7 @@ pub fn add(edit router: backend.Router) {
   history.add_routes(edit router)
   listing.add_routes(edit router)
   lists.add_routes(edit router)
+  marks.add_routes(edit router)
   overview.add_routes(edit router)
   people.add_routes(edit router)
   photos.add_routes(edit router)

@@ -14,6 +14,7 @@ import ./balance
 import ./claim_file { ClaimFile }
 import ./history
 import ./ledger { Ledger, Signature, accepted_in }
+import ./marks
 import ./news
 import ./state { State }
 
@@ -51,14 +52,16 @@ pub fn Proposal.new(file: ClaimFile) -> Proposal {
 // Refusing money takes as much authority as paying it.
 fn Proposal.limit_needed(self) -> Usd { max(@running_total, @total_as_listed) }
 
-// Returns why an adjuster who has this limit can't sign, or none if they can.
-fn obstacle(file: ClaimFile, proposal: Proposal, limit: Amount?) -> Text? {
+// Returns why an adjuster who has this limit can't sign, or none if they can. `unmarked` has the
+// ids of the near claims that have paid and have no mark.
+fn obstacle(file: ClaimFile, proposal: Proposal, limit: Amount?, unmarked: [Text]) -> Text? {
   // The rules would hold if nobody could ever sign, so this says exactly when someone can.
   claim (result is none)
     == (file.status() is :ready
       and limit is some(most)
       and proposal.running_total <= most
-      and proposal.total_as_listed <= most)
+      and proposal.total_as_listed <= most
+      and (proposal.payment <= 0 or unmarked.is_empty()))
 
   match file.status() {
     :not_sent => return "There's nothing to sign until the policyholder sends their list."
@@ -68,7 +71,13 @@ fn obstacle(file: ClaimFile, proposal: Proposal, limit: Amount?) -> Text? {
   }
 
   own = limit else return "You have no signing limit yet. A claims manager can give you one."
-  if proposal.limit_needed() <= own { return none }
+  if proposal.limit_needed() > own { return over_limit(proposal, own) }
+  if proposal.payment <= 0 or unmarked.is_empty() { return none }
+  "This claim is near {claim_file.reference(unmarked[0])}, which has paid. A claims manager has to "
+    + "mark them as separate losses before a payment can be signed."
+}
+
+fn over_limit(proposal: Proposal, own: Amount) -> Text {
   over = "over your signing limit of {dollars(own)}."
   if proposal.total_as_listed > proposal.running_total {
     "With every item accepted as listed, the running total would be "
@@ -100,7 +109,7 @@ export query authority(user: User, db: State, id: Text) -> Authority? {
   signers = access.signers_for(db, opened.holder_id, proposal.limit_needed())
     .map(signer_id => account.name_of(db, signer_id))
   why_not: Text? = if access.may(user, opened.holder_id, :decide) {
-    obstacle(opened.file, proposal, limit)
+    obstacle(opened.file, proposal, limit, marks.holding_up(db, user, opened))
   } else {
     "Only an adjuster can sign."
   }
@@ -110,6 +119,7 @@ export query authority(user: User, db: State, id: Text) -> Authority? {
 }
 
 // An adjuster is signing what they were shown, on a claim that's ready and within their limit.
+// If it pays anything, no near claim holds it up.
 spec fn is_fair(db: State, user: User, id: Str, shown: Proposal) -> Bool {
   (some(file), some(limit)) = (db.saved_file(id), db.signing_limits.row(user.id)) else return false
   access.is_entitled(db, user, id, :decide)
@@ -117,6 +127,7 @@ spec fn is_fair(db: State, user: User, id: Str, shown: Proposal) -> Bool {
     and file.next_total() <= limit.units
     and file.total_as_listed() <= limit
     and shown == Proposal(file)
+    and (shown.payment <= 0 or every other_id: Text { not marks.holds_up(db, id, other_id) })
 }
 
 spec fn ends_with(book: Ledger, shown: Proposal) -> Bool {
@@ -133,7 +144,8 @@ export mutation sign(user: User, edit db: State, edit tx: Tx, id: Text, seen: Se
   }
 
   var opened = access.claim_for(db, user, id, :decide)
-  limit = check_signable(opened.file, db.signing_limits.get(user.id), seen)
+  unmarked = marks.holding_up(db, user, opened)
+  limit = check_signable(opened.file, db.signing_limits.get(user.id), unmarked, seen)
   announce(edit db, edit tx, opened, seen.value)
   opened.file.settle(Signature { signer_id: user.id, limit, at: tx.now })
   prove ends_with(opened.file.ledger, seen.value)
@@ -141,17 +153,23 @@ export mutation sign(user: User, edit db: State, edit tx: Tx, id: Text, seen: Se
 }
 
 // Returns the limit, which is then known to be there.
-fn check_signable(file: ClaimFile, limit: Amount?, seen: Seen<Proposal>) -> Amount {
+fn check_signable(
+  file: ClaimFile,
+  limit: Amount?,
+  unmarked: [Text],
+  seen: Seen<Proposal>,
+) -> Amount {
   claim succeeds
     == (file.status() is :ready
       and limit is some(most)
       and file.next_total() <= most.units
       and file.total_as_listed() <= most
-      and seen.value == Proposal(file))
+      and seen.value == Proposal(file)
+      and (seen.value.payment <= 0 or unmarked.is_empty()))
   claim if succeeds { limit == result }
 
   proposal = Proposal(file)
-  if obstacle(file, proposal, limit) is some(reason) { fail calls.forbidden(reason) }
+  if obstacle(file, proposal, limit, unmarked) is some(reason) { fail calls.forbidden(reason) }
   seen.check_unchanged(proposal)
   limit else panic("having no limit is an obstacle")
 }

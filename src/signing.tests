@@ -24,7 +24,9 @@ pub fn accept_and_sign(adjuster: TestClient, id: Str) {
   sign_next(adjuster, id)
 }
 
-pub fn paid_on(viewer: TestClient, id: Str) -> Usd { viewer.send(Server.overview.of_claim(id)).paid }
+pub fn paid_on(viewer: TestClient, id: Str) -> Usd {
+  viewer.send(Server.overview.of_claim(id)).paid
+}
 
 test "a limit has to cover the running total, to the cent, and not just the new payment"
     with scenarios {
