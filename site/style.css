@@ -46,6 +46,8 @@ main.claim h1 { overflow-wrap: anywhere }
 .claim-body > * { --gap: 1.25rem }
 .claim-body aside h2 { font-size: 1.125rem }
 .payments strong { margin-inline-start: auto }
+.neighbor { --gap: 0.5rem; padding-top: 0.75rem; border-top: 1px solid var(--border); overflow-wrap: anywhere }
+.neighbor .reason { margin-block: 0.375rem }
 .meter small { color: var(--muted-foreground) }
 @media (min-width: 68rem) { .claim-body { grid-template-columns: minmax(0, 1fr) 22rem } }
 dialog.roomy { width: 36rem }

@@ -1,8 +1,10 @@
 import tasks
-import server/scenarios { TestClient, kill, start }
+import test_tabs { css }
+import server/scenarios { TestClient, becomes_true, kill, start, wait }
 import ../share/belongings { thing }
 import ../share/losses { Loss }
 import ./account { joined, signed_in }
+import ./claim_file { reference }
 import ./claims { burst_pipe, correct_loss }
 import ./listing { send_more }
 import ./main { play }
@@ -200,5 +202,72 @@ test "of two near claims that are signed at the same moment, exactly one is paid
     })
 
     expect ids.map(id => paid_on(adjusters[0], id)).sorted() == [0, 2_500]
+  })
+}
+
+// ## Through the page
+
+test "the adjuster is told why, a manager marks the pair, and neither policyholder sees it"
+    with scenarios, test_tabs {
+  play(() => {
+    (ann, bob, jo) = (joined("ann"), joined("bob"), adjuster_with("jo", 10_000))
+    first = paid_claim(ann, jo)
+    second = ready_claim(bob, jo, "2026-02-22", "1 ELM ST.")
+    marking = "Mark {reference(first)} as a separate loss"
+    desk = jo.open_tab("/claims/{second}")
+    expect desk.texts(css(".neighbor :is(a, small, .badge)")) == [
+      "ann · {reference(first)}",
+      "Burst pipe at 1 Elm St",
+      "Mar 1, 2026 · $2,500.00 paid",
+      "Not marked",
+    ]
+    expect not desk.is_visible(marking)
+    desk.click("Review for signing")
+    expect desk.texts(css(".signing .alert")) == [
+      "This claim is near {reference(first)}, which has paid. A claims manager has to mark them as separate losses before a payment can be signed.",
+    ]
+    expect not desk.is_visible("Sign this settlement")
+
+    office = signed_in("admin").open_tab("/claims/{second}")
+    office.click(marking)
+    office.type("Reason, for staff", " ")
+    office.click("Mark them")
+    expect office.is_visible("Give a reason, in up to 500 characters.")
+    office.type("Reason, for staff", "Two apartments")
+    office.click("Mark them")
+    expect office.count(css("dialog")) == 0 and not office.is_visible(marking)
+    expect becomes_true(30s, () => desk.is_visible("Sign this settlement"))
+
+    for id in [copy first, copy second] {
+      tab = jo.open_tab("/claims/{id}")
+      expect tab.texts(css(".mark .reason")) == ["Two apartments"]
+      expect tab.texts(css(".mark small"))[0].starts_with("Claims manager, Mar 1, 2027")
+    }
+
+    for (holder, id, other_id) in [(ann, first, second), (bob, second, first)] {
+      for path in ["/", "/claims/{id}?show=messages", "/claims/{id}/settlements/1"] {
+        shown = holder.open_tab(path).screen()
+        for secret in [reference(other_id), "Two apartments", "Near claims", "eparate"] {
+          expect not shown.contains(secret)
+        }
+      }
+    }
+  })
+}
+
+test "a pair isn't marked if a loss changes while the manager is writing"
+    with scenarios, test_tabs {
+  play(() => {
+    (bob, jo) = (joined("bob"), adjuster_with("jo", 10_000))
+    first = paid_claim(joined("ann"), jo)
+    loss = Loss { ..burst_pipe("2026-03-02"), address: "1 Elm St", cause: :fire }
+    second = bob.send(Server.claims.report(loss))
+    office = signed_in("admin").open_tab("/claims/{first}")
+    office.click("Mark {reference(second)} as a separate loss")
+    office.type("Reason, for staff", "A fire isn't a flood")
+    correct_loss(bob, second, Loss { ..loss, cause: :burst_pipe })
+    wait(each(0s, 15s))
+    office.click("Mark them")
+    expect neighbor_of(jo, first, second).mark is none
   })
 }

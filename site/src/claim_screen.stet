@@ -3,11 +3,13 @@ import locale
 import widgets/tabs
 import ../../src/claims
 import ../../src/history
+import ../../src/marks
 import ../../src/overview
 import ./claim_money { Limits, NextSettlement, SignedSettlements, Totals }
 import ./items_table { ItemsTable }
 import ./layout { Shell }
 import ./loss_details { ClaimTerms, LossDetails, OtherClaims }
+import ./near_claims { NearClaims }
 import ./pictures { StatusBadge }
 import ./timeline { TimelineView }
 
@@ -26,6 +28,7 @@ view ClaimScreen(
   live file = await Server.overview.of_claim(id)
   live details = await Server.claims.details(id)
   live events = await Server.history.timeline(id, older)
+  live neighbors = await Server.marks.neighbors(id)
 
   <title>"Claim {@file.reference}"</title>
   <main class="flow claim">
@@ -70,6 +73,7 @@ view ClaimScreen(
       <aside class="stack">
         if @file.entries.is_empty() and @file.may_list { <WhatHappensNext/> }
         <NextSettlement file={@file}/>
+        <NearClaims file={@file} neighbors={@neighbors}/>
         <SignedSettlements file={@file}/>
         <Limits limits={@file.limits}/>
         <OtherClaims others={@details.other_claims}/>
