@@ -44,6 +44,7 @@ Who sees what
 - A settlement that pays nothing needs no mark. An adjuster who is held up is told which near claim has paid.
 - A pair can be marked before either has paid, and a mark can't be edited or taken back. One that has lapsed stays lapsed, even if the loss is changed back. Any change to how the address is spelled ends it.
 - On someone else's claim, staff see those near it, and the author, time and reason of each mark that stands. On their own claim they see neither.
+- A manager's desk flags each ready claim whose payment waits for a mark, even one that they can't make, and has a tray for those.
 - A new adjuster can't sign until a manager gives them a limit, and they lose it if their role changes or their account is disabled. They can't be given another until it's enabled.
 - The record has the newest first, with each name and email address as it was then. It includes a withdrawn invitation, a manager whom ADMIN_EMAIL added, and a limit that went with a role or a disabled account. It leaves out joining, disabling and enabling, and a save that changed nothing.
 - Above the signature, and again when they confirm it, staff are told if the claim's terms differ from the current ones. That doesn't stop them.

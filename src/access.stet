@@ -12,6 +12,8 @@ fn role_of(user: User) -> Role { roles.with_rank(user.role) }
 
 pub fn is_staff(user: User) -> Bool { role_of(user) is not :policyholder }
 
+pub fn is_manager(user: User) -> Bool { role_of(user) is :manager }
+
 // The limit that's shown on a user's desk.
 pub fn signing_reach(db: State, user: User) -> Amount? {
   match role_of(user) {

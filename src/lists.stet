@@ -9,6 +9,7 @@ import ../share/money { Amount, Usd }
 import ./access
 import ./account
 import ./claim_file { ClaimFile }
+import ./marks
 import ./state { State }
 
 // A loss without its story, which is too long for the desk to hold for every claim.
@@ -75,11 +76,12 @@ pub fn summary_for(db: State, user: User, id: Str) -> Summary? {
   summarize(db, id, stored.owner, try access.open(user, stored))
 }
 
-pub type Tray = open | not_sent | settled | everything
+pub type Tray = open | needs_mark | not_sent | settled | everything
 
 table Tray.holds(self, status: Status, needs_reply: Bool) -> Bool {
   :open       | :in_review or :ready | _    => true
   :open       | _                    | true => true
+  :needs_mark | :ready               | _    => true
   :not_sent   | :not_sent            | _    => true
   :settled    | :settled             | _    => true
   :everything | _                    | _    => true
@@ -87,13 +89,15 @@ table Tray.holds(self, status: Status, needs_reply: Bool) -> Bool {
 }
 
 // `reach` is an adjuster's own signing limit, or for a manager the highest that anyone has.
-// `out_of_reach` has the ids of this page's claims that need a higher limit.
+// `out_of_reach` has the ids of this page's claims that need a higher limit, and `needs_mark` tells
+// a manager which wait for a mark.
 pub data Desk {
   in_review: Int,
   ready: Int,
   paid: Usd,
   reach: Amount?,
   out_of_reach: List<Text>,
+  needs_mark: List<Text>,
   page: ServerPage<Summary>,
 }
 
@@ -109,6 +113,7 @@ export query desk(user: User, db: State, tray: Tray, query: Query) -> Desk? {
 
   words = query.search_words()
   var found = all.filter(it => tray.holds(it.status, it.needs_reply) and it.has_words(words))
+  if tray is :needs_mark { found.retain(it => it.waits_for_mark(db, user)) }
   sort(edit found, query.order("waiting_since"))
   page = query.page_of(found)
   Desk {
@@ -120,8 +125,16 @@ export query desk(user: User, db: State, tray: Tray, query: Query) -> Desk? {
       .filter(it => it.status is :in_review | :ready)
       .filter(it => access.is_out_of_reach(db, user, it.holder_id, max(it.expected, it.as_listed)))
       .map(it => copy it.id),
+    needs_mark: page.rows.filter(it => it.waits_for_mark(db, user)).map(it => copy it.id),
     page,
   }
+}
+
+fn Summary.waits_for_mark(self, db: State, user: User) -> Bool {
+  access.is_manager(user)
+    and @status is :ready
+    and @expected > @paid
+    and not marks.holding_up(db, user, access.claim_for(db, user, @id, :read)).is_empty()
 }
 
 fn Summary.has_words(self, words: [Text]) -> Bool {

@@ -271,3 +271,26 @@ test "a pair isn't marked if a loss changes while the manager is writing"
     expect neighbor_of(jo, first, second).mark is none
   })
 }
+
+test "a manager's desk has just the ready claims that wait for a mark" with scenarios, test_tabs {
+  play(() => {
+    (ann, jo, manager) = (joined("ann"), adjuster_with("jo", 10_000), signed_in("admin"))
+    first = paid_claim(ann, jo)
+    second = ready_claim(ann, jo, "2026-03-08", "2 Oak Rd")
+    decline_first(jo, ready_claim(joined("bo"), jo, "2026-03-01", "1 Elm St"))
+    take_back_first(jo, ready_claim(joined("cy"), jo, "2026-03-01", "1 Elm St"))
+    _ = ready_claim(joined("di"), jo, "2026-03-08", "2 Oak Rd")
+
+    office = manager.open_tab("/")
+    expect office.texts(css(".row-link")) == ["ann", "bo", "cy", "di"]
+    expect office.texts(css("td .badge"))
+      == ["Ready to sign", "Waits for a mark", "Ready to sign", "In review", "Ready to sign"]
+    office.click("Needs a mark")
+    expect office.texts(css(".with-icon small")) == ["Burst pipe · {reference(second)}"]
+    expect not jo.open_tab("/").screen().contains("a mark")
+
+    mark_apart(manager, first, second)
+    office.reload()
+    expect office.is_visible("There are no claims in this tray.")
+  })
+}

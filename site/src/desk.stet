@@ -10,6 +10,7 @@ import ./pictures { CauseIcon, StatusBadge }
 
 table tray_label(tray: Tray) -> Str {
   :open       => "To do"
+  :needs_mark => "Needs a mark"
   :not_sent   => "Not sent"
   :settled    => "Settled"
   :everything => "All"
@@ -50,7 +51,7 @@ pub view DeskView(
       <tabs.Tabs
         id="trays"
         aria-label="Trays"
-        items={Tray.all}
+        items={Tray.all.filter(it => it is not :needs_mark or role is :manager)}
         selected={tray}
         on.select={on.tray(value)}
       >
@@ -67,6 +68,9 @@ pub view DeskView(
             "status" => <div class="row">
               <StatusBadge status={summary.status}/>
               if summary.needs_reply { <span class="badge danger">"Needs a reply"</span> }
+              if work.needs_mark.has(summary.id) {
+                <span class="badge warning">"Waits for a mark"</span>
+              }
             </div>
             "waiting_since" => if summary.waiting_since is some(since) {
               <relative_time.RelativeTime at={since} is_past={true}/>
