@@ -4,7 +4,6 @@ import server/backend { Tx, User }
 import ../share/items { Reason }
 import ./access { OpenClaim }
 import ./account
-import ./balance
 import ./lists { Summary }
 import ./near
 import ./state { State }
@@ -31,7 +30,11 @@ fn pair_of(one: OpenClaim, other: OpenClaim) -> Pair {
   pair(one.id, one.file.loss_revision, other.id, other.file.loss_revision)
 }
 
-pub spec fn saved_pair(db: State, id: Str, other_id: Str) -> Pair? {
+fn ids_near(db: State, opened: OpenClaim, have_paid: Bool) -> List<Text> {
+  near.ids(db, opened.id, opened.holder_id, opened.file.loss, have_paid)
+}
+
+spec fn saved_pair(db: State, id: Str, other_id: Str) -> Pair? {
   (one, other) = (try db.saved_file(id), try db.saved_file(other_id))
   pair(id, one.loss_revision, other_id, other.loss_revision)
 }
@@ -49,9 +52,7 @@ spec fn is_unmarked(db: State, id: Str, other_id: Str) -> Bool {
 
 // Whether the other claim stops any payment on this one.
 pub spec fn holds_up(db: State, id: Str, other_id: Str) -> Bool {
-  is_unmarked(db, id, other_id)
-    and db.saved_file(other_id) is some(other)
-    and balance.paid(other.ledger) > 0
+  is_unmarked(db, id, other_id) and near.has_paid(db, other_id)
 }
 
 // The ids of the near claims that have paid, and aren't marked as separate from this one.
@@ -62,11 +63,10 @@ pub fn holding_up(db: State, user: User, opened: OpenClaim) -> List<Text> {
     every other_id: Text { result.has(other_id) == holds_up(db, opened.id, other_id) }
   }
 
-  near.ids(db, opened.id, opened.holder_id, opened.file.loss).filter(other_id => {
+  ids_near(db, opened, have_paid: true).filter(other_id => {
     stored = db.claims.get(other_id) else panic("an index has only saved rows")
     other = access.open(user, stored) else panic("only staff ask, and they can open any claim")
-    key = pair(opened.id, opened.file.loss_revision, other_id, other.loss_revision)
-    other.ledger.paid() > 0 and not db.marks.has(key)
+    not db.marks.has(pair(opened.id, opened.file.loss_revision, other_id, other.loss_revision))
   })
 }
 
@@ -75,14 +75,14 @@ pub data Note { author: Text, at: Moment, reason: Text }
 // `mark` is none if the pair was never marked, or its mark has lapsed.
 pub data Neighbor { key id: Text, summary: Summary, pair: Pair, mark: Note?, may_mark: Bool }
 
-// The claims near this one, with the newest first. Its policyholder gets none, even if they're on
-// the staff.
+// The claims near this one, beginning with those that have paid. Its policyholder gets none, even
+// if they're on the staff.
 export query neighbors(user: User, db: State, id: Text) -> List<Neighbor> {
   claim if succeeds and not access.is_entitled(db, user, id, :review) { result.is_empty() }
 
   opened = access.claim_for(db, user, id, :read)
   if not access.may(user, opened.holder_id, :review) { return [] }
-  near.ids(db, id, opened.holder_id, opened.file.loss).sorted().reversed().map(other_id => {
+  (ids_near(db, opened, have_paid: true) + ids_near(db, opened, have_paid: false)).map(other_id => {
     other = access.claim_for(db, user, other_id, :read)
     key = pair_of(opened, other)
     mark = db.marks.get(key)
@@ -124,7 +124,7 @@ export mutation add(
     (access.claim_for(db, user, id, :mark), access.claim_for(db, user, other_id, :mark))
   key = pair_of(one, other)
   seen.check_unchanged(key)
-  if not near.ids(db, id, one.holder_id, one.file.loss).has(other_id) {
+  if not ids_near(db, one, have_paid: other.file.ledger.paid() > 0).has(other_id) {
     fail calls.invalid("Those claims aren't near each other, so they need no mark.")
   }
 

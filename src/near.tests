@@ -45,6 +45,7 @@ test "the near claims are those within a week that share a policyholder or a hom
         it => it.0 != id and (it.3 - offset).abs() <= 7 and (it.1 == holder_id or it.4 == home)
       )
       .map(it => copy it.0)
-    expect ids(db, id, holder_id, loss).sorted() == expected.sorted()
+    expect ids(db, id, holder_id, loss, have_paid: false).sorted() == expected.sorted()
+    expect ids(db, id, holder_id, loss, have_paid: true).is_empty()
   }
 }

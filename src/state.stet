@@ -7,7 +7,6 @@ import server/members
 import server/private_rows { Private }
 import server/saved_state
 import server/store
-import ../share/losses { Loss }
 import ../share/money { Amount }
 import ../share/terms { Terms, starting_terms }
 import ./balance
@@ -31,12 +30,12 @@ pub type UserName = Text
 // A message, or something that was done on a claim.
 pub data Event { author_id: Text, at: Moment, text: Text, is_message: Bool }
 
-// The last two find near claims, by the number of the day.
+// The last two find near claims, by whether they've paid and the number of their day.
 pub data ClaimIndexes {
   holder: store.Index<Text>,
   loss: store.Index<(Text, time.Date)>,
-  holder_and_day: store.Index<(Text, Int)>,
-  address_and_day: store.Index<(Text, Int)>,
+  holder_and_day: store.Index<(Text, Bool, Int)>,
+  address_and_day: store.Index<(Text, Bool, Int)>,
 }
 
 pub ClaimIndexes is store.Indexes<Text, Private<ClaimFile>> {
@@ -44,11 +43,12 @@ pub ClaimIndexes is store.Indexes<Text, Private<ClaimFile>> {
     @holder.add(stored.owner)
 
     // A second claim for the same loss would get a second set of limits.
-    Loss { date, address, .. } = copy stored.read_for_index(@loss).loss
-    @loss.add_unique((stored.owner, date))
+    file = stored.read_for_index(@loss)
+    @loss.add_unique((stored.owner, file.loss.date))
 
-    @holder_and_day.add((stored.owner, date.day_number()))
-    @address_and_day.add((near.address_key(address), date.day_number()))
+    (has_paid, day) = (file.ledger.paid() > 0, Int(file.loss.date.day_number()))
+    @holder_and_day.add((stored.owner, has_paid, day))
+    @address_and_day.add((near.address_key(file.loss.address), has_paid, day))
   }
 }
 
@@ -455,10 +455,9 @@ fn all_edits(
 // Whether each near claim that has paid is marked as separate from this one.
 fn is_marked_apart(db: State, id: Str, row: Private<ClaimFile>) -> Bool {
   file = inside(row)
-  near.ids(db, id, row.owner, file.loss).all(other_id => {
-    other = db.claims.get(other_id) else return true
-    inside(other).ledger.paid() <= 0
-      or db.marks.has(pair(id, file.loss_revision, other_id, inside(other).loss_revision))
+  near.ids(db, id, row.owner, file.loss, have_paid: true).all(other_id => {
+    other = db.claims.get(other_id) else return false
+    db.marks.has(pair(id, file.loss_revision, other_id, inside(other).loss_revision))
   })
 }
 
