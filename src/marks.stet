@@ -51,8 +51,14 @@ spec fn is_unmarked(db: State, id: Str, other_id: Str) -> Bool {
 }
 
 // Whether the other claim stops any payment on this one.
-pub spec fn holds_up(db: State, id: Str, other_id: Str) -> Bool {
+spec fn holds_up(db: State, id: Str, other_id: Str) -> Bool {
   is_unmarked(db, id, other_id) and near.has_paid(db, other_id)
+}
+
+pub spec fn is_clear(db: State, id: Str) -> Bool {
+  opaque
+
+  every other_id: Text { not holds_up(db, id, other_id) }
 }
 
 // The ids of the near claims that have paid, and aren't marked as separate from this one.

@@ -38,17 +38,45 @@ pub fn ids(db: State, id: Str, holder_id: Str, loss: Loss, have_paid: Bool) -> L
         and has_paid(db, other_id) == have_paid)
   }
 
-  (holder, address, day) = (Text(holder_id), address_key(loss.address), Int(loss.date.day_number()))
-  (first, last) = (day - most_days_apart, day + most_days_apart)
-  own = db.claims
-    .all_by(it => it.holder_and_day)
-    .from((holder, have_paid, first))
-    .through((holder, have_paid, last))
-    .keys()
-  at_address = db.claims
-    .all_by(it => it.address_and_day)
-    .from((address, have_paid, first))
-    .through((address, have_paid, last))
-    .keys()
-  (own + at_address.filter(it => not own.has(it))).filter(it => it != id)
+  (address, day) = (address_key(loss.address), Int(loss.date.day_number()))
+  var found = List<Text>()
+  for other_day in day - most_days_apart..=day + most_days_apart {
+    invariant every other_id: Text {
+      found.has(other_id)
+        == (is_near(db, holder_id, loss, other_id)
+          and has_paid(db, other_id) == have_paid
+          and day_of(db, other_id) is some(its_day)
+          and its_day < other_day)
+    }
+
+    own = own_ids(db, holder_id, have_paid, other_day)
+    found.append(own + ids_at(db, address, have_paid, other_day).filter(it => not own.has(it)))
+  }
+
+  found.filter(it => it != id)
+}
+
+spec fn day_of(db: State, id: Str) -> Int? { Int((try db.saved_file(id)).loss.date.day_number()) }
+
+fn own_ids(db: State, holder_id: Str, have_paid: Bool, day: Int) -> List<Text> {
+  claim every id: Text {
+    result.has(id)
+      == (db.claims.row(id)?.owner == holder_id
+        and has_paid(db, id) == have_paid
+        and day_of(db, id) == day)
+  }
+
+  db.claims.all_with_key(it => it.holder_and_day, (Text(holder_id), have_paid, day)).keys()
+}
+
+fn ids_at(db: State, address: Str, have_paid: Bool, day: Int) -> List<Text> {
+  claim every id: Text {
+    result.has(id)
+      == (db.saved_file(id) is some(file)
+        and address_key(file.loss.address) == address
+        and has_paid(db, id) == have_paid
+        and day_of(db, id) == day)
+  }
+
+  db.claims.all_with_key(it => it.address_and_day, (Text(address), have_paid, day)).keys()
 }

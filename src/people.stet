@@ -28,6 +28,7 @@ pub fn add_first_manager() {
     database,
     Role.manager.rank(),
     (Draft { state: db, tx }, manager) => {
+      if tx.role != Role.manager.rank() { panic("this change is the new manager's own") }
       db.names.insert(manager.id, "Claims manager")
       whose = record.party(db, tx, manager.id)
       record.add(edit db, edit tx, :role(whose, none, some(:manager), :server_settings))

@@ -5,6 +5,7 @@ import ../share/items { Item }
 import ../share/losses { Loss }
 import ../share/money { Amount }
 import ../share/terms { Category, Terms }
+import ./balance
 import ./claim_file { ClaimFile }
 import ./ledger { Settlement, accepted_in }
 import ./roles { Role }
@@ -129,6 +130,19 @@ pub fn signer_could_pay_as_listed(was: ClaimFile, now: ClaimFile) -> Bool {
   added = new_settlement(was, now) else return true
   asked = was.ledger.work_out(added.items.values().map(it => it.listed)).payment
   was.ledger.paid() + asked <= added.signature.limit
+}
+
+// What the rules come to for the policyholder, who loses the difference between the two payments.
+pub proof fn no_cut_is_beyond_the_limit(was: ClaimFile, now: ClaimFile) {
+  require balance.is_balanced(was.ledger)
+  require signer_could_pay_as_listed(was, now), pays_what_is_due(was, now)
+  claim if new_settlement(was, now) is some(added) {
+    was.ledger.work_out(added.items.values().map(it => it.listed)).payment.units
+        - added.worksheet.payment.units
+      <= added.signature.limit.units
+  }
+
+  balance.nobody_is_shortchanged(was.ledger)
 }
 
 // It settles all that was sent and nothing else, and those items then leave the open list.

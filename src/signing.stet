@@ -16,6 +16,7 @@ import ./history
 import ./ledger { Ledger, Signature, accepted_in }
 import ./marks
 import ./news
+import ./rules
 import ./state { State }
 
 // What an adjuster puts their name to. `digest` changes with the loss, the terms, or any item or
@@ -127,7 +128,7 @@ spec fn is_fair(db: State, user: User, id: Str, shown: Proposal) -> Bool {
     and file.next_total() <= limit.units
     and file.total_as_listed() <= limit
     and shown == Proposal(file)
-    and (shown.payment <= 0 or every other_id: Text { not marks.holds_up(db, id, other_id) })
+    and (shown.payment <= 0 or marks.is_clear(db, id))
 }
 
 spec fn ends_with(book: Ledger, shown: Proposal) -> Bool {
@@ -141,6 +142,14 @@ export mutation sign(user: User, edit db: State, edit tx: Tx, id: Text, seen: Se
   claim succeeds == is_fair(old db, user, id, seen.value)
   claim if succeeds {
     db.saved_file(id) is some(file) and ends_with(file.ledger, seen.value)
+  }
+
+  // `State.rules` asks this of the rows as they end up.
+  claim if succeeds
+      and (old db).saved_file(id) is some(was)
+      and db.saved_file(id) is some(now)
+      and rules.signs_a_payment(was, now) {
+    marks.is_clear(db, id)
   }
 
   var opened = access.claim_for(db, user, id, :decide)

@@ -11,7 +11,7 @@ import ../share/money { Amount }
 import ../share/terms { Terms, starting_terms }
 import ./balance
 import ./claim_file { ClaimFile }
-import ./marks { Mark, Pair, pair }
+import ./marks { Mark, Pair, is_clear, pair }
 import ./near
 import ./record { Change, Entry }
 import ./roles { Role }
@@ -270,7 +270,7 @@ pub State is saved_state.Stored {
 
     paid_apart = claims.all_changes(before.claims, (id, old_row, new_row) => {
       (some(was), some(now)) = (old_row, new_row) else return true
-      not signs_a_payment(inside(was), inside(now)) or is_marked_apart(after, id, now)
+      not signs_a_payment(inside(was), inside(now)) or is_marked_apart(after, id)
     })
 
     kept_apart =
@@ -453,7 +453,10 @@ fn all_edits(
 }
 
 // Whether each near claim that has paid is marked as separate from this one.
-fn is_marked_apart(db: State, id: Str, row: Private<ClaimFile>) -> Bool {
+fn is_marked_apart(db: State, id: Str) -> Bool {
+  claim result == is_clear(db, id)
+
+  row = db.claims.get(id) else return true
   file = inside(row)
   near.ids(db, id, row.owner, file.loss, have_paid: true).all(other_id => {
     other = db.claims.get(other_id) else return false
