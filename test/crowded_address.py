@@ -1,0 +1,54 @@
+#!/usr/bin/env python3
+"""Has many accounts claim for one address on the built server, where each claim is near all the rest."""
+import sys
+from concurrent.futures import ThreadPoolExecutor
+
+sys.dont_write_bytecode = True
+from largest_claim import LARGEST_ITEM, invited, on_new_server, signed_in
+
+ACCOUNTS = 30
+DAYS = 8
+
+# Each of these letters takes four bytes.
+LONGEST_ADDRESS = "\N{DESERET CAPITAL LETTER LONG I}" * 200
+LONGEST_REASON = "\N{GEM STONE}" * 500
+
+
+def ready_claim(holder, adjuster, day):
+    loss = {"cause": "fire", "date": f"2020-01-{day:02}", "address": LONGEST_ADDRESS, "story": "s"}
+    claim = holder.call("claims/report", loss=loss)
+    item_id = holder.call("listing/add", id=claim, listed=LARGEST_ITEM)
+    holder.call("listing/send", id=claim, item_ids=[item_id])
+    entries = adjuster.call("overview/of_claim", id=claim)["entries"]
+    adjuster.call("rulings/accept_rest", id=claim, seen=[entry["item"] for entry in entries])
+    return claim
+
+
+def sign(adjuster, claim):
+    proposal = adjuster.call("signing/authority", id=claim)["proposal"]
+    return adjuster.post("signing/sign", id=claim, seen=proposal)[0]
+
+
+def crowd_one_address():
+    manager = signed_in("admin@example.com")
+    adjuster = invited(manager, "adjuster")
+    adjuster_id = next(it["id"] for it in manager.call("people/list") if it["role"] == "adjuster")
+    manager.call("people/set_signing_limit", id=adjuster_id, edited={"was": None, "now": 1_000})
+    holders = [invited(manager, "policyholder", f"flat-{number:02}") for number in range(ACCOUNTS)]
+    claims = [ready_claim(it, adjuster, day) for it in holders for day in range(1, DAYS + 1)]
+
+    with ThreadPoolExecutor(8) as pool:
+        statuses = list(pool.map(lambda claim: sign(adjuster, claim), claims))
+    assert sorted(statuses) == [200] + [403] * (len(claims) - 1)
+    waiting = manager.call("lists/desk", tray="needs_mark", query={})["page"]
+    assert waiting["total"] == len(claims) - 1
+
+    claim = waiting["rows"][0]["id"]
+    paid, *unpaid = manager.call("marks/neighbors", id=claim)
+    assert paid["id"] == claims[statuses.index(200)] and len(unpaid) == len(claims) - 2
+    manager.call("marks/add", id=claim, other_id=paid["id"], seen=paid["pair"], reason=LONGEST_REASON)
+    assert sign(adjuster, claim) == 200
+
+
+if __name__ == "__main__":
+    on_new_server(crowd_one_address)
