@@ -43,7 +43,7 @@ Who sees what
 - Staff are shown the total as listed when it's the greater, on the desk and above the signature. The named signers and the desk's warnings go by the greater total. Ruling needs no limit.
 - A settlement that pays nothing needs no mark. An adjuster who is held up is told which near claim has paid.
 - A pair can be marked before either has paid, and a mark can't be edited or taken back. One that has lapsed stays lapsed, even if the loss is changed back. Any change to how the address is spelled ends it.
-- On someone else's claim, staff see those near it, and the author, time and reason of each mark that stands. On their own claim they see neither.
+- On someone else's claim, staff see those near it, and the author, time and reason of each mark that stands. On their own claim they see neither, though they can open the other claim of the pair, as they can any.
 - A manager's desk flags each ready claim whose payment waits for a mark, even one that they can't make, and has a tray for those.
 - A new adjuster can't sign until a manager gives them a limit, and they lose it if their role changes or their account is disabled. They can't be given another until it's enabled.
 - The record has the newest first, with each name and email address as it was then. It includes a withdrawn invitation, a manager whom ADMIN_EMAIL added, and a limit that went with a role or a disabled account. It leaves out joining, disabling and enabling, and a save that changed nothing.

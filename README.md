@@ -1,36 +1,48 @@
 # Makegood
 
-A home insurance claim file, written in Stet. A policyholder reports a loss, and lists what was ruined, with photos. Adjusters accept, correct or decline each item, and sign settlements within their authority. Each settlement takes off wear, applies the category limits and then subtracts the deductible, on a statement that explains every step. A claims manager sets the terms and the signing limits. SPEC.md is the brief, and NOTES.md has the rules and the open questions.
+A home insurance claim file, written in Stet. A policyholder reports a loss, and lists what was ruined, with photos. Adjusters accept, correct or decline each item, and sign settlements within their authority. Each settlement takes off wear, applies the category limits and then subtracts the deductible, on a statement that explains every step. A claims manager sets the terms and the signing limits, and other managers can read each such change under Record. SPEC.md is the brief, and NOTES.md has the rules.
 
 ## Starting it
     ADMIN_EMAIL=you@example.com ADMIN_PASSWORD=… stet run --watch    # then open http://127.0.0.1:8081
 
-That account is the first claims manager. Check the starting figures under Terms, and then invite adjusters under People and give each a signing limit. Policyholders join by themselves, with a code that's mailed to them, and `stet run` prints the mail. Any manager can demote or disable another. `stet run --watch` and the tests need Node 22.15 or later, and two scripts need Python 3.9.
+That account is the first claims manager. Check the starting figures under Terms, and then invite adjusters under People and give each a signing limit. Policyholders join by themselves, with a code that's mailed to them, and `stet run` prints the mail. Any manager can demote or disable another. `stet run --watch` and the tests need Node 22.15 or later, and three scripts need Python 3.9.
 
     stet prove --thorough && stet test --thorough --scripts    # a change has to pass both
+
+## What staff have to check
+Anyone may join, under any name, and the app has no list of policies. So **staff must check that the home is insured, and two accounts may be one person,** even if one of them is an adjuster's or a manager's.
+
+The app can't know what one loss is. It calls two claims *near* if their days of loss are at most seven days apart, and they have the same policyholder or the same address, going by its letters and digits alone and ignoring case. Once one has paid anything, the other can't until a manager who holds neither marks them as separate losses. That rule has limits:
+- It goes by what the policyholder typed. Reports that are eight days apart aren't near, and nor are two accounts' reports for "1 Elm St" and "1 Elm Street". A policyholder can also move a claim out of range while it has no ruling or settlement.
+- Losses that really are separate can be near, such as those of neighbors who leave out their apartment numbers. "1-23 Elm St" and "12-3 Elm St" count as one address too. Each pair needs its own mark.
+- A mark is only a manager's word. If the only manager holds one of the claims, they have to invite another.
+- It takes no money back. Near claims that were both paid before the rule stay paid, and a further payment on either needs a mark.
 
 ## What's proved
 For every mutation, including any that's added later:
 - The deductible is taken once on a claim, and nothing is paid before it has all been taken.
 - No category is paid beyond its limit.
 - However a claim is split into settlements, its total is what its accepted items are worth, within the limits, less one deductible.
-- Only an adjuster signs, never on their own claim, and only if their limit covers the running total.
+- Only an adjuster signs, never on their own claim, and only if their limit covers both the running total and what that would be with this settlement's items accepted as listed. So nobody signs a cut from the listed figures that's greater than their limit.
+- No payment is signed beside a near claim that has paid, unless that pair has a mark. Only a manager who holds neither claim adds one, in their own name, and it lapses for good when either's day, cause or address changes. Boiling an address down to its letters and digits is only tested.
+- While an item has a ruling, the loss's day, cause and address don't change.
+- Each change to the terms or to a signing limit adds an entry to the record, with the real values before and after, whose limit it is, and the real author's account and time. No entry is edited or removed. The names and email addresses in an entry are only tested.
 - A settlement covers just the items that were sent, and each needs a ruling first. It counts an accepted item as listed, a corrected one as corrected, and a declined one not at all. No item is settled twice, though only staff can notice a belonging that's listed twice.
 - A signed settlement never changes, and nor do its terms.
-- A claim can't be discarded once any item on it has been sent. Its history is never edited, and goes only with a discarded claim. Each line has its real author and time.
+- A claim can't be discarded once any item on it has been sent, or anyone but its policyholder has written a message on it. Its history is never edited, and goes only with a discarded claim. Each line has its real author and time.
 - The history gets a line whenever the policyholder changes or removes a sent item or its photos, or corrects the loss after sending. What that line says is only tested.
 - Only the policyholder lists belongings, only an adjuster rules, and only a manager sets terms and signing limits. No policyholder changes another's claim.
 - Only the policyholder adds or removes a photo, and none is removed from an item that has a ruling. A claim's photos and history always belong to its policyholder.
 
 For today's queries and mutations:
-- **Privacy.** No reply or refusal that a policyholder gets about claims, photos, messages or terms depends on anyone else's claims, or on the current signing limits. Nor can their own changes copy any of that to where they could read it. For the history, this stops at showing no line from another claim, and doesn't cover the paging.
-- A statement leaves out the signer's limit, and who may sign, for the claim's own policyholder, even one who is on the staff. Adjusters and managers can open any claim.
-- **Fair requests are saved.** A ruling is saved, just as it was given, exactly when an adjuster gives it on someone else's sent item that's still as they saw it. A correction also has to change something. A signature is saved exactly when such an adjuster signs the current proposal for a ready claim, within their limit, and it pays the sum that was proposed.
+- **Privacy.** No reply or refusal that a policyholder gets about claims, photos, messages or terms depends on anyone else's claims, the current signing limits, the marks or the record. Nor can their own changes copy any of that to where they could read it. For the history, this stops at showing no line from another claim, and doesn't cover the paging.
+- A statement leaves out the signer's limit, and who may sign, for the claim's own policyholder, even one who is on the staff. Nor are they given that claim's near claims. Adjusters and managers can open any claim.
+- **Fair requests are saved.** A ruling is saved, just as it was given, exactly when an adjuster gives it on someone else's sent item that's still as they saw it. A correction also has to change something. A signature is saved exactly when such an adjuster signs the current proposal for a ready claim, with both totals within their limit, and no near claim holding up a payment. It pays the sum that was proposed. A mark is saved, with its reason, exactly when a manager who holds neither claim gives it for a near pair that has none, and neither's day, cause or address has changed since they looked.
 - If a manager's change to the terms or to a signing limit is saved, it's saved as they gave it, and setting one adjuster's limit changes nobody else's.
 - **Statements.** Wear is the rate times the age, rounded down and at most the price. Each category's worth, what's left of its limit, what's left of the deductible and what was paid before are right, and no payment is negative. A signed statement has the worksheet that was signed, and a ready claim's has the one that will be.
 
 ### Where the proofs stop
-- They're about one claim at a time, and can't tell that two claims are for one loss. NOTES.md begins with that and the other harms that the rules permit.
+- They can't tell that two claims are for one loss, beyond the rule about near claims. The deductible, the category limits and a signer's limit each apply to one claim.
 - They trust Stet's store and sign-in, and say nothing of timing, a panic or a full disk.
 - They end at the value that the server returns, and don't cover how the page draws it.
 - They cover this code's changes, and not rows that other code has saved.
@@ -39,21 +51,24 @@ For today's queries and mutations:
 
 ## What's checked at run time
 - A unique index refuses a policyholder's second claim for one day.
-- Each change is checked against the rules in src/state.stet. Those are proved too, apart from the quotas on an account's claims and history, and that only a manager gives out a role.
+- Each change is checked against the rules in src/state.stet. Those are proved too, apart from the quotas on an account's claims and history, that only a manager gives out a role, and that the record gets an entry for each role that's given.
 - A new release won't start on saved photos or history that don't belong to their claim's policyholder.
 
 ## What's only tested
-- Privacy where its proof stops: the routes for accounts and people, a history's paging, sending a photo's bytes, mail, what staff's changes copy, and that no other reply shows the limit that's saved with a signature. The tests in src/access.tests find each route by themselves.
+- Privacy where its proof stops: the routes for accounts, people and the record, a history's paging, sending a photo's bytes, mail, what staff's changes copy, and that no other reply shows the limit that's saved with a signature. The tests in src/access.tests find each route by themselves.
 - That a proposal changes whenever the loss or a ruling does, so that a signature from an old screen is refused even if the sum is the same.
-- That an item is no longer as an adjuster saw it once one of its photos is removed.
+- That an item is no longer as an adjuster saw it once one of its photos is removed, or the loss's day, cause or address changes.
 - That only an enabled adjuster has a signing limit, and whom staff are told can sign.
-- That fair requests other than rulings and signatures are saved.
+- The role that the record says someone had before, and its entries for a withdrawn invitation and for a manager whom ADMIN_EMAIL added.
+- What staff are shown of near claims and marks, which claims the desk says are waiting for one, and the warning that a claim's terms aren't the current ones.
+- That fair requests other than rulings, signatures and marks are saved.
 - What the screens show, the figures on an overview and the desk, an estimate for items that have no ruling, what the history records, the limits on photos, and accounts.
-- Races, lost replies and crashes, and on the built server, a claim of 1,000 items and one account's flood of claims or messages.
+- Races, lost replies and crashes, and on the built server, a claim of 1,000 items, 240 claims at one address, and one account's flood of claims or messages.
 
 ## Finding your way
 - share/ has the types and the sum for wear, which both sides use.
 - src/ledger.stet works out a settlement, and src/balance.stet proves that they add up.
+- src/near.stet finds near claims, src/marks.stet has their marks, and src/record.stet has the record of managers' changes.
 - src/state.stet and src/rules.stet have what's saved and how it may change, and src/access.stet says who may see and do what. src/privacy.stet has the proof of privacy. src/routes.stet lists the files of queries and mutations.
 - site/ is the page, which starts in site/src/app.stet.
 
