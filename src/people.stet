@@ -74,7 +74,7 @@ data Invitation { name: UserName, email: Text, role: Role }
 
 Invitation is backend.Change {
   fn save(self, staff: Staff, edit db: State, edit tx: Tx) {
-    was = tx.members.any_by_name(@email).map(earlier => roles.with_rank(earlier.role))
+    was = tx.members.by_name(@email).map(earlier => roles.with_rank(earlier.role))
     member = password_reset.invite(edit tx, @email, members.as_staff(staff), database)
     members.set_role(edit tx, member.id, @role.rank(), members.as_staff(staff), database)
     db.names.put(member.id, @name)
