@@ -25,9 +25,9 @@ import ./statements
 // This fails if a user can see or change what's another's, or use what's only for staff. It finds
 // each export by itself.
 //
-// It says that three aren't tested. For listing/send it repeats a report, and a second claim for
-// one day is refused. lists/desk and signing/authority give a policyholder nothing for it to look
-// for. privacy.stet proves all three, and the two-worlds tests below try them.
+// It says that four aren't tested. For listing/send it repeats a report, and a second claim for one
+// day is refused. lists/desk, marks/neighbors and signing/authority give a policyholder nothing for
+// it to look for. privacy.stet proves all four, and the two-worlds tests below try them.
 test "each route keeps users apart" with scenarios {
   set_time_limit(10m)
   access_test.run(play, set_up_users, [
@@ -208,13 +208,11 @@ fn set_up_users(name: Str) -> Customer {
   // This one sends nothing, which leaves the test free to try them on requests that only work once.
   (adjuster, _) = invited("adjuster-{name[..1]}", :adjuster)
   (leaver, leaver_id) = invited("left-{name}", :adjuster)
+  set_up_mark(name, user, admin)
   _ = admin.send(Server.people.set_signing_limit(signer_id, first_limit(50_000)))
   id = set_up_claim(name, user, signer)
   correct_to_each_category(name, signer, id)
   set_up_mistakes(name, user)
-  next_day =
-    user.send(Server.claims.report(Loss { ..burst_pipe("2027-02-27"), address: "{name} barn" }))
-  mark_apart(admin, id, next_day)
   Customer {
     people: [user],
     staff: [copy admin, signer, copy adjuster],  // They may see every user's data.
@@ -261,6 +259,15 @@ fn correct_to_each_category(name: Str, adjuster: TestClient, id: Str) {
   }
 
   adjuster.send(Server.rulings.take_back(id, item_id, first_item(adjuster, id)))
+}
+
+fn set_up_mark(name: Str, user: TestClient, manager: TestClient) {
+  ids = ["2026-06-01", "2026-06-02"].map(date => user.send(Server.claims.report(Loss {
+    ..burst_pipe(date),
+    address: "{name} barn",
+  })))
+
+  mark_apart(manager, ids[0], ids[1])
 }
 
 fn set_up_mistakes(name: Str, user: TestClient) {

@@ -41,7 +41,7 @@ fn neighbor_of(viewer: TestClient, id: Str, other_id: Str) -> Neighbor {
 }
 
 pub fn mark_apart(who: TestClient, id: Str, other_id: Str) {
-  seen = Seen.of(neighbor_of(signed_in("admin"), id, other_id).pair)
+  seen = Seen.of(neighbor_of(who, id, other_id).pair)
   who.send(Server.marks.add(id, other_id, seen, "Two apartments"))
 }
 
@@ -141,8 +141,9 @@ test "a manager can't mark a pair if either claim is their own" with scenarios {
     ((bob, _), jo) = (invited("bob", :manager), adjuster_with("jo", 10_000))
     first = paid_claim(joined("ann"), jo)
     second = ready_claim(bob, jo, "2026-02-28", "1 ELM ST.")
+    seen = Seen.of(neighbor_of(jo, first, second).pair)
     for (from, to) in [(first, second), (second, first)] {
-      expect mark_apart(bob, from, to) fails e
+      expect bob.send(Server.marks.add(from, to, seen, "Two apartments")) fails e
         and e.message == "Only a claims manager who holds neither claim can mark them."
     }
 
