@@ -7,16 +7,16 @@ None.
 Money
 1. The deductible is taken once for each loss, and nothing is paid until all of it has been taken.
 2. No category is paid beyond its limit, however many settlements follow.
-3. A claim is paid the same in several settlements as it would have been in one.
-4. A settlement pays only for what an adjuster accepted, and no item is settled twice.
+3. However a claim is split into settlements, its total is what its items and receipts are worth, within the limits, less one deductible.
+4. A settlement pays only for what an adjuster accepted, and no item or receipt is settled twice.
 5. A signed settlement is never changed or removed, and nor are the terms that it was signed under.
 6. Once a claim has paid anything, no payment is signed on a claim near it unless that pair is marked as separate losses. Two claims are near if their days of loss are at most seven days apart, and they have the same policyholder or the same address, going by its letters and digits alone and ignoring case.
 
 Authority
 
-7. Only an adjuster signs, and only if their limit covers both the claim's running total and what that would be if every item in this settlement were accepted as listed. Earlier settlements count as they were signed.
+7. Only an adjuster signs, and only if their limit covers both the claim's running total and what that would be if every item and receipt in this settlement were accepted as listed. Earlier settlements count as they were signed.
 8. Only an adjuster rules on an item. Nobody rules on or signs their own claim.
-9. Only a manager sets the wear rates, the category limits, the deductible and the signing limits, or gives out a role.
+9. Only a manager sets the wear rates and ceilings, the replacement period, the category limits, the deductible and the signing limits, or gives out a role.
 10. Only a manager who holds neither claim marks a pair, with a reason. The mark lapses if either claim's day, cause or address changes.
 11. Only the policyholder describes their loss and lists their belongings, with photos. They can't change an item that has a ruling, or remove its photos. While any item has a ruling, the loss's day, cause and address can't change.
 12. A policyholder has one claim for each day of loss.
@@ -29,17 +29,29 @@ Who sees what
 16. Adjusters and managers see every claim. Only managers see and manage accounts, or read the record.
 17. Everyone who is signed in can read the current terms. A visitor sees nothing.
 
+Receipts
+
+18. No more wear is paid back on an item than was taken off it, and its receipts never replace more than its settled quantity.
+19. A receipt is for a settled item that wasn't declined, and an item has one unsettled receipt at a time. Its purchase is from the day of loss to that day plus the replacement period, and isn't in the future. With a period of 0, no receipt is taken.
+20. Whatever these notes say of an item's drafts, photos, sending, rulings, history and privacy holds for a receipt too.
+
 ## Other rules that a user would notice
 - The running total is after the deductible: all that has been paid on the claim, plus the settlement that's being signed. A limit that equals it covers it.
 - A claim keeps the terms that were in force when it was reported. Until its first settlement, a manager may move someone else's to the current ones.
 - Managers don't sign, and may have claims of their own.
 - A signed settlement is final. Something that was declined can be listed again, but there's no way to take money back.
-- Wear is the yearly rate times the age, counted by the month, and can take the whole price. It's rounded down to the cent, in the policyholder's favor.
-- A limit is used up by what an item is worth after wear, including any part that went toward the deductible.
+- Wear is the yearly rate times the age, counted by the month, up to the category's ceiling, which is from 0 to 100% of the price. It's rounded down to the cent, in the policyholder's favor. A statement names the ceiling only where an item would have lost more without it.
+- The replacement period is from 0 to 730 days. It limits the day of purchase, and the receipt may come later.
+- A receipt gives how many were replaced, the sum spent on them (over $0), and the day of purchase. An adjuster can correct the number or the sum, but not the day.
+- A receipt goes by its item's figures and category as they were settled. It's worth the wear on all that have been replaced, these included, less the wear on those replaced before, less anything by which the sum spent falls short of the settled price of that many. That's never below $0, and spending more adds nothing.
+- An accepted receipt uses up its number even if it's worth $0, and a shortfall isn't made up later. A declined one replaces none. A draft, or a declined receipt that isn't signed yet, still counts as the item's one unsettled receipt.
+- Each settled item that wasn't declined shows how many have been replaced in signed settlements, and the wear on the rest.
+- A claim shows its last day to buy, and what's still to claim: the payment, after the limits and the deductible, if all that was accepted and isn't yet replaced had receipts at full price. Only signed settlements count, and it's still shown after the last day. It names each limit that would cut that payment. With a period of 0, the claim says instead that wear isn't paid back.
+- A limit is used up by what an item is worth after wear, and by what a receipt is worth, including any part that went toward the deductible.
 - If a settlement is smaller than the deductible, it pays nothing, and the rest of the deductible comes off the next.
 - Belongings are drafts until the policyholder sends them. Staff can see a draft, but can't rule on it.
 - An adjuster accepts an item, accepts it with corrected figures, or declines it. The last two need a reason, which the policyholder sees. A ruling can be changed or taken back until it's signed.
-- A settlement covers everything that has been sent, so each of those items needs a ruling first. Drafts stay behind, and don't count toward the running total.
+- A settlement covers everything that has been sent, so each of those items and receipts needs a ruling first. It may hold receipts alone. Drafts stay behind, and don't count toward the running total.
 - Staff are shown the total as listed when it's the greater, on the desk and above the signature. The named signers and the desk's warnings go by the greater total. Ruling needs no limit.
 - A settlement that pays nothing needs no mark. An adjuster who is held up is told which near claim has paid.
 - A pair can be marked before either has paid, and a mark can't be edited or taken back. One that has lapsed stays lapsed, even if the loss is changed back. Any change to how the address is spelled ends it.
@@ -48,13 +60,13 @@ Who sees what
 - A new adjuster can't sign until a manager gives them a limit, and they lose it if their role changes or their account is disabled. They can't be given another until it's enabled.
 - The record has the newest first, with each name and email address as it was then. It includes a withdrawn invitation, a manager whom ADMIN_EMAIL added, and a limit that went with a role or a disabled account. It leaves out joining, disabling and enabling, and a save that changed nothing.
 - Above the signature, and again when they confirm it, staff are told if the claim's terms differ from the current ones. That doesn't stop them.
-- A loss can't be dated in the future. Its story can be corrected until the first settlement, and so can its day, cause and address, if no item has a ruling. Any change to how the address is spelled counts.
+- A loss or a purchase can't be dated in the future, going by the time zone that's furthest ahead. A loss's story can be corrected until the first settlement, and so can its day, cause and address, if no item has a ruling. Any change to how the address is spelled counts.
 - A policyholder's message stays on the desk until staff reply, or say that no reply is needed.
 - Only a message from staff stops an unsent claim from being discarded. A manager's moving it to the current terms doesn't.
-- A claim holds up to 1,000 unsettled items at a time.
+- A claim holds up to 1,000 unsettled items and receipts at a time.
 - An account holds up to 50 claims. Its own messages and changes can add up to 20 MB or 20,000 lines to their history, and what staff add doesn't count.
 - The policyholder can add up to eight photos of 10 MB each to an unsettled item, and 1 GB in all.
 - If the policyholder removes a photo, or changes the loss's day, cause or address, while an adjuster has the item on their screen, the adjuster is asked to look again before their ruling is saved.
 - The policyholder is mailed a link when staff write to them or sign a settlement.
-- A new server has a $500 deductible and a starting rate and limit for each of ten fixed categories.
+- A new server has a $500 deductible, a replacement period of 365 days, and a starting rate, a limit and a ceiling of 80% for each of ten fixed categories. Terms that were saved before there were ceilings, a claim's included, have ceilings of 100% and a period of 0.
 - Amounts are in US dollars. The app records what's owed, and moves no money.
