@@ -1,7 +1,7 @@
 // Something that was ruined, and what it's worth after wear. The page uses this too, to show a
 // value as it's typed.
 import ./money { Usd }
-import ./terms { Category, Terms, WearRate }
+import ./terms { Category, Cover, Terms }
 
 pub type Description = Text
   where not it.is_blank() and it.char_count() <= 120, "Say what it is, in up to 120 characters."
@@ -30,21 +30,27 @@ pub fn Belonging.replacement(self) -> Usd {
 // A rate in tenths of a percent, times an age in months, comes to this when nothing is left.
 const worn_out = 1_000 * 12
 
-pub fn Belonging.wear(self, rate: WearRate) -> Usd {
-  // Wear never adds to what something is worth, or leaves the policyholder owing for it.
+pub fn Belonging.wear(self, cover: Cover) -> Usd {
+  // Wear never adds to what something is worth, or takes more of its price than the ceiling.
   claim 0 <= result <= @price * @quantity
+  claim result.units * 1_000 <= @price.units * @quantity * cover.wear_ceiling.units
 
-  // Up to the whole price, it's the yearly rate times the age, rounded down to a cent.
-  spec exact = @price.units * @quantity * min(rate.units * (12 * @years + @months), 12_000)
-  claim result.units * 12_000 <= exact < (result.units + 1) * 12_000
+  // Up to the ceiling, it's the yearly rate times the age, rounded down to a cent.
+  spec share = min(cover.wear_rate.units * (12 * @years + @months), cover.wear_ceiling.units * 12)
+  claim result.units * 12_000 <= @price.units * @quantity * share < (result.units + 1) * 12_000
 
-  worn = min(rate.units * (12 * @years + @months), worn_out)
+  worn = min(cover.wear_rate.units * (12 * @years + @months), cover.wear_ceiling.units * 12)
   Usd.units(@replacement().units * worn / worn_out)
+}
+
+// Whether it would have lost more with no ceiling.
+pub fn Belonging.is_held_at_ceiling(self, cover: Cover) -> Bool {
+  @wear(cover) < @wear(Cover { ..cover, wear_ceiling: 100 })
 }
 
 pub fn Belonging.value(self, under: Terms) -> Usd {
   claim 0 <= result <= @replacement()
-  claim result + @wear(under.cover(@category).wear_rate) == @replacement()
+  claim result + @wear(under.cover(@category)) == @replacement()
 
-  @replacement() - @wear(under.cover(@category).wear_rate)
+  @replacement() - @wear(under.cover(@category))
 }

@@ -1,5 +1,5 @@
 import ../share/belongings { thing }
-import ../share/terms { Cover, Percent, starting_terms }
+import ../share/terms { Cover, Percent, WearCeiling, starting_terms }
 
 fn all_accepted(batch: [Belonging]) -> Map<Text, Item> {
   var items = Map<Text, Item>()
@@ -59,6 +59,7 @@ test "any series of settlements pays what a plain sum over all their items does"
   batches: List<List<Sample>>,
   limits: [u16; 3],
   rate: u8,
+  ceiling: WearCeiling,
   deductible: u16,
 ) {
   var covers = List<Cover>(), covered = 0
@@ -66,13 +67,14 @@ test "any series of settlements pays what a plain sum over all their items does"
     covers.push(Cover {
       category: Category.all[i],
       wear_rate: Percent.units(rate),
+      wear_ceiling: ceiling,
       limit: Usd.units(limit),
     })
 
     var worth = 0
     for sample in batches.flat_map(it => it).filter(it => it.category % 3 == i) {
       price = Int(sample.cents) + 1
-      worth += max(0, price - price * rate * sample.months / 12_000)
+      worth += price - min(price * rate * sample.months / 12_000, price * ceiling.units / 1_000)
     }
 
     covered += min(worth, limit)

@@ -28,8 +28,35 @@ test "a manager changes the terms, and a policyholder reads them" with scenarios
 
     tab = joined("ann").open_tab("/terms")
     expect tab.is_visible("$750.00") and not tab.is_visible("Save the terms")
-    expect tab.texts(css("tbody td"))[..6]
-      == ["Furniture", "8%", "$10,000.00", "Electronics", "12.5%", "$4,200.50"]
+    expect tab.texts(css("tbody td"))[..8]
+      == ["Furniture", "8%", "80%", "$10,000.00", "Electronics", "12.5%", "80%", "$4,200.50"]
+    expect tab.is_visible("365 days")
+  })
+}
+
+test "a manager sets a ceiling and the period, within bounds, and the record shows both"
+    with scenarios, test_tabs {
+  play(() => {
+    ann = joined("ann")
+    earlier = claim_with(ann, [])
+    office = signed_in("admin").open_tab("/terms")
+    office.type("Wear ceiling for Furniture", "100.1")
+    office.type("Replacement period", "731")
+    office.click("Save the terms")
+    expect office.is_visible("Enter a ceiling from 0 to 100.")
+    expect office.is_visible("Enter from 0 to 730 days.")
+    office.type("Wear ceiling for Furniture", "50")
+    office.type("Replacement period", "180")
+    office.click("Save the terms")
+
+    office.click("Record")
+    expect office.texts(css("tbody tr:first-child .change")) == [
+      "Replacement period: from 365 days to 180 days",
+      "Wear ceiling for Furniture: from 80% to 50%",
+    ]
+    tab = ann.open_tab("/terms")
+    expect tab.is_visible("180 days") and tab.texts(css("tbody td"))[2] == "50%"
+    expect ann.send(Server.overview.of_claim(earlier)).terms == starting_terms
   })
 }
 

@@ -34,6 +34,19 @@ test "a statement shows each step, in figures and in its bar" with scenarios, te
   })
 }
 
+test "a statement says when the ceiling held an item's wear down" with scenarios, test_tabs {
+  play(() => {
+    ann = joined("ann")
+    tables = [10, 14].map(years => thing("Table", :furniture, 2_400, years: years))
+    tab = ann.open_tab("/claims/{claim_with(ann, tables)}/settlements/1")
+    expect tab.texts(css(".wear-step small")) == [
+      "Furniture, 10 years old, at 8% a year",
+      "Furniture, 14 years old, at 8% a year, held at the ceiling of 80%",
+    ]
+    expect tab.texts(css(".wear-step td > strong")) == ["$480.00", "$480.00"]
+  })
+}
+
 test "a further statement shows what the first one used up" with scenarios, test_tabs {
   play(() => {
     (ann, jo) = (joined("ann"), adjuster_with("jo", 7_777))

@@ -4,7 +4,7 @@ import ../../share/belongings { Belonging }
 import ../../share/money { dollars }
 import ../../share/terms { Category, Terms }
 import ./layout { Field }
-import ./wording { age, percent }
+import ./wording { wear_basis }
 
 pub view BelongingFields(edit belonging: Draft<Belonging>, under: Terms) {
   <Field
@@ -46,10 +46,10 @@ pub view BelongingFields(edit belonging: Draft<Belonging>, under: Terms) {
 }
 
 pub view WearSentence(belonging: Belonging, under: Terms) {
-  live rate = under.cover(belonging.category).wear_rate
+  live cover = under.cover(belonging.category)
 
-  "{dollars(belonging.replacement())} to replace, less {dollars(belonging.wear(@rate))} for wear "
-  "({age(belonging)}, at {percent(@rate)} a year), leaves "
+  "{dollars(belonging.replacement())} to replace, less {dollars(belonging.wear(@cover))} for wear "
+  "({wear_basis(belonging, @cover)}), leaves "
   <strong>{dollars(belonging.value(under))}</strong>
   "."
 }

@@ -8,7 +8,7 @@ import ../../src/record { Change, Party, Way }
 import ../../src/roles { Role }
 import ./layout { Shell }
 import ./people_screen { role_label }
-import ./wording { percent }
+import ./wording { days, percent }
 
 view RecordScreen(older: Text = "") at "/record" in Shell {
   live page = await Server.record.list(older)
@@ -73,11 +73,19 @@ fn describe(change: Change) -> List<Text> {
 fn differences(was: Terms, now: Terms) -> List<Text> {
   var figures: List<(Text, Text, Text)> = [
     ("Deductible", dollars(was.deductible), dollars(now.deductible)),
+    ("Replacement period", days(was.replacement_days), days(now.replacement_days)),
   ]
   for category in Category.all {
     (earlier, later) = (was.cover(category), now.cover(category))
     figures.push(
       ("Yearly wear for {category.label}", percent(earlier.wear_rate), percent(later.wear_rate))
+    )
+    figures.push(
+      (
+        "Wear ceiling for {category.label}",
+        percent(earlier.wear_ceiling),
+        percent(later.wear_ceiling),
+      )
     )
     figures.push(("Limit for {category.label}", dollars(earlier.limit), dollars(later.limit)))
   }

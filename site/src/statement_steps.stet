@@ -4,7 +4,7 @@ import extra/data_table
 import ../../share/money { Usd, dollars }
 import ../../share/terms { Terms }
 import ../../share/worksheets { ItemLine, Worksheet }
-import ./wording { age, percent, title_of }
+import ./wording { title_of, wear_basis }
 
 fn figure_column(field: Str, label: Str) -> data_table.Column {
   data_table.column(field, label, numeric: true, has_data: false)
@@ -31,7 +31,12 @@ pub view WearStep(sheet: Worksheet, under: Terms) {
   <section class="step wear-step">
     <h2><span>"1"</span>"Take off wear"</h2>
     <p>
-      "Each item loses its category's rate for every year of its age, until nothing is left of its price."
+      "Each item loses its category's rate for every year of its age, "
+      if under.covers.any(it => it.wear_ceiling < 100) {
+        "up to that category's ceiling."
+      } else {
+        "until nothing is left of its price."
+      }
     </p>
     <data_table.Table table={@table} label="Wear" empty="No item was accepted.">
       view cell(row, field) {
@@ -43,8 +48,7 @@ pub view WearStep(sheet: Worksheet, under: Terms) {
           else => <div class="captioned">
             {title_of(belonging)}
             <small>
-              "{belonging.category.label}, {age(belonging)}, "
-              "at {percent(under.cover(belonging.category).wear_rate)} a year"
+              "{belonging.category.label}, {wear_basis(belonging, under.cover(belonging.category))}"
             </small>
           </div>
         }

@@ -1,4 +1,5 @@
-// The deductible, wear rates and category limits. Everyone can read them, and a manager edits them.
+// The deductible, the replacement period, and each category's wear and limit. Everyone can read
+// them, and a manager edits them.
 import editing { Draft }
 import extra/data_table
 import widgets/toasts
@@ -8,7 +9,7 @@ import ../../src/account
 import ../../src/policy
 import ./layout { Shell }
 import ./pictures { CategoryIcon }
-import ./wording { percent }
+import ./wording { days, percent }
 
 view TermsScreen() at "/terms" in Shell {
   live current = await Server.policy.current()
@@ -28,6 +29,7 @@ fn columns() -> List<data_table.Column> {
   [
     data_table.column("category", "Category", sortable: false),
     data_table.column("wear_rate", "Wear each year", sortable: false),
+    data_table.column("wear_ceiling", "Wear ceiling", sortable: false),
     data_table.column("limit", "Limit for each loss", sortable: false),
   ]
 }
@@ -36,10 +38,14 @@ pub view TermsSheet(shown: Terms) {
   live table = data_table.table(shown.covers, cover => cover.category.name, columns())
 
   <Deductible><strong class="figure">{dollars(shown.deductible)}</strong></Deductible>
+  <ReplacementPeriod>
+    <strong class="figure">{days(shown.replacement_days)}</strong>
+  </ReplacementPeriod>
   <data_table.Table table={@table} label="Categories">
     view cell(cover, field) {
       match field {
         "wear_rate" => "{percent(cover.wear_rate)}"
+        "wear_ceiling" => "{percent(cover.wear_ceiling)}"
         "limit" => "{dollars(cover.limit)}"
         else => <CategoryName category={cover.category}/>
       }
@@ -62,6 +68,9 @@ view TermsForm(current: Terms) {
     <Deductible>
       <div><DollarField aria-label="Deductible" value={edit @draft.deductible}/></div>
     </Deductible>
+    <ReplacementPeriod>
+      <div><DaysField aria-label="Replacement period" value={edit @draft.replacement_days}/></div>
+    </ReplacementPeriod>
     <data_table.Table table={@table} label="Categories">
       view cell(cover, field) {
         // The current terms list every category in order, so a category's number is its position.
@@ -70,6 +79,10 @@ view TermsForm(current: Terms) {
           "wear_rate" => <PercentField
             aria-label="Yearly wear for {name}"
             value={edit @draft.covers[i].wear_rate}
+          />
+          "wear_ceiling" => <PercentField
+            aria-label="Wear ceiling for {name}"
+            value={edit @draft.covers[i].wear_ceiling}
           />
           "limit" => <DollarField
             aria-label="Limit for {name}"
@@ -91,11 +104,27 @@ view PercentField(...input) {
   <label class="input amount"><input inputmode="decimal" .../><span>"%"</span></label>
 }
 
+view DaysField(...input) {
+  <label class="input amount"><input inputmode="numeric" .../><span>"days"</span></label>
+}
+
 view Deductible(children: view()) {
   <div class="card spread">
     <div>
       <h2>"The deductible"</h2>
       <p class="muted">"The part that the policyholder bears. It's taken once for each loss."</p>
+    </div>
+    children()
+  </div>
+}
+
+view ReplacementPeriod(children: view()) {
+  <div class="card spread">
+    <div>
+      <h2>"The replacement period"</h2>
+      <p class="muted">
+        "Wear is paid back on what's replaced this soon after the loss. With 0, it isn't."
+      </p>
     </div>
     children()
   </div>

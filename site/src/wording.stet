@@ -1,6 +1,6 @@
 // How figures are written on every screen.
 import ../../share/belongings { Belonging }
-import ../../share/terms { Percent }
+import ../../share/terms { Cover, Percent }
 
 pub fn percent(rate: Percent) -> Text { "{"{rate}".replace(".0", "")}%" }
 
@@ -21,3 +21,12 @@ pub fn age(belonging: Belonging) -> Text {
     else => "{years} {months} old"
   }
 }
+
+// What an item's wear was worked out from.
+pub fn wear_basis(belonging: Belonging, cover: Cover) -> Text {
+  basis = "{age(belonging)}, at {percent(cover.wear_rate)} a year"
+  if not belonging.is_held_at_ceiling(cover) { return basis }
+  "{basis}, held at the ceiling of {percent(cover.wear_ceiling)}"
+}
+
+pub fn days(count: Int) -> Text { count.with_noun("day", "days") }
