@@ -39,8 +39,13 @@ pub fn Belonging.wear(self, cover: Cover) -> Usd {
   spec share = min(cover.wear_rate.units * (12 * @years + @months), cover.wear_ceiling.units * 12)
   claim result.units * 12_000 <= @price.units * @quantity * share < (result.units + 1) * 12_000
 
+  @wear_on(@quantity, cover)
+}
+
+// The wear on just this many of them.
+pub fn Belonging.wear_on(self, count: Int, cover: Cover) -> Usd {
   worn = min(cover.wear_rate.units * (12 * @years + @months), cover.wear_ceiling.units * 12)
-  Usd.units(@replacement().units * worn / worn_out)
+  Usd.units(@price.units * count * worn / worn_out)
 }
 
 // Whether it would have lost more with no ceiling.
