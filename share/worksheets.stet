@@ -1,7 +1,9 @@
-// The working behind one settlement: wear, then the category limits, then the deductible.
+// The working behind one settlement: wear that's taken off or paid back, then the category limits,
+// then the deductible.
 import fields
 import ./belongings { Belonging }
 import ./money { Usd }
+import ./receipts { ReceiptLine }
 import ./terms { Category }
 
 // `value` is what it's worth after wear.
@@ -16,6 +18,7 @@ pub CategoryLine is fields.Fields
 // `deductible` is the part of `deductible_left` that this settlement takes.
 pub data Worksheet {
   items: List<ItemLine>,
+  receipts: List<ReceiptLine> = [],
   categories: List<CategoryLine>,
   covered: Usd,
   deductible_left: Usd,
@@ -41,10 +44,16 @@ pub fn Worksheet.wear(self) -> Usd {
   @replacement() - @value()
 }
 
-pub fn Worksheet.over_limits(self) -> Usd {
-  claim @covered + result == @value()
+pub fn Worksheet.paid_back(self) -> Usd {
+  claim result.units == @receipts.sum(it => it.value.units)
 
-  @value() - @covered
+  @receipts.sum(it => it.value)
+}
+
+pub fn Worksheet.over_limits(self) -> Usd {
+  claim @covered + result == @value() + @paid_back()
+
+  @value() + @paid_back() - @covered
 }
 
 pub fn covered_in(categories: [CategoryLine], category: Category) -> Usd {

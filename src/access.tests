@@ -162,7 +162,7 @@ fn overview_of(viewer: TestClient, id: Str) -> Reply {
 // the second item in `shown`, which has a photo.
 fn pry(outsider: TestClient, id: Str, shown: Reply) {
   (item_id, photo_id) = (shown.text_at("entries.1.id"), shown.text_at("entries.1.photo_ids.0"))
-  seen = Seen.of(Item { listed: sofa })
+  seen = Seen.of(Item { listed: :belonging(sofa) })
   _ = outsider.get("/photos/{id}/{item_id}/{photo_id}")
   _ = outsider.post_call(Server.history.timeline(id, ""))
   for number in 1..=3 {

@@ -1,5 +1,6 @@
 // The proof that a claim's money comes out right, however many settlements it has. None of this
 // runs. Amounts here are in cents, which can't overflow in a proof.
+import ../share/receipts { ReceiptLine }
 import ../share/terms { Category }
 import ../share/worksheets { CategoryLine, ItemLine, Worksheet, covered_in }
 import ./ledger { Ledger, Settlement }
@@ -10,10 +11,13 @@ pub spec fn borne(book: Ledger) -> Int { book.settlements.sum(it => it.worksheet
 
 spec fn limit(book: Ledger, category: Category) -> Int { book.terms.cover(category).limit.units }
 
-spec fn worth_of(items: [ItemLine], category: Category) -> Int {
-  claim if every it in items { it.value >= 0 } { result >= 0 }
+spec fn worth_of(items: [ItemLine], receipts: [ReceiptLine], category: Category) -> Int {
+  claim if (every it in items { it.value >= 0 }) and (every it in receipts { it.value >= 0 }) {
+    result >= 0
+  }
 
   items.sum(it => if it.belonging.category == category { it.value.units } else { 0 })
+    + receipts.sum(it => if it.receipt.settled.category == category { it.value.units } else { 0 })
 }
 
 spec fn covered_on(sheet: Worksheet, category: Category) -> Int {
@@ -21,7 +25,7 @@ spec fn covered_on(sheet: Worksheet, category: Category) -> Int {
 }
 
 spec fn worth(book: Ledger, category: Category) -> Int {
-  book.settlements.sum(it => worth_of(it.worksheet.items, category))
+  book.settlements.sum(it => worth_of(it.worksheet.items, it.worksheet.receipts, category))
 }
 
 pub spec fn covered(book: Ledger, category: Category) -> Int {
@@ -32,8 +36,13 @@ spec fn covered_in_all(book: Ledger, categories: [Category]) -> Int {
   categories.sum(it => covered(book, it))
 }
 
-pub spec fn within_limit(book: Ledger, items: [ItemLine], category: Category) -> Int {
-  min(worth_of(items, category), limit(book, category) - covered(book, category))
+pub spec fn within_limit(
+  book: Ledger,
+  items: [ItemLine],
+  receipts: [ReceiptLine],
+  category: Category,
+) -> Int {
+  min(worth_of(items, receipts, category), limit(book, category) - covered(book, category))
 }
 
 // Whether a worksheet applies what's left of the limits, and then what's left of the deductible.
@@ -41,7 +50,8 @@ pub spec fn is_next(book: Ledger, sheet: Worksheet) -> Bool {
   opaque
 
   applies_limits = every it: Category {
-    worth_of(sheet.items, it) >= 0 and covered_on(sheet, it) == within_limit(book, sheet.items, it)
+    worth_of(sheet.items, sheet.receipts, it) >= 0
+      and covered_on(sheet, it) == within_limit(book, sheet.items, sheet.receipts, it)
   }
 
   applies_limits
@@ -51,17 +61,22 @@ pub spec fn is_next(book: Ledger, sheet: Worksheet) -> Bool {
     and sheet.payment.units == sheet.covered.units - sheet.deductible.units
 }
 
-// Whether a category's line has the right figures: what these items in it are worth, what the
+// Whether a category's line has the right figures: what these lines in it are worth, what the
 // earlier settlements left of its limit, and the smaller of the two.
-pub spec fn is_explained(book: Ledger, items: [ItemLine], line: CategoryLine) -> Bool {
+pub spec fn is_explained(
+  book: Ledger,
+  items: [ItemLine],
+  receipts: [ReceiptLine],
+  line: CategoryLine,
+) -> Bool {
   opaque
 
-  line.value.units == worth_of(items, line.category)
+  line.value.units == worth_of(items, receipts, line.category)
     and line.limit_left.units == limit(book, line.category) - covered(book, line.category)
     and line.covered == min(line.value, line.limit_left)
 }
 
-// Whether the settlements add up to what a single one for all of their items would have been.
+// Whether the settlements add up to what a single one for all of their lines would have been.
 pub spec fn is_balanced(book: Ledger) -> Bool {
   opaque
 

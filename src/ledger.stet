@@ -1,7 +1,7 @@
 // A claim's terms and its settlements so far, from which the next one is worked out.
-import ../share/belongings { Belonging }
-import ../share/items { Item }
+import ../share/items { Item, Listing }
 import ../share/money { Amount, Usd }
+import ../share/receipts { ReceiptLine }
 import ../share/terms { Category, Terms }
 import ../share/worksheets { CategoryLine, ItemLine, Worksheet, covered_in }
 import ./balance
@@ -40,27 +40,51 @@ pub fn Ledger.limit_used(self, category: Category) -> Usd {
   @settlements.sum(it => covered_in(it.worksheet.categories, category))
 }
 
-// Returns what the next settlement would be, if it were for these belongings.
-pub fn Ledger.work_out(self, accepted: [Belonging]) -> Worksheet {
-  claim result.items == accepted.map(it => ItemLine { belonging: it, value: it.value(@terms) })
-  claim result.items.map(it => it.belonging) == accepted
+// How many of each item have been replaced, by id.
+pub fn Ledger.replaced(self) -> Map<Text, Int> {
+  var counts = Map<Text, Int>()
+  for signed in @settlements {
+    for line in signed.worksheet.receipts {
+      counts.get_or_insert(line.receipt.item_id, 0) += line.receipt.purchase.quantity
+    }
+  }
+
+  counts
+}
+
+// Returns what the next settlement would be, if it were for these belongings and receipts.
+pub fn Ledger.work_out(self, accepted: [Listing]) -> Worksheet {
+  spec belongings = accepted.filter_map(it => it.as_belonging())
+  claim result.items == belongings.map(it => ItemLine { belonging: it, value: it.value(@terms) })
+  claim result.items.map(it => it.belonging) == belongings
+  claim result.receipts.map(it => it.receipt) == accepted.filter_map(it => it.as_receipt())
   claim balance.is_next(self, result)
 
   // These are the figures by which a statement explains its payment.
   claim result.categories.map(it => it.category) == Category.all
-  claim every line in result.categories { balance.is_explained(self, result.items, line) }
+  claim every line in result.categories {
+    balance.is_explained(self, result.items, result.receipts, line)
+  }
+
   claim result.deductible_left.units == @terms.deductible.units - balance.borne(self)
 
   // No settlement asks for money back, or shows less than nothing left.
   claim if balance.is_balanced(self) { balance.is_never_negative(result) }
 
-  items = accepted.map(belonging => ItemLine { belonging, value: belonging.value(@terms) })
-  categories = Category.all.map(category => @apply_limit(items, category))
+  items = accepted
+    .filter_map(it => it.as_belonging())
+    .map(belonging => ItemLine { belonging, value: belonging.value(@terms) })
+  replaced = @replaced()
+  receipts = accepted
+    .filter_map(it => it.as_receipt())
+    .map(receipt => receipt.line(replaced.get(receipt.item_id) else 0, @terms))
+  categories = Category.all.map(category => @apply_limit(items, receipts, category))
   covered = Category.all.sum(category => covered_in(categories, category))
   deductible_left = @terms.deductible - @deductible_taken()
   deductible = min(covered, deductible_left)
   Worksheet {
     items,
+    receipts,
     categories,
     covered,
     deductible_left,
@@ -69,18 +93,24 @@ pub fn Ledger.work_out(self, accepted: [Belonging]) -> Worksheet {
   }
 }
 
-fn Ledger.apply_limit(self, items: [ItemLine], category: Category) -> CategoryLine {
+fn Ledger.apply_limit(
+  self,
+  items: [ItemLine],
+  receipts: [ReceiptLine],
+  category: Category,
+) -> CategoryLine {
   claim result.category == category
-  claim result.covered.units == balance.within_limit(self, items, category)
-  claim balance.is_explained(self, items, result)
+  claim result.covered.units == balance.within_limit(self, items, receipts, category)
+  claim balance.is_explained(self, items, receipts, result)
 
   value = items.sum(it => if it.belonging.category == category { it.value } else { 0 })
+    + receipts.sum(it => if it.receipt.settled.category == category { it.value } else { 0 })
   limit_left = @terms.cover(category).limit - @limit_used(category)
   CategoryLine { category, value, limit_left, covered: min(value, limit_left) }
 }
 
 // An item with no ruling counts as it's listed, which is for an estimate.
-pub fn accepted_in(items: Map<Text, Item>) -> List<Belonging> {
+pub fn accepted_in(items: Map<Text, Item>) -> List<Listing> {
   claim result == items.values()
     .filter_map(it => if it.ruling is none { some(it.listed) } else { rules.awarded(it) })
   claim if every _, item in items { item.ruling is not none } {

@@ -1,10 +1,14 @@
-import ../share/belongings { thing }
+import ../share/belongings { Belonging, thing }
 import ../share/terms { Cover, Percent, WearCeiling, starting_terms }
 
 fn all_accepted(batch: [Belonging]) -> Map<Text, Item> {
   var items = Map<Text, Item>()
   for i, listed in batch {
-    items["{i}"] = Item { listed, sent_at: Moment.epoch(), ruling: some(:accepted) }
+    items["{i}"] = Item {
+      listed: :belonging(listed),
+      sent_at: Moment.epoch(),
+      ruling: some(:accepted),
+    }
   }
 
   items
@@ -23,7 +27,9 @@ fn payments(batches: [List<Belonging>]) -> List<Usd> {
 
 // The limit before wear would give $2,050, and the deductible before the limit $2,900.
 test "wear comes off first, then the limit applies, and then the deductible" {
-  sheet = Ledger { terms: starting_terms }.work_out([thing("TV", :electronics, 4_000, years: 1)])
+  sheet = Ledger { terms: starting_terms }.work_out([
+    :belonging(thing("TV", :electronics, 4_000, years: 1)),
+  ])
   expect sheet.wear() == 600 and sheet.over_limits() == 400
   expect sheet.deductible == 500 and sheet.payment == 2_500
 }
@@ -40,7 +46,10 @@ test "a later settlement gets only what's left of its own category's limit" {
 
 test "a further worksheet says what the first one left of each limit and of the deductible" {
   book = settled(starting_terms, [[thing("Atlas", :books, 300)]])
-  sheet = book.work_out([thing("Folio", :books, 1_000, years: 2), thing("Map", :books, 50)])
+  sheet = book.work_out([
+    :belonging(thing("Folio", :books, 1_000, years: 2)),
+    :belonging(thing("Map", :books, 50)),
+  ])
   expect sheet.categories.filter(it => it.value > 0)
     == [CategoryLine { category: :books, value: 950, limit_left: 700, covered: 700 }]
   expect sheet.deductible_left == 200 and sheet.payment == 500

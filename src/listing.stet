@@ -21,7 +21,7 @@ export mutation add(user: User, edit db: State, edit tx: Tx, id: Text, listed: B
 
   item_id = tx.new_id()
   if opened.file.has_item(item_id) { panic("a new id hasn't been used") }
-  opened.file.open_items[item_id] = Item { listed }
+  opened.file.open_items[item_id] = Item { listed: :belonging(listed) }
   opened.save(edit db)
   item_id
 }
@@ -36,10 +36,11 @@ export mutation change(
 ) -> Belonging {
   var opened = access.claim_for(db, user, id, :list)
   item = changeable(opened.file, item_id)
-  listed = edited.over(item.listed)
-  opened.file.open_items[item_id] = Item { ..item, listed }
+  was = item.listed.as_belonging() else fail calls.invalid("That's a receipt, and not a belonging.")
+  listed = edited.over(was)
+  opened.file.open_items[item_id] = Item { ..item, listed: :belonging(listed) }
   opened.save(edit db)
-  if listed != item.listed { record_if_sent(edit db, edit tx, opened, "changed", item) }
+  if listed != was { record_if_sent(edit db, edit tx, opened, "changed", item) }
   listed
 }
 
@@ -85,7 +86,7 @@ fn changeable(file: ClaimFile, item_id: Str) -> Item {
 
 fn record_if_sent(edit db: State, edit tx: Tx, opened: access.OpenClaim, verb: Str, was: Item) {
   if not was.is_sent() { return }
-  worth = dollars(was.listed.value(opened.file.ledger.terms))
-  deed = "{verb} “{was.listed.description}”, which was worth {worth} after wear."
+  worth = dollars(was.listed.value(opened.file.ledger.terms, opened.file.ledger.replaced()))
+  deed = "{verb} “{was.listed.subject().description}”, which was worth {worth} after wear."
   history.record(edit db, edit tx, opened, deed)
 }

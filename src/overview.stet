@@ -34,6 +34,7 @@ pub data Overview {
 pub data Entry {
   key id: Text,
   item: Item,
+  description: Text,
   replacement: Usd,
   value: Usd,
   photo_ids: List<Text> = [],
@@ -93,8 +94,15 @@ fn entries(file: ClaimFile, may_list: Bool, may_decide: Bool) -> List<Entry> {
 
 fn Entry.new(id: Str, item: Item, under: Terms) -> Entry {
   counted = item.counted()
-  value = counted?.value(under) else 0
-  Entry { id, item, replacement: (counted else item.listed).replacement(), value }
+  value = counted?.value(under, Map()) else 0
+  description = item.listed.subject().description
+  Entry {
+    id,
+    item,
+    description,
+    replacement: (counted else item.listed).subject().replacement(),
+    value,
+  }
 }
 
 fn payments(db: State, book: Ledger) -> List<Payment> {

@@ -46,7 +46,12 @@ pub fn attach(user: User, edit db: State, edit tx: Tx, id: Str, item_id: Str, fi
 
   db.photos.insert((id, item_id, tx.new_id()), Private(opened.holder_id, file))
   if item.is_sent() {
-    history.record(edit db, edit tx, opened, "added a photo of “{item.listed.description}”.")
+    history.record(
+      edit db,
+      edit tx,
+      opened,
+      "added a photo of “{item.listed.subject().description}”.",
+    )
   }
 }
 
@@ -69,7 +74,12 @@ export mutation remove(
   if item.is_sent() {
     opened.file.open_items[item_id] = Item { ..item, photos_removed: item.photos_removed + 1 }
     opened.save(edit db)
-    history.record(edit db, edit tx, opened, "removed a photo of “{item.listed.description}”.")
+    history.record(
+      edit db,
+      edit tx,
+      opened,
+      "removed a photo of “{item.listed.subject().description}”.",
+    )
   }
 }
 

@@ -1,7 +1,6 @@
 // The rules about how a claim may change, which `State.rules` holds every mutation to. They're
 // written apart from the mutations and from access.stet, so that a slip there isn't here too.
-import ../share/belongings { Belonging }
-import ../share/items { Item }
+import ../share/items { Item, Listing }
 import ../share/losses { Loss }
 import ../share/money { Amount }
 import ../share/terms { Category, Terms }
@@ -184,10 +183,10 @@ pub fn pays_what_is_due(was: ClaimFile, now: ClaimFile) -> Bool {
 }
 
 // The figures that an adjuster has agreed to, if any.
-pub fn awarded(item: Item) -> Belonging? {
+pub fn awarded(item: Item) -> Listing? {
   match try item.ruling {
     :accepted => item.listed
-    :corrected(correction) => correction.belonging
+    :corrected(correction) => correction.figures
     :declined(_) => none
   }
 }
@@ -196,7 +195,9 @@ pub fn awarded(item: Item) -> Belonging? {
 // in those.
 pub fn has_only_awarded_lines(was: ClaimFile, now: ClaimFile) -> Bool {
   added = new_settlement(was, now) else return true
-  added.worksheet.items.map(it => it.belonging) == added.items.values().filter_map(awarded)
+  agreed = added.items.values().filter_map(awarded)
+  added.worksheet.items.map(it => it.belonging) == agreed.filter_map(it => it.as_belonging())
+    and added.worksheet.receipts.map(it => it.receipt) == agreed.filter_map(it => it.as_receipt())
 }
 
 pub fn takes_deductible_once(was: ClaimFile, now: ClaimFile) -> Bool {

@@ -3,7 +3,7 @@
 import calls { Seen }
 import server/backend { Tx, User }
 import ../share/belongings { Belonging }
-import ../share/items { Correction, Item, Reason, Ruling }
+import ../share/items { Correction, Item, Listing, Reason, Ruling }
 import ./access
 import ./claim_file
 import ./history
@@ -47,14 +47,16 @@ export mutation correct(
   belonging: Belonging,
   reason: Reason,
 ) {
-  spec corrected = Ruling.corrected(Correction { belonging, reason })
+  spec corrected = Ruling.corrected(Correction { figures: :belonging(belonging), reason })
   claim succeeds
-    == (is_fair(old db, user, id, item_id, seen.value) and belonging != seen.value.listed)
+    == (is_fair(old db, user, id, item_id, seen.value)
+      and seen.value.listed is :belonging(listed)
+      and belonging != listed)
   claim if succeeds {
     saved_item(db, id, item_id) == Item { ..seen.value, ruling: some(corrected) }
   }
 
-  correction = Correction { belonging, reason }
+  correction = Correction { figures: :belonging(belonging), reason }
   rule(user, edit db, edit tx, id, item_id, seen, some(:corrected(correction)))
 }
 
@@ -135,13 +137,20 @@ fn rule(
   }
 
   seen.check_unchanged(item)
-  if ruling is some(:corrected(correction)) and correction.belonging == item.listed {
+  if ruling is some(:corrected(correction)) { check_correction(item.listed, correction.figures) }
+  opened.file.open_items[item_id] = Item { ..item, ruling }
+  opened.save(edit db)
+  history.record(edit db, edit tx, opened, describe(item.listed.subject().description, ruling))
+}
+
+fn check_correction(listed: Listing, corrected: Listing) {
+  if corrected == listed {
     fail calls.invalid("Nothing has been corrected. Change a figure, or accept it as listed.")
   }
 
-  opened.file.open_items[item_id] = Item { ..item, ruling }
-  opened.save(edit db)
-  history.record(edit db, edit tx, opened, describe(item.listed.description, ruling))
+  if not listed.may_become(corrected) {
+    fail calls.invalid("Only a receipt's number and sum can be corrected.")
+  }
 }
 
 fn describe(description: Str, ruling: Ruling?) -> Text {

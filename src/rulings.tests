@@ -27,7 +27,7 @@ pub fn decline_first(adjuster: TestClient, id: Str) {
 
 pub fn reprice_first(adjuster: TestClient, id: Str, price: Price) {
   entry = copy entries_of(adjuster, id)[0]
-  corrected = Belonging { ..entry.item.listed, price }
+  corrected = Belonging { ..entry.item.listed.subject(), price }
   adjuster.send(
     Server.rulings.correct(id, entry.id, Seen.of(entry.item), corrected, "The receipt.")
   )
@@ -147,8 +147,10 @@ test "nobody accepts a draft, or an item that they weren't shown" with scenarios
     expect jo.send(Server.rulings.accept_rest(id, shown)) fails e and e.code == "changed_elsewhere"
 
     draft_id = ann.send(Server.listing.add(id, sofa))
-    expect jo.send(Server.rulings.accept(id, draft_id, Seen.of(Item { listed: sofa }))) fails e
-      and e.message == "The policyholder hasn't sent that item yet."
+    expect jo.send(Server.rulings.accept(id, draft_id, Seen.of(Item {
+      listed: :belonging(sofa),
+    }))) fails e and e.message == "The policyholder hasn't sent that item yet."
+
     accept_all(jo, id)
     expect entries_of(jo, id).map(it => it.item.ruling is none) == [false, false, true]
   })

@@ -1,6 +1,7 @@
 // These tests break each rule in `State.rules` on purpose. The mutations never do, so nothing else
 // would notice if a rule were weakened or removed.
-import ../share/items { Correction, Item, Ruling }
+import ../share/belongings { Belonging }
+import ../share/items { Correction, Item, Reason, Ruling }
 import ../share/losses { Loss }
 import ./claim_file { Unanswered }
 import ./claims { burst_pipe }
@@ -18,14 +19,24 @@ fn blank_file() -> ClaimFile {
 
 fn sent_file() -> ClaimFile {
   var file = ClaimFile { ..blank_file(), was_sent: true }
-  file.open_items["sofa"] = Item { listed: sofa, sent_at: Moment.epoch() }
+  file.open_items["sofa"] = Item { listed: :belonging(sofa), sent_at: Moment.epoch() }
   file
 }
 
 fn ruled_file(ruling: Ruling = :accepted) -> ClaimFile {
   var file = sent_file()
-  file.open_items["sofa"] = Item { listed: sofa, sent_at: Moment.epoch(), ruling: some(ruling) }
+  file.open_items["sofa"] = Item {
+    listed: :belonging(sofa),
+    sent_at: Moment.epoch(),
+    ruling: some(ruling),
+  }
+
   file
+}
+
+// Each kind of ruling that a belonging can have.
+fn rulings_with(figures: Belonging, reason: Reason) -> List<Ruling> {
+  [:accepted, :corrected(Correction { figures: :belonging(figures), reason }), :declined(reason)]
 }
 
 fn fire() -> Loss { Loss { ..burst_pipe(), cause: :fire } }
@@ -215,7 +226,7 @@ test "a claim that was ever sent is marked as sent" {
 
 test "only the policyholder says what was lost" (role: Role) {
   (file, who) = (sent_file(), each("ann", "bo"))
-  swapped = Item { listed: television, sent_at: Moment.epoch() }
+  swapped = Item { listed: :belonging(television), sent_at: Moment.epoch() }
   expect may_edit(file, who, role, it => revise(edit it, fire())) == (who == "ann")
   expect may_edit(file, who, role, it => { it.open_items["sofa"] = swapped }) == (who == "ann")
   expect may_edit(file, who, role, it => { it.open_items["tv"] = swapped }) == (who == "ann")
@@ -237,15 +248,21 @@ test "only an adjuster rules, and not on their own claim" (role: Role) {
   expect may_edit(sent_file(), who, role, it => { it = ruled_file() }) == may_rule
   expect may_edit(ruled_file(), who, role, it => { it = sent_file() }) == may_rule
 
-  swapped = Item { listed: television, sent_at: Moment.epoch(), ruling: some(:accepted) }
+  swapped = Item {
+    listed: :belonging(television),
+    sent_at: Moment.epoch(),
+    ruling: some(:accepted),
+  }
+
   expect not may_edit(ruled_file(), who, role, it => { it.open_items["sofa"] = swapped })
   expect not may_edit(ruled_file(), who, role, it => { it.open_items = Map() })
 }
 
-test "only a loss's story changes under a ruling" (ruling: Ruling) {
+test "only a loss's story changes under a ruling" (figures: Belonging, reason: Reason) {
+  ruling = each(rulings_with(figures, reason))
   (was, has_ruling) = (burst_pipe(), each(true, false))
   var file = if has_ruling { ruled_file(ruling) } else { sent_file() }
-  file.open_items["tv"] = Item { listed: television, sent_at: Moment.epoch() }
+  file.open_items["tv"] = Item { listed: :belonging(television), sent_at: Moment.epoch() }
   expect may_edit(file, "ann", :policyholder, it => { it.loss.story = "It burned." })
   for now in [fire(), burst_pipe("2026-01-01"), Loss { ..was, address: "2" }] {
     expect may_edit(file, "ann", :policyholder, it => revise(edit it, now)) != has_ruling
@@ -390,13 +407,13 @@ test "a draft can change with no line of history, but nothing that was sent can"
   var file = sent_file()
   if not is_sent {
     file.was_sent = false
-    file.open_items["sofa"] = Item { listed: sofa }
+    file.open_items["sofa"] = Item { listed: :belonging(sofa) }
   }
 
   var moved = copy file, swapped = copy file
   revise(edit moved, fire())
   swapped.open_items["sofa"] = Item {
-    listed: television,
+    listed: :belonging(television),
     sent_at: file.open_items.get("sofa")?.sent_at,
   }
 
@@ -427,7 +444,7 @@ fn may_sign(was: ClaimFile, now: ClaimFile, user_id: Str = "jo", role: Role = :a
 fn reopened_file() -> ClaimFile {
   var file = signed(ruled_file())
   file.open_items["tv"] = Item {
-    listed: television,
+    listed: :belonging(television),
     sent_at: Moment.epoch(),
     ruling: some(:accepted),
   }
@@ -446,7 +463,11 @@ test "only an adjuster signs, in their own name and within their own limit" (rol
   expect not may_sign(reopened_file(), signed(reopened_file(), limit: each(1_020, 9_000)))
 }
 
-test "the signer's limit covers the total as listed, whatever the ruling" (ruling: Ruling) {
+test "the signer's limit covers the total as listed, whatever the ruling" (
+  figures: Belonging,
+  reason: Reason,
+) {
+  ruling = each(rulings_with(figures, reason))
   (was, limit): (ClaimFile, Amount) = (ruled_file(ruling), each(0, 1_019.99, 1_020))
   now = signed(was, limit: limit)
   var before = state_with(was)
@@ -473,7 +494,7 @@ test "each item is ruled on, and then settled once" {
   })
 
   var was = ruled_file(), now = signed(ruled_file())
-  waiting = Item { listed: television, sent_at: Moment.epoch() }
+  waiting = Item { listed: :belonging(television), sent_at: Moment.epoch() }
   was.open_items["tv"] = waiting
   now.open_items["tv"] = waiting
   expect not may_sign(was, now)
@@ -482,7 +503,7 @@ test "each item is ruled on, and then settled once" {
 test "a settled item is never opened again, though one like it can be listed" {
   (file, item_id) = (signed(ruled_file()), each("sofa", "second sofa"))
   expect may_edit(file, "ann", :policyholder, it => {
-    it.open_items[item_id] = Item { listed: sofa }
+    it.open_items[item_id] = Item { listed: :belonging(sofa) }
   }) == (item_id != "sofa")
 }
 
@@ -494,7 +515,7 @@ test "a settlement pays for what was accepted" {
 
 // The rule above would refuse what the next two tests try, so they ask the other rules themselves.
 test "a settlement's lines follow its own rulings, and no others" {
-  corrected = Ruling.corrected(Correction { belonging: television, reason: "It's a TV." })
+  corrected = Ruling.corrected(Correction { figures: :belonging(television), reason: "It's a TV." })
   rulings: List<Ruling> = [:accepted, corrected, :declined("It's dry.")]
   (given, paid_as) = (rulings[each(0..3)], rulings[each(0..3)])
   was = ruled_file(given)

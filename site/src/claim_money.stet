@@ -9,7 +9,7 @@ pub view Totals(file: Overview) {
   <dl class="stats">
     <div>
       <dt>"As listed"</dt>
-      <dd>{dollars(file.entries.sum(it => it.item.listed.replacement()))}</dd>
+      <dd>{dollars(file.entries.sum(it => it.item.listed.subject().replacement()))}</dd>
       <dd>"to replace {file.entries.size.with_noun("item", "items")}"</dd>
     </div>
     <div>

@@ -14,7 +14,7 @@ pub view ItemPhotos(id: Text, entry: Entry) {
 
   <div class="photo">
     <Zoomable label="Photos" fills={true} index={@shown} count={@count} on.swipe={@chosen = value}>
-      <img src="/photos/{id}/{entry.id}/{photo_id}" alt={entry.item.listed.description}/>
+      <img src="/photos/{id}/{entry.id}/{photo_id}" alt={entry.description}/>
     </Zoomable>
   </div>
   <div class="row">

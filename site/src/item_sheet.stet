@@ -16,7 +16,7 @@ pub view ItemSheet(file: Overview, entry: Entry, on.close) {
   <dialog.Sheet side={:right} aria-label="Item" class="roomy" on.close={on.close()}>
     <div class="stack">
       <div class="sheet-title">
-        <h2>{title_of(@item.listed)}</h2>
+        <h2>{title_of(@item.listed.subject())}</h2>
         <StageBadge entry={entry}/>
         <button class="ghost icon" aria-label="Close" on.click={on.close()}>
           <Icon name={icons.x}/>
@@ -24,9 +24,13 @@ pub view ItemSheet(file: Overview, entry: Entry, on.close) {
       </div>
       <ItemPhotos id={file.id} entry={entry}/>
       if file.may_list and entry.settlement is none { <PhotoDrop id={file.id} item_id={entry.id}/> }
-      <Valuation heading="As listed" belonging={@item.listed} under={file.terms}/>
+      <Valuation heading="As listed" belonging={@item.listed.subject()} under={file.terms}/>
       if @item.ruling is some(:corrected(correction)) {
-        <Valuation heading="As corrected" belonging={correction.belonging} under={file.terms}/>
+        <Valuation
+          heading="As corrected"
+          belonging={correction.figures.subject()}
+          under={file.terms}
+        />
       }
       if @item.ruling?.reason() is some(reason) {
         <p class="reason">"The adjuster says: {reason}"</p>

@@ -10,7 +10,7 @@ import ./wording { age, title_of }
 
 pub view ItemsTable(file: Overview) {
   live columns = [
-    data_table.column("item.listed.description", "Item", cell_class: "wrap"),
+    data_table.column("description", "Item", cell_class: "wrap"),
     data_table.column("replacement", "To replace"),
     data_table.column("value", "After wear"),
     data_table.column("stage", "Status", has_data: false),
@@ -63,7 +63,7 @@ pub view ItemsTable(file: Overview) {
 }
 
 view ItemName(entry: Entry, on.open) {
-  live shown = entry.item.counted() else entry.item.listed
+  live shown = (entry.item.counted() else entry.item.listed).subject()
 
   <div class="with-icon">
     <CategoryIcon category={@shown.category}/>

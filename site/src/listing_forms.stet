@@ -62,7 +62,7 @@ view NewItemDialog(file: Overview, on.close) {
 }
 
 pub view ItemEditor(file: Overview, entry: Entry, on.close) {
-  var draft = Draft.of(entry.item.listed)
+  var draft = Draft.of(entry.item.listed.subject())
 
   <dialog.Dialog aria-label="Change a belonging" class="roomy" on.close={on.close()}>
     <form
@@ -84,7 +84,7 @@ pub view ItemEditor(file: Overview, entry: Entry, on.close) {
 }
 
 pub view ListingButtons(id: Text, entry: Entry, on.change, on.open) {
-  live description = entry.item.listed.description
+  live description = entry.description
   live decision = calls.deciding_on(entry.item)
 
   <div class="row-buttons">

@@ -31,7 +31,7 @@ pub view AcceptRestButton(file: Overview) {
 }
 
 pub view RulingButtons(id: Text, entry: Entry, on.open) {
-  live description = entry.item.listed.description
+  live description = entry.description
   live decision = calls.deciding_on(entry.item)
 
   <div class="row-buttons">
@@ -126,7 +126,7 @@ pub view RulingPanel(file: Overview, entry: Entry, on.done) {
 }
 
 view CorrectionForm(file: Overview, entry: Entry, seen: Seen<Item>, on.done) {
-  live figures = entry.item.counted() else entry.item.listed
+  live figures = (entry.item.counted() else entry.item.listed).subject()
   var draft = Draft<Belonging>.blank().preset((edit blank) => blank.set(@figures))
 
   <form

@@ -65,7 +65,7 @@ view Disputed(items: List<Item>) {
         verdict = if item.counted() is none { "Declined" } else { "Corrected" }
         <li>
           <div>
-            "{title_of(item.listed)}, listed at {dollars(item.listed.replacement())}"
+            "{title_of(item.listed.subject())}, listed at {dollars(item.listed.subject().replacement())}"
             <small>"{verdict}: {item.ruling?.reason() else ""}"</small>
           </div>
         </li>
