@@ -15,6 +15,10 @@ pub fn Listing.as_receipt(self) -> Receipt? {
   if self is :receipt(receipt) { receipt } else { none }
 }
 
+pub fn Listing.is_receipt_for(self, item_id: Str) -> Bool {
+  self is :receipt(receipt) and receipt.item_id == item_id
+}
+
 // The belonging that's listed, or else the one that the receipt replaces.
 pub fn Listing.subject(self) -> Belonging {
   match self {

@@ -1,5 +1,6 @@
 // All that's saved about one loss.
 import calls
+import time
 import ../share/items { Item }
 import ../share/losses { Loss, Status }
 import ../share/money { Usd }
@@ -8,9 +9,9 @@ import ./balance
 import ./ledger { Ledger, Signature, accepted_in }
 import ./rules
 
-// `open_items` are those that haven't been settled, by id. `was_sent` stays true once any item has
-// been sent, even if that's then removed. `loss_revision` counts the changes to the day, cause or
-// address.
+// `open_items` are the belongings and receipts that haven't been settled, by id. `was_sent` stays
+// true once any item has been sent, even if that's then removed. `loss_revision` counts the changes
+// to the day, cause or address.
 pub data ClaimFile {
   loss: Loss,
   reported_at: Moment,
@@ -47,6 +48,13 @@ pub fn ClaimFile.estimate(self) -> Worksheet? {
   if @open_items.size == 0 { return none }
   sent = @sent_items()
   @ledger.work_out(accepted_in(if sent.size > 0 { sent } else { @open_items }))
+}
+
+// Returns none if this claim's terms don't pay wear back.
+pub fn ClaimFile.last_day_to_buy(self) -> time.Date? {
+  period = @ledger.terms.replacement_days
+  if period == 0 { return none }
+  @loss.date.plus_days(period) else panic("a loss isn't in the future")
 }
 
 pub fn ClaimFile.has_item(self, item_id: Str) -> Bool {

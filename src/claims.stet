@@ -122,8 +122,12 @@ fn check_unsettled(file: ClaimFile) {
 // ahead.
 const furthest_ahead_of_utc = 14h
 
+pub fn is_in_future(date: time.Date, now: Moment) -> Bool {
+  date > time.date(now + furthest_ahead_of_utc)
+}
+
 fn check_date(db: State, holder_id: Str, id: Str, date: time.Date, now: Moment) {
-  if date > time.date(now + furthest_ahead_of_utc) {
+  if is_in_future(date, now) {
     fail calls.invalid("That day hasn't come yet.", field: "date")
   }
 

@@ -1,4 +1,5 @@
 // A claim's terms and its settlements so far, from which the next one is worked out.
+import ../share/belongings { Belonging }
 import ../share/items { Item, Listing }
 import ../share/money { Amount, Usd }
 import ../share/receipts { ReceiptLine }
@@ -38,6 +39,12 @@ pub fn Ledger.limit_used(self, category: Category) -> Usd {
   claim result.units == balance.covered(self, category)
 
   @settlements.sum(it => covered_in(it.worksheet.categories, category))
+}
+
+// The figures that a belonging was settled on, or none if it wasn't settled or was declined.
+pub fn Ledger.settled(self, item_id: Str) -> Belonging? {
+  signed = try @settlements.first_where(it => it.items.has(item_id))
+  signed.items.get(item_id)?.counted()?.as_belonging()
 }
 
 // How many of each item have been replaced, by id.

@@ -1,8 +1,8 @@
-// What a policyholder does with their list of belongings.
+// What a policyholder does with their list of belongings. Receipts are sent and removed here too.
 import calls { Edit, Seen }
 import server/backend { Tx, User }
 import ../share/belongings { Belonging }
-import ../share/items { Item }
+import ../share/items { Item, Listing }
 import ../share/money { dollars }
 import ./access
 import ./claim_file { ClaimFile }
@@ -15,14 +15,19 @@ const max_open_items = 1_000
 // Returns the new item's id.
 export mutation add(user: User, edit db: State, edit tx: Tx, id: Text, listed: Belonging) -> Text {
   var opened = access.claim_for(db, user, id, :list)
-  if opened.file.open_items.size >= max_open_items {
+  item_id = add_draft(edit opened.file, edit tx, :belonging(listed))
+  opened.save(edit db)
+  item_id
+}
+
+pub fn add_draft(edit file: ClaimFile, edit tx: Tx, listed: Listing) -> Text {
+  if file.open_items.size >= max_open_items {
     fail calls.invalid("This list is full. You can add more once these items are settled.")
   }
 
   item_id = tx.new_id()
-  if opened.file.has_item(item_id) { panic("a new id hasn't been used") }
-  opened.file.open_items[item_id] = Item { listed: :belonging(listed) }
-  opened.save(edit db)
+  if file.has_item(item_id) { panic("a new id hasn't been used") }
+  file.open_items[item_id] = Item { listed }
   item_id
 }
 
@@ -75,7 +80,7 @@ export mutation send(user: User, edit db: State, edit tx: Tx, id: Text, item_ids
   )
 }
 
-fn changeable(file: ClaimFile, item_id: Str) -> Item {
+pub fn changeable(file: ClaimFile, item_id: Str) -> Item {
   item = file.open_item(item_id)
   if item.ruling is not none {
     fail calls.invalid("An adjuster has ruled on that item, so it can't be changed.")
@@ -84,7 +89,7 @@ fn changeable(file: ClaimFile, item_id: Str) -> Item {
   item
 }
 
-fn record_if_sent(edit db: State, edit tx: Tx, opened: access.OpenClaim, verb: Str, was: Item) {
+pub fn record_if_sent(edit db: State, edit tx: Tx, opened: access.OpenClaim, verb: Str, was: Item) {
   if not was.is_sent() { return }
   worth = dollars(was.listed.value(opened.file.ledger.terms, opened.file.ledger.replaced()))
   deed = "{verb} “{was.listed.subject().description}”, which was worth {worth} after wear."

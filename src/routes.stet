@@ -15,6 +15,7 @@ import ./people
 import ./photos
 import ./policy
 import ./record
+import ./replacing
 import ./reset
 import ./rulings
 import ./signing
@@ -41,6 +42,7 @@ pub fn add(edit router: backend.Router) {
   photos.add_routes(edit router)
   policy.add_routes(edit router)
   record.add_routes(edit router)
+  replacing.add_routes(edit router)
   reset.add_routes(edit router)
   rulings.add_routes(edit router)
   signing.add_routes(edit router)

@@ -1,0 +1,297 @@
+import calls { Seen }
+import tasks
+import server/scenarios { TestClient, anonymous }
+import ../share/belongings { Belonging, Quantity, thing }
+import ../share/losses { Loss }
+import ../share/money { Usd }
+import ../share/receipts { Spent }
+import ../share/terms { Terms, starting_terms }
+import ./account { joined, signed_in }
+import ./claims { burst_pipe }
+import ./listing { entries_of, send_more }
+import ./main { play }
+import ./marks { mark_apart }
+import ./overview { Entry }
+import ./people { adjuster_with, invited }
+import ./photos { add_photo }
+import ./rulings { accept_all, decline_first }
+import ./signing { accept_and_sign, paid_on, proposal_for, sign_next }
+import ./history
+import ./policy
+import ./statements
+
+// Under the starting terms, wear takes $960, $1,920 and $1,056 off these.
+pub const old_sofa = thing("Sofa", :furniture, 2_000, years: 6)
+pub const old_table = thing("Table", :furniture, 2_400, years: 14)
+pub const six_chairs = Belonging { ..thing("Chair", :furniture, 220, years: 14), quantity: 6 }
+
+pub fn bought(quantity: Quantity, spent: Spent, day: Str = "2025-04-01") -> Purchase {
+  Purchase { quantity, spent, day: time.Date.parse(day) else panic("that's a date") }
+}
+
+// Ann's claim, which Jo handles.
+pub data Case { ann: TestClient, jo: TestClient, id: Text, item_ids: List<Text> }
+
+pub fn sent_case(ruined: [Belonging], date: Str = "2025-03-01") -> Case {
+  (ann, jo) = (joined("ann"), adjuster_with("jo", 10_000))
+  id = ann.send(Server.claims.report(Loss { ..burst_pipe(date), address: "1 Elm St" }))
+  send_more(ann, id, ruined)
+  item_ids = entries_of(ann, id).map(it => copy it.id)
+  Case { ann, jo, id, item_ids }
+}
+
+pub fn settled_case(ruined: [Belonging], date: Str = "2025-03-01") -> Case {
+  case = sent_case(ruined, date: date)
+  accept_and_sign(case.jo, case.id)
+  case
+}
+
+// `item` is the item's position among those that the claim began with. Returns the receipt's id.
+pub fn Case.add_receipt(self, purchase: Purchase, item: Int = 0) -> Text {
+  @ann.send(Server.replacing.add(@id, @item_ids[item], purchase))
+}
+
+pub fn Case.send_receipt(self, purchase: Purchase, item: Int = 0) {
+  @ann.send(Server.listing.send(@id, [@add_receipt(purchase, item: item)]))
+}
+
+// Returns why a receipt is refused.
+pub fn Case.refusal(self, purchase: Purchase, item: Int = 0) -> Text {
+  _ = @add_receipt(purchase, item: item) catch calls.CallError(e) { return e.message }
+  "It was saved."
+}
+
+// Accepts whatever is waiting, signs, and returns the payment.
+pub fn Case.settle(self) -> Usd {
+  before = paid_on(@ann, @id)
+  accept_and_sign(@jo, @id)
+  paid_on(@ann, @id) - before
+}
+
+pub fn Case.newest(self) -> Entry { copy entries_of(@ann, @id)[0] }
+
+fn Case.receipt_values(self, number: Int) -> List<Usd> {
+  @ann.send(Server.statements.numbered(@id, number)).worksheet.receipts.map(it => it.value)
+}
+
+test "wear is paid back on what's replaced, less any shortfall, and only once" with scenarios {
+  play(() => {
+    case = sent_case([old_sofa, old_table])
+    expect entries_of(case.ann, case.id).map(it => it.value) == [1_040, 480]
+    expect case.settle() == 1_020
+    first = case.ann.send(Server.statements.numbered(case.id, 1))
+
+    case.send_receipt(bought(1, 2_300))
+    case.send_receipt(bought(1, 1_500), item: 1)
+    expect case.settle() == 1_980 and case.receipt_values(2) == [960, 1_020]
+    for item in 0..2 {
+      expect case.refusal(bought(1, 900), item: item) == "That item has been replaced in full."
+    }
+
+    expect case.ann.send(Server.statements.numbered(case.id, 1)) == first
+  })
+}
+
+test "a set is replaced a few at a time, and its receipts finish the deductible" with scenarios {
+  play(() => {
+    case = sent_case([six_chairs])
+    expect case.newest().value == 264 and case.settle() == 0
+    case.send_receipt(bought(2, 500))
+    expect case.settle() == 116 and case.receipt_values(2) == [352]
+    expect case.refusal(bought(5, 1_100)) == "That's more than the 4 left to replace."
+    case.send_receipt(bought(1, 30))
+    expect case.settle() == 0 and case.receipt_values(3) == [0]
+    expect case.refusal(bought(4, 880)) == "That's more than the 3 left to replace."
+    case.send_receipt(bought(3, 600))
+    expect case.settle() == 468 and paid_on(case.ann, case.id) == 584
+  })
+}
+
+test "a receipt gets only what's left of its category's limit, and uses that up" with scenarios {
+  play(() => {
+    case = sent_case([thing("Television", :electronics, 4_000, years: 2)])
+    expect case.settle() == 2_300
+    case.send_receipt(bought(1, 4_000))
+    expect case.settle() == 200 and case.receipt_values(2) == [1_200]
+    send_more(case.ann, case.id, [thing("Radio", :electronics, 300)])
+    expect case.settle() == 0
+  })
+}
+
+test "a receipt goes by the figures and category that were settled, to the cent" with scenarios {
+  play(() => {
+    case = sent_case([Belonging { ..thing("Bowl", :other, 50), quantity: 4 }, old_sofa])
+    bowls = Belonging { ..thing("Bowl", :kitchenware, 33.35, years: 1), quantity: 3, months: 1 }
+    seen = Seen.of(case.newest().item)
+    case.jo.send(
+      Server.rulings.correct(case.id, case.item_ids[0], seen, bowls, "There were three.")
+    )
+    expect case.settle() == 631.93
+    expect case.refusal(bought(4, 200)) == "That's more than the 3 left to replace."
+    payments = List.filled_by(3, _ => {
+      case.send_receipt(bought(1, 50))
+      case.settle()
+    })
+
+    expect payments == [2.70, 2.71, 2.71]
+    limits = case.ann.send(Server.overview.of_claim(case.id)).limits
+    expect limits.map(it => (it.category, it.settled))
+      == [(:furniture, 1_040), (:kitchenware, 100.05)]
+  })
+}
+
+test "a purchase is taken from the day of loss to the last day, though its receipt comes later"
+    with scenarios {
+  play(() => {
+    case = settled_case([old_sofa])
+    expect case.refusal(bought(1, 2_000, "2025-02-28")) == "That's before the loss."
+    expect case.refusal(bought(1, 2_000, "2026-03-02")) == "The last day to buy is 2026-03-01."
+    purchase = bought(1, 2_000, each("2025-03-01", "2026-03-01"))
+    receipt_id = case.add_receipt(purchase)
+
+    for changed in [bought(1, 9, "2025-02-28"), bought(1, 9, "2026-03-02"), bought(2, 9)] {
+      changing = Server.replacing.change(case.id, receipt_id, Edit.of(purchase, changed))
+      expect case.ann.send(changing) fails e and e.kind is :invalid
+    }
+
+    _ = case.ann.send(Server.replacing.change(case.id, receipt_id, Edit.of(purchase, bought(1, 9))))
+    expect case.newest().item.listed.as_receipt()?.purchase == bought(1, 9)
+  })
+}
+
+test "a purchase can't be in the future" with scenarios {
+  play(() => {
+    case = settled_case([old_sofa], date: "2027-02-26")
+    expect case.refusal(bought(1, 2_000, "2027-03-02")) == "That day hasn't come yet."
+    _ = case.add_receipt(bought(1, 2_000, "2027-03-01"))
+  })
+}
+
+test "a receipt for none, or for no money, is refused" with scenarios {
+  play(() => {
+    case = settled_case([old_sofa])
+    statuses = [(0, "2000"), (1, "0"), (1, "-1"), (1, "0.01")].map(((quantity, spent)) => {
+      purchase = `{"quantity":` + "{quantity},\"spent\":{spent}" + `,"day":"2025-04-01"}`
+      body = "\{\"id\":\"{case.id}\",\"item_id\":\"{case.item_ids[0]}\",\"purchase\":{purchase}}"
+      case.ann.post("/_calls/replacing/add", body).status()
+    })
+
+    expect statuses == [400, 400, 400, 200]
+  })
+}
+
+test "a receipt has to be for a settled belonging on that claim, which wasn't declined"
+    with scenarios {
+  play(() => {
+    case = sent_case([old_table, old_sofa])
+    decline_first(case.jo, case.id)
+    _ = case.settle()
+    case.send_receipt(bought(1, 2_000), item: 1)
+    _ = case.settle()
+    send_more(case.ann, case.id, [six_chairs])
+    accept_all(case.jo, case.id)
+    other = case.ann.send(Server.claims.report(burst_pipe()))
+
+    [unsettled, receipt, declined, settled] =
+      entries_of(case.ann, case.id).map(it => copy it.id) else panic("there are four")
+    for (id, item_id) in [
+      (case.id, unsettled),
+      (case.id, receipt),
+      (case.id, declined),
+      (other, settled),
+    ] {
+      expect case.ann.send(Server.replacing.add(id, item_id, bought(1, 200))) fails e
+        and e.message == "A receipt has to be for a settled item that wasn't declined."
+    }
+  })
+}
+
+test "a claim whose period is 0 takes no receipt, even once the current terms do" with scenarios {
+  play(() => {
+    (manager, strict) = (signed_in("admin"), Terms { ..starting_terms, replacement_days: 0 })
+    _ = manager.send(Server.policy.change(Edit.of(starting_terms, strict)))
+    case = settled_case([old_sofa])
+    _ = manager.send(Server.policy.change(Edit.of(strict, starting_terms)))
+    expect case.refusal(bought(1, 2_000, "2025-03-01"))
+      == "Wear isn't paid back under this claim's terms."
+  })
+}
+
+test "only the policyholder adds or changes a receipt" with scenarios {
+  play(() => {
+    (case, purchase) = (settled_case([old_sofa, old_table]), bought(1, 2_000))
+    changing =
+      Server.replacing.change(case.id, case.add_receipt(purchase), Edit.of(purchase, bought(1, 9)))
+    adding = Server.replacing.add(case.id, case.item_ids[1], purchase)
+    others = [copy case.jo, signed_in("admin"), joined("bob"), anonymous()]
+    expect others.map(it => it.post_call(adding).status()) == [403, 403, 404, 401]
+    expect others.map(it => it.post_call(changing).status()) == [403, 403, 404, 401]
+  })
+}
+
+test "of two receipts for one item at the same moment, exactly one is saved" with scenarios {
+  play(() => {
+    case = settled_case([each(old_sofa, six_chairs)])
+    adding = Server.replacing.add(case.id, case.item_ids[0], bought(1, 2_000))
+    simulate(only: [], () => {
+      replies = tasks.map_index(2, _ => case.ann.post_call(adding))
+      expect replies.map(it => it.status()).sorted() == [200, 400]
+    })
+
+    expect entries_of(case.ann, case.id).size == 2
+  })
+}
+
+test "a receipt and a belonging can't be changed into each other" with scenarios {
+  play(() => {
+    (case, purchase) = (settled_case([old_sofa]), bought(1, 2_000))
+    (receipt_id, table_id) =
+      (case.add_receipt(purchase), case.ann.send(Server.listing.add(case.id, old_table)))
+    expect case.ann.send(
+      Server.listing.change(case.id, receipt_id, Edit.of(old_sofa, old_table))
+    ) fails e and e.message == "That's a receipt, and not a belonging."
+    expect case.ann.send(
+      Server.replacing.change(case.id, table_id, Edit.of(purchase, purchase))
+    ) fails e and e.message == "That isn't a receipt."
+  })
+}
+
+test "a ruling keeps a receipt and its photo as they are, and a stranger sees neither"
+    with scenarios {
+  play(() => {
+    (case, purchase) = (settled_case([old_sofa]), bought(1, 2_000))
+    case.send_receipt(purchase)
+    address = add_photo(case.ann, case.id, case.newest().id)
+    accept_all(case.jo, case.id)
+    Entry { id: receipt_id, item, photo_ids, .. } = case.newest()
+    changing = Server.replacing.change(case.id, receipt_id, Edit.of(purchase, bought(1, 9)))
+    expect case.ann.send(changing) fails e and e.message.starts_with("An adjuster has ruled")
+    for call in [
+      Server.listing.remove(case.id, receipt_id, Seen.of(item)),
+      Server.photos.remove(case.id, receipt_id, photo_ids[0]),
+    ] {
+      expect case.ann.send(call) fails e and e.message.starts_with("An adjuster has ruled")
+    }
+
+    bob = joined("bob")
+    expect [copy case.ann, copy case.jo, copy bob].map(it => it.get(address).status())
+      == [200, 200, 404]
+    expect entries_of(bob, case.id) fails e and e.kind is :not_found
+  })
+}
+
+test "a receipt isn't paid beside a near claim that has paid, until the pair is marked"
+    with scenarios {
+  play(() => {
+    (case, bob) = (settled_case([six_chairs]), joined("bob"))
+    his = bob.send(Server.claims.report(Loss { ..burst_pipe("2025-03-01"), address: "1 Elm St" }))
+    send_more(bob, his, [thing("Sofa", :furniture, 3_000)])
+    accept_and_sign(case.jo, his)
+    expect paid_on(bob, his) == 2_500
+
+    case.send_receipt(bought(2, 500))
+    expect case.settle() fails calls.CallError(e) and e.message.contains("as separate losses")
+    mark_apart(signed_in("admin"), case.id, his)
+    expect case.settle() == 116
+  })
+}
