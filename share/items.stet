@@ -27,6 +27,14 @@ pub fn Listing.subject(self) -> Belonging {
   }
 }
 
+// What a sentence calls it.
+pub fn Listing.phrase(self) -> Text {
+  match self {
+    :belonging(belonging) => "“{belonging.description}”"
+    :receipt(receipt) => "the receipt for “{receipt.settled.description}”"
+  }
+}
+
 // `replaced` has how many of each item were replaced before, by id.
 pub fn Listing.value(self, under: Terms, replaced: Map<Text, Int>) -> Usd {
   match self {
@@ -81,6 +89,24 @@ pub fn Item.counted(self) -> Listing? {
     some(:corrected(correction)) => correction.figures
     else => @listed
   }
+}
+
+// How many belongings and receipts there are in a batch.
+pub data Tally { belongings: Int, receipts: Int }
+
+pub fn Tally.new(items: [Item]) -> Tally {
+  receipts = items.count(it => it.listed is :receipt(_))
+  Tally { belongings: items.size - receipts, receipts }
+}
+
+pub fn Tally.size(self) -> Int { @belongings + @receipts }
+
+// As in "2 items and 1 receipt".
+pub fn Tally.words(self) -> Text {
+  (items, receipts) =
+    (@belongings.with_noun("item", "items"), @receipts.with_noun("receipt", "receipts"))
+  if @receipts == 0 { return items }
+  if @belongings == 0 { receipts } else { "{items} and {receipts}" }
 }
 
 pub fn Ruling.reason(self) -> Text? {

@@ -1,7 +1,7 @@
 // All that's saved about one loss.
 import calls
 import time
-import ../share/items { Item }
+import ../share/items { Item, Tally }
 import ../share/losses { Loss, Status }
 import ../share/money { Usd }
 import ../share/worksheets { Worksheet }
@@ -40,6 +40,10 @@ pub fn ClaimFile.sent_items(self) -> Map<Text, Item> {
   claim every id, item in @open_items { result.has(id) == item.is_sent() }
 
   @open_items.filter((_, item) => item.is_sent())
+}
+
+pub fn ClaimFile.drafts(self) -> Tally {
+  Tally(@open_items.values().filter(it => not it.is_sent()))
 }
 
 // What the next settlement would be if each item with no ruling were accepted. It leaves out the

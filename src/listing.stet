@@ -2,8 +2,9 @@
 import calls { Edit, Seen }
 import server/backend { Tx, User }
 import ../share/belongings { Belonging }
-import ../share/items { Item, Listing }
+import ../share/items { Item, Listing, Tally }
 import ../share/money { dollars }
+import ../share/receipts { Receipt }
 import ./access
 import ./claim_file { ClaimFile }
 import ./history
@@ -69,15 +70,13 @@ export mutation remove(
 // Sends the drafts that the policyholder was shown, and not any that they've added elsewhere since.
 export mutation send(user: User, edit db: State, edit tx: Tx, id: Text, item_ids: List<Text>) {
   var opened = access.claim_for(db, user, id, :list)
+  chosen = Set.of(item_ids)
+  drafts =
+    opened.file.open_items.filter((item_id, item) => chosen.has(item_id) and not item.is_sent())
   count = opened.file.send(item_ids, tx.now)
   if count == 0 { fail calls.invalid("There's nothing left to send.") }
   opened.save(edit db)
-  history.record(
-    edit db,
-    edit tx,
-    opened,
-    "sent {count.with_noun("item", "items")} to be ruled on.",
-  )
+  history.record(edit db, edit tx, opened, "sent {Tally(drafts.values()).words()} to be ruled on.")
 }
 
 pub fn changeable(file: ClaimFile, item_id: Str) -> Item {
@@ -91,7 +90,13 @@ pub fn changeable(file: ClaimFile, item_id: Str) -> Item {
 
 pub fn record_if_sent(edit db: State, edit tx: Tx, opened: access.OpenClaim, verb: Str, was: Item) {
   if not was.is_sent() { return }
-  worth = dollars(was.listed.value(opened.file.ledger.terms, opened.file.ledger.replaced()))
-  deed = "{verb} “{was.listed.subject().description}”, which was worth {worth} after wear."
+  book = opened.file.ledger
+  worth = dollars(was.listed.value(book.terms, book.replaced()))
+  detail = match was.listed {
+    :belonging(_) => "worth {worth} after wear"
+    :receipt(Receipt { purchase, .. }) => "for {purchase.quantity} bought on {purchase.day} for {dollars(purchase.spent)}, and worth {worth}"
+  }
+
+  deed = "{verb} {was.listed.phrase()}, which was {detail}."
   history.record(edit db, edit tx, opened, deed)
 }

@@ -4,6 +4,7 @@ import text_search
 import time
 import extra/data_table { Query, ServerPage }
 import server/backend { User }
+import ../share/items { Tally }
 import ../share/losses { Cause, Status }
 import ../share/money { Amount, Usd }
 import ./access
@@ -24,7 +25,7 @@ pub data Summary {
   holder: Text,
   loss: Heading,
   status: Status,
-  drafts: Int,
+  drafts: Tally,
   needs_reply: Bool,
   waiting_since: Moment?,
   paid: Usd,
@@ -48,7 +49,7 @@ pub fn summarize(db: State, id: Str, holder_id: Str, file: ClaimFile) -> Summary
     holder: account.name_of(db, holder_id),
     loss: Heading { cause: file.loss.cause, date: file.loss.date, address: file.loss.address },
     status: file.status(),
-    drafts: file.open_items.size - sent.size,
+    drafts: file.drafts(),
     needs_reply: file.unanswered is not none,
     waiting_since: sent_times.min(),
     paid: file.ledger.paid(),

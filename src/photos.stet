@@ -46,12 +46,7 @@ pub fn attach(user: User, edit db: State, edit tx: Tx, id: Str, item_id: Str, fi
 
   db.photos.insert((id, item_id, tx.new_id()), Private(opened.holder_id, file))
   if item.is_sent() {
-    history.record(
-      edit db,
-      edit tx,
-      opened,
-      "added a photo of “{item.listed.subject().description}”.",
-    )
+    history.record(edit db, edit tx, opened, "added a photo of {item.listed.phrase()}.")
   }
 }
 
@@ -74,12 +69,7 @@ export mutation remove(
   if item.is_sent() {
     opened.file.open_items[item_id] = Item { ..item, photos_removed: item.photos_removed + 1 }
     opened.save(edit db)
-    history.record(
-      edit db,
-      edit tx,
-      opened,
-      "removed a photo of “{item.listed.subject().description}”.",
-    )
+    history.record(edit db, edit tx, opened, "removed a photo of {item.listed.phrase()}.")
   }
 }
 

@@ -1,7 +1,9 @@
 import calls { Seen }
 import tasks
+import extra/data_table { Query }
 import server/scenarios { TestClient, anonymous }
 import ../share/belongings { Belonging, Quantity, thing }
+import ../share/items { Tally }
 import ../share/losses { Loss }
 import ../share/money { Usd }
 import ../share/receipts { Spent }
@@ -12,11 +14,12 @@ import ./listing { entries_of, send_more }
 import ./main { play }
 import ./marks { mark_apart }
 import ./overview { Entry }
-import ./people { adjuster_with, invited }
+import ./people { adjuster_with, set_limit }
 import ./photos { add_photo }
 import ./rulings { accept_all, decline_first }
 import ./signing { accept_and_sign, paid_on, proposal_for, sign_next }
 import ./history
+import ./lists
 import ./policy
 import ./statements
 
@@ -293,5 +296,141 @@ test "a receipt isn't paid beside a near claim that has paid, until the pair is 
     expect case.settle() fails calls.CallError(e) and e.message.contains("as separate losses")
     mark_apart(signed_in("admin"), case.id, his)
     expect case.settle() == 116
+  })
+}
+
+// ## Rulings
+
+fn Case.correct_receipt(self, purchase: Purchase) {
+  Entry { id: receipt_id, item, .. } = @newest()
+  @jo.send(
+    Server.rulings.correct_receipt(@id, receipt_id, Seen.of(item), purchase, "See the photo.")
+  )
+}
+
+type Verdict = accept | correct | decline
+
+test "any ruling on a receipt takes the authority to have paid it as it was sent" with scenarios {
+  play(() => {
+    case = sent_case([old_sofa])
+    expect case.settle() == 540
+    case.send_receipt(bought(1, 2_000))
+    (verdict, payment): (Verdict, Usd) = each((:accept, 960), (:correct, 160), (:decline, 0))
+    match verdict {
+      :accept => accept_all(case.jo, case.id)
+      :correct => case.correct_receipt(bought(1, 1_200))
+      :decline => decline_first(case.jo, case.id)
+    }
+
+    set_limit("jo", 1_499.99)
+    expect sign_next(case.jo, case.id) fails e
+      and e.message.ends_with("over your signing limit of $1,499.99.")
+    desk = case.jo.send(Server.lists.desk(:open, Query {})) else panic("staff have one")
+    expect desk.page.rows.map(it => (it.status, it.expected, it.as_listed))
+      == [(:ready, 540 + payment, 1_500)]
+    expect desk.out_of_reach == [case.id]
+    set_limit("jo", 1_500)
+    expect case.settle() == payment
+  })
+}
+
+test "a declined receipt replaces none, and the next is settled along with an item" with scenarios {
+  play(() => {
+    case = settled_case([old_sofa])
+    case.send_receipt(bought(1, 2_000))
+    decline_first(case.jo, case.id)
+    expect case.refusal(bought(1, 2_000))
+      == "That item already has a receipt that hasn't been settled."
+    expect case.settle() == 0
+
+    case.send_receipt(bought(1, 2_000))
+    send_more(case.ann, case.id, [thing("Chair", :furniture, 400)])
+    set_limit("jo", 1_900)
+    for entry in entries_of(case.jo, case.id)[..2].reversed() {
+      expect sign_next(case.jo, case.id) fails e
+        and e.message.starts_with("Every item needs a ruling")
+      case.jo.send(Server.rulings.accept(case.id, entry.id, Seen.of(entry.item)))
+    }
+
+    expect case.settle() == 1_360
+  })
+}
+
+test "an adjuster corrects a receipt's number or sum, within the same bounds, and nothing else"
+    with scenarios {
+  play(() => {
+    case = settled_case([six_chairs])
+    case.send_receipt(bought(2, 440))
+    _ = case.settle()
+    case.send_receipt(bought(1, 880))
+    expect case.correct_receipt(bought(5, 880)) fails e
+      and e.message == "That's more than the 4 left to replace."
+    expect case.correct_receipt(bought(1, 880)) fails e
+      and e.message.starts_with("Nothing has been corrected.")
+    only_figures = "Only a receipt's number and sum can be corrected."
+    expect case.correct_receipt(bought(1, 880, "2025-04-02")) fails e and e.message == only_figures
+    Entry { id: receipt_id, item, .. } = case.newest()
+    expect case.jo.send(
+      Server.rulings.correct(case.id, receipt_id, Seen.of(item), old_sofa, "No.")
+    ) fails e and e.message == only_figures
+
+    case.correct_receipt(bought(4, 880))
+    expect case.settle() == 704
+    expect case.refusal(bought(1, 220)) == "That item has been replaced in full."
+  })
+}
+
+test "a receipt that has changed stops a ruling or a signature from an older screen"
+    with scenarios {
+  play(() => {
+    case = settled_case([old_sofa])
+    case.send_receipt(bought(1, 1_200))
+    Entry { id: receipt_id, item, .. } = case.newest()
+    edited = Edit.of(bought(1, 1_200), bought(1, 2_000))
+    _ = case.ann.send(Server.replacing.change(case.id, receipt_id, edited))
+    for call in [
+      Server.rulings.accept(case.id, receipt_id, Seen.of(item)),
+      Server.rulings.correct_receipt(case.id, receipt_id, Seen.of(item), bought(1, 9), "Less."),
+    ] {
+      expect case.jo.send(call) fails e and e.code == "changed_elsewhere"
+    }
+
+    accept_all(case.jo, case.id)
+    signing = Server.signing.sign(case.id, Seen.of(proposal_for(case.jo, case.id)))
+    case.correct_receipt(bought(1, 2_100))
+    expect case.jo.send(signing) fails e and e.code == "changed_elsewhere"
+  })
+}
+
+test "the history follows a receipt once it's sent, and a draft stays behind" with scenarios {
+  play(() => {
+    case = settled_case([old_sofa, old_table])
+    receipt_id = case.add_receipt(bought(1, 900))
+    table_id = case.ann.send(Server.listing.add(case.id, old_table))
+    _ = case.add_receipt(bought(1, 2_400), item: 1)
+    expect case.ann.send(Server.lists.mine())[0].drafts == Tally { belongings: 1, receipts: 2 }
+    changing =
+      Server.replacing.change(case.id, receipt_id, Edit.of(bought(1, 900), bought(1, 1_200)))
+    _ = case.ann.send(changing)
+    case.ann.send(Server.listing.send(case.id, [copy receipt_id, table_id]))
+    changing_again =
+      Server.replacing.change(case.id, receipt_id, Edit.of(bought(1, 1_200), bought(1, 2_000)))
+    _ = case.ann.send(changing_again)
+    _ = add_photo(case.ann, case.id, receipt_id)
+    case.ann.send(Server.listing.remove(case.id, receipt_id, Seen.of(case.newest().item)))
+    case.send_receipt(bought(1, 2_000))
+    expect case.settle() == 480 + 960
+
+    was = "the receipt for “Sofa”, which was for 1 bought on 2025-04-01"
+    expect case.ann.send(Server.history.timeline(case.id, "")).lines[1..8].map(it => copy it.text)
+      == [
+        "accepted 1 item and 1 receipt as listed.",
+        "sent 1 receipt to be ruled on.",
+        "removed {was} for $2,000.00, and worth $960.00.",
+        "added a photo of the receipt for “Sofa”.",
+        "changed {was} for $1,200.00, and worth $160.00.",
+        "sent 1 item and 1 receipt to be ruled on.",
+        "signed settlement 1, for $1,020.00.",
+      ]
   })
 }

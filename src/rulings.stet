@@ -3,10 +3,13 @@
 import calls { Seen }
 import server/backend { Tx, User }
 import ../share/belongings { Belonging }
-import ../share/items { Correction, Item, Listing, Reason, Ruling }
+import ../share/items { Correction, Item, Listing, Reason, Ruling, Tally }
+import ../share/receipts { Purchase, Receipt }
 import ./access
 import ./claim_file
 import ./history
+import ./ledger { Ledger }
+import ./replacing
 import ./state { State }
 
 spec fn saved_item(db: State, id: Str, item_id: Str) -> Item? {
@@ -57,6 +60,21 @@ export mutation correct(
   }
 
   correction = Correction { figures: :belonging(belonging), reason }
+  rule(user, edit db, edit tx, id, item_id, seen, some(:corrected(correction)))
+}
+
+export mutation correct_receipt(
+  user: User,
+  edit db: State,
+  edit tx: Tx,
+  id: Text,
+  item_id: Text,
+  seen: Seen<Item>,
+  purchase: Purchase,
+  reason: Reason,
+) {
+  listed = seen.value.listed.as_receipt() else fail calls.invalid("That isn't a receipt.")
+  correction = Correction { figures: :receipt(Receipt { ..listed, purchase }), reason }
   rule(user, edit db, edit tx, id, item_id, seen, some(:corrected(correction)))
 }
 
@@ -117,7 +135,7 @@ export mutation accept_rest(
   if waiting.is_empty() { return }
   opened.file.accept_waiting()
   opened.save(edit db)
-  deed = "accepted {waiting.size.with_noun("item", "items")} as listed."
+  deed = "accepted {Tally(waiting).words()} as listed."
   history.record(edit db, edit tx, opened, deed)
 }
 
@@ -137,13 +155,16 @@ fn rule(
   }
 
   seen.check_unchanged(item)
-  if ruling is some(:corrected(correction)) { check_correction(item.listed, correction.figures) }
+  if ruling is some(:corrected(correction)) {
+    check_correction(opened.file.ledger, item.listed, correction.figures)
+  }
+
   opened.file.open_items[item_id] = Item { ..item, ruling }
   opened.save(edit db)
-  history.record(edit db, edit tx, opened, describe(item.listed.subject().description, ruling))
+  history.record(edit db, edit tx, opened, describe(item.listed.phrase(), ruling))
 }
 
-fn check_correction(listed: Listing, corrected: Listing) {
+fn check_correction(book: Ledger, listed: Listing, corrected: Listing) {
   if corrected == listed {
     fail calls.invalid("Nothing has been corrected. Change a figure, or accept it as listed.")
   }
@@ -151,13 +172,15 @@ fn check_correction(listed: Listing, corrected: Listing) {
   if not listed.may_become(corrected) {
     fail calls.invalid("Only a receipt's number and sum can be corrected.")
   }
+
+  if corrected is :receipt(receipt) { replacing.check_number(book, receipt) }
 }
 
-fn describe(description: Str, ruling: Ruling?) -> Text {
+fn describe(phrase: Str, ruling: Ruling?) -> Text {
   match ruling {
-    some(:accepted) => "accepted “{description}”."
-    some(:corrected(correction)) => "corrected “{description}”: {correction.reason}"
-    some(:declined(reason)) => "declined “{description}”: {reason}"
-    none => "took back the ruling on “{description}”."
+    some(:accepted) => "accepted {phrase}."
+    some(:corrected(correction)) => "corrected {phrase}: {correction.reason}"
+    some(:declined(reason)) => "declined {phrase}: {reason}"
+    none => "took back the ruling on {phrase}."
   }
 }

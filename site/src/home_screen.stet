@@ -81,16 +81,14 @@ view ClaimCard(summary: Summary) {
       <StatusBadge status={summary.status}/>
     </div>
     <div class="spread">
-      <p class.warning={summary.drafts > 0}>{next_step(summary)}</p>
+      <p class.warning={summary.drafts.size() > 0}>{next_step(summary)}</p>
       <p><strong class="figure">{dollars(summary.paid)}</strong>" paid"</p>
     </div>
   </a>
 }
 
 fn next_step(summary: Summary) -> Text {
-  if summary.drafts > 0 {
-    return "You have {summary.drafts.with_noun("item", "items")} to send."
-  }
+  if summary.drafts.size() > 0 { return "You have {summary.drafts.words()} to send." }
 
   match summary.status {
     :not_sent => "Next, list what was ruined."
