@@ -7,6 +7,7 @@ import ../share/belongings { Belonging, thing }
 import ../share/items { Item }
 import ../share/losses { Loss }
 import ../share/money { Amount }
+import ../share/receipts { Purchase, Receipt, Spent }
 import ../share/terms { Category }
 import ./account { joined, signed_in }
 import ./claims { burst_pipe }
@@ -18,6 +19,7 @@ import ./marks { mark_apart }
 import ./overview
 import ./people { adjuster_with, invited }
 import ./photos { add_photo, upload }
+import ./replacing { bought }
 import ./rulings { accept_all }
 import ./signing { accept_and_sign }
 import ./statements
@@ -43,6 +45,7 @@ test "only a manager can tell what someone's email address is" with scenarios {
   set_time_limit(5m)
   two_worlds.run(play, worlds => {
     (admin, (bo, bo_id)) = (signed_in("admin"), invited("bo", :adjuster))
+    settled_id = claim_with_settlement(bo, adjuster_with("jo", 0))
     _ = worlds.secretly_either(
       owner: admin,
       outsiders: [bo, anonymous()],
@@ -53,6 +56,7 @@ test "only a manager can tell what someone's email address is" with scenarios {
     id = claim_with_photo(bo)
     shown = overview_of(bo, id)
     for outsider in [anonymous(), copy bo] { pry(outsider, id, shown) }
+    pry_with_receipt(bo, settled_id)
     _ = bo.post_call(Server.people.set_signing_limit(bo_id, first_limit(100)))
   })
 }
@@ -103,6 +107,7 @@ test "a policyholder can't tell what an adjuster's signing limit is" with scenar
     accept_all(jo, id)
     _ = add_photo(ann, id, ann.send(Server.listing.add(id, sofa)))
     pry(ann, id, overview_of(ann, id))
+    pry_with_receipt(ann, id)
   })
 }
 
@@ -114,7 +119,7 @@ test "a policyholder can't tell that a claim is near theirs, or that the pair is
     worlds => {
       (admin, ann, bo) = (signed_in("admin"), joined("ann"), joined("bo"))
       jo = adjuster_with("jo", 50_000)
-      own = claim_with_photo(bo)
+      (settled_id, own) = (claim_with_settlement(bo, jo), claim_with_photo(bo))
       accept_all(jo, own)
       _ = worlds.secretly(owner: ann, outsiders: [bo], () => {
         set_up_neighbor(ann, jo, admin, own) catch e { panic("{e}") }
@@ -124,6 +129,7 @@ test "a policyholder can't tell that a claim is near theirs, or that the pair is
       _ = bo.post_call(Server.marks.neighbors(own))
       _ = bo.post_call(Server.signing.authority(own))
       pry(bo, own, overview_of(bo, own))
+      pry_with_receipt(bo, settled_id)
     },
     except: ["POST /_calls/account/sign_in"],
   )
@@ -154,6 +160,13 @@ fn claim_with_photo(holder: TestClient) -> Text {
   id
 }
 
+// It pays nothing, so it holds up no claim near it.
+fn claim_with_settlement(holder: TestClient, adjuster: TestClient) -> Text {
+  id = claim_with(holder, [thing("Stool", :furniture, 90, years: 1)], date: "2027-02-25")
+  accept_and_sign(adjuster, id)
+  id
+}
+
 fn overview_of(viewer: TestClient, id: Str) -> Reply {
   viewer.post_call(Server.overview.of_claim(id))
 }
@@ -163,6 +176,8 @@ fn overview_of(viewer: TestClient, id: Str) -> Reply {
 fn pry(outsider: TestClient, id: Str, shown: Reply) {
   (item_id, photo_id) = (shown.text_at("entries.1.id"), shown.text_at("entries.1.photo_ids.0"))
   seen = Seen.of(Item { listed: :belonging(sofa) })
+  receipt = Receipt { item_id, settled: sofa, purchase: purchase(9) }
+  seen_receipt = Seen.of(Item { listed: :receipt(receipt) })
   _ = outsider.get("/photos/{id}/{item_id}/{photo_id}")
   _ = outsider.post_call(Server.history.timeline(id, ""))
   for number in 1..=3 {
@@ -172,12 +187,26 @@ fn pry(outsider: TestClient, id: Str, shown: Reply) {
   _ = outsider.post_call(Server.photos.add(id, item_id, upload()))
   _ = outsider.post_call(Server.photos.remove(id, item_id, photo_id))
   _ = outsider.post_call(Server.rulings.correct(id, item_id, seen, television, "It's a TV."))
+  _ = outsider.post_call(
+    Server.rulings.correct_receipt(id, item_id, seen_receipt, purchase(5), "Less.")
+  )
+  _ = outsider.post_call(Server.replacing.change(id, item_id, Edit.of(purchase(9), purchase(5))))
+  _ = outsider.post_call(Server.replacing.add(id, item_id, purchase(9)))
   _ = outsider.post_call(Server.listing.add(id, sofa))
   _ = outsider.post_call(Server.listing.change(id, item_id, Edit.of(sofa, television)))
   _ = outsider.post_call(Server.listing.send(id, [copy item_id]))
   _ = outsider.post_call(Server.listing.remove(id, item_id, seen))
   _ = outsider.post_call(Server.claims.discard(id, Seen.of([])))
 }
+
+// The claim is the outsider's own, and its last item has been settled.
+fn pry_with_receipt(outsider: TestClient, id: Str) {
+  item_id = entries_of(outsider, id).last()?.id else panic("it has a settled item")
+  receipt_id = outsider.send(Server.replacing.add(id, item_id, purchase(9)))
+  _ = outsider.send(Server.replacing.change(id, receipt_id, Edit.of(purchase(9), purchase(5))))
+}
+
+fn purchase(spent: Spent) -> Purchase { bought(1, spent, "2027-02-27") }
 
 fn first_limit(limit: Amount?) -> Edit<Amount?> { Edit.of(none, limit) }
 
@@ -222,7 +251,8 @@ fn set_up_users(name: Str) -> Customer {
   }
 }
 
-// The claim ends up with a settlement, a message, an item that's waiting, a draft and a photo.
+// The claim ends up with a settlement, a message, an item that's waiting, a draft, a photo and a
+// corrected receipt.
 fn set_up_claim(name: Str, user: TestClient, adjuster: TestClient) -> Text {
   id = user.send(Server.claims.report(Loss { ..burst_pipe(), address: "{name} house" }))
   listed = thing("{name} sofa", :furniture, 900)
@@ -238,7 +268,16 @@ fn set_up_claim(name: Str, user: TestClient, adjuster: TestClient) -> Text {
   })))
 
   _ = add_photo(user, id, draft_id)
+  set_up_receipt(user, adjuster, id)
   id
+}
+
+fn set_up_receipt(user: TestClient, adjuster: TestClient, id: Str) {
+  receipt_id = user.send(Server.replacing.add(id, entries_of(user, id)[2].id, purchase(800)))
+  _ = user.send(Server.replacing.change(id, receipt_id, Edit.of(purchase(800), purchase(900))))
+  user.send(Server.listing.send(id, [copy receipt_id]))
+  seen = Seen.of(entries_of(adjuster, id)[2].item)
+  adjuster.send(Server.rulings.correct_receipt(id, receipt_id, seen, purchase(850), "Less."))
 }
 
 fn rule_every_way(adjuster: TestClient, id: Str, corrected: Belonging) {

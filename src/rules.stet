@@ -3,6 +3,7 @@
 import ../share/items { Item, Listing }
 import ../share/losses { Loss }
 import ../share/money { Amount }
+import ../share/receipts { Receipt }
 import ../share/terms { Category, Terms }
 import ./balance
 import ./claim_file { ClaimFile }
@@ -209,4 +210,40 @@ pub fn takes_deductible_once(was: ClaimFile, now: ClaimFile) -> Bool {
 pub fn stays_within_limits(was: ClaimFile, now: ClaimFile) -> Bool {
   new_settlement(was, now) is none
     or Category.all.all(it => now.ledger.limit_used(it) <= now.ledger.terms.cover(it).limit)
+}
+
+// ## Receipts
+
+// Whether it's for a settled item, on the figures that were settled, and for no more than are left
+// to replace. The purchase has to be within the claim's period.
+pub fn fits(file: ClaimFile, receipt: Receipt) -> Bool {
+  Receipt { item_id, settled, purchase } = receipt
+  replaced = file.ledger.settlements.sum(signed => signed.worksheet.receipts.sum(line => {
+    if line.receipt.item_id == item_id { i128(line.receipt.purchase.quantity) } else { 0 }
+  }))
+
+  period = file.ledger.terms.replacement_days
+  file.ledger.settled(item_id) == settled
+    and replaced + purchase.quantity <= settled.quantity
+    and period > 0
+    and 0 <= Int(purchase.day.day_number()) - Int(file.loss.date.day_number()) <= period
+}
+
+// A receipt that's new or changed has to fit, and be its item's only unsettled one.
+pub fn lists_fitting_receipts(was: ClaimFile, now: ClaimFile) -> Bool {
+  now.open_items.all((id, item) => {
+    :receipt(receipt) = item.listed else return true
+    if was.open_items.get(id)?.listed == item.listed { return true }
+    fits(now, receipt) and now.open_items.all((other_id, other) => {
+      other_id == id or other.listed.as_receipt()?.item_id != receipt.item_id
+    })
+  })
+}
+
+pub fn corrects_within_bounds(was: ClaimFile, now: ClaimFile) -> Bool {
+  now.open_items.all((id, item) => {
+    some(:corrected(correction)) = item.ruling else return true
+    :receipt(receipt) = correction.figures else return true
+    was.open_items.get(id)?.ruling == item.ruling or fits(now, receipt)
+  })
 }

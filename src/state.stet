@@ -20,7 +20,7 @@ import ./rules {
   keeps_settlements, keeps_terms, keeps_what_was_sent, may_be_discarded, may_record,
   only_adjuster_rules, only_holder_lists, opens_blank, pays_what_is_due, remembers_sending,
   reopens_nothing, settles_items_once, signer_could_pay_as_listed, signer_has_authority,
-  stays_within_limits, takes_deductible_once,
+  corrects_within_bounds, lists_fitting_receipts, stays_within_limits, takes_deductible_once,
 }
 
 // A form shows the message that follows each `where`.
@@ -250,6 +250,17 @@ pub State is saved_state.Stored {
     within_limits = all_edits(before, after, tx, (was, now, _) => stays_within_limits(was, now))
     kept_within_limits = tx.keeps_rule("no category is paid beyond its limit", within_limits)
     proved require kept_within_limits
+
+    receipts_fit = all_edits(before, after, tx, (was, now, _) => lists_fitting_receipts(was, now))
+    kept_receipts =
+      tx.keeps_rule("a receipt is for what's left to replace of a settled item", receipts_fit)
+    proved require kept_receipts
+
+    corrections_fit =
+      all_edits(before, after, tx, (was, now, _) => corrects_within_bounds(was, now))
+    kept_corrections =
+      tx.keeps_rule("a receipt is corrected within the same bounds", corrections_fit)
+    proved require kept_corrections
 
     is_counted = all_edits(before, after, tx, (was, now, _) => counts_revisions(was, now))
     kept_revisions = tx.keeps_rule("a new day, cause or address ends a claim's marks", is_counted)

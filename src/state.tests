@@ -1,13 +1,15 @@
 // These tests break each rule in `State.rules` on purpose. The mutations never do, so nothing else
 // would notice if a rule were weakened or removed.
 import ../share/belongings { Belonging }
-import ../share/items { Correction, Item, Reason, Ruling }
+import ../share/items { Correction, Item, Listing, Reason, Ruling }
 import ../share/losses { Loss }
+import ../share/receipts { Purchase, Receipt }
 import ./claim_file { Unanswered }
 import ./claims { burst_pipe }
 import ./ledger { Ledger, Signature }
 import ./listing { sofa, television }
 import ./record { Party }
+import ./replacing { bought, six_chairs }
 
 fn blank_file() -> ClaimFile {
   ClaimFile {
@@ -533,6 +535,83 @@ test "a second deductible is refused, and so is a cent over a limit" {
   now.ledger.settlements[1].worksheet.deductible = each(500, -0.01)
   now.ledger.settlements[0].worksheet.categories[Int(television.category)].covered = 0.01
   expect not takes_deductible_once(was, now) and not stays_within_limits(was, now)
+}
+
+// ## Receipts
+
+fn for_chairs(purchase: Purchase) -> Receipt {
+  Receipt { item_id: "chairs", settled: six_chairs, purchase }
+}
+
+fn accepted(listed: Listing) -> Item {
+  Item { listed, sent_at: Moment.epoch(), ruling: some(:accepted) }
+}
+
+// The sofa was declined, and two of the six chairs have been replaced.
+fn partly_replaced_file() -> ClaimFile {
+  var file = ClaimFile { ..ruled_file(:declined("It's dry.")), loss: burst_pipe("2025-03-01") }
+  file.open_items["chairs"] = accepted(:belonging(six_chairs))
+  file = signed(file)
+  file.open_items["first"] = accepted(:receipt(for_chairs(bought(2, 440))))
+  signed(file)
+}
+
+fn may_list_receipt(file: ClaimFile, receipt: Receipt, id: Str = "next") -> Bool {
+  may_edit(file, "ann", :policyholder, it => {
+    it.open_items[id] = Item { listed: :receipt(receipt) }
+  })
+}
+
+test "a receipt is for what's left to replace of a settled item, within the period" {
+  var file = partly_replaced_file()
+  if each(true, false) {
+    file.open_items["next"] = Item { listed: :receipt(for_chairs(bought(1, 9))) }
+  }
+
+  fair = for_chairs(bought(4, 880, each("2025-03-01", "2026-03-01")))
+  expect may_list_receipt(file, fair)
+  for unfair in [
+    for_chairs(bought(5, 880)),
+    for_chairs(bought(4, 880, "2025-02-28")),
+    for_chairs(bought(4, 880, "2026-03-02")),
+    Receipt { ..fair, settled: Belonging { ..six_chairs, price: 221 } },
+    Receipt { ..fair, item_id: "first" },
+    Receipt { ..fair, item_id: "lamp" },
+    Receipt { item_id: "sofa", settled: sofa, purchase: bought(1, 2_000) },
+  ] {
+    expect not may_list_receipt(file, unfair)
+  }
+
+  file.ledger.terms.replacement_days = 0
+  expect not may_list_receipt(file, fair)
+}
+
+test "an item has one unsettled receipt at a time" {
+  var file = partly_replaced_file()
+  file.open_items["next"] = Item { listed: :receipt(for_chairs(bought(1, 220))) }
+  expect not may_list_receipt(file, for_chairs(bought(1, 220)), id: "another")
+}
+
+test "a receipt is corrected within the same bounds" {
+  var file = partly_replaced_file()
+  waiting = Item { listed: :receipt(for_chairs(bought(1, 880))), sent_at: Moment.epoch() }
+  file.open_items["next"] = waiting
+  purchase = each(bought(4, 880), bought(5, 880))
+  correction = Correction { figures: :receipt(for_chairs(purchase)), reason: "There are more." }
+  corrected = Item { ..waiting, ruling: some(:corrected(correction)) }
+  expect may_edit(file, "jo", :adjuster, it => { it.open_items["next"] = corrected })
+    == (purchase.quantity == 4)
+}
+
+test "a settlement has a line for each receipt that was accepted, and pays just its worth" {
+  var was = partly_replaced_file()
+  was.open_items["next"] = accepted(:receipt(for_chairs(bought(4, 880))))
+  var now = signed(was)
+  expect may_sign(was, now)
+  now.ledger.settlements[2].worksheet.receipts[0].value += 0.01
+  expect not may_sign(was, now) and has_only_awarded_lines(was, now)
+  now.ledger.settlements[2].worksheet.receipts.clear()
+  expect not has_only_awarded_lines(was, now)
 }
 
 // ## Near claims
