@@ -1,9 +1,11 @@
 // All that's saved about one loss.
 import calls
 import time
-import ../share/items { Item, Tally }
+import ../share/belongings { Quantity }
+import ../share/items { Item, Listing, Tally }
 import ../share/losses { Loss, Status }
 import ../share/money { Usd }
+import ../share/receipts { Purchase, Receipt }
 import ../share/worksheets { Worksheet }
 import ./balance
 import ./ledger { Ledger, Signature, accepted_in }
@@ -59,6 +61,23 @@ pub fn ClaimFile.last_day_to_buy(self) -> time.Date? {
   period = @ledger.terms.replacement_days
   if period == 0 { return none }
   @loss.date.plus_days(period) else panic("a loss isn't in the future")
+}
+
+// What a settlement would be if all that was accepted, and isn't yet replaced, had receipts at full
+// price. Only signed settlements count.
+pub fn ClaimFile.still_to_claim(self) -> Worksheet {
+  replaced = @ledger.replaced()
+  var rest = List<Listing>()
+  for signed in @ledger.settlements {
+    for item_id, item in signed.items {
+      settled = item.counted()?.as_belonging() else continue
+      quantity = Quantity.of(settled.quantity - (replaced.get(item_id) else 0)) else continue
+      purchase = Purchase { quantity, spent: settled.price * quantity, day: @loss.date }
+      rest.push(:receipt(Receipt { item_id, settled, purchase }))
+    }
+  }
+
+  @ledger.work_out(rest)
 }
 
 pub fn ClaimFile.has_item(self, item_id: Str) -> Bool {

@@ -255,10 +255,10 @@ test "a manager can move a claim to the current terms, until it's signed"
     for who in [copy ann, copy jo] { expect who.send(moving) fails e and e.kind is :forbidden }
 
     office = manager.open_tab("/claims/{id}?show=terms")
-    expect office.texts(css(".sum .total dd")) == ["$1,020.00"]
+    expect office.texts(css(".next-settlement .total dd")) == ["$1,020.00"]
     office.click("Apply the current terms")
     office.click("Move it")
-    expect office.texts(css(".sum .total dd")) == ["$1,320.00"]
+    expect office.texts(css(".next-settlement .total dd")) == ["$1,320.00"]
 
     accept_and_sign(jo, id)
     too_late = "A settlement has been signed, so that can't be changed now."

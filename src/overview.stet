@@ -1,11 +1,13 @@
 // One claim, as its screen shows it.
 import fields
+import time
 import server/backend { User }
+import ../share/belongings { Belonging }
 import ../share/items { Item }
 import ../share/losses { Loss, Status }
 import ../share/money { Usd }
 import ../share/terms { Category, Terms }
-import ../share/worksheets { Worksheet }
+import ../share/worksheets { CategoryLine, Worksheet }
 import ./access
 import ./account
 import ./claim_file { ClaimFile }
@@ -26,11 +28,13 @@ pub data Overview {
   payments: List<Payment>,
   estimate: Worksheet?,
   limits: List<LimitUse>,
+  payback: Payback?,
   may_list: Bool,
   may_decide: Bool,
 }
 
-// `value` is what the item is worth after wear and any ruling.
+// `value` is what the item is worth after wear and any ruling. For a receipt, `replacement` is the
+// sum spent, and `replaced_before` is how many of its item earlier settlements had replaced.
 pub data Entry {
   key id: Text,
   item: Item,
@@ -39,11 +43,26 @@ pub data Entry {
   value: Usd,
   photo_ids: List<Text> = [],
   settlement: Int? = none,
+  progress: Progress? = none,
+  replaced_before: Int = 0,
   may_change: Bool = false,
   may_rule: Bool = false,
+  may_add_receipt: Bool = false,
 }
 
 pub Entry is fields.Fields
+
+// How many of a settled belonging have been replaced, and the wear on the rest.
+pub data Progress { replaced: Int, left: Int, wear_left: Usd }
+
+// `still_to_claim` is what the limits and the deductible leave of the wear on all that isn't yet
+// replaced. `over_limit` has the categories where a limit cuts that.
+pub data Payback {
+  last_day: time.Date,
+  still_to_claim: Usd,
+  deductible: Usd,
+  over_limit: List<CategoryLine>,
+}
 
 pub data Payment { key number: Int, amount: Usd, signer: Text, at: Moment }
 
@@ -70,6 +89,7 @@ export query of_claim(user: User, db: State, id: Text) -> Overview {
     payments: payments(db, file.ledger),
     estimate,
     limits: limits_in_use(file.ledger, estimate else file.ledger.work_out([])),
+    payback: payback(file),
     may_list,
     may_decide,
   }
@@ -77,31 +97,62 @@ export query of_claim(user: User, db: State, id: Text) -> Overview {
 
 // Open items come first, and then the settled ones, from the latest settlement back.
 fn entries(file: ClaimFile, may_list: Bool, may_decide: Bool) -> List<Entry> {
+  (under, replaced) = (file.ledger.terms, file.ledger.replaced())
   var all = file.open_items.map((id, item) => Entry {
-    ..Entry(id, item, file.ledger.terms),
+    ..Entry(id, item, under, replaced),
     may_change: may_list and item.ruling is none,
     may_rule: may_decide and item.is_sent(),
   })
 
+  takes_receipts = may_list and under.replacement_days > 0
+  with_receipt = Set.of(all.filter_map(it => it.item.listed.as_receipt()?.item_id))
+  var earlier = copy replaced
   for i, signed in reverse file.ledger.settlements {
+    for line in signed.worksheet.receipts { earlier[line.receipt.item_id] = line.replaced_before }
     for id, item in signed.items {
-      all.push(Entry { ..Entry(id, item, file.ledger.terms), settlement: i + 1 })
+      progress =
+        item.counted()?.as_belonging().map(it => Progress(it, replaced.get(id) else 0, under))
+      all.push(Entry {
+        ..Entry(id, item, under, earlier),
+        settlement: i + 1,
+        may_add_receipt: takes_receipts
+          and (progress?.left else 0) > 0
+          and not with_receipt.has(id),
+        progress,
+      })
     }
   }
 
   all
 }
 
-fn Entry.new(id: Str, item: Item, under: Terms) -> Entry {
+fn Entry.new(id: Str, item: Item, under: Terms, replaced: Map<Text, Int>) -> Entry {
   counted = item.counted()
-  value = counted?.value(under, Map()) else 0
+  value = counted?.value(under, replaced) else 0
+  (replacement, replaced_before): (Usd, Int) = match counted else item.listed {
+    :belonging(belonging) => (belonging.replacement(), 0)
+    :receipt(receipt) => (receipt.purchase.spent, replaced.get(receipt.item_id) else 0)
+  }
+
   description = item.listed.subject().description
-  Entry {
-    id,
-    item,
-    description,
-    replacement: (counted else item.listed).subject().replacement(),
-    value,
+  Entry { id, item, description, replacement, value, replaced_before }
+}
+
+fn Progress.new(settled: Belonging, replaced: Int, under: Terms) -> Progress {
+  cover = under.cover(settled.category)
+  wear_left = settled.wear(cover) - settled.wear_on(replaced, cover)
+  Progress { replaced, left: settled.quantity - replaced, wear_left }
+}
+
+// Returns none if the claim's terms don't pay wear back.
+fn payback(file: ClaimFile) -> Payback? {
+  last_day = try file.last_day_to_buy()
+  sheet = file.still_to_claim()
+  Payback {
+    last_day,
+    still_to_claim: sheet.payment,
+    deductible: sheet.deductible,
+    over_limit: sheet.categories.filter(it => it.covered < it.value),
   }
 }
 

@@ -1,10 +1,15 @@
+import calls { Edit }
 import test_tabs { css }
 import server/scenarios
 import ../share/belongings { thing }
-import ./account { joined }
-import ./listing { claim_with, send_more, sofa, television }
+import ../share/terms { starting_terms }
+import ./account { joined, signed_in }
+import ./policy
+import ./listing { claim_with, entries_of, send_more, sofa, television }
 import ./main { play }
 import ./people { adjuster_with }
+import ./replacing { bought, old_sofa, old_table, sent_case, settled_case, six_chairs }
+import ./rulings { accept_all, decline_first }
 import ./signing { accept_and_sign }
 import ./statements { width_of }
 
@@ -23,7 +28,7 @@ test "a claim's screen keeps what's paid, what's pending and a draft apart"
       "$7,280.00", "to replace 4 items", "$500.00", "of $500.00", "$2,220.00", "in 1 settlement",
     ]
     expect tab.texts(css(".items .badge")) == ["Waiting", "Not sent", "Settled", "Settled"]
-    expect tab.texts(css(".sum dd"))
+    expect tab.texts(css(".next-settlement .sum dd"))
       == ["$4,000.00", "−$600.00", "−$1,600.00", "$0.00", "$1,800.00"]
     expect tab.texts(css(".payments strong")) == ["$2,220.00"]
     expect tab.texts(css(".limits strong")) == ["$8,480.00 left", "Limit reached"]
@@ -53,7 +58,80 @@ test "drafts are estimated while nothing else is open" with scenarios, test_tabs
     id = claim_with(ann, [])
     _ = ann.send(Server.listing.add(id, sofa))
     tab = ann.open_tab("/claims/{id}")
-    expect tab.texts(css(".sum .total dd")) == ["$1,020.00"]
+    expect tab.texts(css(".next-settlement .total dd")) == ["$1,020.00"]
     expect tab.texts(css(".stats dd"))[2..] == ["$0.00", "of $500.00", "$0.00", "in 0 settlements"]
+  })
+}
+
+test "a claim shows its last day to buy, and what signed settlements leave to claim"
+    with scenarios, test_tabs {
+  play(() => {
+    case = sent_case([thing("Bed", :furniture, 900, years: 5), old_sofa, old_table])
+    decline_first(case.jo, case.id)
+    accept_all(case.jo, case.id)
+    tab = case.ann.open_tab("/claims/{case.id}")
+    expect tab.texts(css(".payback dd")) == ["Mar 1, 2026", "$0.00"]
+    expect tab.count(css(".replaced")) == 0
+
+    _ = case.settle()
+    case.send_receipt(bought(1, 2_300), item: 1)
+    case.send_receipt(bought(1, 1_500), item: 2)
+    accept_all(case.jo, case.id)
+    tab.reload()
+    expect tab.texts(css(".payback dd")) == ["Mar 1, 2026", "$2,880.00"]
+    expect tab.count(css(".payback .warning")) == 0
+    expect tab.texts(css(".replaced")) == [
+      "0 of 1 replaced, with $960.00 of wear on the rest",
+      "0 of 1 replaced, with $1,920.00 of wear on the rest",
+    ]
+
+    _ = case.settle()
+    tab.reload()
+    expect tab.texts(css(".payback .total dd")) == ["$0.00"]
+    expect tab.texts(css(".replaced")) == ["1 of 1 replaced", "1 of 1 replaced"]
+    expect tab.texts(css(".stats dd"))[..2] == ["$5,300.00", "to replace 3 items"]
+  })
+}
+
+test "what's still to claim comes after the deductible, and follows each receipt"
+    with scenarios, test_tabs {
+  play(() => {
+    case = settled_case([six_chairs])
+    tab = case.ann.open_tab("/claims/{case.id}")
+    expect tab.texts(css(".payback .total dd")) == ["$820.00"]
+    expect tab.texts(css(".payback .warning"))
+      == ["The deductible takes $236.00 of the wear that's left."]
+    for purchase in [bought(2, 500), bought(1, 30)] {
+      case.send_receipt(purchase)
+      _ = case.settle()
+    }
+
+    tab.reload()
+    expect tab.texts(css(".payback .total dd")) == ["$528.00"]
+    expect tab.texts(css(".replaced")) == ["3 of 6 replaced, with $528.00 of wear on the rest"]
+    expect entries_of(case.ann, case.id).map(it => (it.value, it.replaced_before))
+      == [(0, 2), (352, 0), (264, 0)]
+  })
+}
+
+test "nobody is led to expect money that a limit won't allow" with scenarios, test_tabs {
+  play(() => {
+    case = settled_case([thing("Television", :electronics, 4_000, years: 2)])
+    tab = case.ann.open_tab("/claims/{case.id}")
+    expect tab.texts(css(".replaced")) == ["0 of 1 replaced, with $1,200.00 of wear on the rest"]
+    expect tab.texts(css(".payback .total dd")) == ["$200.00"]
+    expect tab.texts(css(".payback .warning"))
+      == ["The limit for Electronics allows only $200.00 of the $1,200.00 of wear that's left."]
+  })
+}
+
+test "a claim whose period is 0 says that wear isn't paid back" with scenarios, test_tabs {
+  play(() => {
+    strict = Terms { ..starting_terms, replacement_days: 0 }
+    _ = signed_in("admin").send(Server.policy.change(Edit.of(starting_terms, strict)))
+    case = settled_case([old_sofa])
+    expect case.ann.open_tab("/claims/{case.id}").texts(css(".payback :is(p, dd)"))
+      == ["Wear isn't paid back under this claim's terms."]
+    expect not case.newest().may_add_receipt
   })
 }

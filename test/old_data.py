@@ -45,6 +45,15 @@ def check_first_statement(ann, claim):
     assert pays_as_before(statement["terms"])
 
 
+def check_takes_no_receipt(ann, claim):
+    overview = ann.call("overview/of_claim", id=claim)
+    assert "payback" not in overview
+    sofa_id = next(it["id"] for it in overview["entries"] if it["description"] == "Sofa")
+    purchase = {"quantity": 1, "spent": 2_000, "day": "2025-03-01"}
+    refusal = ann.call("replacing/add", 400, id=claim, item_id=sofa_id, purchase=purchase)
+    assert refusal["message"] == "Wear isn't paid back under this claim's terms."
+
+
 def check_open_items(cy, jo):
     claim = cy.call("lists/mine")[0]["id"]
     items = [entry["item"] for entry in cy.call("overview/of_claim", id=claim)["entries"]]
@@ -70,6 +79,7 @@ def go_on_from_old_data():
     manager, ann, cy, jo = (signed_in(f"{it}@example.com") for it in ("admin", "ann", "cy", "jo"))
     claim = ann.call("lists/mine")[0]["id"]
     check_first_statement(ann, claim)
+    check_takes_no_receipt(ann, claim)
     assert pay_for(ann, jo, claim, [TABLE]) == 0
     check_open_items(cy, jo)
 
@@ -86,6 +96,8 @@ def go_on_from_old_data():
     loss = {"cause": "burst_pipe", "date": "2025-03-01", "address": "2 Oak Rd", "story": "A leak."}
     his = bob.call("claims/report", loss=loss)
     assert pay_for(bob, jo, his, [SOFA, TABLE]) == 1_740
+    assert bob.call("overview/of_claim", id=his)["payback"]["last_day"] == "2025-08-28"
+    check_takes_no_receipt(ann, claim)
     check_first_statement(ann, claim)
 
 

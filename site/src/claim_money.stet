@@ -2,15 +2,17 @@
 import icons { Icon }
 import locale
 import ../../share/money { dollars }
-import ../../src/overview { LimitUse, Overview }
+import ../../src/overview { LimitUse, Overview, Payback }
 import ./breakdown { Breakdown, Segment }
 
 pub view Totals(file: Overview) {
+  live belongings = file.entries.filter_map(it => it.item.listed.as_belonging())
+
   <dl class="stats">
     <div>
       <dt>"As listed"</dt>
-      <dd>{dollars(file.entries.sum(it => it.item.listed.subject().replacement()))}</dd>
-      <dd>"to replace {file.entries.size.with_noun("item", "items")}"</dd>
+      <dd>{dollars(@belongings.sum(it => it.replacement()))}</dd>
+      <dd>"to replace {@belongings.size.with_noun("item", "items")}"</dd>
     </div>
     <div>
       <dt>"Deductible taken"</dt>
@@ -50,6 +52,33 @@ pub view NextSettlement(file: Overview) {
     >
       if is_theirs { "Review for signing" } else { "See each step" }
     </a>
+  </div>
+}
+
+pub view WearPayback(payback: Payback?) {
+  <div class="card stack payback">
+    <h2>"Getting wear back"</h2>
+    if payback is some(offer) {
+      <dl class="sum">
+        <div><dt>"Last day to buy"</dt><dd>{locale.date(offer.last_day)}</dd></div>
+        <div class="total"><dt>"Still to claim"</dt><dd>{dollars(offer.still_to_claim)}</dd></div>
+      </dl>
+      <p class="muted">
+        "That's the payment if all that's settled and not yet replaced is bought at full price by that day. "
+        "A receipt can come later."
+      </p>
+      for line in offer.over_limit key line.category {
+        <p class="warning">
+          "The limit for {line.category.label} allows only {dollars(line.covered)} "
+          "of the {dollars(line.value)} of wear that's left."
+        </p>
+      }
+      if offer.deductible > 0 {
+        <p class="warning">"The deductible takes {dollars(offer.deductible)} of the wear that's left."</p>
+      }
+    } else {
+      <p class="muted">"Wear isn't paid back under this claim's terms."</p>
+    }
   </div>
 }
 

@@ -5,7 +5,7 @@ import ../../src/claims
 import ../../src/history
 import ../../src/marks
 import ../../src/overview
-import ./claim_money { Limits, NextSettlement, SignedSettlements, Totals }
+import ./claim_money { Limits, NextSettlement, SignedSettlements, Totals, WearPayback }
 import ./items_table { ItemsTable }
 import ./layout { Shell }
 import ./loss_details { ClaimTerms, LossDetails, OtherClaims }
@@ -74,6 +74,7 @@ view ClaimScreen(
         if @file.entries.is_empty() and @file.may_list { <WhatHappensNext/> }
         <NextSettlement file={@file}/>
         <NearClaims file={@file} neighbors={@neighbors}/>
+        <WearPayback payback={@file.payback}/>
         <SignedSettlements file={@file}/>
         <Limits limits={@file.limits}/>
         <OtherClaims others={@details.other_claims}/>

@@ -1,7 +1,7 @@
 // A claim's belongings, each with its value after wear.
 import extra/data_table
 import ../../share/money { dollars }
-import ../../src/overview { Entry, Overview }
+import ../../src/overview { Entry, Overview, Progress }
 import ./item_sheet { ItemSheet }
 import ./listing_forms { ItemEditor, ListingBar, ListingButtons }
 import ./pictures { CategoryIcon }
@@ -75,9 +75,16 @@ view ItemName(entry: Entry, on.open) {
           " · {entry.photo_ids.size.with_noun("photo", "photos")}"
         }
       </small>
+      if entry.progress is some(progress) { <small class="replaced">{progress_words(progress)}</small> }
       if entry.item.ruling?.reason() is some(reason) { <small class="reason">{reason}</small> }
     </div>
   </div>
+}
+
+pub fn progress_words(progress: Progress) -> Text {
+  count = "{progress.replaced} of {progress.replaced + progress.left} replaced"
+  if progress.left == 0 { return count }
+  "{count}, with {dollars(progress.wear_left)} of wear on the rest"
 }
 
 pub view StageBadge(entry: Entry) {
