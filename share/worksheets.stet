@@ -26,6 +26,8 @@ pub data Worksheet {
   payment: Usd,
 }
 
+pub fn Worksheet.has_only_receipts(self) -> Bool { @items.is_empty() and not @receipts.is_empty() }
+
 pub fn Worksheet.replacement(self) -> Usd {
   claim result.units == @items.sum(it => it.belonging.price.units * it.belonging.quantity)
 

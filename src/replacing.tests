@@ -301,7 +301,7 @@ test "a receipt isn't paid beside a near claim that has paid, until the pair is 
 
 // ## Rulings
 
-fn Case.correct_receipt(self, purchase: Purchase) {
+pub fn Case.correct_receipt(self, purchase: Purchase) {
   Entry { id: receipt_id, item, .. } = @newest()
   @jo.send(
     Server.rulings.correct_receipt(@id, receipt_id, Seen.of(item), purchase, "See the photo.")

@@ -6,8 +6,9 @@ import ./account { joined }
 import ./listing { claim_with, entries_of, send_more, sofa, television }
 import ./main { play }
 import ./people { adjuster_with }
+import ./replacing { bought, old_sofa, old_table, settled_case, six_chairs }
 import ./signing { accept_and_sign }
-import ./rulings
+import ./rulings { decline_first }
 
 // Returns the percentage of its bar that a segment takes.
 pub fn width_of(tab: BrowserTab, selector: Str) -> F64 {
@@ -72,6 +73,65 @@ test "a further statement shows what the first one used up" with scenarios, test
     tab.visit("/claims/{id}/settlements/1")
     expect tab.texts(css(".working strong")) == ["$700.00"]
     expect ann.send(Server.statements.numbered(id, each(-1, 0, 3))) fails e and e.kind is :not_found
+  })
+}
+
+test "a statement explains each receipt, and the earlier one reads as it did"
+    with scenarios, test_tabs {
+  play(() => {
+    case = settled_case([old_sofa, old_table])
+    tab = case.ann.open_tab("/claims/{case.id}/settlements/1")
+    first = tab.screen()
+    case.send_receipt(bought(1, 2_300))
+    case.send_receipt(bought(1, 1_500), item: 1)
+    _ = case.settle()
+    tab.reload()
+    expect tab.screen() == first
+
+    tab.visit("/claims/{case.id}/settlements/2")
+    expect tab.texts(css(".step h2"))
+      == ["1 Pay wear back", "2 Apply the limits", "3 Subtract the deductible"]
+    expect tab.texts(css(".sum dd")) == ["$1,980.00", "$0.00", "$0.00", "$1,980.00"]
+    expect tab.texts(css(".receipt-step td:not(:first-child)"))
+      == ["$960.00", "$0.00", "$960.00", "$1,920.00", "−$900.00", "$1,020.00"]
+    expect tab.texts(css(".receipt-step small")) == [
+      "Furniture, 6 years old, at 8% a year",
+      "1 bought on Apr 1, 2025 for $2,300.00, against a settled price of $2,000.00",
+      "Furniture, 14 years old, at 8% a year, held at the ceiling of 80%",
+      "1 bought on Apr 1, 2025 for $1,500.00, against a settled price of $2,400.00",
+    ]
+    expect tab.is_visible("Limit of $10,000.00, with $8,480.00 left")
+  })
+}
+
+test "a statement can have items, receipts and the rulings on them" with scenarios, test_tabs {
+  play(() => {
+    case = settled_case([six_chairs, old_sofa])
+    case.send_receipt(bought(2, 440))
+    _ = case.settle()
+    case.send_receipt(bought(4, 880))
+    case.correct_receipt(bought(3, 600))
+    send_more(case.ann, case.id, [television])
+    _ = case.settle()
+
+    tab = case.ann.open_tab("/claims/{case.id}/settlements/3")
+    expect tab.texts(css(".step h2 span")) == ["1", "2", "3", "4"]
+    expect tab.texts(css(".sum dd"))
+      == ["$4,000.00", "−$600.00", "$468.00", "−$400.00", "$0.00", "$3,468.00"]
+    expect ["payment", "over-limits", "wear"].map(it => width_of(tab, ".bar .{it}"))
+      == [77.6, 8.9, 13.4]
+    expect tab.texts(css(".receipt-step small"))[1]
+      == "3 bought on Apr 1, 2025 for $600.00, against a settled price of $660.00, with 2 replaced before"
+    expect tab.has_text(
+      css(".disputed"),
+      "Receipt for Chair, sent as 4 bought on Apr 1, 2025 for $880.00",
+    )
+
+    case.send_receipt(bought(1, 2_000), item: 1)
+    decline_first(case.jo, case.id)
+    tab.visit("/claims/{case.id}/settlements/4")
+    expect tab.texts(css(".sum .total dd")) == ["$0.00"]
+    expect tab.has_text(css(".disputed"), "Receipt for Sofa")
   })
 }
 

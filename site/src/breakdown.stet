@@ -3,7 +3,7 @@ import ../../share/money { Usd, dollars }
 import ../../share/worksheets { Worksheet }
 
 pub view Breakdown(sheet: Worksheet, total_label: Str) {
-  live whole = sheet.replacement()
+  live whole = sheet.replacement() + sheet.paid_back()
 
   <div class="bar tall" aria-hidden="true">
     <Segment class="payment" part={sheet.payment} whole={@whole}/>
@@ -12,8 +12,13 @@ pub view Breakdown(sheet: Worksheet, total_label: Str) {
     <Segment class="wear" part={sheet.wear()} whole={@whole}/>
   </div>
   <dl class="sum">
-    <div><dt>"To replace"</dt><dd>{dollars(@whole)}</dd></div>
-    <div><dt><i class="wear"></i>"Wear"</dt><dd>{dollars(-sheet.wear())}</dd></div>
+    if not sheet.has_only_receipts() {
+      <div><dt>"To replace"</dt><dd>{dollars(sheet.replacement())}</dd></div>
+      <div><dt><i class="wear"></i>"Wear"</dt><dd>{dollars(-sheet.wear())}</dd></div>
+    }
+    if not sheet.receipts.is_empty() {
+      <div><dt>"Wear paid back"</dt><dd>{dollars(sheet.paid_back())}</dd></div>
+    }
     <div>
       <dt><i class="over-limits"></i>"Over the limits"</dt><dd>{dollars(-sheet.over_limits())}</dd>
     </div>

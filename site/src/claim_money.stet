@@ -74,7 +74,9 @@ pub view WearPayback(payback: Payback?) {
         </p>
       }
       if offer.deductible > 0 {
-        <p class="warning">"The deductible takes {dollars(offer.deductible)} of the wear that's left."</p>
+        <p class="warning">
+          "The deductible takes {dollars(offer.deductible)} of the wear that's left."
+        </p>
       }
     } else {
       <p class="muted">"Wear isn't paid back under this claim's terms."</p>

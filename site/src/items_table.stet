@@ -75,7 +75,9 @@ view ItemName(entry: Entry, on.open) {
           " · {entry.photo_ids.size.with_noun("photo", "photos")}"
         }
       </small>
-      if entry.progress is some(progress) { <small class="replaced">{progress_words(progress)}</small> }
+      if entry.progress is some(progress) {
+        <small class="replaced">{progress_words(progress)}</small>
+      }
       if entry.item.ruling?.reason() is some(reason) { <small class="reason">{reason}</small> }
     </div>
   </div>

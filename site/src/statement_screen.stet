@@ -1,19 +1,20 @@
 // A settlement as a document that can be read from top to bottom, or printed.
 import icons { Icon }
 import locale
-import ../../share/items { Item }
+import ../../share/items { Item, Listing }
 import ../../share/money { dollars }
 import ../../src/statements { Signed, Statement }
 import ./breakdown { Breakdown }
 import ./layout { Shell }
 import ./signing_panel { SigningPanel }
-import ./statement_steps { DeductibleStep, LimitStep, WearStep }
-import ./wording { title_of }
+import ./statement_steps { DeductibleStep, LimitStep, ReceiptStep, WearStep }
+import ./wording { purchase_words, title_of }
 
 view StatementScreen(id: Text, number: Int) at "/claims/{id}/settlements/{number}" in Shell {
   live statement = await Server.statements.numbered(id, number)
   live sheet = @statement.worksheet
   live is_signed = @statement.standing is :signed(_)
+  live wear_steps = if @sheet.items.is_empty() or @sheet.receipts.is_empty() { 1 } else { 2 }
 
   <title>"Settlement {number} of {@statement.reference}"</title>
   <main class="flow statement">
@@ -25,9 +26,17 @@ view StatementScreen(id: Text, number: Int) at "/claims/{id}/settlements/{number
     <div class="card stack">
       <Breakdown sheet={@sheet} total_label={if @is_signed { "Payment" } else { "Estimate" }}/>
     </div>
-    <WearStep sheet={@sheet} under={@statement.terms}/>
-    <LimitStep sheet={@sheet} under={@statement.terms}/>
-    <DeductibleStep sheet={@sheet} under={@statement.terms} paid_before={@statement.paid_before}/>
+    if not @sheet.has_only_receipts() { <WearStep sheet={@sheet} under={@statement.terms}/> }
+    if not @sheet.receipts.is_empty() {
+      <ReceiptStep step={@wear_steps} sheet={@sheet} under={@statement.terms}/>
+    }
+    <LimitStep step={@wear_steps + 1} sheet={@sheet} under={@statement.terms}/>
+    <DeductibleStep
+      step={@wear_steps + 2}
+      sheet={@sheet}
+      under={@statement.terms}
+      paid_before={@statement.paid_before}
+    />
     if not @statement.disputed.is_empty() { <Disputed items={@statement.disputed}/> }
     match @statement.standing {
       :signed(signed) => <SignatureBlock signed={signed}/>
@@ -65,13 +74,21 @@ view Disputed(items: List<Item>) {
         verdict = if item.counted() is none { "Declined" } else { "Corrected" }
         <li>
           <div>
-            "{title_of(item.listed.subject())}, listed at {dollars(item.listed.subject().replacement())}"
+            {as_listed(item.listed)}
             <small>"{verdict}: {item.ruling?.reason() else ""}"</small>
           </div>
         </li>
       }
     </ul>
   </section>
+}
+
+fn as_listed(listed: Listing) -> Text {
+  match listed {
+    :belonging(belonging) => "{title_of(belonging)}, listed at {dollars(belonging.replacement())}"
+    :receipt(receipt) =>
+      "Receipt for {receipt.settled.description}, sent as {purchase_words(receipt.purchase)}"
+  }
 }
 
 view SignatureBlock(signed: Signed) {

@@ -1,10 +1,11 @@
-// The three steps of a settlement, each explained in words and figures.
+// The steps of a settlement, each explained in words and figures.
 import fields
 import extra/data_table
 import ../../share/money { Usd, dollars }
+import ../../share/receipts { ReceiptLine }
 import ../../share/terms { Terms }
 import ../../share/worksheets { ItemLine, Worksheet }
-import ./wording { title_of, wear_basis }
+import ./wording { purchase_words, title_of, wear_basis }
 
 fn figure_column(field: Str, label: Str) -> data_table.Column {
   data_table.column(field, label, numeric: true, has_data: false)
@@ -57,10 +58,55 @@ pub view WearStep(sheet: Worksheet, under: Terms) {
   </section>
 }
 
-pub view LimitStep(sheet: Worksheet, under: Terms) {
+data ReceiptRow { line: ReceiptLine }
+
+ReceiptRow is fields.Fields
+
+pub view ReceiptStep(step: Int, sheet: Worksheet, under: Terms) {
+  live columns = [
+    data_table.column("item", "Item", cell_class: "wrap", has_data: false),
+    figure_column("wear", "Wear"),
+    figure_column("shortfall", "Shortfall"),
+    figure_column("value", "Worth"),
+  ]
+  live rows = sheet.receipts.map(line => ReceiptRow { line })
+  live one_page = data_table.Query { page_size: max(1, sheet.receipts.size) }
+  live table = data_table.table(@rows, row => row.line.receipt.item_id, @columns, @one_page)
+
+  <section class="step receipt-step">
+    <h2><span>"{step}"</span>"Pay wear back"</h2>
+    <p>
+      "A receipt is worth the wear that was taken off what it replaces, less any shortfall between "
+      "the sum spent and the settled price. That's never below $0, and spending more adds nothing."
+    </p>
+    <data_table.Table table={@table} label="Receipts">
+      view cell(row, field) {
+        ReceiptLine { receipt, replaced_before, wear, shortfall, value } = row.line
+        settled = receipt.settled
+        match field {
+          "wear" => "{dollars(wear)}"
+          "shortfall" => "{dollars(-shortfall)}"
+          "value" => <strong>{dollars(value)}</strong>
+          else => <div class="captioned">
+            {title_of(settled)}
+            <small>
+              "{settled.category.label}, {wear_basis(settled, under.cover(settled.category))}"
+            </small>
+            <small>
+              "{purchase_words(receipt.purchase)}, against a settled price of {dollars(receipt.full_price())}"
+              if replaced_before > 0 { ", with {replaced_before} replaced before" }
+            </small>
+          </div>
+        }
+      }
+    </data_table.Table>
+  </section>
+}
+
+pub view LimitStep(step: Int, sheet: Worksheet, under: Terms) {
   live columns = [
     data_table.column("category", "Category", sortable: false, cell_class: "wrap"),
-    figure_column("worth", "After wear"),
+    figure_column("worth", if sheet.receipts.is_empty() { "After wear" } else { "Worth" }),
     figure_column("over", "Over the limit"),
     figure_column("within", "Covered"),
   ]
@@ -68,7 +114,7 @@ pub view LimitStep(sheet: Worksheet, under: Terms) {
   live table = data_table.table(@rows, line => line.category.name, @columns)
 
   <section class="step limit-step">
-    <h2><span>"2"</span>"Apply the limits"</h2>
+    <h2><span>"{step}"</span>"Apply the limits"</h2>
     <p>"Each category has one limit for the whole loss, which all of its settlements share."</p>
     <data_table.Table table={@table} label="Limits" empty="Nothing counts toward a limit.">
       view cell(line, field) {
@@ -92,9 +138,9 @@ pub view LimitStep(sheet: Worksheet, under: Terms) {
   </section>
 }
 
-pub view DeductibleStep(sheet: Worksheet, under: Terms, paid_before: Usd) {
+pub view DeductibleStep(step: Int, sheet: Worksheet, under: Terms, paid_before: Usd) {
   <section class="step deductible-step">
-    <h2><span>"3"</span>"Subtract the deductible"</h2>
+    <h2><span>"{step}"</span>"Subtract the deductible"</h2>
     <p>{explain_deductible(under.deductible, sheet.deductible_left, sheet.deductible)}</p>
     <p class="working">
       "{dollars(sheet.covered)} covered, less {dollars(sheet.deductible)}, leaves "

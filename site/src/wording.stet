@@ -1,5 +1,8 @@
 // How figures are written on every screen.
+import locale
 import ../../share/belongings { Belonging }
+import ../../share/money { dollars }
+import ../../share/receipts { Purchase }
 import ../../share/terms { Cover, Percent }
 
 pub fn percent(rate: Percent) -> Text { "{"{rate}".replace(".0", "")}%" }
@@ -27,6 +30,10 @@ pub fn wear_basis(belonging: Belonging, cover: Cover) -> Text {
   basis = "{age(belonging)}, at {percent(cover.wear_rate)} a year"
   if not belonging.is_held_at_ceiling(cover) { return basis }
   "{basis}, held at the ceiling of {percent(cover.wear_ceiling)}"
+}
+
+pub fn purchase_words(purchase: Purchase) -> Text {
+  "{purchase.quantity} bought on {locale.date(purchase.day)} for {dollars(purchase.spent)}"
 }
 
 pub fn days(count: Int) -> Text { count.with_noun("day", "days") }
