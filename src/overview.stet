@@ -134,7 +134,8 @@ fn Entry.new(id: Str, item: Item, under: Terms, replaced: Map<Text, Int>) -> Ent
     :receipt(receipt) => (receipt.purchase.spent, replaced.get(receipt.item_id) else 0)
   }
 
-  description = item.listed.subject().description
+  name = item.listed.subject().description
+  description = if item.listed is :receipt(_) { "Receipt for {name}" } else { name }
   Entry { id, item, description, replacement, value, replaced_before }
 }
 

@@ -1,5 +1,6 @@
 import calls { Seen }
 import tasks
+import test_tabs { css }
 import extra/data_table { Query }
 import server/scenarios { TestClient, anonymous }
 import ../share/belongings { Belonging, Quantity, thing }
@@ -432,5 +433,105 @@ test "the history follows a receipt once it's sent, and a draft stays behind" wi
         "sent 1 item and 1 receipt to be ruled on.",
         "signed settlement 1, for $1,020.00.",
       ]
+  })
+}
+
+// ## Through the page
+
+test "a policyholder adds, changes, removes and sends receipts" with scenarios, test_tabs {
+  play(() => {
+    case = settled_case([six_chairs, old_sofa])
+    _ = case.add_receipt(bought(1, 2_000), item: 1)
+    tab = case.ann.open_tab("/claims/{case.id}")
+    expect not tab.is_visible("Add a receipt for Sofa")
+    tab.click("Remove Receipt for Sofa")
+    tab.click("Remove")
+    expect tab.is_visible("Add a receipt for Sofa")
+
+    tab.click("Add a receipt for Chair")
+    tab.type("How many were replaced", "7")
+    tab.type("Spent in all, in dollars", "0")
+    tab.type("Day of purchase", "2026-03-02")
+    tab.click("Add the receipt")
+    expect tab.is_visible("Enter a sum over $0.")
+    tab.type("Spent in all, in dollars", "400")
+    expect tab.texts(css(".working")) == ["That's more than the 6 left to replace."]
+    tab.type("How many were replaced", "2")
+    tab.click("Add the receipt")
+    expect tab.has_text(css("dialog"), "The last day to buy is 2026-03-01.")
+    tab.type("Day of purchase", "2025-04-01")
+    expect tab.texts(css(".working")) == [
+      "2 bought on Apr 1, 2025 for $400.00. The wear of $352.00, less the $40.00 by which that falls short of $440.00, makes it worth $312.00 before the limits and the deductible.",
+    ]
+    tab.click("Add the receipt")
+    expect tab.count(css("dialog")) == 0
+
+    tab.click("Change Receipt for Chair")
+    tab.type("Spent in all, in dollars", "500")
+    tab.click("Save")
+    expect case.ann.open_tab("/").is_visible("You have 1 receipt to send.")
+    tab.click("Send 1 receipt to an adjuster")
+    expect tab.texts(css(".items td"))[1..4] == ["$500.00", "$352.00", "Waiting"]
+    expect tab.is_visible(
+      "Furniture · 2 bought on Apr 1, 2025 for $500.00 · Settled at $220.00 each"
+    )
+    expect tab.texts(css(".next-settlement dd")) == ["$352.00", "$0.00", "$0.00", "$352.00"]
+  })
+}
+
+test "an adjuster rules on a receipt with the settled item beside it" with scenarios, test_tabs {
+  play(() => {
+    case = sent_case([six_chairs, old_sofa])
+    photo = add_photo(case.ann, case.id, case.item_ids[0])
+    _ = case.settle()
+    case.send_receipt(bought(2, 440))
+    _ = case.settle()
+    case.send_receipt(bought(4, 880))
+    case.send_receipt(bought(1, 2_000), item: 1)
+
+    desk = case.jo.open_tab("/claims/{case.id}")
+    expect not desk.is_visible("Add a receipt for Chair")
+    desk.click("Accept all that are waiting")
+    expect desk.is_visible("Accept 2 receipts as they're listed?")
+    expect desk.is_visible("In all, they're worth $1,664.00.")
+    desk.click("Accept them")
+
+    desk.click("Rule on Receipt for Chair")
+    expect desk.texts(css(".settled-item > *")) == [
+      "The settled item: Chair × 6",
+      "$1,320.00 to replace, less $1,056.00 for wear (14 years old, at 8% a year, held at the ceiling of 80%), leaves $264.00.",
+      "2 of 6 replaced, with $704.00 of wear on the rest.",
+    ]
+    expect desk.attribute(css(".thumbnail img"), "src") == photo
+    desk.click("Correct")
+    desk.type("How many were replaced", "3")
+    desk.type("Spent in all, in dollars", "600")
+    desk.type("Reason, for the policyholder", "One is a stool.")
+    desk.click("Accept as corrected")
+
+    desk.click("Rule on Receipt for Sofa")
+    desk.click("Decline")
+    desk.type("Reason, for the policyholder", "It's a quote.")
+    desk.click("Decline this receipt")
+
+    home = case.ann.open_tab("/claims/{case.id}")
+    expect home.texts(css(".items .badge"))[..3] == ["Corrected", "Declined", "Settled"]
+    expect home.texts(css(".items td > strong"))[..3] == ["$468.00", "$0.00", "$352.00"]
+    home.click(css(".items tr:first-child .item-title"))
+    expect home.texts(css(".working strong")) == ["$704.00", "$468.00", "$264.00"]
+  })
+}
+
+test "the largest sum that can be sent doesn't stop an adjuster's ruling"
+    with scenarios, test_tabs {
+  play(() => {
+    case = settled_case([old_sofa])
+    case.send_receipt(bought(1, Usd.units(Int.max_value())))
+    desk = case.jo.open_tab("/claims/{case.id}")
+    desk.click("Accept Receipt for Sofa")
+    desk.click("Review for signing")
+    desk.click("Sign this settlement")
+    desk.click("Sign")
+    expect paid_on(case.ann, case.id) == 1_500
   })
 }

@@ -1,24 +1,28 @@
-// A claim's belongings, each with its value after wear.
+// A claim's belongings and receipts, each with what it's worth.
+import icons { Icon }
 import extra/data_table
 import ../../share/money { dollars }
 import ../../src/overview { Entry, Overview, Progress }
 import ./item_sheet { ItemSheet }
 import ./listing_forms { ItemEditor, ListingBar, ListingButtons }
 import ./pictures { CategoryIcon }
+import ./receipt_forms { NewReceiptDialog, ReceiptEditor }
 import ./ruling_forms { AcceptRestButton, RulingButtons }
-import ./wording { age, title_of }
+import ./wording { age, listing_title, purchase_words }
 
 pub view ItemsTable(file: Overview) {
+  live has_receipts = file.entries.any(it => it.item.listed is :receipt(_))
   live columns = [
     data_table.column("description", "Item", cell_class: "wrap"),
     data_table.column("replacement", "To replace"),
-    data_table.column("value", "After wear"),
+    data_table.column("value", if @has_receipts { "Worth" } else { "After wear" }),
     data_table.column("stage", "Status", has_data: false),
     data_table.actions_column("Actions", 120),
   ]
   live table = data_table.table(file.entries, entry => entry.id, @columns)
   var editing_id = ""
   var open_id = ""
+  var replacing_id = ""
 
   <div class="row">
     if file.may_list { <ListingBar file={file}/> }
@@ -47,6 +51,17 @@ pub view ItemsTable(file: Overview) {
           />
         } else if entry.may_rule {
           <RulingButtons id={file.id} entry={entry} on.open={@open_id = entry.id}/>
+        } else if entry.may_add_receipt {
+          <div class="row-buttons">
+            <button
+              class="ghost icon"
+              aria-label="Add a receipt for {entry.description}"
+              data-tip="Add a receipt"
+              on.click={@replacing_id = entry.id}
+            >
+              <Icon name={icons.receipt}/>
+            </button>
+          </div>
         }
         else => <ItemName entry={entry} on.open={@open_id = entry.id}/>
       }
@@ -55,7 +70,31 @@ pub view ItemsTable(file: Overview) {
   if file.entries.size > 25 or @table.page_count > 1 { <data_table.Footer table={@table}/> }
 
   if file.entries.first_where(it => it.id == @editing_id) is some(entry) {
-    <ItemEditor file={file} entry={entry} on.close={@editing_id = ""}/>
+    match entry.item.listed {
+      :belonging(listed) => <ItemEditor
+        file={file}
+        entry={entry}
+        listed={listed}
+        on.close={@editing_id = ""}
+      />
+      :receipt(receipt) => <ReceiptEditor
+        file={file}
+        entry={entry}
+        receipt={receipt}
+        on.close={@editing_id = ""}
+      />
+    }
+  }
+  if file.entries.first_where(it => it.id == @replacing_id) is some(entry)
+      and entry.item.counted() is some(:belonging(settled))
+      and entry.progress is some(progress) {
+    <NewReceiptDialog
+      file={file}
+      entry={entry}
+      settled={settled}
+      progress={progress}
+      on.close={@replacing_id = ""}
+    />
   }
   if file.entries.first_where(it => it.id == @open_id) is some(entry) {
     <ItemSheet file={file} entry={entry} on.close={@open_id = ""}/>
@@ -63,14 +102,25 @@ pub view ItemsTable(file: Overview) {
 }
 
 view ItemName(entry: Entry, on.open) {
-  live shown = (entry.item.counted() else entry.item.listed).subject()
+  live shown = entry.item.counted() else entry.item.listed
+  live category = @shown.subject().category
 
   <div class="with-icon">
-    <CategoryIcon category={@shown.category}/>
+    if @shown is :receipt(_) {
+      <span class="tile"><Icon name={icons.receipt}/></span>
+    } else {
+      <CategoryIcon category={@category}/>
+    }
     <div>
-      <button class="plain item-title" on.click={on.open()}>{title_of(@shown)}</button>
+      <button class="plain item-title" on.click={on.open()}>{listing_title(@shown)}</button>
       <small>
-        "{@shown.category.label} · {age(@shown)}"
+        "{@category.label} · "
+        match @shown {
+          :belonging(belonging) => "{age(belonging)}"
+          :receipt(
+            receipt
+          ) => "{purchase_words(receipt.purchase)} · Settled at {dollars(receipt.settled.price)} each"
+        }
         if not entry.photo_ids.is_empty() {
           " · {entry.photo_ids.size.with_noun("photo", "photos")}"
         }

@@ -5,12 +5,14 @@ import icons { Icon }
 import widgets/dialog
 import widgets/toasts
 import ../../share/belongings { Belonging }
+import ../../share/items { Tally }
 import ../../src/listing
 import ../../src/overview { Entry, Overview }
 import ./belonging_fields { BelongingFields }
 
 pub view ListingBar(file: Overview) {
-  live draft_ids = file.entries.filter(it => not it.item.is_sent()).map(it => copy it.id)
+  live drafts = file.entries.filter(it => not it.item.is_sent())
+  live draft_ids = @drafts.map(it => copy it.id)
   var is_adding = false
 
   <button class.primary={file.entries.is_empty()} on.click={@is_adding = true}>
@@ -24,7 +26,7 @@ pub view ListingBar(file: Overview) {
         toasts.show("Sent. An adjuster will rule on each item.", kind: :success)
       }
     >
-      "Send {@draft_ids.size.with_noun("item", "items")} to an adjuster"
+      "Send {Tally(@drafts.map(it => copy it.item)).words()} to an adjuster"
     </button>
   }
   if @is_adding {
@@ -61,8 +63,8 @@ view NewItemDialog(file: Overview, on.close) {
   </dialog.Dialog>
 }
 
-pub view ItemEditor(file: Overview, entry: Entry, on.close) {
-  var draft = Draft.of(entry.item.listed.subject())
+pub view ItemEditor(file: Overview, entry: Entry, listed: Belonging, on.close) {
+  var draft = Draft.of(listed)
 
   <dialog.Dialog aria-label="Change a belonging" class="roomy" on.close={on.close()}>
     <form

@@ -4,11 +4,13 @@ import editing { Draft }
 import icons { Icon }
 import widgets/dialog
 import widgets/tabs
-import ../../share/items { Item }
+import ../../share/items { Item, Tally }
 import ../../share/money { dollars }
+import ../../share/receipts { Purchase, Receipt }
 import ../../src/overview { Entry, Overview }
 import ../../src/rulings
 import ./belonging_fields { BelongingFields }
+import ./receipt_forms { PurchaseFields }
 import ../../share/belongings { Belonging }
 
 pub view AcceptRestButton(file: Overview) {
@@ -18,8 +20,10 @@ pub view AcceptRestButton(file: Overview) {
   if @waiting.size > 1 {
     <button
       on.click={
-        question = "Accept {@waiting.size} items as they're listed?"
-        detail = "After wear, they're worth {dollars(@waiting.sum(it => it.value))}."
+        tally = Tally(@waiting.map(it => copy it.item))
+        question = "Accept {tally.words()} as they're listed?"
+        opening = if tally.receipts == 0 { "After wear" } else { "In all" }
+        detail = "{opening}, they're worth {dollars(@waiting.sum(it => it.value))}."
         if await dialog.confirm(question, detail: detail, accept: "Accept them") {
           await Server.rulings.accept_rest(file.id, @decision.seen)
         }
@@ -107,7 +111,22 @@ pub view RulingPanel(file: Overview, entry: Entry, on.done) {
     // Once a form has been opened it's only hidden, so that what was typed isn't lost.
     if @opened.has(:correct) {
       <div hidden={@choice is not :correct}>
-        <CorrectionForm file={file} entry={entry} seen={@decision.seen} on.done={on.done()}/>
+        match entry.item.counted() else entry.item.listed {
+          :belonging(figures) => <CorrectionForm
+            file={file}
+            entry={entry}
+            figures={figures}
+            seen={@decision.seen}
+            on.done={on.done()}
+          />
+          :receipt(figures) => <ReceiptCorrectionForm
+            file={file}
+            entry={entry}
+            figures={figures}
+            seen={@decision.seen}
+            on.done={on.done()}
+          />
+        }
       </div>
     }
     if @opened.has(:decline) {
@@ -119,15 +138,18 @@ pub view RulingPanel(file: Overview, entry: Entry, on.done) {
         }
       >
         <ReasonField/>
-        <footer><button class="danger">"Decline this item"</button></footer>
+        <footer>
+          <button class="danger">
+            "Decline this {if entry.item.listed is :receipt(_) { "receipt" } else { "item" }}"
+          </button>
+        </footer>
       </form>
     }
   </tabs.Panel>
 }
 
-view CorrectionForm(file: Overview, entry: Entry, seen: Seen<Item>, on.done) {
-  live figures = (entry.item.counted() else entry.item.listed).subject()
-  var draft = Draft<Belonging>.blank().preset((edit blank) => blank.set(@figures))
+view CorrectionForm(file: Overview, entry: Entry, figures: Belonging, seen: Seen<Item>, on.done) {
+  var draft = Draft<Belonging>.blank().preset((edit blank) => blank.set(figures))
 
   <form
     edits={edit @draft}
@@ -138,6 +160,35 @@ view CorrectionForm(file: Overview, entry: Entry, seen: Seen<Item>, on.done) {
     }
   >
     <BelongingFields belonging={edit @draft} under={file.terms}/>
+    <ReasonField/>
+    <footer><button class="primary">"Accept as corrected"</button></footer>
+  </form>
+}
+
+view ReceiptCorrectionForm(
+  file: Overview,
+  entry: Entry,
+  figures: Receipt,
+  seen: Seen<Item>,
+  on.done,
+) {
+  var draft = Draft<Purchase>.blank().preset((edit blank) => blank.set(figures.purchase))
+
+  <form
+    edits={edit @draft}
+    key={entry.id}
+    on.submit={
+      await Server.rulings.correct_receipt(file.id, entry.id, seen, form)
+      on.done()
+    }
+  >
+    <PurchaseFields
+      purchase={edit @draft}
+      settled={figures.settled}
+      replaced_before={entry.replaced_before}
+      under={file.terms}
+      has_day={false}
+    />
     <ReasonField/>
     <footer><button class="primary">"Accept as corrected"</button></footer>
   </form>

@@ -1,6 +1,7 @@
 // How figures are written on every screen.
 import locale
 import ../../share/belongings { Belonging }
+import ../../share/items { Listing }
 import ../../share/money { dollars }
 import ../../share/receipts { Purchase }
 import ../../share/terms { Cover, Percent }
@@ -12,6 +13,13 @@ expect percent(10) == "10%" and percent(7.5) == "7.5%" and percent(0) == "0%"
 pub fn title_of(belonging: Belonging) -> Text {
   if belonging.quantity == 1 { return belonging.description }
   "{belonging.description} × {belonging.quantity}"
+}
+
+pub fn listing_title(listed: Listing) -> Text {
+  match listed {
+    :belonging(belonging) => title_of(belonging)
+    :receipt(receipt) => "Receipt for {receipt.settled.description}"
+  }
 }
 
 pub fn age(belonging: Belonging) -> Text {
