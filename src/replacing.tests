@@ -449,14 +449,14 @@ test "a policyholder adds, changes, removes and sends receipts" with scenarios, 
     expect tab.is_visible("Add a receipt for Sofa")
 
     tab.click("Add a receipt for Chair")
-    tab.type("How many were replaced", "7")
+    tab.type("Number replaced", "7")
     tab.type("Spent in all, in dollars", "0")
     tab.type("Day of purchase", "2026-03-02")
     tab.click("Add the receipt")
     expect tab.is_visible("Enter a sum over $0.")
     tab.type("Spent in all, in dollars", "400")
     expect tab.texts(css(".working")) == ["That's more than the 6 left to replace."]
-    tab.type("How many were replaced", "2")
+    tab.type("Number replaced", "2")
     tab.click("Add the receipt")
     expect tab.has_text(css("dialog"), "The last day to buy is 2026-03-01.")
     tab.type("Day of purchase", "2025-04-01")
@@ -504,7 +504,7 @@ test "an adjuster rules on a receipt with the settled item beside it" with scena
     ]
     expect desk.attribute(css(".thumbnail img"), "src") == photo
     desk.click("Correct")
-    desk.type("How many were replaced", "3")
+    desk.type("Number replaced", "3")
     desk.type("Spent in all, in dollars", "600")
     desk.type("Reason, for the policyholder", "One is a stool.")
     desk.click("Accept as corrected")

@@ -65,7 +65,7 @@ pub view WearPayback(payback: Payback?) {
       </dl>
       <p class="muted">
         "That's the payment if all that's settled and not yet replaced is bought at full price by that day. "
-        "A receipt can come later."
+        "Add each receipt to its item, even after that day."
       </p>
       for line in offer.over_limit key line.category {
         <p class="warning">

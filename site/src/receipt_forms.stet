@@ -88,12 +88,7 @@ pub view PurchaseFields(
   live left = settled.quantity - replaced_before
 
   <div class="field-row">
-    <Field
-      label="How many were replaced"
-      inputmode="numeric"
-      value={edit @purchase.quantity}
-      required
-    />
+    <Field label="Number replaced" inputmode="numeric" value={edit @purchase.quantity} required/>
     <Field
       label="Spent in all, in dollars"
       inputmode="decimal"
