@@ -57,6 +57,7 @@ test "only a manager can tell what someone's email address is" with scenarios {
     shown = overview_of(bo, id)
     for outsider in [anonymous(), copy bo] { pry(outsider, id, shown) }
     pry_with_receipt(bo, settled_id)
+    discard_a_claim(bo)
     _ = bo.post_call(Server.people.set_signing_limit(bo_id, first_limit(100)))
   })
 }
@@ -130,6 +131,7 @@ test "a policyholder can't tell that a claim is near theirs, or that the pair is
       _ = bo.post_call(Server.signing.authority(own))
       pry(bo, own, overview_of(bo, own))
       pry_with_receipt(bo, settled_id)
+      discard_a_claim(bo)
     },
     except: ["POST /_calls/account/sign_in"],
   )
@@ -204,6 +206,10 @@ fn pry_with_receipt(outsider: TestClient, id: Str) {
   item_id = entries_of(outsider, id).last()?.id else panic("it has a settled item")
   receipt_id = outsider.send(Server.replacing.add(id, item_id, purchase(9)))
   _ = outsider.send(Server.replacing.change(id, receipt_id, Edit.of(purchase(9), purchase(5))))
+}
+
+fn discard_a_claim(holder: TestClient) {
+  holder.send(Server.claims.discard(claim_with(holder, [], date: "2027-02-24"), Seen.of([])))
 }
 
 fn purchase(spent: Spent) -> Purchase { bought(1, spent, "2027-02-27") }
