@@ -90,6 +90,7 @@ def settle_largest_claim():
     # That's the limit of $1,500 for jewelry, less the deductible of $500.
     worksheet = holder.call("statements/numbered", id=claim, number=1)["worksheet"]
     assert len(worksheet["items"]) == MOST_ITEMS and worksheet["payment"] == 1_000
+    return holder, adjuster, claim, item_ids
 
 
 def on_new_server(scene, **more_settings):
