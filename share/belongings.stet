@@ -44,8 +44,15 @@ pub fn Belonging.wear(self, cover: Cover) -> Usd {
 
 // The wear on just this many of them.
 pub fn Belonging.wear_on(self, count: Int, cover: Cover) -> Usd {
+  claim result.units == @wear_in_cents(count, cover)
+
   worn = min(cover.wear_rate.units * (12 * @years + @months), cover.wear_ceiling.units * 12)
   Usd.units(@price.units * count * worn / worn_out)
+}
+
+pub spec fn Belonging.wear_in_cents(self, count: Int, cover: Cover) -> Int {
+  share = min(cover.wear_rate.units * (12 * @years + @months), cover.wear_ceiling.units * 12)
+  @price.units * count * share / 12_000
 }
 
 // Whether it would have lost more with no ceiling.

@@ -27,12 +27,27 @@ pub fn Receipt.full_price(self) -> Usd { @settled.price * @purchase.quantity }
 // The wear is the difference of two rounded totals, so an item's receipts lose no cent between
 // them.
 pub fn Receipt.line(self, replaced_before: Int, under: Terms) -> ReceiptLine {
-  claim result.receipt == self and result.replaced_before == replaced_before
-  claim result.value >= 0
+  claim @is_explained_by(result, replaced_before, under)
+  claim result.receipt == self and result.value >= 0
+
+  // Nobody gains by it. With what was paid after wear, it comes to no more than they spent.
+  claim result.value == 0 or @full_price() - result.wear + result.value <= @purchase.spent
 
   cover = under.cover(@settled.category)
   wear = @settled.wear_on(replaced_before + @purchase.quantity, cover)
     - @settled.wear_on(replaced_before, cover)
   shortfall = max(@full_price() - @purchase.spent, 0)
   ReceiptLine { receipt: self, replaced_before, wear, shortfall, value: max(wear - shortfall, 0) }
+}
+
+pub spec fn Receipt.is_explained_by(self, line: ReceiptLine, before: Int, under: Terms) -> Bool {
+  opaque
+
+  (cover, count) = (under.cover(@settled.category), @purchase.quantity)
+  line.receipt == self
+    and line.replaced_before == before
+    and line.wear.units
+      == @settled.wear_in_cents(before + count, cover) - @settled.wear_in_cents(before, cover)
+    and line.shortfall.units == max(0, @settled.price.units * count - @purchase.spent.units)
+    and line.value.units == max(0, line.wear.units - line.shortfall.units)
 }

@@ -114,7 +114,7 @@ pub fn ClaimFile.send(edit self, item_ids: [Text], now: Moment) -> Int {
   var count = 0
   for item_id in item_ids {
     invariant count > 0 or (count == 0 and identical(@open_items, was))
-    invariant every id: Text { @open_items.has(id) == was.has(id) }
+    invariant every id: Text { @open_items.get(id)?.listed == was.get(id)?.listed }
     invariant every id: Text {
       @open_items.get(id) == was.get(id)
         or (@open_items.get(id)?.ruling is none and was.get(id)?.ruling is none)
@@ -197,6 +197,8 @@ pub fn ClaimFile.settle(edit self, signature: Signature) {
   claim rules.pays_what_is_due(old self, self)
   claim if rules.takes_deductible_once(old self, self) returns holds { holds }
   claim rules.stays_within_limits(old self, self)
+  claim rules.lists_fitting_receipts(old self, self)
+  claim rules.corrects_within_bounds(old self, self)
   claim if (old self).status() is :ready { rules.settles_items_once(old self, self) }
   claim if (old self).status() is :ready { rules.has_only_awarded_lines(old self, self) }
   claim if balance.is_balanced(old @ledger) { balance.is_balanced(@ledger) }

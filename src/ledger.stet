@@ -6,6 +6,7 @@ import ../share/receipts { ReceiptLine }
 import ../share/terms { Category, Terms }
 import ../share/worksheets { CategoryLine, ItemLine, Worksheet, covered_in }
 import ./balance
+import ./payback
 import ./rules
 
 // `limit` is the signer's limit at the time.
@@ -43,12 +44,25 @@ pub fn Ledger.limit_used(self, category: Category) -> Usd {
 
 // The figures that a belonging was settled on, or none if it wasn't settled or was declined.
 pub fn Ledger.settled(self, item_id: Str) -> Belonging? {
+  // The code and the rules both call this, so only this claim would notice a slip in it.
+  claim if @settlements.any(it => it.items.has(item_id)) {
+    any earlier in @settlements {
+      earlier.items.get(item_id) is some(item) and result == item.counted()?.as_belonging()
+    }
+  } else {
+    result is none
+  }
+
   signed = try @settlements.first_where(it => it.items.has(item_id))
   signed.items.get(item_id)?.counted()?.as_belonging()
 }
 
 // How many of each item have been replaced, by id.
 pub fn Ledger.replaced(self) -> Map<Text, Int> {
+  claim every id: Text {
+    (result.get(id) else 0) == payback.replaced(@settlements, id)
+  }
+
   var counts = Map<Text, Int>()
   for signed in @settlements {
     for line in signed.worksheet.receipts {
@@ -65,6 +79,10 @@ pub fn Ledger.work_out(self, accepted: [Listing]) -> Worksheet {
   claim result.items == belongings.map(it => ItemLine { belonging: it, value: it.value(@terms) })
   claim result.items.map(it => it.belonging) == belongings
   claim result.receipts.map(it => it.receipt) == accepted.filter_map(it => it.as_receipt())
+  claim every line in result.receipts {
+    line.receipt.is_explained_by(line, payback.replaced(@settlements, line.receipt.item_id), @terms)
+  }
+
   claim balance.is_next(self, result)
 
   // These are the figures by which a statement explains its payment.

@@ -8,6 +8,7 @@ import ../share/receipts { Receipt }
 import ./access
 import ./claim_file { ClaimFile }
 import ./history
+import ./ledger { Ledger }
 import ./state { State }
 
 // A claim is saved as one row, so this keeps one person from making that enormous.
@@ -89,14 +90,25 @@ pub fn changeable(file: ClaimFile, item_id: Str) -> Item {
 }
 
 pub fn record_if_sent(edit db: State, edit tx: Tx, opened: access.OpenClaim, verb: Str, was: Item) {
+  // These spare the proofs of `State.rules` from following the wording.
+  claim tx.user_id == old tx.user_id and tx.role == old tx.role and tx.now == old tx.now
+  claim every key: (Text, Text) {
+    identical(db.history.row(key), (old db).history.row(key))
+      or (db.saved_event(key) is some(event)
+        and event.author_id == tx.user_id
+        and event.at == tx.now)
+  }
+
   if not was.is_sent() { return }
-  book = opened.file.ledger
-  worth = dollars(was.listed.value(book.terms, book.replaced()))
-  detail = match was.listed {
+  history.record(edit db, edit tx, opened, "{verb} {describe(was.listed, opened.file.ledger)}.")
+}
+
+fn describe(was: Listing, book: Ledger) -> Text {
+  worth = dollars(was.value(book.terms, book.replaced()))
+  detail = match was {
     :belonging(_) => "worth {worth} after wear"
     :receipt(Receipt { purchase, .. }) => "for {purchase.quantity} bought on {purchase.day} for {dollars(purchase.spent)}, and worth {worth}"
   }
 
-  deed = "{verb} {was.listed.phrase()}, which was {detail}."
-  history.record(edit db, edit tx, opened, deed)
+  "{was.phrase()}, which was {detail}"
 }

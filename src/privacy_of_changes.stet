@@ -8,9 +8,11 @@ import server/backend_uploads { SavedFile }
 import ../share/belongings { Belonging }
 import ../share/items { Item, Reason }
 import ../share/losses { Loss }
+import ../share/receipts { Purchase }
 import ../share/terms { Terms }
 import ./history { Message }
 import ./listing
+import ./replacing
 import ./rulings
 
 // Whether a change gets the same reply in both worlds, and then leaves them looking alike, so that
@@ -108,6 +110,42 @@ pub fn changing_tells_nothing(
   )
 }
 
+pub fn adding_a_receipt_tells_nothing(
+  worlds: Worlds,
+  user: User,
+  start: Tx,
+  id: Text,
+  item_id: Text,
+  purchase: Purchase,
+) -> ProofOnly<Bool> {
+  proved require worlds.look_alike_to(user)
+  claim result
+
+  worlds.change_alike(
+    user,
+    start,
+    (db, tx) => replacing.add(user, edit db, edit tx, id, item_id, purchase),
+  )
+}
+
+pub fn changing_a_receipt_tells_nothing(
+  worlds: Worlds,
+  user: User,
+  start: Tx,
+  id: Text,
+  receipt_id: Text,
+  edited: Edit<Purchase>,
+) -> ProofOnly<Bool> {
+  proved require worlds.look_alike_to(user)
+  claim result
+
+  worlds.change_alike(
+    user,
+    start,
+    (db, tx) => replacing.change(user, edit db, edit tx, id, receipt_id, edited),
+  )
+}
+
 pub fn removing_tells_nothing(
   worlds: Worlds,
   user: User,
@@ -193,6 +231,7 @@ pub fn removing_a_photo_tells_nothing(
 pub type StaffChange =
   | accept(item_id: Text, seen: Seen<Item>)
   | correct(item_id: Text, seen: Seen<Item>, belonging: Belonging, reason: Reason)
+  | correct_receipt(item_id: Text, seen: Seen<Item>, purchase: Purchase, reason: Reason)
   | decline(item_id: Text, seen: Seen<Item>, reason: Reason)
   | take_back(item_id: Text, seen: Seen<Item>)
   | accept_rest(Seen<List<Item>>)
@@ -207,6 +246,8 @@ fn StaffChange.make(self, user: User, edit db: State, edit tx: Tx, id: Str) {
     :accept(item_id, seen) => rulings.accept(user, edit db, edit tx, id, item_id, seen)
     :correct(item_id, seen, belonging, reason) =>
       rulings.correct(user, edit db, edit tx, id, item_id, seen, belonging, reason)
+    :correct_receipt(item_id, seen, purchase, reason) =>
+      rulings.correct_receipt(user, edit db, edit tx, id, item_id, seen, purchase, reason)
     :decline(item_id, seen, reason) =>
       rulings.decline(user, edit db, edit tx, id, item_id, seen, reason)
     :take_back(item_id, seen) => rulings.take_back(user, edit db, edit tx, id, item_id, seen)

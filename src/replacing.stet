@@ -10,7 +10,18 @@ import ./claim_file { ClaimFile }
 import ./claims
 import ./ledger { Ledger }
 import ./listing
+import ./rules
+import ./rulings { saved_item }
 import ./state { State }
+
+// `State.rules` would hold if every receipt were refused, so this says which ones are saved.
+spec fn is_fair(file: ClaimFile, item_id: Str, purchase: Purchase, now: Moment) -> Bool {
+  file.ledger.settled(item_id) is some(settled)
+    and rules.fits(file, Receipt { item_id, settled, purchase })
+    and purchase.day <= time.date(now + 14h)
+    and file.open_items.size < 1_000
+    and every _, item in file.open_items { item.listed.as_receipt()?.item_id != item_id }
+}
 
 // `item_id` is the settled item's. Returns the receipt's own id.
 export mutation add(
@@ -21,6 +32,16 @@ export mutation add(
   item_id: Text,
   purchase: Purchase,
 ) -> Text {
+  claim succeeds
+    == (access.is_entitled(old db, user, id, :list)
+      and (old db).saved_file(id) is some(file)
+      and is_fair(file, item_id, purchase, old tx.now))
+  claim if succeeds {
+    saved_item(db, id, result)?.listed is some(:receipt(saved))
+      and saved.item_id == item_id
+      and saved.purchase == purchase
+  }
+
   var opened = access.claim_for(db, user, id, :list)
   settled = opened.file.ledger.settled(item_id)
     else fail calls.invalid("A receipt has to be for a settled item that wasn't declined.")
@@ -43,6 +64,11 @@ export mutation change(
   receipt_id: Text,
   edited: Edit<Purchase>,
 ) -> Purchase {
+  claim if succeeds { result.day <= time.date(old tx.now + 14h) }
+  claim if succeeds {
+    saved_item(db, id, receipt_id)?.listed.as_receipt()?.purchase == result
+  }
+
   var opened = access.claim_for(db, user, id, :list)
   item = listing.changeable(opened.file, receipt_id)
   was = item.listed.as_receipt() else fail calls.invalid("That isn't a receipt.")

@@ -8,6 +8,7 @@ import ../share/terms { Category, Terms }
 import ./balance
 import ./claim_file { ClaimFile }
 import ./ledger { Settlement, accepted_in }
+import ./payback
 import ./roles { Role }
 import ./state { Event }
 
@@ -214,36 +215,46 @@ pub fn stays_within_limits(was: ClaimFile, now: ClaimFile) -> Bool {
 
 // ## Receipts
 
-// Whether it's for a settled item, on the figures that were settled, and for no more than are left
-// to replace. The purchase has to be within the claim's period.
-pub fn fits(file: ClaimFile, receipt: Receipt) -> Bool {
-  Receipt { item_id, settled, purchase } = receipt
+// Whether it's for no more than are left to replace.
+fn has_room(file: ClaimFile, receipt: Receipt) -> Bool {
+  claim result
+    == (payback.replaced(file.ledger.settlements, receipt.item_id) + receipt.purchase.quantity
+      <= receipt.settled.quantity)
+
   replaced = file.ledger.settlements.sum(signed => signed.worksheet.receipts.sum(line => {
-    if line.receipt.item_id == item_id { i128(line.receipt.purchase.quantity) } else { 0 }
+    if line.receipt.item_id == receipt.item_id { i128(line.receipt.purchase.quantity) } else { 0 }
   }))
 
-  period = file.ledger.terms.replacement_days
-  file.ledger.settled(item_id) == settled
-    and replaced + purchase.quantity <= settled.quantity
-    and period > 0
-    and 0 <= Int(purchase.day.day_number()) - Int(file.loss.date.day_number()) <= period
+  replaced + receipt.purchase.quantity <= receipt.settled.quantity
 }
 
-// A receipt that's new or changed has to fit, and be its item's only unsettled one.
+pub fn fits(file: ClaimFile, receipt: Receipt) -> Bool {
+  period = file.ledger.terms.replacement_days
+  days_after = Int(receipt.purchase.day.day_number()) - Int(file.loss.date.day_number())
+  has_room(file, receipt) and period > 0 and 0 <= days_after <= period
+}
+
+// A receipt that's new or changed has to fit. A new one also has to have the figures that its item
+// was settled on, and be that item's only unsettled one.
 pub fn lists_fitting_receipts(was: ClaimFile, now: ClaimFile) -> Bool {
   now.open_items.all((id, item) => {
     :receipt(receipt) = item.listed else return true
-    if was.open_items.get(id)?.listed == item.listed { return true }
-    fits(now, receipt) and now.open_items.all((other_id, other) => {
-      other_id == id or other.listed.as_receipt()?.item_id != receipt.item_id
-    })
+    earlier = was.open_items.get(id)?.listed.as_receipt()
+    if earlier == receipt { return true }
+    if not fits(now, receipt) { return false }
+    if earlier?.item_id == receipt.item_id and earlier?.settled == receipt.settled { return true }
+    now.ledger.settled(receipt.item_id) == receipt.settled
+      and now.open_items.all((other_id, other) => {
+        other_id == id or other.listed.as_receipt()?.item_id != receipt.item_id
+      })
   })
 }
 
+// An Item's own type keeps a correction from changing more than the number and the sum.
 pub fn corrects_within_bounds(was: ClaimFile, now: ClaimFile) -> Bool {
   now.open_items.all((id, item) => {
     some(:corrected(correction)) = item.ruling else return true
     :receipt(receipt) = correction.figures else return true
-    was.open_items.get(id)?.ruling == item.ruling or fits(now, receipt)
+    was.open_items.get(id)?.ruling == item.ruling or has_room(now, receipt)
   })
 }

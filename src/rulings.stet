@@ -9,10 +9,11 @@ import ./access
 import ./claim_file
 import ./history
 import ./ledger { Ledger }
+import ./payback
 import ./replacing
 import ./state { State }
 
-spec fn saved_item(db: State, id: Str, item_id: Str) -> Item? {
+pub spec fn saved_item(db: State, id: Str, item_id: Str) -> Item? {
   (try db.saved_file(id)).open_items.get(item_id)
 }
 
@@ -73,6 +74,19 @@ export mutation correct_receipt(
   purchase: Purchase,
   reason: Reason,
 ) {
+  claim succeeds
+    == (is_fair(old db, user, id, item_id, seen.value)
+      and seen.value.listed is :receipt(sent)
+      and purchase != sent.purchase
+      and purchase.day == sent.purchase.day
+      and (old db).saved_file(id) is some(file)
+      and payback.replaced(file.ledger.settlements, sent.item_id) + purchase.quantity
+        <= sent.settled.quantity)
+  claim if succeeds and seen.value.listed is :receipt(sent) {
+    corrected = Correction { figures: :receipt(Receipt { ..sent, purchase }), reason }
+    saved_item(db, id, item_id) == Item { ..seen.value, ruling: some(:corrected(corrected)) }
+  }
+
   listed = seen.value.listed.as_receipt() else fail calls.invalid("That isn't a receipt.")
   correction = Correction { figures: :receipt(Receipt { ..listed, purchase }), reason }
   rule(user, edit db, edit tx, id, item_id, seen, some(:corrected(correction)))
