@@ -1,16 +1,20 @@
 # Makegood
 
-A home insurance claim file, written in Stet. A policyholder reports a loss, and lists what was ruined, with photos. Adjusters accept, correct or decline each item, and sign settlements within their authority. Each settlement takes off wear, applies the category limits and then subtracts the deductible, on a statement that explains every step. A claims manager sets the terms and the signing limits, and other managers can read each such change under Record. SPEC.md is the brief, and NOTES.md has the rules.
+A home insurance claim file, written in Stet. A policyholder reports a loss, and lists what was ruined, with photos. Adjusters accept, correct or decline each item, and sign settlements within their authority. Each settlement takes off wear, applies the category limits and then subtracts the deductible, on a statement that explains every step. Wear stops at a ceiling, and is paid back in a later settlement once the policyholder sends a receipt for a replacement. A claims manager sets the terms and the signing limits, and other managers can read each such change under Record. SPEC.md is the brief, and NOTES.md has the rules.
 
 ## Starting it
     ADMIN_EMAIL=you@example.com ADMIN_PASSWORD=… stet run --watch    # then open http://127.0.0.1:8081
 
-That account is the first claims manager. Check the starting figures under Terms, and then invite adjusters under People and give each a signing limit. Policyholders join by themselves, with a code that's mailed to them, and `stet run` prints the mail. Any manager can demote or disable another. `stet run --watch` and the tests need Node 22.15 or later, and three scripts need Python 3.9.
+That account is the first claims manager. Check the starting figures under Terms, and then invite adjusters under People and give each a signing limit. Policyholders join by themselves, with a code that's mailed to them, and `stet run` prints the mail. Any manager can demote or disable another. `stet run --watch` and the tests need Node 22.15 or later, and the scripts need Python 3.9.
 
     stet prove --thorough && stet test --thorough --scripts    # a change has to pass both
 
+slow/most_receipts.py takes two minutes, so that command leaves it out. Run it after a change to how receipts are saved or settled.
+
 ## What staff have to check
 Anyone may join, under any name, and the app has no list of policies. So **staff must check that the home is insured, and two accounts may be one person,** even if one of them is an adjuster's or a manager's.
+
+A receipt is only what the policyholder typed, and needs no photo. So **staff must check that the purchase is real,** and that one purchase isn't entered for two items.
 
 The app can't know what one loss is. It calls two claims *near* if their days of loss are at most seven days apart, and they have the same policyholder or the same address, going by its letters and digits alone and ignoring case. Once one has paid anything, the other can't until a manager who holds neither marks them as separate losses. That rule has limits:
 - It goes by what the policyholder typed. Reports that are eight days apart aren't near, and nor are two accounts' reports for "1 Elm St" and "1 Elm Street". A policyholder can also move a claim out of range while it has no ruling or settlement.
@@ -19,10 +23,14 @@ The app can't know what one loss is. It calls two claims *near* if their days of
 - It takes no money back. Near claims that were both paid before the rule stay paid, and a further payment on either needs a mark.
 
 ## What's proved
+A receipt is saved as a kind of item, so what's said here of items holds for receipts too.
+
 For every mutation, including any that's added later:
 - The deductible is taken once on a claim, and nothing is paid before it has all been taken.
 - No category is paid beyond its limit.
-- However a claim is split into settlements, its total is what its accepted items are worth, within the limits, less one deductible.
+- However a claim is split into settlements, its total is what its accepted items and receipts are worth, within the limits, less one deductible.
+- No more wear is paid back on an item than was taken off it, and its receipts never replace more than its settled quantity.
+- A receipt is added only to a settled item that wasn't declined and has no other unsettled receipt, and it carries the figures that were settled. Its purchase is within the claim's period, and there's none if that's 0. A correction stays within the number that's left. That it changes only the number and the sum is checked on every call.
 - Only an adjuster signs, never on their own claim, and only if their limit covers both the running total and what that would be with this settlement's items accepted as listed. So nobody signs a cut from the listed figures that's greater than their limit.
 - No payment is signed beside a near claim that has paid, unless that pair has a mark. Only a manager who holds neither claim adds one, in their own name, and it lapses for good when either's day, cause or address changes. Boiling an address down to its letters and digits is only tested.
 - While an item has a ruling, the loss's day, cause and address don't change.
@@ -37,9 +45,9 @@ For every mutation, including any that's added later:
 For today's queries and mutations:
 - **Privacy.** No reply or refusal that a policyholder gets about claims, photos, messages or terms depends on anyone else's claims, the current signing limits, the marks or the record. Nor can their own changes copy any of that to where they could read it. For the history, this stops at showing no line from another claim, and doesn't cover the paging.
 - A statement leaves out the signer's limit, and who may sign, for the claim's own policyholder, even one who is on the staff. Nor are they given that claim's near claims. Adjusters and managers can open any claim.
-- **Fair requests are saved.** A ruling is saved, just as it was given, exactly when an adjuster gives it on someone else's sent item that's still as they saw it. A correction also has to change something. A signature is saved exactly when such an adjuster signs the current proposal for a ready claim, with both totals within their limit, and no near claim holding up a payment. It pays the sum that was proposed. A mark is saved, with its reason, exactly when a manager who holds neither claim gives it for a near pair that has none, and neither's day, cause or address has changed since they looked.
+- **Fair requests are saved.** A ruling is saved, just as it was given, exactly when an adjuster gives it on someone else's sent item that's still as they saw it. A correction also has to change something, and a receipt's has to keep its day and stay within the number that's left. A receipt is saved, as it was given, exactly when the policyholder gives it within the bounds above, for a day that has come, on a claim with fewer than 1,000 unsettled items. Nor can it be changed to a future day. A signature is saved exactly when such an adjuster signs the current proposal for a ready claim, with both totals within their limit, and no near claim holding up a payment. It pays the sum that was proposed. A mark is saved, with its reason, exactly when a manager who holds neither claim gives it for a near pair that has none, and neither's day, cause or address has changed since they looked.
 - If a manager's change to the terms or to a signing limit is saved, it's saved as they gave it, and setting one adjuster's limit changes nobody else's.
-- **Statements.** Wear is the rate times the age, rounded down and at most the price. Each category's worth, what's left of its limit, what's left of the deductible and what was paid before are right, and no payment is negative. A signed statement has the worksheet that was signed, and a ready claim's has the one that will be.
+- **Statements.** Wear is the rate times the age, rounded down and at most the ceiling. A receipt's wear, shortfall and worth follow the rule in NOTES.md, and what's paid back never takes the worth of those replaced above the sum spent. Each category's worth, what's left of its limit, what's left of the deductible and what was paid before are right, and no payment is negative. A signed statement has the worksheet that was signed, and a ready claim's has the one that will be.
 
 ### Where the proofs stop
 - They can't tell that two claims are for one loss, beyond the rule about near claims. The deductible, the category limits and a signer's limit each apply to one claim.
@@ -61,13 +69,16 @@ For today's queries and mutations:
 - That only an enabled adjuster has a signing limit, and whom staff are told can sign.
 - The role that the record says someone had before, and its entries for a withdrawn invitation and for a manager whom ADMIN_EMAIL added.
 - What staff are shown of near claims and marks, which claims the desk says are waiting for one, and the warning that a claim's terms aren't the current ones.
-- That fair requests other than rulings, signatures and marks are saved.
+- That fair requests other than rulings, new receipts, signatures and marks are saved.
+- What's still to claim, the last day to buy as it's shown, each item's count of those replaced and the wear on the rest, and when a statement names the ceiling.
+- That data from before there were receipts opens and pays as it did. test/old_data.py starts the built server on some.
 - What the screens show, the figures on an overview and the desk, an estimate for items that have no ruling, what the history records, the limits on photos, and accounts.
-- Races, lost replies and crashes, and on the built server, a claim of 1,000 items, 240 claims at one address, and one account's flood of claims or messages.
+- Races, lost replies and crashes, and on the built server, a claim of 1,000 items and 2,000 receipts, 240 claims at one address, and one account's flood of claims or messages.
 
 ## Finding your way
-- share/ has the types and the sum for wear, which both sides use.
+- share/ has the types and the sums for wear and for a receipt, which both sides use.
 - src/ledger.stet works out a settlement, and src/balance.stet proves that they add up.
+- src/replacing.stet takes receipts, and src/payback.stet proves that they never pay back too much.
 - src/near.stet finds near claims, src/marks.stet has their marks, and src/record.stet has the record of managers' changes.
 - src/state.stet and src/rules.stet have what's saved and how it may change, and src/access.stet says who may see and do what. src/privacy.stet has the proof of privacy. src/routes.stet lists the files of queries and mutations.
 - site/ is the page, which starts in site/src/app.stet.
@@ -83,3 +94,5 @@ For a hosting service, run `stet release --verify --target x86_64-linux-gnu` and
 - DATA is the folder that it saves in, which has to be on a disk that lasts. After the first start, set DATA_THERE=1, so that it won't start empty if that disk is missing. Back it up with `out/backup --from FOLDER --to NEW_FOLDER`, and never with cp.
 - ADMIN_EMAIL and ADMIN_PASSWORD add a claims manager. Use an address that's yours, since its mail can reset the password. If no manager can sign in, a new address adds another.
 - SMTP is the mail relay's HOST:PORT, and SMTP_LOGIN is user:password@HOST if it needs a login. MAIL_FROM is the sender's address, and SITE_URL is where a mail's links lead. Without them the server starts, but nobody can join or be invited.
+
+Back up before you deploy this release over one that had no receipts, since that one can't start on the data afterward. Its terms get ceilings of 100% and a period of 0, until a manager changes them.
