@@ -1,6 +1,7 @@
 // A claim's belongings and receipts, each with what it's worth.
 import icons { Icon }
 import extra/data_table
+import ../../share/items { Listing }
 import ../../share/money { dollars }
 import ../../src/overview { Entry, Overview, Progress }
 import ./item_sheet { ItemSheet }
@@ -114,13 +115,7 @@ view ItemName(entry: Entry, on.open) {
     <div>
       <button class="plain item-title" on.click={on.open()}>{listing_title(@shown)}</button>
       <small>
-        "{@category.label} · "
-        match @shown {
-          :belonging(belonging) => "{age(belonging)}"
-          :receipt(
-            receipt
-          ) => "{purchase_words(receipt.purchase)} · Settled at {dollars(receipt.settled.price)} each"
-        }
+        "{@category.label} · {details_of(@shown)}"
         if not entry.photo_ids.is_empty() {
           " · {entry.photo_ids.size.with_noun("photo", "photos")}"
         }
@@ -131,6 +126,11 @@ view ItemName(entry: Entry, on.open) {
       if entry.item.ruling?.reason() is some(reason) { <small class="reason">{reason}</small> }
     </div>
   </div>
+}
+
+fn details_of(listed: Listing) -> Text {
+  :receipt(receipt) = listed else return age(listed.subject())
+  "{purchase_words(receipt.purchase)} · Settled at {dollars(receipt.settled.price)} each"
 }
 
 pub fn progress_words(progress: Progress) -> Text {
