@@ -1,7 +1,7 @@
 # Notes
 
 ## Open questions for the owner
-None.
+- The ticket asks for a warning about any near claim, and another account's claim at the same address is near (rule 6). Naming it, or even warning without a name, would break rule 15, and would let anyone who joins look up the losses at an address. So the warning covers only the reporter's own claims. Two people in one home who each report a loss aren't warned, and the second payment still waits for a mark. Is that enough?
 
 ## Rules that must always hold
 Money
@@ -35,6 +35,11 @@ Receipts
 19. A receipt is for a settled item that wasn't declined, and an item has one unsettled receipt at a time. Its purchase is from the day of loss to that day plus the replacement period, and isn't in the future. With a period of 0, no receipt is taken.
 20. Whatever these notes say of an item's drafts, photos, sending, rulings, history and privacy holds for a receipt too.
 
+Reporting
+
+21. A report within seven days of one of the reporter's own claims brings a warning, and saves nothing until they've been shown each such claim and have chosen to go on. No warning depends on another account's claim, even for a reporter who is on the staff.
+22. Going on frees no payment. It isn't a mark, and changes no other claim or its history.
+
 ## Other rules that a user would notice
 - The running total is after the deductible: all that has been paid on the claim, plus the settlement that's being signed. A limit that equals it covers it.
 - A claim keeps the terms that were in force when it was reported. Until its first settlement, a manager may move someone else's to the current ones.
@@ -61,6 +66,9 @@ Receipts
 - The record has the newest first, with each name and email address as it was then. It includes a withdrawn invitation, a manager whom ADMIN_EMAIL added, and a limit that went with a role or a disabled account. It leaves out joining, disabling and enabling, and a save that changed nothing.
 - Above the signature, and again when they confirm it, staff are told if the claim's terms differ from the current ones. That doesn't stop them.
 - A loss or a purchase can't be dated in the future, going by the time zone that's furthest ahead. A loss's story can be corrected until the first settlement, and so can its day, cause and address, if no item has a ruling. Any change to how the address is spelled counts.
+- The warning gives each claim's reference, cause, day and address, in the order that they were reported, with a link that opens in a new tab. It says to add belongings from the same loss to that claim, and that a separate claim has its own deductible and may have to wait for a manager. Going back keeps what was typed.
+- If another of their claims has become near since the warning appeared, going on shows the warning afresh. Otherwise it saves the report, whose history says that it was reported as a separate loss, with the references that were shown. That leaves out a claim that has been discarded since, and if all have, it says only that the loss was reported.
+- A report that's refused for its day, or because the account is full, gets that refusal and no warning. Correcting a loss brings no warning.
 - A policyholder's message stays on the desk until staff reply, or say that no reply is needed.
 - Only a message from staff stops an unsent claim from being discarded. A manager's moving it to the current terms doesn't.
 - A claim holds up to 1,000 unsettled items and receipts at a time.
