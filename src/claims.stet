@@ -8,7 +8,8 @@ import ./access
 import ./claim_file { ClaimFile }
 import ./history
 import ./ledger { Ledger }
-import ./lists { Summary }
+import ./lists { Heading, Summary }
+import ./near
 import ./state { State }
 
 // Returns the new claim's id.
@@ -21,6 +22,17 @@ export mutation report(user: User, edit db: State, edit tx: Tx, loss: Loss) -> T
   opened.save(edit db)
   history.record(edit db, edit tx, opened, "reported the loss.")
   id
+}
+
+pub data NearClaim { key id: Text, reference: Text, loss: Heading }
+
+// What a report for that day is warned of. Another account's claim at the same address is near
+// too, but a policyholder mustn't learn that it exists.
+export query near_day(user: User, db: State, date: time.Date) -> List<NearClaim> {
+  near.own_ids_near(db, user.id, date).map(id => {
+    loss = access.claim_for(db, user, id, :read).file.loss
+    NearClaim { id, reference: claim_file.reference(id), loss: Heading(loss) }
+  })
 }
 
 // `newer_terms` is for a manager who could apply them, and `other_claims` is for staff.

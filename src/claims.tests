@@ -71,6 +71,23 @@ test "a loss that's reported from three devices at once gets one claim" with sce
   })
 }
 
+test "the claims near a day are the user's own, as they were reported, whether or not they've paid"
+    with scenarios {
+  play(() => {
+    (ann, jo) = (invited("ann", each(:policyholder, :manager)).0, adjuster_with("jo", 10_000))
+    ids = ["2027-02-17", "2027-02-03", "2027-02-12", "2027-02-02", "2027-02-18"].map(date => {
+      claim_with(ann, [sofa], date: date)
+    })
+
+    accept_and_sign(jo, ids[1])
+    _ = claim_with(joined("bo"), [], date: "2027-02-11")
+    found = ann.send(Server.claims.near_day(burst_pipe("2027-02-10").date))
+    expect found.map(it => copy it.id) == ids[..3]
+    expect found[0].reference == claim_file.reference(ids[0])
+    expect found[0].loss == Heading(burst_pipe("2027-02-17"))
+  })
+}
+
 test "a policyholder gets 50 claims, even if they race, and a neighbor isn't affected"
     with scenarios {
   play(() => {

@@ -5,7 +5,7 @@ import time
 import extra/data_table { Query, ServerPage }
 import server/backend { User }
 import ../share/items { Tally }
-import ../share/losses { Cause, Status }
+import ../share/losses { Cause, Loss, Status }
 import ../share/money { Amount, Usd }
 import ./access
 import ./account
@@ -15,6 +15,10 @@ import ./state { State }
 
 // A loss without its story, which is too long for the desk to hold for every claim.
 pub data Heading { cause: Cause, date: time.Date, address: Text }
+
+pub fn Heading.new(loss: Loss) -> Heading {
+  Heading { cause: loss.cause, date: loss.date, address: loss.address }
+}
 
 // `expected` is what the running total will be if everything that's waiting is accepted, and
 // `as_listed` is what it would be if nothing that's unsettled had been corrected or declined.
@@ -47,7 +51,7 @@ pub fn summarize(db: State, id: Str, holder_id: Str, file: ClaimFile) -> Summary
     reference: claim_file.reference(id),
     holder_id,
     holder: account.name_of(db, holder_id),
-    loss: Heading { cause: file.loss.cause, date: file.loss.date, address: file.loss.address },
+    loss: Heading(file.loss),
     status: file.status(),
     drafts: file.drafts(),
     needs_reply: file.unanswered is not none,

@@ -1,4 +1,5 @@
 // Which claims are so near each other that they may be for one loss.
+import time
 import unicode
 import ../share/losses { Loss }
 import ./balance
@@ -54,6 +55,34 @@ pub fn ids(db: State, id: Str, holder_id: Str, loss: Loss, have_paid: Bool) -> L
   }
 
   found.filter(it => it != id)
+}
+
+// Whether this is one of the policyholder's own claims, and is near a loss of theirs on that day.
+pub spec fn is_own_and_near(db: State, holder_id: Str, date: time.Date, id: Str) -> Bool {
+  db.claims.row(id)?.owner == holder_id
+    and day_of(db, id) is some(its_day)
+    and -7 <= its_day - Int(date.day_number()) <= 7
+}
+
+// The near claims that a policyholder may be told of, in the order that they were reported.
+pub fn own_ids_near(db: State, holder_id: Str, date: time.Date) -> List<Text> {
+  claim every id: Text { result.has(id) == is_own_and_near(db, holder_id, date, id) }
+  claim result.strictly_sorted((a, b) => a < b)
+
+  day = Int(date.day_number())
+  var found = List<Text>()
+  for other_day in day - most_days_apart..=day + most_days_apart {
+    invariant every id: Text {
+      found.has(id)
+        == (is_own_and_near(db, holder_id, date, id)
+          and day_of(db, id) is some(its_day)
+          and its_day < other_day)
+    }
+
+    found.append(own_ids(db, holder_id, true, other_day) + own_ids(db, holder_id, false, other_day))
+  }
+
+  db.claims.all_with_key(it => it.holder, holder_id).keys().filter(id => found.has(id))
 }
 
 spec fn day_of(db: State, id: Str) -> Int? { Int((try db.saved_file(id)).loss.date.day_number()) }

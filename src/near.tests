@@ -47,5 +47,8 @@ test "the near claims are those within a week that share a policyholder or a hom
       .map(it => copy it.0)
     expect ids(db, id, holder_id, loss, have_paid: false).sorted() == expected.sorted()
     expect ids(db, id, holder_id, loss, have_paid: true).is_empty()
+
+    own = saved.filter(it => it.1 == holder_id and (it.3 - offset).abs() <= 7).map(it => copy it.0)
+    expect own_ids_near(db, holder_id, loss.date) == own.sorted()
   }
 }

@@ -4,6 +4,7 @@
 // query.
 part privacy_of_changes
 
+import time
 import extra/data_table { Query }
 import server/backend { User }
 import server/private_rows { Private }
@@ -12,6 +13,7 @@ import ./claims
 import ./history
 import ./lists { Tray }
 import ./marks
+import ./near
 import ./overview
 import ./photos { PhotoKey }
 import ./policy
@@ -86,6 +88,24 @@ pub fn mine_tells_nothing(worlds: Worlds, user: User) -> ProofOnly<Bool> {
   }
 
   worlds.answer_alike(db => lists.mine(user, db))
+}
+
+// A step for the proofs that list the user's near claims.
+fn Worlds.compare_near(self, user: User, date: time.Date) {
+  proved require @look_alike_to(user)
+  claim identical(near.own_ids_near(@one, user.id, date), near.own_ids_near(@other, user.id, date))
+
+  (ids, other_ids) =
+    (near.own_ids_near(@one, user.id, date), near.own_ids_near(@other, user.id, date))
+  proof same_members_sorted(ids, other_ids, (a, b) => a < b)
+}
+
+pub fn warning_tells_nothing(worlds: Worlds, user: User, date: time.Date) -> ProofOnly<Bool> {
+  proved require worlds.look_alike_to(user)
+  claim result
+
+  worlds.compare_near(user, date)
+  worlds.answer_alike(db => claims.near_day(user, db, date))
 }
 
 pub fn details_tell_nothing(worlds: Worlds, user: User, id: Text) -> ProofOnly<Bool> {
