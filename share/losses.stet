@@ -19,6 +19,9 @@ pub type Story = Text
 
 pub data Loss { cause: Cause = :burst_pipe, date: time.Date, address: Address, story: Story }
 
+// The code of the refusal that a report gets when there's a near claim to warn of first.
+pub const near_claim_code = "near_claim"
+
 pub table Status | label: Str {
   not_sent       | "Not sent"
   in_review      | "In review"

@@ -37,6 +37,9 @@ td > .with-icon { padding-block: 0.25rem }
 .sign-in-again::backdrop { background: var(--background) }
 fieldset[name=code] { display: contents }
 
+/* Reporting a loss. */
+.same-loss small { white-space: normal; overflow-wrap: anywhere }
+
 /* A claim. */
 .claim-card { color: inherit; text-decoration: none }
 .claim-card :is(h2, p), .signature p { margin: 0 }

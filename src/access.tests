@@ -5,12 +5,12 @@ import server/scenarios { Reply, TestClient, anonymous }
 import server/two_worlds
 import ../share/belongings { Belonging, thing }
 import ../share/items { Item }
-import ../share/losses { Loss }
+import ../share/losses { Cause, Loss }
 import ../share/money { Amount }
 import ../share/receipts { Purchase, Receipt, Spent }
 import ../share/terms { Category }
 import ./account { joined, signed_in }
-import ./claims { burst_pipe }
+import ./claims { burst_pipe, report_anyway }
 import ./history
 import ./listing { claim_with, entries_of, send_more, sofa, television }
 import ./lists
@@ -306,11 +306,13 @@ fn correct_to_each_category(name: Str, adjuster: TestClient, id: Str) {
   adjuster.send(Server.rulings.take_back(id, item_id, first_item(adjuster, id)))
 }
 
+// Each of these reports goes on past a warning about those before it.
 fn set_up_mark(name: Str, user: TestClient, manager: TestClient) {
-  ids = ["2026-06-01", "2026-06-02"].map(date => user.send(Server.claims.report(Loss {
-    ..burst_pipe(date),
+  ids = Cause.all.map(cause => report_anyway(user, Loss {
+    ..burst_pipe("2026-06-0{Int(cause) + 1}"),
+    cause,
     address: "{name} barn",
-  })))
+  }))
 
   mark_apart(manager, ids[0], ids[1])
 }

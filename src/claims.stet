@@ -2,7 +2,7 @@
 import calls { Edit, Seen }
 import time
 import server/backend { Tx, User }
-import ../share/losses { Loss }
+import ../share/losses { Loss, near_claim_code }
 import ../share/terms { Terms }
 import ./access
 import ./claim_file { ClaimFile }
@@ -12,16 +12,36 @@ import ./lists { Heading, Summary }
 import ./near
 import ./state { State }
 
-// Returns the new claim's id.
-export mutation report(user: User, edit db: State, edit tx: Tx, loss: Loss) -> Text {
+// Returns the new claim's id. `shown_ids` are the claims that the user was warned of, and has said
+// that this loss is separate from. A warning is a refusal, so that it can't save anything.
+export mutation report(
+  user: User,
+  edit db: State,
+  edit tx: Tx,
+  loss: Loss,
+  shown_ids: List<Text> = [],
+) -> Text {
   id = tx.new_id()
   check_date(db, user.id, id, loss.date, tx.now)
+  if near.own_ids_near(db, user.id, loss.date).any(it => not shown_ids.has(it)) {
+    fail calls.invalid("You already have a claim within a week of that day.")
+      .with_code(near_claim_code)
+  }
+
+  // The ids come from the browser, so the history names only those that are the user's claims.
+  separate_from = lists.ids_held_by(db, user.id).reversed().filter(it => shown_ids.has(it))
   file = ClaimFile { loss, reported_at: tx.now, ledger: Ledger(db.terms) }
   if db.claims.has(id) { panic("a new id hasn't been used") }
   opened = access.OpenClaim { id, holder_id: user.id, file }
   opened.save(edit db)
-  history.record(edit db, edit tx, opened, "reported the loss.")
+  history.record(edit db, edit tx, opened, reporting_deed(separate_from))
   id
+}
+
+fn reporting_deed(separate_from: [Text]) -> Text {
+  if separate_from.is_empty() { return "reported the loss." }
+  references = separate_from.map(id => claim_file.reference(id)).join(", ")
+  "reported this as a separate loss, after a warning about {references}."
 }
 
 pub data NearClaim { key id: Text, reference: Text, loss: Heading }

@@ -1,14 +1,17 @@
 import tasks
-import test_tabs { css }
-import server/scenarios { TestClient }
+import test_tabs { BrowserTab, css }
+import server/scenarios { TestClient, wait }
+import ../share/belongings { thing }
 import ./account { joined, signed_in }
+import ./claim_file { reference }
 import ./listing { claim_with, entries_of, send_more, sofa }
 import ./lists
 import ./main { play }
+import ./marks { mark_apart }
 import ./people { adjuster_with, invited }
 import ./policy { set_deductible }
 import ./rulings { accept_all, take_back_first }
-import ./signing { accept_and_sign }
+import ./signing { accept_and_sign, paid_on, sign_next }
 import ./overview
 
 // A scene starts on 2027-03-01.
@@ -18,6 +21,12 @@ pub fn burst_pipe(date: Str = "2027-02-26") -> Loss {
     address: "14 Alder Row",
     story: "A pipe burst above the living room.",
   }
+}
+
+// Goes on past any warning.
+pub fn report_anyway(holder: TestClient, loss: Loss) -> Text {
+  shown_ids = holder.send(Server.claims.near_day(loss.date)).map(it => copy it.id)
+  holder.send(Server.claims.report(loss, shown_ids))
 }
 
 pub fn correct_loss(holder: TestClient, id: Str, now: Loss) {
@@ -83,7 +92,7 @@ test "the claims near a day are the user's own, as they were reported, whether o
     _ = claim_with(joined("bo"), [], date: "2027-02-11")
     found = ann.send(Server.claims.near_day(burst_pipe("2027-02-10").date))
     expect found.map(it => copy it.id) == ids[..3]
-    expect found[0].reference == claim_file.reference(ids[0])
+    expect found[0].reference == reference(ids[0])
     expect found[0].loss == Heading(burst_pipe("2027-02-17"))
   })
 }
@@ -282,5 +291,252 @@ test "a manager can move a claim to the current terms, until it's signed"
     expect manager.send(moving) fails e and e.message == too_late
     edited = Edit.of(burst_pipe(), burst_pipe("2027-01-01"))
     expect ann.send(Server.claims.correct(id, edited)) fails e and e.message == too_late
+  })
+}
+
+// ## The warning before one loss is reported twice
+
+const go_on = "This is a separate loss"
+
+fn at_elm(date: Str) -> Loss { Loss { ..burst_pipe(date), address: "1 Elm St" } }
+
+fn ann_and_her_claim() -> (TestClient, Text) {
+  ann = joined("ann")
+  id = ann.send(Server.claims.report(at_elm("2025-03-10")))
+  (ann, id)
+}
+
+// Fills in the form in a new tab, and sends it.
+fn reporting(holder: TestClient, loss: Loss) -> BrowserTab {
+  tab = holder.open_tab("/report")
+  tab.type("Cause", loss.cause.name)
+  tab.type("Day it happened", "{loss.date}")
+  tab.type("Address of the home", loss.address)
+  tab.type("What happened", loss.story)
+  tab.click("Open the claim")
+  tab
+}
+
+fn warned_of(tab: BrowserTab) -> List<Text> { tab.texts(css(".same-loss a")) }
+
+fn saved_id(tab: BrowserTab) -> Text {
+  tab.address().strip_prefix("/claims/") else panic("the report wasn't saved")
+}
+
+fn history_of(viewer: TestClient, id: Str) -> List<Text> {
+  viewer.send(Server.history.timeline(id, "")).lines.map(it => "{it.author} {it.text}")
+}
+
+fn as_separate_from(references: Str) -> Text {
+  "ann reported this as a separate loss, after a warning about {references}."
+}
+
+fn claim_count(holder: TestClient) -> Int { holder.send(Server.lists.mine()).size }
+
+test "a report near a claim brings a warning that links to it, and saves nothing"
+    with scenarios, test_tabs {
+  play(() => {
+    (ann, a) = ann_and_her_claim()
+    tab = reporting(ann, at_elm("2025-03-12"))
+    expect tab.texts(css(".same-loss li div"))
+      == ["{reference(a)} · Burst pipe Mar 10, 2025 · 1 Elm St"]
+    expect tab.texts(css(".same-loss p")) == [
+      "You already have a claim within a week of that day.",
+      "Belongings from the same loss should be added to that claim. A separate claim has its own "
+        + "deductible, and may have to wait for a manager.",
+    ]
+
+    link = tab.attribute(reference(a), "href") else panic("it's a link")
+    expect ann.open_tab(link).is_visible("ann · Mar 10, 2025 · {reference(a)}")
+    expect claim_count(ann) == 1
+    expect signed_in("admin").open_tab("/?tray=everything").texts(css(".row-link")) == ["ann"]
+  })
+}
+
+test "the warning reaches seven days each way, whatever the cause and the address"
+    with scenarios, test_tabs {
+  play(() => {
+    (ann, a) = ann_and_her_claim()
+    elsewhere = Loss { ..burst_pipe("2025-03-12"), cause: :fire, address: "2 Oak Rd" }
+    for loss in [at_elm("2025-03-03"), at_elm("2025-03-17"), elsewhere] {
+      expect warned_of(reporting(ann, loss)) == [reference(a)]
+    }
+
+    id = saved_id(reporting(ann, at_elm(each("2025-03-02", "2025-03-18"))))
+    expect history_of(ann, id) == ["ann reported the loss."]
+  })
+}
+
+test "nobody is warned of another account's claim, even at their address"
+    with scenarios, test_tabs {
+  play(() => {
+    (_, a) = ann_and_her_claim()
+    (bob, _) = invited("bob", each(:policyholder, :adjuster))
+    loss = Loss { ..burst_pipe("2025-03-12"), address: each("2 Oak Rd", "1 Elm St") }
+    his = saved_id(reporting(bob, loss))
+    expect history_of(bob, his) == ["bob reported the loss."]
+
+    tab = reporting(bob, at_elm("2025-03-11"))
+    expect warned_of(tab) == [reference(his)] and not tab.received_text().contains(a)
+  })
+}
+
+test "going back from a warning keeps what was typed" with scenarios, test_tabs {
+  play(() => {
+    (ann, a) = ann_and_her_claim()
+    tab = reporting(ann, Loss { ..at_elm("2025-03-12"), cause: :storm, story: "A tree fell." })
+    expect tab.attribute(reference(a), "target") == "_blank"
+    if each(true, false) { tab.click("Go back") } else { tab.press("escape") }
+    expect ["Cause", "Day it happened", "Address of the home", "What happened"].map(
+      it => tab.value(it)
+    ) == ["storm", "2025-03-12", "1 Elm St", "A tree fell."]
+
+    // Having seen the warning isn't choosing to go on.
+    tab.click("Open the claim")
+    expect warned_of(tab) == [reference(a)] and claim_count(ann) == 1
+    tab.click("Go back")
+
+    tab.type("Day it happened", "2025-03-20")
+    tab.click("Open the claim")
+    expect history_of(ann, saved_id(tab)) == ["ann reported the loss."]
+  })
+}
+
+test "going on is noted in the new claim's history alone, and frees no payment"
+    with scenarios, test_tabs {
+  play(() => {
+    ((ann, a), jo) = (ann_and_her_claim(), adjuster_with("jo", 10_000))
+    send_more(ann, a, [thing("Sofa", :furniture, 3_000)])
+    accept_and_sign(jo, a)
+    earlier_history = history_of(ann, a)
+
+    tab = reporting(ann, at_elm("2025-03-12"))
+    tab.click(go_on)
+    id = saved_id(tab)
+    expect history_of(jo, id) == [as_separate_from(reference(a))]
+    expect history_of(ann, a) == earlier_history and paid_on(ann, a) == 2_500
+
+    send_more(ann, id, [thing("Chair", :furniture, 1_000)])
+    accept_all(jo, id)
+    expect sign_next(jo, id) fails e and e.message.contains("as separate losses")
+    mark_apart(signed_in("admin"), id, a)
+    sign_next(jo, id)
+    expect paid_on(ann, id) == 500
+  })
+}
+
+test "a warning lists claims in the order that they were reported" with scenarios, test_tabs {
+  play(() => {
+    (ann, a) = ann_and_her_claim()
+    b = saved_id(reporting(ann, at_elm("2025-02-28")))
+    expect warned_of(reporting(ann, at_elm("2025-03-04"))) == [reference(a), reference(b)]
+    expect warned_of(reporting(ann, at_elm("2025-03-08"))) == [reference(a)]
+  })
+}
+
+test "going on shows the warning afresh if another near claim has been reported"
+    with scenarios, test_tabs {
+  play(() => {
+    (ann, a) = ann_and_her_claim()
+    (first, second) = (reporting(ann, at_elm("2025-03-12")), reporting(ann, at_elm("2025-03-14")))
+    second.click(go_on)
+    c = saved_id(second)
+    wait(each(0s, 15s))
+
+    news = "There's now another claim. Please look again."
+    expect not first.is_visible(news)
+    first.click(go_on)
+    expect warned_of(first) == [reference(a), reference(c)] and first.is_visible(news)
+    expect claim_count(ann) == 2
+
+    first.click(go_on)
+    expect history_of(ann, saved_id(first)) == [as_separate_from("{reference(a)}, {reference(c)}")]
+    expect claim_count(ann) == 3
+  })
+}
+
+test "a report for the same day has no way to go on, and a discarded claim brings no warning"
+    with scenarios, test_tabs {
+  play(() => {
+    (ann, a) = ann_and_her_claim()
+    refusal = "You already have a claim for that day. Add anything else that you've found to it."
+    tab = reporting(ann, at_elm("2025-03-10"))
+    expect tab.texts(css(".field-error")) == [refusal] and not tab.is_visible(go_on)
+    expect ann.send(Server.claims.report(at_elm("2025-03-10"), [copy a])) fails e
+      and e.message == refusal
+
+    ann.send(Server.claims.discard(a, Seen.of([])))
+    id = saved_id(reporting(ann, at_elm("2025-03-12")))
+    expect history_of(ann, id) == ["ann reported the loss."]
+  })
+}
+
+test "a day that's taken while the warning is up is refused on the form" with scenarios, test_tabs {
+  play(() => {
+    (ann, _) = ann_and_her_claim()
+    tab = reporting(ann, at_elm("2025-03-12"))
+    _ = report_anyway(ann, at_elm("2025-03-12"))
+    tab.click(go_on)
+    expect tab.has_text(css(".field-error"), "You already have a claim for that day.")
+    expect not tab.is_visible(go_on) and claim_count(ann) == 2
+  })
+}
+
+test "a report is saved once if the answer is lost, and isn't left on the form"
+    with scenarios, test_tabs {
+  play(() => {
+    (ann, a) = ann_and_her_claim()
+    tab = reporting(ann, at_elm("2025-03-12"))
+    tab.set_network(:lost_reply(1))
+    tab.click(go_on)
+    wait(10s)
+    expect history_of(ann, saved_id(tab)) == [as_separate_from(reference(a))]
+    expect claim_count(ann) == 2
+
+    tab.visit("/report")
+    expect tab.value("What happened") == "" and not tab.screen().contains("A pipe burst")
+  })
+}
+
+test "of three devices that report or go on at once, two are warned of the first" with scenarios {
+  play(() => {
+    (ann, a) = ann_and_her_claim()
+    (month, shown_ids) = each(("06", List<Text>()), ("03", List.filled(1, a)))
+    simulate(only: [], () => {
+      replies = tasks.map_index(3, i => {
+        ann.post_call(Server.claims.report(at_elm("2025-{month}-1{i + 1}"), shown_ids))
+      })
+
+      expect replies.filter(it => it.status() != 200).map(it => it.text_at("code"))
+        == [near_claim_code, near_claim_code]
+    })
+
+    expect claim_count(ann) == 2
+  })
+}
+
+test "going on names a claim that has been moved since, but not one that's discarded"
+    with scenarios, test_tabs {
+  play(() => {
+    (ann, a) = ann_and_her_claim()
+    b = report_anyway(ann, at_elm("2025-03-11"))
+    tab = reporting(ann, at_elm("2025-03-12"))
+    correct_loss(ann, a, at_elm("2025-01-01"))
+    ann.send(Server.claims.discard(b, Seen.of([])))
+    tab.click(go_on)
+    expect history_of(ann, saved_id(tab)) == [as_separate_from(reference(a))]
+  })
+}
+
+test "made-up ids don't get past a warning, or into the history" with scenarios {
+  play(() => {
+    (ann, a) = ann_and_her_claim()
+    his = joined("bob").send(Server.claims.report(at_elm("2025-03-11")))
+    made_up: List<Text> = [his, "", "éééx", reference(a)]
+    expect ann.send(Server.claims.report(at_elm("2025-03-12"), made_up)) fails e
+      and e.code == near_claim_code
+
+    id = ann.send(Server.claims.report(at_elm("2025-03-12"), made_up + [copy a, copy a]))
+    expect history_of(ann, id) == [as_separate_from(reference(a))]
   })
 }

@@ -2,7 +2,7 @@ import test_tabs { BrowserTab, css }
 import server/scenarios { TestClient, anonymous }
 import ../share/belongings { thing }
 import ./account { joined, signed_in }
-import ./claims { burst_pipe }
+import ./claims { burst_pipe, report_anyway }
 import ./main { play }
 import ./overview { Entry }
 import ./people { invited }
@@ -15,7 +15,7 @@ pub const television = thing("Television", :electronics, 4_000, years: 1)
 
 // Opens a claim, sends these belongings, and returns the claim's id.
 pub fn claim_with(holder: TestClient, ruined: [Belonging], date: Str = "2027-02-26") -> Text {
-  id = holder.send(Server.claims.report(burst_pipe(date)))
+  id = report_anyway(holder, burst_pipe(date))
   if not ruined.is_empty() { send_more(holder, id, ruined) }
   id
 }

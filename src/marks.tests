@@ -5,7 +5,7 @@ import ../share/belongings { thing }
 import ../share/losses { Loss }
 import ./account { joined, signed_in }
 import ./claim_file { reference }
-import ./claims { burst_pipe, correct_loss }
+import ./claims { burst_pipe, correct_loss, report_anyway }
 import ./listing { send_more }
 import ./main { play }
 import ./people { adjuster_with, invited }
@@ -18,7 +18,7 @@ const new_chair = thing("Chair", :furniture, 400)
 
 // Returns the id of a claim whose next settlement would pay $2,500.
 fn ready_claim(holder: TestClient, adjuster: TestClient, date: Str, address: Str) -> Text {
-  id = holder.send(Server.claims.report(Loss { ..burst_pipe(date), address }))
+  id = report_anyway(holder, Loss { ..burst_pipe(date), address })
   send_more(holder, id, [new_sofa])
   accept_all(adjuster, id)
   id

@@ -16,7 +16,7 @@ LONGEST_REASON = "\N{GEM STONE}" * 500
 
 def ready_claim(holder, adjuster, day):
     loss = {"cause": "fire", "date": f"2020-01-{day:02}", "address": LONGEST_ADDRESS, "story": "s"}
-    claim = holder.call("claims/report", loss=loss)
+    claim = holder.call("claims/report", loss=loss, shown_ids=holder.warned_of(loss))
     item_id = holder.call("listing/add", id=claim, listed=LARGEST_ITEM)
     holder.call("listing/send", id=claim, item_ids=[item_id])
     entries = adjuster.call("overview/of_claim", id=claim)["entries"]

@@ -12,8 +12,9 @@ MOST_CALLS = 40_000
 DEVICES = 8
 
 
-def loss(days_earlier):
-    day = datetime.date(2020, 1, 1) - datetime.timedelta(days_earlier)
+def loss(number):
+    """These are too far apart to bring a warning, which would end a flood early."""
+    day = datetime.date(2020, 1, 1) - datetime.timedelta(8 * number)
     return {"cause": "fire", "date": str(day), "address": "a" * 200, "story": LONGEST_TEXT}
 
 

@@ -30,6 +30,9 @@ class Client:
         assert status == expected_status, (route, status, text[:300])
         return json.loads(text)
 
+    def warned_of(self, loss):
+        return [it["id"] for it in self.call("claims/near_day", date=loss["date"])]
+
     def post(self, route, **arguments):
         connection = http.client.HTTPConnection("127.0.0.1", PORT, timeout=60)
         headers = {

@@ -1,12 +1,32 @@
 // The form that opens a claim.
 import editing { Draft }
+import locale
 import router
-import ../../share/losses { Cause, Loss }
-import ../../src/claims
+import widgets/dialog
+import ../../share/losses { Cause, Loss, near_claim_code }
+import ../../src/claims { NearClaim }
 import ./layout { Field, Shell }
 
 view ReportScreen() at "/report" in Shell {
   var draft = Draft<Loss>.blank()
+  var warned_of: List<NearClaim> = []
+  var is_warned_again = false
+
+  fn report(loss: Loss, shown_ids: List<Text>) {
+    id = await Server.claims.report(loss, shown_ids) catch refusal {
+      if refusal.code == near_claim_code {
+        @warned_of = await Server.claims.near_day(loss.date)
+        @is_warned_again = not shown_ids.is_empty()
+        if not @warned_of.is_empty() { return }
+      }
+
+      // The warning would hide this.
+      @warned_of = []
+      fail refusal
+    }
+
+    router.replace("/claims/{id}")
+  }
 
   <title>"Report a loss"</title>
   <main class="flow narrow">
@@ -14,22 +34,53 @@ view ReportScreen() at "/report" in Shell {
       <h1>"Report a loss"</h1>
       <p>"We're sorry that this has happened. Tell us about it, and then list what was ruined."</p>
     </hgroup>
-    <form
-      class="card"
-      edits={edit @draft}
-      key={1}
-      on.submit={
-        id = await Server.claims.report(form)
-        router.replace("/claims/{id}")
-      }
-    >
+    <form class="card" edits={edit @draft} key={1} on.submit={await report(form)}>
       <LossFields loss={edit @draft}/>
       <footer>
         <button type="button" on.click={router.push("/")}>"Cancel"</button>
         <button class="primary">"Open the claim"</button>
       </footer>
+      if not @warned_of.is_empty() {
+        <Warning near={@warned_of} is_again={@is_warned_again} on.close={@warned_of = []}/>
+      }
     </form>
   </main>
+}
+
+// This goes inside the report's form, so going on sends that again, with the ids that are shown.
+view Warning(near: List<NearClaim>, is_again: Bool, on.close) {
+  live count = if near.size == 1 { "a claim" } else { "{near.size} claims" }
+
+  <dialog.AlertDialog aria-label="Is this the same loss?" class="same-loss" on.close={on.close()}>
+    <h2>"Is this the same loss?"</h2>
+    if is_again {
+      <p class="alert warning" role="alert">"There's now another claim. Please look again."</p>
+    }
+    <p>"You already have {@count} within a week of that day."</p>
+    <ul class="list">
+      for other in near {
+        <li>
+          <div>
+            // A new tab leaves what they've typed in this one.
+            <a href="/claims/{other.id}" target="_blank">{other.reference}</a>
+            " · {other.loss.cause.label}"
+            <small>"{locale.date(other.loss.date)} · {other.loss.address}"</small>
+          </div>
+          <input type="hidden" name="shown_ids" value={other.id}/>
+        </li>
+      }
+    </ul>
+    <p>
+      "Belongings from the same loss "
+      if near.size > 1 { "as one of these " }
+      "should be added to that claim. A separate claim has its own deductible, and may have to "
+      "wait for a manager."
+    </p>
+    <footer>
+      <button type="button" class="primary" on.click={on.close()}>"Go back"</button>
+      <button>"This is a separate loss"</button>
+    </footer>
+  </dialog.AlertDialog>
 }
 
 pub view LossFields(edit loss: Draft<Loss>) {
