@@ -23,22 +23,36 @@ export mutation report(
 ) -> Text {
   id = tx.new_id()
   check_date(db, user.id, id, loss.date, tx.now)
+  deed = reporting_deed(lists.ids_held_by(db, user.id), shown_ids)
   if near.own_ids_near(db, user.id, loss.date).any(it => not shown_ids.has(it)) {
+    check_room(db, user, deed)
     fail calls.invalid("You already have a claim within a week of that day.")
       .with_code(near_claim_code)
   }
 
-  // The ids come from the browser, so the history names only those that are the user's claims.
-  separate_from = lists.ids_held_by(db, user.id).reversed().filter(it => shown_ids.has(it))
   file = ClaimFile { loss, reported_at: tx.now, ledger: Ledger(db.terms) }
   if db.claims.has(id) { panic("a new id hasn't been used") }
   opened = access.OpenClaim { id, holder_id: user.id, file }
   opened.save(edit db)
-  history.record(edit db, edit tx, opened, reporting_deed(separate_from))
+  history.record(edit db, edit tx, opened, deed)
   id
 }
 
-fn reporting_deed(separate_from: [Text]) -> Text {
+// `State.rules` only checks the quotas as a change is saved. Without this, someone whose account is
+// full would be asked to go on, and then refused.
+fn check_room(db: State, user: User, deed: Str) {
+  if lists.ids_held_by(db, user.id).size >= state.max_claims_each {
+    fail calls.invalid(state.claims_are_full)
+  }
+
+  if history.bytes_written_by(db, user) + state.quota_bytes(deed) > state.max_history_bytes_each {
+    fail calls.invalid(state.history_is_full)
+  }
+}
+
+// `shown_ids` come from the browser, so this names only those that are the user's claims.
+fn reporting_deed(held_ids: [Text], shown_ids: [Text]) -> Text {
+  separate_from = held_ids.filter(it => shown_ids.has(it)).sorted()
   if separate_from.is_empty() { return "reported the loss." }
   references = separate_from.map(id => claim_file.reference(id)).join(", ")
   "reported this as a separate loss, after a warning about {references}."

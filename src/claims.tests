@@ -540,3 +540,19 @@ test "made-up ids don't get past a warning, or into the history" with scenarios 
     expect history_of(ann, id) == [as_separate_from(reference(a))]
   })
 }
+
+test "someone with 50 claims is refused, and isn't asked to go on" with scenarios, test_tabs {
+  play(() => {
+    (ann, a) = ann_and_her_claim()
+    for year in 1970..1970 + 48 { _ = claim_with(ann, [], date: "{year}-01-01") }
+    tab = reporting(ann, at_elm("2025-03-12"))
+    expect warned_of(tab) == [reference(a)]
+
+    _ = claim_with(ann, [])
+    tab.click(go_on)
+    for refused in [tab, reporting(ann, at_elm("2025-03-12"))] {
+      expect refused.is_visible("You have as many claims as one account can hold.")
+      expect not refused.is_visible(go_on)
+    }
+  })
+}

@@ -40,16 +40,39 @@ fn outcome_of_change<T, E>(
   :replied(change(edit db, edit tx) catch refusal { return :refused(refusal) })
 }
 
+// A step for the proof about reports, which are refused if the user's history is full.
+fn Worlds.compare_bytes_written(self, user: User) {
+  proved require @look_alike_to(user)
+  claim history.bytes_written_by(@one, user) == history.bytes_written_by(@other, user)
+
+  (keys, other_keys) =
+    (history.keys_written_by(@one, user.id), history.keys_written_by(@other, user.id))
+  proof same_members_sorted(keys, other_keys, (a, b) => a < b)
+  prove every key in keys {
+    history.line_bytes(@one, user, key) == history.line_bytes(@other, user, key)
+  }
+}
+
 pub fn reporting_tells_nothing(
   worlds: Worlds,
   user: User,
   start: Tx,
   loss: Loss,
+  shown_ids: List<Text>,
 ) -> ProofOnly<Bool> {
   proved require worlds.look_alike_to(user)
   claim result
 
-  worlds.change_alike(user, start, (db, tx) => claims.report(user, edit db, edit tx, loss))
+  worlds.compare_near(user, loss.date)
+  (ids, other_ids) =
+    (lists.ids_held_by(worlds.one, user.id), lists.ids_held_by(worlds.other, user.id))
+  proof same_members_sorted(ids, other_ids, (a, b) => a > b)
+  worlds.compare_bytes_written(user)
+  worlds.change_alike(
+    user,
+    start,
+    (db, tx) => claims.report(user, edit db, edit tx, loss, shown_ids),
+  )
 }
 
 pub fn correcting_tells_nothing(

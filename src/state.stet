@@ -68,11 +68,17 @@ pub HistoryIndexes is store.Indexes<(Text, Text), Private<Event>> {
 }
 
 // Anyone can join, and rows are held in memory, so each person's claims and history have quotas.
-const max_claims_each = 50
-const max_history_bytes_each = 20_000_000
+pub const max_claims_each = 50
+pub const max_history_bytes_each = 20_000_000
+pub const claims_are_full: Literal = "You have as many claims as one account can hold."
+
+pub const history_is_full: Literal =
+  "Your claims have as many messages and changes as one account can hold."
 
 // Even a short line takes about this much, with its key and the record of its request.
 const least_line_bytes = 1_000
+
+pub fn quota_bytes(line: Str) -> Size { max(line.size, least_line_bytes) }
 
 // A private row's owner is the policyholder.
 pub type State {
@@ -439,14 +445,14 @@ fn check_quotas(before: State, after: State, edit tx: saved_state.Tx) {
   tx.guard_rule(
     "a policyholder's claims are within their quota",
     has_few_claims,
-    message: "You have as many claims as one account can hold.",
+    message: claims_are_full,
   )
 
   written = after.history.sum_by(it => it.own_bytes, tx.user_id)
   tx.guard_rule(
     "a policyholder's history is within their quota",
     written <= max(max_history_bytes_each, before.history.sum_by(it => it.own_bytes, tx.user_id)),
-    message: "Your claims have as many messages and changes as one account can hold.",
+    message: history_is_full,
   )
 }
 

@@ -18,6 +18,10 @@ def loss(number):
     return {"cause": "fire", "date": str(day), "address": "a" * 200, "story": LONGEST_TEXT}
 
 
+def refusal_of_near_report(holder):
+    return holder.call("claims/report", 400, loss=loss(0) | {"date": "2020-01-02"})
+
+
 def repeat_until_refused(post):
     def from_device(first):
         for number in range(first, MOST_CALLS, DEVICES):
@@ -34,6 +38,7 @@ def flood_with_claims():
     manager = signed_in("admin@example.com")
     vandal = invited(manager, "policyholder")
     repeat_until_refused(lambda number: vandal.post("claims/report", loss=loss(number)))
+    assert refusal_of_near_report(vandal)["message"].startswith("You have as many claims")
     desk = manager.call("lists/desk", tray="everything", query={})
     manager.call("claims/details", id=desk["page"]["rows"][0]["id"])
 
@@ -43,6 +48,14 @@ def flood_with_messages():
     vandal = invited(manager, "policyholder")
     claim = vandal.call("claims/report", loss=loss(0))
     repeat_until_refused(lambda _: vandal.post("history/write", id=claim, message=LONGEST_TEXT))
+
+    # A report is warned of just as long as there's room for one more short line, such as its own.
+    for has_room in [True] * 7 + [False]:
+        refusal = refusal_of_near_report(vandal)
+        assert (refusal.get("code") == "near_claim") == has_room
+        vandal.call("history/write", 200 if has_room else 409, id=claim, message="a")
+    assert refusal["message"].startswith("Your claims have as many messages")
+
     invited(manager, "policyholder", "neighbor").call("claims/report", loss=loss(0))
     manager.call("history/write", id=claim, message="Please stop.")
 
