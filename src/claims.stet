@@ -21,21 +21,63 @@ export mutation report(
   loss: Loss,
   shown_ids: List<Text> = [],
 ) -> Text {
-  id = tx.new_id()
-  check_date(db, user.id, id, loss.date, tx.now)
-  deed = reporting_deed(lists.ids_held_by(db, user.id), shown_ids)
-  if near.own_ids_near(db, user.id, loss.date).any(it => not shown_ids.has(it)) {
-    check_room(db, user, deed)
-    fail calls.invalid("You already have a claim within a week of that day.")
-      .with_code(near_claim_code)
+  claim succeeds == is_fair_report(old db, user.id, loss, shown_ids, old tx.now)
+  claim if fails { identical(db, old db) }
+
+  // Going on frees no payment. Whatever was shown, all that's added is a blank claim and its
+  // history.
+  spec blank = ClaimFile { loss, reported_at: old tx.now, ledger: Ledger((old db).terms) }
+  claim if succeeds {
+    (old db).claims.row(result) is none
+      and identical(db.saved_file(result), some(blank))
+      and db.claims.differs_only_at((old db).claims, result)
+      and identical(db, State { ..old db, claims: db.claims, history: db.history })
   }
 
-  file = ClaimFile { loss, reported_at: tx.now, ledger: Ledger(db.terms) }
+  claim if succeeds {
+    every key: (Text, Text) {
+      key.0 == result or identical(db.history.row(key), (old db).history.row(key))
+    }
+  }
+
+  id = tx.new_id()
   if db.claims.has(id) { panic("a new id hasn't been used") }
+  check_date(db, user.id, id, loss.date, tx.now)
+  deed = check_warned(db, user, loss.date, shown_ids)
+  file = ClaimFile { loss, reported_at: tx.now, ledger: Ledger(db.terms) }
   opened = access.OpenClaim { id, holder_id: user.id, file }
   opened.save(edit db)
   history.record(edit db, edit tx, opened, deed)
   id
+}
+
+// Its day has come, and each of the holder's claims that's near it is for another day and was
+// shown.
+spec fn is_fair_report(
+  db: State,
+  holder_id: Str,
+  loss: Loss,
+  shown_ids: [Text],
+  now: Moment,
+) -> Bool {
+  not is_in_future(loss.date, now) and every id: Text {
+    if db.claims.row(id)?.owner == holder_id and near.is_near(db, holder_id, loss, id) {
+      db.saved_file(id)?.loss.date != loss.date and shown_ids.has(id)
+    }
+  }
+}
+
+// Refuses a report that has a near claim still to show. Otherwise it returns its line of history.
+pub fn check_warned(db: State, user: User, date: time.Date, shown_ids: [Text]) -> Text {
+  claim succeeds == every id: Text {
+    if near.is_own_and_near(db, user.id, date, id) { shown_ids.has(id) }
+  }
+
+  deed = reporting_deed(lists.ids_held_by(db, user.id), shown_ids)
+  if near.own_ids_near(db, user.id, date).all(id => shown_ids.has(id)) { return deed }
+  check_room(db, user, deed)
+  fail calls.invalid("You already have a claim within a week of that day.")
+    .with_code(near_claim_code)
 }
 
 // `State.rules` only checks the quotas as a change is saved. Without this, someone whose account is
@@ -63,6 +105,18 @@ pub data NearClaim { key id: Text, reference: Text, loss: Heading }
 // What a report for that day is warned of. Another account's claim at the same address is near
 // too, but a policyholder mustn't learn that it exists.
 export query near_day(user: User, db: State, date: time.Date) -> List<NearClaim> {
+  claim succeeds and result.map(it => copy it.id) == near.own_ids_near(db, user.id, date)
+
+  // Even someone on the staff is shown only their own.
+  claim if succeeds {
+    every shown in result {
+      db.claims.row(shown.id)?.owner == user.id
+        and db.saved_file(shown.id) is some(file)
+        and (shown.loss.cause, shown.loss.date) == (file.loss.cause, file.loss.date)
+        and shown.loss.address == file.loss.address
+    }
+  }
+
   near.own_ids_near(db, user.id, date).map(id => {
     loss = access.claim_for(db, user, id, :read).file.loss
     NearClaim { id, reference: claim_file.reference(id), loss: Heading(loss) }
@@ -173,6 +227,13 @@ pub fn is_in_future(date: time.Date, now: Moment) -> Bool {
 }
 
 fn check_date(db: State, holder_id: Str, id: Str, date: time.Date, now: Moment) {
+  claim if db.claims.row(id) is none {
+    succeeds
+      == (not is_in_future(date, now) and every other_id: Text {
+        db.claims.row(other_id)?.owner != holder_id or db.saved_file(other_id)?.loss.date != date
+      })
+  }
+
   if is_in_future(date, now) {
     fail calls.invalid("That day hasn't come yet.", field: "date")
   }

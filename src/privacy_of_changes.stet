@@ -53,6 +53,23 @@ fn Worlds.compare_bytes_written(self, user: User) {
   }
 }
 
+fn checking_a_report_tells_nothing(
+  worlds: Worlds,
+  user: User,
+  date: time.Date,
+  shown_ids: [Text],
+) -> ProofOnly<Bool> {
+  proved require worlds.look_alike_to(user)
+  claim result
+
+  worlds.compare_near(user, date)
+  worlds.compare_bytes_written(user)
+  (ids, other_ids) =
+    (lists.ids_held_by(worlds.one, user.id), lists.ids_held_by(worlds.other, user.id))
+  proof same_members_sorted(ids, other_ids, (a, b) => a > b)
+  worlds.answer_alike(db => claims.check_warned(db, user, date, shown_ids))
+}
+
 pub fn reporting_tells_nothing(
   worlds: Worlds,
   user: User,
@@ -63,11 +80,7 @@ pub fn reporting_tells_nothing(
   proved require worlds.look_alike_to(user)
   claim result
 
-  worlds.compare_near(user, loss.date)
-  (ids, other_ids) =
-    (lists.ids_held_by(worlds.one, user.id), lists.ids_held_by(worlds.other, user.id))
-  proof same_members_sorted(ids, other_ids, (a, b) => a > b)
-  worlds.compare_bytes_written(user)
+  _ = checking_a_report_tells_nothing(worlds, user, loss.date, shown_ids)
   worlds.change_alike(
     user,
     start,
