@@ -447,7 +447,7 @@ test "going on shows the warning afresh if another near claim has been reported"
     expect not first.is_visible(news)
     first.click(go_on)
     expect warned_of(first) == [reference(a), reference(c)] and first.is_visible(news)
-    expect claim_count(ann) == 2
+    expect claim_count(ann) == 2 and not first.is_focused(go_on)
 
     first.click(go_on)
     expect history_of(ann, saved_id(first)) == [as_separate_from("{reference(a)}, {reference(c)}")]

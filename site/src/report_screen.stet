@@ -1,4 +1,5 @@
 // The form that opens a claim.
+import calls
 import editing { Draft }
 import locale
 import router
@@ -14,15 +15,13 @@ view ReportScreen() at "/report" in Shell {
 
   fn report(loss: Loss, shown_ids: List<Text>) {
     id = await Server.claims.report(loss, shown_ids) catch refusal {
-      if refusal.code == near_claim_code {
-        @warned_of = await Server.claims.near_day(loss.date)
-        @is_warned_again = not shown_ids.is_empty()
-        if not @warned_of.is_empty() { return }
-      }
-
-      // The warning would hide this.
+      // An open warning would hide an error, and a fresh one should be read from the top.
       @warned_of = []
-      fail refusal
+      if refusal.code != near_claim_code { fail refusal }
+      @warned_of = await Server.claims.near_day(loss.date)
+      @is_warned_again = not shown_ids.is_empty()
+      if @warned_of.is_empty() { fail calls.invalid("Your claims have just changed. Please try again.") }
+      return
     }
 
     router.replace("/claims/{id}")
