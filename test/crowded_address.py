@@ -14,9 +14,16 @@ LONGEST_ADDRESS = "\N{DESERET CAPITAL LETTER LONG I}" * 200
 LONGEST_REASON = "\N{GEM STONE}" * 500
 
 
+def loss_on(day):
+    return {"cause": "fire", "date": f"2020-01-{day:02}", "address": LONGEST_ADDRESS, "story": "s"}
+
+
+def report(holder, day):
+    return holder.call("claims/report", loss=loss_on(day), shown_ids=holder.warned_of(loss_on(day)))
+
+
 def ready_claim(holder, adjuster, day):
-    loss = {"cause": "fire", "date": f"2020-01-{day:02}", "address": LONGEST_ADDRESS, "story": "s"}
-    claim = holder.call("claims/report", loss=loss, shown_ids=holder.warned_of(loss))
+    claim = report(holder, day)
     item_id = holder.call("listing/add", id=claim, listed=LARGEST_ITEM)
     holder.call("listing/send", id=claim, item_ids=[item_id])
     entries = adjuster.call("overview/of_claim", id=claim)["entries"]
@@ -48,6 +55,17 @@ def crowd_one_address():
     assert paid["id"] == claims[statuses.index(200)] and len(unpaid) == len(claims) - 2
     manager.call("marks/add", id=claim, other_id=paid["id"], seen=paid["pair"], reason=LONGEST_REASON)
     assert sign(adjuster, claim) == 200
+    pass_longest_warning(holders[0])
+
+
+def pass_longest_warning(holder):
+    """The holder ends up with a claim on each of the 14 days around one, among everyone else's."""
+    own = [it["id"] for it in reversed(holder.call("lists/mine"))][1:]
+    own += [report(holder, day) for day in range(10, 17)]
+    assert holder.warned_of(loss_on(9)) == own and len(own) == 14
+    assert holder.call("claims/report", 400, loss=loss_on(9), shown_ids=own[1:])["code"] == "near_claim"
+    [line] = holder.call("history/timeline", id=report(holder, 9), cursor="")["lines"]
+    assert line["text"].count("MG-") == 14
 
 
 if __name__ == "__main__":
