@@ -1,6 +1,6 @@
 # Makegood
 
-A home insurance claim file, written in Stet. A policyholder reports a loss, and lists what was ruined, with photos. Adjusters accept, correct or decline each item, and sign settlements within their authority. Each settlement takes off wear, applies the category limits and then subtracts the deductible, on a statement that explains every step. Wear stops at a ceiling, and is paid back in a later settlement once the policyholder sends a receipt for a replacement. A claims manager sets the terms and the signing limits, and other managers can read each such change under Record. SPEC.md is the brief, and NOTES.md has the rules.
+A home insurance claim file, written in Stet. A policyholder reports a loss, and lists what was ruined, with photos. If they already have a claim within a week of that day, they're warned before the report is saved. Adjusters accept, correct or decline each item, and sign settlements within their authority. Each settlement takes off wear, applies the category limits and then subtracts the deductible, on a statement that explains every step. Wear stops at a ceiling, and is paid back in a later settlement once the policyholder sends a receipt for a replacement. A claims manager sets the terms and the signing limits, and other managers can read each such change under Record. SPEC.md is the brief, and NOTES.md has the rules.
 
 ## Starting it
     ADMIN_EMAIL=you@example.com ADMIN_PASSWORD=… stet run --watch    # then open http://127.0.0.1:8081
@@ -19,6 +19,7 @@ A receipt is only what the policyholder typed, and needs no photo. So **staff mu
 The app can't know what one loss is. It calls two claims *near* if their days of loss are at most seven days apart, and they have the same policyholder or the same address, going by its letters and digits alone and ignoring case. Once one has paid anything, the other can't until a manager who holds neither marks them as separate losses. That rule has limits:
 - It goes by what the policyholder typed. Reports that are eight days apart aren't near, and nor are two accounts' reports for "1 Elm St" and "1 Elm Street". A policyholder can also move a claim out of range while it has no ruling or settlement.
 - Losses that really are separate can be near, such as those of neighbors who leave out their apartment numbers. "1-23 Elm St" and "12-3 Elm St" count as one address too. Each pair needs its own mark.
+- A report is only warned of the reporter's own claims, since they mustn't learn of anyone else's, and a correction brings no warning. So a near claim's history may not mention the other. If it says that it was reported as a separate loss, that's the policyholder's word, and the pair still needs a mark.
 - A mark is only a manager's word. If the only manager holds one of the claims, they have to invite another.
 - It takes no money back. Near claims that were both paid before the rule stay paid, and a further payment on either needs a mark.
 
@@ -45,6 +46,7 @@ For every mutation, including any that's added later:
 For today's queries and mutations:
 - **Privacy.** No reply or refusal that a policyholder gets about claims, photos, messages or terms depends on anyone else's claims, the current signing limits, the marks or the record. Nor can their own changes copy any of that to where they could read it. For the history, this stops at showing no line from another claim, and doesn't cover the paging.
 - A statement leaves out the signer's limit, and who may sign, for the claim's own policyholder, even one who is on the staff. Nor are they given that claim's near claims. Adjusters and managers can open any claim.
+- **The warning.** The server lists exactly the reporter's own claims within seven days, oldest report first, each with its cause, day and address. A report is saved exactly when its day has come, they have no claim for that day, and it comes with each of those claims as one that they were shown. Otherwise it changes nothing. Going on adds the same blank claim as any report, and changes no mark, no other claim and no other claim's history.
 - **Fair requests are saved.** A ruling is saved, just as it was given, exactly when an adjuster gives it on someone else's sent item that's still as they saw it. A correction also has to change something, and a receipt's has to keep its day and stay within the number that's left. A receipt is saved, as it was given, exactly when the policyholder gives it within the bounds above, for a day that has come, on a claim with fewer than 1,000 unsettled items. Nor can it be changed to a future day. A signature is saved exactly when such an adjuster signs the current proposal for a ready claim, with both totals within their limit, and no near claim holding up a payment. It pays the sum that was proposed. A mark is saved, with its reason, exactly when a manager who holds neither claim gives it for a near pair that has none, and neither's day, cause or address has changed since they looked.
 - If a manager's change to the terms or to a signing limit is saved, it's saved as they gave it, and setting one adjuster's limit changes nobody else's.
 - **Statements.** Wear is the rate times the age, rounded down and at most the ceiling. A receipt's wear, shortfall and worth follow the rule in NOTES.md, and what's paid back never takes the worth of those replaced above the sum spent. Each category's worth, what's left of its limit, what's left of the deductible and what was paid before are right, and no payment is negative. A signed statement has the worksheet that was signed, and a ready claim's has the one that will be.
@@ -69,17 +71,19 @@ For today's queries and mutations:
 - That only an enabled adjuster has a signing limit, and whom staff are told can sign.
 - The role that the record says someone had before, and its entries for a withdrawn invitation and for a manager whom ADMIN_EMAIL added.
 - What staff are shown of near claims and marks, which claims the desk says are waiting for one, and the warning that a claim's terms aren't the current ones.
-- That fair requests other than rulings, new receipts, signatures and marks are saved.
+- That fair requests other than reports, rulings, new receipts, signatures and marks are saved.
+- That the page shows the warning, and says that a claim was shown only when they choose to go on.
+- The references in a warning and in the new claim's history, and that a full account is refused before any warning.
 - What's still to claim, the last day to buy as it's shown, each item's count of those replaced and the wear on the rest, and when a statement names the ceiling.
 - That data from before there were receipts opens and pays as it did. test/old_data.py starts the built server on some.
 - What the screens show, the figures on an overview and the desk, an estimate for items that have no ruling, what the history records, the limits on photos, and accounts.
-- Races, lost replies and crashes, and on the built server, a claim of 1,000 items and 2,000 receipts, 240 claims at one address, and one account's flood of claims or messages.
+- Races, lost replies and crashes, and on the built server, a claim of 1,000 items and 2,000 receipts, 240 claims at one address, a warning of 14 claims, and one account's flood of claims or messages.
 
 ## Finding your way
 - share/ has the types and the sums for wear and for a receipt, which both sides use.
 - src/ledger.stet works out a settlement, and src/balance.stet proves that they add up.
 - src/replacing.stet takes receipts, and src/payback.stet proves that they never pay back too much.
-- src/near.stet finds near claims, src/marks.stet has their marks, and src/record.stet has the record of managers' changes.
+- src/near.stet finds near claims, src/claims.stet warns of them, src/marks.stet has their marks, and src/record.stet has the record of managers' changes.
 - src/state.stet and src/rules.stet have what's saved and how it may change, and src/access.stet says who may see and do what. src/privacy.stet has the proof of privacy. src/routes.stet lists the files of queries and mutations.
 - site/ is the page, which starts in site/src/app.stet.
 
