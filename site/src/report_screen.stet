@@ -20,7 +20,10 @@ view ReportScreen() at "/report" in Shell {
       if refusal.code != near_claim_code { fail refusal }
       @warned_of = await Server.claims.near_day(loss.date)
       @is_warned_again = not shown_ids.is_empty()
-      if @warned_of.is_empty() { fail calls.invalid("Your claims have just changed. Please try again.") }
+      if @warned_of.is_empty() {
+        fail calls.invalid("Your claims have just changed. Please try again.")
+      }
+
       return
     }
 
