@@ -26,33 +26,39 @@ The app can't know what one loss is. It calls two claims *near* if their days of
 ## What's proved
 A receipt is saved as a kind of item, so what's said here of items holds for receipts too.
 
-For every mutation, including any that's added later:
+For every change that the server can make, including any that's added later:
 - The deductible is taken once on a claim, and nothing is paid before it has all been taken.
 - No category is paid beyond its limit.
 - However a claim is split into settlements, its total is what its accepted items and receipts are worth, within the limits, less one deductible.
 - No more wear is paid back on an item than was taken off it, and its receipts never replace more than its settled quantity.
-- A receipt is added only to a settled item that wasn't declined and has no other unsettled receipt, and it carries the figures that were settled. Its purchase is within the claim's period, and there's none if that's 0. A correction stays within the number that's left. That it changes only the number and the sum is checked on every call.
-- Only an adjuster signs, never on their own claim, and only if their limit covers both the running total and what that would be with this settlement's items accepted as listed. So nobody signs a cut from the listed figures that's greater than their limit.
+- A receipt is only for a settled item that wasn't declined, and goes by the figures that were settled. An item has one unsettled receipt at a time. The purchase is within the claim's replacement period, and a period of 0 allows no receipt.
+- Only an adjuster signs, and never on their own claim. Their limit has to cover the running total, and also what that would be with this settlement's items accepted as listed.
+- So corrections and declines never cut one settlement's payment by more than its signer's limit. That doesn't count cuts in earlier settlements, or wear that a receipt would have won back later.
 - No payment is signed beside a near claim that has paid, unless that pair has a mark. Only a manager who holds neither claim adds one, in their own name, and it lapses for good when either's day, cause or address changes. Boiling an address down to its letters and digits is only tested.
 - While an item has a ruling, the loss's day, cause and address don't change.
 - Each change to the terms or to a signing limit adds an entry to the record, with the real values before and after, whose limit it is, and the real author's account and time. No entry is edited or removed. The names and email addresses in an entry are only tested.
 - A settlement covers just the items that were sent, and each needs a ruling first. It counts an accepted item as listed, a corrected one as corrected, and a declined one not at all. No item is settled twice, though only staff can notice a belonging that's listed twice.
 - A signed settlement never changes, and nor do its terms.
-- A claim can't be discarded once any item on it has been sent, or anyone but its policyholder has written a message on it. Its history is never edited, and goes only with a discarded claim. Each line has its real author and time.
+- A claim can't be discarded once any item on it has been sent, or anyone but its policyholder has written a message on it. Its history is never edited, and is only removed if the claim is discarded. Each line has its real author and time.
 - The history gets a line whenever the policyholder changes or removes a sent item or its photos, or corrects the loss after sending. What that line says is only tested.
 - Only the policyholder lists belongings, only an adjuster rules, and only a manager sets terms and signing limits. No policyholder changes another's claim.
 - Only the policyholder adds or removes a photo, and none is removed from an item that has a ruling. A claim's photos and history always belong to its policyholder.
 
-For today's queries and mutations:
-- **Privacy.** No reply or refusal that a policyholder gets about claims, photos, messages or terms depends on anyone else's claims, the current signing limits, the marks or the record. Nor can their own changes copy any of that to where they could read it. For the history, this stops at showing no line from another claim, and doesn't cover the paging.
-- A statement leaves out the signer's limit, and who may sign, for the claim's own policyholder, even one who is on the staff. Nor are they given that claim's near claims. Adjusters and managers can open any claim.
-- **The warning.** The server lists exactly the reporter's own claims within seven days, oldest report first, each with its cause, day and address. A report is saved exactly when its day has come, they have no claim for that day, and it comes with each of those claims as one that they were shown. Otherwise it changes nothing. Going on adds the same blank claim as any report, and changes no mark, no other claim and no other claim's history.
-- **Fair requests are saved.** A ruling is saved, just as it was given, exactly when an adjuster gives it on someone else's sent item that's still as they saw it. A correction also has to change something, and a receipt's has to keep its day and stay within the number that's left. A receipt is saved, as it was given, exactly when the policyholder gives it within the bounds above, for a day that has come, on a claim with fewer than 1,000 unsettled items. Nor can it be changed to a future day. A signature is saved exactly when such an adjuster signs the current proposal for a ready claim, with both totals within their limit, and no near claim holding up a payment. It pays the sum that was proposed. A mark is saved, with its reason, exactly when a manager who holds neither claim gives it for a near pair that has none, and neither's day, cause or address has changed since they looked.
-- If a manager's change to the terms or to a signing limit is saved, it's saved as they gave it, and setting one adjuster's limit changes nobody else's.
-- **Statements.** Wear is the rate times the age, rounded down and at most the ceiling. A receipt's wear, shortfall and worth follow the rule in NOTES.md, and what's paid back never takes the worth of those replaced above the sum spent. Each category's worth, what's left of its limit, what's left of the deductible and what was paid before are right, and no payment is negative. A signed statement has the worksheet that was signed, and a ready claim's has the one that will be.
+For the requests that the server takes today:
+- **Privacy.** Nothing that the server tells a policyholder about claims, photos, messages or terms depends on anyone else's claims, the current signing limits, the marks or the record. That includes refusals. Nor can their own changes copy any of that to where they could read it. A history shows no line from another claim, but how it's split into pages is only tested.
+- **Staff with claims of their own.** Their own statements leave out the signer's limit and who may sign, and their own claims don't list the near claims and marks that other staff see. They can still open any claim.
+- **The warning.** It lists exactly the reporter's own claims within seven days, oldest report first, each with its cause, day and address. Going on adds the same blank claim as any report, and changes no mark, no other claim and no other claim's history.
+- **Fair requests are saved.** Each of these is saved if it meets its conditions, and otherwise it's refused. A full account can still be refused, since the quotas are checked afterward.
+  - A report: its day has come, the reporter has no claim for that day, and the page says that they were shown each claim in the warning.
+  - A ruling: an adjuster gives it on someone else's sent item, which is still as they saw it. A correction has to change something. For a receipt, it has to keep the day and stay within the number that's left to replace.
+  - A new receipt: it's the policyholder's, it keeps the rules for receipts above, its day has come, and the claim has fewer than 1,000 unsettled items.
+  - A signature: each sent item has a ruling, the adjuster signs what's now proposed, and the rules above about signers and near claims allow it.
+  - A mark: a manager who holds neither claim gives it for a near pair that has none, and neither's day, cause or address has changed since they looked.
+- **What's saved is what was given.** That holds for a ruling, a new receipt, a mark's reason, the terms and a signing limit. A signature pays the sum that was proposed, and setting one adjuster's limit changes nobody else's. A receipt can't be changed to a future day.
+- **Statements.** Wear is the rate times the age, rounded down and at most the ceiling. A receipt's wear, shortfall and worth follow the rule in NOTES.md, and paying wear back never brings what's replaced to more than was spent on it. Each category's worth, what's left of its limit, what's left of the deductible and what was paid before are right, and no payment is negative. A signed statement has the figures that were signed, and a ready claim's has those that will be.
 
 ### Where the proofs stop
-- They can't tell that two claims are for one loss, beyond the rule about near claims. The deductible, the category limits and a signer's limit each apply to one claim.
+- They can't tell that two claims are for one loss, beyond the rule about near claims. The deductible, the category limits and a signer's limit each apply to one claim. So a loss that's reported twice can bear two deductibles, and needs no mark if the first claim paid nothing.
 - They trust Stet's store and sign-in, and say nothing of timing, a panic or a full disk.
 - They end at the value that the server returns, and don't cover how the page draws it.
 - They cover this code's changes, and not rows that other code has saved.
@@ -61,6 +67,7 @@ For today's queries and mutations:
 
 ## What's checked at run time
 - A unique index refuses a policyholder's second claim for one day.
+- A correction to a receipt changes only its number and its sum.
 - Each change is checked against the rules in src/state.stet. Those are proved too, apart from the quotas on an account's claims and history, that only a manager gives out a role, and that the record gets an entry for each role that's given.
 - A new release won't start on saved photos or history that don't belong to their claim's policyholder.
 
