@@ -1,6 +1,7 @@
 import test_tabs { css }
-import server/scenarios { TestClient, anonymous, checkpoint }
+import server/scenarios { TestClient, anonymous, checkpoint, wait }
 import ./account { mailed_code, signed_in }
+import ./lists
 import ./main { play }
 import ./people
 import ./record
@@ -192,5 +193,74 @@ test "after any two changes to an account, the record leads to its role and its 
     }
 
     expect role == jo.role and limit == jo.signing_limit
+  })
+}
+
+// ## The invitations of a manager who leaves
+
+// Returns the code in the link that's mailed.
+fn send_invitation(manager: TestClient, name: Str, role: Role) -> Text {
+  since = checkpoint()
+  manager.send(Server.people.invite(name, "{name}@example.com", role))
+  mailed_code(name, since)
+}
+
+fn can_accept(code: Str) -> Bool {
+  status = anonymous().post_call(Server.reset.set_password(code, "a-password")).status()
+  expect status < 500
+  status == 200
+}
+
+test "disabling a manager withdraws their invitations for good, and nobody else's"
+    with scenarios, test_tabs {
+  play(() => {
+    ((al, _), (mo, mo_id)) = (invited("al", :manager), invited("mo", :manager))
+    (pat, quinn) = (send_invitation(mo, "pat", :manager), send_invitation(mo, "quinn", :adjuster))
+    _ = mo.send(Server.people.set_signing_limit(id_of(mo, "quinn"), Edit.of(none, some(5_000))))
+    expect can_accept(send_invitation(mo, "rae", :policyholder))
+    sam = send_invitation(al, "sam", :policyholder)
+
+    office = al.open_tab("/people")
+    office.click("Change mo@example.com")
+    office.click("Disable")
+    expect not can_accept(pat) and not can_accept(quinn)
+    expect office.texts(css("td strong")).sorted() == ["Claims manager", "al", "mo", "rae", "sam"]
+
+    wait(11m)  // Any sooner, and nobody would be sent a second link.
+    since = checkpoint()
+    for name in ["pat", "quinn"] {
+      anonymous().send(Server.reset.send_link("{name}@example.com"))
+    }
+
+    wait(1m)
+    expect since.outgoing_calls("MAIL").is_empty()
+
+    office.click("Record")
+    expect office.texts(css(".change"))[..4] == [
+      "Signing limit: from $5,000.00 to none",
+      "Invitation withdrawn: from Adjuster to no account",
+      "Invitation withdrawn: from Manager to no account",
+      "Invitation: from no account to Policyholder",
+    ]
+    expect office.texts(css("td:nth-child(2) small"))[..3] == List.filled(3, Text("al@example.com"))
+    expect office.texts(css("td:nth-child(3) small"))[..3]
+      == ["quinn@example.com", "quinn@example.com", "pat@example.com"]
+    expect signed_in("rae").send(Server.lists.mine()).is_empty() and can_accept(sam)
+
+    al.send(Server.people.set_disabled(mo_id, false))
+    expect not can_accept(pat) and can_accept(send_invitation(al, "pat", :manager))
+  })
+}
+
+test "demoting a manager withdraws the invitations that they sent last" with scenarios {
+  play(() => {
+    (al, (mo, mo_id)) = (signed_in("admin"), invited("mo", :manager))
+    (pat, _) = (send_invitation(mo, "pat", :manager), send_invitation(mo, "quinn", :manager))
+    quinn = send_invitation(al, "quinn", :manager)
+    al.send(Server.people.set_role(mo_id, each(:adjuster, :policyholder)))
+    expect not can_accept(pat) and can_accept(quinn)
+
+    al.send(Server.people.set_role(mo_id, :manager))
+    expect not can_accept(pat)
   })
 }

@@ -11,7 +11,7 @@ import tarfile
 sys.dont_write_bytecode = True
 from largest_claim import invited, on_new_server, signed_in
 
-SAVED = os.path.join(os.path.dirname(os.path.abspath(__file__)), "data", "before_receipts.tar.xz")
+ARCHIVES = os.path.join(os.path.dirname(os.path.abspath(__file__)), "data")
 
 
 def furniture(description, price, years=0):
@@ -101,10 +101,14 @@ def go_on_from_old_data():
     check_first_statement(ann, claim)
 
 
-if __name__ == "__main__":
+def unpack(archive):
     os.mkdir("data", 0o700)
-    with tarfile.open(SAVED) as saved:
+    with tarfile.open(os.path.join(ARCHIVES, archive)) as saved:
         for name in saved.getnames():
             with open(os.path.join("data", name), "wb") as file:
                 file.write(saved.extractfile(name).read())
+
+
+if __name__ == "__main__":
+    unpack("before_receipts.tar.xz")
     on_new_server(go_on_from_old_data)
