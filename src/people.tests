@@ -1,3 +1,4 @@
+import tasks
 import test_tabs { css }
 import server/scenarios { TestClient, anonymous, checkpoint, wait }
 import ./account { mailed_code, signed_in }
@@ -262,5 +263,94 @@ test "demoting a manager withdraws the invitations that they sent last" with sce
 
     al.send(Server.people.set_role(mo_id, :manager))
     expect not can_accept(pat)
+  })
+}
+
+type Sender = al | mo
+type Invitee = pat | quinn
+
+type StaffStep =
+  | invite(Sender, Invitee, Role)
+  | accept(Invitee)
+  | give_role(Sender, Role)
+  | set_disabled(Sender, Bool)
+  | promote_invitee(Sender, Invitee)
+  | restart
+
+type StaffSteps = List<StaffStep> where it.size <= 12
+
+// Someone who has been invited and hasn't accepted, with their newest link.
+data Waiting { sender: Sender, code: Text }
+
+fn is_serving(admin: TestClient, sender: Sender) -> Bool {
+  person = listed(admin, sender.name)
+  person.role is :manager and not person.is_disabled
+}
+
+test "an invitation lasts just as long as its last sender stays a manager" (steps: StaffSteps)
+    with scenarios {
+  play(() => {
+    admin = signed_in("admin")
+    ids = Sender.all.map(it => invited(it.name, :manager).1)
+    var waiting = Map<Invitee, Waiting>(), accepted = Set<Invitee>()
+    opening: List<StaffStep> = [:invite(:mo, :pat, :manager), :invite(:al, :quinn, :adjuster)]
+    ending: List<StaffStep> = [:set_disabled(:mo, true), :give_role(:al, :adjuster)]
+    for step in opening + steps + ending {
+      match step {
+        :invite(sender, who, role) => if is_serving(admin, sender) and not accepted.has(who) {
+          code = send_invitation(signed_in(sender.name), who.name, role)
+          waiting[who] = Waiting { sender, code }
+        }
+        :accept(who) => if waiting.swap_remove(who) is some(invitation) {
+          expect can_accept(invitation.code)
+          accepted.add(who)
+        }
+        :give_role(sender, role) => admin.send(Server.people.set_role(ids[Int(sender)], role))
+        :set_disabled(sender, is_disabled) =>
+          admin.send(Server.people.set_disabled(ids[Int(sender)], is_disabled))
+        :promote_invitee(sender, who) => if is_serving(admin, sender) and waiting.has(who) {
+          signed_in(sender.name).send(Server.people.set_role(id_of(admin, who.name), :manager))
+        }
+        :restart => {
+          scenarios.kill()
+          scenarios.start([])
+        }
+      }
+
+      for _, invitation in waiting {
+        if not is_serving(admin, invitation.sender) { expect not can_accept(invitation.code) }
+      }
+
+      waiting.retain((_, invitation) => is_serving(admin, invitation.sender))
+      everyone = admin.send(Server.people.list())
+      for who in Invitee.all {
+        is_invited = everyone.first_where(it => it.name == who.name)?.is_invited
+        expect (is_invited == true) == waiting.has(who)
+        expect (is_invited == false) == accepted.has(who)
+      }
+    }
+  })
+}
+
+test "a manager who invites someone just as they leave, or as it's accepted, leaves no invitation"
+    with scenarios {
+  play(() => {
+    (admin, (mo, mo_id)) = (signed_in("admin"), invited("mo", :manager))
+    code = send_invitation(mo, "pat", :manager)
+    rivals = [
+      (mo, Server.people.invite("quinn", "quinn@example.com", :manager)),
+      (
+        admin,
+        each(Server.people.set_disabled(mo_id, true), Server.people.set_role(mo_id, :adjuster)),
+      ),
+      (anonymous(), Server.reset.set_password(code, "a-password")),
+    ]
+    statuses = simulate(only: [], () => {
+      tasks.map_index(3, i => rivals[i].0.post_call(rivals[i].1).status())
+    })
+
+    everyone = admin.send(Server.people.list())
+    expect statuses[1] == 200 and everyone.all(it => not it.is_invited)
+    expect everyone.any(it => it.name == "pat") == (statuses[2] == 200)
   })
 }
