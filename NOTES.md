@@ -40,6 +40,10 @@ Reporting
 21. A report within seven days of one of the reporter's own claims brings a warning, and saves nothing until they've been shown each such claim and have chosen to go on. No warning depends on another account's claim, even for a reporter who is on the staff.
 22. Going on frees no payment. It isn't a mark, and changes no other claim or its history.
 
+Invitations
+
+23. Disabling or demoting a manager leaves no invitation of theirs that can be accepted. An invitation belongs to whoever sent it last, and enabling or promoting them again brings none back.
+
 ## Other rules that a user would notice
 - The running total is after the deductible: all that has been paid on the claim, plus the settlement that's being signed. A limit that equals it covers it.
 - A claim keeps the terms that were in force when it was reported. Until its first settlement, a manager may move someone else's to the current ones.
@@ -63,6 +67,7 @@ Reporting
 - On someone else's claim, staff see those near it, and the author, time and reason of each mark that stands. On their own claim they see neither, though they can open the other claim of the pair, as they can any.
 - A manager's desk flags each ready claim whose payment waits for a mark, even one that they can't make, and has a tray for those.
 - A new adjuster can't sign until a manager gives them a limit, and they lose it if their role changes or their account is disabled. They can't be given another until it's enabled.
+- When a manager is disabled or given another role, each of their invitations that hasn't been accepted is withdrawn, whatever its role. It's recorded as if the manager who made that change had withdrawn it by hand. Its sender is found in the record, so one that's older than the record has to be withdrawn by hand. So do those of managers who left before rule 23, unless one who is still a disabled manager is given another role.
 - The record has the newest first, with each name and email address as it was then. It includes a withdrawn invitation, a manager whom ADMIN_EMAIL added, and a limit that went with a role or a disabled account. It leaves out joining, disabling and enabling, and a save that changed nothing.
 - Above the signature, and again when they confirm it, staff are told if the claim's terms differ from the current ones. That doesn't stop them.
 - A loss or a purchase can't be dated in the future, going by the time zone that's furthest ahead. A loss's story can be corrected until the first settlement, and so can its day, cause and address, if no item has a ruling. Any change to how the address is spelled counts.

@@ -5,7 +5,7 @@ A home insurance claim file, written in Stet. A policyholder reports a loss, and
 ## Starting it
     ADMIN_EMAIL=you@example.com ADMIN_PASSWORD=… stet run --watch    # then open http://127.0.0.1:8081
 
-That account is the first claims manager. Check the starting figures under Terms, and then invite adjusters under People and give each a signing limit. Policyholders join by themselves, with a code that's mailed to them, and `stet run` prints the mail. Any manager can demote or disable another. `stet run --watch` and the tests need Node 22.15 or later, and the scripts need Python 3.9.
+That account is the first claims manager. Check the starting figures under Terms, and then invite adjusters under People and give each a signing limit. Policyholders join by themselves, with a code that's mailed to them, and `stet run` prints the mail. Any manager can demote or disable another, which withdraws that one's open invitations. `stet run --watch` and the tests need Node 22.15 or later, and the scripts need Python 3.9.
 
     stet prove --thorough && stet test --thorough --scripts    # a change has to pass both
 
@@ -75,6 +75,7 @@ For the requests that the server takes today:
 - Privacy where its proof stops: the routes for accounts, people and the record, a history's paging, sending a photo's bytes, mail, what staff's changes copy, and that no other reply shows the limit that's saved with a signature. The tests in src/access.tests find each route by themselves.
 - That a proposal changes whenever the loss or a ruling does, so that a signature from an old screen is refused even if the sum is the same.
 - That an item is no longer as an adjuster saw it once one of its photos is removed, or the loss's day, cause or address changes.
+- That a manager's open invitations, and no others, are withdrawn when they're disabled or demoted.
 - That only an enabled adjuster has a signing limit, and whom staff are told can sign.
 - The role that the record says someone had before, and its entries for a withdrawn invitation and for a manager whom ADMIN_EMAIL added.
 - What staff are shown of near claims and marks, which claims the desk says are waiting for one, and the warning that a claim's terms aren't the current ones.

@@ -93,12 +93,20 @@ export mutation withdraw(staff: Staff, edit db: State, edit tx: Tx, id: Text) {
   change_limit(edit db, edit tx, whose, none)
 }
 
+// Otherwise a manager who leaves could keep a way in.
+fn withdraw_all_from(staff: Staff, edit db: State, edit tx: Tx, sender_id: Str) {
+  for id in record.last_invited_by(db, sender_id) {
+    if tx.members.get(id)?.invited == true { withdraw(staff, edit db, edit tx, id) }
+  }
+}
+
 export mutation set_role(staff: Staff, edit db: State, edit tx: Tx, id: Text, role: Role) {
   (whose, was) = (record.party(db, tx, id), role_of(tx, id))
   if was == role and id != staff.id { return }  // Their own account is refused below.
   members.set_role(edit tx, id, role.rank(), members.as_staff(staff), database)
   record.add(edit db, edit tx, :role(whose, was, some(role), :by_hand))
   if role is not :adjuster { change_limit(edit db, edit tx, whose, none) }
+  if was is some(:manager) { withdraw_all_from(staff, edit db, edit tx, id) }
 
   // A repeated request mustn't bring back a reply that was meant for their old role.
   tx.withhold_stored_responses(id)
@@ -145,6 +153,7 @@ export mutation set_disabled(
   if is_disabled {
     members.disable(edit tx, id, members.as_staff(staff), database)
     change_limit(edit db, edit tx, record.party(db, tx, id), none)
+    if role_of(tx, id) is some(:manager) { withdraw_all_from(staff, edit db, edit tx, id) }
   } else {
     members.enable(edit tx, id, members.as_staff(staff), database)
   }

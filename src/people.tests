@@ -266,6 +266,22 @@ test "demoting a manager withdraws the invitations that they sent last" with sce
   })
 }
 
+test "an invitation that has expired, or whose account is disabled, is withdrawn too"
+    with scenarios {
+  play(() => {
+    (al, (mo, mo_id)) = (signed_in("admin"), invited("mo", :manager))
+    _ = send_invitation(mo, "pat", each(Role.all))
+    if each(true, false) {
+      al.send(Server.people.set_disabled(id_of(al, "pat"), true))
+    } else {
+      wait(169h)
+    }
+
+    signed_in("admin").send(Server.people.set_disabled(mo_id, true))
+    expect signed_in("admin").send(Server.people.list()).all(it => it.name != "pat")
+  })
+}
+
 type Sender = al | mo
 type Invitee = pat | quinn
 

@@ -30,6 +30,17 @@ pub fn add(edit db: State, edit tx: Tx, change: Change) {
   db.record.insert(tx.new_id(), entry)
 }
 
+// The ids of those whose latest invitation this manager sent, even if it's no longer open.
+pub fn last_invited_by(db: State, sender_id: Str) -> List<Text> {
+  var senders = Map<Text, Text>()
+  for row in db.record.all() {
+    entry = row.value()
+    if entry.change is :role(whose, _, _, :invitation) { senders[whose.id] = entry.author.id }
+  }
+
+  senders.filter((_, id) => id == sender_id).keys()
+}
+
 pub data Line { key id: Text, author: Party, at: Moment, change: Change }
 
 pub Line is fields.Fields
