@@ -556,3 +556,55 @@ test "someone with 50 claims is refused, and isn't asked to go on" with scenario
     }
   })
 }
+
+// ## The range of a day of loss
+
+const too_early = "That's too long ago. The earliest day allowed is 2022-03-02."
+const after_report = "That's after this claim was reported. Please report a new loss instead."
+
+test "a report for a day that's too early is refused at its field, with no warning"
+    with scenarios, test_tabs {
+  play(() => {
+    ann = joined("ann")
+    for date in ["0024-04-03", "1900-01-01", "2022-03-01"] {
+      expect reporting(ann, at_elm(date)).texts(css(".field-error")) == [too_early]
+    }
+
+    id = saved_id(reporting(ann, at_elm("2022-03-02")))
+    tab = reporting(ann, at_elm("2022-03-01"))
+    expect tab.texts(css(".field-error")) == [too_early] and not tab.is_visible(go_on)
+    expect ann.send(Server.claims.report(at_elm("2022-03-01"), [id])) fails e
+      and e.message == too_early
+    expect claim_count(ann) == 1
+  })
+}
+
+test "a blank claim can't keep old terms for a later loss" with scenarios, test_tabs {
+  play(() => {
+    (ann, jo) = (joined("ann"), adjuster_with("jo", 10_000))
+    id = claim_with(ann, [])
+    set_deductible(signed_in("admin"), 2_000)
+    wait(120h)
+
+    tab = ann.open_tab("/claims/{id}?show=loss")
+    tab.click("Correct the details")
+    for (date, refusal) in [
+      ("2027-03-02", after_report),
+      ("2027-03-05", after_report),
+      ("2027-03-07", "That day hasn't come yet."),
+      ("2022-03-01", too_early),
+    ] {
+      tab.type("Day it happened", date)
+      tab.click("Save")
+      expect tab.texts(css(".field-error")) == [refusal]
+    }
+
+    for date in ["2022-03-02", "2027-03-01"] { correct_loss(ann, id, burst_pipe(date)) }
+    warned = reporting(ann, Loss { ..burst_pipe("2027-03-05"), cause: :fire })
+    warned.click(go_on)
+    fire = saved_id(warned)
+    send_more(ann, fire, [thing("Sofa", :furniture, 3_000)])
+    accept_and_sign(jo, fire)
+    expect paid_on(ann, fire) == 1_000
+  })
+}

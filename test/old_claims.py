@@ -26,8 +26,21 @@ def check_invitations(manager):
     assert invitees() == ["Quinn"]
 
 
+def check_early_day(ann, claim):
+    def correct(expected_status, **changes):
+        was = ann.call("overview/of_claim", id=claim)["loss"]
+        return ann.call("claims/correct", expected_status, id=claim, edited={"was": was, "now": was | changes})
+
+    assert correct(200, story="A small fire.", cause="other")["date"] == "0024-04-03"
+    assert correct(400, date="0024-04-04")["message"].endswith("The earliest day allowed is 2022-01-10.")
+    assert correct(200, date="2024-04-03")["date"] == "2024-04-03"
+
+
 def go_on_from_old_claims():
-    check_invitations(signed_in("admin@example.com"))
+    manager, ann = signed_in("admin@example.com"), signed_in("ann@example.com")
+    check_invitations(manager)
+    _, blank = ann.call("lists/mine")
+    check_early_day(ann, blank["id"])
 
 
 if __name__ == "__main__":
