@@ -1,5 +1,6 @@
 // The rules about how a claim may change, which `State.rules` holds every mutation to. They're
 // written apart from the mutations and from access.stet, so that a slip there isn't here too.
+import time
 import ../share/items { Item, Listing }
 import ../share/losses { Loss }
 import ../share/money { Amount }
@@ -24,6 +25,21 @@ pub fn opens_blank(file: ClaimFile, actor: Actor, current: Terms) -> Bool {
     and file.open_items.size == 0
     and file.ledger.settlements.is_empty()
     and file.ledger.terms == current
+}
+
+// The day of the report goes by the time zone that's furthest ahead.
+fn has_day_in_range(file: ClaimFile) -> Bool {
+  reported_on = time.date(file.reported_at + 14h)
+  0 <= Int(reported_on.day_number()) - Int(file.loss.date.day_number()) <= 1_825
+}
+
+pub fn opens_in_range(file: ClaimFile, now: Moment) -> Bool {
+  file.reported_at == now and has_day_in_range(file)
+}
+
+// A claim that was saved with a day outside its range may keep that day.
+pub fn keeps_day_in_range(was: ClaimFile, now: ClaimFile) -> Bool {
+  now.reported_at == was.reported_at and (now.loss.date == was.loss.date or has_day_in_range(now))
 }
 
 pub fn may_be_discarded(file: ClaimFile, actor: Actor) -> Bool {

@@ -21,6 +21,7 @@ import ./rules {
   only_adjuster_rules, only_holder_lists, opens_blank, pays_what_is_due, remembers_sending,
   reopens_nothing, settles_items_once, signer_could_pay_as_listed, signer_has_authority,
   corrects_within_bounds, lists_fitting_receipts, stays_within_limits, takes_deductible_once,
+  keeps_day_in_range, opens_in_range,
 }
 
 // A form shows the message that follows each `where`.
@@ -195,6 +196,15 @@ pub State is saved_state.Stored {
     kept_opening =
       tx.keeps_rule("a claim starts blank, and stays in its reporter's name", opened_fairly)
     proved require kept_opening
+
+    days_fit = claims.all_changes(before.claims, (_, old_row, new_row) => match (old_row, new_row) {
+      (none, some(row)) => opens_in_range(inside(row), tx.now)
+      (some(was), some(now)) => keeps_day_in_range(inside(was), inside(now))
+      (_, none) => true
+    })
+
+    kept_days = tx.keeps_rule("a day of loss is in the 1,825 days up to its report", days_fit)
+    proved require kept_days
 
     no_stranger = all_edits(before, after, tx, (_, _, who) => who.is_involved())
     kept_no_stranger = tx.keeps_rule("no policyholder changes another's claim", no_stranger)

@@ -11,10 +11,12 @@ import ./listing { sofa, television }
 import ./record { Party }
 import ./replacing { bought, six_chairs }
 
+fn moment(text: Str) -> Moment { time.parse(text) else panic("that's a moment") }
+
 fn blank_file() -> ClaimFile {
   ClaimFile {
     loss: burst_pipe(),
-    reported_at: Moment.epoch(),
+    reported_at: moment("2027-03-01T09:00:00Z"),
     ledger: Ledger { terms: starting_terms },
   }
 }
@@ -179,8 +181,11 @@ test "the record is only added to, in a manager's own name" (role: Role) {
   expect not is_allowed(before, "bo", role, db => db.record.remove("a"))
 }
 
-fn may_open(user_id: Str, file: ClaimFile) -> Bool {
-  is_allowed(State {}, user_id, :policyholder, db => db.claims.put("1", Private("ann", file)))
+fn may_open(user_id: Str, file: ClaimFile, at: Moment? = none) -> Bool {
+  var after = State {}, tx = saved_state.fake_tx(user_id, at else file.reported_at)
+  after.claims.put("1", Private("ann", file))
+  saved_state.run_rules(State {}, after, edit tx)
+  tx.broken_rule is none
 }
 
 test "a claim starts blank, and stays in its reporter's name" {
@@ -196,6 +201,31 @@ test "a claim starts blank, and stays in its reporter's name" {
     :manager,
     db => db.claims.put("1", given_away),
   )
+}
+
+test "a day of loss is in the 1,825 days up to its report, unless it was saved before" {
+  // The next day begins at 10:00 UTC in the zone that's furthest ahead.
+  (at, first, last) =
+    each(("09:59:59", "2022-03-02", "2027-03-01"), ("10:00:00", "2022-03-03", "2027-03-02"))
+  day = each(
+    "0024-04-04",
+    "2022-03-01",
+    "2022-03-02",
+    "2022-03-03",
+    "2027-03-01",
+    "2027-03-02",
+    "2027-03-03",
+  )
+  reported_at = moment("2027-03-01T{at}Z")
+  is_in_range = first <= day <= last
+  expect may_open("ann", ClaimFile { ..blank_file(), reported_at, loss: burst_pipe(day) })
+    == is_in_range
+
+  slip = ClaimFile { ..blank_file(), reported_at, loss: burst_pipe("0024-04-03") }
+  expect may_edit(slip, "ann", :policyholder, it => revise(edit it, burst_pipe(day))) == is_in_range
+  expect may_edit(slip, "ann", :policyholder, it => { it.loss.story = "It burned." })
+  expect not may_edit(slip, "ann", :policyholder, it => { it.reported_at = reported_at + 24h })
+  expect not may_open("ann", blank_file(), at: reported_at)
 }
 
 test "only its policyholder discards a claim, and only if nothing was sent" (role: Role) {
