@@ -44,6 +44,10 @@ Invitations
 
 23. Disabling or demoting a manager leaves no invitation of theirs that can be accepted. An invitation belongs to whoever sent it last, and enabling or promoting them again brings none back.
 
+Days
+
+24. No report or correction gives a claim a day of loss outside its range. That's from 1,825 days before the day that the claim was reported up to that day, both included, going by the time zone that's furthest ahead.
+
 ## Other rules that a user would notice
 - The running total is after the deductible: all that has been paid on the claim, plus the settlement that's being signed. A limit that equals it covers it.
 - A claim keeps the terms that were in force when it was reported. Until its first settlement, a manager may move someone else's to the current ones.
@@ -71,6 +75,7 @@ Invitations
 - The record has the newest first, with each name and email address as it was then. It includes a withdrawn invitation, a manager whom ADMIN_EMAIL added, and a limit that went with a role or a disabled account. It leaves out joining, disabling and enabling, and a save that changed nothing.
 - Above the signature, and again when they confirm it, staff are told if the claim's terms differ from the current ones. That doesn't stop them.
 - A loss or a purchase can't be dated in the future, going by the time zone that's furthest ahead. A loss's story can be corrected until the first settlement, and so can its day, cause and address, if no item has a ruling. Any change to how the address is spelled counts.
+- A day of loss that's too early is refused at its field, with the earliest one allowed. A correction to a day that has come, but is after the report, is told to report a new loss. A claim that was saved with a day outside its range works like any other, and only a changed day has to be in range.
 - The warning gives each claim's reference, cause, day and address, in the order that they were reported, with a link that opens in a new tab. It says to add belongings from the same loss to that claim, and that a separate claim has its own deductible and may have to wait for a manager. Going back keeps what was typed.
 - If another of their claims has become near since the warning appeared, going on shows the warning afresh. Otherwise it saves the report, whose history says that it was reported as a separate loss, with the references that were shown. That leaves out a claim that has been discarded since, and if all have, it says only that the loss was reported.
 - A report that's refused for its day, or because the account is full, gets that refusal and no warning. Correcting a loss brings no warning.

@@ -35,6 +35,7 @@ For every change that the server can make, including any that's added later:
 - Only an adjuster signs, and never on their own claim. Their limit has to cover the running total, and also what that would be with this settlement's items accepted as listed.
 - So corrections and declines never cut one settlement's payment by more than its signer's limit. That doesn't count cuts in earlier settlements, or wear that a receipt would have won back later.
 - No payment is signed beside a near claim that has paid, unless that pair has a mark. Only a manager who holds neither claim adds one, in their own name, and it lapses for good when either's day, cause or address changes. Boiling an address down to its letters and digits is only tested.
+- A new or changed day of loss is from 1,825 days before its claim was reported up to that day. The time of a report is the real one, and never changes.
 - While an item has a ruling, the loss's day, cause and address don't change.
 - Each change to the terms or to a signing limit adds an entry to the record, with the real values before and after, whose limit it is, and the real author's account and time. No entry is edited or removed. The names and email addresses in an entry are only tested.
 - A settlement covers just the items that were sent, and each needs a ruling first. It counts an accepted item as listed, a corrected one as corrected, and a declined one not at all. No item is settled twice, though only staff can notice a belonging that's listed twice.
@@ -49,7 +50,7 @@ For the requests that the server takes today:
 - **Staff with claims of their own.** Their own statements leave out the signer's limit and who may sign, and their own claims don't list the near claims and marks that other staff see. They can still open any claim.
 - **The warning.** It lists exactly the reporter's own claims within seven days, oldest report first, each with its cause, day and address. Going on adds the same blank claim as any report, and changes no mark, no other claim and no other claim's history.
 - **Fair requests are saved.** Each of these is saved if it meets its conditions, and otherwise it's refused. A full account can still be refused, since the quotas are checked afterward.
-  - A report: its day has come, the reporter has no claim for that day, and the page says that they were shown each claim in the warning.
+  - A report: its day is in range, the reporter has no claim for that day, and the page says that they were shown each claim in the warning.
   - A ruling: an adjuster gives it on someone else's sent item, which is still as they saw it. A correction has to change something. For a receipt, it has to keep the day and stay within the number that's left to replace.
   - A new receipt: it's the policyholder's, it keeps the rules for receipts above, its day has come, and the claim has fewer than 1,000 unsettled items.
   - A signature: each sent item has a ruling, the adjuster signs what's now proposed, and the rules above about signers and near claims allow it.
@@ -80,6 +81,7 @@ For the requests that the server takes today:
 - The role that the record says someone had before, and its entries for a withdrawn invitation and for a manager whom ADMIN_EMAIL added.
 - What staff are shown of near claims and marks, which claims the desk says are waiting for one, and the warning that a claim's terms aren't the current ones.
 - That fair requests other than reports, rulings, new receipts, signatures and marks are saved.
+- What a refusal of a day of loss says, and that a claim which was saved with a day outside its range can still be corrected.
 - That the page shows the warning, and says that a claim was shown only when they choose to go on.
 - The references in a warning and in the new claim's history, and that a full account is refused before any warning.
 - What's still to claim, the last day to buy as it's shown, each item's count of those replaced and the wear on the rest, and when a statement names the ceiling.

@@ -8,11 +8,11 @@ import sys
 
 sys.dont_write_bytecode = True
 sys.path.insert(0, os.path.join(os.path.dirname(os.path.abspath(__file__)), "..", "test"))
-from largest_claim import LARGEST_ITEM, MOST_ITEMS, on_new_server, settle_largest_claim
+from largest_claim import LARGEST_ITEM, MOST_ITEMS, day_after_first, on_new_server, settle_largest_claim
 
 
 def replace_all(holder, adjuster, claim, item_ids, quantity):
-    purchase = {"quantity": quantity, "spent": 9_999_000_000, "day": "2020-12-31"}
+    purchase = {"quantity": quantity, "spent": 9_999_000_000, "day": day_after_first(365)}
 
     def add_receipt(item_id, expected_status=200):
         return holder.call("replacing/add", expected_status, id=claim, item_id=item_id, purchase=purchase)

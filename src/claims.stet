@@ -42,7 +42,8 @@ export mutation report(
 
   id = tx.new_id()
   if db.claims.has(id) { panic("a new id hasn't been used") }
-  check_date(db, user.id, id, loss.date, tx.now)
+  check_in_range(loss.date, reported_at: tx.now, now: tx.now)
+  check_day_is_free(db, user.id, id, loss.date)
   deed = check_warned(db, user, loss.date, shown_ids)
   file = ClaimFile { loss, reported_at: tx.now, ledger: Ledger(db.terms) }
   opened = access.OpenClaim { id, holder_id: user.id, file }
@@ -51,7 +52,7 @@ export mutation report(
   id
 }
 
-// Its day has come, and each of the holder's claims that's near it is for another day and was
+// Its day is in range, and each of the holder's claims that's near it is for another day and was
 // shown.
 spec fn is_fair_report(
   db: State,
@@ -60,7 +61,7 @@ spec fn is_fair_report(
   shown_ids: [Text],
   now: Moment,
 ) -> Bool {
-  not is_in_future(loss.date, now) and every id: Text {
+  is_in_range(loss.date, now) and every id: Text {
     if db.claims.row(id)?.owner == holder_id and near.is_near(db, holder_id, loss, id) {
       db.saved_file(id)?.loss.date != loss.date and shown_ids.has(id)
     }
@@ -158,7 +159,11 @@ export mutation correct(
   var opened = access.claim_for(db, user, id, :list)
   check_unsettled(opened.file)
   loss = edited.over(opened.file.loss)
-  check_date(db, user.id, id, loss.date, tx.now)
+  if loss.date != opened.file.loss.date {
+    check_in_range(loss.date, opened.file.reported_at, tx.now)
+    check_day_is_free(db, user.id, id, loss.date)
+  }
+
   if loss != opened.file.loss {
     earlier = if opened.file.was_sent { replaced_details(opened.file.loss, loss) } else { "" }
     history.record(edit db, edit tx, opened, "corrected the details of the loss.{earlier}")
@@ -226,16 +231,42 @@ pub fn is_in_future(date: time.Date, now: Moment) -> Bool {
   date > time.date(now + furthest_ahead_of_utc)
 }
 
-fn check_date(db: State, holder_id: Str, id: Str, date: time.Date, now: Moment) {
-  claim if db.claims.row(id) is none {
-    succeeds
-      == (not is_in_future(date, now) and every other_id: Text {
-        db.claims.row(other_id)?.owner != holder_id or db.saved_file(other_id)?.loss.date != date
-      })
-  }
+const most_days_before_report = 1_825
+
+spec fn is_in_range(date: time.Date, reported_at: Moment) -> Bool {
+  0 <= Int(time.date(reported_at + 14h).day_number()) - Int(date.day_number()) <= 1_825
+}
+
+fn check_in_range(date: time.Date, reported_at: Moment, now: Moment) {
+  claim succeeds == (is_in_range(date, reported_at) and not is_in_future(date, now))
 
   if is_in_future(date, now) {
     fail calls.invalid("That day hasn't come yet.", field: "date")
+  }
+
+  // Otherwise a blank claim could hold on to old terms for a later loss.
+  if is_in_future(date, reported_at) {
+    fail calls.invalid(
+      "That's after this claim was reported. Please report a new loss instead.",
+      field: "date",
+    )
+  }
+
+  earliest = time.date(reported_at + furthest_ahead_of_utc).plus_days(-most_days_before_report)
+    else panic("no claim was reported in the calendar's first years")
+  if date < earliest {
+    fail calls.invalid(
+      "That's too long ago. The earliest day allowed is {earliest}.",
+      field: "date",
+    )
+  }
+}
+
+fn check_day_is_free(db: State, holder_id: Str, id: Str, date: time.Date) {
+  claim if db.claims.row(id) is none {
+    succeeds == every other_id: Text {
+      db.claims.row(other_id)?.owner != holder_id or db.saved_file(other_id)?.loss.date != date
+    }
   }
 
   if db.claims.find(it => it.loss, (Text(holder_id), date)) is some((other_id, _))

@@ -23,6 +23,11 @@ pub fn burst_pipe(date: Str = "2027-02-26") -> Loss {
   }
 }
 
+// These days are too far apart to be near each other, or any day after August 2024.
+fn distant_day(number: Int) -> Text {
+  "{burst_pipe("2023-01-01").date.plus_days(10 * number) else panic("that's a date")}"
+}
+
 // Goes on past any warning.
 pub fn report_anyway(holder: TestClient, loss: Loss) -> Text {
   shown_ids = holder.send(Server.claims.near_day(loss.date)).map(it => copy it.id)
@@ -101,9 +106,9 @@ test "a policyholder gets 50 claims, even if they race, and a neighbor isn't aff
     with scenarios {
   play(() => {
     ann = joined("ann")
-    ids = List.filled_by(49, i => claim_with(ann, [], date: "{1970 + i}-01-01"))
+    ids = List.filled_by(49, i => claim_with(ann, [], date: distant_day(i)))
     replies =
-      tasks.map_index(3, i => ann.post_call(Server.claims.report(burst_pipe("{2020 + i}-01-01"))))
+      tasks.map_index(3, i => ann.post_call(Server.claims.report(burst_pipe(distant_day(49 + i)))))
     expect replies.map(it => it.status()).sorted() == [200, 409, 409]
     expect claim_with(ann, []) fails e
       and e.message == "You have as many claims as one account can hold."
@@ -544,7 +549,7 @@ test "made-up ids don't get past a warning, or into the history" with scenarios 
 test "someone with 50 claims is refused, and isn't asked to go on" with scenarios, test_tabs {
   play(() => {
     (ann, a) = ann_and_her_claim()
-    for year in 1970..1970 + 48 { _ = claim_with(ann, [], date: "{year}-01-01") }
+    for number in 0..48 { _ = claim_with(ann, [], date: distant_day(number)) }
     tab = reporting(ann, at_elm("2025-03-12"))
     expect warned_of(tab) == [reference(a)]
 

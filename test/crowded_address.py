@@ -4,7 +4,7 @@ import sys
 from concurrent.futures import ThreadPoolExecutor
 
 sys.dont_write_bytecode = True
-from largest_claim import LARGEST_ITEM, invited, on_new_server, signed_in
+from largest_claim import LARGEST_ITEM, day_after_first, invited, on_new_server, signed_in
 
 ACCOUNTS = 30
 DAYS = 8
@@ -15,7 +15,7 @@ LONGEST_REASON = "\N{GEM STONE}" * 500
 
 
 def loss_on(day):
-    return {"cause": "fire", "date": f"2020-01-{day:02}", "address": LONGEST_ADDRESS, "story": "s"}
+    return {"cause": "fire", "date": day_after_first(day), "address": LONGEST_ADDRESS, "story": "s"}
 
 
 def report(holder, day):

@@ -1,11 +1,10 @@
 #!/usr/bin/env python3
 """Has one policyholder save all that they can on the built server, which must go on serving others."""
-import datetime
 import sys
 from concurrent.futures import ThreadPoolExecutor
 
 sys.dont_write_bytecode = True
-from largest_claim import invited, on_new_server, signed_in
+from largest_claim import day_after_first, invited, on_new_server, signed_in
 
 LONGEST_TEXT = "\N{GEM STONE}" * 2_000
 MOST_CALLS = 40_000
@@ -14,12 +13,12 @@ DEVICES = 8
 
 def loss(number):
     """These are too far apart to bring a warning, which would end a flood early."""
-    day = datetime.date(2020, 1, 1) - datetime.timedelta(8 * number)
-    return {"cause": "fire", "date": str(day), "address": "a" * 200, "story": LONGEST_TEXT}
+    day = day_after_first(8 * number)
+    return {"cause": "fire", "date": day, "address": "a" * 200, "story": LONGEST_TEXT}
 
 
 def refusal_of_near_report(holder):
-    return holder.call("claims/report", 400, loss=loss(0) | {"date": "2020-01-02"})
+    return holder.call("claims/report", 400, loss=loss(0) | {"date": day_after_first(-1)})
 
 
 def repeat_until_refused(post):
@@ -38,6 +37,7 @@ def flood_with_claims():
     manager = signed_in("admin@example.com")
     vandal = invited(manager, "policyholder")
     repeat_until_refused(lambda number: vandal.post("claims/report", loss=loss(number)))
+    assert len(vandal.call("lists/mine")) == 50
     assert refusal_of_near_report(vandal)["message"].startswith("You have as many claims")
     desk = manager.call("lists/desk", tray="everything", query={})
     manager.call("claims/details", id=desk["page"]["rows"][0]["id"])

@@ -1,5 +1,6 @@
 #!/usr/bin/env python3
 """Takes the largest claim that's allowed through the built server, from its report to its signature."""
+import datetime
 import http.client
 import json
 import os
@@ -20,6 +21,14 @@ LARGEST_ITEM = {
     "years": 999,
     "months": 11,
 }
+
+
+# The built server has the real clock, and a loss can't be over 1,825 days old.
+FIRST_DAY = datetime.date.today() - datetime.timedelta(1_000)
+
+
+def day_after_first(days):
+    return str(FIRST_DAY + datetime.timedelta(days))
 
 
 class Client:
@@ -78,7 +87,7 @@ def settle_largest_claim():
     adjuster_id = next(it["id"] for it in manager.call("people/list") if it["role"] == "adjuster")
     manager.call("people/set_signing_limit", id=adjuster_id, edited={"was": None, "now": 1_000})
 
-    loss = {"cause": "fire", "date": "2020-01-01", "address": "a" * 200, "story": "s" * 2_000}
+    loss = {"cause": "fire", "date": day_after_first(0), "address": "a" * 200, "story": "s" * 2_000}
     claim = holder.call("claims/report", loss=loss)
     item_ids = [holder.call("listing/add", id=claim, listed=LARGEST_ITEM) for _ in range(MOST_ITEMS)]
     refusal = holder.call("listing/add", 400, id=claim, listed=LARGEST_ITEM)

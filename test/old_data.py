@@ -9,7 +9,7 @@ import sys
 import tarfile
 
 sys.dont_write_bytecode = True
-from largest_claim import invited, on_new_server, signed_in
+from largest_claim import day_after_first, invited, on_new_server, signed_in
 
 ARCHIVES = os.path.join(os.path.dirname(os.path.abspath(__file__)), "data")
 
@@ -93,10 +93,10 @@ def go_on_from_old_data():
     assert newest["change"] == {"terms": [was, edited["now"]]}
 
     bob = invited(manager, "policyholder", "bob")
-    loss = {"cause": "burst_pipe", "date": "2025-03-01", "address": "2 Oak Rd", "story": "A leak."}
+    loss = {"cause": "burst_pipe", "date": day_after_first(0), "address": "2 Oak Rd", "story": "A leak."}
     his = bob.call("claims/report", loss=loss)
     assert pay_for(bob, jo, his, [SOFA, TABLE]) == 1_740
-    assert bob.call("overview/of_claim", id=his)["payback"]["last_day"] == "2025-08-28"
+    assert bob.call("overview/of_claim", id=his)["payback"]["last_day"] == day_after_first(180)
     check_takes_no_receipt(ann, claim)
     check_first_statement(ann, claim)
 

@@ -95,7 +95,8 @@ pub view LossFields(edit loss: Draft<Loss>) {
         </select>
       </label>
     </div>
-    <Field label="Day it happened" type="date" value={edit @loss.date} required/>
+    // With no `min`, a year such as 0024 wouldn't reach the server, which gives the earliest day.
+    <Field label="Day it happened" type="date" min="0001-01-01" value={edit @loss.date} required/>
   </div>
   <Field
     label="Address of the home"
