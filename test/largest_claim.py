@@ -116,7 +116,7 @@ def on_new_server(scene, **more_settings):
         )
     try:
         logged(r"(listening)")
-        scene()
+        return scene()
     finally:
         server.terminate()
         server.wait()

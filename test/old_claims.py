@@ -36,10 +36,18 @@ def check_early_day(ann, claim):
     assert correct(200, date="2024-04-03")["date"] == "2024-04-03"
 
 
+def check_reference(manager, summary, reference):
+    assert summary["reference"] == reference
+    found = manager.call("lists/desk", tray="everything", query={"search": reference})["page"]
+    assert [it["id"] for it in found["rows"]] == [summary["id"]]
+
+
 def go_on_from_old_claims():
     manager, ann = signed_in("admin@example.com"), signed_in("ann@example.com")
     check_invitations(manager)
-    _, blank = ann.call("lists/mine")
+    settled, blank = ann.call("lists/mine")
+    check_reference(manager, settled, "MG-C595A7")
+    check_reference(manager, blank, "MG-3B78B0")
     check_early_day(ann, blank["id"])
 
 
