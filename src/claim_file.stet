@@ -209,4 +209,4 @@ pub fn ClaimFile.settle(edit self, signature: Signature) {
 
 // What people call a claim. It's the random end of the id, since a serial number would tell a
 // policyholder how many claims others have made.
-pub fn reference(id: Str) -> Text { "MG-{id[id.size - 6..].upper_ascii()}" }
+pub fn reference(id: Str) -> Text { "MG-{id.last_bytes(6).upper_ascii()}" }

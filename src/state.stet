@@ -34,14 +34,16 @@ pub data Event { author_id: Text, at: Moment, text: Text, is_message: Bool }
 // The last two find near claims, by whether they've paid and the number of their day.
 pub data ClaimIndexes {
   holder: store.Index<Text>,
+  reference: store.Index<Text>,
   loss: store.Index<(Text, time.Date)>,
   holder_and_day: store.Index<(Text, Bool, Int)>,
   address_and_day: store.Index<(Text, Bool, Int)>,
 }
 
 pub ClaimIndexes is store.Indexes<Text, Private<ClaimFile>> {
-  fn add_keys(edit self, _id: Text, stored: Private<ClaimFile>) {
+  fn add_keys(edit self, id: Text, stored: Private<ClaimFile>) {
     @holder.add(stored.owner)
+    @reference.add(claim_file.reference(id))  // Older claims may share one.
 
     // A second claim for the same loss would get a second set of limits.
     file = stored.read_for_index(@loss)
@@ -196,6 +198,17 @@ pub State is saved_state.Stored {
     kept_opening =
       tx.keeps_rule("a claim starts blank, and stays in its reporter's name", opened_fairly)
     proved require kept_opening
+
+    // A reference is random, so a report could break this by chance, and would then draw another.
+    has_own_reference = claims.all_changes(before.claims, (id, old_row, _) => {
+      old_row is not none or claims.count_by(it => it.reference, claim_file.reference(id)) == 1
+    })
+
+    tx.guard_rule(
+      "a new claim has its own reference",
+      has_own_reference,
+      message: "That wasn't saved. Please try again.",
+    )
 
     days_fit = claims.all_changes(before.claims, (_, old_row, new_row) => match (old_row, new_row) {
       (none, some(row)) => opens_in_range(inside(row), tx.now)

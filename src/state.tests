@@ -203,6 +203,25 @@ test "a claim starts blank, and stays in its reporter's name" {
   )
 }
 
+test "a new claim has its own reference, though older ones may share theirs" {
+  (first, second) = ("{"1".repeat(26)}c0fdd5", "{"2".repeat(26)}{each("c0fdd5", "c0fdd6")}")
+  var before = State {}, tx = saved_state.fake_tx("ann", blank_file().reported_at)
+  before.claims.put(first, Private("bo", blank_file()))
+  var after = copy before
+  after.claims.put(second, Private("ann", blank_file()))
+  saved_state.run_rules(before, after, edit tx)
+  expect (tx.broken_rule is none) == (claim_file.reference(first) != claim_file.reference(second))
+
+  var retold = blank_file()
+  retold.loss.story = "It burned."
+  expect is_allowed(
+    after,
+    "ann",
+    :policyholder,
+    db => db.claims.put(second, Private("ann", retold)),
+  )
+}
+
 test "a day of loss is in the 1,825 days up to its report, unless it was saved before" {
   // The next day begins at 10:00 UTC in the zone that's furthest ahead.
   (at, first, last) =
