@@ -44,9 +44,10 @@ Invitations
 
 23. Disabling or demoting a manager leaves no invitation of theirs that can be accepted. An invitation belongs to whoever sent it last, and enabling or promoting them again brings none back.
 
-Days
+Days and references
 
 24. No report or correction gives a claim a day of loss outside its range. That's from 1,825 days before the day that the claim was reported up to that day, both included, going by the time zone that's furthest ahead.
+25. A claim's reference never changes, and no new claim shares one. It doesn't show how many claims there are.
 
 ## Other rules that a user would notice
 - The running total is after the deductible: all that has been paid on the claim, plus the settlement that's being signed. A limit that equals it covers it.
@@ -76,6 +77,7 @@ Days
 - Above the signature, and again when they confirm it, staff are told if the claim's terms differ from the current ones. That doesn't stop them.
 - A loss or a purchase can't be dated in the future, going by the time zone that's furthest ahead. A loss's story can be corrected until the first settlement, and so can its day, cause and address, if no item has a ruling. Any change to how the address is spelled counts.
 - A day of loss that's too early is refused at its field, with the earliest one allowed. A correction to a day that has come, but is after the report, is told to report a new loss. A claim that was saved with a day outside its range works like any other, and only a changed day has to be in range.
+- A new claim's reference is "MG-" and 12 random hex digits. If they match another claim's, which is about 1 chance in 280 million when there are a million claims, the report isn't saved and its sender is asked to try again.
 - The warning gives each claim's reference, cause, day and address, in the order that they were reported, with a link that opens in a new tab. It says to add belongings from the same loss to that claim, and that a separate claim has its own deductible and may have to wait for a manager. Going back keeps what was typed.
 - If another of their claims has become near since the warning appeared, going on shows the warning afresh. Otherwise it saves the report, whose history says that it was reported as a separate loss, with the references that were shown. That leaves out a claim that has been discarded since, and if all have, it says only that the loss was reported.
 - A report that's refused for its day, or because the account is full, gets that refusal and no warning. Correcting a loss brings no warning.

@@ -16,6 +16,8 @@ Anyone may join, under any name, and the app has no list of policies. So **staff
 
 A receipt is only what the policyholder typed, and needs no photo. So **staff must check that the purchase is real,** and that one purchase isn't entered for two items.
 
+Each new claim has its own reference, with 12 letters and digits after "MG-". Claims that were saved with six keep theirs, **even if two match,** so go by the policyholder as well if a search finds both.
+
 The app can't know what one loss is. It calls two claims *near* if their days of loss are at most seven days apart, and they have the same policyholder or the same address, going by its letters and digits alone and ignoring case. Once one has paid anything, the other can't until a manager who holds neither marks them as separate losses. That rule has limits:
 - It goes by what the policyholder typed. Reports that are eight days apart aren't near, and nor are two accounts' reports for "1 Elm St" and "1 Elm Street". A policyholder can also move a claim out of range while it has no ruling or settlement.
 - Losses that really are separate can be near, such as those of neighbors who leave out their apartment numbers. "1-23 Elm St" and "12-3 Elm St" count as one address too. Each pair needs its own mark.
@@ -49,7 +51,7 @@ For the requests that the server takes today:
 - **Privacy.** Nothing that the server tells a policyholder about claims, photos, messages or terms depends on anyone else's claims, the current signing limits, the marks or the record. That includes refusals. Nor can their own changes copy any of that to where they could read it. A history shows no line from another claim, but how it's split into pages is only tested.
 - **Staff with claims of their own.** Their own statements leave out the signer's limit and who may sign, and their own claims don't list the near claims and marks that other staff see. They can still open any claim.
 - **The warning.** It lists exactly the reporter's own claims within seven days, oldest report first, each with its cause, day and address. Going on adds the same blank claim as any report, and changes no mark, no other claim and no other claim's history.
-- **Fair requests are saved.** Each of these is saved if it meets its conditions, and otherwise it's refused. A full account can still be refused, since the quotas are checked afterward.
+- **Fair requests are saved.** Each of these is saved if it meets its conditions, and otherwise it's refused. A full account can still be refused, and so can a report that draws a reference that's in use, since those are checked afterward.
   - A report: its day is in range, the reporter has no claim for that day, and the page says that they were shown each claim in the warning.
   - A ruling: an adjuster gives it on someone else's sent item, which is still as they saw it. A correction has to change something. For a receipt, it has to keep the day and stay within the number that's left to replace.
   - A new receipt: it's the policyholder's, it keeps the rules for receipts above, its day has come, and the claim has fewer than 1,000 unsettled items.
@@ -69,7 +71,7 @@ For the requests that the server takes today:
 ## What's checked at run time
 - A unique index refuses a policyholder's second claim for one day.
 - A correction to a receipt changes only its number and its sum.
-- Each change is checked against the rules in src/state.stet. Those are proved too, apart from the quotas on an account's claims and history, that only a manager gives out a role, and that the record gets an entry for each role that's given.
+- Each change is checked against the rules in src/state.stet. Those are proved too, apart from the quotas on an account's claims and history, that a new claim has its own reference, that only a manager gives out a role, and that the record gets an entry for each role that's given.
 - A new release won't start on saved photos or history that don't belong to their claim's policyholder.
 
 ## What's only tested
@@ -83,11 +85,12 @@ For the requests that the server takes today:
 - That fair requests other than reports, rulings, new receipts, signatures and marks are saved.
 - What a refusal of a day of loss says, and that a claim which was saved with a day outside its range can still be corrected.
 - That the page shows the warning, and says that a claim was shown only when they choose to go on.
+- That a claim's reference is the same everywhere, and after a restart or an upgrade.
 - The references in a warning and in the new claim's history, and that a full account is refused before any warning.
 - What's still to claim, the last day to buy as it's shown, each item's count of those replaced and the wear on the rest, and when a statement names the ceiling.
 - That data from before there were receipts opens and pays as it did. test/old_data.py starts the built server on some.
 - What the screens show, the figures on an overview and the desk, an estimate for items that have no ruling, what the history records, the limits on photos, and accounts.
-- Races, lost replies and crashes, and on the built server, a claim of 1,000 items and 2,000 receipts, 240 claims at one address, a warning of 14 claims, and one account's flood of claims or messages.
+- Races, lost replies and crashes, and on the built server, a claim of 1,000 items and 2,000 receipts, 10,000 claims' references, 240 claims at one address, a warning of 14 claims, and one account's flood of claims or messages.
 
 ## Finding your way
 - share/ has the types and the sums for wear and for a receipt, which both sides use.
@@ -108,5 +111,7 @@ For a hosting service, run `stet release --verify --target x86_64-linux-gnu` and
 - DATA is the folder that it saves in, which has to be on a disk that lasts. After the first start, set DATA_THERE=1, so that it won't start empty if that disk is missing. Back it up with `out/backup --from FOLDER --to NEW_FOLDER`, and never with cp.
 - ADMIN_EMAIL and ADMIN_PASSWORD add a claims manager. Use an address that's yours, since its mail can reset the password. If no manager can sign in, a new address adds another.
 - SMTP is the mail relay's HOST:PORT, and SMTP_LOGIN is user:password@HOST if it needs a login. MAIL_FROM is the sender's address, and SITE_URL is where a mail's links lead. Without them the server starts, but nobody can join or be invited.
+
+If you go back to a release that had six-digit references, it shows only the last six of a longer one.
 
 Back up before you deploy this release over one that had no receipts, since that one can't start on the data afterward. Its terms get ceilings of 100% and a period of 0, until a manager changes them.

@@ -1,6 +1,7 @@
 // All that's saved about one loss.
 import calls
 import time
+import server/backend { Tx }
 import ../share/belongings { Quantity }
 import ../share/items { Item, Listing, Tally }
 import ../share/losses { Loss, Status }
@@ -208,5 +209,17 @@ pub fn ClaimFile.settle(edit self, signature: Signature) {
 }
 
 // What people call a claim. It's the random end of the id, since a serial number would tell a
-// policyholder how many claims others have made.
-pub fn reference(id: Str) -> Text { "MG-{id.last_bytes(6).upper_ascii()}" }
+// policyholder how many claims others have made. Older claims have 32-digit ids, and keep the
+// shorter references that they were given.
+pub fn reference(id: Str) -> Text {
+  digits = if id.size > 32 { 12 } else { 6 }
+  "MG-{id.last_bytes(digits).upper_ascii()}"
+}
+
+test reference {
+  "06649169484378a3a7e11f75843b78b0"       => "MG-3B78B0"
+  "06649169484378a3a7e11f75843b78b0c595a7" => "MG-3B78B0C595A7"
+}
+
+// The six more random digits tell this id from an older claim's.
+pub fn new_id(edit tx: Tx) -> Text { tx.new_id() + tx.new_id().last_bytes(6) }

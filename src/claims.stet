@@ -40,7 +40,7 @@ export mutation report(
     }
   }
 
-  id = tx.new_id()
+  id = claim_file.new_id(edit tx)
   if db.claims.has(id) { panic("a new id hasn't been used") }
   check_in_range(loss.date, reported_at: tx.now, now: tx.now)
   check_day_is_free(db, user.id, id, loss.date)
