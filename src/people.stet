@@ -95,8 +95,28 @@ export mutation withdraw(staff: Staff, edit db: State, edit tx: Tx, id: Text) {
 
 // Otherwise a manager who leaves could keep a way in.
 fn withdraw_all_from(staff: Staff, edit db: State, edit tx: Tx, sender_id: Str) {
+  spec before = db
   for id in record.last_invited_by(db, sender_id) {
+    invariant records_ended_limits(before, db)
+
     if tx.members.get(id)?.invited == true { withdraw(staff, edit db, edit tx, id) }
+  }
+}
+
+// `State.rules` asks this of the whole change, however many invitations it withdraws.
+spec fn records_ended_limits(before: State, after: State) -> Bool {
+  only_adds = after.record.has_same_origin(before.record) and every key: Text {
+    before.record.row(key) is none or identical(after.record.row(key), before.record.row(key))
+  }
+
+  only_adds and after.signing_limits.has_same_origin(before.signing_limits) and every id: Text {
+    after.signing_limits.row(id) == before.signing_limits.row(id)
+      or (after.signing_limits.row(id) is none and any key: Text {
+        before.record.row(key) is none
+          and after.record.row(key)?.change is some(:limit(whose, was, none))
+          and whose.id == id
+          and was == before.signing_limits.row(id)
+      })
   }
 }
 
