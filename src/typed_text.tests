@@ -1,15 +1,22 @@
 // What people type mustn't change how the app's own words and figures read.
-import calls { Edit }
-import test_tabs { css }
-import server/scenarios
+import calls { Edit, Seen }
+import test_tabs { BrowserTab, css }
+import server/scenarios { TestClient, anonymous, checkpoint, wait }
 import ../share/belongings { Belonging, thing }
 import ../share/losses { Loss }
-import ./account { joined }
+import ./account { joined, mailed_code, signed_in }
 import ./claim_file
-import ./claims { burst_pipe }
-import ./listing { claim_with, entries_of, send_more }
+import ./claims { burst_pipe, correct_loss, report_anyway }
+import ./history
+import ./listing { claim_with, entries_of, send_more, type_belonging }
 import ./main { play }
-import ./people { adjuster_with }
+import ./marks
+import ./people { adjuster_with, set_limit }
+import ./photos { add_photo }
+import ./replacing { bought }
+import ./reset
+import ./roles { Role }
+import ./rulings { accept_all }
 import ./signing { accept_and_sign, paid_on }
 
 test "an override at the end of a description or an address reverses nothing after it"
@@ -45,5 +52,156 @@ test "Hebrew and Arabic are accepted, and are set apart from the figures beside 
     tab = ann.open_tab("/claims/{id}")
     expect tab.texts(css(".item-title")) == ["{name} × 19"]
     expect tab.texts(css(".item-title bdi")) == [name]
+  })
+}
+
+// ## Every field, on every screen
+
+// These are all that Unicode lists as Bidi_Control.
+const controls =
+  "\u{61c}\u{200e}\u{200f}\u{202a}\u{202b}\u{202c}\u{202d}\u{202e}\u{2066}\u{2067}\u{2068}\u{2069}"
+
+fn laced(words: Str) -> Text { "{controls}{words}{controls}" }
+
+// Opens each of these in turn. Only a field may show a control, since it holds nothing of the
+// app's.
+fn expect_no_controls(tab: BrowserTab, clicks: [Str] = []) {
+  expect tab.texts(css("body"))[0].split(' ').list().filter(word => has_control(word)) == []
+  expect tab.count(css("[aria-label*='\u{202e}'], [alt*='\u{202e}'], [title*='\u{202e}']")) == 0
+  if clicks.is_empty() { return }
+  tab.click(clicks[0])
+  expect_no_controls(tab, clicks[1..])
+}
+
+fn has_control(text: Str) -> Bool {
+  for control in controls.chars {
+    if text.contains("{control}") { return true }
+  }
+
+  false
+}
+
+fn laced_person(name: Str, role: Role) -> TestClient {
+  since = checkpoint()
+  signed_in("admin").send(Server.people.invite(laced(name), "{name}@example.com", role))
+  anonymous().send(Server.reset.set_password(mailed_code(name, since), "a-password"))
+  signed_in(name)
+}
+
+fn laced_loss(date: Str, words: Str = "Elm") -> Loss {
+  Loss { ..burst_pipe(date), address: laced("1 {words} St"), story: laced("{words} fell.") }
+}
+
+fn laced_pair(name: Str) -> Belonging {
+  Belonging { ..thing(laced(name), :furniture, 900, years: 2), quantity: 2 }
+}
+
+// The claim ends up with a settlement, a corrected receipt, a draft and each kind of history.
+fn fill_claim(ann: TestClient, jo: TestClient, id: Str) {
+  send_more(ann, id, ["Sofa", "Bed", "Desk"].map(name => laced_pair(name)))
+  correct_loss(ann, id, laced_loss("2027-02-26", "Oak"))
+  ids = entries_of(ann, id).map(it => copy it.id)
+  _ = add_photo(ann, id, ids[2])
+  seen = entries_of(jo, id).map(it => Seen.of(it.item))
+  jo.send(Server.rulings.correct(id, ids[0], seen[0], laced_pair("Couch"), laced("Smaller.")))
+  jo.send(Server.rulings.decline(id, ids[1], seen[1], laced("Dry.")))
+  accept_and_sign(jo, id)
+
+  receipt_id = ann.send(Server.replacing.add(id, ids[2], bought(1, 900, "2027-02-27")))
+  ann.send(Server.listing.send(id, [copy receipt_id]))
+  receipt = Seen.of(entries_of(jo, id)[0].item)
+  less = bought(1, 890, "2027-02-27")
+  jo.send(Server.rulings.correct_receipt(id, receipt_id, receipt, less, laced("Less.")))
+  _ = ann.send(Server.listing.add(id, laced_pair("Stool")))
+  ann.send(Server.history.write(id, laced("Any news?")))
+}
+
+test "no screen draws a direction control, whichever field it was typed in"
+    with scenarios, test_tabs {
+  set_time_limit(3m)
+  play(() => {
+    (ann, jo, mo) = (
+      laced_person("ann", :policyholder),
+      laced_person("jo", :adjuster),
+      laced_person("mo", :manager),
+    )
+    set_limit("jo", 10_000)
+    [id, marked, _] = ["26", "25", "24"].map(day => report_anyway(ann, laced_loss("2027-02-{day}")))
+      else panic("three were reported")
+    fill_claim(ann, jo, id)
+    neighbor = copy mo.send(Server.marks.neighbors(marked))[0]
+    mo.send(Server.marks.add(marked, id, Seen.of(neighbor.pair), laced("Two floods.")))
+
+    for viewer in [copy ann, copy jo, copy mo] {
+      for address in [
+        "/?tray=everything",
+        "/claims/{id}/settlements/1",
+        "/claims/{id}/settlements/2",
+      ] {
+        expect_no_controls(viewer.open_tab(address))
+      }
+
+      expect_no_controls(viewer.open_tab("/claims/{id}?show=messages"), ["The loss"])
+      for row in 1..=5 {
+        expect_no_controls(viewer.open_tab("/claims/{id}"), [
+          css("tr:nth-child({row}) .item-title"),
+        ])
+      }
+    }
+
+    expect_no_controls(mo.open_tab("/people"), [
+      "Set the limit for jo@example.com",
+      "Cancel",
+      "Record",
+    ])
+    expect_no_controls(mo.open_tab("/claims/{id}"), [css(".neighbor button")])
+
+    jo.send(
+      Server.rulings.take_back(id, entries_of(jo, id)[0].id, Seen.of(entries_of(jo, id)[0].item))
+    )
+    home = ann.open_tab("/claims/{id}")
+    expect_no_controls(home, [
+      "Change Receipt for Desk", "Cancel", css("[data-tip='Add a receipt']"), "Cancel",
+      "Remove Stool", "Cancel", "Add belongings",
+    ])
+    type_belonging(home, laced_pair("Rug"))
+    expect_no_controls(home, ["Add to the list"])
+
+    report = ann.open_tab("/report")
+    for (label, text) in [
+      ("Day it happened", "2027-02-27"),
+      ("Address of the home", "a"),
+      ("What happened", "b"),
+    ] {
+      report.type(label, text)
+    }
+
+    expect_no_controls(report, ["Open the claim"])
+    expect report.count(css(".same-loss li")) == 3
+  })
+}
+
+test "a form draws no direction control when it quotes another device's change"
+    with scenarios, test_tabs {
+  play(() => {
+    ann = joined("ann")
+    (id, chairs) = (claim_with(ann, []), thing("Chair", :furniture, 90))
+    item_id = ann.send(Server.listing.add(id, chairs))
+    (loss_tab, item_tab) = (ann.open_tab("/claims/{id}?show=loss"), ann.open_tab("/claims/{id}"))
+    loss_tab.click("Correct the details")
+    loss_tab.type("Address of the home", "2 Oak Rd")
+    item_tab.click("Change Chair")
+    item_tab.type("What it is", "Bench")
+
+    correct_loss(ann, id, Loss { ..burst_pipe(), address: laced("1 Elm St") })
+    renamed = Edit.of(chairs, Belonging { ..chairs, description: laced("Stool") })
+    _ = ann.send(Server.listing.change(id, item_id, renamed))
+    wait(20s)
+    for (tab, theirs) in [(loss_tab, "1 Elm St"), (item_tab, "Stool")] {
+      expect_no_controls(tab, ["Save"])
+      expect tab.has_text(css("dialog"), "This changed to “{theirs}” while you were editing.")
+      expect_no_controls(tab, ["Keep mine", "Save"])
+      expect tab.count(css("dialog[open]")) == 0
+    }
   })
 }
