@@ -49,6 +49,10 @@ Days and references
 24. No report or correction gives a claim a day of loss outside its range. That's from 1,825 days before the day that the claim was reported up to that day, both included, going by the time zone that's furthest ahead.
 25. A claim's reference never changes, and no new claim shares one. It doesn't show how many claims there are.
 
+Text
+
+26. Invisible characters that change the direction of text have no effect on the app's own words and figures, whoever typed them and whenever they were saved.
+
 ## Other rules that a user would notice
 - The running total is after the deductible: all that has been paid on the claim, plus the settlement that's being signed. A limit that equals it covers it.
 - A claim keeps the terms that were in force when it was reported. Until its first settlement, a manager may move someone else's to the current ones.
@@ -89,4 +93,5 @@ Days and references
 - If the policyholder removes a photo, or changes the loss's day, cause or address, while an adjuster has the item on their screen, the adjuster is asked to look again before their ruling is saved.
 - The policyholder is mailed a link when staff write to them or sign a settlement.
 - A new server has a $500 deductible, a replacement period of 365 days, and a starting rate, a limit and a ceiling of 80% for each of ten fixed categories. Terms that were saved before there were ceilings, a claim's included, have ceilings of 100% and a period of 0.
+- Text is saved as it was typed, and shown without any invisible characters that change its direction. They stay in a field that edits it, and in a notice that quotes unsaved typing. Hebrew and Arabic read right to left.
 - Amounts are in US dollars. The app records what's owed, and moves no money.

@@ -89,6 +89,7 @@ For the requests that the server takes today:
 - The references in a warning and in the new claim's history, and that a full account is refused before any warning.
 - What's still to claim, the last day to buy as it's shown, each item's count of those replaced and the wear on the rest, and when a statement names the ceiling.
 - That data from before there were receipts opens and pays as it did. test/old_data.py starts the built server on some.
+- That no screen draws an invisible character that changes the direction of text, whichever field it was typed in.
 - What the screens show, the figures on an overview and the desk, an estimate for items that have no ruling, what the history records, the limits on photos, and accounts.
 - Races, lost replies and crashes, and on the built server, a claim of 1,000 items and 2,000 receipts, 10,000 claims' references, 240 claims at one address, a warning of 14 claims, and one account's flood of claims or messages.
 
@@ -98,7 +99,7 @@ For the requests that the server takes today:
 - src/replacing.stet takes receipts, and src/payback.stet proves that they never pay back too much.
 - src/near.stet finds near claims, src/claims.stet warns of them, src/marks.stet has their marks, and src/record.stet has the record of managers' changes.
 - src/state.stet and src/rules.stet have what's saved and how it may change, and src/access.stet says who may see and do what. src/privacy.stet has the proof of privacy. src/routes.stet lists the files of queries and mutations.
-- site/ is the page, which starts in site/src/app.stet.
+- site/ is the page, which starts in site/src/app.stet. site/src/typed.stet draws what people typed.
 
 The page uses Stet's look, data tables, dialogs, tabs, menus, toasts, tooltips, uploads and zoomable pictures. It leaves out the combobox, since a plain select suits ten categories; panes, since a claim scrolls as one page; and shortcuts, since no command is used often enough to need a key.
 

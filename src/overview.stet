@@ -7,6 +7,7 @@ import ../share/items { Item }
 import ../share/losses { Loss, Status }
 import ../share/money { Usd }
 import ../share/terms { Category, Terms }
+import ../share/typed_text { undirected }
 import ../share/worksheets { CategoryLine, Worksheet }
 import ./access
 import ./account
@@ -134,7 +135,7 @@ fn Entry.new(id: Str, item: Item, under: Terms, replaced: Map<Text, Int>) -> Ent
     :receipt(receipt) => (receipt.purchase.spent, replaced.get(receipt.item_id) else 0)
   }
 
-  name = item.listed.subject().description
+  name = undirected(item.listed.subject().description)
   description = if item.listed is :receipt(_) { "Receipt for {name}" } else { name }
   Entry { id, item, description, replacement, value, replaced_before }
 }

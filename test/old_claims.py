@@ -42,6 +42,15 @@ def check_reference(manager, summary, reference):
     assert [it["id"] for it in found["rows"]] == [summary["id"]]
 
 
+def check_lamps(ann, claim):
+    """What's saved stays as it was typed. src/typed_text.tests has how the page draws that."""
+    [entry] = ann.call("overview/of_claim", id=claim)["entries"]
+    assert (entry["description"], entry["item"]["listed"]["belonging"]["description"]) == ("Lamp", "Lamp\u202e")
+    line = ann.call("history/timeline", id=claim, cursor="")["lines"][2]
+    assert line["text"] == "changed “Lamp\u202e”, which was worth $1,900.00 after wear."
+    assert ann.call("statements/numbered", id=claim, number=1)["worksheet"]["payment"] == 1_590
+
+
 def go_on_from_old_claims():
     manager, ann = signed_in("admin@example.com"), signed_in("ann@example.com")
     check_invitations(manager)
@@ -49,6 +58,7 @@ def go_on_from_old_claims():
     check_reference(manager, settled, "MG-C595A7")
     check_reference(manager, blank, "MG-3B78B0")
     check_early_day(ann, blank["id"])
+    check_lamps(ann, settled["id"])
 
 
 if __name__ == "__main__":

@@ -4,6 +4,7 @@ import ../../share/belongings { Belonging }
 import ../../share/money { dollars }
 import ../../share/terms { Category, Terms }
 import ./layout { Field }
+import ./typed { QuotingNotices }
 import ./wording { wear_basis }
 
 pub view BelongingFields(edit belonging: Draft<Belonging>, under: Terms) {
@@ -14,6 +15,7 @@ pub view BelongingFields(edit belonging: Draft<Belonging>, under: Terms) {
     autocomplete="off"
     required
   />
+  <QuotingNotices/>
   <div class="field-row">
     <div>
       <label>

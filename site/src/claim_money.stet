@@ -4,6 +4,7 @@ import locale
 import ../../share/money { dollars }
 import ../../src/overview { LimitUse, Overview, Payback }
 import ./breakdown { Breakdown, Segment }
+import ./typed { Typed }
 
 pub view Totals(file: Overview) {
   live belongings = file.entries.filter_map(it => it.item.listed.as_belonging())
@@ -93,7 +94,7 @@ pub view SignedSettlements(file: Overview) {
         <span class="tile"><Icon name={icons.signature}/></span>
         <div>
           <a href="/claims/{file.id}/settlements/{payment.number}">"Settlement {payment.number}"</a>
-          <small>"{payment.signer}, {locale.moment_date(payment.at)}"</small>
+          <small><Typed text={payment.signer}/>", {locale.moment_date(payment.at)}"</small>
         </div>
         <strong>{dollars(payment.amount)}</strong>
       </div>

@@ -12,6 +12,7 @@ import ./loss_details { ClaimTerms, LossDetails, OtherClaims }
 import ./near_claims { NearClaims }
 import ./pictures { StatusBadge }
 import ./timeline { TimelineView }
+import ./typed { Typed }
 
 table Part   | label: Str {
   belongings | "Belongings"
@@ -34,8 +35,8 @@ view ClaimScreen(
   <main class="flow claim">
     <header>
       <hgroup>
-        <h1>"{@file.loss.cause.label} at {@file.loss.address}"</h1>
-        <p>"{@file.holder} · {locale.date(@file.loss.date)} · {@file.reference}"</p>
+        <h1>"{@file.loss.cause.label} at " <Typed text={@file.loss.address}/></h1>
+        <p><Typed text={@file.holder}/>" · {locale.date(@file.loss.date)} · {@file.reference}"</p>
       </hgroup>
       <StatusBadge status={@file.status}/>
     </header>

@@ -7,6 +7,7 @@ import ../../share/money { dollars }
 import ../../src/lists { Desk, Summary, Tray }
 import ../../src/roles { Role }
 import ./pictures { CauseIcon, StatusBadge }
+import ./typed { Typed }
 
 table tray_label(tray: Tray) -> Str {
   :open       => "To do"
@@ -115,7 +116,7 @@ view ClaimName(summary: Summary) {
   <div class="with-icon">
     <CauseIcon cause={summary.loss.cause}/>
     <div>
-      <a class="row-link" href="/claims/{summary.id}">{summary.holder}</a>
+      <a class="row-link" href="/claims/{summary.id}"><Typed text={summary.holder}/></a>
       <small>"{summary.loss.cause.label} · {summary.reference}"</small>
     </div>
   </div>

@@ -8,6 +8,7 @@ import ../../src/lists { Summary, Tray }
 import ./desk { DeskView }
 import ./layout { Shell }
 import ./pictures { CauseIcon, StatusBadge }
+import ./typed { Typed }
 
 view HomeScreen(
   edit tray: Tray = :open,
@@ -75,7 +76,9 @@ view ClaimCard(summary: Summary) {
         <CauseIcon cause={@loss.cause}/>
         <div>
           <h2>{@loss.cause.label}</h2>
-          <small>"{locale.date(@loss.date)} · {@loss.address} · {summary.reference}"</small>
+          <small>
+            "{locale.date(@loss.date)} · " <Typed text={@loss.address}/> " · {summary.reference}"
+          </small>
         </div>
       </div>
       <StatusBadge status={summary.status}/>

@@ -10,7 +10,7 @@ import ./item_photos { ItemPhotos, PhotoDrop }
 import ./items_table { StageBadge, progress_words }
 import ./receipt_forms { ReceiptSentence }
 import ./ruling_forms { RulingPanel }
-import ./wording { listing_title, title_of }
+import ./typed { BelongingTitle, ListingTitle, Typed }
 
 pub view ItemSheet(file: Overview, entry: Entry, on.close) {
   live item = entry.item
@@ -18,7 +18,7 @@ pub view ItemSheet(file: Overview, entry: Entry, on.close) {
   <dialog.Sheet side={:right} aria-label="Item" class="roomy" on.close={on.close()}>
     <div class="stack">
       <div class="sheet-title">
-        <h2>{listing_title(@item.listed)}</h2>
+        <h2><ListingTitle listed={@item.listed}/></h2>
         <StageBadge entry={entry}/>
         <button class="ghost icon" aria-label="Close" on.click={on.close()}>
           <Icon name={icons.x}/>
@@ -36,7 +36,7 @@ pub view ItemSheet(file: Overview, entry: Entry, on.close) {
         />
       }
       if @item.ruling?.reason() is some(reason) {
-        <p class="reason">"The adjuster says: {reason}"</p>
+        <p class="reason">"The adjuster says: " <Typed text={reason}/></p>
       }
       if entry.progress is some(progress) { <p>"{progress_words(progress)}."</p> }
       if entry.settlement is some(number) {
@@ -71,7 +71,7 @@ view SettledItem(file: Overview, receipt: Receipt) {
   entry = file.entries.first_where(it => it.id == receipt.item_id) else return
 
   <div class="working settled-item">
-    <h3>"The settled item: {title_of(receipt.settled)}"</h3>
+    <h3>"The settled item: " <BelongingTitle belonging={receipt.settled}/></h3>
     <p><WearSentence belonging={receipt.settled} under={file.terms}/></p>
     if entry.progress is some(progress) { <p>"{progress_words(progress)}."</p> }
   </div>

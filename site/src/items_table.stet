@@ -9,7 +9,8 @@ import ./listing_forms { ItemEditor, ListingBar, ListingButtons }
 import ./pictures { CategoryIcon }
 import ./receipt_forms { NewReceiptDialog, ReceiptEditor }
 import ./ruling_forms { AcceptRestButton, RulingButtons }
-import ./wording { age, listing_title, purchase_words }
+import ./typed { ListingTitle, Typed }
+import ./wording { age, purchase_words }
 
 pub view ItemsTable(file: Overview) {
   live has_receipts = file.entries.any(it => it.item.listed is :receipt(_))
@@ -113,7 +114,7 @@ view ItemName(entry: Entry, on.open) {
       <CategoryIcon category={@category}/>
     }
     <div>
-      <button class="plain item-title" on.click={on.open()}>{listing_title(@shown)}</button>
+      <button class="plain item-title" on.click={on.open()}><ListingTitle listed={@shown}/></button>
       <small>
         "{@category.label} · {details_of(@shown)}"
         if not entry.photo_ids.is_empty() {
@@ -123,7 +124,9 @@ view ItemName(entry: Entry, on.open) {
       if entry.progress is some(progress) {
         <small class="replaced">{progress_words(progress)}</small>
       }
-      if entry.item.ruling?.reason() is some(reason) { <small class="reason">{reason}</small> }
+      if entry.item.ruling?.reason() is some(reason) {
+        <small class="reason"><Typed text={reason}/></small>
+      }
     </div>
   </div>
 }

@@ -6,8 +6,10 @@ import widgets/dialog
 import widgets/menus
 import widgets/toasts
 import widgets/tooltips
+import ../../share/typed_text { undirected }
 import ../../src/account
 import ./sign_in { SignInAgain }
+import ./typed { Typed }
 
 // Goes around every screen.
 pub view Layout(children: view()) {
@@ -51,7 +53,7 @@ pub view Shell(children: view()) in Layout {
       <div class="row">
         <menus.Menu class="ghost" aria-label="Account menu">
           view label() {
-            <Avatar name={@name}/> <span class="wide-only">{@name}</span>
+            <Avatar name={undirected(@name)}/> <span class="wide-only"><Typed text={@name}/></span>
           }
           <menus.MenuLink href="/account">"Your account"</menus.MenuLink>
           if @role is not :policyholder {

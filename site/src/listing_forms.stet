@@ -9,6 +9,7 @@ import ../../share/items { Tally }
 import ../../src/listing
 import ../../src/overview { Entry, Overview }
 import ./belonging_fields { BelongingFields }
+import ./typed { Typed }
 
 pub view ListingBar(file: Overview) {
   live drafts = file.entries.filter(it => not it.item.is_sent())
@@ -53,7 +54,9 @@ view NewItemDialog(file: Overview, on.close) {
       <h2>"What was ruined?"</h2>
       <BelongingFields belonging={edit @draft} under={file.terms}/>
       <p role="status" class="success">
-        if @last_added is some(description) { "Added “{description}”. Is there anything else?" }
+        if @last_added is some(description) {
+          "Added “" <Typed text={description}/> "”. Is there anything else?"
+        }
       </p>
       <footer>
         <button type="button" on.click={on.close()}>"Close"</button>

@@ -13,13 +13,16 @@ import ../../src/overview { Overview }
 import ./pictures { StatusBadge }
 import ./report_screen { LossFields }
 import ./terms_screen { TermsSheet }
+import ./typed { Typed }
 
 pub view LossDetails(file: Overview, details: Details) {
   var is_editing = false
 
   <h2>"What happened"</h2>
-  <p class="prose">{file.loss.story}</p>
-  <p class="muted">"{file.holder} reported this on {locale.moment_date(details.reported_at)}."</p>
+  <p class="prose"><Typed text={file.loss.story}/></p>
+  <p class="muted">
+    <Typed text={file.holder}/>" reported this on {locale.moment_date(details.reported_at)}."
+  </p>
   <div class="row">
     if details.may_correct {
       <button on.click={@is_editing = true}>"Correct the details"</button>

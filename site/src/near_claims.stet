@@ -5,6 +5,7 @@ import widgets/dialog
 import ../../share/money { dollars }
 import ../../src/marks { Neighbor }
 import ../../src/overview { Overview }
+import ./typed { Typed }
 
 pub view NearClaims(file: Overview, neighbors: List<Neighbor>) {
   if neighbors.is_empty() { return }
@@ -24,15 +25,15 @@ view NearClaim(file: Overview, neighbor: Neighbor) {
 
   <div class="stack neighbor">
     <div class="captioned">
-      <a href="/claims/{@other.id}">"{@other.holder} · {@other.reference}"</a>
-      <small>"{@other.loss.cause.label} at {@other.loss.address}"</small>
+      <a href="/claims/{@other.id}"><Typed text={@other.holder}/>" · {@other.reference}"</a>
+      <small>"{@other.loss.cause.label} at " <Typed text={@other.loss.address}/></small>
       <small>"{locale.date(@other.loss.date)} · {dollars(@other.paid)} paid"</small>
     </div>
     if neighbor.mark is some(mark) {
       <div class="captioned mark">
         <span class="badge success">"Separate losses"</span>
-        <p class="reason">{mark.reason}</p>
-        <small>"{mark.author}, {locale.date_time(mark.at)}"</small>
+        <p class="reason"><Typed text={mark.reason}/></p>
+        <small><Typed text={mark.author}/>", {locale.date_time(mark.at)}"</small>
       </div>
     } else {
       <div class="spread">
@@ -69,14 +70,18 @@ view MarkDialog(file: Overview, neighbor: Neighbor, on.close) {
       <ul class="list">
         <li>
           <div>
-            "{file.loss.cause.label} at {file.loss.address}"
-            <small>"{file.holder} · {locale.date(file.loss.date)} · {file.reference}"</small>
+            "{file.loss.cause.label} at " <Typed text={file.loss.address}/>
+            <small>
+              <Typed text={file.holder}/>" · {locale.date(file.loss.date)} · {file.reference}"
+            </small>
           </div>
         </li>
         <li>
           <div>
-            "{@other.loss.cause.label} at {@other.loss.address}"
-            <small>"{@other.holder} · {locale.date(@other.loss.date)} · {@other.reference}"</small>
+            "{@other.loss.cause.label} at " <Typed text={@other.loss.address}/>
+            <small>
+              <Typed text={@other.holder}/>" · {locale.date(@other.loss.date)} · {@other.reference}"
+            </small>
           </div>
         </li>
       </ul>

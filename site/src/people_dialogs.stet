@@ -6,6 +6,7 @@ import ../../src/people { Person }
 import ../../src/roles { Role }
 import ./layout { Field }
 import ./people_screen { role_label }
+import ./typed { Typed }
 
 pub view InviteDialog(on.close) {
   <dialog.Dialog aria-label="Invitation" on.close={on.close()}>
@@ -46,7 +47,7 @@ pub view LimitDialog(person: Person, on.close) {
         on.close()
       }
     >
-      <h2>"{person.name}'s signing limit"</h2>
+      <h2><Typed text={person.name}/>"'s signing limit"</h2>
       <p class="muted">
         "They can sign a settlement only if all that's paid on the claim stays within this, "
         "and still would if that settlement's items were all accepted as listed. "

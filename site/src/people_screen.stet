@@ -6,10 +6,12 @@ import extra/data_table
 import widgets/dialog
 import widgets/menus
 import ../../share/money { dollars }
+import ../../share/typed_text { undirected }
 import ../../src/people { Person }
 import ../../src/roles { Role }
 import ./layout { Shell }
 import ./people_dialogs { InviteDialog, LimitDialog }
+import ./typed { Typed }
 
 pub table role_label(role: Role) -> Str {
   :policyholder => "Policyholder"
@@ -66,8 +68,8 @@ view PeopleScreen() at "/people" in Shell {
 
 view PersonName(person: Person) {
   <div class="with-icon">
-    <Avatar name={person.name}/>
-    <div><strong>{person.name}</strong><small>{person.email}</small></div>
+    <Avatar name={undirected(person.name)}/>
+    <div><strong><Typed text={person.name}/></strong><small>{person.email}</small></div>
     if person.is_invited { <span class="badge">"Invited"</span> }
     if person.is_disabled { <span class="badge danger">"Disabled"</span> }
   </div>

@@ -10,7 +10,8 @@ import ../../src/overview { Entry, Overview, Progress }
 import ../../src/replacing
 import ./items_table { progress_words }
 import ./layout { Field }
-import ./wording { purchase_words, title_of }
+import ./typed { BelongingTitle }
+import ./wording { purchase_words }
 
 // `entry` is the settled item.
 pub view NewReceiptDialog(
@@ -33,7 +34,7 @@ pub view NewReceiptDialog(
       }
     >
       <hgroup>
-        <h2>"A receipt for {title_of(settled)}"</h2>
+        <h2>"A receipt for " <BelongingTitle belonging={settled}/></h2>
         <p>"{progress_words(progress)}."</p>
       </hgroup>
       <PurchaseFields
@@ -62,7 +63,7 @@ pub view ReceiptEditor(file: Overview, entry: Entry, receipt: Receipt, on.close)
         on.close()
       }
     >
-      <h2>"Change the receipt for {title_of(receipt.settled)}"</h2>
+      <h2>"Change the receipt for " <BelongingTitle belonging={receipt.settled}/></h2>
       <PurchaseFields
         purchase={edit @draft}
         settled={receipt.settled}

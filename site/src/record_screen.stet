@@ -8,6 +8,7 @@ import ../../src/record { Change, Party, Way }
 import ../../src/roles { Role }
 import ./layout { Shell }
 import ./people_screen { role_label }
+import ./typed { Typed }
 import ./wording { days, percent }
 
 view RecordScreen(older: Text = "") at "/record" in Shell {
@@ -53,7 +54,7 @@ view RecordScreen(older: Text = "") at "/record" in Shell {
 }
 
 view PartyName(party: Party) {
-  <div class="captioned party">{party.name}<small>{party.email}</small></div>
+  <div class="captioned party"><Typed text={party.name}/><small>{party.email}</small></div>
 }
 
 table way_label(way: Way) -> Str {

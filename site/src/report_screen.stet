@@ -7,6 +7,7 @@ import widgets/dialog
 import ../../share/losses { Cause, Loss, near_claim_code }
 import ../../src/claims { NearClaim }
 import ./layout { Field, Shell }
+import ./typed { QuotingNotices, Typed }
 
 view ReportScreen() at "/report" in Shell {
   var draft = Draft<Loss>.blank()
@@ -66,7 +67,7 @@ view Warning(near: List<NearClaim>, is_again: Bool, on.close) {
             // A new tab leaves what they've typed in this one.
             <a href="/claims/{other.id}" target="_blank">{other.reference}</a>
             " · {other.loss.cause.label}"
-            <small>"{locale.date(other.loss.date)} · {other.loss.address}"</small>
+            <small>"{locale.date(other.loss.date)} · " <Typed text={other.loss.address}/></small>
           </div>
           <input type="hidden" name="shown_ids" value={other.id}/>
         </li>
@@ -107,4 +108,5 @@ pub view LossFields(edit loss: Draft<Loss>) {
   <div>
     <label>"What happened" <textarea rows="4" value={edit @loss.story} required></textarea></label>
   </div>
+  <QuotingNotices/>
 }

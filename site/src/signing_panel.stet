@@ -5,6 +5,7 @@ import locale
 import widgets/dialog
 import widgets/toasts
 import ../../share/money { Usd, dollars }
+import ../../share/typed_text { undirected }
 import ../../src/signing { Authority }
 import ./breakdown { Segment }
 
@@ -82,5 +83,5 @@ fn who_can_sign(names: [Text]) -> Text {
     return "No adjuster's limit covers this total. A claims manager has to raise one."
   }
 
-  "This total is within the authority of {locale.list(names)}."
+  "This total is within the authority of {undirected(locale.list(names))}."
 }

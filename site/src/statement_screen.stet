@@ -8,7 +8,8 @@ import ./breakdown { Breakdown }
 import ./layout { Shell }
 import ./signing_panel { SigningPanel }
 import ./statement_steps { DeductibleStep, LimitStep, ReceiptStep, WearStep }
-import ./wording { purchase_words, title_of }
+import ./typed { ListingTitle, Typed }
+import ./wording { purchase_words }
 
 view StatementScreen(id: Text, number: Int) at "/claims/{id}/settlements/{number}" in Shell {
   live statement = await Server.statements.numbered(id, number)
@@ -55,8 +56,9 @@ view Heading(statement: Statement, number: Int) {
     <hgroup>
       <h1>"Settlement {number}"</h1>
       <p>
-        "{statement.holder} · {@loss.cause.label} at {@loss.address} · "
-        "{locale.date(@loss.date)} · {statement.reference}"
+        <Typed text={statement.holder}/>
+        " · {@loss.cause.label} at " <Typed text={@loss.address}/>
+        " · {locale.date(@loss.date)} · {statement.reference}"
       </p>
     </hgroup>
     match statement.standing {
@@ -74,8 +76,8 @@ view Disputed(items: List<Item>) {
         verdict = if item.counted() is none { "Declined" } else { "Corrected" }
         <li>
           <div>
-            {as_listed(item.listed)}
-            <small>"{verdict}: {item.ruling?.reason() else ""}"</small>
+            <ListingTitle listed={item.listed}/> ", {as_listed(item.listed)}"
+            <small>"{verdict}: " <Typed text={item.ruling?.reason() else ""}/></small>
           </div>
         </li>
       }
@@ -85,15 +87,14 @@ view Disputed(items: List<Item>) {
 
 fn as_listed(listed: Listing) -> Text {
   match listed {
-    :belonging(belonging) => "{title_of(belonging)}, listed at {dollars(belonging.replacement())}"
-    :receipt(receipt) =>
-      "Receipt for {receipt.settled.description}, sent as {purchase_words(receipt.purchase)}"
+    :belonging(belonging) => "listed at {dollars(belonging.replacement())}"
+    :receipt(receipt) => "sent as {purchase_words(receipt.purchase)}"
   }
 }
 
 view SignatureBlock(signed: Signed) {
   <section class="signature">
-    <p class="signer">{signed.signer}</p>
+    <p class="signer"><Typed text={signed.signer}/></p>
     <p class="muted">
       "Signed on {locale.date_time(signed.at)}"
       if signed.limit is some(limit) { ", with a signing limit of {dollars(limit)}" }

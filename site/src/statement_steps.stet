@@ -5,7 +5,8 @@ import ../../share/money { Usd, dollars }
 import ../../share/receipts { ReceiptLine }
 import ../../share/terms { Terms }
 import ../../share/worksheets { ItemLine, Worksheet }
-import ./wording { purchase_words, title_of, wear_basis }
+import ./typed { BelongingTitle }
+import ./wording { purchase_words, wear_basis }
 
 fn figure_column(field: Str, label: Str) -> data_table.Column {
   data_table.column(field, label, numeric: true, has_data: false)
@@ -47,7 +48,7 @@ pub view WearStep(sheet: Worksheet, under: Terms) {
           "wear" => "{dollars(row.line.value - belonging.replacement())}"
           "value" => <strong>{dollars(row.line.value)}</strong>
           else => <div class="captioned">
-            {title_of(belonging)}
+            <BelongingTitle belonging={belonging}/>
             <small>
               "{belonging.category.label}, {wear_basis(belonging, under.cover(belonging.category))}"
             </small>
@@ -88,7 +89,7 @@ pub view ReceiptStep(step: Int, sheet: Worksheet, under: Terms) {
           "shortfall" => "{dollars(-shortfall)}"
           "value" => <strong>{dollars(value)}</strong>
           else => <div class="captioned">
-            {title_of(settled)}
+            <BelongingTitle belonging={settled}/>
             <small>
               "{settled.category.label}, {wear_basis(settled, under.cover(settled.category))}"
             </small>

@@ -2,7 +2,9 @@
 import avatar { Avatar }
 import calls
 import widgets/relative_time { RelativeTime }
+import ../../share/typed_text { undirected }
 import ../../src/history { Line, Timeline }
+import ./typed { Typed }
 
 pub view TimelineView(id: Text, timeline: Timeline, is_newest: Bool) {
   if is_newest {
@@ -50,13 +52,13 @@ view SkipButton(id: Text, latest_id: Text) {
 
 view TimelineRow(line: Line) {
   <li class="with-icon">
-    <Avatar name={line.author}/>
+    <Avatar name={undirected(line.author)}/>
     <div class.message={line.is_message}>
       if line.is_message {
-        <strong>{line.author}</strong>
-        <p class="prose">{line.text}</p>
+        <strong><Typed text={line.author}/></strong>
+        <p class="prose"><Typed text={line.text}/></p>
       } else {
-        <p><strong>{line.author}</strong>" {line.text}"</p>
+        <p><strong><Typed text={line.author}/></strong>" {undirected(line.text)}"</p>
       }
       <small><RelativeTime at={line.at} is_past={true}/></small>
     </div>

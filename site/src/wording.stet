@@ -1,7 +1,6 @@
 // How figures are written on every screen.
 import locale
 import ../../share/belongings { Belonging }
-import ../../share/items { Listing }
 import ../../share/money { dollars }
 import ../../share/receipts { Purchase }
 import ../../share/terms { Cover, Percent }
@@ -9,18 +8,6 @@ import ../../share/terms { Cover, Percent }
 pub fn percent(rate: Percent) -> Text { "{"{rate}".replace(".0", "")}%" }
 
 expect percent(10) == "10%" and percent(7.5) == "7.5%" and percent(0) == "0%"
-
-pub fn title_of(belonging: Belonging) -> Text {
-  if belonging.quantity == 1 { return belonging.description }
-  "{belonging.description} × {belonging.quantity}"
-}
-
-pub fn listing_title(listed: Listing) -> Text {
-  match listed {
-    :belonging(belonging) => title_of(belonging)
-    :receipt(receipt) => "Receipt for {receipt.settled.description}"
-  }
-}
 
 pub fn age(belonging: Belonging) -> Text {
   years = belonging.years.with_noun("year", "years")
