@@ -1,6 +1,6 @@
-import calls { Edit }
-import test_tabs { css }
-import server/scenarios
+import calls { Edit, Seen }
+import test_tabs { BrowserTab, css }
+import server/scenarios { TestClient, wait }
 import ../share/belongings { thing }
 import ../share/terms { starting_terms }
 import ./account { joined, signed_in }
@@ -9,7 +9,7 @@ import ./listing { claim_with, entries_of, send_more, sofa, television }
 import ./main { play }
 import ./people { adjuster_with }
 import ./replacing { bought, old_sofa, old_table, sent_case, settled_case, six_chairs }
-import ./rulings { accept_all, decline_first }
+import ./rulings { accept_all, decline_first, take_back_first }
 import ./signing { accept_and_sign }
 import ./statements { width_of }
 
@@ -133,5 +133,44 @@ test "a claim whose period is 0 says that wear isn't paid back" with scenarios, 
     expect case.ann.open_tab("/claims/{case.id}").texts(css(".payback :is(p, dd)"))
       == ["Wear isn't paid back under this claim's terms."]
     expect not case.newest().may_add_receipt
+  })
+}
+
+// ## Finding an item
+
+fn mirrors(count: Int) -> List<Belonging> {
+  List.filled_by(count, i => thing("Mirror {i + 1}", :furniture, 20))
+}
+
+fn rename_first(adjuster: TestClient, id: Str, description: Str) {
+  entry = copy entries_of(adjuster, id)[0]
+  renamed = Belonging { ..entry.item.listed.subject(), description }
+  adjuster.send(
+    Server.rulings.correct(id, entry.id, Seen.of(entry.item), renamed, "See the photo.")
+  )
+}
+
+fn found_by(tab: BrowserTab, search: Str) -> List<Text> {
+  tab.type("Search", search)
+  wait(1s)
+  tab.texts(css(".item-title"))
+}
+
+test "a corrected item is found by either name, and sorted by the one that's shown"
+    with scenarios, test_tabs {
+  play(() => {
+    (ann, jo) = (joined("ann"), adjuster_with("jo", 10_000))
+    id = claim_with(ann, [thing("Sofa", :furniture, 900)] + mirrors(11))
+    rename_first(jo, id, "Loveseat")
+    expect jo.open_tab("/claims/{id}").is_visible("Rule on Loveseat")
+
+    tab = each(ann, jo).open_tab("/claims/{id}")
+    tab.click("Item")
+    for search in ["loveseat", "sofa"] { expect found_by(tab, search) == ["Loveseat"] }
+    expect found_by(tab, "")[..2] == ["Loveseat", "Mirror 1"]
+
+    take_back_first(jo, id)
+    wait(20s)
+    expect found_by(tab, "Loveseat").is_empty() and found_by(tab, "").last() == "Sofa"
   })
 }
