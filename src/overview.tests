@@ -8,7 +8,7 @@ import ./policy
 import ./listing { claim_with, entries_of, send_more, sofa, television }
 import ./main { play }
 import ./people { adjuster_with }
-import ./replacing { bought, old_sofa, old_table, sent_case, settled_case, six_chairs }
+import ./replacing { Case, bought, old_sofa, old_table, sent_case, settled_case, six_chairs }
 import ./rulings { accept_all, decline_first, take_back_first }
 import ./signing { accept_and_sign }
 import ./statements { width_of }
@@ -172,5 +172,44 @@ test "a corrected item is found by either name, and sorted by the one that's sho
     take_back_first(jo, id)
     wait(20s)
     expect found_by(tab, "Loveseat").is_empty() and found_by(tab, "").last() == "Sofa"
+  })
+}
+
+type Turn = rename | decline | take_back | settle_and_replace
+
+// Some turns don't apply to the first row, and are refused.
+fn Turn.attempt(self, case: Case, new_name: Str) {
+  match self {
+    :rename => _ = rename_first(case.jo, case.id, new_name) catch _ {}
+    :decline => _ = decline_first(case.jo, case.id) catch _ {}
+    :take_back => _ = take_back_first(case.jo, case.id) catch _ {}
+    :settle_and_replace => _ = {
+      accept_and_sign(case.jo, case.id)
+      _ = case.add_receipt(bought(1, 900))
+    } catch _ {}
+  }
+}
+
+test "after any two turns, a row's search, order and buttons go by the name that's shown"
+    with scenarios, test_tabs {
+  set_time_limit(2m)
+  play(() => {
+    case = sent_case([thing("So\u{200f}fa", :furniture, 900)] + mirrors(10))
+    each(Turn.all).attempt(case, "Loveseat")
+    each(Turn.all).attempt(case, "Armchair")
+    for viewer in [copy case.ann, copy case.jo] {
+      tab = viewer.open_tab("/claims/{case.id}")
+      tab.click("Item")
+      names = tab.texts(css(".item-title"))
+      expect names.map(it => it[0]) == names.map(it => it[0]).sorted()
+      for row, name in names {
+        buttons = "tr:nth-child({row + 1}) .row-buttons button"
+        expect tab.count(css(buttons)) == tab.count(css("{buttons}[aria-label$=' {name}']"))
+      }
+
+      for name in names.filter(it => not it.starts_with("Mirror")) {
+        expect found_by(tab, name).has(name)
+      }
+    }
   })
 }

@@ -81,12 +81,14 @@ fn has_control(text: Str) -> Bool {
   false
 }
 
-fn laced_person(name: Str, role: Role) -> TestClient {
+fn invited_as(name: Str, typed_name: Str, role: Role = :policyholder) -> TestClient {
   since = checkpoint()
-  signed_in("admin").send(Server.people.invite(laced(name), "{name}@example.com", role))
+  signed_in("admin").send(Server.people.invite(typed_name, "{name}@example.com", role))
   anonymous().send(Server.reset.set_password(mailed_code(name, since), "a-password"))
   signed_in(name)
 }
+
+fn laced_person(name: Str, role: Role) -> TestClient { invited_as(name, laced(name), role) }
 
 fn laced_loss(date: Str, words: Str = "Elm") -> Loss {
   Loss { ..burst_pipe(date), address: laced("1 {words} St"), story: laced("{words} fell.") }
@@ -178,6 +180,26 @@ test "no screen draws a direction control, whichever field it was typed in"
 
     expect_no_controls(report, ["Open the claim"])
     expect report.count(css(".same-loss li")) == 3
+  })
+}
+
+test "the desk and People find and sort someone by the name that's shown"
+    with scenarios, test_tabs {
+  play(() => {
+    for name in ["bo", "ann"] {
+      holder = invited_as(name, if name == "bo" { "\u{202e}B\u{202e}ob" } else { "Cy" })
+      _ = holder.send(Server.claims.report(Loss { ..burst_pipe(), address: "{name} E\u{202e}lm" }))
+    }
+
+    office = signed_in("admin").open_tab("/?tray=everything&sort=holder")
+    expect office.texts(css(".row-link")) == ["Bob", "Cy"]
+    office.type("Search", "bob elm")
+    wait(1s)
+    expect office.texts(css(".row-link")) == ["Bob"]
+    office.visit("/people")
+    office.type("Search", "bob")
+    wait(1s)
+    expect office.texts(css("td strong")) == ["Bob"]
   })
 }
 
