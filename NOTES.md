@@ -69,6 +69,7 @@ Text
 - If a settlement is smaller than the deductible, it pays nothing, and the rest of the deductible comes off the next.
 - Belongings are drafts until the policyholder sends them. Staff can see a draft, but can't rule on it.
 - An adjuster accepts an item, accepts it with corrected figures, or declines it. The last two need a reason, which the policyholder sees. A ruling can be changed or taken back until it's signed.
+- A claim's table shows an item under its corrected name, if it has one, and sorts it and names its buttons by that. A search finds it by that name or by the one that was listed.
 - A settlement covers everything that has been sent, so each of those items and receipts needs a ruling first. It may hold receipts alone. Drafts stay behind, and don't count toward the running total.
 - Staff are shown the total as listed when it's the greater, on the desk and above the signature. The named signers and the desk's warnings go by the greater total. Ruling needs no limit.
 - A settlement that pays nothing needs no mark. An adjuster who is held up is told which near claim has paid.

@@ -90,6 +90,7 @@ For the requests that the server takes today:
 - What's still to claim, the last day to buy as it's shown, each item's count of those replaced and the wear on the rest, and when a statement names the ceiling.
 - That data from before there were receipts opens and pays as it did. test/old_data.py starts the built server on some.
 - That no screen draws an invisible character that changes the direction of text, whichever field it was typed in.
+- That a claim's items are found and sorted by the names that are shown.
 - What the screens show, the figures on an overview and the desk, an estimate for items that have no ruling, what the history records, the limits on photos, and accounts.
 - Races, lost replies and crashes, and on the built server, a claim of 1,000 items and 2,000 receipts, 10,000 claims' references, 240 claims at one address, a warning of 14 claims, and one account's flood of claims or messages.
 

@@ -3,7 +3,7 @@ import fields
 import time
 import server/backend { User }
 import ../share/belongings { Belonging }
-import ../share/items { Item }
+import ../share/items { Item, Listing }
 import ../share/losses { Loss, Status }
 import ../share/money { Usd }
 import ../share/terms { Category, Terms }
@@ -34,12 +34,14 @@ pub data Overview {
   may_decide: Bool,
 }
 
-// `value` is what the item is worth after wear and any ruling. For a receipt, `replacement` is the
-// sum spent, and `replaced_before` is how many of its item earlier settlements had replaced.
+// `description` and `value` are its name and its worth after wear and any ruling, and `listed_as`
+// is the name that the policyholder gave it. For a receipt, `replacement` is the sum spent, and
+// `replaced_before` is how many of its item earlier settlements had replaced.
 pub data Entry {
   key id: Text,
   item: Item,
   description: Text,
+  listed_as: Text,
   replacement: Usd,
   value: Usd,
   photo_ids: List<Text> = [],
@@ -129,15 +131,20 @@ fn entries(file: ClaimFile, may_list: Bool, may_decide: Bool) -> List<Entry> {
 
 fn Entry.new(id: Str, item: Item, under: Terms, replaced: Map<Text, Int>) -> Entry {
   counted = item.counted()
+  shown = counted else item.listed
   value = counted?.value(under, replaced) else 0
-  (replacement, replaced_before): (Usd, Int) = match counted else item.listed {
+  (replacement, replaced_before): (Usd, Int) = match shown {
     :belonging(belonging) => (belonging.replacement(), 0)
     :receipt(receipt) => (receipt.purchase.spent, replaced.get(receipt.item_id) else 0)
   }
 
-  name = undirected(item.listed.subject().description)
-  description = if item.listed is :receipt(_) { "Receipt for {name}" } else { name }
-  Entry { id, item, description, replacement, value, replaced_before }
+  (description, listed_as) = (name_of(shown), name_of(item.listed))
+  Entry { id, item, description, listed_as, replacement, value, replaced_before }
+}
+
+fn name_of(listed: Listing) -> Text {
+  name = undirected(listed.subject().description)
+  if listed is :receipt(_) { "Receipt for {name}" } else { name }
 }
 
 fn Progress.new(settled: Belonging, replaced: Int, under: Terms) -> Progress {

@@ -15,7 +15,7 @@ import ./wording { age, purchase_words }
 pub view ItemsTable(file: Overview) {
   live has_receipts = file.entries.any(it => it.item.listed is :receipt(_))
   live columns = [
-    data_table.column("description", "Item", cell_class: "wrap"),
+    data_table.column("description", "Item", cell_class: "wrap", also_shows: ["listed_as"]),
     data_table.column("replacement", "To replace"),
     data_table.column("value", if @has_receipts { "Worth" } else { "After wear" }),
     data_table.column("stage", "Status", has_data: false),
