@@ -1,8 +1,5 @@
 # Notes
 
-## Open questions for the owner
-- The ticket asks for a warning about any near claim, and another account's claim at the same address is near (rule 6). Naming it, or even warning without a name, would break rule 15, and would let anyone who joins look up the losses at an address. So the warning covers only the reporter's own claims. Two people in one home who each report a loss aren't warned, and the second payment still waits for a mark. Is that enough?
-
 ## Rules that must always hold
 Money
 1. The deductible is taken once for each loss, and nothing is paid until all of it has been taken.

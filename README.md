@@ -19,7 +19,7 @@ A receipt is only what the policyholder typed, and needs no photo. So **staff mu
 Each new claim has its own reference, with 12 letters and digits after "MG-". Claims that were saved with six keep theirs, **even if two match,** so go by the policyholder as well if a search finds both.
 
 The app can't know what one loss is. It calls two claims *near* if their days of loss are at most seven days apart, and they have the same policyholder or the same address, going by its letters and digits alone and ignoring case. Once one has paid anything, the other can't until a manager who holds neither marks them as separate losses. That rule has limits:
-- It goes by what the policyholder typed. Reports that are eight days apart aren't near, and nor are two accounts' reports for "1 Elm St" and "1 Elm Street". A policyholder can also move a claim out of range while it has no ruling or settlement.
+- It goes by what the policyholder typed. Reports that are eight days apart aren't near, and nor are two accounts' reports for "1 Elm St" and "1 Elm Street". A policyholder can also move a claim away from another while it has no ruling or settlement.
 - Losses that really are separate can be near, such as those of neighbors who leave out their apartment numbers. "1-23 Elm St" and "12-3 Elm St" count as one address too. Each pair needs its own mark.
 - A report is only warned of the reporter's own claims, since they mustn't learn of anyone else's, and a correction brings no warning. So a near claim's history may not mention the other. If it says that it was reported as a separate loss, that's the policyholder's word, and the pair still needs a mark.
 - A mark is only a manager's word. If the only manager holds one of the claims, they have to invite another.
@@ -52,7 +52,7 @@ For the requests that the server takes today:
 - **Staff with claims of their own.** Their own statements leave out the signer's limit and who may sign, and their own claims don't list the near claims and marks that other staff see. They can still open any claim.
 - **The warning.** It lists exactly the reporter's own claims within seven days, oldest report first, each with its cause, day and address. Going on adds the same blank claim as any report, and changes no mark, no other claim and no other claim's history.
 - **Fair requests are saved.** Each of these is saved if it meets its conditions, and otherwise it's refused. A full account can still be refused, and so can a report that draws a reference that's in use, since those are checked afterward.
-  - A report: its day is in range, the reporter has no claim for that day, and the page says that they were shown each claim in the warning.
+  - A report: its day has come and is at most 1,825 days ago, the reporter has no claim for that day, and the page says that they were shown each claim in the warning.
   - A ruling: an adjuster gives it on someone else's sent item, which is still as they saw it. A correction has to change something. For a receipt, it has to keep the day and stay within the number that's left to replace.
   - A new receipt: it's the policyholder's, it keeps the rules for receipts above, its day has come, and the claim has fewer than 1,000 unsettled items.
   - A signature: each sent item has a ruling, the adjuster signs what's now proposed, and the rules above about signers and near claims allow it.
