@@ -92,7 +92,7 @@ For the requests that the server takes today:
 - That no screen draws an invisible character that changes the direction of text, whichever field it was typed in.
 - That a claim's items are found and sorted by the names that are shown.
 - What the screens show, the figures on an overview and the desk, an estimate for items that have no ruling, what the history records, the limits on photos, and accounts.
-- Races, lost replies and crashes, and on the built server, a claim of 1,000 items and 2,000 receipts, 10,000 claims' references, 240 claims at one address, a warning of 14 claims, and one account's flood of claims or messages.
+- Races, lost replies and crashes, and on the built server, a claim of 1,000 items and 2,000 receipts, 10,000 claims' references, withdrawing 20,000 invitations at once, 240 claims at one address, a warning of 14 claims, and one account's flood of claims or messages.
 
 ## Finding your way
 - share/ has the types and the sums for wear and for a receipt, which both sides use.

@@ -70,6 +70,14 @@ pub HistoryIndexes is store.Indexes<(Text, Text), Private<Event>> {
   }
 }
 
+pub data RecordIndexes { limit_holder: store.Index<Text> }
+
+pub RecordIndexes is store.Indexes<Text, Entry> {
+  fn add_keys(edit self, _id: Text, entry: Entry) {
+    if entry.change is :limit(whose, _, _) { @limit_holder.add(whose.id) }
+  }
+}
+
 // Anyone can join, and rows are held in memory, so each person's claims and history have quotas.
 pub const max_claims_each = 50
 pub const max_history_bytes_each = 20_000_000
@@ -96,7 +104,9 @@ pub type State {
 
   // By claim, item and id.
   pub photos: store.Table<(Text, Text, Text), Private<SavedFile>> = store.Table(),
-  pub record: store.Table<Text, Entry> = store.Table(),  // by id, which is oldest first
+
+  // By id, which is oldest first.
+  pub record: store.Table<Text, Entry, store.InMemory, RecordIndexes> = store.Table(),
   pub marks: store.Table<Pair, Mark> = store.Table(),
 }
 
@@ -157,9 +167,11 @@ pub State is saved_state.Stored {
     kept_terms_record = tx.keeps_rule("a change to the terms is recorded", terms_show)
     proved require kept_terms_record
 
+    // This goes by an index, since one change ends the limits of all that a manager has invited.
     limits_show = signing_limits.all_changes(before.signing_limits, (id, old_limit, new_limit) => {
-      adds_to_record(before, after, change => {
-        change is :limit(whose, was, now)
+      after.record.all_with_key(it => it.limit_holder, id).keys().any(key => {
+        not before.record.has(key)
+          and after.record.get(key)?.change is some(:limit(whose, was, now))
           and whose.id == id
           and was == old_limit
           and now == new_limit

@@ -169,6 +169,12 @@ test "a change to a signing limit is recorded with its real values, and whose it
   expect is_saved == (whose == "jo" and was == 1_020 and now == real)
 }
 
+test "an earlier entry doesn't count as the record of a new change to a limit" {
+  var before = state_with(blank_file())
+  before.record.put("a", entry_by("bo", :limit(party("jo"), some(1_020), none)))
+  expect not is_allowed(before, "bo", :manager, db => db.signing_limits.remove("jo"))
+}
+
 test "the record is only added to, in a manager's own name" (role: Role) {
   entry = entry_by("bo", :role(party("jo"), some(:adjuster), none, :withdrawal))
   var before = State {}
