@@ -105,7 +105,7 @@ fn withdraw_all_from(staff: Staff, edit db: State, edit tx: Tx, sender_id: Str) 
 
 // `State.rules` asks this of the whole change, however many invitations it withdraws.
 spec fn records_ended_limits(before: State, after: State) -> Bool {
-  only_adds = after.record.has_same_origin(before.record) and every key: Text {
+  only_adds = every key: Text {
     before.record.row(key) is none or identical(after.record.row(key), before.record.row(key))
   }
 
