@@ -1,6 +1,6 @@
 import tasks
 import test_tabs { BrowserTab, css }
-import server/scenarios { TestClient, wait }
+import server/scenarios { TestClient, checkpoint, wait }
 import ../share/belongings { thing }
 import ./account { joined, signed_in }
 import ./claim_file { reference }
@@ -11,7 +11,7 @@ import ./marks { mark_apart }
 import ./people { adjuster_with, invited }
 import ./policy { set_deductible }
 import ./rulings { accept_all, take_back_first }
-import ./signing { accept_and_sign, paid_on, sign_next }
+import ./signing { accept_and_sign, paid_on, proposal_for, sign_next }
 import ./overview
 
 // A scene starts on 2027-03-01.
@@ -23,9 +23,14 @@ pub fn burst_pipe(date: Str = "2027-02-26") -> Loss {
   }
 }
 
-// These days are too far apart to be near each other, or any day after August 2024.
-fn distant_day(number: Int) -> Text {
-  "{burst_pipe("2023-01-01").date.plus_days(10 * number) else panic("that's a date")}"
+const account_is_full = "You have as many claims as one account can hold."
+
+const day_is_taken =
+  "You already have a claim for that day. Add anything else that you've found to it."
+
+// These days are too far apart to be near each other. By default, they end before August 2024.
+fn distant_day(number: Int, from: Str = "2023-01-01") -> Text {
+  "{burst_pipe(from).date.plus_days(10 * number) else panic("that's a date")}"
 }
 
 // Goes on past any warning.
@@ -110,14 +115,32 @@ test "a policyholder gets 50 claims, even if they race, and a neighbor isn't aff
     replies =
       tasks.map_index(3, i => ann.post_call(Server.claims.report(burst_pipe(distant_day(49 + i)))))
     expect replies.map(it => it.status()).sorted() == [200, 409, 409]
-    expect claim_with(ann, []) fails e
-      and e.message == "You have as many claims as one account can hold."
+    expect claim_with(ann, []) fails e and e.message == account_is_full
     _ = claim_with(joined("bo"), [sofa])
 
     send_more(ann, ids[0], [sofa])
     accept_and_sign(adjuster_with("jo", 5_000), ids[0])
     ann.send(Server.claims.discard(ids[1], Seen.of([])))
     _ = claim_with(ann, [])
+  })
+}
+
+test "a full account's report is refused for its day first, and its claims can be corrected"
+    with scenarios {
+  play(() => {
+    ann = joined("ann")
+    ids = List.filled_by(50, i => claim_with(ann, [], date: distant_day(i, from: "2024-01-01")))
+    for (date, refusal) in [
+      ("2022-01-01", too_early),
+      ("2024-01-01", day_is_taken),
+      ("2024-01-02", account_is_full),
+      ("2026-03-01", account_is_full),
+    ] {
+      expect ann.send(Server.claims.report(burst_pipe(date))) fails e and e.message == refusal
+    }
+
+    correct_loss(ann, ids[0], burst_pipe("2024-01-10"))
+    expect ann.send(Server.overview.of_claim(ids[0])).loss == burst_pipe("2024-01-10")
   })
 }
 
@@ -299,6 +322,29 @@ test "a manager can move a claim to the current terms, until it's signed"
   })
 }
 
+test "moving a ready claim to the current terms can cut it, with no mail" with scenarios {
+  play(() => {
+    (ann, jo, manager) = (joined("ann"), adjuster_with("jo", 10_000), signed_in("admin"))
+    id = claim_with(ann, [thing("Sofa", :furniture, 3_000)], date: "2026-03-01")
+    accept_all(jo, id)
+    (shown, since) = (proposal_for(jo, id), checkpoint())
+    expect shown.payment == 2_500
+
+    set_deductible(manager, 2_000)
+    current = Seen.of(manager.send(Server.policy.current()))
+    manager.send(Server.claims.apply_current_terms(id, current))
+    wait(1m)
+    expect ann.send(Server.overview.of_claim(id)).status is :ready
+    expect history_of(ann, id)[0] == "Claims manager moved the claim to the current terms."
+    expect since.outgoing_calls("MAIL ann@example.com").is_empty()
+
+    expect jo.send(Server.signing.sign(id, Seen.of(shown))) fails e
+      and e.code == "changed_elsewhere"
+    sign_next(jo, id)
+    expect paid_on(ann, id) == 1_000
+  })
+}
+
 // ## The warning before one loss is reported twice
 
 const go_on = "This is a separate loss"
@@ -464,11 +510,10 @@ test "a report for the same day has no way to go on, and a discarded claim bring
     with scenarios, test_tabs {
   play(() => {
     (ann, a) = ann_and_her_claim()
-    refusal = "You already have a claim for that day. Add anything else that you've found to it."
     tab = reporting(ann, at_elm("2025-03-10"))
-    expect tab.texts(css(".field-error")) == [refusal] and not tab.is_visible(go_on)
+    expect tab.texts(css(".field-error")) == [day_is_taken] and not tab.is_visible(go_on)
     expect ann.send(Server.claims.report(at_elm("2025-03-10"), [copy a])) fails e
-      and e.message == refusal
+      and e.message == day_is_taken
 
     ann.send(Server.claims.discard(a, Seen.of([])))
     id = saved_id(reporting(ann, at_elm("2025-03-12")))
@@ -556,7 +601,7 @@ test "someone with 50 claims is refused, and isn't asked to go on" with scenario
     _ = claim_with(ann, [])
     tab.click(go_on)
     for refused in [tab, reporting(ann, at_elm("2025-03-12"))] {
-      expect refused.is_visible("You have as many claims as one account can hold.")
+      expect refused.is_visible(account_is_full)
       expect not refused.is_visible(go_on)
     }
   })

@@ -51,6 +51,28 @@ test "the desk puts the longest wait first, and marks what's over a limit"
   })
 }
 
+test "the desk sorts by the day of loss or the status, and has a tray for what isn't sent"
+    with scenarios, test_tabs {
+  play(() => {
+    jo = adjuster_with("jo", 10_000)
+    accept_and_sign(jo, claim_with(joined("ann"), [sofa], date: "2026-01-10"))
+    accept_all(jo, claim_with(joined("bob"), [sofa], date: "2026-03-10"))
+    _ = claim_with(joined("cy"), [sofa], date: "2026-02-10")
+    _ = claim_with(joined("di"), [], date: "2026-04-10")
+
+    tab = jo.open_tab("/")
+    tab.click("All")
+    tab.click("Day of loss")
+    expect tab.texts(css(".row-link")) == ["ann", "cy", "bob", "di"]
+    tab.click("Status")
+    expect tab.texts(css(".row-link")) == ["di", "cy", "bob", "ann"]
+    tab.click("Status")
+    expect tab.texts(css(".row-link")) == ["ann", "bob", "cy", "di"]
+    tab.click(css("[role=tab]", text: "Not sent"))
+    expect tab.texts(css(".row-link")) == ["di"]
+  })
+}
+
 test "a policyholder's list has their own claims, and what's paid on each"
     with scenarios, test_tabs {
   play(() => {

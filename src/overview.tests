@@ -4,6 +4,7 @@ import server/scenarios { TestClient, wait }
 import ../share/belongings { thing }
 import ../share/terms { starting_terms }
 import ./account { joined, signed_in }
+import ./history
 import ./policy
 import ./listing { claim_with, entries_of, send_more, sofa, television }
 import ./main { play }
@@ -172,6 +173,25 @@ test "a corrected item is found by either name, and sorted by the one that's sho
     take_back_first(jo, id)
     wait(20s)
     expect found_by(tab, "Loveseat").is_empty() and found_by(tab, "").last() == "Sofa"
+  })
+}
+
+test "a receipt goes by its item's corrected name, in a search, a button and the history"
+    with scenarios, test_tabs {
+  play(() => {
+    case = sent_case([old_sofa] + mirrors(10), date: "2026-03-01")
+    rename_first(case.jo, case.id, "Loveseat")
+    expect case.settle() == 740
+    case.send_receipt(bought(1, 2_000, "2026-04-01"))
+
+    tab = case.jo.open_tab("/claims/{case.id}")
+    expect found_by(tab, "loveseat") == ["Receipt for Loveseat", "Loveseat"]
+    expect found_by(tab, "sofa") == ["Loveseat"]
+    expect found_by(tab, "receipt") == ["Receipt for Loveseat"]
+    tab.click("Accept Receipt for Loveseat")
+    expect case.jo.send(Server.history.timeline(case.id, "")).lines[0].text
+      == "accepted the receipt for “Loveseat”."
+    expect case.settle() == 960
   })
 }
 

@@ -2,7 +2,7 @@ import calls { Seen }
 import tasks
 import test_tabs { css }
 import extra/data_table { Query }
-import server/scenarios { TestClient, anonymous }
+import server/scenarios { TestClient, anonymous, wait }
 import ../share/belongings { Belonging, Quantity, thing }
 import ../share/items { Tally }
 import ../share/losses { Loss }
@@ -78,6 +78,10 @@ fn Case.receipt_values(self, number: Int) -> List<Usd> {
   @ann.send(Server.statements.numbered(@id, number)).worksheet.receipts.map(it => it.value)
 }
 
+fn Case.still_to_claim(self) -> Usd? {
+  @ann.send(Server.overview.of_claim(@id)).payback?.still_to_claim
+}
+
 test "wear is paid back on what's replaced, less any shortfall, and only once" with scenarios {
   play(() => {
     case = sent_case([old_sofa, old_table])
@@ -108,6 +112,33 @@ test "a set is replaced a few at a time, and its receipts finish the deductible"
     expect case.refusal(bought(4, 880)) == "That's more than the 3 left to replace."
     case.send_receipt(bought(3, 600))
     expect case.settle() == 468 and paid_on(case.ann, case.id) == 584
+  })
+}
+
+test "each receipt is held to what was spent on it, so two can pay more than one" with scenarios {
+  play(() => {
+    chairs = Belonging { ..thing("Chair", :furniture, 1_000, years: 10), quantity: 2 }
+    case = sent_case([chairs, thing("Desk", :furniture, 500)], date: "2026-03-01")
+    expect case.settle() == 400
+    if each(true, false) {
+      case.send_receipt(bought(1, 1_000, "2026-04-01"))
+      expect case.settle() == 800
+      case.send_receipt(bought(1, 50, "2026-04-01"))
+      expect case.settle() == 0
+    } else {
+      case.send_receipt(bought(2, 1_050, "2026-04-01"))
+      expect case.settle() == 650
+    }
+  })
+}
+
+test "a receipt for a down payment uses up the item" with scenarios {
+  play(() => {
+    case = sent_case([thing("Sofa", :furniture, 3_000, years: 10)], date: "2026-03-01")
+    expect case.settle() == 100 and case.still_to_claim() == 2_400
+    case.send_receipt(bought(1, 300, "2026-04-01"))
+    expect case.settle() == 0 and case.still_to_claim() == 0
+    expect case.refusal(bought(1, 2_700, "2026-04-01")) == "That item has been replaced in full."
   })
 }
 
@@ -168,6 +199,27 @@ test "a purchase can't be in the future" with scenarios {
     case = settled_case([old_sofa], date: "2027-02-26")
     expect case.refusal(bought(1, 2_000, "2027-03-02")) == "That day hasn't come yet."
     _ = case.add_receipt(bought(1, 2_000, "2027-03-01"))
+  })
+}
+
+test "a new day begins at 10:00 UTC, for a purchase and for both ends of a loss's range"
+    with scenarios {
+  play(() => {
+    (case, not_yet) = (settled_case([old_sofa], date: "2027-02-01"), "That day hasn't come yet.")
+    expect case.refusal(bought(1, 2_000, "2027-03-02")) == not_yet
+    expect case.ann.send(Server.claims.report(burst_pipe("2027-03-02"))) fails e
+      and e.message == not_yet
+
+    wait(61m)
+    expect case.refusal(bought(1, 2_000, "2027-03-03")) == not_yet
+    expect case.ann.send(Server.claims.report(burst_pipe("2027-03-03"))) fails e
+      and e.message == not_yet
+    _ = case.add_receipt(bought(1, 2_000, "2027-03-02"))
+    _ = case.ann.send(Server.claims.report(burst_pipe("2027-03-02")))
+
+    expect case.ann.send(Server.claims.report(burst_pipe("2022-03-02"))) fails e
+      and e.message == "That's too long ago. The earliest day allowed is 2022-03-03."
+    _ = case.ann.send(Server.claims.report(burst_pipe("2022-03-03")))
   })
 }
 
