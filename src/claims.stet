@@ -5,6 +5,7 @@ import server/backend { Tx, User }
 import ../share/losses { Loss, near_claim_code }
 import ../share/terms { Terms }
 import ./access
+import ./calendar
 import ./claim_file { ClaimFile }
 import ./history
 import ./ledger { Ledger }
@@ -42,7 +43,7 @@ export mutation report(
 
   id = claim_file.new_id(edit tx)
   if db.claims.has(id) { panic("a new id hasn't been used") }
-  check_in_range(loss.date, reported_at: tx.now, now: tx.now)
+  calendar.check_in_range(loss.date, reported_at: tx.now, now: tx.now)
   check_day_is_free(db, user.id, id, loss.date)
   deed = check_warned(db, user, loss.date, shown_ids)
   file = ClaimFile { loss, reported_at: tx.now, ledger: Ledger(db.terms) }
@@ -61,7 +62,7 @@ spec fn is_fair_report(
   shown_ids: [Text],
   now: Moment,
 ) -> Bool {
-  is_in_range(loss.date, now) and every id: Text {
+  calendar.is_in_range(loss.date, now) and every id: Text {
     if db.claims.row(id)?.owner == holder_id and near.is_near(db, holder_id, loss, id) {
       db.saved_file(id)?.loss.date != loss.date and shown_ids.has(id)
     }
@@ -160,7 +161,7 @@ export mutation correct(
   check_unsettled(opened.file)
   loss = edited.over(opened.file.loss)
   if loss.date != opened.file.loss.date {
-    check_in_range(loss.date, opened.file.reported_at, tx.now)
+    calendar.check_in_range(loss.date, opened.file.reported_at, tx.now)
     check_day_is_free(db, user.id, id, loss.date)
   }
 
@@ -220,45 +221,6 @@ export mutation discard(user: User, edit db: State, id: Text, seen_item_ids: See
 fn check_unsettled(file: ClaimFile) {
   if not file.ledger.settlements.is_empty() {
     fail calls.invalid("A settlement has been signed, so that can't be changed now.")
-  }
-}
-
-// The server doesn't know the policyholder's time zone, so it goes by the one that's furthest
-// ahead.
-const furthest_ahead_of_utc = 14h
-
-pub fn is_in_future(date: time.Date, now: Moment) -> Bool {
-  date > time.date(now + furthest_ahead_of_utc)
-}
-
-const most_days_before_report = 1_825
-
-spec fn is_in_range(date: time.Date, reported_at: Moment) -> Bool {
-  0 <= Int(time.date(reported_at + 14h).day_number()) - Int(date.day_number()) <= 1_825
-}
-
-fn check_in_range(date: time.Date, reported_at: Moment, now: Moment) {
-  claim succeeds == (is_in_range(date, reported_at) and not is_in_future(date, now))
-
-  if is_in_future(date, now) {
-    fail calls.invalid("That day hasn't come yet.", field: "date")
-  }
-
-  // Otherwise a blank claim could hold on to old terms for a later loss.
-  if is_in_future(date, reported_at) {
-    fail calls.invalid(
-      "That's after this claim was reported. Please report a new loss instead.",
-      field: "date",
-    )
-  }
-
-  earliest = time.date(reported_at + furthest_ahead_of_utc).plus_days(-most_days_before_report)
-    else panic("no claim was reported in the calendar's first years")
-  if date < earliest {
-    fail calls.invalid(
-      "That's too long ago. The earliest day allowed is {earliest}.",
-      field: "date",
-    )
   }
 }
 

@@ -6,8 +6,8 @@ import server/backend { Tx, User }
 import ../share/items { Item }
 import ../share/receipts { Purchase, Receipt }
 import ./access
+import ./calendar
 import ./claim_file { ClaimFile }
-import ./claims
 import ./ledger { Ledger }
 import ./listing
 import ./rules
@@ -92,7 +92,7 @@ fn check(file: ClaimFile, receipt: Receipt, now: Moment) {
     fail calls.invalid("The last day to buy is {last_day}.", field: "day")
   }
 
-  if claims.is_in_future(day, now) {
+  if calendar.is_in_future(day, now) {
     fail calls.invalid("That day hasn't come yet.", field: "day")
   }
 
