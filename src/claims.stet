@@ -11,6 +11,7 @@ import ./history
 import ./ledger { Ledger }
 import ./lists { Heading, Summary }
 import ./near
+import ./quotas
 import ./state { State }
 
 // Returns the new claim's id. `shown_ids` are the claims that the user was warned of, and has said
@@ -77,21 +78,11 @@ pub fn check_warned(db: State, user: User, date: time.Date, shown_ids: [Text]) -
 
   deed = reporting_deed(lists.ids_held_by(db, user.id), shown_ids)
   if near.own_ids_near(db, user.id, date).all(id => shown_ids.has(id)) { return deed }
-  check_room(db, user, deed)
+
+  // Without this, someone whose account is full would be asked to go on, and then refused.
+  quotas.check_room_for_claim(db, user, deed)
   fail calls.invalid("You already have a claim within a week of that day.")
     .with_code(near_claim_code)
-}
-
-// `State.rules` only checks the quotas as a change is saved. Without this, someone whose account is
-// full would be asked to go on, and then refused.
-fn check_room(db: State, user: User, deed: Str) {
-  if lists.ids_held_by(db, user.id).size >= state.max_claims_each {
-    fail calls.invalid(state.claims_are_full)
-  }
-
-  if history.bytes_written_by(db, user) + state.quota_bytes(deed) > state.max_history_bytes_each {
-    fail calls.invalid(state.history_is_full)
-  }
 }
 
 // `shown_ids` come from the browser, so this names only those that are the user's claims.

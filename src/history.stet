@@ -77,29 +77,6 @@ pub fn has_staff_message(db: State, id: Str) -> Bool {
   db.history.count_by(it => it.from_staff, id) > 0
 }
 
-// How much of their quota the user has taken. The index has this total too, but the proof of
-// privacy can't tell that it depends only on their own rows.
-pub fn bytes_written_by(db: State, user: User) -> Int {
-  keys_written_by(db, user.id).sum(key => line_bytes(db, user, key))
-}
-
-pub fn keys_written_by(db: State, holder_id: Str) -> List<(Text, Text)> {
-  claim every key: (Text, Text) {
-    result.has(key)
-      == (db.history.row(key)?.owner == holder_id and db.saved_event(key)?.author_id == holder_id)
-  }
-
-  claim result.strictly_sorted((a, b) => a < b)
-
-  db.history.all_with_key(it => it.own_bytes, holder_id).keys()
-}
-
-pub fn line_bytes(db: State, user: User, key: (Text, Text)) -> Int {
-  stored = db.history.get(key) else panic("an index has only saved rows")
-  event = access.open(user, stored) else panic("it's their own line")
-  state.quota_bytes(event.text)
-}
-
 // `deed` follows the user's name, as in "accepted “Sofa”."
 pub fn record(edit db: State, edit tx: Tx, opened: OpenClaim, deed: Str) {
   _ = add(edit db, edit tx, opened, deed, is_message: false)

@@ -12,6 +12,7 @@ import ../share/receipts { Purchase }
 import ../share/terms { Terms }
 import ./history { Message }
 import ./listing
+import ./quotas
 import ./replacing
 import ./rulings
 
@@ -43,13 +44,13 @@ fn outcome_of_change<T, E>(
 // A step for the proof about reports, which are refused if the user's history is full.
 fn Worlds.compare_bytes_written(self, user: User) {
   proved require @look_alike_to(user)
-  claim history.bytes_written_by(@one, user) == history.bytes_written_by(@other, user)
+  claim quotas.bytes_written_by(@one, user) == quotas.bytes_written_by(@other, user)
 
   (keys, other_keys) =
-    (history.keys_written_by(@one, user.id), history.keys_written_by(@other, user.id))
+    (quotas.keys_written_by(@one, user.id), quotas.keys_written_by(@other, user.id))
   proof same_members_sorted(keys, other_keys, (a, b) => a < b)
   prove every key in keys {
-    history.line_bytes(@one, user, key) == history.line_bytes(@other, user, key)
+    quotas.saved_line_bytes(@one, user, key) == quotas.saved_line_bytes(@other, user, key)
   }
 }
 

@@ -1,7 +1,6 @@
 // What the server saves, and the rules that it follows. Rows are held in memory, and each change is
 // synced to a log on disk before the reply is sent.
 import time
-import server/attachments
 import server/backend_uploads { SavedFile }
 import server/members
 import server/private_rows { Private }
@@ -13,6 +12,7 @@ import ./balance
 import ./claim_file { ClaimFile }
 import ./marks { Mark, Pair, is_clear, pair }
 import ./near
+import ./quotas
 import ./record { Change, Entry }
 import ./roles { Role }
 import ./rules {
@@ -63,7 +63,7 @@ pub HistoryIndexes is store.Indexes<(Text, Text), Private<Event>> {
   fn add_keys(edit self, key: (Text, Text), stored: Private<Event>) {
     event = stored.read_for_index(@own_bytes)
     if event.author_id == stored.owner {
-      @own_bytes.add_amount(stored.owner, max(event.text.size, least_line_bytes))
+      @own_bytes.add_amount(stored.owner, quotas.line_bytes(event.text))
     } else if event.is_message {
       @from_staff.add(key.0)
     }
@@ -77,19 +77,6 @@ pub RecordIndexes is store.Indexes<Text, Entry> {
     if entry.change is :limit(whose, _, _) { @limit_holder.add(whose.id) }
   }
 }
-
-// Anyone can join, and rows are held in memory, so each person's claims and history have quotas.
-pub const max_claims_each = 50
-pub const max_history_bytes_each = 20_000_000
-pub const claims_are_full: Literal = "You have as many claims as one account can hold."
-
-pub const history_is_full: Literal =
-  "Your claims have as many messages and changes as one account can hold."
-
-// Even a short line takes about this much, with its key and the record of its request.
-const least_line_bytes = 1_000
-
-pub fn quota_bytes(line: Str) -> Size { max(line.size, least_line_bytes) }
 
 // A private row's owner is the policyholder.
 pub type State {
@@ -121,9 +108,7 @@ pub const store_options: saved_state.Options = saved_state.Options {
     names: :confirmed_emails,
     top_role: Role.manager.rank(),  // so that a manager who leaves can be removed by another
   },
-
-  // Anyone can join, so each person's photos have a quota.
-  files: attachments.Options { max_bytes_per_owner: 1_000_000_000, max_files_per_owner: 5_000 },
+  files: quotas.photos,
 }
 
 pub State is saved_state.Stored {
@@ -387,7 +372,7 @@ pub State is saved_state.Stored {
     kept_photo_edits = tx.keeps_rule("a change to a sent item's photos is recorded", photos_show)
     proved require kept_photo_edits
 
-    check_quotas(before, after, edit tx)
+    quotas.guard(before, after, edit tx)
 
     // This one is only proved, and never runs. balance.stet says what it means for a claim.
     if not tx.skips_proof {
@@ -468,28 +453,6 @@ pub proof fn new_state_has_right_owners() { claim State {}.has_right_owners() }
 // Only a proof can look inside a private row by these.
 pub spec fn State.saved_file(self, id: Str) -> ClaimFile? { inside(try @claims.row(id)) }
 pub spec fn State.saved_event(self, key: (Text, Text)) -> Event? { inside(try @history.row(key)) }
-
-// The mutations leave these to be checked here, so that a new one can't forget. Someone who is over
-// a quota can still do whatever doesn't add to it, and staff can still work on their claims.
-fn check_quotas(before: State, after: State, edit tx: saved_state.Tx) {
-  has_few_claims = after.claims.all_new_values(
-    before.claims,
-    row => row.owner,
-    holder_id => after.claims.count_by(it => it.holder, holder_id) <= max_claims_each,
-  )
-  tx.guard_rule(
-    "a policyholder's claims are within their quota",
-    has_few_claims,
-    message: claims_are_full,
-  )
-
-  written = after.history.sum_by(it => it.own_bytes, tx.user_id)
-  tx.guard_rule(
-    "a policyholder's history is within their quota",
-    written <= max(max_history_bytes_each, before.history.sum_by(it => it.own_bytes, tx.user_id)),
-    message: history_is_full,
-  )
-}
 
 // Whether a rule holds for each claim that a change has edited.
 fn all_edits(
