@@ -1,6 +1,7 @@
 // Which days a loss or a purchase may have.
 import calls
 import time
+import ./state { State }
 
 // The server doesn't know the policyholder's time zone, so it goes by the one that's furthest
 // ahead.
@@ -36,6 +37,23 @@ pub fn check_in_range(date: time.Date, reported_at: Moment, now: Moment) {
   if date < earliest {
     fail calls.invalid(
       "That's too long ago. The earliest day allowed is {earliest}.",
+      field: "date",
+    )
+  }
+}
+
+// A policyholder has one claim for each day. `id` is the claim that wants this one.
+pub fn check_day_is_free(db: State, holder_id: Str, id: Str, date: time.Date) {
+  claim if db.claims.row(id) is none {
+    succeeds == every other_id: Text {
+      db.claims.row(other_id)?.owner != holder_id or db.saved_file(other_id)?.loss.date != date
+    }
+  }
+
+  if db.claims.find(it => it.loss, (Text(holder_id), date)) is some((other_id, _))
+      and other_id != id {
+    fail calls.invalid(
+      "You already have a claim for that day. Add anything else that you've found to it.",
       field: "date",
     )
   }

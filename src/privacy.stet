@@ -75,15 +75,22 @@ pub fn desk_tells_nothing(worlds: Worlds, user: User, tray: Tray, query: Query) 
   worlds.answer_alike(db => lists.desk(user, db, tray, query))
 }
 
+// A step for the proofs that list the user's claims. Both walks give the same ids, since each has
+// just the user's own, in order.
+fn Worlds.compare_held(self, user: User) {
+  proved require @look_alike_to(user)
+  claim identical(lists.ids_held_by(@one, user.id), lists.ids_held_by(@other, user.id))
+
+  (ids, other_ids) = (lists.ids_held_by(@one, user.id), lists.ids_held_by(@other, user.id))
+  proof same_members_sorted(ids, other_ids, (a, b) => a > b)
+}
+
 pub fn mine_tells_nothing(worlds: Worlds, user: User) -> ProofOnly<Bool> {
   proved require worlds.look_alike_to(user)
   claim result
 
-  // Both walks give the same ids, since each has just the user's own, in order.
-  (ids, other_ids) =
-    (lists.ids_held_by(worlds.one, user.id), lists.ids_held_by(worlds.other, user.id))
-  proof same_members_sorted(ids, other_ids, (a, b) => a > b)
-  prove every id in ids {
+  worlds.compare_held(user)
+  prove every id in lists.ids_held_by(worlds.one, user.id) {
     identical(lists.summary_for(worlds.one, user, id), lists.summary_for(worlds.other, user, id))
   }
 

@@ -59,16 +59,15 @@ fn checking_a_report_tells_nothing(
   user: User,
   date: time.Date,
   shown_ids: [Text],
+  deed: Str,
 ) -> ProofOnly<Bool> {
   proved require worlds.look_alike_to(user)
   claim result
 
   worlds.compare_near(user, date)
   worlds.compare_bytes_written(user)
-  (ids, other_ids) =
-    (lists.ids_held_by(worlds.one, user.id), lists.ids_held_by(worlds.other, user.id))
-  proof same_members_sorted(ids, other_ids, (a, b) => a > b)
-  worlds.answer_alike(db => claims.check_warned(db, user, date, shown_ids))
+  worlds.compare_held(user)
+  worlds.answer_alike(db => claims.check_warned(db, user, date, shown_ids, deed))
 }
 
 pub fn reporting_tells_nothing(
@@ -81,7 +80,9 @@ pub fn reporting_tells_nothing(
   proved require worlds.look_alike_to(user)
   claim result
 
-  _ = checking_a_report_tells_nothing(worlds, user, loss.date, shown_ids)
+  worlds.compare_held(user)
+  deed = claims.reporting_deed(lists.ids_held_by(worlds.one, user.id), shown_ids)
+  _ = checking_a_report_tells_nothing(worlds, user, loss.date, shown_ids, deed)
   worlds.change_alike(
     user,
     start,
