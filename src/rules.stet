@@ -1,4 +1,4 @@
-// The rules about how a claim may change, which `State.rules` holds every mutation to. They're
+// The rules about how one claim may change, which state_rules.stet holds every mutation to. They're
 // written apart from the mutations and from access.stet, so that a slip there isn't here too.
 import time
 import ../share/items { Item, Listing }

@@ -579,18 +579,18 @@ test "a settlement's lines follow its own rulings, and no others" {
   was = ruled_file(given)
   var now = signed(ruled_file(paid_as))
   now.ledger.settlements[0].items = was.open_items
-  expect has_only_awarded_lines(was, now) == (given == paid_as)
-  expect not has_only_awarded_lines(sent_file(), signed(sent_file()))
+  expect rules.has_only_awarded_lines(was, now) == (given == paid_as)
+  expect not rules.has_only_awarded_lines(sent_file(), signed(sent_file()))
 }
 
 test "a second deductible is refused, and so is a cent over a limit" {
   was = reopened_file()
   var now = signed(was)
-  expect takes_deductible_once(was, now) and stays_within_limits(was, now)
+  expect rules.takes_deductible_once(was, now) and rules.stays_within_limits(was, now)
 
   now.ledger.settlements[1].worksheet.deductible = each(500, -0.01)
   now.ledger.settlements[0].worksheet.categories[Int(television.category)].covered = 0.01
-  expect not takes_deductible_once(was, now) and not stays_within_limits(was, now)
+  expect not rules.takes_deductible_once(was, now) and not rules.stays_within_limits(was, now)
 }
 
 // ## Receipts
@@ -665,9 +665,9 @@ test "a settlement has a line for each receipt that was accepted, and pays just 
   var now = signed(was)
   expect may_sign(was, now)
   now.ledger.settlements[2].worksheet.receipts[0].value += 0.01
-  expect not may_sign(was, now) and has_only_awarded_lines(was, now)
+  expect not may_sign(was, now) and rules.has_only_awarded_lines(was, now)
   now.ledger.settlements[2].worksheet.receipts.clear()
-  expect not has_only_awarded_lines(was, now)
+  expect not rules.has_only_awarded_lines(was, now)
 }
 
 // ## Near claims
