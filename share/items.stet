@@ -27,6 +27,17 @@ pub fn Listing.subject(self) -> Belonging {
   }
 }
 
+// A name is some words of the app's own, which may be none, and then some that were typed.
+pub data Name { prefix: Str, typed: Str }
+
+// What a row or a heading calls it.
+pub fn Listing.name(self) -> Name {
+  match self {
+    :belonging(belonging) => Name { prefix: "", typed: belonging.description }
+    :receipt(receipt) => Name { prefix: "Receipt for ", typed: receipt.settled.description }
+  }
+}
+
 // What a sentence calls it.
 pub fn Listing.phrase(self) -> Text {
   match self {
@@ -89,6 +100,13 @@ pub fn Item.counted(self) -> Listing? {
     some(:corrected(correction)) => correction.figures
     else => @listed
   }
+}
+
+// The figures that a screen shows. They're the counted ones, or else those that were listed.
+pub fn Item.shown(self) -> read Listing {
+  claim result == (@counted() else @listed)
+
+  if @ruling is some(:corrected(correction)) { correction.figures } else { @listed }
 }
 
 // How many belongings and receipts there are in a batch.

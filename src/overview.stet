@@ -3,7 +3,7 @@ import fields
 import time
 import server/backend { User }
 import ../share/belongings { Belonging }
-import ../share/items { Item, Listing }
+import ../share/items { Item, Name }
 import ../share/losses { Loss, Status }
 import ../share/money { Usd }
 import ../share/terms { Category, Terms }
@@ -130,22 +130,20 @@ fn entries(file: ClaimFile, may_list: Bool, may_decide: Bool) -> List<Entry> {
 }
 
 fn Entry.new(id: Str, item: Item, under: Terms, replaced: Map<Text, Int>) -> Entry {
-  counted = item.counted()
-  shown = counted else item.listed
-  value = counted?.value(under, replaced) else 0
+  shown = item.shown()
+  value = item.counted()?.value(under, replaced) else 0
   (replacement, replaced_before): (Usd, Int) = match shown {
     :belonging(belonging) => (belonging.replacement(), 0)
     :receipt(receipt) => (receipt.purchase.spent, replaced.get(receipt.item_id) else 0)
   }
 
-  (description, listed_as) = (name_of(shown), name_of(item.listed))
+  (description, listed_as) = (plain(shown.name()), plain(item.listed.name()))
   Entry { id, item, description, listed_as, replacement, value, replaced_before }
 }
 
-fn name_of(listed: Listing) -> Text {
-  name = undirected(listed.subject().description)
-  if listed is :receipt(_) { "Receipt for {name}" } else { name }
-}
+// The page leaves out direction controls as it draws, so other typed text is sent as it was saved.
+// But the table searches and sorts by this text as it comes, and its buttons are labeled with it.
+fn plain(name: Name) -> Text { "{name.prefix}{undirected(name.typed)}" }
 
 fn Progress.new(settled: Belonging, replaced: Int, under: Terms) -> Progress {
   cover = under.cover(settled.category)

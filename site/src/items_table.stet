@@ -104,7 +104,7 @@ pub view ItemsTable(file: Overview) {
 }
 
 view ItemName(entry: Entry, on.open) {
-  live shown = entry.item.counted() else entry.item.listed
+  live shown = entry.item.shown()
   live category = @shown.subject().category
 
   <div class="with-icon">

@@ -111,7 +111,7 @@ pub view RulingPanel(file: Overview, entry: Entry, on.done) {
     // Once a form has been opened it's only hidden, so that what was typed isn't lost.
     if @opened.has(:correct) {
       <div hidden={@choice is not :correct}>
-        match entry.item.counted() else entry.item.listed {
+        match entry.item.shown() {
           :belonging(figures) => <CorrectionForm
             file={file}
             entry={entry}

@@ -7,19 +7,14 @@ import ../../share/typed_text { undirected }
 // The `bdi` lets Hebrew or Arabic read right to left, without taking along a number beside it.
 pub view Typed(text: Str) { <bdi>{undirected(text)}</bdi> }
 
-pub view BelongingTitle(belonging: Belonging) {
-  <Typed text={belonging.description}/>
-  if belonging.quantity > 1 { " × {belonging.quantity}" }
+pub view ListingTitle(listed: Listing) {
+  name = listed.name()
+
+  {name.prefix} <Typed text={name.typed}/>
+  if listed is :belonging(belonging) and belonging.quantity > 1 { " × {belonging.quantity}" }
 }
 
-pub view ListingTitle(listed: Listing) {
-  match listed {
-    :belonging(belonging) => <BelongingTitle belonging={belonging}/>
-    :receipt(receipt) => {
-      "Receipt for " <Typed text={receipt.settled.description}/>
-    }
-  }
-}
+pub view BelongingTitle(belonging: Belonging) { <ListingTitle listed={:belonging(belonging)}/> }
 
 // A form quotes a change that was made elsewhere. This draws just the notices that would be
 // reordered by what they quote, and leaves the rest to Stet.
