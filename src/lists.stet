@@ -7,6 +7,7 @@ import server/backend { User }
 import ../share/items { Tally }
 import ../share/losses { Cause, Loss, Status }
 import ../share/money { Amount, Usd }
+import ../share/signing_limits { limit_needed }
 import ./access
 import ./account
 import ./claim_file { ClaimFile }
@@ -43,7 +44,12 @@ pub fn summarize(db: State, id: Str, holder_id: Str, file: ClaimFile) -> Summary
   sent = file.sent_items()
   pending = if sent.size > 0 { file.estimate()?.payment else 0 } else { 0 }
   expected = file.ledger.paid() + pending
+
+  // Only a correction or a decline can make the two totals differ. The desk summarizes every claim,
+  // so this spares it from working out a second settlement for most of them.
   is_disputed = sent.any((_, item) => item.ruling is some(:corrected(_) | :declined(_)))
+  as_listed = if is_disputed { file.total_as_listed() } else { expected }
+
   var sent_times = sent.values().filter_map(it => it.sent_at)
   if file.unanswered is some(unanswered) { sent_times.push(unanswered.since) }
   Summary {
@@ -58,7 +64,7 @@ pub fn summarize(db: State, id: Str, holder_id: Str, file: ClaimFile) -> Summary
     waiting_since: sent_times.min(),
     paid: file.ledger.paid(),
     expected,
-    as_listed: if is_disputed { file.total_as_listed() } else { expected },
+    as_listed,
   }
 }
 
@@ -128,7 +134,14 @@ export query desk(user: User, db: State, tray: Tray, query: Query) -> Desk? {
     reach: access.signing_reach(db, user),
     out_of_reach: page.rows
       .filter(it => it.status is :in_review | :ready)
-      .filter(it => access.is_out_of_reach(db, user, it.holder_id, max(it.expected, it.as_listed)))
+      .filter(
+        it => access.is_out_of_reach(
+          db,
+          user,
+          it.holder_id,
+          limit_needed(it.expected, it.as_listed),
+        )
+      )
       .map(it => copy it.id),
     needs_mark: page.rows.filter(it => it.waits_for_mark(db, user)).map(it => copy it.id),
     page,

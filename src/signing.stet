@@ -7,6 +7,7 @@ import server/backend { Tx, User }
 import ../share/items { Item }
 import ../share/losses { Loss }
 import ../share/money { Amount, Usd, dollars }
+import ../share/signing_limits { limit_needed }
 import ../share/terms { Terms }
 import ./access
 import ./account
@@ -50,9 +51,6 @@ pub fn Proposal.new(file: ClaimFile) -> Proposal {
   }
 }
 
-// Refusing money takes as much authority as paying it.
-fn Proposal.limit_needed(self) -> Usd { max(@running_total, @total_as_listed) }
-
 // Returns why an adjuster who has this limit can't sign, or none if they can. `unmarked` has the
 // ids of the near claims that have paid and have no mark.
 fn obstacle(file: ClaimFile, proposal: Proposal, limit: Amount?, unmarked: [Text]) -> Text? {
@@ -72,7 +70,8 @@ fn obstacle(file: ClaimFile, proposal: Proposal, limit: Amount?, unmarked: [Text
   }
 
   own = limit else return "You have no signing limit yet. A claims manager can give you one."
-  if proposal.limit_needed() > own { return over_limit(proposal, own) }
+  needed = limit_needed(proposal.running_total, proposal.total_as_listed)
+  if needed > own { return over_limit(proposal, own) }
   if proposal.payment <= 0 or unmarked.is_empty() { return none }
   "This claim is near {claim_file.reference(unmarked[0])}, which has paid. A claims manager has to "
     + "mark them as separate losses before a payment can be signed."
@@ -107,7 +106,8 @@ export query authority(user: User, db: State, id: Text) -> Authority? {
   if not access.may(user, opened.holder_id, :review) { return none }
 
   (proposal, limit) = (Proposal(opened.file), db.signing_limits.get(user.id))
-  signers = access.signers_for(db, opened.holder_id, proposal.limit_needed())
+  needed = limit_needed(proposal.running_total, proposal.total_as_listed)
+  signers = access.signers_for(db, opened.holder_id, needed)
     .map(signer_id => account.name_of(db, signer_id))
   why_not: Text? = if access.may(user, opened.holder_id, :decide) {
     obstacle(opened.file, proposal, limit, marks.holding_up(db, user, opened))

@@ -5,6 +5,7 @@ import locale
 import widgets/dialog
 import widgets/toasts
 import ../../share/money { Usd, dollars }
+import ../../share/signing_limits { limit_needed }
 import ../../share/typed_text { undirected }
 import ../../src/signing { Authority }
 import ./breakdown { Segment }
@@ -37,7 +38,7 @@ pub view SigningPanel(id: Text, authority: Authority) {
     if authority.limit is some(limit) {
       <AuthorityMeter
         label={if @is_cut { "Total as listed" } else { "Running total" }}
-        total={max(@proposal.running_total, @proposal.total_as_listed)}
+        total={limit_needed(@proposal.running_total, @proposal.total_as_listed)}
         limit={limit}
       />
     }
