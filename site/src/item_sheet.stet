@@ -7,10 +7,11 @@ import ../../share/terms { Terms }
 import ../../src/overview { Entry, Overview }
 import ./belonging_fields { WearSentence }
 import ./item_photos { ItemPhotos, PhotoDrop }
-import ./items_table { StageBadge, progress_words }
+import ./pictures { StageBadge }
 import ./receipt_forms { ReceiptSentence }
 import ./ruling_forms { RulingPanel }
 import ./typed { BelongingTitle, ListingTitle, Typed }
+import ./wording { progress_words }
 
 pub view ItemSheet(file: Overview, entry: Entry, on.close) {
   live item = entry.item

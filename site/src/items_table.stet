@@ -3,14 +3,14 @@ import icons { Icon }
 import extra/data_table
 import ../../share/items { Listing }
 import ../../share/money { dollars }
-import ../../src/overview { Entry, Overview, Progress }
+import ../../src/overview { Entry, Overview }
 import ./item_sheet { ItemSheet }
 import ./listing_forms { ItemEditor, ListingBar, ListingButtons }
-import ./pictures { CategoryIcon }
+import ./pictures { CategoryIcon, StageBadge }
 import ./receipt_forms { NewReceiptDialog, ReceiptEditor }
 import ./ruling_forms { AcceptRestButton, RulingButtons }
 import ./typed { ListingTitle, Typed }
-import ./wording { age, purchase_words }
+import ./wording { age, progress_words, purchase_words }
 
 pub view ItemsTable(file: Overview) {
   live has_receipts = file.entries.any(it => it.item.listed is :receipt(_))
@@ -134,21 +134,4 @@ view ItemName(entry: Entry, on.open) {
 fn details_of(listed: Listing) -> Text {
   :receipt(receipt) = listed else return age(listed.subject())
   "{purchase_words(receipt.purchase)} · Settled at {dollars(receipt.settled.price)} each"
-}
-
-pub fn progress_words(progress: Progress) -> Text {
-  count = "{progress.replaced} of {progress.replaced + progress.left} replaced"
-  if progress.left == 0 { return count }
-  "{count}, with {dollars(progress.wear_left)} of wear on the rest"
-}
-
-pub view StageBadge(entry: Entry) {
-  match entry.item.ruling {
-    some(:declined(_)) => <span class="badge danger">"Declined"</span>
-    some(_) if entry.settlement is not none => <span class="badge success">"Settled"</span>
-    some(:accepted) => <span class="badge primary">"Accepted"</span>
-    some(:corrected(_)) => <span class="badge primary">"Corrected"</span>
-    none if entry.item.is_sent() => <span class="badge warning">"Waiting"</span>
-    none => <span class="badge">"Not sent"</span>
-  }
 }

@@ -5,8 +5,8 @@ import widgets/toasts
 import ../../src/people { Person }
 import ../../src/roles { Role }
 import ./layout { Field }
-import ./people_screen { role_label }
 import ./typed { Typed }
+import ./wording { role_label }
 
 pub view InviteDialog(on.close) {
   <dialog.Dialog aria-label="Invitation" on.close={on.close()}>

@@ -12,12 +12,7 @@ import ../../src/roles { Role }
 import ./layout { Shell }
 import ./people_dialogs { InviteDialog, LimitDialog }
 import ./typed { Typed }
-
-pub table role_label(role: Role) -> Str {
-  :policyholder => "Policyholder"
-  :adjuster     => "Adjuster"
-  :manager      => "Manager"
-}
+import ./wording { role_label }
 
 view PeopleScreen() at "/people" in Shell {
   live everyone = await Server.people.list()

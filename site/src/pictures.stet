@@ -2,6 +2,7 @@
 import icons { Icon }
 import ../../share/losses { Cause, Status }
 import ../../share/terms { Category }
+import ../../src/overview { Entry }
 
 pub view CategoryIcon(category: Category) {
   live icon = match category {
@@ -42,4 +43,15 @@ pub view StatusBadge(status: Status) {
   >
     {status.label}
   </span>
+}
+
+pub view StageBadge(entry: Entry) {
+  match entry.item.ruling {
+    some(:declined(_)) => <span class="badge danger">"Declined"</span>
+    some(_) if entry.settlement is not none => <span class="badge success">"Settled"</span>
+    some(:accepted) => <span class="badge primary">"Accepted"</span>
+    some(:corrected(_)) => <span class="badge primary">"Corrected"</span>
+    none if entry.item.is_sent() => <span class="badge warning">"Waiting"</span>
+    none => <span class="badge">"Not sent"</span>
+  }
 }

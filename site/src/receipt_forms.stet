@@ -8,10 +8,9 @@ import ../../share/belongings { Belonging }
 import ../../share/terms { Terms }
 import ../../src/overview { Entry, Overview, Progress }
 import ../../src/replacing
-import ./items_table { progress_words }
 import ./layout { Field }
 import ./typed { BelongingTitle }
-import ./wording { purchase_words }
+import ./wording { progress_words, purchase_words }
 
 // `entry` is the settled item.
 pub view NewReceiptDialog(

@@ -7,9 +7,8 @@ import ../../share/terms { Category, Terms }
 import ../../src/record { Change, Party, Way }
 import ../../src/roles { Role }
 import ./layout { Shell }
-import ./people_screen { role_label }
 import ./typed { Typed }
-import ./wording { days, percent }
+import ./wording { days, percent, role_label }
 
 view RecordScreen(older: Text = "") at "/record" in Shell {
   live page = await Server.record.list(older)

@@ -1,9 +1,11 @@
-// How figures are written on every screen.
+// How figures and roles are written on every screen.
 import locale
 import ../../share/belongings { Belonging }
 import ../../share/money { dollars }
 import ../../share/receipts { Purchase }
 import ../../share/terms { Cover, Percent }
+import ../../src/overview { Progress }
+import ../../src/roles { Role }
 
 pub fn percent(rate: Percent) -> Text { "{"{rate}".replace(".0", "")}%" }
 
@@ -31,4 +33,16 @@ pub fn purchase_words(purchase: Purchase) -> Text {
   "{purchase.quantity} bought on {locale.date(purchase.day)} for {dollars(purchase.spent)}"
 }
 
+pub fn progress_words(progress: Progress) -> Text {
+  count = "{progress.replaced} of {progress.replaced + progress.left} replaced"
+  if progress.left == 0 { return count }
+  "{count}, with {dollars(progress.wear_left)} of wear on the rest"
+}
+
 pub fn days(count: Int) -> Text { count.with_noun("day", "days") }
+
+pub table role_label(role: Role) -> Str {
+  :policyholder => "Policyholder"
+  :adjuster     => "Adjuster"
+  :manager      => "Manager"
+}
