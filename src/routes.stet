@@ -22,10 +22,10 @@ import ./signing
 import ./state { database }
 import ./statements
 
-// To keep one user from filling the server, add `calls_per_tenant` (`stet doc OVERLOAD`).
 pub fn config() -> http.Config {
   http.Config {
-    logged_params: ["id"],  // The log shows each mutation's id, so it mustn't be a secret.
+    // The log says which claim or account each change was for. Knowing an id gives no access.
+    logged_params: ["id"],
   }
 }
 
