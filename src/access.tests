@@ -12,7 +12,7 @@ import ../share/terms { Category }
 import ./account { joined, signed_in }
 import ./claims { burst_pipe, report_anyway }
 import ./history
-import ./listing { claim_with, entries_of, send_more, sofa, television }
+import ./listing { claim_with, entries_of, first_item, send_more, sofa, television }
 import ./lists
 import ./main { play }
 import ./marks { mark_apart }
@@ -20,7 +20,7 @@ import ./overview
 import ./people { adjuster_with, invited }
 import ./photos { add_photo, upload }
 import ./replacing { bought }
-import ./rulings { accept_all }
+import ./rulings { accept_all, correct_first, decline_first, take_back_first }
 import ./signing { accept_and_sign }
 import ./statements
 
@@ -266,7 +266,7 @@ fn set_up_claim(name: Str, user: TestClient, adjuster: TestClient) -> Text {
   accept_and_sign(adjuster, id)
   user.send(Server.history.write(id, "This is {name}."))
   send_more(user, id, [listed])
-  rule_every_way(adjuster, id, Belonging { ..listed, years: 2 })
+  rule_every_way(adjuster, id)
   draft_id = user.send(Server.listing.add(id, listed))
   _ = user.send(Server.listing.change(id, draft_id, Edit.of(listed, Belonging {
     ..listed,
@@ -286,24 +286,20 @@ fn set_up_receipt(user: TestClient, adjuster: TestClient, id: Str) {
   adjuster.send(Server.rulings.correct_receipt(id, receipt_id, seen, purchase(850), "Less."))
 }
 
-fn rule_every_way(adjuster: TestClient, id: Str, corrected: Belonging) {
-  item_id = copy entries_of(adjuster, id)[0].id
-  adjuster.send(Server.rulings.accept(id, item_id, first_item(adjuster, id)))
-  adjuster.send(Server.rulings.correct(id, item_id, first_item(adjuster, id), corrected, "Older."))
-  adjuster.send(Server.rulings.decline(id, item_id, first_item(adjuster, id), "Dry."))
-  adjuster.send(Server.rulings.take_back(id, item_id, first_item(adjuster, id)))
+fn rule_every_way(adjuster: TestClient, id: Str) {
+  (item_id, seen) = first_item(adjuster, id)
+  adjuster.send(Server.rulings.accept(id, item_id, seen))
+  correct_first(adjuster, id, it => { it.years = 2 })
+  decline_first(adjuster, id)
+  take_back_first(adjuster, id)
 }
 
 fn correct_to_each_category(name: Str, adjuster: TestClient, id: Str) {
-  item_id = copy entries_of(adjuster, id)[0].id
   for category in Category.all {
-    corrected = thing("{name} chair", category, 90)
-    adjuster.send(
-      Server.rulings.correct(id, item_id, first_item(adjuster, id), corrected, "Smaller.")
-    )
+    correct_first(adjuster, id, it => { it = thing("{name} chair", category, 90) })
   }
 
-  adjuster.send(Server.rulings.take_back(id, item_id, first_item(adjuster, id)))
+  take_back_first(adjuster, id)
 }
 
 // Each of these reports goes on past a warning about those before it.
@@ -321,9 +317,8 @@ fn set_up_mistakes(name: Str, user: TestClient) {
   loss = Loss { ..burst_pipe("2027-01-05"), address: "{name} shed" }
   id = user.send(Server.claims.report(loss))
   _ = user.send(Server.claims.correct(id, Edit.of(loss, Loss { ..loss, cause: :fire })))
-  item_id = user.send(Server.listing.add(id, thing("{name} rake", :hobbies, 20)))
-  user.send(Server.listing.remove(id, item_id, first_item(user, id)))
+  _ = user.send(Server.listing.add(id, thing("{name} rake", :hobbies, 20)))
+  (item_id, seen) = first_item(user, id)
+  user.send(Server.listing.remove(id, item_id, seen))
   user.send(Server.claims.discard(id, Seen.of([])))
 }
-
-fn first_item(viewer: TestClient, id: Str) -> Seen<Item> { Seen.of(entries_of(viewer, id)[0].item) }

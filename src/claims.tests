@@ -4,7 +4,7 @@ import server/scenarios { TestClient, checkpoint, wait }
 import ../share/belongings { thing }
 import ./account { joined, signed_in }
 import ./claim_file { reference }
-import ./listing { claim_with, entries_of, send_more, sofa }
+import ./listing { claim_with, entries_of, first_item, send_more, sofa }
 import ./lists
 import ./main { play }
 import ./marks { mark_apart }
@@ -209,8 +209,8 @@ test "removing all that was sent doesn't let a claim be discarded" with scenario
   play(() => {
     ann = joined("ann")
     id = claim_with(ann, [sofa])
-    entry = copy entries_of(ann, id)[0]
-    ann.send(Server.listing.remove(id, entry.id, Seen.of(entry.item)))
+    (item_id, seen) = first_item(ann, id)
+    ann.send(Server.listing.remove(id, item_id, seen))
     expect not ann.send(Server.claims.details(id)).may_discard
     expect ann.send(Server.claims.discard(id, Seen.of([]))) fails e
       and e.message == "This claim has been sent to an adjuster, so it stays on file."

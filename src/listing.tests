@@ -29,6 +29,12 @@ pub fn entries_of(viewer: TestClient, id: Str) -> List<Entry> {
   viewer.send(Server.overview.of_claim(id)).entries
 }
 
+// The first item's id, and that item as the viewer now sees it.
+pub fn first_item(viewer: TestClient, id: Str) -> (Text, Seen<Item>) {
+  entry = copy entries_of(viewer, id)[0]
+  (entry.id, Seen.of(entry.item))
+}
+
 test "sending leaves out a draft that was added on another device" with scenarios {
   play(() => {
     ann = joined("ann")

@@ -1,4 +1,4 @@
-import calls { Edit, Seen }
+import calls { Edit }
 import test_tabs { BrowserTab, css }
 import server/scenarios { TestClient, wait }
 import ../share/belongings { thing }
@@ -10,7 +10,7 @@ import ./listing { claim_with, entries_of, send_more, sofa, television }
 import ./main { play }
 import ./people { adjuster_with }
 import ./replacing { Case, bought, old_sofa, old_table, sent_case, settled_case, six_chairs }
-import ./rulings { accept_all, decline_first, take_back_first }
+import ./rulings { accept_all, decline_first, rename_first, take_back_first }
 import ./signing { accept_and_sign }
 import ./statements { width_of }
 
@@ -141,14 +141,6 @@ test "a claim whose period is 0 says that wear isn't paid back" with scenarios, 
 
 fn mirrors(count: Int) -> List<Belonging> {
   List.filled_by(count, i => thing("Mirror {i + 1}", :furniture, 20))
-}
-
-fn rename_first(adjuster: TestClient, id: Str, description: Str) {
-  entry = copy entries_of(adjuster, id)[0]
-  renamed = Belonging { ..entry.item.listed.subject(), description }
-  adjuster.send(
-    Server.rulings.correct(id, entry.id, Seen.of(entry.item), renamed, "See the photo.")
-  )
 }
 
 fn found_by(tab: BrowserTab, search: Str) -> List<Text> {

@@ -9,11 +9,23 @@ import ./record
 import ./reset
 import ./roles { Role }
 
-// Returns someone whom the first manager has invited, and their account's id.
-pub fn invited(name: Str, role: Role = :policyholder) -> (TestClient, Text) {
-  (admin, since) = (signed_in("admin"), checkpoint())
-  admin.send(Server.people.invite(name, "{name}@example.com", role))
-  anonymous().send(Server.reset.set_password(mailed_code(name, since), "a-password"))
+// Returns the code in the link that's mailed. `typed_name` is for a name that isn't their
+// address's.
+fn send_invitation(manager: TestClient, name: Str, role: Role, typed_name: Str? = none) -> Text {
+  since = checkpoint()
+  manager.send(Server.people.invite(typed_name else name, "{name}@example.com", role))
+  mailed_code(name, since)
+}
+
+// Returns someone who has accepted the first manager's invitation, and their account's id.
+pub fn invited(
+  name: Str,
+  role: Role = :policyholder,
+  typed_name: Str? = none,
+) -> (TestClient, Text) {
+  admin = signed_in("admin")
+  code = send_invitation(admin, name, role, typed_name: typed_name)
+  anonymous().send(Server.reset.set_password(code, "a-password"))
   (signed_in(name), id_of(admin, name))
 }
 
@@ -198,13 +210,6 @@ test "after any two changes to an account, the record leads to its role and its 
 }
 
 // ## The invitations of a manager who leaves
-
-// Returns the code in the link that's mailed.
-fn send_invitation(manager: TestClient, name: Str, role: Role) -> Text {
-  since = checkpoint()
-  manager.send(Server.people.invite(name, "{name}@example.com", role))
-  mailed_code(name, since)
-}
 
 fn can_accept(code: Str) -> Bool {
   status = anonymous().post_call(Server.reset.set_password(code, "a-password")).status()

@@ -6,7 +6,7 @@ import ../share/belongings { Price, thing }
 import ../share/losses { Loss }
 import ./account { joined, signed_in }
 import ./claims { burst_pipe, correct_loss }
-import ./listing { claim_with, entries_of, send_more, sofa, television }
+import ./listing { claim_with, entries_of, first_item, send_more, sofa, television }
 import ./main { play }
 import ./overview { Entry }
 import ./people { invited }
@@ -21,21 +21,28 @@ pub fn accept_all(adjuster: TestClient, id: Str) {
 }
 
 pub fn decline_first(adjuster: TestClient, id: Str) {
-  entry = copy entries_of(adjuster, id)[0]
-  adjuster.send(Server.rulings.decline(id, entry.id, Seen.of(entry.item), "It dried out."))
-}
-
-pub fn reprice_first(adjuster: TestClient, id: Str, price: Price) {
-  entry = copy entries_of(adjuster, id)[0]
-  corrected = Belonging { ..entry.item.listed.subject(), price }
-  adjuster.send(
-    Server.rulings.correct(id, entry.id, Seen.of(entry.item), corrected, "The receipt.")
-  )
+  (item_id, seen) = first_item(adjuster, id)
+  adjuster.send(Server.rulings.decline(id, item_id, seen, "It dried out."))
 }
 
 pub fn take_back_first(adjuster: TestClient, id: Str) {
-  entry = copy entries_of(adjuster, id)[0]
-  adjuster.send(Server.rulings.take_back(id, entry.id, Seen.of(entry.item)))
+  (item_id, seen) = first_item(adjuster, id)
+  adjuster.send(Server.rulings.take_back(id, item_id, seen))
+}
+
+pub fn correct_first(adjuster: TestClient, id: Str, change: fn(edit Belonging)) {
+  (item_id, seen) = first_item(adjuster, id)
+  var corrected = seen.value.listed.subject()
+  change(edit corrected)
+  adjuster.send(Server.rulings.correct(id, item_id, seen, corrected, "The receipt."))
+}
+
+pub fn reprice_first(adjuster: TestClient, id: Str, price: Price) {
+  correct_first(adjuster, id, it => { it.price = price })
+}
+
+pub fn rename_first(adjuster: TestClient, id: Str, description: Str) {
+  correct_first(adjuster, id, it => { it.description = description })
 }
 
 test "a manager can't rule, and nor can the policyholder, even if they're an adjuster"

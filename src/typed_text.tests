@@ -1,22 +1,21 @@
 // What people type mustn't change how the app's own words and figures read.
 import calls { Edit, Seen }
 import test_tabs { BrowserTab, css }
-import server/scenarios { TestClient, anonymous, checkpoint, wait }
+import server/scenarios { TestClient, wait }
 import ../share/belongings { Belonging, thing }
 import ../share/losses { Loss }
-import ./account { joined, mailed_code, signed_in }
+import ./account { joined, signed_in }
 import ./claim_file
 import ./claims { burst_pipe, correct_loss, report_anyway }
 import ./history
 import ./listing { claim_with, entries_of, send_more, type_belonging }
 import ./main { play }
 import ./marks
-import ./people { adjuster_with, set_limit }
+import ./people { adjuster_with, invited, set_limit }
 import ./photos { add_photo }
 import ./replacing { bought }
-import ./reset
 import ./roles { Role }
-import ./rulings { accept_all }
+import ./rulings { accept_all, take_back_first }
 import ./signing { accept_and_sign, paid_on }
 
 test "an override at the end of a description or an address reverses nothing after it"
@@ -81,14 +80,9 @@ fn has_control(text: Str) -> Bool {
   false
 }
 
-fn invited_as(name: Str, typed_name: Str, role: Role = :policyholder) -> TestClient {
-  since = checkpoint()
-  signed_in("admin").send(Server.people.invite(typed_name, "{name}@example.com", role))
-  anonymous().send(Server.reset.set_password(mailed_code(name, since), "a-password"))
-  signed_in(name)
+fn laced_person(name: Str, role: Role) -> TestClient {
+  invited(name, role, typed_name: laced(name)).0
 }
-
-fn laced_person(name: Str, role: Role) -> TestClient { invited_as(name, laced(name), role) }
 
 fn laced_loss(date: Str, words: Str = "Elm") -> Loss {
   Loss { ..burst_pipe(date), address: laced("1 {words} St"), story: laced("{words} fell.") }
@@ -158,9 +152,7 @@ test "no screen draws a direction control, whichever field it was typed in"
     ])
     expect_no_controls(mo.open_tab("/claims/{id}"), [css(".neighbor button")])
 
-    jo.send(
-      Server.rulings.take_back(id, entries_of(jo, id)[0].id, Seen.of(entries_of(jo, id)[0].item))
-    )
+    take_back_first(jo, id)
     home = ann.open_tab("/claims/{id}")
     expect_no_controls(home, [
       "Change Receipt for Desk", "Cancel", css("[data-tip='Add a receipt']"), "Cancel",
@@ -187,7 +179,8 @@ test "the desk and People find and sort someone by the name that's shown"
     with scenarios, test_tabs {
   play(() => {
     for name in ["bo", "ann"] {
-      holder = invited_as(name, if name == "bo" { "\u{202e}B\u{202e}ob" } else { "Cy" })
+      (holder, _) =
+        invited(name, typed_name: if name == "bo" { "\u{202e}B\u{202e}ob" } else { "Cy" })
       _ = holder.send(Server.claims.report(Loss { ..burst_pipe(), address: "{name} E\u{202e}lm" }))
     }
 
