@@ -10,17 +10,18 @@ import ../share/money { Amount }
 import ../share/receipts { Purchase, Receipt, Spent }
 import ../share/terms { Category }
 import ./account { joined, signed_in }
-import ./claims { burst_pipe, report_anyway }
+import ./claims { report_anyway }
 import ./history
-import ./listing { claim_with, entries_of, first_item, send_more, sofa, television }
+import ./listing { entries_of, first_item, send_more }
 import ./lists
 import ./main { play }
 import ./marks { mark_apart }
 import ./overview
 import ./people { adjuster_with, invited }
 import ./photos { add_photo, upload }
-import ./replacing { bought }
+import ./replacing
 import ./rulings { accept_all, correct_first, decline_first, take_back_first }
+import ./samples { bought, burst_pipe, claim_with, sofa, television }
 import ./signing { accept_and_sign }
 import ./statements
 

@@ -4,24 +4,16 @@ import server/scenarios { TestClient, checkpoint, wait }
 import ../share/belongings { thing }
 import ./account { joined, signed_in }
 import ./claim_file { reference }
-import ./listing { claim_with, entries_of, first_item, send_more, sofa }
+import ./listing { entries_of, first_item, send_more }
 import ./lists
 import ./main { play }
 import ./marks { mark_apart }
 import ./people { adjuster_with, invited }
 import ./policy { set_deductible }
 import ./rulings { accept_all, take_back_first }
+import ./samples { burst_pipe, claim_with, sofa }
 import ./signing { accept_and_sign, paid_on, proposal_for, sign_next }
 import ./overview
-
-// A scene starts on 2027-03-01.
-pub fn burst_pipe(date: Str = "2027-02-26") -> Loss {
-  Loss {
-    date: time.Date.parse(date) else panic("that's a date"),
-    address: "14 Alder Row",
-    story: "A pipe burst above the living room.",
-  }
-}
 
 const account_is_full = "You have as many claims as one account can hold."
 

@@ -4,12 +4,13 @@ import server/scenarios { becomes_true }
 import ../share/belongings { Belonging }
 import ../share/losses { Loss }
 import ./account { joined }
-import ./claims { burst_pipe }
-import ./listing { claim_with, entries_of, sofa, television }
+import ./claims
+import ./listing { entries_of }
 import ./main { play }
 import ./people { adjuster_with }
 import ./photos { add_photo }
 import ./rulings { accept_all }
+import ./samples { burst_pipe, claim_with, sofa, television }
 import ./signing { accept_and_sign }
 
 test "the history says who did what, with the newest first" with scenarios, test_tabs {

@@ -2,23 +2,12 @@ import test_tabs { BrowserTab, css }
 import server/scenarios { TestClient, anonymous }
 import ../share/belongings { thing }
 import ./account { joined, signed_in }
-import ./claims { burst_pipe, report_anyway }
 import ./main { play }
 import ./overview { Entry }
 import ./people { invited }
 import ./policy { set_deductible }
 import ./roles { Role }
-
-// Under the starting terms, these are worth $1,520 and $3,400 after wear.
-pub const sofa = thing("Sofa", :furniture, 2_000, years: 3)
-pub const television = thing("Television", :electronics, 4_000, years: 1)
-
-// Opens a claim, sends these belongings, and returns the claim's id.
-pub fn claim_with(holder: TestClient, ruined: [Belonging], date: Str = "2027-02-26") -> Text {
-  id = report_anyway(holder, burst_pipe(date))
-  if not ruined.is_empty() { send_more(holder, id, ruined) }
-  id
-}
+import ./samples { claim_with, sofa, television }
 
 pub fn send_more(holder: TestClient, id: Str, ruined: [Belonging]) {
   item_ids = ruined.map(it => holder.send(Server.listing.add(id, it)))

@@ -3,11 +3,11 @@ import test_tabs { css }
 import server/scenarios { wait }
 import ../share/belongings { Price, thing }
 import ./account { joined, signed_in }
-import ./claims { burst_pipe }
-import ./listing { claim_with, send_more, sofa, television }
+import ./listing { send_more }
 import ./main { play }
 import ./people { adjuster_with, set_limit }
 import ./rulings { accept_all, decline_first, reprice_first }
+import ./samples { burst_pipe, claim_with, sofa, television }
 import ./signing { accept_and_sign, proposal_for, sign_next }
 
 test "the desk puts the longest wait first, and marks what's over a limit"

@@ -5,11 +5,12 @@ import ../share/belongings { thing }
 import ../share/losses { Loss }
 import ./account { joined, signed_in }
 import ./claim_file { reference }
-import ./claims { burst_pipe, correct_loss, report_anyway }
+import ./claims { correct_loss }
 import ./listing { send_more }
 import ./main { play }
 import ./people { adjuster_with, invited }
 import ./rulings { accept_all, decline_first, take_back_first }
+import ./samples { burst_pipe, claim_with }
 import ./signing { accept_and_sign, paid_on, proposal_for, sign_next }
 import ./overview
 
@@ -18,8 +19,7 @@ const new_chair = thing("Chair", :furniture, 400)
 
 // Returns the id of a claim whose next settlement would pay $2,500.
 fn ready_claim(holder: TestClient, adjuster: TestClient, date: Str, address: Str) -> Text {
-  id = report_anyway(holder, Loss { ..burst_pipe(date), address })
-  send_more(holder, id, [new_sofa])
+  id = claim_with(holder, [new_sofa], date: date, address: address)
   accept_all(adjuster, id)
   id
 }

@@ -2,8 +2,8 @@ import time
 import server/private_rows { Private }
 import ../share/terms { starting_terms }
 import ./claim_file { ClaimFile }
-import ./claims { burst_pipe }
 import ./ledger { Ledger }
+import ./samples { burst_pipe }
 
 expect address_key("1 ELM ST.") == address_key("1 Elm St")
 expect address_key(" 1,\tElm-St\u{200b}\u{a0}") == address_key("1 Elm St")

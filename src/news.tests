@@ -1,9 +1,9 @@
 import server/scenarios { checkpoint, last_as_reply, wait }
 import ./account { joined }
 import ./history
-import ./listing { claim_with, sofa }
 import ./main { play }
 import ./people { adjuster_with }
+import ./samples { claim_with, sofa }
 import ./signing { accept_and_sign }
 
 test "a policyholder is mailed about a reply and a signature, and not a refused one"

@@ -1,16 +1,19 @@
 import calls { Edit }
 import test_tabs { BrowserTab, css }
-import server/scenarios { TestClient, wait }
+import server/scenarios { wait }
 import ../share/belongings { thing }
 import ../share/terms { starting_terms }
 import ./account { joined, signed_in }
 import ./history
 import ./policy
-import ./listing { claim_with, entries_of, send_more, sofa, television }
+import ./listing { entries_of, send_more }
 import ./main { play }
 import ./people { adjuster_with }
-import ./replacing { Case, bought, old_sofa, old_table, sent_case, settled_case, six_chairs }
 import ./rulings { accept_all, decline_first, rename_first, take_back_first }
+import ./samples {
+  Case, bought, claim_with, old_sofa, old_table, sent_case, settled_case, six_chairs, sofa,
+  television,
+}
 import ./signing { accept_and_sign }
 import ./statements { width_of }
 

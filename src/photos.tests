@@ -3,10 +3,11 @@ import test_tabs { css }
 import server/scenarios { TestClient, anonymous }
 import ./account { joined }
 import ./claims
-import ./listing { claim_with, entries_of, sofa, television }
+import ./listing { entries_of }
 import ./main { play }
 import ./people { adjuster_with }
 import ./rulings { accept_all }
+import ./samples { claim_with, sofa, television }
 
 const png_start: List<u8> = [0x89, 'P', 'N', 'G', 13, 10, 26, 10, 0, 0, 0, 13, 'I', 'H', 'D', 'R']
 

@@ -4,11 +4,11 @@ import ../share/belongings { thing }
 import ../share/money { Amount }
 import ../share/terms { starting_terms }
 import ./account { joined, signed_in }
-import ./listing { claim_with }
 import ./main { play }
 import ./overview
 import ./people { adjuster_with, id_of, invited }
 import ./rulings { accept_all }
+import ./samples { claim_with }
 
 pub fn set_deductible(manager: TestClient, deductible: Amount) {
   seen = manager.send(Server.policy.current())

@@ -2,85 +2,28 @@ import calls { Seen }
 import tasks
 import test_tabs { css }
 import extra/data_table { Query }
-import server/scenarios { TestClient, anonymous, wait }
-import ../share/belongings { Belonging, Quantity, thing }
+import server/scenarios { anonymous, wait }
+import ../share/belongings { Belonging, thing }
 import ../share/items { Tally }
-import ../share/losses { Loss }
 import ../share/money { Usd }
-import ../share/receipts { Spent }
 import ../share/terms { Terms, starting_terms }
 import ./account { joined, signed_in }
-import ./claims { burst_pipe }
+import ./claims
 import ./listing { entries_of, send_more }
 import ./main { play }
 import ./marks { mark_apart }
 import ./overview { Entry }
-import ./people { adjuster_with, set_limit }
+import ./people { set_limit }
 import ./photos { add_photo }
 import ./rulings { accept_all, decline_first }
+import ./samples {
+  bought, burst_pipe, claim_with, old_sofa, old_table, sent_case, settled_case, six_chairs,
+}
 import ./signing { accept_and_sign, paid_on, proposal_for, sign_next }
 import ./history
 import ./lists
 import ./policy
 import ./statements
-
-// Under the starting terms, wear takes $960, $1,920 and $1,056 off these.
-pub const old_sofa = thing("Sofa", :furniture, 2_000, years: 6)
-pub const old_table = thing("Table", :furniture, 2_400, years: 14)
-pub const six_chairs = Belonging { ..thing("Chair", :furniture, 220, years: 14), quantity: 6 }
-
-pub fn bought(quantity: Quantity, spent: Spent, day: Str = "2025-04-01") -> Purchase {
-  Purchase { quantity, spent, day: time.Date.parse(day) else panic("that's a date") }
-}
-
-// Ann's claim, which Jo handles.
-pub data Case { ann: TestClient, jo: TestClient, id: Text, item_ids: List<Text> }
-
-pub fn sent_case(ruined: [Belonging], date: Str = "2025-03-01") -> Case {
-  (ann, jo) = (joined("ann"), adjuster_with("jo", 10_000))
-  id = ann.send(Server.claims.report(Loss { ..burst_pipe(date), address: "1 Elm St" }))
-  send_more(ann, id, ruined)
-  item_ids = entries_of(ann, id).map(it => copy it.id)
-  Case { ann, jo, id, item_ids }
-}
-
-pub fn settled_case(ruined: [Belonging], date: Str = "2025-03-01") -> Case {
-  case = sent_case(ruined, date: date)
-  accept_and_sign(case.jo, case.id)
-  case
-}
-
-// `item` is the item's position among those that the claim began with. Returns the receipt's id.
-pub fn Case.add_receipt(self, purchase: Purchase, item: Int = 0) -> Text {
-  @ann.send(Server.replacing.add(@id, @item_ids[item], purchase))
-}
-
-pub fn Case.send_receipt(self, purchase: Purchase, item: Int = 0) {
-  @ann.send(Server.listing.send(@id, [@add_receipt(purchase, item: item)]))
-}
-
-// Returns why a receipt is refused.
-pub fn Case.refusal(self, purchase: Purchase, item: Int = 0) -> Text {
-  _ = @add_receipt(purchase, item: item) catch calls.CallError(e) { return e.message }
-  "It was saved."
-}
-
-// Accepts whatever is waiting, signs, and returns the payment.
-pub fn Case.settle(self) -> Usd {
-  before = paid_on(@ann, @id)
-  accept_and_sign(@jo, @id)
-  paid_on(@ann, @id) - before
-}
-
-pub fn Case.newest(self) -> Entry { copy entries_of(@ann, @id)[0] }
-
-fn Case.receipt_values(self, number: Int) -> List<Usd> {
-  @ann.send(Server.statements.numbered(@id, number)).worksheet.receipts.map(it => it.value)
-}
-
-fn Case.still_to_claim(self) -> Usd? {
-  @ann.send(Server.overview.of_claim(@id)).payback?.still_to_claim
-}
 
 test "wear is paid back on what's replaced, less any shortfall, and only once" with scenarios {
   play(() => {
@@ -340,8 +283,12 @@ test "a receipt isn't paid beside a near claim that has paid, until the pair is 
     with scenarios {
   play(() => {
     (case, bob) = (settled_case([six_chairs]), joined("bob"))
-    his = bob.send(Server.claims.report(Loss { ..burst_pipe("2025-03-01"), address: "1 Elm St" }))
-    send_more(bob, his, [thing("Sofa", :furniture, 3_000)])
+    his = claim_with(
+      bob,
+      [thing("Sofa", :furniture, 3_000)],
+      date: "2025-03-01",
+      address: "1 Elm St",
+    )
     accept_and_sign(case.jo, his)
     expect paid_on(bob, his) == 2_500
 
@@ -353,13 +300,6 @@ test "a receipt isn't paid beside a near claim that has paid, until the pair is 
 }
 
 // ## Rulings
-
-pub fn Case.correct_receipt(self, purchase: Purchase) {
-  Entry { id: receipt_id, item, .. } = @newest()
-  @jo.send(
-    Server.rulings.correct_receipt(@id, receipt_id, Seen.of(item), purchase, "See the photo.")
-  )
-}
 
 type Verdict = accept | correct | decline
 

@@ -5,12 +5,13 @@ import server/scenarios { TestClient, wait }
 import ../share/belongings { Price, thing }
 import ../share/losses { Loss }
 import ./account { joined, signed_in }
-import ./claims { burst_pipe, correct_loss }
-import ./listing { claim_with, entries_of, first_item, send_more, sofa, television }
+import ./claims { correct_loss }
+import ./listing { entries_of, first_item, send_more }
 import ./main { play }
 import ./overview { Entry }
 import ./people { invited }
 import ./photos { add_photo }
+import ./samples { burst_pipe, claim_with, sofa, television }
 
 fn waiting_in(viewer: TestClient, id: Str) -> Seen<List<Item>> {
   Seen.of(entries_of(viewer, id).map(it => copy it.item).filter(it => it.is_waiting()))

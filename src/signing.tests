@@ -3,11 +3,12 @@ import test_tabs { css }
 import server/scenarios { TestClient, becomes_true, kill, start, wait }
 import ../share/belongings { Belonging, thing }
 import ./account { joined, signed_in }
-import ./claims { burst_pipe, correct_loss }
-import ./listing { claim_with, entries_of, send_more, sofa, television }
+import ./claims { correct_loss }
+import ./listing { entries_of, send_more }
 import ./main { play }
 import ./people { adjuster_with, set_limit }
 import ./rulings { accept_all, decline_first, reprice_first, take_back_first }
+import ./samples { burst_pipe, claim_with, sofa, television }
 import ./statements { width_of }
 import ./overview
 

@@ -6,11 +6,9 @@ import ../share/items { Correction, Item, Listing, Reason, Ruling }
 import ../share/losses { Loss }
 import ../share/receipts { Purchase, Receipt }
 import ./claim_file { Unanswered }
-import ./claims { burst_pipe }
 import ./ledger { Ledger, Signature }
-import ./listing { sofa, television }
 import ./record { Party }
-import ./replacing { bought, six_chairs }
+import ./samples { bought, burst_pipe, six_chairs, sofa, television }
 
 fn moment(text: Str) -> Moment { time.parse(text) else panic("that's a moment") }
 

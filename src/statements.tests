@@ -3,10 +3,12 @@ import test_tabs { BrowserTab, css }
 import server/scenarios
 import ../share/belongings { thing }
 import ./account { joined }
-import ./listing { claim_with, entries_of, send_more, sofa, television }
+import ./listing { entries_of, send_more }
 import ./main { play }
 import ./people { adjuster_with }
-import ./replacing { bought, old_sofa, old_table, settled_case, six_chairs }
+import ./samples {
+  bought, claim_with, old_sofa, old_table, settled_case, six_chairs, sofa, television,
+}
 import ./signing { accept_and_sign }
 import ./rulings { decline_first }
 

@@ -6,16 +6,17 @@ import ../share/belongings { Belonging, thing }
 import ../share/losses { Loss }
 import ./account { joined, signed_in }
 import ./claim_file
-import ./claims { burst_pipe, correct_loss, report_anyway }
+import ./claims { correct_loss, report_anyway }
 import ./history
-import ./listing { claim_with, entries_of, send_more, type_belonging }
+import ./listing { entries_of, send_more, type_belonging }
 import ./main { play }
 import ./marks
 import ./people { adjuster_with, invited, set_limit }
 import ./photos { add_photo }
-import ./replacing { bought }
+import ./replacing
 import ./roles { Role }
-import ./rulings { accept_all, take_back_first }
+import ./rulings { take_back_first }
+import ./samples { bought, burst_pipe, claim_with }
 import ./signing { accept_and_sign, paid_on }
 
 test "an override at the end of a description or an address reverses nothing after it"
