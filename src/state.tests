@@ -58,11 +58,20 @@ fn state_with(file: ClaimFile) -> State {
   sample
 }
 
-fn is_allowed(before: State, user_id: Str, role: Role, make_edit: fn(edit State)) -> Bool {
-  var after = copy before, tx = saved_state.fake_tx(user_id, Moment.epoch(), role.rank())
+fn tx_of(user_id: Str, role: Role, at: Moment = Moment.epoch()) -> saved_state.Tx {
+  saved_state.fake_tx(user_id, at, role.rank())
+}
+
+// Runs the rules on a change, and returns the name of the first that it breaks.
+fn rule_broken_by(before: State, take tx: saved_state.Tx, make_edit: fn(edit State)) -> Text? {
+  var after = copy before
   make_edit(edit after)
   saved_state.run_rules(before, after, edit tx)
-  tx.broken_rule is none
+  "{(try tx.broken_rule).reason}"
+}
+
+fn is_allowed(before: State, user_id: Str, role: Role, make_edit: fn(edit State)) -> Bool {
+  rule_broken_by(before, tx_of(user_id, role), make_edit) is none
 }
 
 fn is_allowed_if_recorded(
@@ -93,16 +102,9 @@ test "only a manager can set someone else's name" (role: Role) {
   expect is_allowed(State {}, "bo", role, db => db.names.put("ann", "Ann")) == (role is :manager)
 }
 
-// These aren't recorded, which breaks a later rule even if a manager makes them.
-fn rule_broken_by(user_id: Str, role: Role, make_edit: fn(edit State)) -> Text {
-  var after = State {}, tx = saved_state.fake_tx(user_id, Moment.epoch(), role.rank())
-  make_edit(edit after)
-  saved_state.run_rules(State {}, after, edit tx)
-  "{tx.broken_rule?.reason else ""}"
-}
-
+// The next two changes aren't recorded, which breaks a later rule even if a manager makes them.
 test "only a manager sets the terms" (role: Role) {
-  broken = rule_broken_by("bo", role, db => { db.terms.deductible = 0 })
+  broken = rule_broken_by(State {}, tx_of("bo", role), db => { db.terms.deductible = 0 })
   expect broken
     == if role is :manager {
       "a change to the terms is recorded"
@@ -112,7 +114,8 @@ test "only a manager sets the terms" (role: Role) {
 }
 
 test "only a manager sets a signing limit" (role: Role) {
-  broken = rule_broken_by(each("jo", "bo"), role, db => db.signing_limits.put("jo", 100))
+  broken =
+    rule_broken_by(State {}, tx_of(each("jo", "bo"), role), db => db.signing_limits.put("jo", 100))
   expect broken
     == if role is :manager {
       "a change to a signing limit is recorded"
@@ -129,16 +132,16 @@ fn entry_by(author_id: Str, change: Change) -> Entry {
 
 test "only a manager gives out a role, and it's recorded as it was given" {
   (role, recorded): (Role, Role?) = (each(Role.all), each(none, some(:adjuster), some(:manager)))
-  var after = State {}, tx = saved_state.fake_tx("bo", Moment.epoch(), role.rank())
+  var tx = tx_of("bo", role)
   member = members.add_account(edit tx, "ann", members.no_password(), database)
   members.set_role(edit tx, member.id, Role.adjuster.rank(), members.allowed_by_app(), database)
-  if recorded is not none {
-    after.record.put("a", entry_by("bo", :role(party(member.id), none, recorded, :invitation)))
-  }
+  entry = entry_by("bo", :role(party(member.id), none, recorded, :invitation))
+  broken = rule_broken_by(State {}, tx, db => {
+    if recorded is not none { db.record.put("a", entry) }
+  })
 
-  saved_state.run_rules(State {}, after, edit tx)
-  expect (tx.broken_rule is none) == (role is :manager and recorded is some(:adjuster))
-  expect (tx.broken_rule?.reason == "only a manager gives out a role") == (role is not :manager)
+  expect (broken is none) == (role is :manager and recorded is some(:adjuster))
+  expect (broken == "only a manager gives out a role") == (role is not :manager)
 }
 
 test "a change to the terms is recorded with its real values" {
@@ -187,10 +190,8 @@ test "the record is only added to, in a manager's own name" (role: Role) {
 }
 
 fn may_open(user_id: Str, file: ClaimFile, at: Moment? = none) -> Bool {
-  var after = State {}, tx = saved_state.fake_tx(user_id, at else file.reported_at)
-  after.claims.put("1", Private("ann", file))
-  saved_state.run_rules(State {}, after, edit tx)
-  tx.broken_rule is none
+  tx = tx_of(user_id, :policyholder, at: at else file.reported_at)
+  rule_broken_by(State {}, tx, db => db.claims.put("1", Private("ann", file))) is none
 }
 
 test "a claim starts blank, and stays in its reporter's name" {
@@ -210,21 +211,16 @@ test "a claim starts blank, and stays in its reporter's name" {
 
 test "a new claim has its own reference, though older ones may share theirs" {
   (first, second) = ("{"1".repeat(26)}c0fdd5", "{"2".repeat(26)}{each("c0fdd5", "c0fdd6")}")
-  var before = State {}, tx = saved_state.fake_tx("ann", blank_file().reported_at)
-  before.claims.put(first, Private("bo", blank_file()))
-  var after = copy before
-  after.claims.put(second, Private("ann", blank_file()))
-  saved_state.run_rules(before, after, edit tx)
-  expect (tx.broken_rule is none) == (claim_file.reference(first) != claim_file.reference(second))
+  (file, row) = (blank_file(), Private("ann", blank_file()))
+  var sample = State {}
+  sample.claims.put(first, Private("bo", file))
+  tx = tx_of("ann", :policyholder, at: file.reported_at)
+  broken = rule_broken_by(sample, tx, db => db.claims.put(second, row))
+  expect (broken is none) == (claim_file.reference(first) != claim_file.reference(second))
 
-  var retold = blank_file()
-  retold.loss.story = "It burned."
-  expect is_allowed(
-    after,
-    "ann",
-    :policyholder,
-    db => db.claims.put(second, Private("ann", retold)),
-  )
+  sample.claims.put(second, row)
+  retold = Private("ann", ClaimFile { ..file, loss: Loss { ..file.loss, story: "It burned." } })
+  expect is_allowed(sample, "ann", :policyholder, db => db.claims.put(second, retold))
 }
 
 test "a day of loss is in the 1,825 days up to its report, unless it was saved before" {
