@@ -88,7 +88,7 @@ For the requests that the server takes today:
 - That a claim's reference is the same everywhere, and after a restart or an upgrade.
 - The references in a warning and in the new claim's history, and that a full account is refused before any warning.
 - What's still to claim, the last day to buy as it's shown, each item's count of those replaced and the wear on the rest, and when a statement names the ceiling.
-- That data from before there were receipts opens and pays as it did. test/old_data.py starts the built server on some.
+- That data from before there were receipts opens and pays as it did. test/data_before_receipts.py starts the built server on some.
 - That no screen draws an invisible character that changes the direction of text, whichever field it was typed in.
 - That a claim's items are found and sorted by the names that are shown.
 - What the screens show, the figures on an overview and the desk, an estimate for items that have no ruling, what the history records, the limits on photos, and accounts.

@@ -8,7 +8,10 @@ import sys
 
 sys.dont_write_bytecode = True
 sys.path.insert(0, os.path.join(os.path.dirname(os.path.abspath(__file__)), "..", "test"))
-from largest_claim import LARGEST_ITEM, MOST_ITEMS, day_after_first, on_new_server, settle_largest_claim
+from harness.claims import (
+    LARGEST_ITEM, LARGEST_LOSS, MOST_ITEMS, accept_waiting, day_after_first, send_items, sign
+)
+from harness.server import adjuster_with, invited, on_new_server, signed_in
 
 
 def replace_all(holder, adjuster, claim, item_ids, quantity):
@@ -25,15 +28,19 @@ def replace_all(holder, adjuster, claim, item_ids, quantity):
     holder.call("listing/remove", id=claim, item_id=draft_id, seen=draft)
     holder.call("listing/send", id=claim, item_ids=receipt_ids + [add_receipt(item_ids[0])])
 
-    entries = adjuster.call("overview/of_claim", id=claim)["entries"][:MOST_ITEMS]
-    adjuster.call("rulings/accept_rest", id=claim, seen=[entry["item"] for entry in entries])
+    assert accept_waiting(adjuster, claim) == MOST_ITEMS
     assert adjuster.call("lists/desk", tray="open", query={})["ready"] == 1
-    proposal = adjuster.call("signing/authority", id=claim)["proposal"]
-    adjuster.call("signing/sign", id=claim, seen=proposal)
+    sign(adjuster, claim)
 
 
 def replace_largest_claim():
-    holder, adjuster, claim, item_ids = settle_largest_claim()
+    manager = signed_in("admin@example.com")
+    holder, adjuster = invited(manager, "policyholder"), adjuster_with(manager, 1_000)
+    claim = holder.call("claims/report", loss=LARGEST_LOSS)
+    item_ids = send_items(holder, claim, [LARGEST_ITEM] * MOST_ITEMS)
+    accept_waiting(adjuster, claim)
+    assert sign(adjuster, claim) == 1_000
+
     for number, quantity in [(2, 4_999), (3, 5_000)]:
         replace_all(holder, adjuster, claim, item_ids, quantity)
         worksheet = holder.call("statements/numbered", id=claim, number=number)["worksheet"]

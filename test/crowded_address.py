@@ -4,7 +4,8 @@ import sys
 from concurrent.futures import ThreadPoolExecutor
 
 sys.dont_write_bytecode = True
-from largest_claim import LARGEST_ITEM, day_after_first, invited, on_new_server, signed_in
+from harness.claims import LARGEST_ITEM, accept_waiting, day_after_first, send_items, sign, try_to_sign
+from harness.server import adjuster_with, invited, on_new_server, signed_in
 
 ACCOUNTS = 30
 DAYS = 8
@@ -18,34 +19,29 @@ def loss_on(day):
     return {"cause": "fire", "date": day_after_first(day), "address": LONGEST_ADDRESS, "story": "s"}
 
 
+def warned_of(holder, day):
+    return [it["id"] for it in holder.call("claims/near_day", date=day_after_first(day))]
+
+
 def report(holder, day):
-    return holder.call("claims/report", loss=loss_on(day), shown_ids=holder.warned_of(loss_on(day)))
+    return holder.call("claims/report", loss=loss_on(day), shown_ids=warned_of(holder, day))
 
 
 def ready_claim(holder, adjuster, day):
     claim = report(holder, day)
-    item_id = holder.call("listing/add", id=claim, listed=LARGEST_ITEM)
-    holder.call("listing/send", id=claim, item_ids=[item_id])
-    entries = adjuster.call("overview/of_claim", id=claim)["entries"]
-    adjuster.call("rulings/accept_rest", id=claim, seen=[entry["item"] for entry in entries])
+    send_items(holder, claim, [LARGEST_ITEM])
+    accept_waiting(adjuster, claim)
     return claim
-
-
-def sign(adjuster, claim):
-    proposal = adjuster.call("signing/authority", id=claim)["proposal"]
-    return adjuster.post("signing/sign", id=claim, seen=proposal)[0]
 
 
 def crowd_one_address():
     manager = signed_in("admin@example.com")
-    adjuster = invited(manager, "adjuster")
-    adjuster_id = next(it["id"] for it in manager.call("people/list") if it["role"] == "adjuster")
-    manager.call("people/set_signing_limit", id=adjuster_id, edited={"was": None, "now": 1_000})
+    adjuster = adjuster_with(manager, 1_000)
     holders = [invited(manager, "policyholder", f"flat-{number:02}") for number in range(ACCOUNTS)]
     claims = [ready_claim(it, adjuster, day) for it in holders for day in range(1, DAYS + 1)]
 
     with ThreadPoolExecutor(8) as pool:
-        statuses = list(pool.map(lambda claim: sign(adjuster, claim), claims))
+        statuses = list(pool.map(lambda claim: try_to_sign(adjuster, claim)[0], claims))
     assert sorted(statuses) == [200] + [403] * (len(claims) - 1)
     waiting = manager.call("lists/desk", tray="needs_mark", query={})["page"]
     assert waiting["total"] == len(claims) - 1
@@ -54,7 +50,7 @@ def crowd_one_address():
     paid, *unpaid = manager.call("marks/neighbors", id=claim)
     assert paid["id"] == claims[statuses.index(200)] and len(unpaid) == len(claims) - 2
     manager.call("marks/add", id=claim, other_id=paid["id"], seen=paid["pair"], reason=LONGEST_REASON)
-    assert sign(adjuster, claim) == 200
+    sign(adjuster, claim)
     pass_longest_warning(holders[0])
 
 
@@ -62,7 +58,7 @@ def pass_longest_warning(holder):
     """The holder ends up with a claim on each of the 14 days around one, among everyone else's."""
     own = [it["id"] for it in reversed(holder.call("lists/mine"))][1:]
     own += [report(holder, day) for day in range(10, 17)]
-    assert holder.warned_of(loss_on(9)) == own and len(own) == 14
+    assert warned_of(holder, 9) == own and len(own) == 14
     assert holder.call("claims/report", 400, loss=loss_on(9), shown_ids=own[1:])["code"] == "near_claim"
     [line] = holder.call("history/timeline", id=report(holder, 9), cursor="")["lines"]
     assert line["text"].count("MG-") == 14

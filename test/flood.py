@@ -4,7 +4,8 @@ import sys
 from concurrent.futures import ThreadPoolExecutor
 
 sys.dont_write_bytecode = True
-from largest_claim import day_after_first, invited, on_new_server, signed_in
+from harness.claims import day_after_first
+from harness.server import invited, on_new_server, signed_in
 
 LONGEST_TEXT = "\N{GEM STONE}" * 2_000
 MOST_CALLS = 40_000

@@ -5,7 +5,8 @@ import sys
 from concurrent.futures import ThreadPoolExecutor
 
 sys.dont_write_bytecode = True
-from largest_claim import LARGEST_ITEM, day_after_first, invited, logged, on_new_server, signed_in
+from harness.claims import LARGEST_ITEM, day_after_first
+from harness.server import invited, logged, on_new_server, signed_in
 
 ACCOUNTS = 200
 CLAIMS_EACH = 50

@@ -4,7 +4,7 @@ import sys
 from concurrent.futures import ThreadPoolExecutor
 
 sys.dont_write_bytecode = True
-from largest_claim import invited, on_new_server, signed_in
+from harness.server import invited, on_new_server, signed_in
 
 INVITATIONS = 20_000
 

@@ -4,14 +4,11 @@
 No manager had changed the terms there. Ann's sofa and table were signed for $540, and Cy's claim
 has a corrected item, a declined one, one that's waiting and a draft.
 """
-import os
 import sys
-import tarfile
 
 sys.dont_write_bytecode = True
-from largest_claim import day_after_first, invited, on_new_server, signed_in
-
-ARCHIVES = os.path.join(os.path.dirname(os.path.abspath(__file__)), "data")
+from harness.claims import accept_waiting, day_after_first, send_items, sign
+from harness.server import invited, on_new_server, signed_in, unpack
 
 
 def furniture(description, price, years=0):
@@ -23,14 +20,9 @@ SOFA, TABLE = furniture("Sofa", 2_000, 6), furniture("Table", 2_400, 14)
 
 
 def pay_for(holder, adjuster, claim, belongings):
-    item_ids = [holder.call("listing/add", id=claim, listed=it) for it in belongings]
-    holder.call("listing/send", id=claim, item_ids=item_ids)
-    items = [entry["item"] for entry in adjuster.call("overview/of_claim", id=claim)["entries"]]
-    waiting = [item for item in items if "sent_at" in item and "ruling" not in item]
-    adjuster.call("rulings/accept_rest", id=claim, seen=waiting)
-    proposal = adjuster.call("signing/authority", id=claim)["proposal"]
-    adjuster.call("signing/sign", id=claim, seen=proposal)
-    return proposal["payment"]
+    send_items(holder, claim, belongings)
+    accept_waiting(adjuster, claim)
+    return sign(adjuster, claim)
 
 
 def pays_as_before(terms):
@@ -99,14 +91,6 @@ def go_on_from_old_data():
     assert bob.call("overview/of_claim", id=his)["payback"]["last_day"] == day_after_first(180)
     check_takes_no_receipt(ann, claim)
     check_first_statement(ann, claim)
-
-
-def unpack(archive):
-    os.mkdir("data", 0o700)
-    with tarfile.open(os.path.join(ARCHIVES, archive)) as saved:
-        for name in saved.getnames():
-            with open(os.path.join("data", name), "wb") as file:
-                file.write(saved.extractfile(name).read())
 
 
 if __name__ == "__main__":

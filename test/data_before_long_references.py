@@ -8,8 +8,7 @@ Una and was disabled, and Max invited Vic and was made an adjuster. Ann has a bl
 import sys
 
 sys.dont_write_bytecode = True
-from largest_claim import on_new_server, signed_in
-from old_data import unpack
+from harness.server import on_new_server, signed_in, unpack
 
 
 def check_invitations(manager):
