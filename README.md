@@ -1,106 +1,128 @@
 # Makegood
 
-A home insurance claim file, written in Stet. A policyholder reports a loss, and lists what was ruined, with photos. If they already have a claim within a week of that day, they're warned before the report is saved. Adjusters accept, correct or decline each item, and sign settlements within their authority. Each settlement takes off wear, applies the category limits and then subtracts the deductible, on a statement that explains every step. Wear stops at a ceiling, and is paid back in a later settlement once the policyholder sends a receipt for a replacement. A claims manager sets the terms and the signing limits, and other managers can read each such change under Record. SPEC.md is the brief, and NOTES.md has the rules.
+Makegood is a web app for settling home insurance claims, written in Stet. A policyholder reports a loss and lists what was ruined. An adjuster rules on each item, and signs a settlement if their signing limit allows it. The settlement takes off wear, applies the category limits and subtracts the deductible, on a statement that explains each step. The wear is paid back later, if the policyholder sends a receipt for a replacement. A claims manager sets the terms and the signing limits, and each such change goes in a record that all managers can read.
 
-## Starting it
-    ADMIN_EMAIL=you@example.com ADMIN_PASSWORD=… stet run --watch    # then open http://127.0.0.1:8081
+SPEC.md is the owner's brief, and NOTES.md has the rules.
 
-That account is the first claims manager. Check the starting figures under Terms, and then invite adjusters under People and give each a signing limit. Policyholders join by themselves, with a code that's mailed to them, and `stet run` prints the mail. Any manager can demote or disable another, which withdraws that one's open invitations. `stet run --watch` and the tests need Node 22.15 or later, and the scripts need Python 3.9.
+## Settle a first claim
+You need Stet, and Node 22.15 or later. Start the server in this folder:
 
-    stet prove --thorough && stet test --thorough --scripts    # a change has to pass both
+    ADMIN_EMAIL=mo@example.com ADMIN_PASSWORD=a-password stet run
 
-slow/most_receipts.py takes two minutes, so that command leaves it out. Run it after a change to how receipts are saved or settled.
+When it says that it's listening, open http://127.0.0.1:8080. The server saves its data in data/, and prints its mail in the terminal, on lines that begin with `mail:`.
 
-## What staff have to check
-Anyone may join, under any name, and the app has no list of policies. So **staff must check that the home is insured, and two accounts may be one person,** even if one of them is an adjuster's or a manager's.
+1. Sign in as `mo@example.com`, with `a-password`. That's the first claims manager.
+2. Under **People**, press **Invite someone**, and invite Jo, at `jo@example.com`, as an adjuster. Press **Can't sign** in her row, and save a limit of 5000. Sign out, from the menu at the top.
+3. Press **Create an account**, and join as Ann, at `ann@example.com`, with `a-password`. Her code is in the terminal.
+4. Press **Report a loss**. Give yesterday's date, any address and any story, and press **Open the claim**.
+5. Press **Add belongings**. Add a sofa under Furniture, at 2000 and 3 years old, and a television under Electronics, at 4000 and 1 year old. Close the form, and press **Send 2 items to an adjuster**.
+6. Open the link in Jo's invitation, which is in the terminal. Set her password, and sign in with it.
+7. Open Ann's claim, press **Accept all that are waiting**, and confirm. Press **Review for signing** and then **Sign this settlement**, and confirm.
 
-A receipt is only what the policyholder typed, and needs no photo. So **staff must check that the purchase is real,** and that one purchase isn't entered for two items.
+The signed statement shows these figures:
 
-Each new claim has its own reference, with 12 letters and digits after "MG-". Claims that were saved with six keep theirs, **even if two match,** so go by the policyholder as well if a search finds both.
+| Line | Amount | Why |
+|-|-:|-|
+| To replace | $6,000.00 | The sofa costs $2,000 new, and the television $4,000. |
+| Wear | −$1,080.00 | The sofa loses 8% a year, or $480. The television loses 15%, or $600. |
+| Over the limits | −$400.00 | The television is worth $3,400, and electronics are covered up to $3,000. |
+| Deductible | −$500.00 | Ann bears this once on the claim. |
+| Payment | $4,020.00 | Jo's limit of $5,000 covers it. |
 
-The app can't know what one loss is. It calls two claims *near* if their days of loss are at most seven days apart, and they have the same policyholder or the same address, going by its letters and digits alone and ignoring case. Once one has paid anything, the other can't until a manager who holds neither marks them as separate losses. That rule has limits:
-- It goes by what the policyholder typed. Reports that are eight days apart aren't near, and nor are two accounts' reports for "1 Elm St" and "1 Elm Street". A policyholder can also move a claim away from another while it has no ruling or settlement.
-- Losses that really are separate can be near, such as those of neighbors who leave out their apartment numbers. "1-23 Elm St" and "12-3 Elm St" count as one address too. Each pair needs its own mark.
-- A report is only warned of the reporter's own claims, since they mustn't learn of anyone else's, and a correction brings no warning. So a near claim's history may not mention the other. If it says that it was reported as a separate loss, that's the policyholder's word, and the pair still needs a mark.
-- A mark is only a manager's word. If the only manager holds one of the claims, they have to invite another.
-- It takes no money back. Near claims that were both paid before the rule stay paid, and a further payment on either needs a mark.
+## The main guarantees
+Stet proves these for every input, and the details are further down.
+- The deductible is taken once on a claim, and no category is paid beyond its limit, however many settlements follow.
+- Only an adjuster signs, never on their own claim, and only if their limit covers the running total, which is all that the claim will then have paid.
+- A signed settlement never changes, and no item is settled twice.
+- What the server tells a policyholder about their claims doesn't depend on anyone else's.
 
-## What's proved
-A receipt is saved as a kind of item, so what's said here of items holds for receipts too.
+## What staff need to know
+**People**
+- Anyone may join under any name, and the app has no list of policies. Check that the home is insured. Two accounts may be one person, even if one is on the staff.
+- One manager can pay themselves through a second account. The record shows it, and nobody else has to agree.
+- A message shows its author's name and no role, so a policyholder could call themselves "Claims manager".
+- Someone who hasn't accepted their invitation is named as a signer once they have a limit.
 
-For every change that the server can make, including any that's added later:
-- The deductible is taken once on a claim, and nothing is paid before it has all been taken.
-- No category is paid beyond its limit.
-- However a claim is split into settlements, its total is what its accepted items and receipts are worth, within the limits, less one deductible.
-- No more wear is paid back on an item than was taken off it, and its receipts never replace more than its settled quantity.
-- A receipt is only for a settled item that wasn't declined, and goes by the figures that were settled. An item has one unsettled receipt at a time. The purchase is within the claim's replacement period, and a period of 0 allows no receipt.
-- Only an adjuster signs, and never on their own claim. Their limit has to cover the running total, and also what that would be with this settlement's items accepted as listed.
-- So corrections and declines never cut one settlement's payment by more than its signer's limit. That doesn't count cuts in earlier settlements, or wear that a receipt would have won back later.
-- No payment is signed beside a near claim that has paid, unless that pair has a mark. Only a manager who holds neither claim adds one, in their own name, and it lapses for good when either's day, cause or address changes. Boiling an address down to its letters and digits is only tested.
-- A new or changed day of loss is from 1,825 days before its claim was reported up to that day. The time of a report is the real one, and never changes.
-- While an item has a ruling, the loss's day, cause and address don't change.
-- Each change to the terms or to a signing limit adds an entry to the record, with the real values before and after, whose limit it is, and the real author's account and time. No entry is edited or removed. The names and email addresses in an entry are only tested.
-- A settlement covers just the items that were sent, and each needs a ruling first. It counts an accepted item as listed, a corrected one as corrected, and a declined one not at all. No item is settled twice, though only staff can notice a belonging that's listed twice.
-- A signed settlement never changes, and nor do its terms.
-- A claim can't be discarded once any item on it has been sent, or anyone but its policyholder has written a message on it. Its history is never edited, and is only removed if the claim is discarded. Each line has its real author and time.
-- The history gets a line whenever the policyholder changes or removes a sent item or its photos, or corrects the loss after sending. What that line says is only tested.
-- Only the policyholder lists belongings, only an adjuster rules, and only a manager sets terms and signing limits. No policyholder changes another's claim.
-- Only the policyholder adds or removes a photo, and none is removed from an item that has a ruling. A claim's photos and history always belong to its policyholder.
+**Items and receipts**
+- Only you can notice a belonging that's listed twice, or one purchase that's entered for two items. A receipt needs no photo, so check that the purchase is real.
+- A receipt for a down payment uses up the item. If $300 toward a $3,000 sofa is accepted and settled, a receipt for the other $2,700 is refused.
+- Each receipt is judged alone. So two receipts can pay more than one for the same purchases, and an item can be paid more in all than was spent on replacing it.
+- If a policyholder changes a receipt's day while you're correcting it, close the receipt and open it again.
 
-For the requests that the server takes today:
-- **Privacy.** Nothing that the server tells a policyholder about claims, photos, messages or terms depends on anyone else's claims, the current signing limits, the marks or the record. That includes refusals. Nor can their own changes copy any of that to where they could read it. A history shows no line from another claim, but how it's split into pages is only tested.
-- **Staff with claims of their own.** Their own statements leave out the signer's limit and who may sign, and their own claims don't list the near claims and marks that other staff see. They can still open any claim.
-- **The warning.** It lists exactly the reporter's own claims within seven days, oldest report first, each with its cause, day and address. Going on adds the same blank claim as any report, and changes no mark, no other claim and no other claim's history.
-- **Fair requests are saved.** Each of these is saved if it meets its conditions, and otherwise it's refused. A full account can still be refused, and so can a report that draws a reference that's in use, since those are checked afterward.
-  - A report: its day has come and is at most 1,825 days ago, the reporter has no claim for that day, and the page says that they were shown each claim in the warning.
-  - A ruling: an adjuster gives it on someone else's sent item, which is still as they saw it. A correction has to change something. For a receipt, it has to keep the day and stay within the number that's left to replace.
-  - A new receipt: it's the policyholder's, it keeps the rules for receipts above, its day has come, and the claim has fewer than 1,000 unsettled items.
-  - A signature: each sent item has a ruling, the adjuster signs what's now proposed, and the rules above about signers and near claims allow it.
-  - A mark: a manager who holds neither claim gives it for a near pair that has none, and neither's day, cause or address has changed since they looked.
-- **What's saved is what was given.** That holds for a ruling, a new receipt, a mark's reason, the terms and a signing limit. A signature pays the sum that was proposed, and setting one adjuster's limit changes nobody else's. A receipt can't be changed to a future day.
-- **Statements.** Wear is the rate times the age, rounded down and at most the ceiling. A receipt's wear, shortfall and worth follow the rule in NOTES.md, and paying wear back never brings what's replaced to more than was spent on it. Each category's worth, what's left of its limit, what's left of the deductible and what was paid before are right, and no payment is negative. A signed statement has the figures that were signed, and a ready claim's has those that will be.
+**Settlements**
+- Moving a claim to the current terms can cut its payment, even when it's ready to sign. The policyholder gets no mail about that.
+- A statement that you print has the signer's limit on it, which a policyholder isn't meant to see.
+
+**Near claims.** The app can't know what one loss is. It calls two claims *near* if their days of loss are at most seven days apart, and they have the same policyholder or address. Once one has paid, the other can't until a manager *marks* them as separate losses.
+- This goes by what was typed. "1 Elm St" and "1 Elm Street" are different addresses, while "1-23 Elm St" and "12-3 Elm St" are the same. A policyholder can move a claim's day or address while it has no ruling or settlement.
+- Separate losses can be near, as when neighbors leave out their apartment numbers. Each pair needs its own mark, which is only a manager's word. If the only manager holds one of the claims, they have to invite another.
+- A new report is only warned of the reporter's own near claims, and a correction brings no warning. If a history says "reported this as a separate loss", that's the policyholder's word, and the pair still needs a mark.
+- The deductible and the limits apply to each claim. So a loss that's reported twice can bear two deductibles, and needs no mark if the first claim paid nothing.
+
+## What's proved, and what's only tested
+The rules about what may be saved are proved for every change that the server can make, including any that's added later. The rest is proved for the calls that it has today. What's said of items holds for receipts too.
+
+### Money
+It's proved that however a claim is split into settlements, its total is what its accepted items are worth, within the limits, less one deductible. Nothing is paid until the whole deductible has been taken, and no payment is negative. A settlement covers just the items that were sent, each as it was ruled on. A statement's wear, limits, deductible and earlier payments are right, and it has the figures that were signed, or that will be if the claim is ready. A signed settlement's terms never change.
+
+The estimate for items with no ruling, the figures on an overview and the desk, and when a statement names a wear ceiling are only tested.
+
+### Receipts
+It's proved that no more wear is paid back on an item than was taken off it, and that no more are replaced than were settled. A receipt is worth what NOTES.md says, and what it pays back never brings the things that it replaces to more than that receipt's sum. That isn't true of an item's receipts together. A receipt goes by the settled figures of an item that wasn't declined, and is its only unsettled one. Its purchase is within the replacement period, and isn't in the future.
+
+That a correction changes only a receipt's number and sum is checked on every call. What's shown as replaced or still to claim, and the last day to buy, are only tested.
+
+### Authority
+It's proved that only the policyholder lists belongings and changes photos, only an adjuster rules, and only a manager sets terms and limits. A signer's limit also covers the total with their settlement's items accepted as listed, so rulings never cut one payment by more than that limit. That doesn't count earlier cuts, or wear that a receipt would have won back. Each change to the terms or a limit is recorded with its real values, author and time, and no entry is ever edited or removed.
+
+That only a manager gives out a role, and that it's recorded, is checked on every change. Accounts, withdrawing a departing manager's invitations, who has a limit and who is named as a signer are only tested. So are the record's names, email addresses and earlier roles, and its entries for withdrawals and for ADMIN_EMAIL.
+
+### Reports and near claims
+It's proved that a new or changed day of loss is within the 1,825 days up to its report, whose time is real and never changes. No payment is signed beside a near claim that has paid, unless a manager who holds neither has marked the pair. A mark lapses for good if either's day, cause or address changes. The warning lists exactly the reporter's own near claims, and going on adds only a blank claim and its history.
+
+That a policyholder has one claim for each day, that a new claim has its own reference, and that an account is within its quotas are checked on every change. Comparing addresses, keeping a reference the same, the order and wording of refusals, and what's shown of warnings, near claims and marks are only tested.
+
+### Evidence and history
+It's proved that while an item has a ruling, its photos stay, and so do the loss's day, cause and address. A claim's history is never edited, each line has its real author and time, and a line is added whenever the policyholder changes what was sent. It's only removed with a discarded claim, and a claim can't be discarded once an item has been sent or staff have written on it.
+
+What each line says, and the limits on photos, are only tested.
+
+### Privacy
+It's proved that nothing the server tells a policyholder about claims, photos, messages or terms depends on anyone else's claims, the current signing limits, the marks or the record. That includes refusals, and whatever their own changes save. No policyholder changes another's claim. On a claim of their own, staff aren't given the signer's limit or the list of near claims and marks, though they can open any other claim.
+
+Privacy is only tested for accounts, the record, mail, a photo's bytes, a history's paging, what staff's changes copy, and the limit that's saved with a signature. src/access.tests finds each route by itself.
+
+### Fair requests
+A server that refused everything would keep most of those rules. So it's also proved that a report, a ruling, a new receipt, a signature and a mark are each saved exactly when they meet their conditions, and are saved as they were given. Terms and signing limits are saved as given too.
+
+That other fair requests are saved is only tested. So is noticing that an adjuster's screen is out of date after a photo is removed, or after a change that leaves the payment the same.
 
 ### Where the proofs stop
-- They can't tell that two claims are for one loss, beyond the rule about near claims. The deductible, the category limits and a signer's limit each apply to one claim. So a loss that's reported twice can bear two deductibles, and needs no mark if the first claim paid nothing.
-- They trust Stet's store and sign-in, and say nothing of timing, a panic or a full disk.
-- They end at the value that the server returns, and don't cover how the page draws it.
-- They cover this code's changes, and not rows that other code has saved.
-- The proofs of privacy and of fair requests end when a mutation returns, so they don't cover a refusal by one of the checks below.
-- A new query or mutation has no privacy proof until it's added to src/privacy.stet or src/privacy_of_changes.stet.
+- They end at the value that a call returns. What the page draws is only tested, including its searches and sorting, and that typed text can't reverse the app's own words.
+- The checks on every change come after that, so the proofs of privacy and fair requests don't cover their refusals, such as for a full account.
+- They trust Stet's store and sign-in, and say nothing of timing, a panic or a full disk. Races, lost replies, crashes and the largest inputs are only tested.
+- They don't cover rows that another release saved. A new release checks that saved photos and history belong to their claim's policyholder, and opening older data is only tested.
 
-## What's checked at run time
-- A unique index refuses a policyholder's second claim for one day.
-- A correction to a receipt changes only its number and its sum.
-- Each change is checked against the rules in src/state.stet. Those are proved too, apart from the quotas on an account's claims and history, that a new claim has its own reference, that only a manager gives out a role, and that the record gets an entry for each role that's given.
-- A new release won't start on saved photos or history that don't belong to their claim's policyholder.
+## Working on it
+This serves the app at http://127.0.0.1:8081, and takes in each edit. Without its settings, the links in mail would lead to a blank page.
 
-## What's only tested
-- Privacy where its proof stops: the routes for accounts, people and the record, a history's paging, sending a photo's bytes, mail, what staff's changes copy, and that no other reply shows the limit that's saved with a signature. The tests in src/access.tests find each route by themselves.
-- That a proposal changes whenever the loss or a ruling does, so that a signature from an old screen is refused even if the sum is the same.
-- That an item is no longer as an adjuster saw it once one of its photos is removed, or the loss's day, cause or address changes.
-- That a manager's open invitations, and no others, are withdrawn when they're disabled or demoted.
-- That only an enabled adjuster has a signing limit, and whom staff are told can sign.
-- The role that the record says someone had before, and its entries for a withdrawn invitation and for a manager whom ADMIN_EMAIL added.
-- What staff are shown of near claims and marks, which claims the desk says are waiting for one, and the warning that a claim's terms aren't the current ones.
-- That fair requests other than reports, rulings, new receipts, signatures and marks are saved.
-- What a refusal of a day of loss says, and that a claim which was saved with a day outside its range can still be corrected.
-- That the page shows the warning, and says that a claim was shown only when they choose to go on.
-- That a claim's reference is the same everywhere, and after a restart or an upgrade.
-- The references in a warning and in the new claim's history, and that a full account is refused before any warning.
-- What's still to claim, the last day to buy as it's shown, each item's count of those replaced and the wear on the rest, and when a statement names the ceiling.
-- That data from before there were receipts opens and pays as it did. test/data_before_receipts.py starts the built server on some.
-- That no screen draws an invisible character that changes the direction of text, whichever field it was typed in.
-- That a claim's items are found and sorted by the names that are shown.
-- What the screens show, the figures on an overview and the desk, an estimate for items that have no ruling, what the history records, the limits on photos, and accounts.
-- Races, lost replies and crashes, and on the built server, a claim of 1,000 items and 2,000 receipts, 10,000 claims' references, withdrawing 20,000 invitations at once, 240 claims at one address, a warning of 14 claims, and one account's flood of claims or messages.
+    SMTP=log SITE_URL=http://127.0.0.1:8081 stet run --watch
 
-## Finding your way
-- share/ has the types and the sums for wear and for a receipt, which both sides use.
-- src/ledger.stet works out a settlement, and src/balance.stet proves that they add up.
-- src/replacing.stet takes receipts, and src/payback.stet proves that they never pay back too much.
-- src/near.stet finds near claims, src/claims.stet warns of them, src/marks.stet has their marks, and src/record.stet has the record of managers' changes.
-- src/state.stet and src/rules.stet have what's saved and how it may change, and src/access.stet says who may see and do what. src/privacy.stet has the proof of privacy. src/routes.stet lists the files of queries and mutations.
-- site/ is the page, which starts in site/src/app.stet. site/src/typed.stet draws what people typed.
+A change has to pass this command, whose scripts need Python 3.9 or later:
+
+    stet prove --thorough && stet test --thorough --scripts
+
+After a change to how receipts are saved or settled, also run this, which can take two minutes:
+
+    stet build && (top=$PWD; cd "$(mktemp -d)" && PROGRAM=$top/tmp/main PORT=8090 "$top/slow/most_receipts.py")
+
+- share/ has the types and sums that both the server and the page use.
+- src/state.stet has what's saved. src/state_rules.stet says how that may change, and src/quotas.stet how much one account may add.
+- src/access.stet says who may see and do what, and src/privacy.stet proves privacy. src/routes.stet lists the modules of queries and mutations.
+- src/reporting.stet opens a claim, src/claims.stet corrects one, and src/calendar.stet says which days are allowed. src/near.stet finds near claims.
+- src/ledger.stet works out a settlement, and src/balance.stet proves that they add up. src/replacing.stet takes receipts, and src/payback.stet proves their limits.
+- site/ is the page, which starts in site/src/app.stet.
+- Each .tests file is beside its code. The scripts in test/ run the built server, with the help of test/harness/.
 
 The page uses Stet's look, data tables, dialogs, tabs, menus, toasts, tooltips, uploads and zoomable pictures. It leaves out the combobox, since a plain select suits ten categories; panes, since a claim scrolls as one page; and shortcuts, since no command is used often enough to need a key.
 
@@ -114,6 +136,13 @@ For a hosting service, run `stet release --verify --target x86_64-linux-gnu` and
 - ADMIN_EMAIL and ADMIN_PASSWORD add a claims manager. Use an address that's yours, since its mail can reset the password. If no manager can sign in, a new address adds another.
 - SMTP is the mail relay's HOST:PORT, and SMTP_LOGIN is user:password@HOST if it needs a login. MAIL_FROM is the sender's address, and SITE_URL is where a mail's links lead. Without them the server starts, but nobody can join or be invited.
 
-If you go back to a release that had six-digit references, it shows only the last six of a longer one.
+Check the starting figures under Terms before anyone reports a loss, since a claim keeps the terms that it began with.
 
-Back up before you deploy this release over one that had no receipts, since that one can't start on the data afterward. Its terms get ceilings of 100% and a period of 0, until a manager changes them.
+### Upgrading
+Releases have no numbers, so these warnings go by commit.
+
+**From a release without receipts (commit edb6e8e or earlier).** Back up first, since that release can't start on the data once any later one has. Its terms, and its claims' terms, get wear ceilings of 100% and a replacement period of 0. A manager can then change those for new claims.
+
+**From a release with six-digit references (commit d601364 or earlier).** Its claims keep their references even if two match, so go by the policyholder as well if a search finds both. If you go back to that release, it shows only the last six digits of a newer reference. It also left a manager's invitations open when they were disabled or demoted, so withdraw those by hand under People.
+
+**From a release without marks or the record (commit 8118932 or earlier).** Near claims that were both paid stay paid, and a further payment on either needs a mark. Its invitations have no known sender, so they can only be withdrawn by hand.
